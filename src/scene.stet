@@ -1,0 +1,84 @@
+// Reads the file that the animator types. README.md describes its lines.
+import colors { Color }
+import ./grid { Grid, blank }
+
+// What a letter stands for. The label names its regions in the report, and may be empty.
+pub data Ink { color: Color, label: Text }
+
+pub data Figure { name: Text, letters: Grid<u8> }
+
+// The palette has every letter of both figures. It has `blank` only if a background was chosen.
+pub data Scene { palette: Map<u8, Ink>, from: Figure, to: Figure }
+
+// Something that's wrong with the file. The line is none if no one line is to blame.
+pub data Mistake { line: Int?, message: Text }
+
+// A line of the file, trimmed, with its number.
+data Line { number: Int, text: Str }
+
+fn Line.mistake(self, message: Str) -> Mistake { Mistake { line: @number, message } }
+
+// A figure as it was typed. Its letters are checked at the end, so that colors may come after it.
+data Drawing { heading: Line, name: Text, rows: List<Line> = [] }
+
+pub fn parse(text: Str) -> Scene {
+  var palette = Map<u8, Ink>(), drawings = List<Drawing>()
+  for index, typed in text.lines() {
+    line = Line { number: index + 1, text: typed.trim() }
+    if line.text.is_empty() or line.text.starts_with("#") { continue }
+
+    words = line.text.words().list()
+    match words {
+      ["color", ..] => add_ink(edit palette, line, words[1..])
+      ["figure"] => fail line.mistake("a figure needs a name, as in: figure frog")
+      ["figure", ..] => {
+        if drawings.size == 2 { fail line.mistake("a scene has only two figures") }
+        drawings.push(Drawing { heading: line, name: words[1..].join(" ") })
+      }
+      [_] => {
+        edit drawing = drawings.last() else fail line.mistake("a row needs a figure line above it")
+        if not typed.starts_with(line.text) {
+          fail line.mistake("a row can't be indented: type a dot for each blank cell")
+        }
+
+        drawing.rows.push(line)
+      }
+      else => fail line.mistake("expected color, figure, or a row of letters and dots")
+    }
+  }
+
+  [from, to] = drawings else fail Mistake {
+    line: none,
+    message: "a scene needs two figures, and this has {drawings.size}",
+  }
+
+  Scene { from: from.to_figure(palette), to: to.to_figure(palette), palette }
+}
+
+fn add_ink(edit palette: Map<u8, Ink>, line: Line, words: [Str]) {
+  [name, color_text, ..] =
+    words else fail line.mistake("expected a letter and a color, as in: color G #3a9d4f")
+
+  if name.size != 1 or not (name[0].is_letter() or name[0] == blank) {
+    fail line.mistake("{name} isn't one letter from A to Z or a to z, or a dot for the background")
+  }
+
+  color = colors.parse(color_text)
+    else fail line.mistake("{color_text} isn't a color, such as #3a9d4f or gold")
+
+  if color.alpha() != 255 { fail line.mistake("{color_text} isn't opaque") }
+  if palette.has(name[0]) { fail line.mistake("{name} already has a color") }
+  palette[name[0]] = Ink { color, label: words[2..].join(" ") }
+}
+
+fn Drawing.to_figure(self, palette: Map<u8, Ink>) -> Figure {
+  if @rows.is_empty() { fail @heading.mistake("{@name} has no rows") }
+  for row in @rows {
+    for letter in row.text.chars {
+      is_known = u8.of(Int(letter)) is some(byte) and (byte == blank or palette.has(byte))
+      if not is_known { fail row.mistake("{letter} has no color line") }
+    }
+  }
+
+  Figure { name: @name, letters: grid.of_rows(@rows.map(row => row.text)) }
+}

@@ -1,0 +1,63 @@
+import tasks
+
+const sample = """
+  # A comment.
+  color G #3a9d4f webbed foot
+  figure small frog
+  .G
+  GGG
+
+  figure prince
+  Y
+  G
+  color Y gold
+  """
+
+// Returns the mistake in a scene, as "line: message".
+fn mistake_in(text: Str) -> Text {
+  _ = parse(text) catch e { return "{e.line else 0}: {e.message}" }
+  "none"
+}
+
+test "a scene has its colors and two figures" {
+  scene = parse(sample)
+  expect scene.palette.get('G') == Ink { color: colors.rgb(0x3a, 0x9d, 0x4f), label: "webbed foot" }
+  expect scene.palette.get('Y') == Ink { color: colors.rgb(255, 215, 0), label: "" }
+  expect scene.from == Figure { name: "small frog", letters: grid.of_rows([".G.", "GGG"]) }
+  expect scene.to == Figure { name: "prince", letters: grid.of_rows(["Y", "G"]) }
+}
+
+expect parse(sample.replace("\n", " \r\n")).from == parse(sample).from
+
+test "a mistake in a color is reported with its line" {
+  expect mistake_in("color G") == "1: expected a letter and a color, as in: color G #3a9d4f"
+  expect mistake_in("color G grean") == "1: grean isn't a color, such as #3a9d4f or gold"
+  expect mistake_in("color G #00ff0080") == "1: #00ff0080 isn't opaque"
+  expect mistake_in("color G red\ncolor G blue") == "2: G already has a color"
+
+  name = each("GG", "7", "é")
+  expect mistake_in("color {name} red")
+    == "1: {name} isn't one letter from A to Z or a to z, or a dot for the background"
+}
+
+test "a mistake in a figure is reported with its line" {
+  expect mistake_in("") == "0: a scene needs two figures, and this has 0"
+  expect mistake_in("figure") == "1: a figure needs a name, as in: figure frog"
+  expect mistake_in("..") == "1: a row needs a figure line above it"
+  expect mistake_in("figure a\nfigure b\n.") == "1: a has no rows"
+  expect mistake_in("figure a\n.\nfigure b\n.é") == "4: é has no color line"
+  expect mistake_in("figure a\n.X\nfigure b\n.") == "2: X has no color line"
+  expect mistake_in("figure a\nfigure b\nfigure c") == "3: a scene has only two figures"
+  expect mistake_in("figure a\n G") == "2: a row can't be indented: type a dot for each blank cell"
+  expect mistake_in("figure a\nG G").starts_with("2: expected color, figure")
+}
+
+test "a damaged scene is read or refused, and never panics" (position: u16, new_byte: u8?) {
+  var input = copy sample.bytes
+  index = Int(position) % input.size
+  if new_byte is some(byte) { input[index] = byte } else { input.truncate(index) }
+  _ = tasks.isolated(
+    limits: tasks.Limits { cpu: :total(1s), memory: 1 << 28 },
+    () => mistake_in(input.utf8_lossy()),
+  )
+}
