@@ -1,10 +1,60 @@
 // Rectangles of cells. Figures and frames are grids of letters.
+import vectors { vec2 }
 
 // The letter of a cell that has no color.
 pub const blank: u8 = '.'
 
 // A cell's column and row, counted from 0 at the top left.
 pub data Cell { x: Int, y: Int }
+
+// A position in the same units as a Cell. The middle of a cell is at whole numbers.
+pub type Point = vectors.Vec2<F64>
+
+pub fn Cell.point(self) -> Point { vec2(F64(@x), F64(@y)) }
+
+// The eight cells that touch this one at a side or a corner.
+pub fn Cell.neighbors(self) -> [Cell; 8] {
+  [
+    @moved(0, -1),
+    @moved(-1, 0),
+    @moved(1, 0),
+    @moved(0, 1),
+    @moved(-1, -1),
+    @moved(1, -1),
+    @moved(-1, 1),
+    @moved(1, 1),
+  ]
+}
+
+pub fn Cell.moved(self, right: Int, down: Int) -> Cell { Cell { x: @x + right, y: @y + down } }
+
+pub fn mean(points: [Point]) -> Point {
+  require points.size > 0
+
+  var total: Point = vec2(0.0, 0.0)
+  for point in points { total += point }
+  total / F64(points.size)
+}
+
+pub fn center(cells: [Cell]) -> Point { mean(cells.map(cell => cell.point())) }
+
+// The smallest rectangle that holds some cells. Both corners are part of it.
+pub data Bounds { low: Cell, high: Cell }
+
+pub fn bounds(cells: [Cell]) -> Bounds {
+  require cells.size > 0
+
+  var low = cells[0], high = cells[0]
+  for cell in cells {
+    low = Cell { x: min(low.x, cell.x), y: min(low.y, cell.y) }
+    high = Cell { x: max(high.x, cell.x), y: max(high.y, cell.y) }
+  }
+
+  Bounds { low, high }
+}
+
+pub fn Bounds.width(self) -> Int { @high.x - @low.x + 1 }
+pub fn Bounds.height(self) -> Int { @high.y - @low.y + 1 }
 
 pub type Grid<T: Plain> { pub readonly width: Size, pub readonly rows: List<List<T>> }
   claim every row in @rows { row.size == @width }
@@ -31,6 +81,22 @@ pub fn Grid.get(self, cell: Cell) -> T? {
   if @has(cell) { @at(cell) } else { none }
 }
 
+pub fn Grid.set(edit self, cell: Cell, value: T) {
+  require @has(cell)
+
+  @rows[cell.y][cell.x] = value
+}
+
+// Lists every cell, in reading order.
+pub fn Grid.cells(self) -> List<Cell> {
+  var cells = List<Cell>()
+  for y in 0..@rows.size {
+    for x in 0..@width { cells.push(Cell { x, y }) }
+  }
+
+  cells
+}
+
 // Makes a grid of letters. Rows that are shorter than the longest end in blanks.
 pub fn of_rows(rows: [Str]) -> Grid<u8> {
   width = rows.map(row => row.size).max() else 0
@@ -47,3 +113,6 @@ pub fn to_text(letters: Grid<u8>) -> Text {
 expect to_text(of_rows(["a", ".bb"])) == "a..\n.bb\n"
 expect of_rows(["ab"]).get(Cell { x: 1, y: 0 }) == 'b'
 expect of_rows(["ab"]).get(Cell { x: each(-1, 2), y: 0 }) is none
+
+expect bounds([Cell { x: 3, y: 1 }, Cell { x: 0, y: 2 }])
+  == Bounds { low: Cell { x: 0, y: 1 }, high: Cell { x: 3, y: 2 } }

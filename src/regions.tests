@@ -1,0 +1,35 @@
+import ./sketches { Sketch }
+
+fn sizes(rows: [Str]) -> List<Int> {
+  find(grid.of_rows(rows)).all.map(region => region.cells.size)
+}
+
+expect sizes(["..."]) == []
+expect sizes(["GG.G", "RRRG"]) == [2, 2, 3]
+expect sizes(["G.G", ".G.", "R.R"]) == [3, 1, 1]
+
+test "regions agree with labels that spread until they settle" (sketch: Sketch) {
+  letters = sketch.letters()
+  painted = letters.cells().filter(cell => letters.at(cell) != blank)
+  var labels = List.filled_by(painted.size, index => index), has_changed = true
+  while has_changed {
+    has_changed = false
+    for i, a in painted {
+      for j, b in painted {
+        do_touch = (a.x - b.x).abs() <= 1 and (a.y - b.y).abs() <= 1
+        if do_touch and letters.at(a) == letters.at(b) and labels[j] < labels[i] {
+          labels[i] = labels[j]
+          has_changed = true
+        }
+      }
+    }
+  }
+
+  found = find(letters)
+  expect found.all.sum(region => region.cells.size) == painted.size
+  for i, a in painted {
+    region = found.all[found.owners.at(a) else panic("a painted cell has no region")]
+    expect region.letter == letters.at(a) and region.cells[0] == painted[labels[i]]
+    expect region.cells.has(a)
+  }
+}
