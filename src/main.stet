@@ -26,9 +26,9 @@ fn read_scene(file: cli.File) -> scene.Scene {
 fn run(options: Options) {
   typed = read_scene(options.scene)
   io.with_stdout(add => {
-    add(grid.to_text(typed.from.letters))
+    add(grid.to_text(typed.figures.from.letters))
     add("\n")
-    add(grid.to_text(typed.to.letters))
+    add(grid.to_text(typed.figures.to.letters))
   }) catch e {
     fail Failure.write_failed("the output is incomplete: {e}")
   }

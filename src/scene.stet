@@ -1,14 +1,18 @@
 // Reads the file that the animator types. README.md describes its lines.
 import colors { Color }
-import ./grid { Grid, blank }
+import ./grid { Cell, Grid, blank }
+import ./sides { Both }
 
 // What a letter stands for. The label names its regions in the report, and may be empty.
 pub data Ink { color: Color, label: Text }
 
 pub data Figure { name: Text, letters: Grid<u8> }
 
+// A painted cell of each figure, paired by hand. The label may be empty.
+pub data Landmark { cells: Both<Cell>, label: Text = "" }
+
 // The palette has every letter of both figures. It has `blank` only if a background was chosen.
-pub data Scene { palette: Map<u8, Ink>, from: Figure, to: Figure }
+pub data Scene { palette: Map<u8, Ink>, figures: Both<Figure>, landmarks: List<Landmark> }
 
 // Something that's wrong with the file. The line is none if no one line is to blame.
 pub data Mistake { line: Int?, message: Text }
@@ -22,7 +26,7 @@ fn Line.mistake(self, message: Str) -> Mistake { Mistake { line: @number, messag
 data Drawing { heading: Line, name: Text, rows: List<Line> = [] }
 
 pub fn parse(text: Str) -> Scene {
-  var palette = Map<u8, Ink>(), drawings = List<Drawing>()
+  var palette = Map<u8, Ink>(), drawings = List<Drawing>(), pairs = List<Line>()
   for index, typed in text.lines() {
     line = Line { number: index + 1, text: typed.trim() }
     if line.text.is_empty() or line.text.starts_with("#") { continue }
@@ -30,6 +34,7 @@ pub fn parse(text: Str) -> Scene {
     words = line.text.words().list()
     match words {
       ["color", ..] => add_ink(edit palette, line, words[1..])
+      ["pair", ..] => pairs.push(line)
       ["figure"] => fail line.mistake("a figure needs a name, as in: figure frog")
       ["figure", ..] => {
         if drawings.size == 2 { fail line.mistake("a scene has only two figures") }
@@ -43,7 +48,7 @@ pub fn parse(text: Str) -> Scene {
 
         drawing.rows.push(line)
       }
-      else => fail line.mistake("expected color, figure, or a row of letters and dots")
+      else => fail line.mistake("expected color, figure, pair, or a row of letters and dots")
     }
   }
 
@@ -52,7 +57,8 @@ pub fn parse(text: Str) -> Scene {
     message: "a scene needs two figures, and this has {drawings.size}",
   }
 
-  Scene { from: from.to_figure(palette), to: to.to_figure(palette), palette }
+  figures = Both { from: from.to_figure(palette), to: to.to_figure(palette) }
+  Scene { landmarks: pairs.map(line => parse_landmark(line, figures)), palette, figures }
 }
 
 fn add_ink(edit palette: Map<u8, Ink>, line: Line, words: [Str]) {
@@ -81,4 +87,34 @@ fn Drawing.to_figure(self, palette: Map<u8, Ink>) -> Figure {
   }
 
   Figure { name: @name, letters: grid.of_rows(@rows.map(row => row.text)) }
+}
+
+fn parse_landmark(line: Line, figures: Both<Figure>) -> Landmark {
+  words = line.text.words().list()
+  [_, from, to, ..] =
+    words else fail line.mistake("expected a cell of each figure, as in: pair 2,14 9,30")
+
+  Landmark {
+    cells: Both {
+      from: parse_cell(line, from, figures.from),
+      to: parse_cell(line, to, figures.to),
+    },
+    label: words[3..].join(" "),
+  }
+}
+
+// Reads "column,row". People count both from 1.
+fn parse_cell(line: Line, text: Str, figure: Figure) -> Cell {
+  [some(column), some(row)] = text.split(',').map(part => part.to_int())
+    else fail line.mistake("{text} isn't a column and a row, such as 2,14")
+
+  width = figure.letters.width
+  height = figure.letters.height()
+  if not (1 <= column <= width and 1 <= row <= height) {
+    fail line.mistake("{text} is outside {figure.name}, which runs from 1,1 to {width},{height}")
+  }
+
+  cell = Cell { x: column - 1, y: row - 1 }
+  if figure.letters.at(cell) == blank { fail line.mistake("{text} is blank in {figure.name}") }
+  cell
 }

@@ -7,6 +7,7 @@ const sample = """
   .G
   GGG
 
+  pair 3,2 1,2 toe and foot
   figure prince
   Y
   G
@@ -23,11 +24,11 @@ test "a scene has its colors and two figures" {
   scene = parse(sample)
   expect scene.palette.get('G') == Ink { color: colors.rgb(0x3a, 0x9d, 0x4f), label: "webbed foot" }
   expect scene.palette.get('Y') == Ink { color: colors.rgb(255, 215, 0), label: "" }
-  expect scene.from == Figure { name: "small frog", letters: grid.of_rows([".G.", "GGG"]) }
-  expect scene.to == Figure { name: "prince", letters: grid.of_rows(["Y", "G"]) }
+  expect scene.figures.from == Figure { name: "small frog", letters: grid.of_rows([".G.", "GGG"]) }
+  expect scene.figures.to == Figure { name: "prince", letters: grid.of_rows(["Y", "G"]) }
 }
 
-expect parse(sample.replace("\n", " \r\n")).from == parse(sample).from
+expect parse(sample.replace("\n", " \r\n")) == parse(sample)
 
 test "a mistake in a color is reported with its line" {
   expect mistake_in("color G") == "1: expected a letter and a color, as in: color G #3a9d4f"
@@ -50,6 +51,25 @@ test "a mistake in a figure is reported with its line" {
   expect mistake_in("figure a\nfigure b\nfigure c") == "3: a scene has only two figures"
   expect mistake_in("figure a\n G") == "2: a row can't be indented: type a dot for each blank cell"
   expect mistake_in("figure a\nG G").starts_with("2: expected color, figure")
+}
+
+test "a pair's cells are counted from 1" {
+  cells = Both { from: Cell { x: 2, y: 1 }, to: Cell { x: 0, y: 1 } }
+  expect parse(sample).landmarks == [Landmark { cells, label: "toe and foot" }]
+}
+
+test "a mistake in a pair is reported with its line" {
+  expect mistake_in("pair 2,1\n{sample}")
+    == "1: expected a cell of each figure, as in: pair 2,14 9,30"
+  expect mistake_in("pair 1,1 1,1\n{sample}") == "1: 1,1 is blank in small frog"
+
+  outside = each("0,1", "2,1", "1,3", "1,-9223372036854775808")
+  expect mistake_in("pair 2,1 {outside}\n{sample}")
+    == "1: {outside} is outside prince, which runs from 1,1 to 1,2"
+
+  garbled = each("toe", "2", "2,", "2,1,1", "99999999999999999999,1")
+  expect mistake_in("pair {garbled} 1,1\n{sample}")
+    == "1: {garbled} isn't a column and a row, such as 2,14"
 }
 
 test "a damaged scene is read or refused, and never panics" (position: u16, new_byte: u8?) {
