@@ -1,0 +1,57 @@
+import ./sketches { SceneSketch, Sketch, scene_of }
+
+// Returns the links as "0>1 1>0", where regions are numbered in reading order.
+fn links(from: Str, to: Str, pairs: Str = "") -> Text {
+  of(scene_of(from, to, pairs)).links.map(link => "{link.from}>{link.to}").join(" ")
+}
+
+test "color decides between regions of one size" {
+  expect links("RG", "GR") == "0>1 1>0"
+  expect links("RB", "BO") == "0>1 1>0"
+}
+
+test "size decides between regions of one color" {
+  expect links("R.... ..... RRRRR RRRRR", "RRRRR RRRRR ..... R....") == "0>1 1>0"
+}
+
+test "position decides between regions of one color and size" {
+  expect links("R... ...R", "...R R...") == "0>1 1>0"
+}
+
+test "regions that are unlike in every way have no partner" {
+  cast = of(scene_of("RGGGGGGGG", "GGGGGGBBB"))
+  expect cast.links == [Link { from: 1, to: 0 }]
+  expect cast.loners(:from) == [0] and cast.loners(:to) == [1]
+}
+
+test "a hand-made pair overrides a perfect match, and the rest make do" {
+  expect links("RG", "RG") == "0>0 1>1"
+  expect links("RG", "RG", "pair 1,1 2,1") == "0>1 1>0"
+}
+
+expect links("RR", "GG", "pair 1,1 1,1\npair 2,1 2,1") == "0>0"
+expect links("RR", "GB", "pair 1,1 1,1\npair 2,1 2,1") == "0>0 0>1"
+expect links("..", each("..", "RG")) == ""
+
+test "a figure's regions each match themselves" (sketch: Sketch) {
+  cast = of(SceneSketch { from: sketch, to: sketch, picks: [] }.scene())
+  expect cast.links == List.filled_by(cast.regions.from.all.size, i => Link { from: i, to: i })
+}
+
+test "a region with a landmark has just the partners that it was given" (sketch: SceneSketch) {
+  typed = sketch.scene()
+  cast = of(typed)
+  side = each(Side.all)
+  here = cast.regions.on(side).all
+  there = cast.regions.on(side.other()).all
+  for index, region in here {
+    marks = typed.landmarks.filter(mark => region.cells.has(mark.cells.on(side)))
+    if marks.is_empty() { continue }
+
+    for partner_index, partner in there {
+      expect cast.links.count(
+        link => link.on(side) == index and link.on(side.other()) == partner_index
+      ) == if marks.any(mark => partner.cells.has(mark.cells.on(side.other()))) { 1 } else { 0 }
+    }
+  }
+}

@@ -1,0 +1,76 @@
+// Decides which regions of the first figure become which regions of the last.
+import graph
+import vectors { Vec3 }
+import ./grid { Point }
+import ./sides { Both, Side }
+
+// What the automatic matching knows of a region. Size and place are relative to its figure, so that
+// a small frog's head is like a tall prince's.
+pub data Traits {
+  color: Vec3<F64>,  // in Oklab, where distances follow the eye
+  share: F64,        // of the figure's painted cells
+  place: Point,      // from (0, 0) at the figure's top left to (1, 1) at its bottom right
+}
+
+// The index of a region in each figure. A region that's in several links splits or joins.
+pub type Link = Both<Size>
+
+// Regions that are this unlike, or more, make a worse morph than one that shrinks and one that
+// grows.
+const too_unlike = 1.5
+
+// Color adds at most 1 and position at most 1.4, so neither can rule out a match by itself.
+fn unlikeness(a: Traits, b: Traits) -> F64 {
+  color = min(3.0 * (a.color - b.color).length(), 1.0)
+  size = 0.3 * (a.share / b.share).ln().abs()
+
+  // The square makes two short trips cheaper than one long one, so neighbors keep their order.
+  distance = (a.place - b.place).length() / F64(2).sqrt()
+  color + size + 0.7 * (distance + distance * distance)
+}
+
+pub fn is_linked(links: [Link], side: Side, region: Int) -> Bool {
+  links.any(link => link.on(side) == region)
+}
+
+// Returns the links that were made by hand, and then automatic ones between the other regions.
+pub fn match_up(traits: Both<List<Traits>>, by_hand: [Link]) -> List<Link> {
+  var links = List<Link>()
+  for link in by_hand { links.push_unique(link) }
+
+  free = Both.by(side => unlinked(traits.on(side).size, by_hand, side))
+  links.append(best_pairs(traits, free))
+  links
+}
+
+// Lists the regions on one side that are in none of the links.
+pub fn unlinked(region_count: Size, links: [Link], side: Side) -> List<Size> {
+  var regions = List<Size>()
+  for region in 0..region_count {
+    if not is_linked(links, side, region) { regions.push(region) }
+  }
+
+  regions
+}
+
+// Pairs free regions one to one, so that their total unlikeness is the least that it can be.
+fn best_pairs(traits: Both<List<Traits>>, free: Both<List<Size>>) -> List<Link> {
+  // The solver pairs all that it can. With costs capped at the limit, a hopeless pair costs the
+  // same as no pair, and is dropped afterward.
+  var costs = List<u32>()
+  for from in free.from {
+    for to in free.to {
+      cost = min(unlikeness(traits.from[from], traits.to[to]), too_unlike)
+      costs.push(u32((cost * 1e6).to_int() else panic("an unlikeness isn't a number")))
+    }
+  }
+
+  var links = List<Link>()
+  for row, choice in graph.min_cost_assignment(free.from.size, free.to.size, costs) {
+    column = choice else continue
+    link = Link { from: free.from[row], to: free.to[Int(column)] }
+    if unlikeness(traits.from[link.from], traits.to[link.to]) < too_unlike { links.push(link) }
+  }
+
+  links
+}
