@@ -24,6 +24,20 @@ test "regions that are unlike in every way have no partner" {
   expect cast.loners(:from) == [0] and cast.loners(:to) == [1]
 }
 
+test "a region splits among smaller ones of its color, and they join into it" {
+  expect links("RRRRRR", "RR.RR.RR") == "0>1 0>0 0>2"
+  expect links("RR.RR.RR", "RRRRRR") == "1>0 0>0 2>0"
+}
+
+test "a region doesn't split into another color, or beyond its size" {
+  expect links("RRRRRR", "RRRR.BB") == "0>0"
+  expect links("RRGGGGGG", "RR.R.GGGGG") == "0>0 1>2"
+}
+
+test "a region with a landmark gets no automatic piece" {
+  expect links("RRRRRR", "RR.RR.RR", "pair 1,1 1,1") == "0>0"
+}
+
 test "a hand-made pair overrides a perfect match, and the rest make do" {
   expect links("RG", "RG") == "0>0 1>1"
   expect links("RG", "RG", "pair 1,1 2,1") == "0>1 1>0"

@@ -19,6 +19,9 @@ pub type Link = Both<Size>
 // grows.
 const too_unlike = 1.5
 
+// How far a piece may be from the region that it breaks off, as a fraction of the figure.
+const piece_reach = 0.75
+
 // Color adds at most 1 and position at most 1.4, so neither can rule out a match by itself.
 fn unlikeness(a: Traits, b: Traits) -> F64 {
   color = min(3.0 * (a.color - b.color).length(), 1.0)
@@ -39,8 +42,17 @@ pub fn match_up(traits: Both<List<Traits>>, by_hand: [Link]) -> List<Link> {
   for link in by_hand { links.push_unique(link) }
 
   free = Both.by(side => unlinked(traits.on(side).size, by_hand, side))
-  links.append(best_pairs(traits, free))
-  links
+  var automatic = best_pairs(traits, free)
+  for side in Side.all {
+    for part in free.on(side) {
+      if is_linked(automatic, side, part) { continue }
+      if whole_for(part, side, traits, automatic) is some(whole) {
+        automatic.push(Both.by(end => if end == side { part } else { whole }))
+      }
+    }
+  }
+
+  links + automatic
 }
 
 // Lists the regions on one side that are in none of the links.
@@ -73,4 +85,30 @@ fn best_pairs(traits: Both<List<Traits>>, free: Both<List<Size>>) -> List<Link> 
   }
 
   links
+}
+
+// A region that's left over may be a piece of one on the other side: the nearest of its color that
+// has size to spare for it.
+fn whole_for(part: Size, side: Side, traits: Both<List<Traits>>, links: [Link]) -> Size? {
+  piece = traits.on(side)[part]
+  wholes = traits.on(side.other())
+  var best: Size? = none, best_distance = piece_reach
+  for link in links {
+    index = link.on(side.other())
+    whole = wholes[index]
+    distance = (whole.place - piece.place).length()
+    if whole.color != piece.color or distance >= best_distance { continue }
+
+    // A region that's itself a piece of another isn't divided again.
+    if links.any(other => other.on(side) == link.on(side) and other != link) { continue }
+
+    partners = links.filter(other => other.on(side.other()) == index)
+    given = partners.sum(other => traits.on(side)[other.on(side)].share)
+    if given + piece.share / 2.0 < whole.share {
+      best = index
+      best_distance = distance
+    }
+  }
+
+  best
 }
