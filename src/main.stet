@@ -1,8 +1,10 @@
-// The command: it reads a scene, and prints its figures.
+// The command: it reads a scene, and prints its figures and what becomes of their regions.
 import cli
 import io
 import system
+import ./cast
 import ./grid
+import ./report
 import ./scene
 
 // Melts one typed figure into another.
@@ -29,6 +31,8 @@ fn run(options: Options) {
     add(grid.to_text(typed.figures.from.letters))
     add("\n")
     add(grid.to_text(typed.figures.to.letters))
+    add("\n")
+    add(report.text(typed, cast.of(typed)))
   }) catch e {
     fail Failure.write_failed("the output is incomplete: {e}")
   }

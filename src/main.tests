@@ -9,13 +9,21 @@ const hop = """
   ....GG
   """
 
+const hop_report = """
+  before into after
+
+  Matched automatically
+    body (G at 1,1) -> body (G at 5,1)
+
+  """
+
 fn with_tool(steps: fn()) {
   scenarios.run(main, autostart: false, files: [("hop", hop), ("bad", "color G")], steps)
 }
 
-test "prints the figures" with scenarios {
+test "prints the figures and the report" with scenarios {
   with_tool(() => {
-    expect run_command("hop") == CommandResult { stdout: "GG....\n\n....GG\n" }
+    expect run_command("hop") == CommandResult { stdout: "GG....\n\n....GG\n\n{hop_report}" }
   })
 }
 

@@ -24,7 +24,7 @@ const piece_reach = 0.75
 
 // Color adds at most 1 and position at most 1.4, so neither can rule out a match by itself.
 fn unlikeness(a: Traits, b: Traits) -> F64 {
-  color = min(3.0 * (a.color - b.color).length(), 1.0)
+  color = min(5.0 * (a.color - b.color).length(), 1.0)
   size = 0.3 * (a.share / b.share).ln().abs()
 
   // The square makes two short trips cheaper than one long one, so neighbors keep their order.
