@@ -12,6 +12,9 @@ pub type Point = vectors.Vec2<F64>
 
 pub fn Cell.point(self) -> Point { vec2(F64(@x), F64(@y)) }
 
+// The four cells that share a side with this one.
+pub fn Cell.beside(self) -> [Cell; 4] { [@moved(0, -1), @moved(-1, 0), @moved(1, 0), @moved(0, 1)] }
+
 // The eight cells that touch this one at a side or a corner.
 pub fn Cell.neighbors(self) -> [Cell; 8] {
   [
@@ -27,6 +30,26 @@ pub fn Cell.neighbors(self) -> [Cell; 8] {
 }
 
 pub fn Cell.moved(self, right: Int, down: Int) -> Cell { Cell { x: @x + right, y: @y + down } }
+
+// Lists the cells that can be reached from `start`, nearest first. `steps` gives the ways to move.
+pub fn flood<n>(
+  start: Cell,
+  steps: fn(Cell) -> [Cell; n],
+  can_enter: fn(Cell) -> Bool,
+) -> Set<Cell> {
+  var reached = Set.of([start]), waiting = Deque<Cell>()
+  waiting.push_back(start)
+  while waiting.pop_front() is some(cell) {
+    for next in steps(cell) {
+      if not reached.has(next) and can_enter(next) {
+        reached.add(next)
+        waiting.push_back(next)
+      }
+    }
+  }
+
+  reached
+}
 
 pub fn mean(points: [Point]) -> Point {
   require points.size > 0
@@ -51,6 +74,14 @@ pub fn bounds(cells: [Cell]) -> Bounds {
   }
 
   Bounds { low, high }
+}
+
+pub fn Bounds.has(self, cell: Cell) -> Bool {
+  @low.x <= cell.x <= @high.x and @low.y <= cell.y <= @high.y
+}
+
+pub fn Bounds.grown(self, margin: Int) -> Bounds {
+  Bounds { low: @low.moved(-margin, -margin), high: @high.moved(margin, margin) }
 }
 
 pub fn Bounds.width(self) -> Int { @high.x - @low.x + 1 }

@@ -14,21 +14,28 @@ pub fn find(letters: Grid<u8>) -> Regions {
     letter = letters.at(first)
     if letter == blank or owners.at(first) is not none { continue }
 
-    var cells: List<Cell> = [first], visited = 0
-    owners.set(first, all.size)
-    while visited < cells.size {
-      for next in cells[visited].neighbors() {
-        if letters.get(next) == letter and owners.at(next) is none {
-          owners.set(next, all.size)
-          cells.push(next)
-        }
-      }
-
-      visited += 1
-    }
-
+    cells = grid.flood(first, Cell.neighbors, cell => letters.get(cell) == letter).keys()
+    for cell in cells { owners.set(cell, all.size) }
     all.push(Region { letter, cells })
   }
 
   Regions { all, owners }
 }
+
+// Returns a region's cells, and those of the regions that are set into it, as an eye is into a
+// face. The face is drawn whole and the eye on top, so no hole shows when the eye moves.
+pub fn Regions.body(self, index: Size) -> List<Cell> {
+  cells = @all[index].cells
+  box = grid.bounds(cells).grown(1)
+  outside = grid.flood(box.low, Cell.beside, cell => box.has(cell) and @owner(cell) != index)
+
+  // A region can slip out between two cells that only touch at a corner, and then it isn't set in.
+  exposed = Set.of(outside.filter_map(cell => @owner(cell)))
+  grid
+    .flood(cells[0], Cell.neighbors, cell => {
+      @owner(cell) is some(other) and not exposed.has(other)
+    })
+    .keys()
+}
+
+fn Regions.owner(self, cell: Cell) -> Size? { try @owners.get(cell) }

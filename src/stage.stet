@@ -1,0 +1,33 @@
+// The grid that all frames share. It's as wide as the wider figure and as tall as the taller, and
+// each figure stands at the bottom, in the middle.
+import ./grid { Cell, Grid, blank }
+import ./scene { Scene }
+import ./sides { Side }
+
+pub fn width(typed: Scene) -> Size {
+  max(typed.figures.from.letters.width, typed.figures.to.letters.width)
+}
+
+pub fn height(typed: Scene) -> Size {
+  max(typed.figures.from.letters.height(), typed.figures.to.letters.height())
+}
+
+// Returns where a figure's top left cell is on the stage.
+pub fn corner(typed: Scene, side: Side) -> Cell {
+  letters = typed.figures.on(side).letters
+  Cell { x: (width(typed) - letters.width) / 2, y: height(typed) - letters.height() }
+}
+
+pub fn place(typed: Scene, side: Side, cell: Cell) -> Cell {
+  offset = corner(typed, side)
+  cell.moved(offset.x, offset.y)
+}
+
+// Returns the stage with one figure on it.
+pub fn still(typed: Scene, side: Side) -> Grid<u8> {
+  letters = typed.figures.on(side).letters
+  offset = corner(typed, side)
+  Grid.filled_by(width(typed), height(typed), cell => {
+    letters.get(cell.moved(-offset.x, -offset.y)) else blank
+  })
+}
