@@ -80,6 +80,14 @@ pub fn Bounds.has(self, cell: Cell) -> Bool {
   @low.x <= cell.x <= @high.x and @low.y <= cell.y <= @high.y
 }
 
+// Returns the cell of the rectangle that's nearest to a point.
+pub fn Bounds.nearest(self, point: Point) -> Cell {
+  Cell {
+    x: point.x.round().to_int_clamped(@low.x, @high.x),
+    y: point.y.round().to_int_clamped(@low.y, @high.y),
+  }
+}
+
 pub fn Bounds.grown(self, margin: Int) -> Bounds {
   Bounds { low: @low.moved(-margin, -margin), high: @high.moved(margin, margin) }
 }

@@ -1,18 +1,21 @@
-// The command: it reads a scene, and prints its figures and what becomes of their regions.
+// The command: it reads a scene, and prints the frames and the report.
 import cli
 import io
 import system
 import ./cast
 import ./grid
+import ./morph
 import ./report
 import ./scene
+import ./timing
 
 // Melts one typed figure into another.
 data Options {
-  scene: cli.File,  // the file with the colors and the two figures
+  scene: cli.File,                 // the file with the colors and the two figures
+  frames: timing.FrameCount = 12,  // how many frames to make, counting both figures
 }
 
-Options is cli.Cli { scene as "SCENE" }
+Options is cli.Cli { scene as "SCENE", frames as "-n --frames N" }
 
 // The ways that a run can fail. Each one holds the message for the user.
 type Failure = bad_scene(Text) | read_failed(Text) | write_failed(Text)
@@ -27,12 +30,11 @@ fn read_scene(file: cli.File) -> scene.Scene {
 
 fn run(options: Options) {
   typed = read_scene(options.scene)
+  roles = cast.of(typed)
+  frames = morph.frames(typed, roles, options.frames)
   io.with_stdout(add => {
-    add(grid.to_text(typed.figures.from.letters))
-    add("\n")
-    add(grid.to_text(typed.figures.to.letters))
-    add("\n")
-    add(report.text(typed, cast.of(typed)))
+    for index, frame in frames { add("frame {index + 1}\n{grid.to_text(frame)}\n") }
+    add(report.text(typed, roles))
   }) catch e {
     fail Failure.write_failed("the output is incomplete: {e}")
   }

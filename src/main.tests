@@ -21,9 +21,11 @@ fn with_tool(steps: fn()) {
   scenarios.run(main, autostart: false, files: [("hop", hop), ("bad", "color G")], steps)
 }
 
-test "prints the figures and the report" with scenarios {
+test "prints the frames and the report" with scenarios {
   with_tool(() => {
-    expect run_command("hop") == CommandResult { stdout: "GG....\n\n....GG\n\n{hop_report}" }
+    expect run_command("hop -n 3") == CommandResult {
+      stdout: "frame 1\nGG....\n\nframe 2\n..GG..\n\nframe 3\n....GG\n\n{hop_report}",
+    }
   })
 }
 

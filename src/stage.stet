@@ -1,6 +1,6 @@
 // The grid that all frames share. It's as wide as the wider figure and as tall as the taller, and
 // each figure stands at the bottom, in the middle.
-import ./grid { Cell, Grid, blank }
+import ./grid { Bounds, Cell, Grid, blank }
 import ./scene { Scene }
 import ./sides { Side }
 
@@ -10,6 +10,10 @@ pub fn width(typed: Scene) -> Size {
 
 pub fn height(typed: Scene) -> Size {
   max(typed.figures.from.letters.height(), typed.figures.to.letters.height())
+}
+
+pub fn area(typed: Scene) -> Bounds {
+  Bounds { low: Cell { x: 0, y: 0 }, high: Cell { x: width(typed) - 1, y: height(typed) - 1 } }
 }
 
 // Returns where a figure's top left cell is on the stage.

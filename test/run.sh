@@ -5,4 +5,5 @@ set -eu
 printf 'color G green\nfigure a\nG..\nfigure b\n..G\n' > hop
 "$PROGRAM" hop > printed
 grep -qxF 'G..' printed
+grep -qxF '.G.' printed
 grep -qxF '..G' printed

@@ -1,0 +1,52 @@
+import ./sketches { SceneSketch, Sketch, scene_of }
+
+type FewFrames = Int where 2 <= it <= 7
+
+// Returns each frame with its rows separated by spaces.
+fn film(count: FrameCount, from: Str, to: Str, pairs: Str = "") -> List<Text> {
+  typed = scene_of(from, to, pairs)
+  frames(typed, cast.of(typed), count).map(frame => grid.to_text(frame).lines().join(" "))
+}
+
+test "a region travels, and keeps its shape" {
+  expect film(3, "GG.... G..... GG....", "....GG ....G. ....GG")[1] == "..GG.. ..G... ..GG.."
+}
+
+test "a region with no partner shrinks away or grows in" {
+  shrinking = film(5, "GGGG GGGG GGGG GGGG", "....")
+  expect shrinking.map(frame => frame.count("G")) == [16, 9, 4, 1, 0]
+  expect shrinking[2] == ".... .GG. .GG. ...."
+  expect film(5, "....", "GGGG GGGG GGGG GGGG") == shrinking.reversed()
+}
+
+test "an eye moves across a face without leaving a hole" {
+  expect film(3, "GGGGG GRGGG GGGGG", "GGGGG GGGRG GGGGG")[1] == "GGGGG GGRGG GGGGG"
+}
+
+test "frames run from one figure to the other, in their colors" (
+  sketch: SceneSketch,
+  count: FewFrames,
+) {
+  typed = sketch.scene()
+  all = frames(typed, cast.of(typed), count)
+  expect all.size == count
+  expect all[0] == stage.still(typed, :from) and all[count - 1] == stage.still(typed, :to)
+
+  typed_letters = ".\n" + (sketch.from.rows() + sketch.to.rows()).join("")
+  for frame in all {
+    expect grid.to_text(frame).bytes.all(letter => typed_letters.has(letter))
+  }
+}
+
+// The end frames are copied. If the blend didn't agree with them, the animation would jump.
+test "the blend itself starts and ends at the figures" (sketch: SceneSketch) {
+  typed = sketch.scene()
+  all_tracks = tracks.of(typed, cast.of(typed))
+  expect draw(typed, all_tracks, Time { step: 0, steps: 1 }) == stage.still(typed, :from)
+  expect draw(typed, all_tracks, Time { step: 1, steps: 1 }) == stage.still(typed, :to)
+}
+
+test "a figure that becomes itself never changes" (sketch: Sketch, count: FewFrames) {
+  typed = SceneSketch { from: sketch, to: sketch, picks: [] }.scene()
+  expect frames(typed, cast.of(typed), count).all(frame => frame == sketch.letters())
+}
