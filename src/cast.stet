@@ -3,14 +3,14 @@ import vectors { vec2, vec3 }
 import ./grid
 import ./matching { Link, Traits }
 import ./regions { Regions }
-import ./scene { Ink, Landmark, Scene }
+import ./scene { Landmark, Scene }
 import ./sides { Both, Side }
 
 pub data Cast { regions: Both<Regions>, links: List<Link> }
 
 pub fn of(typed: Scene) -> Cast {
   found = Both.by(side => regions.find(typed.figures.on(side).letters))
-  traits = Both.by(side => traits_of(found.on(side), typed.palette))
+  traits = Both.by(side => traits_of(found.on(side), typed))
   by_hand = typed.landmarks.map(landmark => link_of(landmark, found))
   Cast { links: matching.match_up(traits, by_hand), regions: found }
 }
@@ -31,7 +31,7 @@ pub fn Cast.loners(self, side: Side) -> List<Size> {
   matching.unlinked(@regions.on(side).all.size, @links, side)
 }
 
-fn traits_of(found: Regions, palette: Map<u8, Ink>) -> List<Traits> {
+fn traits_of(found: Regions, typed: Scene) -> List<Traits> {
   painted = found.all.flat_map(region => region.cells)
   if painted.is_empty() { return [] }
 
@@ -39,8 +39,7 @@ fn traits_of(found: Regions, palette: Map<u8, Ink>) -> List<Traits> {
   corner = box.low.point() - 0.5
   extent = vec2(F64(box.width()), F64(box.height()))
   found.all.map(region => {
-    ink = palette.get(region.letter) else panic("a letter has no color")
-    (lightness, a, b) = ink.color.to_oklab()
+    (lightness, a, b) = typed.ink(region.letter).color.to_oklab()
     Traits {
       color: vec3(lightness, a, b),
       share: F64(region.cells.size) / F64(painted.size),

@@ -6,7 +6,7 @@ import ./sides { Side }
 // Names a region by its letter and its first cell, which a `pair` line would accept.
 pub fn region_name(typed: Scene, roles: Cast, side: Side, index: Size) -> Text {
   region = roles.regions.on(side).all[index]
-  ink = typed.palette.get(region.letter) else panic("a letter has no color")
+  ink = typed.ink(region.letter)
   first = region.cells[0]
   place = "{Char(region.letter)} at {first.x + 1},{first.y + 1}"
   if ink.label.is_empty() { place } else { "{ink.label} ({place})" }

@@ -14,6 +14,10 @@ pub data Landmark { cells: Both<Cell>, label: Text = "" }
 // The palette has every letter of both figures. It has `blank` only if a background was chosen.
 pub data Scene { palette: Map<u8, Ink>, figures: Both<Figure>, landmarks: List<Landmark> }
 
+pub fn Scene.ink(self, letter: u8) -> read Ink {
+  @palette.get(letter) else panic("a letter has no color")
+}
+
 // Something that's wrong with the file. The line is none if no one line is to blame.
 pub data Mistake { line: Int?, message: Text }
 
