@@ -1,24 +1,35 @@
-// The command: it reads a scene, and prints the frames and the report.
+// The command: it reads a scene, and prints or saves the frames and the report.
 import cli
 import io
 import system
 import ./cast
+import ./folder
 import ./grid
 import ./morph
+import ./pictures
 import ./report
 import ./scene
 import ./timing
 
 // Melts one typed figure into another.
 data Options {
-  scene: cli.File,                 // the file with the colors and the two figures
+  scene: cli.File,  // the file with the colors, the two figures and any pairs
+  out: cli.File?,  // the folder to save in. Without it, the frames are printed as letters
   frames: timing.FrameCount = 12,  // how many frames to make, counting both figures
+  format: folder.Format = :svg,  // how to save the frames
+  scale: pictures.Scale = 12,  // pixels along one side of a cell
 }
 
-Options is cli.Cli { scene as "SCENE", frames as "-n --frames N" }
+Options is cli.Cli {
+  scene as "SCENE",
+  out as "-o --out FOLDER",
+  frames as "-n --frames N",
+  format as "--format",
+  scale as "--scale N"
+}
 
 // The ways that a run can fail. Each one holds the message for the user.
-type Failure = bad_scene(Text) | read_failed(Text) | write_failed(Text)
+type Failure = bad_scene(Text) | bad_option(Text) | read_failed(Text) | write_failed(Text)
 
 fn read_scene(file: cli.File) -> scene.Scene {
   text = io.read_text(file.path()) catch e { fail Failure.read_failed("{e}") }
@@ -32,10 +43,23 @@ fn run(options: Options) {
   typed = read_scene(options.scene)
   roles = cast.of(typed)
   frames = morph.frames(typed, roles, options.frames)
-  io.with_stdout(add => {
-    for index, frame in frames { add("frame {index + 1}\n{grid.to_text(frame)}\n") }
-    add(report.text(typed, roles))
-  }) catch e {
+  summary = report.text(typed, roles)
+  {
+    if options.out is some(out) {
+      if folder.would_lose(out.path(), options.format, options.scene.path()) {
+        fail Failure.bad_option("saving in {out} would replace the scene itself")
+      }
+
+      style = folder.Style { format: options.format, scale: options.scale }
+      folder.save(out.path(), style, typed, frames, summary)
+      io.with_stdout(add => add(summary))
+    } else {
+      io.with_stdout(add => {
+        for index, frame in frames { add("frame {index + 1}\n{grid.to_text(frame)}\n") }
+        add(summary)
+      })
+    }
+  } catch io.Error(e) {
     fail Failure.write_failed("the output is incomplete: {e}")
   }
 }
@@ -50,7 +74,7 @@ fn main() -> u8 {
   run(options) catch failure {
     return match failure {
       :bad_scene(message) => report_error(1, message)
-      :read_failed(message) => report_error(2, message)
+      :bad_option(message) | :read_failed(message) => report_error(2, message)
       :write_failed(message) => report_error(3, message)
     }
   }

@@ -1,5 +1,5 @@
 // These tests run the real main on a simulated machine.
-import server/scenarios { CommandResult, run_command }
+import server/scenarios { CommandResult, read_file, read_file_bytes, run_command, write_file }
 
 const hop = """
   color G green body
@@ -38,5 +38,52 @@ test "a scene that's wrong or missing has its own exit code" with scenarios {
 
     expect run_command("x")
       == CommandResult { exit_code: 2, stderr: "melt: \"x\": no such file or folder\n" }
+  })
+}
+
+test "saves the frames in each format, and the report" with scenarios {
+  with_tool(() => {
+    expect run_command("hop -n 3 -o a/b") == CommandResult { stdout: hop_report }
+    expect read_file("a/b/report.txt") == hop_report
+    expect (read_file("a/b/frame-002.svg") else "").contains(`d="M2 0h2v1h-2z"`)
+
+    expect run_command("hop -n 3 -o a/b --format txt").exit_code == 0
+    expect read_file("a/b/frame-003.txt") == "....GG\n"
+
+    expect run_command("hop -n 3 -o a/b --format ppm --scale 1").exit_code == 0
+    expect read_file_bytes("a/b/frame-001.ppm")
+      == concat(["P6\n6 1\n255\n", [0, 128, 0, 0, 128, 0], [255; 12]])
+  })
+}
+
+test "a shorter run removes the extra frames of its format, and nothing else" with scenarios {
+  with_tool(() => {
+    expect run_command("hop -n 4 -o out").exit_code == 0
+    expect run_command("hop -n 4 -o out --format txt").exit_code == 0
+    write_file("out/frame-004-inked.svg", "mine")
+    expect run_command("hop -n 3 -o out").exit_code == 0
+    expect read_file("out/frame-003.svg") is not none and read_file("out/frame-004.svg") is none
+    expect read_file("out/frame-004.txt") is not none
+    expect read_file("out/frame-004-inked.svg") == "mine"
+  })
+}
+
+test "the scene is never saved over" with scenarios {
+  with_tool(() => {
+    name = each("report.txt", "frame-001.txt", "frame-099.txt")
+    write_file(name, hop)
+    expect run_command("{name} -o . --format txt") == CommandResult {
+      exit_code: 2,
+      stderr: "melt: saving in . would replace the scene itself\n",
+    }
+
+    expect read_file(name) == hop
+  })
+}
+
+test "a bad option exits with 2, and a folder that can't be written with 3" with scenarios {
+  with_tool(() => {
+    expect run_command("hop {each("-n 1", "-n 65536", "--scale 0", "--format gif")}").exit_code == 2
+    expect run_command("hop -o bad").exit_code == 3
   })
 }

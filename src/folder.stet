@@ -1,0 +1,57 @@
+// Saves the frames, and the files that go with them, in the folder that the user named.
+import io
+import ./grid { Grid }
+import ./pictures { Scale }
+import ./scene { Scene }
+
+pub type Format = svg | ppm | txt
+
+pub data Style { format: Format, scale: Scale }
+
+const report_name = "report.txt"
+
+fn frame_name(number: Int, format: Format) -> Text { "frame-{number.zero_pad(3)}.{format.name}" }
+
+// Returns the number of the frame that would be saved under this name.
+fn frame_number(name: Str, format: Format) -> Int? {
+  number = try (try name.strip_prefix("frame-")).cut('.').0.to_int()
+  if number >= 1 and name == frame_name(number, format) { number } else { none }
+}
+
+// Whether saving in the folder might replace or remove this file.
+pub fn would_lose(folder: Path, format: Format, file: Path) -> Bool {
+  if not io.exists(folder) { return false }
+  io.list_names(folder).any(name => {
+    is_ours = name == report_name or frame_number(name, format) is not none
+    is_ours and io.is_same_file("{folder}/{name}", file)
+  })
+}
+
+pub fn save(folder: Path, style: Style, typed: Scene, frames: [Grid<u8>], report: Str) {
+  io.make_folders(folder)
+  for index, letters in frames {
+    io.save_with("{folder}/{frame_name(index + 1, style.format)}", durable: false, add => {
+      match style.format {
+        :svg => add(pictures.svg(typed, letters, style.scale))
+        :ppm => pictures.write_ppm(typed, letters, style.scale, add)
+        :txt => add(grid.to_text(letters))
+      }
+    })
+  }
+
+  // Frames left by a longer run would play after the last figure.
+  for name in io.list_names(folder) {
+    if frame_number(name, style.format) is some(number) and number > frames.size {
+      io.remove("{folder}/{name}", durable: false)
+    }
+  }
+
+  io.save("{folder}/{report_name}", report, durable: false)
+}
+
+expect frame_number("frame-012.svg", :svg) == 12
+
+expect frame_number(
+  each("frame-12.svg", "frame-012.ppm", "frame-012.svg.bak", "frame-000.svg"),
+  :svg,
+) is none
