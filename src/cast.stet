@@ -1,5 +1,5 @@
 // The regions of a scene's two figures, and what becomes of each.
-import vectors { vec2, vec3 }
+import vectors { vec3 }
 import ./grid
 import ./matching { Link, Traits }
 import ./regions { Regions }
@@ -36,14 +36,12 @@ fn traits_of(found: Regions, typed: Scene) -> List<Traits> {
   if painted.is_empty() { return [] }
 
   box = grid.bounds(painted)
-  corner = box.low.point() - 0.5
-  extent = vec2(F64(box.width()), F64(box.height()))
   found.all.map(region => {
     (lightness, a, b) = typed.ink(region.letter).color.to_oklab()
     Traits {
       color: vec3(lightness, a, b),
       share: F64(region.cells.size) / F64(painted.size),
-      place: (grid.center(region.cells) - corner) / extent,
+      place: box.relative(grid.center(region.cells)),
     }
   })
 }

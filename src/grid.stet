@@ -51,6 +51,19 @@ pub fn flood<n>(
   reached
 }
 
+// Counts the steps from `start` to each cell of a shape that can be reached without leaving it.
+pub fn steps_from(start: Cell, shape: [Cell]) -> Map<Cell, Int> {
+  inside = Set.of(shape)
+  var steps = Map<Cell, Int>()
+  for cell in flood(start, Cell.neighbors, next => inside.has(next)) {
+    // The flood lists nearer cells first, so only the start has no neighbor that's been counted.
+    nearest = cell.neighbors().filter_map(next => steps.get(next)).min()
+    steps[cell] = if nearest is some(count) { count + 1 } else { 0 }
+  }
+
+  steps
+}
+
 pub fn mean(points: [Point]) -> Point {
   require points.size > 0
 
@@ -94,6 +107,11 @@ pub fn Bounds.grown(self, margin: Int) -> Bounds {
 
 pub fn Bounds.width(self) -> Int { @high.x - @low.x + 1 }
 pub fn Bounds.height(self) -> Int { @high.y - @low.y + 1 }
+
+// Returns how far across and down the rectangle a point is, from 0 to 1.
+pub fn Bounds.relative(self, point: Point) -> Point {
+  (point - @low.point() + 0.5) / vec2(F64(@width()), F64(@height()))
+}
 
 pub type Grid<T: Plain> { pub readonly width: Size, pub readonly rows: List<List<T>> }
   claim every row in @rows { row.size == @width }

@@ -19,6 +19,11 @@ test "a region with no partner shrinks away or grows in" {
   expect film(5, "....", "GGGG GGGG GGGG GGGG") == shrinking.reversed()
 }
 
+test "a region that splits is cut into pieces, which each go their own way" {
+  expect film(3, "....GGGGGG....", "GGGG........GG")[1] == "..GGGG....GG.."
+  expect film(3, "GGGG........GG", "....GGGGGG....")[1] == "..GGGG....GG.."
+}
+
 test "an eye moves across a face without leaving a hole" {
   expect film(3, "GGGGG GRGGG GGGGG", "GGGGG GGGRG GGGGG")[1] == "GGGGG GGRGG GGGGG"
 }

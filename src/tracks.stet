@@ -1,8 +1,10 @@
 // Turns matched regions into the pieces that move: one track for each link, and one for each region
 // that has no partner. From here on, cells are the stage's.
 import ./cast { Cast }
+import ./divide { Stake, divide }
 import ./field { Field }
-import ./grid { Cell }
+import ./grid { Cell, Point }
+import ./matching { Link }
 import ./scene { Scene }
 import ./sides { Both, Side }
 import ./stage
@@ -20,25 +22,86 @@ pub type Track = paired(Both<Piece>) | lone(Side, Piece)
 
 // The first tracks are those of the cast's links, in the same order.
 pub fn of(typed: Scene, roles: Cast) -> List<Track> {
+  bodies = Both.by(side => bodies_on_stage(typed, roles, side))
+  landmarks = roles.links.map(link => {
+    roles.landmarks_of(link, typed.landmarks)
+      .map(landmark => Both.by(side => stage.place(typed, side, landmark.cells.on(side))))
+  })
+
+  shares = Both.by(side => share_out(roles.links, landmarks, bodies, side))
+
   var tracks = List<Track>()
-  for link in roles.links {
-    tracks.push(:paired(Both.by(side => whole_piece(typed, roles, side, link.on(side)))))
+  for index, link in roles.links {
+    ends = Both.by(side => bodies.on(side)[link.on(side)].piece(shares.on(side)[index]))
+    tracks.push(:paired(ends))
   }
 
   for side in Side.all {
     for region in roles.loners(side) {
-      tracks.push(:lone(side, whole_piece(typed, roles, side, region)))
+      body = bodies.on(side)[region]
+      tracks.push(:lone(side, body.piece(body.cells)))
     }
   }
 
   tracks
 }
 
-fn whole_piece(typed: Scene, roles: Cast, side: Side, region: Size) -> Piece {
+// A region with all that's set into it.
+data Body { region: Size, letter: u8, cells: List<Cell> }
+
+fn bodies_on_stage(typed: Scene, roles: Cast, side: Side) -> List<Body> {
   found = roles.regions.on(side)
-  cells = found.body(region).map(cell => stage.place(typed, side, cell))
-  letter = found.all[region].letter
-  Piece { region, letter, distances: field.of(cells), body_size: cells.size, cells }
+  List.filled_by(found.all.size, region => Body {
+    region,
+    letter: found.all[region].letter,
+    cells: found.body(region).map(cell => stage.place(typed, side, cell)),
+  })
+}
+
+fn Body.piece(self, cells: [Cell]) -> Piece {
+  Piece {
+    region: @region,
+    letter: @letter,
+    cells,
+    distances: field.of(cells),
+    body_size: @cells.size,
+  }
+}
+
+// Returns each link's cells on one side: its region's body, or a part if the region has more links.
+fn share_out(
+  links: [Link],
+  landmarks: [List<Both<Cell>>],
+  bodies: Both<List<Body>>,
+  side: Side,
+) -> List<List<Cell>> {
+  var shares = links.map(link => bodies.on(side)[link.on(side)].cells)
+  indexes = List.filled_by(links.size, index => index)
+  for region, siblings in indexes.group_by(index => links[index].on(side)) {
+    if siblings.size == 1 { continue }
+
+    body = bodies.on(side)[region].cells
+    partners = siblings.map(index => bodies.on(side.other())[links[index].on(side.other())].cells)
+    spread = grid.bounds(partners.flat_map(partner => partner))
+    stakes = List.filled_by(siblings.size, sibling => {
+      marked = landmarks[siblings[sibling]].map(landmark => landmark.on(side))
+      place = spread.relative(grid.center(partners[sibling]))
+      Stake {
+        seeds: if marked.is_empty() { [cell_at(place, body)] } else { marked },
+        weight: F64(partners[sibling].size),
+      }
+    })
+
+    for sibling, piece in divide(body, stakes) { shares[siblings[sibling]] = piece }
+  }
+
+  shares
+}
+
+// Returns the shape's cell that's nearest to a place, which is relative to the shape's bounds.
+fn cell_at(place: Point, shape: [Cell]) -> Cell {
+  box = grid.bounds(shape)
+  shape.min_by(cell => (box.relative(cell.point()) - place).length()) else panic("a shape is empty")
 }
 
 // Returns the cell that's furthest from the outline.

@@ -1,0 +1,28 @@
+import ./regions
+import ./sketches { Sketch }
+
+test "pieces get their shares, around their seeds" {
+  body = List.filled_by(8, x => Cell { x, y: 0 })
+  stakes = [Stake { seeds: [body[0]], weight: 1.0 }, Stake { seeds: [body[7]], weight: 3.0 }]
+  expect divide(body, stakes).map(piece => piece.map(cell => cell.x))
+    == [[0, 1], [7, 6, 5, 4, 3, 2]]
+}
+
+test "pieces cover the body, hold their seeds and are each in one part" (
+  sketch: Sketch,
+  picks: [(u8, u8); 3],
+) {
+  region = regions.find(sketch.letters()).all.max_by(region => region.cells.size) else return
+  body = region.cells
+  stakes = picks.map(((a, b)) => Stake {
+    seeds: [body[Int(a) % body.size], body[Int(b) % body.size]],
+    weight: F64(a) + 1.0,
+  })
+
+  pieces = divide(body, stakes)
+  expect Set.of(pieces.flat_map(piece => piece)) == Set.of(body)
+  for index, piece in pieces {
+    expect stakes[index].seeds.all(seed => piece.has(seed))
+    expect grid.flood(piece[0], Cell.neighbors, cell => piece.has(cell)).size == piece.size
+  }
+}
