@@ -74,6 +74,13 @@ pub fn mean(points: [Point]) -> Point {
 
 pub fn center(cells: [Cell]) -> Point { mean(cells.map(cell => cell.point())) }
 
+// Returns the root mean square distance from a shape's center. Each cell counts as a square, so
+// even one cell has a radius.
+pub fn radius(cells: [Cell]) -> F64 {
+  middle = center(cells)
+  (cells.sum(cell => (cell.point() - middle).length_squared()) / F64(cells.size) + 1.0 / 6.0).sqrt()
+}
+
 // The smallest rectangle that holds some cells. Both corners are part of it.
 pub data Bounds { low: Cell, high: Cell }
 

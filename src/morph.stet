@@ -1,31 +1,36 @@
 // Draws the frames.
 import ./cast { Cast }
 import ./field { mix }
-import ./grid { Bounds, Cell, Grid, Point, blank }
+import ./grid { Bounds, Cell, Grid, blank }
+import ./pose { Pose }
 import ./pour { pour }
+import ./rig { Rig }
 import ./scene { Scene }
 import ./sides { Both, Side }
 import ./stage
 import ./timing { FrameCount, Time }
-import ./tracks { Piece, Track }
+import ./tracks { Piece }
 
 // What one track paints in one frame. Larger layers are painted first, so details end up on top.
 data Blob { layer: F64, cells: List<(Cell, u8)> }
 
 pub fn frames(typed: Scene, roles: Cast, count: FrameCount) -> List<Grid<u8>> {
-  all_tracks = tracks.of(typed, roles)
+  puppet = rig.of(typed, roles)
   List.filled_by(count, step => {
     if step == 0 { return stage.still(typed, :from) }
     if step == count - 1 { return stage.still(typed, :to) }
-    draw(typed, all_tracks, Time { step: u16(step), steps: u16(count - 1) })
+    draw(typed, puppet, Time { step: u16(step), steps: u16(count - 1) })
   })
 }
 
-fn draw(typed: Scene, all_tracks: [Track], time: Time) -> Grid<u8> {
+fn draw(typed: Scene, puppet: Rig, time: Time) -> Grid<u8> {
   var letters = Grid.filled_by(stage.width(typed), stage.height(typed), _ => blank)
   area = stage.area(typed)
-  blobs = all_tracks.map(track => match track {
-    :paired(ends) => paired_blob(ends, area, time)
+  blobs = List.filled_by(puppet.tracks.size, index => match puppet.tracks[index] {
+    :paired(ends, _) => {
+      path = puppet.warps[index] else panic("a paired track has no warp")
+      paired_blob(ends, pose.of(path, time), area, time)
+    }
     :lone(side, piece) => lone_blob(side, piece, area, time)
   })
 
@@ -36,17 +41,14 @@ fn draw(typed: Scene, all_tracks: [Track], time: Time) -> Grid<u8> {
   letters
 }
 
-// Slides both ends to the same place, and blends their distances from the outline.
-fn paired_blob(ends: Both<Piece>, area: Bounds, time: Time) -> Blob {
+// Warps both ends to the same place, and blends their distances from the outline.
+fn paired_blob(ends: Both<Piece>, place: Pose, area: Bounds, time: Time) -> Blob {
   progress = time.share(:to)
-  centers = Both.by(side => grid.center(ends.on(side).cells))
-  shifts = Both.by(side => centers.from.mix(centers.to, progress) - centers.on(side))
-  nearer: Side = if progress < 0.5 { :from } else { :to }
-  start = area.nearest(ends.on(nearer).core().point() + shifts.on(nearer))
+  springs = Side.all.map(side => place.carry(side, ends.on(side).core().point())) + place.points()
   size = time.paired_size(Both.by(side => ends.on(side).cells.size))
-  cells = pour(size, start, area, cell => {
-    distances = Both.by(side => ends.on(side).distances.at(cell.point() - shifts.on(side)))
-    mix(distances.from, distances.to, progress)
+  cells = pour(size, springs.map(point => area.nearest(point)), area, cell => {
+    sources = place.sources(cell.point())
+    mix(ends.from.distances.at(sources.from), ends.to.distances.at(sources.to), progress)
   })
 
   // Colors can't be mixed, so the new one spreads from the core outward.
@@ -67,6 +69,7 @@ fn lone_blob(side: Side, piece: Piece, area: Bounds, time: Time) -> Blob {
   scale = time.share(side)
   center = grid.center(piece.cells)
   start = area.nearest(center.mix(piece.core().point(), scale))
-  cells = pour(size, start, area, cell => piece.distances.at(center.mix(cell.point(), 1.0 / scale)))
+  cells =
+    pour(size, [start], area, cell => piece.distances.at(center.mix(cell.point(), 1.0 / scale)))
   Blob { layer: F64(size), cells: cells.map(cell => (cell, piece.letter)) }
 }

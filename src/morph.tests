@@ -12,6 +12,20 @@ test "a region travels, and keeps its shape" {
   expect film(3, "GG.... G..... GG....", "....GG ....G. ....GG")[1] == "..GG.. ..G... ..GG.."
 }
 
+// Returns a figure whose limb is in this column, on a body that's this many rows thick.
+fn limbed(column: Size, thickness: Size) -> Text {
+  limb = "{".".repeat(column - 1)}G{".".repeat(9 - column)} ".repeat(4)
+  limb + List.filled(thickness, "GGGGGGGGG").join(" ")
+}
+
+test "a limb slides along its body, and isn't shrunk in one place and grown in another" {
+  expect film(3, limbed(3, 4), limbed(7, 4))[1] == limbed(5, 4)
+}
+
+test "a landmark says which limb is which, where the body's ends look like limbs too" {
+  expect film(3, limbed(3, 2), limbed(7, 2), "pair 3,1 7,1")[1] == limbed(5, 2)
+}
+
 test "a region with no partner shrinks away or grows in" {
   shrinking = film(5, "GGGG GGGG GGGG GGGG", "....")
   expect shrinking.map(frame => frame.count("G")) == [16, 9, 4, 1, 0]
@@ -46,9 +60,9 @@ test "frames run from one figure to the other, in their colors" (
 // The end frames are copied. If the blend didn't agree with them, the animation would jump.
 test "the blend itself starts and ends at the figures" (sketch: SceneSketch) {
   typed = sketch.scene()
-  all_tracks = tracks.of(typed, cast.of(typed))
-  expect draw(typed, all_tracks, Time { step: 0, steps: 1 }) == stage.still(typed, :from)
-  expect draw(typed, all_tracks, Time { step: 1, steps: 1 }) == stage.still(typed, :to)
+  puppet = rig.of(typed, cast.of(typed))
+  expect draw(typed, puppet, Time { step: 0, steps: 1 }) == stage.still(typed, :from)
+  expect draw(typed, puppet, Time { step: 1, steps: 1 }) == stage.still(typed, :to)
 }
 
 test "a figure that becomes itself never changes" (sketch: Sketch, count: FewFrames) {

@@ -18,7 +18,7 @@ pub data Piece {
   body_size: Size,  // of the whole region
 }
 
-pub type Track = paired(Both<Piece>) | lone(Side, Piece)
+pub type Track = paired(ends: Both<Piece>, landmarks: List<Both<Cell>>) | lone(Side, Piece)
 
 // The first tracks are those of the cast's links, in the same order.
 pub fn of(typed: Scene, roles: Cast) -> List<Track> {
@@ -33,7 +33,7 @@ pub fn of(typed: Scene, roles: Cast) -> List<Track> {
   var tracks = List<Track>()
   for index, link in roles.links {
     ends = Both.by(side => bodies.on(side)[link.on(side)].piece(shares.on(side)[index]))
-    tracks.push(:paired(ends))
+    tracks.push(:paired(ends, landmarks[index]))
   }
 
   for side in Side.all {

@@ -1,0 +1,13 @@
+// Pours into one row, and returns the columns in the order that they filled.
+fn columns(count: Size, springs: [Int], levels: [F64]) -> List<Int> {
+  row = Bounds { low: Cell { x: 0, y: 0 }, high: Cell { x: levels.size - 1, y: 0 } }
+  pour(count, springs.map(x => Cell { x, y: 0 }), row, cell => levels[cell.x]).map(cell => cell.x)
+}
+
+test "cells run downhill, stay in the area, and don't jump a ridge" {
+  expect columns(4, [3], [-9.0, 5.0, 1.0, 2.0, 0.0]) == [3, 4, 2, 1]
+}
+
+test "a strand crosses a ridge to a spring before the rest overflows" {
+  expect columns(5, [0, 4], [-1.0, 5.0, 5.0, -0.5, -2.0, 0.5, 0.5]) == [4, 3, 2, 1, 0]
+}
