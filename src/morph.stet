@@ -67,7 +67,7 @@ fn lone_blob(side: Side, piece: Piece, area: Bounds, time: Time) -> Blob {
   if size == 0 { return Blob { layer: 0.0, cells: [] } }
 
   scale = time.share(side)
-  center = grid.center(piece.cells)
+  center = piece.center
   start = area.nearest(center.mix(piece.core().point(), scale))
   cells =
     pour(size, [start], area, cell => piece.distances.at(center.mix(cell.point(), 1.0 / scale)))

@@ -26,6 +26,16 @@ test "a landmark says which limb is which, where the body's ends look like limbs
   expect film(3, limbed(3, 2), limbed(7, 2), "pair 3,1 7,1")[1] == limbed(5, 2)
 }
 
+test "a bar swings, and a landmark says which way" {
+  flat = "..... ..... GGGGG ..... ....."
+  upright = "..G.. ..G.. ..G.. ..G.. ..G.."
+  (pair, slope) = each(("pair 1,3 3,1", "G. .G"), ("pair 1,3 3,5", ".G G."))
+  rows = film(3, flat, upright, pair)[1].words().list()
+
+  // Halfway, the bar lies along one diagonal, so look at the cells that are diagonal to its middle.
+  expect [rows[1], rows[3]].map(row => "{row[1..2]}{row[3..4]}").join(" ") == slope
+}
+
 test "a region with no partner shrinks away or grows in" {
   shrinking = film(5, "GGGG GGGG GGGG GGGG", "....")
   expect shrinking.map(frame => frame.count("G")) == [16, 9, 4, 1, 0]

@@ -3,21 +3,31 @@ import vectors { vec2 }
 import ./grid { Point }
 import ./sides { Both, Side }
 import ./timing { Time }
+import ./turn
 import ./warp { Warp }
+
+const origin: Point = vec2(0.0, 0.0)
 
 // A pin, and where it is in this frame.
 data Placed { ends: Both<Point>, blur: F64, now: Point }
 
-pub type Pose { pins: List<Placed> }
+// Each spin turns its figure's piece to the way that it faces in this frame.
+pub type Pose { spins: Both<Point>, pins: List<Placed> }
 
 pub fn of(path: Warp, time: Time) -> Pose {
-  Pose {
-    pins: path.pins.map(pin => Placed {
-      ends: pin.ends,
-      blur: pin.blur,
-      now: pin.ends.from.mix(pin.ends.to, time.share(:to)),
-    }),
+  progress = time.share(:to)
+  center = path.centers.from.mix(path.centers.to, progress)
+  spins = Both {
+    from: turn.spin(path.angle * progress),
+    to: turn.spin(path.angle * (progress - 1.0)),
   }
+
+  pins = path.pins.map(pin => {
+    arms = Both.by(side => (pin.ends.on(side) - path.centers.on(side)).rotate(spins.on(side)))
+    Placed { ends: pin.ends, blur: pin.blur, now: center + arms.from.mix(arms.to, progress) }
+  })
+
+  Pose { spins, pins }
 }
 
 pub fn Pose.points(self) -> List<Point> { @pins.map(pin => pin.now) }
@@ -29,27 +39,30 @@ fn influence(offset: Point, blur: F64) -> F64 {
   1.0 / (spread * spread)
 }
 
-// Returns where a point of one figure is in this frame.
-pub fn Pose.carry(self, side: Side, point: Point) -> Point {
-  var shift: Point = vec2(0.0, 0.0), total = 0.0
+// Averages the pins, giving most weight to those whose `place` is near the point.
+fn Pose.pin_near(self, point: Point, place: fn(Placed) -> Point) -> Placed {
+  var from = origin, to = origin, now = origin, total = 0.0
   for pin in @pins {
-    weight = influence(point - pin.ends.on(side), pin.blur)
-    shift += (pin.now - pin.ends.on(side)) * weight
+    weight = influence(point - place(pin), pin.blur)
+    from += pin.ends.from * weight
+    to += pin.ends.to * weight
+    now += pin.now * weight
     total += weight
   }
 
-  point + shift / total
+  Placed { ends: Both { from: from / total, to: to / total }, blur: 0.0, now: now / total }
+}
+
+// Returns where a point of one figure is in this frame.
+pub fn Pose.carry(self, side: Side, point: Point) -> Point {
+  near = @pin_near(point, pin => pin.ends.on(side))
+  near.now + (point - near.ends.on(side)).rotate(@spins.on(side))
 }
 
 // Returns where a point of this frame is in each figure.
 pub fn Pose.sources(self, point: Point) -> Both<Point> {
-  var from: Point = vec2(0.0, 0.0), to: Point = vec2(0.0, 0.0), total = 0.0
-  for pin in @pins {
-    weight = influence(point - pin.now, pin.blur)
-    from += (pin.ends.from - pin.now) * weight
-    to += (pin.ends.to - pin.now) * weight
-    total += weight
-  }
-
-  Both { from: point + from / total, to: point + to / total }
+  near = @pin_near(point, pin => pin.now)
+  Both.by(side => near.ends.on(side) + (point - near.now).rotate(inverse(@spins.on(side))))
 }
+
+fn inverse(spin: Point) -> Point { vec2(spin.x, -spin.y) / spin.length_squared() }

@@ -14,6 +14,8 @@ pub data Piece {
   region: Size,
   letter: u8,
   cells: List<Cell>,
+  center: Point,
+  radius: F64,
   distances: Field,
   body_size: Size,  // of the whole region
 }
@@ -63,6 +65,8 @@ fn Body.piece(self, cells: [Cell]) -> Piece {
     region: @region,
     letter: @letter,
     cells,
+    center: grid.center(cells),
+    radius: grid.radius(cells),
     distances: field.of(cells),
     body_size: @cells.size,
   }
@@ -103,6 +107,9 @@ fn cell_at(place: Point, shape: [Cell]) -> Cell {
   box = grid.bounds(shape)
   shape.min_by(cell => (box.relative(cell.point()) - place).length()) else panic("a shape is empty")
 }
+
+// Returns the way from the piece's center to a point, in units of its radius.
+pub fn Piece.offset(self, point: Point) -> Point { (point - @center) / @radius }
 
 // Returns the cell that's furthest from the outline.
 pub fn Piece.core(self) -> Cell {

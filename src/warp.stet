@@ -3,12 +3,14 @@ import graph
 import ./grid { Cell, Point }
 import ./sides { Both }
 import ./tracks { Piece }
+import ./turn { Guide }
 
 // A point of the first figure and where it ends up. The smaller its blur, which is in cells, the
 // more exactly the warp follows it.
 pub data Pin { ends: Both<Point>, blur: F64 }
 
-pub data Warp { pins: List<Pin> }
+// The piece turns by `angle` around its center, and the pins do the rest.
+pub data Warp { centers: Both<Point>, angle: F64, pins: List<Pin> }
 
 // Larger pieces are warped by patches of several cells, to keep the assignment quick.
 const max_patches = 200
@@ -21,6 +23,9 @@ const landmark_weight = 4.0
 const remoteness_weight = 16.0
 const thinness_weight = 32.0
 
+// A landmark pulls weakly on the turn, or raising one hand would tip the whole body over.
+const landmark_pull = 0.02
+
 // How many cells a patch's remoteness is measured from.
 const max_stations = 24
 
@@ -28,14 +33,17 @@ const max_stations = 24
 // whole moves as little as it can. That makes a limb flow to a limb, where a plain blend would
 // shrink one and grow the other.
 pub fn between(ends: Both<Piece>, landmarks: [Both<Cell>]) -> Warp {
+  marks = landmarks.map(landmark => Both.by(side => landmark.on(side).point()))
+  angle = turn.best_angle(ends, marks.map(mark => Guide { ends: mark, pull: landmark_pull }))
   count = min(min(ends.from.cells.size, ends.to.cells.size), max_patches)
   patches = Both.by(side => {
     patches_of(ends.on(side), count, landmarks.map(landmark => landmark.on(side)))
   })
 
+  spin = turn.spin(angle)
   var costs = List<F64>()
   for from in patches.from {
-    for to in patches.to { costs.push(effort(from, to)) }
+    for to in patches.to { costs.push(effort(from, to, spin)) }
   }
 
   blur = (F64(max(ends.from.cells.size, ends.to.cells.size)) / F64(count)).sqrt()
@@ -46,11 +54,8 @@ pub fn between(ends: Both<Piece>, landmarks: [Both<Cell>]) -> Warp {
     pins.push(Pin { ends: centers, blur })
   }
 
-  for landmark in landmarks {
-    pins.push(Pin { ends: Both.by(side => landmark.on(side).point()), blur: firm_blur })
-  }
-
-  Warp { pins }
+  for mark in marks { pins.push(Pin { ends: mark, blur: firm_blur }) }
+  Warp { centers: Both.by(side => ends.on(side).center), angle, pins }
 }
 
 // Some cells that move together. The distances are in units of the piece's radius.
@@ -63,8 +68,6 @@ data Patch {
 }
 
 fn patches_of(piece: Piece, count: Size, landmarks: [Cell]) -> List<Patch> {
-  center = grid.center(piece.cells)
-  radius = grid.radius(piece.cells)
   stations = cut_up(piece.cells, min(piece.cells.size, max_stations)).map(cells => {
     middle = grid.center(cells)
     cells.min_by(cell => (cell.point() - middle).length()) else panic("a patch is empty")
@@ -75,11 +78,12 @@ fn patches_of(piece: Piece, count: Size, landmarks: [Cell]) -> List<Patch> {
   to_landmarks = landmarks.map(landmark => grid.steps_from(landmark, piece.cells))
   cut_up(piece.cells, count).map(cells => Patch {
     center: grid.center(cells),
-    offset: (grid.center(cells) - center) / radius,
-    remoteness: to_stations.sum(steps => mean_walk(steps, cells)) / F64(stations.size) / radius,
+    offset: piece.offset(grid.center(cells)),
+    remoteness: to_stations.sum(steps => mean_walk(steps, cells)) / F64(stations.size)
+      / piece.radius,
     thinness: F64(cells.sum(cell => cell.neighbors().count(next => not inside.has(next))))
       / F64(8 * cells.size),
-    walks: to_landmarks.map(steps => mean_walk(steps, cells) / radius),
+    walks: to_landmarks.map(steps => mean_walk(steps, cells) / piece.radius),
   })
 }
 
@@ -103,8 +107,8 @@ fn cut_up(cells: [Cell], count: Int) -> List<List<Cell>> {
 
 // Remoteness and thinness send limbs to limbs. Comparing walks brings the whole leg along with a
 // paired toe, and keeps it in order.
-fn effort(from: Patch, to: Patch) -> F64 {
-  var total = (from.offset - to.offset).length_squared()
+fn effort(from: Patch, to: Patch, spin: Point) -> F64 {
+  var total = (from.offset.rotate(spin) - to.offset).length_squared()
   total += remoteness_weight * (from.remoteness - to.remoteness).powi(2)
   total += thinness_weight * (from.thinness - to.thinness).powi(2)
   for index, walk in from.walks { total += landmark_weight * (walk - to.walks[index]).powi(2) }
