@@ -19,19 +19,17 @@ pub fn frames(typed: Scene, roles: Cast, count: FrameCount) -> List<Grid<u8>> {
   List.filled_by(count, step => {
     if step == 0 { return stage.still(typed, :from) }
     if step == count - 1 { return stage.still(typed, :to) }
-    draw(typed, puppet, Time { step: u16(step), steps: u16(count - 1) })
+    draw(puppet, Time { step: u16(step), steps: u16(count - 1) })
   })
 }
 
-fn draw(typed: Scene, puppet: Rig, time: Time) -> Grid<u8> {
-  var letters = Grid.filled_by(stage.width(typed), stage.height(typed), _ => blank)
-  area = stage.area(typed)
-  blobs = List.filled_by(puppet.tracks.size, index => match puppet.tracks[index] {
-    :paired(ends, _) => {
-      path = puppet.warps[index] else panic("a paired track has no warp")
-      paired_blob(ends, pose.of(path, time), area, time)
-    }
-    :lone(side, piece) => lone_blob(side, piece, area, time)
+fn draw(puppet: Rig, time: Time) -> Grid<u8> {
+  area = puppet.area
+  var letters = Grid.filled_by(area.width(), area.height(), _ => blank)
+  poses = puppet.poses(time)
+  blobs = List.filled_by(poses.size, index => match puppet.tracks[index] {
+    :paired(ends, _) => paired_blob(ends, poses[index], area, time)
+    :lone(side, piece) => lone_blob(side, piece, poses[index], area, time)
   })
 
   for blob in blobs.sorted_by(blob => -blob.layer) {
@@ -61,15 +59,12 @@ fn paired_blob(ends: Both<Piece>, place: Pose, area: Bounds, time: Time) -> Blob
   }
 }
 
-// Scales the piece down toward its center.
-fn lone_blob(side: Side, piece: Piece, area: Bounds, time: Time) -> Blob {
+fn lone_blob(side: Side, piece: Piece, place: Pose, area: Bounds, time: Time) -> Blob {
   size = time.lone_size(piece.cells.size, side)
   if size == 0 { return Blob { layer: 0.0, cells: [] } }
 
-  scale = time.share(side)
-  center = piece.center
-  start = area.nearest(center.mix(piece.core().point(), scale))
+  spring = area.nearest(place.carry(side, piece.core().point()))
   cells =
-    pour(size, [start], area, cell => piece.distances.at(center.mix(cell.point(), 1.0 / scale)))
+    pour(size, [spring], area, cell => piece.distances.at(place.sources(cell.point()).on(side)))
   Blob { layer: F64(size), cells: cells.map(cell => (cell, piece.letter)) }
 }

@@ -71,8 +71,8 @@ test "frames run from one figure to the other, in their colors" (
 test "the blend itself starts and ends at the figures" (sketch: SceneSketch) {
   typed = sketch.scene()
   puppet = rig.of(typed, cast.of(typed))
-  expect draw(typed, puppet, Time { step: 0, steps: 1 }) == stage.still(typed, :from)
-  expect draw(typed, puppet, Time { step: 1, steps: 1 }) == stage.still(typed, :to)
+  expect draw(puppet, Time { step: 0, steps: 1 }) == stage.still(typed, :from)
+  expect draw(puppet, Time { step: 1, steps: 1 }) == stage.still(typed, :to)
 }
 
 test "a figure that becomes itself never changes" (sketch: Sketch, count: FewFrames) {

@@ -1,6 +1,6 @@
 // A warp at one moment: where its pins are, and so where every other point is.
 import vectors { vec2 }
-import ./grid { Point }
+import ./grid { Bounds, Point }
 import ./sides { Both, Side }
 import ./timing { Time }
 import ./turn
@@ -12,7 +12,7 @@ const origin: Point = vec2(0.0, 0.0)
 data Placed { ends: Both<Point>, blur: F64, now: Point }
 
 // Each spin turns its figure's piece to the way that it faces in this frame.
-pub type Pose { spins: Both<Point>, pins: List<Placed> }
+pub type Pose { progress: F64, spins: Both<Point>, pins: List<Placed> }
 
 pub fn of(path: Warp, time: Time) -> Pose {
   progress = time.share(:to)
@@ -27,7 +27,42 @@ pub fn of(path: Warp, time: Time) -> Pose {
     Placed { ends: pin.ends, blur: pin.blur, now: center + arms.from.mix(arms.to, progress) }
   })
 
-  Pose { spins, pins }
+  Pose { progress, spins, pins }
+}
+
+// The pose of a piece that's only scaled around its anchor, which has moved to `now`.
+pub fn scaled(anchor: Point, now: Point, scale: F64) -> Pose {
+  Pose {
+    progress: 0.0,  // Both ends are the same.
+    spins: Both.by(_ => vec2(scale, 0.0)),
+    pins: [Placed { ends: Both.by(_ => anchor), blur: 1.0, now }],
+  }
+}
+
+// Moves the pose so that each hinge is at the given point. Between hinges, it stretches.
+pub fn Pose.hung(self, hinges: [(Both<Point>, Point)]) -> Pose {
+  if hinges.is_empty() { return self }
+
+  pulls = hinges.map(((ends, goal)) => (@locate(ends), goal))
+  pins = @pins.map(pin => {
+    var shift = origin, total = 0.0
+    for (point, goal) in pulls {
+      weight = 1.0 / ((pin.now - point).length_squared() + 1.0)
+      shift += (goal - point) * weight
+      total += weight
+    }
+
+    Placed { ..pin, now: pin.now + shift / total }
+  })
+
+  Pose { ..self, pins }
+}
+
+// Squashes a limb that would swing off the stage.
+pub fn Pose.keep_within(edit self, area: Bounds) {
+  for edit pin in @pins {
+    pin.now = pin.now.max(area.low.point()).min(area.high.point())
+  }
 }
 
 pub fn Pose.points(self) -> List<Point> { @pins.map(pin => pin.now) }
@@ -57,6 +92,11 @@ fn Pose.pin_near(self, point: Point, place: fn(Placed) -> Point) -> Placed {
 pub fn Pose.carry(self, side: Side, point: Point) -> Point {
   near = @pin_near(point, pin => pin.ends.on(side))
   near.now + (point - near.ends.on(side)).rotate(@spins.on(side))
+}
+
+// Returns where a point that's known in both figures is in this frame.
+pub fn Pose.locate(self, ends: Both<Point>) -> Point {
+  @carry(:from, ends.from).mix(@carry(:to, ends.to), @progress)
 }
 
 // Returns where a point of this frame is in each figure.

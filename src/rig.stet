@@ -1,17 +1,119 @@
-// All of a scene's tracks, with how each one moves.
+// Ties the tracks together like a puppet, so that pieces that touch in both figures stay joined.
 import ./cast { Cast }
+import ./contacts { Contact }
+import ./grid { Bounds, Point }
+import ./pose { Pose }
 import ./scene { Scene }
-import ./tracks { Track }
-import ./warp { Warp }
+import ./sides { Both, Side }
+import ./stage
+import ./timing { Time }
+import ./tracks { Piece, Track }
+import ./warp { Joint, Warp }
 
-// A lone track has no warp.
-pub data Rig { tracks: List<Track>, warps: List<Warp?> }
+type Motion =
+  | warps(Warp, hinges: List<(Size, Both<Point>)>)  // and hangs from these other tracks
+  | scales(Side, anchor: Point, host: Size?)        // toward a point that its host carries along
+
+// The motions are by track, in an order where each comes after those that it hangs from.
+pub type Rig {
+  pub readonly tracks: List<Track>,
+  pub readonly area: Bounds,
+  motions: Map<Size, Motion>,
+}
+
+type Contacts = Both<List<Map<Size, Contact>>>
 
 pub fn of(typed: Scene, roles: Cast) -> Rig {
   all = tracks.of(typed, roles)
-  warps = all.map(track => {
-    if track is :paired(ends, landmarks) { some(warp.between(ends, landmarks)) } else { none }
+  touching = Both.by(side => contacts.find(all, side))
+  var motions = Map<Size, Motion>()
+  for index in hanging_order(all, touching) {
+    motions[index] = match all[index] {
+      :paired(ends, landmarks) => {
+        shared = joints_of(index, touching)
+        joints =
+          shared.map(((other, points)) => Joint { ends: points, is_hinge: motions.has(other) })
+        :warps(warp.between(ends, landmarks, joints), shared.filter(joint => motions.has(joint.0)))
+      }
+      :lone(side, piece) => lone_motion(side, piece, touching.on(side)[index], motions)
+    }
+  }
+
+  Rig { tracks: all, area: stage.area(typed), motions }
+}
+
+// Lists the tracks that touch this one in both figures, and where they do.
+fn joints_of(index: Size, touching: Contacts) -> List<(Size, Both<Point>)> {
+  touching.from[index].filter_map((other, from) => {
+    to = try touching.to[index].get(other)
+    (other, Both { from: from.point, to: to.point })
+  })
+}
+
+// Starts with the largest piece, and goes on to the largest that touches one that's been listed.
+// Pieces with a partner come first, since those without may not be there to hang from.
+fn hanging_order(all: [Track], touching: Contacts) -> List<Size> {
+  ranks = all.map(track => match track {
+    :paired(ends, _) => (false, -ends.from.cells.size - ends.to.cells.size)
+    :lone(_, piece) => (true, -piece.cells.size)
   })
 
-  Rig { tracks: all, warps }
+  var waiting = Heap<(Bool, Bool, Int, Size)>(), order = Set<Size>()
+  for index, (is_lone, rank) in ranks {
+    waiting.push((is_lone, true, rank, index), (a, b) => a < b)
+  }
+
+  while waiting.pop((a, b) => a < b) is some((_, _, _, index)) {
+    if order.has(index) { continue }
+    order.add(index)
+    for side in Side.all {
+      for other, _ in touching.on(side)[index] {
+        (is_lone, rank) = ranks[other]
+        if is_lone or touching.on(side.other())[index].has(other) {
+          waiting.push((is_lone, false, rank, other), (a, b) => a < b)
+        }
+      }
+    }
+  }
+
+  order.keys()
+}
+
+// A piece with no partner sinks into the neighbor that it touches most, or else into its own
+// center.
+fn lone_motion(
+  side: Side,
+  piece: Piece,
+  touching: Map<Size, Contact>,
+  placed: Map<Size, Motion>,
+) -> Motion {
+  hosts = touching.entry_list().filter(entry => placed.has(entry.key))
+  host = hosts.max_by(entry => entry.value.length) else return :scales(side, piece.center, none)
+  :scales(side, host.value.point, host.key)
+}
+
+// Returns each track's pose.
+pub fn Rig.poses(self, time: Time) -> List<Pose> {
+  var poses = Map<Size, Pose>()
+  for index, motion in @motions {
+    var next = match motion {
+      :warps(path, hinges) => {
+        pose.of(path, time)
+          .hung(hinges.map(((other, ends)) => (ends, posed(poses, other).locate(ends))))
+      }
+      :scales(side, anchor, host) => {
+        now = if host is some(other) { posed(poses, other).carry(side, anchor) } else { anchor }
+        pose.scaled(anchor, now, time.share(side))
+      }
+    }
+
+    next.keep_within(@area)
+    poses[index] = next
+  }
+
+  List.filled_by(@tracks.size, index => posed(poses, index))
+}
+
+fn posed(poses: Map<Size, Pose>, index: Size) -> read Pose {
+  poses.get(index) else panic("a track hangs from one that isn't posed yet")
 }

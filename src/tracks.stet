@@ -22,6 +22,13 @@ pub data Piece {
 
 pub type Track = paired(ends: Both<Piece>, landmarks: List<Both<Cell>>) | lone(Side, Piece)
 
+pub fn Track.piece(self, side: Side) -> read Piece? {
+  match self {
+    :paired(ends, _) => ends.on(side)
+    :lone(own_side, piece) => if own_side == side { piece } else { none }
+  }
+}
+
 // The first tracks are those of the cast's links, in the same order.
 pub fn of(typed: Scene, roles: Cast) -> List<Track> {
   bodies = Both.by(side => bodies_on_stage(typed, roles, side))

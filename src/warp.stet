@@ -9,6 +9,9 @@ import ./turn { Guide }
 // more exactly the warp follows it.
 pub data Pin { ends: Both<Point>, blur: F64 }
 
+// Where a piece touches another in both figures. It's a hinge if this piece hangs from the other.
+pub data Joint { ends: Both<Point>, is_hinge: Bool }
+
 // The piece turns by `angle` around its center, and the pins do the rest.
 pub data Warp { centers: Both<Point>, angle: F64, pins: List<Pin> }
 
@@ -23,8 +26,10 @@ const landmark_weight = 4.0
 const remoteness_weight = 16.0
 const thinness_weight = 32.0
 
-// A landmark pulls weakly on the turn, or raising one hand would tip the whole body over.
-const landmark_pull = 0.02
+// A limb turns to keep facing its hinge. Other points pull weakly on the turn, or raising one hand
+// would tip the whole body over.
+const hinge_pull = 0.15
+const weak_pull = 0.02
 
 // How many cells a patch's remoteness is measured from.
 const max_stations = 24
@@ -32,9 +37,14 @@ const max_stations = 24
 // Cuts both pieces into equal numbers of patches, and pins each to one of the other's so that the
 // whole moves as little as it can. That makes a limb flow to a limb, where a plain blend would
 // shrink one and grow the other.
-pub fn between(ends: Both<Piece>, landmarks: [Both<Cell>]) -> Warp {
+pub fn between(ends: Both<Piece>, landmarks: [Both<Cell>], joints: [Joint]) -> Warp {
   marks = landmarks.map(landmark => Both.by(side => landmark.on(side).point()))
-  angle = turn.best_angle(ends, marks.map(mark => Guide { ends: mark, pull: landmark_pull }))
+  guides = marks.map(mark => Guide { ends: mark, pull: weak_pull }) + joints.map(joint => Guide {
+    ends: joint.ends,
+    pull: if joint.is_hinge { hinge_pull } else { weak_pull },
+  })
+
+  angle = turn.best_angle(ends, guides)
   count = min(min(ends.from.cells.size, ends.to.cells.size), max_patches)
   patches = Both.by(side => {
     patches_of(ends.on(side), count, landmarks.map(landmark => landmark.on(side)))
@@ -55,6 +65,7 @@ pub fn between(ends: Both<Piece>, landmarks: [Both<Cell>]) -> Warp {
   }
 
   for mark in marks { pins.push(Pin { ends: mark, blur: firm_blur }) }
+  for joint in joints { pins.push(Pin { ends: joint.ends, blur: blur / 2.0 }) }
   Warp { centers: Both.by(side => ends.on(side).center), angle, pins }
 }
 

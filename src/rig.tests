@@ -1,0 +1,25 @@
+import ./morph
+import ./sketches { scene_of }
+
+// Whether every frame's painted cells all touch.
+fn holds_together(from: Str, to: Str) -> Bool {
+  typed = scene_of(from, to)
+  morph.frames(typed, cast.of(typed), 9).all(letters => {
+    painted = letters.cells().filter(cell => letters.at(cell) != grid.blank)
+    grid.flood(painted[0], grid.Cell.neighbors, cell => painted.has(cell)).size == painted.size
+  })
+}
+
+test "a hand stays on an arm that swings from its shoulder" {
+  empty = "............"
+  out =
+    "{empty} {empty} {empty} {empty} {empty} {empty} {empty} BBBRRRRRRRRG BBB......... BBB........."
+  up = "..G......... {"..R......... ".repeat(6)}BBB......... BBB......... BBB........."
+  expect holds_together(out, up)
+}
+
+test "a crown grows from a head that's moving, and sinks into one" {
+  bare = ".............. GGG........... GGG..........."
+  crowned = "...........RRR ...........GGG ...........GGG"
+  expect holds_together(bare, crowned) and holds_together(crowned, bare)
+}
