@@ -1,6 +1,7 @@
 // Draws the frames.
 import ./cast { Cast }
-import ./field { mix }
+import ./cracks
+import ./field { Field, mix }
 import ./grid { Bounds, Cell, Grid, blank }
 import ./pose { Pose }
 import ./pour { pour }
@@ -8,11 +9,9 @@ import ./rig { Rig }
 import ./scene { Scene }
 import ./sides { Both, Side }
 import ./stage
+import ./tide
 import ./timing { FrameCount, Time }
-import ./tracks { Piece }
-
-// What one track paints in one frame. Larger layers are painted first, so details end up on top.
-data Blob { layer: F64, cells: List<(Cell, u8)> }
+import ./tracks { Track }
 
 pub fn frames(typed: Scene, roles: Cast, count: FrameCount) -> List<Grid<u8>> {
   puppet = rig.of(typed, roles)
@@ -24,47 +23,71 @@ pub fn frames(typed: Scene, roles: Cast, count: FrameCount) -> List<Grid<u8>> {
 }
 
 fn draw(puppet: Rig, time: Time) -> Grid<u8> {
-  area = puppet.area
-  var letters = Grid.filled_by(area.width(), area.height(), _ => blank)
   poses = puppet.poses(time)
-  blobs = List.filled_by(poses.size, index => match puppet.tracks[index] {
-    :paired(ends, _) => paired_blob(ends, poses[index], area, time)
-    :lone(side, piece) => lone_blob(side, piece, poses[index], area, time)
+  owners = cracks.close(paint(puppet, poses, time), (index, cell) => {
+    // A lone piece fills no cracks, or it would grow while it should be shrinking.
+    puppet.tracks[index] is :paired(_, _)
+      and puppet.outlines is some(outlines)
+      and blend(outlines, poses[index], cell, time) < 0.0
   })
 
-  for blob in blobs.sorted_by(blob => -blob.layer) {
-    for (cell, letter) in blob.cells { letters.set(cell, letter) }
-  }
-
-  letters
-}
-
-// Warps both ends to the same place, and blends their distances from the outline.
-fn paired_blob(ends: Both<Piece>, place: Pose, area: Bounds, time: Time) -> Blob {
-  progress = time.share(:to)
-  springs = Side.all.map(side => place.carry(side, ends.on(side).core().point())) + place.points()
-  size = time.paired_size(Both.by(side => ends.on(side).cells.size))
-  cells = pour(size, springs.map(point => area.nearest(point)), area, cell => {
-    sources = place.sources(cell.point())
-    mix(ends.from.distances.at(sources.from), ends.to.distances.at(sources.to), progress)
+  changing = owners.cells().filter(cell => {
+    owners.at(cell) is some(index) and puppet.tracks[index].changes_color()
   })
 
-  // Colors can't be mixed, so the new one spreads from the core outward.
-  changed = (F64(size) * progress).round()
-  Blob {
-    layer: mix(F64(ends.from.body_size), F64(ends.to.body_size), progress),
-    cells: List.filled_by(size, index => {
-      (cells[index], if F64(index) < changed { ends.to.letter } else { ends.from.letter })
-    }),
+  changed = tide.reached(Set.of(changing), time)
+  Grid.filled_by(owners.width, owners.height(), cell => {
+    index = owners.at(cell) else return blank
+    puppet.tracks[index].letter(if changed.has(cell) { :to } else { :from })
+  })
+}
+
+// Returns the track that shows in each cell. Larger regions go down first, so details end up on
+// top.
+fn paint(puppet: Rig, poses: [Pose], time: Time) -> Grid<Size?> {
+  var owners = Grid.filled_by<Size?>(puppet.area.width(), puppet.area.height(), _ => none)
+  indexes = List.filled_by(poses.size, index => index)
+  for index in indexes.sorted_by(index => -bulk(puppet.tracks[index], time)) {
+    for cell in shape(puppet.tracks[index], poses[index], puppet.area, time) {
+      owners.set(cell, index)
+    }
+  }
+
+  owners
+}
+
+fn bulk(track: Track, time: Time) -> Int {
+  match track {
+    :paired(ends, _) => time.paired_size(Both.by(side => ends.on(side).body_size))
+    :lone(side, piece) => time.lone_size(piece.body_size, side)
   }
 }
 
-fn lone_blob(side: Side, piece: Piece, place: Pose, area: Bounds, time: Time) -> Blob {
-  size = time.lone_size(piece.cells.size, side)
-  if size == 0 { return Blob { layer: 0.0, cells: [] } }
+fn blend(fields: Both<Field>, place: Pose, cell: Cell, time: Time) -> F64 {
+  sources = place.sources(cell.point())
+  mix(fields.from.at(sources.from), fields.to.at(sources.to), time.share(:to))
+}
 
-  spring = area.nearest(place.carry(side, piece.core().point()))
-  cells =
-    pour(size, [spring], area, cell => piece.distances.at(place.sources(cell.point()).on(side)))
-  Blob { layer: F64(size), cells: cells.map(cell => (cell, piece.letter)) }
+// Warps a track's ends to the same place, and blends their distances from the outline.
+fn shape(track: Track, place: Pose, area: Bounds, time: Time) -> List<Cell> {
+  match track {
+    :paired(ends, _) => {
+      size = time.paired_size(Both.by(side => ends.on(side).cells.size))
+      fields = Both.by(side => ends.on(side).distances)
+      cores = Side.all.map(side => place.carry(side, ends.on(side).core().point()))
+      pour(
+        size,
+        (cores + place.points()).map(point => area.nearest(point)),
+        area,
+        cell => blend(fields, place, cell, time),
+      )
+    }
+    :lone(side, piece) => {
+      size = time.lone_size(piece.cells.size, side)
+      if size == 0 { return [] }
+
+      core = area.nearest(place.carry(side, piece.core().point()))
+      pour(size, [core], area, cell => piece.distances.at(place.sources(cell.point()).on(side)))
+    }
+  }
 }

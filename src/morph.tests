@@ -19,7 +19,11 @@ fn limbed(column: Size, thickness: Size) -> Text {
 }
 
 test "a limb slides along its body, and isn't shrunk in one place and grown in another" {
-  expect film(3, limbed(3, 4), limbed(7, 4))[1] == limbed(5, 4)
+  rows = film(3, limbed(3, 4), limbed(7, 4))[1].words().list()
+  expect rows[..3] == ["....G...."; 3] and rows[4..] == ["GGGGGGGGG"; 4]
+
+  // With no landmark, the limb's root is matched with the body's edge, and may lag by a cell.
+  expect rows[3].count("G") == 1 and rows[3][3..6].contains("G")
 }
 
 test "a landmark says which limb is which, where the body's ends look like limbs too" {
@@ -46,6 +50,15 @@ test "a region with no partner shrinks away or grows in" {
 test "a region that splits is cut into pieces, which each go their own way" {
   expect film(3, "....GGGGGG....", "GGGG........GG")[1] == "..GGGG....GG.."
   expect film(3, "GGGG........GG", "....GGGGGG....")[1] == "..GGGG....GG.."
+}
+
+test "a new color runs down from the top" {
+  expect film(4, "R R R", "B B B") == ["R R R", "B R R", "B B R", "B B B"]
+}
+
+test "no crack opens where a vanishing stripe was" {
+  wide = film(5, "RRRRR RRRRR GGGGG BBBBB BBBBB", "RRRRR RRRRR BBBBB BBBBB BBBBB")
+  expect wide.all(frame => not frame.contains("."))
 }
 
 test "an eye moves across a face without leaving a hole" {

@@ -2,12 +2,16 @@
 // and fade, so a set number of cells is poured into it, and they settle where it's lowest.
 import ./grid { Bounds, Cell }
 
-// A spring that's cut off behind a ridge is reached only if it's lower than the rim by this much.
-const strand_cost = 0.2
+// A spring counts as this much lower than it is, so limbs are reached before the rest fattens.
+const spring_depth = 0.3
 
-// Nor is it reached while the rim is lower than this. A typed shape's own cells are all lower, so
-// one that isn't blended yet comes out exactly.
-const lowest_strand_level = -0.25
+// No strand is run while the rim is lower than this. A typed shape's own cells are all lower once
+// they're on the rim, so one that isn't blended yet comes out exactly.
+const lowest_strand_level = -0.5
+
+// Each filled neighbor lowers a cell by this much, so that an edge fills in a run and not in teeth.
+// With a spring's depth, eight of these have to be under 1, the step across a typed outline.
+const cohesion = 0.05
 
 data Opening { level: F64, cell: Cell }
 
@@ -20,34 +24,62 @@ fn is_lower(a: Opening, b: Opening) -> Bool {
 pub fn pour(count: Size, springs: [Cell], area: Bounds, level: fn(Cell) -> F64) -> List<Cell> {
   require springs.all(spring => area.has(spring))
 
+  wet = Set.of(springs)
+  fill(count, springs, area, cell => level(cell) - if wet.has(cell) { spring_depth } else { 0.0 })
+}
+
+fn fill(count: Size, springs: [Cell], area: Bounds, level: fn(Cell) -> F64) -> List<Cell> {
   var rim = Heap<Opening>()
   for cell in springs {
-    rim.push(Opening { level: max(level(cell) + strand_cost, lowest_strand_level), cell }, is_lower)
+    rim.push(Opening { level: max(level(cell), lowest_strand_level), cell }, is_lower)
   }
 
-  start = springs.min_by(level) else panic("there's no spring")
-  var filled = Set<Cell>(), seen = Set<Cell>(), goal = start
+  var filled = Set<Cell>(), levels = Map<Cell, F64>()
+  var due: List<Cell> = [springs.min_by(level) else panic("there's no spring")]
   while filled.size < count {
-    while filled.has(goal) {
-      goal = (rim.pop(is_lower) else panic("the stage is too small")).cell
+    cell = due.pop() else {
+      lowest = rim.pop(is_lower) else panic("a piece is larger than the stage")
+      if not filled.has(lowest.cell) { due = strand(lowest.cell, filled, area, level) }
+      continue
     }
 
-    cell = next_toward(goal, filled)
     filled.add(cell)
     for next in cell.neighbors() {
-      if area.has(next) and not seen.has(next) {
-        seen.add(next)
-        rim.push(Opening { level: level(next), cell: next }, is_lower)
-      }
+      if filled.has(next) or not area.has(next) { continue }
+      edit lowered = levels.get_or_insert_by(next, () => level(next))
+      lowered -= cohesion
+      rim.push(Opening { level: lowered, cell: next }, is_lower)
     }
   }
 
   filled.keys()
 }
 
-// Returns the goal if it touches a filled cell or is the first, and otherwise a step on the way.
-fn next_toward(goal: Cell, filled: Set<Cell>) -> Cell {
-  if goal.neighbors().any(cell => filled.has(cell)) { return goal }
-  from = filled.keys().min_by(cell => (cell.point() - goal.point()).length()) else return goal
-  from.moved((goal.x - from.x).sign(), (goal.y - from.y).sign())
+// Returns the lowest way from a cell to one that touches the filled cells, which may be itself.
+fn strand(start: Cell, filled: Set<Cell>, area: Bounds, level: fn(Cell) -> F64) -> List<Cell> {
+  if start.neighbors().any(next => filled.has(next)) { return [start] }
+
+  var came_from = Map.of_pairs([(start, start)]), waiting = Heap<Opening>()
+  var here = Opening { level: 0.0, cell: start }
+  while not here.cell.neighbors().any(next => filled.has(next)) {
+    for next in here.cell.neighbors() {
+      if came_from.has(next) or not area.has(next) { continue }
+      came_from[next] = here.cell
+
+      // Every step costs a little, to keep the way short where it's level.
+      length = (next.point() - here.cell.point()).length()
+      climb = length * max(level(next) - lowest_strand_level, 0.01)
+      waiting.push(Opening { level: here.level + climb, cell: next }, is_lower)
+    }
+
+    here = waiting.pop(is_lower) else panic("nothing is filled")
+  }
+
+  var way: List<Cell> = [here.cell], cell = here.cell
+  while cell != start {
+    cell = came_from.get(cell) else panic("a step came from nowhere")
+    way.push(cell)
+  }
+
+  way.reversed()
 }

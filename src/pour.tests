@@ -11,3 +11,19 @@ test "cells run downhill, stay in the area, and don't jump a ridge" {
 test "a strand crosses a ridge to a spring before the rest overflows" {
   expect columns(5, [0, 4], [-1.0, 5.0, 5.0, -0.5, -2.0, 0.5, 0.5]) == [4, 3, 2, 1, 0]
 }
+
+test "a strand goes around a high ridge by a low one" {
+  area = Bounds { low: Cell { x: 0, y: 0 }, high: Cell { x: 2, y: 2 } }
+  levels = [[-2.0, 9.0, -1.0], [0.1, 9.0, 0.1], [9.0, 0.1, 9.0]]
+  cells = pour(5, [Cell { x: 0, y: 0 }, Cell { x: 2, y: 0 }], area, cell => levels[cell.y][cell.x])
+  expect cells.map(cell => (cell.x, cell.y)) == [(0, 0), (0, 1), (1, 2), (2, 1), (2, 0)]
+}
+
+test "an edge that's nearly level fills in one run" {
+  area = Bounds { low: Cell { x: 0, y: 0 }, high: Cell { x: 8, y: 1 } }
+  cells = pour(12, [Cell { x: 0, y: 1 }], area, cell => {
+    if cell.y == 1 { -1.0 } else { 0.01 * F64(cell.x % 2) }
+  })
+
+  expect grid.bounds(cells.filter(cell => cell.y == 0)).width() == 3
+}

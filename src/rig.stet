@@ -1,6 +1,7 @@
 // Ties the tracks together like a puppet, so that pieces that touch in both figures stay joined.
 import ./cast { Cast }
 import ./contacts { Contact }
+import ./field { Field }
 import ./grid { Bounds, Point }
 import ./pose { Pose }
 import ./scene { Scene }
@@ -18,6 +19,7 @@ type Motion =
 pub type Rig {
   pub readonly tracks: List<Track>,
   pub readonly area: Bounds,
+  pub readonly outlines: Both<Field>?,  // of the whole figures, unless one is all blank
   motions: Map<Size, Motion>,
 }
 
@@ -39,7 +41,13 @@ pub fn of(typed: Scene, roles: Cast) -> Rig {
     }
   }
 
-  Rig { tracks: all, area: stage.area(typed), motions }
+  Rig { tracks: all, area: stage.area(typed), outlines: outlines_of(all), motions }
+}
+
+fn outlines_of(all: [Track]) -> Both<Field>? {
+  cells = Both.by(side => all.flat_map(track => track.piece(side)?.cells else []))
+  if cells.from.is_empty() or cells.to.is_empty() { return none }
+  Both.by(side => field.of(cells.on(side)))
 }
 
 // Lists the tracks that touch this one in both figures, and where they do.

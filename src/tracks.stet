@@ -29,6 +29,16 @@ pub fn Track.piece(self, side: Side) -> read Piece? {
   }
 }
 
+// A lone track has the same letter all the way.
+pub fn Track.letter(self, side: Side) -> u8 {
+  match self {
+    :paired(ends, _) => ends.on(side).letter
+    :lone(_, piece) => piece.letter
+  }
+}
+
+pub fn Track.changes_color(self) -> Bool { @letter(:from) != @letter(:to) }
+
 // The first tracks are those of the cast's links, in the same order.
 pub fn of(typed: Scene, roles: Cast) -> List<Track> {
   bodies = Both.by(side => bodies_on_stage(typed, roles, side))
