@@ -1,5 +1,7 @@
 import ./sketches { SceneSketch, Sketch, scene_of }
 
+const frog: [u8] = embed "../examples/frog.scene"
+
 // Returns the links as "0>1 1>0", where regions are numbered in reading order.
 fn links(from: Str, to: Str, pairs: Str = "") -> Text {
   of(scene_of(from, to, pairs)).links.map(link => "{link.from}>{link.to}").join(" ")
@@ -68,4 +70,14 @@ test "a region with a landmark has just the partners that it was given" (sketch:
       ) == if marks.any(mark => partner.cells.has(mark.cells.on(side.other()))) { 1 } else { 0 }
     }
   }
+}
+
+test "without its pairs, the frog's parts still find sensible partners" {
+  unpaired = frog.utf8_lossy().lines().filter(line => not line.starts_with("pair")).join("\n")
+  cast = of(scene.parse(unpaired))
+  letters = cast.links.map(link => {
+    "{Char(cast.regions.from.all[link.from].letter)}{Char(cast.regions.to.all[link.to].letter)}"
+  })
+
+  expect ["GS", "DT", "WW", "KK", "MM", "CC"].all(pair => letters.has(pair))
 }

@@ -17,19 +17,22 @@ pub type Link = Both<Size>
 
 // Regions that are this unlike, or more, make a worse morph than one that shrinks and one that
 // grows.
-const too_unlike = 1.5
+const too_unlike = 2.0
 
 // How far a piece may be from the region that it breaks off, as a fraction of the figure.
 const piece_reach = 0.75
 
-// Color adds at most 1 and position at most 1.4, so neither can rule out a match by itself.
+// Color by itself adds at most 1 and position at most 1.4, so neither alone rules out a match.
 fn unlikeness(a: Traits, b: Traits) -> F64 {
   color = min(5.0 * (a.color - b.color).length(), 1.0)
-  size = 0.3 * (a.share / b.share).ln().abs()
+  size = 0.2 * (a.share / b.share).ln().abs()
 
   // The square makes two short trips cheaper than one long one, so neighbors keep their order.
   distance = (a.place - b.place).length() / F64(2).sqrt()
-  color + size + 0.7 * (distance + distance * distance)
+  trip = distance + distance * distance
+
+  // A region that keeps its color can be followed on a long trip, but one that doesn't can't.
+  color + size + (0.7 + 1.3 * color) * trip
 }
 
 pub fn is_linked(links: [Link], side: Side, region: Int) -> Bool {

@@ -59,7 +59,7 @@ fn paint(puppet: Rig, poses: [Pose], time: Time) -> Grid<Size?> {
 fn bulk(track: Track, time: Time) -> Int {
   match track {
     :paired(ends, _) => time.paired_size(Both.by(side => ends.on(side).body_size))
-    :lone(side, piece) => time.lone_size(piece.body_size, side)
+    :lone(_, piece) => piece.body_size  // Even while it's small, it stays under what's set into it.
   }
 }
 
