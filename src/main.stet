@@ -8,6 +8,7 @@ import ./grid
 import ./morph
 import ./pictures
 import ./report
+import ./rig
 import ./scene
 import ./timing
 
@@ -42,7 +43,7 @@ fn read_scene(file: cli.File) -> scene.Scene {
 fn run(options: Options) {
   typed = read_scene(options.scene)
   roles = cast.of(typed)
-  frames = morph.frames(typed, roles, options.frames)
+  frames = morph.frames(typed, rig.of(typed, roles), options.frames).map(frame => frame.letters)
   summary = report.text(typed, roles)
   {
     if options.out is some(out) {

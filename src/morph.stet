@@ -1,5 +1,4 @@
 // Draws the frames.
-import ./cast { Cast }
 import ./cracks
 import ./field { Field, mix }
 import ./grid { Bounds, Cell, Grid, blank }
@@ -13,16 +12,20 @@ import ./tide
 import ./timing { FrameCount, Time }
 import ./tracks { Track }
 
-pub fn frames(typed: Scene, roles: Cast, count: FrameCount) -> List<Grid<u8>> {
-  puppet = rig.of(typed, roles)
-  List.filled_by(count, step => {
-    if step == 0 { return stage.still(typed, :from) }
-    if step == count - 1 { return stage.still(typed, :to) }
-    draw(puppet, Time { step: u16(step), steps: u16(count - 1) })
-  })
+// What a frame shows, and the index of the track that each painted cell belongs to.
+pub data Frame { letters: Grid<u8>, owners: Grid<Size?> }
+
+pub fn frames(typed: Scene, puppet: Rig, count: FrameCount) -> List<Frame> {
+  var all =
+    List.filled_by(count, step => draw(puppet, Time { step: u16(step), steps: u16(count - 1) }))
+
+  // The blend gives these too, but a copy doesn't depend on any rounding.
+  all[0].letters = stage.still(typed, :from)
+  all[count - 1].letters = stage.still(typed, :to)
+  all
 }
 
-fn draw(puppet: Rig, time: Time) -> Grid<u8> {
+fn draw(puppet: Rig, time: Time) -> Frame {
   poses = puppet.poses(time)
   owners = cracks.close(paint(puppet, poses, time), (index, cell) => {
     // A lone piece fills no cracks, or it would grow while it should be shrinking.
@@ -36,10 +39,12 @@ fn draw(puppet: Rig, time: Time) -> Grid<u8> {
   })
 
   changed = tide.reached(Set.of(changing), time)
-  Grid.filled_by(owners.width, owners.height(), cell => {
+  letters = Grid.filled_by(owners.width, owners.height(), cell => {
     index = owners.at(cell) else return blank
     puppet.tracks[index].letter(if changed.has(cell) { :to } else { :from })
   })
+
+  Frame { letters, owners }
 }
 
 // Returns the track that shows in each cell. Larger regions go down first, so details end up on

@@ -1,11 +1,16 @@
+import ./cast
 import ./sketches { SceneSketch, Sketch, scene_of }
 
 type FewFrames = Int where 2 <= it <= 7
 
+fn letters_of(typed: Scene, count: FrameCount) -> List<Grid<u8>> {
+  frames(typed, rig.of(typed, cast.of(typed)), count).map(frame => frame.letters)
+}
+
 // Returns each frame with its rows separated by spaces.
 fn film(count: FrameCount, from: Str, to: Str, pairs: Str = "") -> List<Text> {
   typed = scene_of(from, to, pairs)
-  frames(typed, cast.of(typed), count).map(frame => grid.to_text(frame).lines().join(" "))
+  letters_of(typed, count).map(frame => grid.to_text(frame).lines().join(" "))
 }
 
 test "a region travels, and keeps its shape" {
@@ -70,7 +75,7 @@ test "frames run from one figure to the other, in their colors" (
   count: FewFrames,
 ) {
   typed = sketch.scene()
-  all = frames(typed, cast.of(typed), count)
+  all = letters_of(typed, count)
   expect all.size == count
   expect all[0] == stage.still(typed, :from) and all[count - 1] == stage.still(typed, :to)
 
@@ -84,11 +89,11 @@ test "frames run from one figure to the other, in their colors" (
 test "the blend itself starts and ends at the figures" (sketch: SceneSketch) {
   typed = sketch.scene()
   puppet = rig.of(typed, cast.of(typed))
-  expect draw(puppet, Time { step: 0, steps: 1 }) == stage.still(typed, :from)
-  expect draw(puppet, Time { step: 1, steps: 1 }) == stage.still(typed, :to)
+  expect draw(puppet, Time { step: 0, steps: 1 }).letters == stage.still(typed, :from)
+  expect draw(puppet, Time { step: 1, steps: 1 }).letters == stage.still(typed, :to)
 }
 
 test "a figure that becomes itself never changes" (sketch: Sketch, count: FewFrames) {
   typed = SceneSketch { from: sketch, to: sketch, picks: [] }.scene()
-  expect frames(typed, cast.of(typed), count).all(frame => frame == sketch.letters())
+  expect letters_of(typed, count).all(frame => frame == sketch.letters())
 }

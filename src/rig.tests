@@ -4,7 +4,8 @@ import ./sketches { scene_of }
 // Whether every frame's painted cells all touch.
 fn holds_together(from: Str, to: Str) -> Bool {
   typed = scene_of(from, to)
-  morph.frames(typed, cast.of(typed), 9).all(letters => {
+  morph.frames(typed, of(typed, cast.of(typed)), 9).all(frame => {
+    letters = frame.letters
     painted = letters.cells().filter(cell => letters.at(cell) != grid.blank)
     grid.flood(painted[0], grid.Cell.neighbors, cell => painted.has(cell)).size == painted.size
   })

@@ -1,0 +1,97 @@
+// Finds where pieces split, join, vanish and appear. It looks at the finished frames, so that a
+// mark is where the animator sees the thing happen.
+import graph
+import ./grid { Cell, Point }
+import ./morph { Frame }
+import ./sides { Side }
+import ./tracks { Track }
+
+// The side is the figure that has the region.
+pub table Kind | side: Side {
+  splits       | :from
+  joins        | :to
+  vanishes     | :from
+  appears      | :to
+}
+
+// The frame is the first that shows the change, counted from 0.
+pub data Event { frame: Size, kind: Kind, region: Size, place: Point }
+
+// Returns the events in the order that they happen.
+pub fn find(tracks: [Track], frames: [Frame]) -> List<Event> {
+  events = Side.all.flat_map(side => partings(tracks, frames, side) + endings(tracks, frames, side))
+  events.sorted_by(event => (event.frame, event.place.y, event.place.x))
+}
+
+// A join is a split played backward, and an appearance is a vanishing. So both are found by going
+// from the far end of the film toward the side's own figure, to the first sign of how it began.
+fn toward(side: Side, frames: [Frame]) -> List<Size> {
+  List.filled_by(frames.size, step => if side is :from { frames.size - 1 - step } else { step })
+}
+
+// Played forward, a loss shows one frame after the thing was last seen.
+fn first_frame_changed(side: Side, seen: Size) -> Size {
+  if side is :from { seen + 1 } else { seen }
+}
+
+fn endings(tracks: [Track], frames: [Frame], side: Side) -> List<Event> {
+  kind: Kind = if side is :from { :vanishes } else { :appears }
+  var events = Map<Size, Event>()
+  for seen in toward(side, frames) {
+    owners = frames[seen].owners
+    for owner, cells in owners.cells().group_by(cell => owners.at(cell)) {
+      index = owner else continue
+      if tracks[index] is :lone(own_side, piece) and own_side == side and not events.has(index) {
+        frame = first_frame_changed(side, seen)
+        events[index] = Event { frame, kind, region: piece.region, place: grid.center(cells) }
+      }
+    }
+  }
+
+  events.values()
+}
+
+// A region that's shared among several partners has one event fewer than it has pieces.
+fn partings(tracks: [Track], frames: [Frame], side: Side) -> List<Event> {
+  kind: Kind = if side is :from { :splits } else { :joins }
+  regions = tracks.map(track => track.piece(side)?.region)
+  var events = List<Event>(), together = graph.UnionFind.new()
+  for seen in toward(side, frames) {
+    for (one, other, region), cells in seams(frames[seen], regions) {
+      if together.union(one, other) {
+        frame = first_frame_changed(side, seen)
+        events.push(Event { frame, kind, region, place: grid.center(cells) })
+      }
+    }
+  }
+
+  // In a region with too few cells to go around, pieces hide each other, and show no seam.
+  frame = first_frame_changed(side, if side is :from { 0 } else { frames.size - 1 })
+  var first_tracks = Map<Size, Size>()
+  for index, track in tracks {
+    piece = track.piece(side) else continue
+    if together.union(first_tracks.get_or_insert(piece.region, index), index) {
+      events.push(Event { frame, kind, region: piece.region, place: piece.center })
+    }
+  }
+
+  events
+}
+
+// Finds where two tracks of one region touch in the same color, and so look like one piece.
+fn seams(frame: Frame, regions: [Size?]) -> Map<(Size, Size, Size), List<Cell>> {
+  var found = Map<(Size, Size, Size), List<Cell>>()
+  for cell in frame.owners.cells() {
+    one = frame.owners.at(cell) else continue
+    region = regions[one] else continue
+    for next in cell.neighbors() {
+      if frame.letters.get(next) != frame.letters.at(cell) { continue }
+      other = frame.owners.at(next) else continue
+      if one < other and regions[other] == region {
+        found.get_or_insert((one, other, region), []).extend([cell, next])
+      }
+    }
+  }
+
+  found
+}
