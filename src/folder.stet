@@ -1,8 +1,9 @@
 // Saves the frames, and the files that go with them, in the folder that the user named.
 import io
-import ./grid { Grid }
+import ./film { Film }
+import ./grid
 import ./pictures { Scale }
-import ./scene { Scene }
+import ./report
 
 pub type Format = svg | ppm | txt
 
@@ -27,13 +28,13 @@ pub fn would_lose(folder: Path, format: Format, file: Path) -> Bool {
   })
 }
 
-pub fn save(folder: Path, style: Style, typed: Scene, frames: [Grid<u8>], report: Str) {
+pub fn save(folder: Path, style: Style, shot: Film) {
   io.make_folders(folder)
-  for index, letters in frames {
+  for index, letters in shot.frames {
     io.save_with("{folder}/{frame_name(index + 1, style.format)}", durable: false, add => {
       match style.format {
-        :svg => add(pictures.svg(typed, letters, style.scale))
-        :ppm => pictures.write_ppm(typed, letters, style.scale, add)
+        :svg => add(pictures.svg(shot.typed, letters, style.scale))
+        :ppm => pictures.write_ppm(shot.typed, letters, style.scale, add)
         :txt => add(grid.to_text(letters))
       }
     })
@@ -41,12 +42,12 @@ pub fn save(folder: Path, style: Style, typed: Scene, frames: [Grid<u8>], report
 
   // Frames left by a longer run would play after the last figure.
   for name in io.list_names(folder) {
-    if frame_number(name, style.format) is some(number) and number > frames.size {
+    if frame_number(name, style.format) is some(number) and number > shot.frames.size {
       io.remove("{folder}/{name}", durable: false)
     }
   }
 
-  io.save("{folder}/{report_name}", report, durable: false)
+  io.save("{folder}/{report_name}", report.text(shot), durable: false)
 }
 
 expect frame_number("frame-012.svg", :svg) == 12

@@ -2,13 +2,11 @@
 import cli
 import io
 import system
-import ./cast
+import ./film
 import ./folder
 import ./grid
-import ./morph
 import ./pictures
 import ./report
-import ./rig
 import ./scene
 import ./timing
 
@@ -41,10 +39,8 @@ fn read_scene(file: cli.File) -> scene.Scene {
 }
 
 fn run(options: Options) {
-  typed = read_scene(options.scene)
-  roles = cast.of(typed)
-  frames = morph.frames(typed, rig.of(typed, roles), options.frames).map(frame => frame.letters)
-  summary = report.text(typed, roles)
+  shot = film.make(read_scene(options.scene), options.frames)
+  summary = report.text(shot)
   {
     if options.out is some(out) {
       if folder.would_lose(out.path(), options.format, options.scene.path()) {
@@ -52,11 +48,11 @@ fn run(options: Options) {
       }
 
       style = folder.Style { format: options.format, scale: options.scale }
-      folder.save(out.path(), style, typed, frames, summary)
+      folder.save(out.path(), style, shot)
       io.with_stdout(add => add(summary))
     } else {
       io.with_stdout(add => {
-        for index, frame in frames { add("frame {index + 1}\n{grid.to_text(frame)}\n") }
+        for index, frame in shot.frames { add("frame {index + 1}\n{grid.to_text(frame)}\n") }
         add(summary)
       })
     }

@@ -1,0 +1,22 @@
+// A whole morph, ready to be written out.
+import ./cast { Cast }
+import ./events { Event }
+import ./grid { Grid }
+import ./morph
+import ./rig
+import ./scene { Scene }
+import ./timing { FrameCount }
+
+pub data Film { typed: Scene, roles: Cast, frames: List<Grid<u8>>, events: List<Event> }
+
+pub fn make(typed: Scene, count: FrameCount) -> Film {
+  roles = cast.of(typed)
+  puppet = rig.of(typed, roles)
+  frames = morph.frames(typed, puppet, count)
+  Film {
+    typed,
+    roles,
+    events: events.find(puppet.tracks, frames),
+    frames: frames.map(frame => frame.letters),
+  }
+}
