@@ -4,12 +4,14 @@ import ./film { Film }
 import ./grid
 import ./pictures { Scale }
 import ./report
+import ./strip
 
 pub type Format = svg | ppm | txt
 
 pub data Style { format: Format, scale: Scale }
 
 const report_name = "report.txt"
+const strip_name = "strip.svg"
 
 fn frame_name(number: Int, format: Format) -> Text { "frame-{number.zero_pad(3)}.{format.name}" }
 
@@ -23,7 +25,7 @@ fn frame_number(name: Str, format: Format) -> Int? {
 pub fn would_lose(folder: Path, format: Format, file: Path) -> Bool {
   if not io.exists(folder) { return false }
   io.list_names(folder).any(name => {
-    is_ours = name == report_name or frame_number(name, format) is not none
+    is_ours = name == report_name or name == strip_name or frame_number(name, format) is not none
     is_ours and io.is_same_file("{folder}/{name}", file)
   })
 }
@@ -47,6 +49,7 @@ pub fn save(folder: Path, style: Style, shot: Film) {
     }
   }
 
+  io.save("{folder}/{strip_name}", strip.svg(shot), durable: false)
   io.save("{folder}/{report_name}", report.text(shot), durable: false)
 }
 

@@ -41,9 +41,10 @@ test "a scene that's wrong or missing has its own exit code" with scenarios {
   })
 }
 
-test "saves the frames in each format, and the report" with scenarios {
+test "saves the frames in each format, the strip and the report" with scenarios {
   with_tool(() => {
     expect run_command("hop -n 3 -o a/b") == CommandResult { stdout: hop_report }
+    expect (read_file("a/b/strip.svg") else "").contains("before into after")
     expect read_file("a/b/report.txt") == hop_report
     expect (read_file("a/b/frame-002.svg") else "").contains(`d="M2 0h2v1h-2z"`)
 
@@ -70,7 +71,7 @@ test "a shorter run removes the extra frames of its format, and nothing else" wi
 
 test "the scene is never saved over" with scenarios {
   with_tool(() => {
-    name = each("report.txt", "frame-001.txt", "frame-099.txt")
+    name = each("report.txt", "strip.svg", "frame-001.txt", "frame-099.txt")
     write_file(name, hop)
     expect run_command("{name} -o . --format txt") == CommandResult {
       exit_code: 2,
