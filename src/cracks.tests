@@ -13,3 +13,7 @@ test "narrow gaps close, and wide ones and open edges don't" {
 test "a gap stays open unless a piece beside it takes it to be solid" {
   expect closed("1.2.3", [1]) == "112.3"
 }
+
+test "a wider gap is a crack in a larger drawing" {
+  expect closed("1....2".pad_end(64, '.'), [1, 2]) == "111222".pad_end(64, '.')
+}
