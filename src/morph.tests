@@ -97,3 +97,42 @@ test "a figure that becomes itself never changes" (sketch: Sketch, count: FewFra
   typed = SceneSketch { from: sketch, to: sketch, picks: [] }.scene()
   expect letters_of(typed, count).all(frame => frame == sketch.letters())
 }
+
+test "a paired piece is always in one part, and never smaller than both its ends" (
+  sketch: SceneSketch,
+  step: FewFrames,
+) {
+  typed = sketch.scene()
+  puppet = rig.of(typed, cast.of(typed))
+  time = Time { step: u16(step - 1), steps: 7 }
+  for index, place in puppet.poses(time) {
+    :paired(ends, _) = puppet.tracks[index] else continue
+    cells = shape(puppet.tracks[index], place, puppet.area, time)
+    expect cells.size >= min(ends.from.cells.size, ends.to.cells.size)
+    expect grid.flood(cells[0], Cell.neighbors, cell => cells.has(cell)).size == cells.size
+  }
+}
+
+test "with nothing to become, each piece only shrinks, down to nothing" (sketch: Sketch) {
+  typed =
+    SceneSketch { from: sketch, to: Sketch { width: 1, paints: [:none_at_all] }, picks: [] }.scene()
+  puppet = rig.of(typed, cast.of(typed))
+  for index, track in puppet.tracks {
+    sizes = List.filled_by(5, step => {
+      time = Time { step: u16(4 - step), steps: 4 }
+      shape(track, puppet.poses(time)[index], puppet.area, time).size
+    })
+
+    expect sizes[0] == 0 and sizes.is_sorted()
+  }
+}
+
+const frog: [u8] = embed "../examples/frog.scene"
+
+test "every part of the frog that has a partner can be seen in every frame" {
+  typed = scene.parse(frog.utf8_lossy())
+  roles = cast.of(typed)
+  for frame in frames(typed, rig.of(typed, roles), 12) {
+    for index in 0..roles.links.size { expect frame.owners.rows.any(row => row.has(index)) }
+  }
+}
