@@ -5,11 +5,16 @@ import ./grid { Grid }
 import ./morph
 import ./rig
 import ./scene { Scene }
+import ./stage
 import ./timing { FrameCount }
 
 pub data Film { typed: Scene, roles: Cast, frames: List<Grid<u8>>, events: List<Event> }
 
 pub fn make(typed: Scene, count: FrameCount) -> Film {
+  claim result.frames.size == count
+  claim stage.shows(result.frames[0], typed.figures.from.letters)
+  claim stage.shows(result.frames[count - 1], typed.figures.to.letters)
+
   roles = cast.of(typed)
   puppet = rig.of(typed, roles)
   frames = morph.frames(typed, puppet, count)

@@ -41,13 +41,24 @@ pub fn is_linked(links: [Link], side: Side, region: Int) -> Bool {
 
 // Returns the links that were made by hand, and then automatic ones between the other regions.
 pub fn match_up(traits: Both<List<Traits>>, by_hand: [Link]) -> List<Link> {
+  claim every link in by_hand { result.has(link) }
+
+  // A region that was paired by hand gets no other partner.
+  claim every link in result {
+    by_hand.has(link) or every hand in by_hand { hand.from != link.from and hand.to != link.to }
+  }
+
   var links = List<Link>()
   for link in by_hand { links.push_unique(link) }
 
   free = Both.by(side => unlinked(traits.on(side).size, by_hand, side))
   var automatic = best_pairs(traits, free)
   for side in Side.all {
+    invariant is_among(automatic, free)
+
     for part in free.on(side) {
+      invariant is_among(automatic, free)
+
       if is_linked(automatic, side, part) { continue }
       if whole_for(part, side, traits, automatic) is some(whole) {
         automatic.push(Both.by(end => if end == side { part } else { whole }))
@@ -60,6 +71,12 @@ pub fn match_up(traits: Both<List<Traits>>, by_hand: [Link]) -> List<Link> {
 
 // Lists the regions on one side that are in none of the links.
 pub fn unlinked(region_count: Size, links: [Link], side: Side) -> List<Size> {
+  claim every region in 0..region_count {
+    result.has(region) == every link in links { link.on(side) != region }
+  }
+
+  claim every region in result { region < region_count }
+
   var regions = List<Size>()
   for region in 0..region_count {
     if not is_linked(links, side, region) { regions.push(region) }
@@ -68,8 +85,14 @@ pub fn unlinked(region_count: Size, links: [Link], side: Side) -> List<Size> {
   regions
 }
 
+spec fn is_among(links: [Link], free: Both<List<Size>>) -> Bool {
+  every link in links { free.from.has(link.from) and free.to.has(link.to) }
+}
+
 // Pairs free regions one to one, so that their total unlikeness is the least that it can be.
 fn best_pairs(traits: Both<List<Traits>>, free: Both<List<Size>>) -> List<Link> {
+  claim is_among(result, free)
+
   // The solver pairs all that it can. With costs capped at the limit, a hopeless pair costs the
   // same as no pair, and is dropped afterward.
   var costs = List<u32>()
@@ -82,6 +105,8 @@ fn best_pairs(traits: Both<List<Traits>>, free: Both<List<Size>>) -> List<Link> 
 
   var links = List<Link>()
   for row, choice in graph.min_cost_assignment(free.from.size, free.to.size, costs) {
+    invariant is_among(links, free)
+
     column = choice else continue
     link = Link { from: free.from[row], to: free.to[Int(column)] }
     if unlikeness(traits.from[link.from], traits.to[link.to]) < too_unlike { links.push(link) }
@@ -93,6 +118,10 @@ fn best_pairs(traits: Both<List<Traits>>, free: Both<List<Size>>) -> List<Link> 
 // A region that's left over may be a piece of one on the other side: the nearest of its color that
 // has size to spare for it.
 fn whole_for(part: Size, side: Side, traits: Both<List<Traits>>, links: [Link]) -> Size? {
+  claim if result is some(whole) {
+    any link in links { link.on(side.other()) == whole }
+  }
+
   piece = traits.on(side)[part]
   wholes = traits.on(side.other())
   var best: Size? = none, best_distance = piece_reach

@@ -16,6 +16,10 @@ import ./tracks { Track }
 pub data Frame { letters: Grid<u8>, owners: Grid<Size?> }
 
 pub fn frames(typed: Scene, puppet: Rig, count: FrameCount) -> List<Frame> {
+  claim result.size == count
+  claim stage.shows(result[0].letters, typed.figures.from.letters)
+  claim stage.shows(result[count - 1].letters, typed.figures.to.letters)
+
   var all =
     List.filled_by(count, step => draw(puppet, Time { step: u16(step), steps: u16(count - 1) }))
 

@@ -27,8 +27,26 @@ pub fn place(typed: Scene, side: Side, cell: Cell) -> Cell {
   cell.moved(offset.x, offset.y)
 }
 
+// The figure is there cell for cell, at the bottom and in the middle, and all else is blank.
+pub spec fn shows(frame: Grid<u8>, figure: Grid<u8>) -> Bool {
+  left = (frame.width - figure.width) / 2
+  top = frame.rows.size - figure.rows.size
+  frame.width >= figure.width and top >= 0 and every y in 0..frame.rows.size {
+    every x in 0..frame.width {
+      frame.rows[y][x]
+        == if y >= top and left <= x < left + figure.width {
+          figure.rows[y - top][x - left]
+        } else {
+          blank
+        }
+    }
+  }
+}
+
 // Returns the stage with one figure on it.
 pub fn still(typed: Scene, side: Side) -> Grid<u8> {
+  claim shows(result, typed.figures.on(side).letters)
+
   letters = typed.figures.on(side).letters
   offset = corner(typed, side)
   Grid.filled_by(width(typed), height(typed), cell => {

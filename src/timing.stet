@@ -16,14 +16,46 @@ pub fn Time.weight(self, side: Side) -> Int {
 pub fn Time.share(self, side: Side) -> F64 { F64(@weight(side)) / F64(@steps) }
 
 pub fn Time.paired_size(self, sizes: Both<Size>) -> Int {
+  // A piece with a partner can't fade away, or swell beyond both its ends.
+  claim min(sizes.from, sizes.to) <= result <= max(sizes.from, sizes.to)
+  claim if @step == 0 { result == sizes.from }
+  claim if @step == @steps { result == sizes.to }
+
   sizes.from + ((sizes.to - sizes.from) * Int(@step)) / Int(@steps)
 }
 
 // A piece with no partner loses width and height evenly, so its area goes by the square.
 pub fn Time.lone_size(self, size: Size, side: Side) -> Int {
+  // It's whole in its own figure's frame, and gone in the other's.
+  claim if @step == 0 {
+    result == if side is :from { size } else { 0 }
+  }
+
+  claim if @step == @steps {
+    result == if side is :to { size } else { 0 }
+  }
+
   weight = @weight(side)
   whole = Int(@steps) * Int(@steps)
   (size * weight * weight + whole / 2) / whole
+}
+
+// A piece that's shrinking away never grows, and one that's growing in never shrinks.
+pub proof fn lone_pieces_change_one_way(size: Size, earlier: Time, later: Time) {
+  require earlier.steps == later.steps and earlier.step <= later.step
+  claim later.lone_size(size, :from) <= earlier.lone_size(size, :from)
+  claim later.lone_size(size, :to) >= earlier.lone_size(size, :to)
+
+  whole = Int(later.steps) * Int(later.steps)
+  squares_keep_order(size, later.weight(:from), earlier.weight(:from), whole)
+  squares_keep_order(size, earlier.weight(:to), later.weight(:to), whole)
+}
+
+proof fn squares_keep_order(size: Int, low: Int, high: Int, whole: Int) {
+  require size >= 0, 0 <= low <= high, whole > 0
+  claim (size * low * low + whole / 2) / whole <= (size * high * high + whole / 2) / whole
+
+  prove size * low * low <= size * high * high
 }
 
 fn in_five_frames(size: fn(Time) -> Int) -> List<Int> {
