@@ -8,7 +8,14 @@ import ./sides { Both, Side }
 
 pub data Cast { regions: Both<Regions>, links: List<Link> }
 
+pub spec fn Cast.has_letters_of(self, typed: Scene) -> Bool {
+  (every region in @regions.from.all { typed.has_letter(region.letter) })
+    and every region in @regions.to.all { typed.has_letter(region.letter) }
+}
+
 pub fn of(typed: Scene) -> Cast {
+  claim result.has_letters_of(typed)
+
   found = Both.by(side => regions.find(typed.figures.on(side).letters))
   traits = Both.by(side => traits_of(found.on(side), typed))
   by_hand = typed.landmarks.map(landmark => link_of(landmark, found))

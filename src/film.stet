@@ -12,6 +12,7 @@ pub data Film { typed: Scene, roles: Cast, frames: List<Grid<u8>>, events: List<
 
 pub fn make(typed: Scene, count: FrameCount) -> Film {
   claim result.frames.size == count
+  claim every frame in result.frames { stage.keeps_to_colors(frame, typed) }
   claim stage.shows(result.frames[0], typed.figures.from.letters)
   claim stage.shows(result.frames[count - 1], typed.figures.to.letters)
 

@@ -161,6 +161,10 @@ pub fn Grid.cells(self) -> List<Cell> {
   cells
 }
 
+pub spec fn shows_letter(letters: Grid<u8>, letter: u8) -> Bool {
+  any row in letters.rows { row.has(letter) }
+}
+
 // Makes a grid of letters. Rows that are shorter than the longest end in blanks.
 pub fn of_rows(rows: [Str]) -> Grid<u8> {
   width = rows.map(row => row.size).max() else 0

@@ -16,7 +16,9 @@ import ./tracks { Track }
 pub data Frame { letters: Grid<u8>, owners: Grid<Size?> }
 
 pub fn frames(typed: Scene, puppet: Rig, count: FrameCount) -> List<Frame> {
+  proved require tracks.have_letters_of(puppet.tracks, typed)
   claim result.size == count
+  claim every frame in result { stage.keeps_to_colors(frame.letters, typed) }
   claim stage.shows(result[0].letters, typed.figures.from.letters)
   claim stage.shows(result[count - 1].letters, typed.figures.to.letters)
 
@@ -30,6 +32,10 @@ pub fn frames(typed: Scene, puppet: Rig, count: FrameCount) -> List<Frame> {
 }
 
 fn draw(puppet: Rig, time: Time) -> Frame {
+  claim every typed: Scene {
+    if tracks.have_letters_of(puppet.tracks, typed) { stage.keeps_to_colors(result.letters, typed) }
+  }
+
   poses = puppet.poses(time)
   owners = cracks.close(paint(puppet, poses, time), (index, cell) => {
     // A lone piece fills no cracks, or it would grow while it should be shrinking.

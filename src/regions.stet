@@ -8,6 +8,8 @@ pub data Region { letter: u8, cells: List<Cell> }
 pub data Regions { all: List<Region>, owners: Grid<Size?> }
 
 pub fn find(letters: Grid<u8>) -> Regions {
+  claim every region in result.all { grid.shows_letter(letters, region.letter) }
+
   var all = List<Region>()
   var owners = Grid.filled_by<Size?>(letters.width, letters.height(), _ => none)
   for first in letters.cells() {

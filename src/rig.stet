@@ -26,6 +26,9 @@ pub type Rig {
 type Contacts = Both<List<Map<Size, Contact>>>
 
 pub fn of(typed: Scene, roles: Cast) -> Rig {
+  proved require roles.has_letters_of(typed)
+  claim tracks.have_letters_of(result.tracks, typed)
+
   all = tracks.of(typed, roles)
   touching = Both.by(side => contacts.find(all, side))
   var motions = Map<Size, Motion>()

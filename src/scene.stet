@@ -14,6 +14,11 @@ pub data Landmark { cells: Both<Cell>, label: Text = "" }
 // The palette has every letter of both figures. It has `blank` only if a background was chosen.
 pub data Scene { palette: Map<u8, Ink>, figures: Both<Figure>, landmarks: List<Landmark> }
 
+// Whether either figure has a cell of this letter.
+pub spec fn Scene.has_letter(self, letter: u8) -> Bool {
+  grid.shows_letter(@figures.from.letters, letter) or grid.shows_letter(@figures.to.letters, letter)
+}
+
 pub fn Scene.ink(self, letter: u8) -> read Ink {
   @palette.get(letter) else panic("a letter has no color")
 }

@@ -43,9 +43,17 @@ pub spec fn shows(frame: Grid<u8>, figure: Grid<u8>) -> Bool {
   }
 }
 
+// Every cell is blank, or has a letter that's in one of the two figures.
+pub spec fn keeps_to_colors(frame: Grid<u8>, typed: Scene) -> Bool {
+  every row in frame.rows {
+    every letter in row { letter == blank or typed.has_letter(letter) }
+  }
+}
+
 // Returns the stage with one figure on it.
 pub fn still(typed: Scene, side: Side) -> Grid<u8> {
   claim shows(result, typed.figures.on(side).letters)
+  claim keeps_to_colors(result, typed)
 
   letters = typed.figures.on(side).letters
   offset = corner(typed, side)

@@ -39,8 +39,20 @@ pub fn Track.letter(self, side: Side) -> u8 {
 
 pub fn Track.changes_color(self) -> Bool { @letter(:from) != @letter(:to) }
 
+pub spec fn have_letters_of(tracks: [Track], typed: Scene) -> Bool {
+  every track in tracks {
+    match track {
+      :paired(ends, _) => typed.has_letter(ends.from.letter) and typed.has_letter(ends.to.letter)
+      :lone(_, piece) => typed.has_letter(piece.letter)
+    }
+  }
+}
+
 // The first tracks are those of the cast's links, in the same order.
 pub fn of(typed: Scene, roles: Cast) -> List<Track> {
+  proved require roles.has_letters_of(typed)
+  claim have_letters_of(result, typed)
+
   bodies = Both.by(side => bodies_on_stage(typed, roles, side))
   landmarks = roles.links.map(link => {
     roles.landmarks_of(link, typed.landmarks)
@@ -69,6 +81,9 @@ pub fn of(typed: Scene, roles: Cast) -> List<Track> {
 data Body { region: Size, letter: u8, cells: List<Cell> }
 
 fn bodies_on_stage(typed: Scene, roles: Cast, side: Side) -> List<Body> {
+  proved require roles.has_letters_of(typed)
+  claim every body in result { typed.has_letter(body.letter) }
+
   found = roles.regions.on(side)
   List.filled_by(found.all.size, region => Body {
     region,
