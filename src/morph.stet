@@ -85,6 +85,12 @@ fn blend(fields: Both<Field>, place: Pose, cell: Cell, time: Time) -> F64 {
 
 // Warps a track's ends to the same place, and blends their distances from the outline.
 fn shape(track: Track, place: Pose, area: Bounds, time: Time) -> List<Cell> {
+  claim if track is :paired(ends, _) {
+    result.size >= min(ends.from.cells.size, ends.to.cells.size)
+  }
+
+  claim if track is :lone(side, piece) { result.size == time.lone_size(piece.cells.size, side) }
+
   match track {
     :paired(ends, _) => {
       size = time.paired_size(Both.by(side => ends.on(side).cells.size))

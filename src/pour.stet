@@ -23,12 +23,15 @@ fn is_lower(a: Opening, b: Opening) -> Bool {
 // a thin strand to any other that would be left dry, so that no limb is dropped.
 pub fn pour(count: Size, springs: [Cell], area: Bounds, level: fn(Cell) -> F64) -> List<Cell> {
   require springs.all(spring => area.has(spring))
+  claim result.size == count
 
   wet = Set.of(springs)
   fill(count, springs, area, cell => level(cell) - if wet.has(cell) { spring_depth } else { 0.0 })
 }
 
 fn fill(count: Size, springs: [Cell], area: Bounds, level: fn(Cell) -> F64) -> List<Cell> {
+  claim result.size == count
+
   var rim = Heap<Opening>()
   for cell in springs {
     rim.push(Opening { level: max(level(cell), lowest_strand_level), cell }, is_lower)

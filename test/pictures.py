@@ -1,0 +1,92 @@
+#!/usr/bin/env python3
+# Runs the built program on the examples, and on a frog of 272 by 272 cells. It reads the saved
+# pictures back with parsers of its own, and compares them with what was typed.
+import os
+import pathlib
+import re
+import subprocess
+import xml.etree.ElementTree as xml
+
+EXAMPLES = pathlib.Path(__file__).resolve().parent.parent / "examples"
+SVG = "{http://www.w3.org/2000/svg}"
+NAMED_COLORS = {"white": "#ffffff"}
+FRAME_COUNT = 5
+
+
+def read_scene(text):
+    palette, figures = {".": "#ffffff"}, []
+    for words in map(str.split, text.splitlines()):
+        if words[:1] == ["color"]:
+            palette[words[1]] = NAMED_COLORS.get(words[2], words[2])
+        elif words[:1] == ["figure"]:
+            figures.append([])
+        elif len(words) == 1:
+            figures[-1].append(words[0])
+    return palette, figures
+
+
+def enlarged(text, times):
+    def cell(match):
+        return ",".join(str(int(number) * times) for number in match.groups())
+
+    lines = []
+    for line in text.splitlines():
+        if len(line.split()) == 1:
+            lines += ["".join(letter * times for letter in line)] * times
+        else:
+            lines.append(re.sub(r"(\d+),(\d+)", cell, line))
+    return "\n".join(lines)
+
+
+def read_ppm(path):
+    _, size, _, pixels = path.read_bytes().split(b"\n", 3)
+    width, height = map(int, size.split())
+    colors = ["#" + pixels[at : at + 3].hex() for at in range(0, len(pixels), 3)]
+    assert len(colors) == width * height
+    return [colors[y * width : (y + 1) * width] for y in range(height)]
+
+
+def read_svg(path):
+    root = xml.parse(path).getroot()
+    rows = [["#ffffff"] * int(root.get("width")) for _ in range(int(root.get("height")))]
+    for shape in root.iter(SVG + "path"):
+        for run in re.findall(r"M(\d+) (\d+)h(\d+)v1h-\3z", shape.get("d")):
+            x, y, length = map(int, run)
+            rows[y][x : x + length] = [shape.get("fill")] * length
+    return rows
+
+
+def on_stage(figure, width, height):
+    left = "." * ((width - len(figure[0])) // 2)
+    return ["." * width] * (height - len(figure)) + [(left + row).ljust(width, ".") for row in figure]
+
+
+def check(text):
+    pathlib.Path("scene").write_text(text)
+    palette, figures = read_scene(text)
+    width = max(len(figure[0]) for figure in figures)
+    height = max(len(figure) for figure in figures)
+    ends = [[[palette[c] for c in row] for row in on_stage(f, width, height)] for f in figures]
+    allowed = {color for end in ends for row in end for color in row}
+
+    films = []
+    for kind, read in [("ppm", read_ppm), ("svg", read_svg)]:
+        options = ["-o", "out", "-n", str(FRAME_COUNT), "--format", kind, "--scale", "1"]
+        subprocess.run([os.environ["PROGRAM"], "scene", *options], check=True, capture_output=True)
+        frames = [read(path) for path in sorted(pathlib.Path("out").glob("frame-*." + kind))]
+        assert len(frames) == FRAME_COUNT
+        assert [frames[0], frames[-1]] == ends
+        assert all(set(row) <= allowed for frame in frames for row in frame)
+        assert all(before != after for before, after in zip(frames, frames[1:]))
+        films.append(frames)
+    assert films[0] == films[1]
+
+    captions = [node.text for node in xml.parse("out/strip.svg").iter(SVG + "text")]
+    events = re.findall(r"cell \d+,\d+: (.*)", pathlib.Path("out/report.txt").read_text())
+    assert events == [caption for caption in captions if " at " in caption]
+
+
+check((EXAMPLES / "wave.scene").read_text())
+frog = (EXAMPLES / "frog.scene").read_text()
+check(frog)
+check(enlarged(frog, 8))
