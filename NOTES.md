@@ -7,6 +7,8 @@
 - "Override" is taken strictly: a region that holds a landmark gets no automatic partner at all. So
   if a frog is one green region, pairing only its toe with a boot sends the whole frog into the boot.
   More pairs share it out.
+- The spec gives no limits, and figures have none. The frame count and the scale are limited only by
+  their types, to 65,535 and 255.
 
 ## Rules that must always hold
 1. My first and last frames are the figures that I typed, cell for cell.
@@ -15,3 +17,21 @@
 4. A region with a partner travels to it. It doesn't fade away and come back.
 5. A region with no partner shrinks away or grows in, and the report names it.
 6. The strip marks each split, join and vanishing at the frame and the place where it happens.
+
+## Other rules that a user would notice
+- Size and position are compared relative to each figure's painted cells, and color as the eye sees it.
+  Color alone or position alone never rules out a match. Regions that differ in both may be left alone.
+- A region that's left over becomes a piece of an automatically matched one, if that has exactly its
+  color, is near it, and has size to spare. That's an automatic split or join.
+- Frames are evenly spaced in time, with no easing.
+- Where partners differ in color, the new color runs down the whole figure in one wave.
+- Smaller regions are drawn in front of larger ones.
+- A limb that would swing out of the frame is squashed against its edge. Extra dots give it room.
+- A region with no partner shrinks into, or grows from, the neighbor that it touches most.
+- A piece stays in one part on its way, by a thin strand if need be. Thin gaps between pieces are
+  filled, unless the figures have a gap there too.
+- A split is marked on the first frame from which the pieces never again touch in one color, and a join
+  on the first where they do. Unrelated pieces that only pass over each other get no mark.
+- The report's events give cells of the frame. Regions are named by cells of their own figure.
+- The command refuses to save if that would replace or remove the scene file.
+- The same scene and options always give the same files.
