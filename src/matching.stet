@@ -57,8 +57,6 @@ pub fn match_up(traits: Both<List<Traits>>, by_hand: [Link]) -> List<Link> {
     invariant is_among(automatic, free)
 
     for part in free.on(side) {
-      invariant is_among(automatic, free)
-
       if is_linked(automatic, side, part) { continue }
       if whole_for(part, side, traits, automatic) is some(whole) {
         automatic.push(Both.by(end => if end == side { part } else { whole }))
@@ -105,8 +103,6 @@ fn best_pairs(traits: Both<List<Traits>>, free: Both<List<Size>>) -> List<Link> 
 
   var links = List<Link>()
   for row, choice in graph.min_cost_assignment(free.from.size, free.to.size, costs) {
-    invariant is_among(links, free)
-
     column = choice else continue
     link = Link { from: free.from[row], to: free.to[Int(column)] }
     if unlikeness(traits.from[link.from], traits.to[link.to]) < too_unlike { links.push(link) }

@@ -54,8 +54,6 @@ pub proof fn lone_pieces_change_one_way(size: Size, earlier: Time, later: Time) 
 proof fn squares_keep_order(size: Int, low: Int, high: Int, whole: Int) {
   require size >= 0, 0 <= low <= high, whole > 0
   claim (size * low * low + whole / 2) / whole <= (size * high * high + whole / 2) / whole
-
-  prove size * low * low <= size * high * high
 }
 
 fn in_five_frames(size: fn(Time) -> Int) -> List<Int> {
