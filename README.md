@@ -37,7 +37,8 @@ the output couldn't be written.
     ..G..
     .G.G.
 
-    pair 1,3 2,5 toe to foot
+    pair 1,3 2,5 left toe to foot
+    pair 5,3 4,5 right toe to foot
 
 - `color LETTER COLOR [label]` takes any opaque CSS color that has no spaces in it. `color . COLOR`
   sets a background. Without one, blank cells are transparent in SVG and white in PPM.
