@@ -23,6 +23,6 @@ test "pieces cover the body, hold their seeds and are each in one part" (
   expect Set.of(pieces.flat_map(piece => piece)) == Set.of(body)
   for index, piece in pieces {
     expect stakes[index].seeds.all(seed => piece.has(seed))
-    expect grid.flood(piece[0], Cell.neighbors, cell => piece.has(cell)).size == piece.size
+    expect grid.flood(piece[0], :corners, cell => piece.has(cell)).size == piece.size
   }
 }

@@ -12,11 +12,10 @@ pub type Point = vectors.Vec2<F64>
 
 pub fn Cell.point(self) -> Point { vec2(F64(@x), F64(@y)) }
 
-// The four cells that share a side with this one.
-pub fn Cell.beside(self) -> [Cell; 4] { [@moved(0, -1), @moved(-1, 0), @moved(1, 0), @moved(0, 1)] }
-
 // The eight cells that touch this one at a side or a corner.
 pub fn Cell.neighbors(self) -> [Cell; 8] {
+  claim every cell: Cell { result.has(cell) == (touch(self, cell) and cell != self) }
+
   [
     @moved(0, -1),
     @moved(-1, 0),
@@ -31,31 +30,87 @@ pub fn Cell.neighbors(self) -> [Cell; 8] {
 
 pub fn Cell.moved(self, right: Int, down: Int) -> Cell { Cell { x: @x + right, y: @y + down } }
 
-// Lists the cells that can be reached from `start`, nearest first. `steps` gives the ways to move.
-pub fn flood<n>(
-  start: Cell,
-  steps: fn(Cell) -> [Cell; n],
-  can_enter: fn(Cell) -> Bool,
-) -> Set<Cell> {
-  var reached = Set.of([start]), waiting = Deque<Cell>()
-  waiting.push_back(start)
-  while waiting.pop_front() is some(cell) {
-    for next in steps(cell) {
-      if not reached.has(next) and can_enter(next) {
-        reached.add(next)
-        waiting.push_back(next)
+// The two cells are the same, or share a side or a corner.
+pub spec fn touch(a: Cell, b: Cell) -> Bool { -1 <= a.x - b.x <= 1 and -1 <= a.y - b.y <= 1 }
+
+// Each cell but the first touches an earlier one, so they're all in one part.
+pub spec fn is_one_part(cells: [Cell]) -> Bool {
+  every later in 1..cells.size {
+    any earlier in 0..later { touch(cells[earlier], cells[later]) }
+  }
+}
+
+// Whether a flood only crosses the sides of cells, or their corners too.
+pub type Reach = sides | corners
+
+// Lists the cells that can be reached from `start`, nearest first.
+pub fn flood(start: Cell, reach: Reach, can_enter: fn(Cell) -> Bool) -> List<Cell> {
+  claim result.size > 0 and result[0] == start and is_one_part(result)
+  claim every at in 1..result.size { can_enter(result[at]) }
+  claim if reach is :corners {
+    every cell in result {
+      every next: Cell {
+        if touch(cell, next) and can_enter(next) { result.has(next) }
       }
     }
   }
 
+  var reached: List<Cell> = [start], seen = Set.of([start]), done = 0
+  while done < reached.size {
+    invariant 0 <= done <= reached.size and reached.size > 0 and reached[0] == start
+    invariant every cell: Cell { seen.has(cell) == reached.has(cell) }
+    invariant is_one_part(reached)
+    invariant every at in 1..reached.size { can_enter(reached[at]) }
+    invariant if reach is :corners {
+      every at in 0..done {
+        every next: Cell {
+          if touch(reached[at], next) and can_enter(next) { seen.has(next) }
+        }
+      }
+    }
+
+    spec before = reached
+    spec seen_before = seen
+    here = reached[done]
+    around = here.neighbors()
+    for tried, next in around {
+      invariant before.is_prefix_of(reached)
+      invariant is_one_part(reached)
+      invariant every cell: Cell { seen.has(cell) == reached.has(cell) }
+      invariant every cell: Cell {
+        if seen_before.has(cell) { seen.has(cell) }
+      }
+
+      invariant if reach is :corners {
+        every at in 0..tried {
+          if can_enter(around[at]) { seen.has(around[at]) }
+        }
+      }
+
+      if reach is :sides and next.x != here.x and next.y != here.y { continue }
+      if not seen.has(next) and can_enter(next) {
+        seen.add(next)
+        proof one_more_cell(reached, done, next)
+        reached.push(next)
+      }
+    }
+
+    done += 1
+  }
+
   reached
+}
+
+proof fn one_more_cell(cells: [Cell], at: Int, next: Cell) {
+  require is_one_part(cells), 0 <= at < cells.size, touch(cells[at], next)
+  claim is_one_part(cells + [next])
 }
 
 // Counts the steps from `start` to each cell of a shape that can be reached without leaving it.
 pub fn steps_from(start: Cell, shape: [Cell]) -> Map<Cell, Int> {
   inside = Set.of(shape)
   var steps = Map<Cell, Int>()
-  for cell in flood(start, Cell.neighbors, next => inside.has(next)) {
+  for cell in flood(start, :corners, next => inside.has(next)) {
     // The flood lists nearer cells first, so only the start has no neighbor that's been counted.
     nearest = cell.neighbors().filter_map(next => steps.get(next)).min()
     steps[cell] = if nearest is some(count) { count + 1 } else { 0 }
@@ -147,15 +202,31 @@ pub fn Grid.get(self, cell: Cell) -> T? {
 
 pub fn Grid.set(edit self, cell: Cell, value: T) {
   require @has(cell)
+  claim @width == old @width and @rows.size == old @rows.size
+  claim every other: Cell {
+    if @has(other) {
+      identical(@at(other), if other == cell { value } else { (old self).at(other) })
+    }
+  }
 
   @rows[cell.y][cell.x] = value
 }
 
 // Lists every cell, in reading order.
 pub fn Grid.cells(self) -> List<Cell> {
+  claim every cell: Cell { result.has(cell) == @has(cell) }
+
   var cells = List<Cell>()
   for y in 0..@rows.size {
-    for x in 0..@width { cells.push(Cell { x, y }) }
+    invariant every cell: Cell { cells.has(cell) == (@has(cell) and cell.y < y) }
+
+    for x in 0..@width {
+      invariant every cell: Cell {
+        cells.has(cell) == (@has(cell) and (cell.y < y or (cell.y == y and cell.x < x)))
+      }
+
+      cells.push(Cell { x, y })
+    }
   }
 
   cells

@@ -109,7 +109,7 @@ test "a paired piece is always in one part, and never smaller than both its ends
     :paired(ends, _) = puppet.tracks[index] else continue
     cells = shape(puppet.tracks[index], place, puppet.area, time)
     expect cells.size >= min(ends.from.cells.size, ends.to.cells.size)
-    expect grid.flood(cells[0], Cell.neighbors, cell => cells.has(cell)).size == cells.size
+    expect grid.flood(cells[0], :corners, cell => cells.has(cell)).size == cells.size
   }
 }
 

@@ -7,21 +7,99 @@ pub data Region { letter: u8, cells: List<Cell> }
 // A figure's regions in reading order, and the index of the one that each cell belongs to.
 pub data Regions { all: List<Region>, owners: Grid<Size?> }
 
+// The cells have one letter and are in one part, and no more of that letter touch them.
+pub spec fn Region.is_in(self, letters: Grid<u8>) -> Bool {
+  @letter != blank and @cells.size > 0 and grid.is_one_part(@cells) and every cell in @cells {
+    letters.get(cell) == @letter and every next: Cell {
+      if grid.touch(cell, next) and letters.get(next) == @letter { @cells.has(next) }
+    }
+  }
+}
+
+// Each painted cell is in just one region, which is its owner.
+pub spec fn Regions.make_up(self, letters: Grid<u8>) -> Bool {
+  (every region in @all { region.is_in(letters) })
+    and (every index, region in @all {
+      every cell in region.cells { @owner(cell) == index }
+    })
+    and every cell: Cell {
+      if @owner(cell) is some(index) {
+        index < @all.size and @all[index].cells.has(cell)
+      } else {
+        (letters.get(cell) else blank) == blank
+      }
+    }
+}
+
+fn region_at(first: Cell, letters: Grid<u8>) -> Region {
+  require letters.has(first), letters.at(first) != blank
+  claim result.is_in(letters) and result.cells[0] == first
+
+  letter = letters.at(first)
+  Region { letter, cells: grid.flood(first, :corners, cell => letters.get(cell) == letter) }
+}
+
 pub fn find(letters: Grid<u8>) -> Regions {
+  claim result.make_up(letters)
   claim every region in result.all { grid.shows_letter(letters, region.letter) }
 
   var all = List<Region>()
   var owners = Grid.filled_by<Size?>(letters.width, letters.height(), _ => none)
-  for first in letters.cells() {
-    letter = letters.at(first)
-    if letter == blank or owners.at(first) is not none { continue }
+  cells = letters.cells()
+  for done, first in cells {
+    invariant owners.width == letters.width and owners.rows.size == letters.rows.size
+    invariant every region in all { region.is_in(letters) }
+    invariant every index, region in all {
+      every cell in region.cells { owners.has(cell) and owners.at(cell) == index }
+    }
 
-    cells = grid.flood(first, Cell.neighbors, cell => letters.get(cell) == letter).keys()
-    for cell in cells { owners.set(cell, all.size) }
-    all.push(Region { letter, cells })
+    invariant every cell: Cell {
+      if owners.has(cell) and owners.at(cell) is some(index) {
+        index < all.size and all[index].cells.has(cell)
+      }
+    }
+
+    invariant every at in 0..done {
+      letters.at(cells[at]) == blank or owners.at(cells[at]) is not none
+    }
+
+    if letters.at(first) == blank or owners.at(first) is not none { continue }
+
+    region = region_at(first, letters)
+    prove every other in all {
+      every cell in region.cells { not other.cells.has(cell) }
+    } by {
+      stays_outside(region, other, letters, region.cells.size)
+    }
+
+    prove every cell in region.cells { owners.has(cell) and owners.at(cell) is none }
+
+    spec before = owners
+    for count, cell in region.cells {
+      invariant owners.width == letters.width and owners.rows.size == letters.rows.size
+      invariant every other: Cell {
+        if owners.has(other) {
+          owners.at(other)
+            == if region.cells[..count].has(other) { some(all.size) } else { before.at(other) }
+        }
+      }
+
+      owners.set(cell, all.size)
+    }
+
+    all.push(region)
   }
 
   Regions { all, owners }
+}
+
+// A region that starts outside another never enters it, as its first `count` cells show.
+proof fn stays_outside(one: Region, other: Region, letters: Grid<u8>, count: Int) {
+  require one.is_in(letters), other.is_in(letters), not other.cells.has(one.cells[0])
+  require 1 <= count <= one.cells.size
+  claim every at in 0..count { not other.cells.has(one.cells[at]) }
+
+  if count > 1 { stays_outside(one, other, letters, count - 1) }
 }
 
 // Returns a region's cells, and those of the regions that are set into it, as an eye is into a
@@ -29,15 +107,11 @@ pub fn find(letters: Grid<u8>) -> Regions {
 pub fn Regions.body(self, index: Size) -> List<Cell> {
   cells = @all[index].cells
   box = grid.bounds(cells).grown(1)
-  outside = grid.flood(box.low, Cell.beside, cell => box.has(cell) and @owner(cell) != index)
+  outside = grid.flood(box.low, :sides, cell => box.has(cell) and @owner(cell) != index)
 
   // A region can slip out between two cells that only touch at a corner, and then it isn't set in.
   exposed = Set.of(outside.filter_map(cell => @owner(cell)))
-  grid
-    .flood(cells[0], Cell.neighbors, cell => {
-      @owner(cell) is some(other) and not exposed.has(other)
-    })
-    .keys()
+  grid.flood(cells[0], :corners, cell => { @owner(cell) is some(other) and not exposed.has(other) })
 }
 
 fn Regions.owner(self, cell: Cell) -> Size? { try @owners.get(cell) }

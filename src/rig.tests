@@ -7,7 +7,7 @@ fn holds_together(from: Str, to: Str) -> Bool {
   morph.frames(typed, of(typed, cast.of(typed)), 9).all(frame => {
     letters = frame.letters
     painted = letters.cells().filter(cell => letters.at(cell) != grid.blank)
-    grid.flood(painted[0], grid.Cell.neighbors, cell => painted.has(cell)).size == painted.size
+    grid.flood(painted[0], :corners, cell => painted.has(cell)).size == painted.size
   })
 }
 
