@@ -13,24 +13,72 @@ pub spec fn Cast.has_letters_of(self, typed: Scene) -> Bool {
     and every region in @regions.to.all { typed.has_letter(region.letter) }
 }
 
+// The regions are those of the scene's figures, and each link is between two of them.
+pub spec fn Cast.is_of(self, typed: Scene) -> Bool {
+  @regions.from.make_up(typed.figures.from.letters)
+    and @regions.to.make_up(typed.figures.to.letters)
+    and every link in @links {
+      link.from < @regions.from.all.size and link.to < @regions.to.all.size
+    }
+}
+
+// The link's region in one figure has the landmark's cell there.
+pub spec fn Cast.holds(self, link: Link, side: Side, landmark: Landmark) -> Bool {
+  all = @regions.on(side).all
+  link.on(side) < all.size and all[link.on(side)].cells.has(landmark.cells.on(side))
+}
+
+pub spec fn Cast.pairs(self, link: Link, landmark: Landmark) -> Bool {
+  @holds(link, :from, landmark) and @holds(link, :to, landmark)
+}
+
+// Each landmark's two regions are linked, and a region that holds one has no link but those.
+pub spec fn Cast.obeys(self, landmarks: [Landmark]) -> Bool {
+  (every landmark in landmarks {
+    any link in @links { @pairs(link, landmark) }
+  })
+    and every link in @links {
+      every landmark in landmarks {
+        if @holds(link, :from, landmark) or @holds(link, :to, landmark) {
+          any cause in landmarks { @pairs(link, cause) }
+        }
+      }
+    }
+}
+
 pub fn of(typed: Scene) -> Cast {
+  claim result.is_of(typed) and result.obeys(typed.landmarks)
   claim result.has_letters_of(typed)
 
   found = Both.by(side => regions.find(typed.figures.on(side).letters))
   traits = Both.by(side => traits_of(found.on(side), typed))
-  by_hand = typed.landmarks.map(landmark => link_of(landmark, found))
+  var by_hand = List<Link>()
+  for done, landmark in typed.landmarks {
+    invariant by_hand.size == done
+      and every at in 0..done { is_link_of(by_hand[at], typed.landmarks[at], found) }
+
+    by_hand.push(link_of(landmark, found))
+  }
+
   Cast { links: matching.match_up(traits, by_hand), regions: found }
 }
 
 fn link_of(landmark: Landmark, found: Both<Regions>) -> Link {
+  claim is_link_of(result, landmark, found)
+
   Both.by(side => {
-    found.on(side).owners.at(landmark.cells.on(side)) else panic("a landmark is on a blank cell")
+    found.on(side).owner(landmark.cells.on(side)) else panic("a landmark is on a blank cell")
   })
+}
+
+fn is_link_of(link: Link, landmark: Landmark, found: Both<Regions>) -> Bool {
+  found.from.owner(landmark.cells.from) == link.from
+    and found.to.owner(landmark.cells.to) == link.to
 }
 
 // Returns the landmarks that made a link. An automatic link has none.
 pub fn Cast.landmarks_of(self, link: Link, landmarks: [Landmark]) -> List<Landmark> {
-  landmarks.filter(landmark => link_of(landmark, @regions) == link)
+  landmarks.filter(landmark => is_link_of(link, landmark, @regions))
 }
 
 // Lists the regions that have no partner.
@@ -39,6 +87,8 @@ pub fn Cast.loners(self, side: Side) -> List<Size> {
 }
 
 fn traits_of(found: Regions, typed: Scene) -> List<Traits> {
+  claim result.size <= found.all.size
+
   painted = found.all.flat_map(region => region.cells)
   if painted.is_empty() { return [] }
 

@@ -8,10 +8,17 @@ import ./scene { Scene }
 import ./stage
 import ./timing { FrameCount }
 
-pub data Film { typed: Scene, roles: Cast, frames: List<Grid<u8>>, events: List<Event> }
+// Only `make` can build one, so these claims hold for whatever the command prints or saves.
+pub type Film {
+  pub readonly typed: Scene,
+  pub readonly roles: Cast,
+  pub readonly frames: List<Grid<u8>>,
+  pub readonly events: List<Event>,
+}
+  claim @roles.is_of(@typed) and @roles.obeys(@typed.landmarks)
 
 pub fn make(typed: Scene, count: FrameCount) -> Film {
-  claim result.frames.size == count
+  claim identical(result.typed, typed) and result.frames.size == count
   claim every frame in result.frames { stage.keeps_to_colors(frame, typed) }
   claim stage.shows(result.frames[0], typed.figures.from.letters)
   claim stage.shows(result.frames[count - 1], typed.figures.to.letters)

@@ -48,6 +48,10 @@ pub fn match_up(traits: Both<List<Traits>>, by_hand: [Link]) -> List<Link> {
     by_hand.has(link) or every hand in by_hand { hand.from != link.from and hand.to != link.to }
   }
 
+  claim every link in result {
+    by_hand.has(link) or (link.from < traits.from.size and link.to < traits.to.size)
+  }
+
   var links = List<Link>()
   for link in by_hand { links.push_unique(link) }
 

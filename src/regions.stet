@@ -114,4 +114,4 @@ pub fn Regions.body(self, index: Size) -> List<Cell> {
   grid.flood(cells[0], :corners, cell => { @owner(cell) is some(other) and not exposed.has(other) })
 }
 
-fn Regions.owner(self, cell: Cell) -> Size? { try @owners.get(cell) }
+pub fn Regions.owner(self, cell: Cell) -> Size? { try @owners.get(cell) }
