@@ -78,6 +78,12 @@ fn is_link_of(link: Link, landmark: Landmark, found: Both<Regions>) -> Bool {
 
 // Returns the landmarks that made a link. An automatic link has none.
 pub fn Cast.landmarks_of(self, link: Link, landmarks: [Landmark]) -> List<Landmark> {
+  claim every landmark in landmarks {
+    if @pairs(link, landmark) { result.has(landmark) }
+  }
+
+  claim every landmark in result { landmarks.has(landmark) and @pairs(link, landmark) }
+
   landmarks.filter(landmark => is_link_of(link, landmark, @regions))
 }
 

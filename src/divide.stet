@@ -10,15 +10,30 @@ data Growth { stake: Stake, cells: List<Cell>, rim: Heap<(Int, Int, Int)> }
 // Returns a piece for each stake, which together cover the body. Each piece's cells all touch, so
 // pieces overlap where one's seeds can only be joined across another's.
 pub fn divide(body: [Cell], stakes: [Stake]) -> List<List<Cell>> {
+  claim result.size == stakes.size
+  claim every index, stake in stakes {
+    every seed in stake.seeds { result[index].has(seed) }
+  }
+
   var free = Set.of(body), growths = List<Growth>()
-  for stake in stakes {
+  for done, stake in stakes {
+    invariant growths.size == done and have_seeds(growths, stakes)
+
     var growth = Growth { stake, cells: [], rim: Heap() }
-    for cell in join_up(stake.seeds, body) { growth.annex(cell, edit free) }
+    path = join_up(stake.seeds, body).keys()
+    for count, cell in path {
+      invariant growth.cells == path[..count]
+
+      growth.annex(cell, edit free)
+    }
+
     growths.push(growth)
   }
 
   // The piece that's furthest below its share always goes next.
   while not free.is_empty() {
+    invariant growths.size == stakes.size and have_seeds(growths, stakes)
+
     edit growth = growths.min_by(
       each => (each.rim.is_empty(), F64(each.cells.size) / each.stake.weight)
     ) else panic("a region has no stakes")
@@ -29,7 +44,15 @@ pub fn divide(body: [Cell], stakes: [Stake]) -> List<List<Cell>> {
   growths.map(growth => growth.cells)
 }
 
+spec fn have_seeds(growths: [Growth], stakes: [Stake]) -> Bool {
+  growths.size <= stakes.size and every index, growth in growths {
+    every seed in stakes[index].seeds { growth.cells.has(seed) }
+  }
+}
+
 fn Growth.annex(edit self, cell: Cell, edit free: Set<Cell>) {
+  claim @cells == old @cells + [cell]
+
   _ = free.swap_remove(cell)
   @cells.push(cell)
   for next in cell.neighbors() {
@@ -41,13 +64,20 @@ fn Growth.annex(edit self, cell: Cell, edit free: Set<Cell>) {
 
 // Returns the seeds, and a shortest path through the body from each to the first.
 fn join_up(seeds: [Cell], body: [Cell]) -> Set<Cell> {
+  claim every seed in seeds { result.has(seed) }
+
   var path = Set.of([seeds[0]])
   if seeds.size == 1 { return path }
 
   steps = grid.steps_from(seeds[0], body)
-  for seed in seeds {
+  for done, seed in seeds {
+    invariant every at in 0..done { path.has(seeds[at]) }
+
     var cell = seed
     while not path.has(cell) {
+      invariant every at in 0..done { path.has(seeds[at]) }
+      invariant cell == seed or path.has(seed)
+
       path.add(cell)
       cell = cell.neighbors().min_by(next => steps.get(next) else Int.max_value())
         else panic("a cell has no neighbors")

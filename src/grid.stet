@@ -101,6 +101,20 @@ pub fn flood(start: Cell, reach: Reach, can_enter: fn(Cell) -> Bool) -> List<Cel
   reached
 }
 
+// What has a part's first cell, and each cell that touches one it has, has the first `count` too.
+pub proof fn spreads_through(part: [Cell], reached: [Cell], count: Int) {
+  require is_one_part(part), 1 <= count <= part.size, reached.has(part[0])
+  require every cell in reached {
+    every next in part {
+      if touch(cell, next) { reached.has(next) }
+    }
+  }
+
+  claim every at in 0..count { reached.has(part[at]) }
+
+  if count > 1 { spreads_through(part, reached, count - 1) }
+}
+
 proof fn one_more_cell(cells: [Cell], at: Int, next: Cell) {
   require is_one_part(cells), 0 <= at < cells.size, touch(cells[at], next)
   claim is_one_part(cells + [next])
@@ -141,6 +155,7 @@ pub data Bounds { low: Cell, high: Cell }
 
 pub fn bounds(cells: [Cell]) -> Bounds {
   require cells.size > 0
+  claim every cell in cells { result.has(cell) }
 
   var low = cells[0], high = cells[0]
   for cell in cells {

@@ -5,7 +5,16 @@ import ./grid { Cell, Grid, blank }
 pub data Region { letter: u8, cells: List<Cell> }
 
 // A figure's regions in reading order, and the index of the one that each cell belongs to.
-pub data Regions { all: List<Region>, owners: Grid<Size?> }
+pub type Regions { pub readonly all: List<Region>, owners: Grid<Size?> }
+  claim every region in @all { grid.is_one_part(region.cells) }
+
+  // So no cell is in two regions.
+  claim every index, region in @all {
+    every cell in region.cells { @owners.get(cell) is some(owner) and owner == index }
+  }
+  claim every cell: Cell {
+    if @owners.get(cell) is some(some(index)) { index < @all.size and @all[index].cells.has(cell) }
+  }
 
 // The cells have one letter and are in one part, and no more of that letter touch them.
 pub spec fn Region.is_in(self, letters: Grid<u8>) -> Bool {
@@ -16,19 +25,11 @@ pub spec fn Region.is_in(self, letters: Grid<u8>) -> Bool {
   }
 }
 
-// Each painted cell is in just one region, which is its owner.
+// These are the figure's regions, and no painted cell is left out.
 pub spec fn Regions.make_up(self, letters: Grid<u8>) -> Bool {
-  (every region in @all { region.is_in(letters) })
-    and (every index, region in @all {
-      every cell in region.cells { @owner(cell) == index }
-    })
-    and every cell: Cell {
-      if @owner(cell) is some(index) {
-        index < @all.size and @all[index].cells.has(cell)
-      } else {
-        (letters.get(cell) else blank) == blank
-      }
-    }
+  (every region in @all { region.is_in(letters) }) and every cell: Cell {
+    @owner(cell) is not none or (letters.get(cell) else blank) == blank
+  }
 }
 
 fn region_at(first: Cell, letters: Grid<u8>) -> Region {
@@ -105,13 +106,22 @@ proof fn stays_outside(one: Region, other: Region, letters: Grid<u8>, count: Int
 // Returns a region's cells, and those of the regions that are set into it, as an eye is into a
 // face. The face is drawn whole and the eye on top, so no hole shows when the eye moves.
 pub fn Regions.body(self, index: Size) -> List<Cell> {
+  claim every cell in @all[index].cells { result.has(cell) }
+
   cells = @all[index].cells
   box = grid.bounds(cells).grown(1)
   outside = grid.flood(box.low, :sides, cell => box.has(cell) and @owner(cell) != index)
 
   // A region can slip out between two cells that only touch at a corner, and then it isn't set in.
   exposed = Set.of(outside.filter_map(cell => @owner(cell)))
-  grid.flood(cells[0], :corners, cell => { @owner(cell) is some(other) and not exposed.has(other) })
+  body =
+    grid.flood(cells[0], :corners, cell => @owner(cell) is some(other) and not exposed.has(other))
+  prove not cells.has(box.low)
+  prove every cell in outside { @owner(cell) != index }
+  prove not exposed.has(index)
+  proof grid.spreads_through(cells, body, cells.size)
+
+  body
 }
 
 pub fn Regions.owner(self, cell: Cell) -> Size? { try @owners.get(cell) }

@@ -35,7 +35,7 @@ test "regions agree with labels that spread until they settle" (sketch: Sketch) 
   found = find(letters)
   expect found.all.sum(region => region.cells.size) == painted.size
   for i, a in painted {
-    region = found.all[found.owners.at(a) else panic("a painted cell has no region")]
+    region = found.all[found.owner(a) else panic("a painted cell has no region")]
     expect region.letter == letters.at(a) and region.cells[0] == painted[labels[i]]
     expect region.cells.has(a)
   }

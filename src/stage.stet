@@ -22,7 +22,20 @@ pub fn corner(typed: Scene, side: Side) -> Cell {
   Cell { x: (width(typed) - letters.width) / 2, y: height(typed) - letters.height() }
 }
 
+// The cell of the stage is where this cell of a figure stands.
+pub spec fn is_at(on_stage: Cell, typed: Scene, side: Side, cell: Cell) -> Bool {
+  letters = typed.figures.on(side).letters
+  on_stage.x == cell.x + (width(typed) - letters.width) / 2
+    and on_stage.y == cell.y + height(typed) - letters.rows.size
+}
+
+pub spec fn covers(cells: [Cell], typed: Scene, side: Side, cell: Cell) -> Bool {
+  any on_stage in cells { is_at(on_stage, typed, side, cell) }
+}
+
 pub fn place(typed: Scene, side: Side, cell: Cell) -> Cell {
+  claim is_at(result, typed, side, cell)
+
   offset = corner(typed, side)
   cell.moved(offset.x, offset.y)
 }

@@ -5,7 +5,7 @@ import ./divide { Stake, divide }
 import ./field { Field }
 import ./grid { Cell, Point }
 import ./matching { Link }
-import ./scene { Scene }
+import ./scene { Landmark, Scene }
 import ./sides { Both, Side }
 import ./stage
 
@@ -48,41 +48,139 @@ pub spec fn have_letters_of(tracks: [Track], typed: Scene) -> Bool {
   }
 }
 
-// The first tracks are those of the cast's links, in the same order.
+// The piece is cut from this region, and has its letter.
+pub spec fn Piece.is_from(self, roles: Cast, side: Side, region: Int) -> Bool {
+  all = roles.regions.on(side).all
+  @region == region and @region < all.size and @letter == all[@region].letter
+}
+
+// The cells of the stage where a landmark starts and ends.
+pub spec fn is_mark_of(mark: Both<Cell>, landmark: Landmark, typed: Scene) -> Bool {
+  stage.is_at(mark.from, typed, :from, landmark.cells.from)
+    and stage.is_at(mark.to, typed, :to, landmark.cells.to)
+}
+
+// The track goes from one of the link's regions to the other. It has each landmark that pairs them,
+// and its two ends have that landmark's two cells.
+pub spec fn Track.follows(self, link: Link, roles: Cast, typed: Scene) -> Bool {
+  self is :paired(ends, marks)
+    and ends.from.is_from(roles, :from, link.from)
+    and ends.to.is_from(roles, :to, link.to)
+    and (every mark in marks {
+      ends.from.cells.has(mark.from) and ends.to.cells.has(mark.to)
+    })
+    and every landmark in typed.landmarks {
+      if roles.pairs(link, landmark) {
+        any mark in marks { is_mark_of(mark, landmark, typed) }
+      }
+    }
+}
+
+// The track has the whole of a region that's in no link.
+pub spec fn Track.is_loner(self, roles: Cast, typed: Scene) -> Bool {
+  self is :lone(side, piece)
+    and piece.is_from(roles, side, piece.region)
+    and (every link in roles.links { link.on(side) != piece.region })
+    and every cell in roles.regions.on(side).all[piece.region].cells {
+      stage.covers(piece.cells, typed, side, cell)
+    }
+}
+
+// The first tracks are those of the links, in the same order, and the rest are of lone regions.
+pub spec fn play(tracks: [Track], roles: Cast, typed: Scene) -> Bool {
+  tracks.size >= roles.links.size
+    and (every index, link in roles.links { tracks[index].follows(link, roles, typed) })
+    and every index in roles.links.size..tracks.size { tracks[index].is_loner(roles, typed) }
+}
+
+// No region of this figure is left without a track.
+pub spec fn leave_none_out(tracks: [Track], roles: Cast, side: Side) -> Bool {
+  every region in 0..roles.regions.on(side).all.size {
+    any track in tracks { track.piece(side) is some(piece) and piece.region == region }
+  }
+}
+
 pub fn of(typed: Scene, roles: Cast) -> List<Track> {
-  proved require roles.has_letters_of(typed)
+  proved require roles.has_letters_of(typed) and roles.is_of(typed)
   claim have_letters_of(result, typed)
+  claim play(result, roles, typed)
+  claim every side: Side { leave_none_out(result, roles, side) }
 
   bodies = Both.by(side => bodies_on_stage(typed, roles, side))
-  landmarks = roles.links.map(link => {
-    roles.landmarks_of(link, typed.landmarks)
-      .map(landmark => Both.by(side => stage.place(typed, side, landmark.cells.on(side))))
-  })
+  paired_tracks(typed, roles, bodies)
+    + lone_tracks(typed, roles, bodies.from, :from)
+    + lone_tracks(typed, roles, bodies.to, :to)
+}
 
+fn paired_tracks(typed: Scene, roles: Cast, bodies: Both<List<Body>>) -> List<Track> {
+  proved require roles.is_of(typed)
+  proved require are_bodies(bodies.from, typed, roles, :from)
+    and are_bodies(bodies.to, typed, roles, :to)
+  claim result.size == roles.links.size
+  claim every index, link in roles.links { result[index].follows(link, roles, typed) }
+
+  landmarks = roles.links.map(link => marks_of(link, roles, typed))
   shares = Both.by(side => share_out(roles.links, landmarks, bodies, side))
+  prove keep_marks(shares.from, landmarks, :from) and keep_marks(shares.to, landmarks, :to)
 
   var tracks = List<Track>()
   for index, link in roles.links {
-    ends = Both.by(side => bodies.on(side)[link.on(side)].piece(shares.on(side)[index]))
-    tracks.push(:paired(ends, landmarks[index]))
-  }
+    invariant tracks.size == index
+      and every at in 0..index { tracks[at].follows(roles.links[at], roles, typed) }
 
-  for side in Side.all {
-    for region in roles.loners(side) {
-      body = bodies.on(side)[region]
-      tracks.push(:lone(side, body.piece(body.cells)))
-    }
+    ends = Both.by(side => bodies.on(side)[link.on(side)].piece(shares.on(side)[index]))
+    prove ends.from.cells == shares.from[index] and ends.to.cells == shares.to[index]
+    track: Track = :paired(ends, landmarks[index])
+    prove track.follows(link, roles, typed)
+    tracks.push(track)
   }
 
   tracks
 }
 
+// Returns the landmarks that made a link, as cells of the stage.
+fn marks_of(link: Link, roles: Cast, typed: Scene) -> List<Both<Cell>> {
+  claim every landmark in typed.landmarks {
+    if roles.pairs(link, landmark) {
+      any mark in result { is_mark_of(mark, landmark, typed) }
+    }
+  }
+
+  claim every mark in result {
+    any landmark in typed.landmarks {
+      roles.pairs(link, landmark) and is_mark_of(mark, landmark, typed)
+    }
+  }
+
+  roles.landmarks_of(link, typed.landmarks)
+    .map(landmark => Both.by(side => stage.place(typed, side, landmark.cells.on(side))))
+}
+
+fn lone_tracks(typed: Scene, roles: Cast, bodies: [Body], side: Side) -> List<Track> {
+  proved require are_bodies(bodies, typed, roles, side)
+  claim every track in result { track.is_loner(roles, typed) }
+  claim every region in 0..bodies.size {
+    (any link in roles.links { link.on(side) == region })
+      or any track in result { track.piece(side) is some(piece) and piece.region == region }
+  }
+
+  roles.loners(side).map(region => :lone(side, bodies[region].piece(bodies[region].cells)))
+}
+
 // A region with all that's set into it.
 data Body { region: Size, letter: u8, cells: List<Cell> }
 
+spec fn are_bodies(bodies: [Body], typed: Scene, roles: Cast, side: Side) -> Bool {
+  all = roles.regions.on(side).all
+  bodies.size == all.size and every index, body in bodies {
+    body.region == index
+      and body.letter == all[index].letter
+      and every cell in all[index].cells { stage.covers(body.cells, typed, side, cell) }
+  }
+}
+
 fn bodies_on_stage(typed: Scene, roles: Cast, side: Side) -> List<Body> {
-  proved require roles.has_letters_of(typed)
-  claim every body in result { typed.has_letter(body.letter) }
+  claim are_bodies(result, typed, roles, side)
 
   found = roles.regions.on(side)
   List.filled_by(found.all.size, region => Body {
@@ -93,6 +191,8 @@ fn bodies_on_stage(typed: Scene, roles: Cast, side: Side) -> List<Body> {
 }
 
 fn Body.piece(self, cells: [Cell]) -> Piece {
+  claim result.region == @region and result.letter == @letter and result.cells == cells
+
   Piece {
     region: @region,
     letter: @letter,
@@ -111,6 +211,13 @@ fn share_out(
   bodies: Both<List<Body>>,
   side: Side,
 ) -> List<List<Cell>> {
+  proved require landmarks.size == links.size and every index, link in links {
+    link.on(side) < bodies.on(side).size
+      and every mark in landmarks[index] { bodies.on(side)[link.on(side)].cells.has(mark.on(side)) }
+  }
+
+  claim keep_marks(result, landmarks, side)
+
   var shares = links.map(link => bodies.on(side)[link.on(side)].cells)
   indexes = List.filled_by(links.size, index => index)
   for region, siblings in indexes.group_by(index => links[index].on(side)) {
@@ -132,6 +239,12 @@ fn share_out(
   }
 
   shares
+}
+
+spec fn keep_marks(shares: [List<Cell>], landmarks: [List<Both<Cell>>], side: Side) -> Bool {
+  shares.size == landmarks.size and every index, marks in landmarks {
+    every mark in marks { shares[index].has(mark.on(side)) }
+  }
 }
 
 // Returns the shape's cell that's nearest to a place, which is relative to the shape's bounds.
