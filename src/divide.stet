@@ -11,6 +11,10 @@ data Growth { stake: Stake, cells: List<Cell>, rim: Heap<(Int, Int, Int)> }
 // pieces overlap where one's seeds can only be joined across another's.
 pub fn divide(body: [Cell], stakes: [Stake]) -> List<List<Cell>> {
   claim result.size == stakes.size
+  claim every cell in body {
+    any piece in result { piece.has(cell) }
+  }
+
   claim every index, stake in stakes {
     every seed in stake.seeds { result[index].has(seed) }
   }
@@ -18,11 +22,17 @@ pub fn divide(body: [Cell], stakes: [Stake]) -> List<List<Cell>> {
   var free = Set.of(body), growths = List<Growth>()
   for done, stake in stakes {
     invariant growths.size == done and have_seeds(growths, stakes)
+    invariant every cell in body {
+      free.has(cell) or any each in growths { each.cells.has(cell) }
+    }
 
     var growth = Growth { stake, cells: [], rim: Heap() }
     path = join_up(stake.seeds, body).keys()
     for count, cell in path {
       invariant growth.cells == path[..count]
+      invariant every other in body {
+        free.has(other) or growth.cells.has(other) or any each in growths { each.cells.has(other) }
+      }
 
       growth.annex(cell, edit free)
     }
@@ -33,6 +43,9 @@ pub fn divide(body: [Cell], stakes: [Stake]) -> List<List<Cell>> {
   // The piece that's furthest below its share always goes next.
   while not free.is_empty() {
     invariant growths.size == stakes.size and have_seeds(growths, stakes)
+    invariant every cell in body {
+      free.has(cell) or any each in growths { each.cells.has(cell) }
+    }
 
     edit growth = growths.min_by(
       each => (each.rim.is_empty(), F64(each.cells.size) / each.stake.weight)
@@ -52,6 +65,7 @@ spec fn have_seeds(growths: [Growth], stakes: [Stake]) -> Bool {
 
 fn Growth.annex(edit self, cell: Cell, edit free: Set<Cell>) {
   claim @cells == old @cells + [cell]
+  claim every other: Cell { free.has(other) == ((old free).has(other) and other != cell) }
 
   _ = free.swap_remove(cell)
   @cells.push(cell)

@@ -29,7 +29,7 @@ pub fn of(typed: Scene, roles: Cast) -> Rig {
   proved require roles.has_letters_of(typed) and roles.is_of(typed)
   claim tracks.have_letters_of(result.tracks, typed)
   claim tracks.play(result.tracks, roles, typed)
-  claim every side: Side { tracks.leave_none_out(result.tracks, roles, side) }
+  claim every side: Side { tracks.leave_none_out(result.tracks, roles, typed, side) }
 
   all = tracks.of(typed, roles)
   touching = Both.by(side => contacts.find(all, side))

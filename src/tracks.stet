@@ -93,18 +93,26 @@ pub spec fn play(tracks: [Track], roles: Cast, typed: Scene) -> Bool {
     and every index in roles.links.size..tracks.size { tracks[index].is_loner(roles, typed) }
 }
 
-// No region of this figure is left without a track.
-pub spec fn leave_none_out(tracks: [Track], roles: Cast, side: Side) -> Bool {
-  every region in 0..roles.regions.on(side).all.size {
-    any track in tracks { track.piece(side) is some(piece) and piece.region == region }
+// Every cell of every region of this figure is in one of that region's tracks.
+pub spec fn leave_none_out(tracks: [Track], roles: Cast, typed: Scene, side: Side) -> Bool {
+  every index, region in roles.regions.on(side).all {
+    every cell in region.cells {
+      any track in tracks { track.carries(cell, index, typed, side) }
+    }
   }
+}
+
+pub spec fn Track.carries(self, cell: Cell, region: Int, typed: Scene, side: Side) -> Bool {
+  @piece(side) is some(piece)
+    and piece.region == region
+    and stage.covers(piece.cells, typed, side, cell)
 }
 
 pub fn of(typed: Scene, roles: Cast) -> List<Track> {
   proved require roles.has_letters_of(typed) and roles.is_of(typed)
   claim have_letters_of(result, typed)
   claim play(result, roles, typed)
-  claim every side: Side { leave_none_out(result, roles, side) }
+  claim every side: Side { leave_none_out(result, roles, typed, side) }
 
   bodies = Both.by(side => bodies_on_stage(typed, roles, side))
   paired_tracks(typed, roles, bodies)
@@ -118,6 +126,7 @@ fn paired_tracks(typed: Scene, roles: Cast, bodies: Both<List<Body>>) -> List<Tr
     and are_bodies(bodies.to, typed, roles, :to)
   claim result.size == roles.links.size
   claim every index, link in roles.links { result[index].follows(link, roles, typed) }
+  claim carry_links(result, roles, typed, :from) and carry_links(result, roles, typed, :to)
 
   landmarks = roles.links.map(link => marks_of(link, roles, typed))
   shares = Both.by(side => share_out(roles.links, landmarks, bodies, side))
@@ -127,6 +136,11 @@ fn paired_tracks(typed: Scene, roles: Cast, bodies: Both<List<Body>>) -> List<Tr
   for index, link in roles.links {
     invariant tracks.size == index
       and every at in 0..index { tracks[at].follows(roles.links[at], roles, typed) }
+    invariant every at in 0..index {
+      tracks[at] is :paired(ends, _)
+        and ends.from.cells == shares.from[at]
+        and ends.to.cells == shares.to[at]
+    }
 
     ends = Both.by(side => bodies.on(side)[link.on(side)].piece(shares.on(side)[index]))
     prove ends.from.cells == shares.from[index] and ends.to.cells == shares.to[index]
@@ -135,7 +149,37 @@ fn paired_tracks(typed: Scene, roles: Cast, bodies: Both<List<Body>>) -> List<Tr
     tracks.push(track)
   }
 
+  proof shares_carry_links(tracks, shares.from, bodies.from, roles, typed, :from)
+  proof shares_carry_links(tracks, shares.to, bodies.to, roles, typed, :to)
   tracks
+}
+
+spec fn carry_links(tracks: [Track], roles: Cast, typed: Scene, side: Side) -> Bool {
+  all = roles.regions.on(side).all
+  every link in roles.links {
+    link.on(side) < all.size and every cell in all[link.on(side)].cells {
+      any track in tracks { track.carries(cell, link.on(side), typed, side) }
+    }
+  }
+}
+
+proof fn shares_carry_links(
+  tracks: [Track],
+  shares: [List<Cell>],
+  bodies: [Body],
+  roles: Cast,
+  typed: Scene,
+  side: Side,
+) {
+  require are_bodies(bodies, typed, roles, side), cover(shares, roles.links, bodies, side)
+  require tracks.size == shares.size
+  require every index, link in roles.links {
+    tracks[index].piece(side) is some(piece)
+      and piece.region == link.on(side)
+      and piece.cells == shares[index]
+  }
+
+  claim carry_links(tracks, roles, typed, side)
 }
 
 // Returns the landmarks that made a link, as cells of the stage.
@@ -217,10 +261,13 @@ fn share_out(
   }
 
   claim keep_marks(result, landmarks, side)
+  claim cover(result, links, bodies.on(side), side)
 
   var shares = links.map(link => bodies.on(side)[link.on(side)].cells)
   indexes = List.filled_by(links.size, index => index)
   for region, siblings in indexes.group_by(index => links[index].on(side)) {
+    invariant keep_marks(shares, landmarks, side) and cover(shares, links, bodies.on(side), side)
+
     if siblings.size == 1 { continue }
 
     body = bodies.on(side)[region].cells
@@ -235,10 +282,36 @@ fn share_out(
       }
     })
 
-    for sibling, piece in divide(body, stakes) { shares[siblings[sibling]] = piece }
+    pieces = divide(body, stakes)
+    prove every index in siblings { index < links.size and links[index].on(side) == region }
+    prove every a in 0..siblings.size {
+      every b in 0..a { siblings[b] < siblings[a] }
+    }
+
+    spec before = shares
+    for sibling, piece in pieces {
+      invariant keep_marks(shares, landmarks, side)
+      invariant every at in 0..sibling { shares[siblings[at]] == pieces[at] }
+      invariant every index, link in links {
+        link.on(side) == region or shares[index] == before[index]
+      }
+
+      shares[siblings[sibling]] = piece
+    }
   }
 
   shares
+}
+
+// Each cell of a linked body is in the share of one of its links.
+spec fn cover(shares: [List<Cell>], links: [Link], bodies: [Body], side: Side) -> Bool {
+  shares.size == links.size and every link in links {
+    link.on(side) < bodies.size and every cell in bodies[link.on(side)].cells {
+      any index, sibling in links {
+        sibling.on(side) == link.on(side) and shares[index].has(cell)
+      }
+    }
+  }
 }
 
 spec fn keep_marks(shares: [List<Cell>], landmarks: [List<Both<Cell>>], side: Side) -> Bool {
