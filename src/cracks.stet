@@ -7,6 +7,16 @@ fn widest_crack(owners: Grid<Size?>) -> Int { max(max(owners.width, owners.heigh
 // Gives each cell of a crack to the nearer piece. `is_solid` says whether that piece takes the
 // cell to be inside the figure, which tells a crack from the space between two legs.
 pub fn close(owners: Grid<Size?>, is_solid: fn(Size, Cell) -> Bool) -> Grid<Size?> {
+  claim every cell: Cell {
+    if owners.get(cell) is some(some(_)) { result.get(cell) == owners.get(cell) }
+  }
+
+  claim every cell: Cell {
+    if result.get(cell) is some(some(owner)) {
+      result.get(cell) == owners.get(cell) or is_solid(owner, cell)
+    }
+  }
+
   Grid.filled_by(owners.width, owners.height(), cell => {
     if owners.at(cell) is some(owner) { return some(owner) }
 

@@ -1,8 +1,7 @@
 // A whole morph, ready to be written out.
 import ./cast { Cast }
 import ./events { Event }
-import ./grid { Grid }
-import ./morph
+import ./morph { Frame }
 import ./rig { Rig }
 import ./scene { Scene }
 import ./sides { Side }
@@ -15,27 +14,71 @@ pub type Film {
   pub readonly typed: Scene,
   pub readonly roles: Cast,
   pub readonly puppet: Rig,
-  pub readonly frames: List<Grid<u8>>,
+  pub readonly frames: List<Frame>,
   pub readonly events: List<Event>,
 }
   claim @roles.is_of(@typed) and @roles.obeys(@typed.landmarks)
   claim tracks.play(@puppet.tracks, @roles, @typed)
   claim every side: Side { tracks.leave_none_out(@puppet.tracks, @roles, @typed, side) }
+  claim morph.animate(@frames, @puppet.tracks)
 
 pub fn make(typed: Scene, count: FrameCount) -> Film {
   claim identical(result.typed, typed) and result.frames.size == count
-  claim every frame in result.frames { stage.keeps_to_colors(frame, typed) }
-  claim stage.shows(result.frames[0], typed.figures.from.letters)
-  claim stage.shows(result.frames[count - 1], typed.figures.to.letters)
+  claim every frame in result.frames { stage.keeps_to_colors(frame.letters, typed) }
+  claim stage.shows(result.frames[0].letters, typed.figures.from.letters)
+  claim stage.shows(result.frames[count - 1].letters, typed.figures.to.letters)
 
   roles = cast.of(typed)
   puppet = rig.of(typed, roles)
   frames = morph.frames(typed, puppet, count)
-  Film {
-    typed,
-    roles,
-    events: events.find(puppet.tracks, frames),
-    frames: frames.map(frame => frame.letters),
-    puppet,
+  Film { typed, roles, events: events.find(puppet.tracks, frames), frames, puppet }
+}
+
+spec fn Film.drawn_size(self, index: Int, step: Int) -> Int {
+  if @frames.get(step) is some(frame) and frame.pieces.get(index) is some(cells) {
+    cells.size
+  } else {
+    0
+  }
+}
+
+// A lone track goes steadily from whole to nothing, or from nothing to whole.
+pub proof fn lone_tracks_change_one_way(shot: Film, index: Size, earlier: Size, later: Size) {
+  require index < shot.puppet.tracks.size, earlier <= later < shot.frames.size
+  claim if shot.puppet.tracks[index] is :lone(:from, piece) {
+    shot.drawn_size(index, 0) == piece.cells.size
+      and shot.drawn_size(index, earlier) >= shot.drawn_size(index, later)
+      and shot.drawn_size(index, shot.frames.size - 1) == 0
+  }
+
+  claim if shot.puppet.tracks[index] is :lone(:to, piece) {
+    shot.drawn_size(index, 0) == 0
+      and shot.drawn_size(index, earlier) <= shot.drawn_size(index, later)
+      and shot.drawn_size(index, shot.frames.size - 1) == piece.cells.size
+  }
+
+  if shot.puppet.tracks[index] is :lone(side, piece) {
+    count = shot.frames.size
+    prove every step in 0..count {
+      shot.drawn_size(index, step)
+        == timing.of_frame(step, count).exact_lone_size(piece.cells.size, side)
+    }
+
+    timing.lone_pieces_change_one_way(
+      piece.cells.size,
+      timing.of_frame(earlier, count),
+      timing.of_frame(later, count),
+    )
+  }
+}
+
+// A track with a partner is drawn in every frame. If it can't be seen, other tracks are drawn over
+// all of it.
+pub proof fn paired_tracks_never_fade(shot: Film, index: Size, step: Size) {
+  require index < shot.roles.links.size, step < shot.frames.size
+  claim shot.frames[step].pieces[index].size > 0
+  claim every cell in shot.frames[step].pieces[index] {
+    shot.frames[step].owners.get(cell) is some(some(top))
+      and shot.frames[step].pieces[top].has(cell)
   }
 }

@@ -32,7 +32,8 @@ pub fn would_lose(folder: Path, format: Format, file: Path) -> Bool {
 
 pub fn save(folder: Path, style: Style, shot: Film) {
   io.make_folders(folder)
-  for index, letters in shot.frames {
+  for index, frame in shot.frames {
+    letters = frame.letters
     io.save_with("{folder}/{frame_name(index + 1, style.format)}", durable: false, add => {
       match style.format {
         :svg => add(pictures.svg(shot.typed, letters, style.scale))

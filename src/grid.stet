@@ -40,6 +40,12 @@ pub spec fn is_one_part(cells: [Cell]) -> Bool {
   }
 }
 
+pub spec fn are_distinct(cells: [Cell]) -> Bool {
+  every later in 0..cells.size {
+    every earlier in 0..later { cells[earlier] != cells[later] }
+  }
+}
+
 // Whether a flood only crosses the sides of cells, or their corners too.
 pub type Reach = sides | corners
 

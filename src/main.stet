@@ -52,7 +52,10 @@ fn run(options: Options) {
       io.with_stdout(add => add(summary))
     } else {
       io.with_stdout(add => {
-        for index, frame in shot.frames { add("frame {index + 1}\n{grid.to_text(frame)}\n") }
+        for index, frame in shot.frames {
+          add("frame {index + 1}\n{grid.to_text(frame.letters)}\n")
+        }
+
         add(summary)
       })
     }

@@ -2,6 +2,7 @@
 import ./cracks
 import ./field { Field, mix }
 import ./grid { Bounds, Cell, Grid, blank }
+import ./layers
 import ./pose { Pose }
 import ./pour { pour }
 import ./rig { Rig }
@@ -12,18 +13,67 @@ import ./tide
 import ./timing { FrameCount, Time }
 import ./tracks { Track }
 
-// What a frame shows, and the index of the track that each painted cell belongs to.
-pub data Frame { letters: Grid<u8>, owners: Grid<Size?> }
+// What a frame shows, and the index of the track that each painted cell belongs to. For proofs, it
+// also has each track's cells from before they were stacked.
+pub data Frame { letters: Grid<u8>, owners: Grid<Size?>, pieces: ProofOnly<List<List<Cell>>> }
+
+// Each track was drawn at its size, and is only hidden where another is drawn in front of it. A
+// lone track shows nowhere else, and a paired one only where nothing was drawn, to close a crack.
+pub spec fn Frame.stacks(self, tracks: [Track], time: Time) -> Bool {
+  @pieces.size == tracks.size
+    and (every index, track in tracks { has_size_of(@pieces[index], track, time) })
+    and layers.hide_only_by_covering(@owners, @pieces, tracks.map(track => exact_bulk(track, time)))
+    and every cell: Cell {
+      if @owners.get(cell) is some(some(top)) {
+        top < tracks.size and (@pieces[top].has(cell) or tracks[top] is :paired(_, _))
+      }
+    }
+}
+
+// Each cell has a letter of the track that shows there, and is blank if none does.
+pub spec fn Frame.is_colored_by(self, tracks: [Track]) -> Bool {
+  every cell: Cell {
+    match @owners.get(cell) {
+      some(some(top)) => top < tracks.size
+        and @letters.get(cell) is some(letter)
+        and (letter == tracks[top].letter(:from) or letter == tracks[top].letter(:to))
+      some(none) => @letters.get(cell) == blank
+      none => @letters.get(cell) is none
+    }
+  }
+}
+
+// The frames are evenly spaced in time. The first and the last have the figures' own letters.
+pub spec fn animate(frames: [Frame], tracks: [Track]) -> Bool {
+  2 <= frames.size <= 65_535
+    and (every step, frame in frames { frame.stacks(tracks, timing.of_frame(step, frames.size)) })
+    and every step in 1..frames.size - 1 { frames[step].is_colored_by(tracks) }
+}
+
+spec fn has_size_of(cells: [Cell], track: Track, time: Time) -> Bool {
+  grid.are_distinct(cells) and match track {
+    :paired(ends, _) => min(ends.from.cells.size, ends.to.cells.size)
+      <= cells.size
+      <= max(ends.from.cells.size, ends.to.cells.size)
+    :lone(side, piece) => cells.size == time.exact_lone_size(piece.cells.size, side)
+  }
+}
+
+spec fn exact_bulk(track: Track, time: Time) -> Int {
+  match track {
+    :paired(ends, _) => time.exact_paired_size(ends.from.body_size, ends.to.body_size)
+    :lone(_, piece) => piece.body_size
+  }
+}
 
 pub fn frames(typed: Scene, puppet: Rig, count: FrameCount) -> List<Frame> {
   proved require tracks.have_letters_of(puppet.tracks, typed)
-  claim result.size == count
+  claim result.size == count and animate(result, puppet.tracks)
   claim every frame in result { stage.keeps_to_colors(frame.letters, typed) }
   claim stage.shows(result[0].letters, typed.figures.from.letters)
   claim stage.shows(result[count - 1].letters, typed.figures.to.letters)
 
-  var all =
-    List.filled_by(count, step => draw(puppet, Time { step: u16(step), steps: u16(count - 1) }))
+  var all = List.filled_by(count, step => draw(puppet, timing.of_frame(step, count)))
 
   // The blend gives these too, but a copy doesn't depend on any rounding.
   all[0].letters = stage.still(typed, :from)
@@ -36,13 +86,31 @@ fn draw(puppet: Rig, time: Time) -> Frame {
     if tracks.have_letters_of(puppet.tracks, typed) { stage.keeps_to_colors(result.letters, typed) }
   }
 
+  claim result.stacks(puppet.tracks, time) and result.is_colored_by(puppet.tracks)
+
   poses = puppet.poses(time)
-  owners = cracks.close(paint(puppet, poses, time), (index, cell) => {
+  var pieces = List<List<Cell>>(), bulks = List<Int>()
+  for index, track in puppet.tracks {
+    invariant pieces.size == index and bulks.size == index
+    invariant every at in 0..index {
+      has_size_of(pieces[at], puppet.tracks[at], time)
+        and bulks[at] == exact_bulk(puppet.tracks[at], time)
+    }
+
+    pieces.push(shape(track, poses[index], puppet.area, time))
+    bulks.push(bulk(track, time))
+  }
+
+  prove bulks == puppet.tracks.map(track => exact_bulk(track, time))
+  stacked = layers.stack(pieces, bulks, puppet.area)
+  owners = cracks.close(stacked, (index, cell) => {
     // A lone piece fills no cracks, or it would grow while it should be shrinking.
     puppet.tracks[index] is :paired(_, _)
       and puppet.outlines is some(outlines)
       and blend(outlines, poses[index], cell, time) < 0.0
   })
+
+  prove layers.hide_only_by_covering(owners, pieces, bulks)
 
   changing = owners.cells().filter(cell => {
     owners.at(cell) is some(index) and puppet.tracks[index].changes_color()
@@ -54,24 +122,12 @@ fn draw(puppet: Rig, time: Time) -> Frame {
     puppet.tracks[index].letter(if changed.has(cell) { :to } else { :from })
   })
 
-  Frame { letters, owners }
-}
-
-// Returns the track that shows in each cell. Larger regions go down first, so details end up on
-// top.
-fn paint(puppet: Rig, poses: [Pose], time: Time) -> Grid<Size?> {
-  var owners = Grid.filled_by<Size?>(puppet.area.width(), puppet.area.height(), _ => none)
-  indexes = List.filled_by(poses.size, index => index)
-  for index in indexes.sorted_by(index => -bulk(puppet.tracks[index], time)) {
-    for cell in shape(puppet.tracks[index], poses[index], puppet.area, time) {
-      owners.set(cell, index)
-    }
-  }
-
-  owners
+  Frame { letters, owners, pieces: proof_only(pieces) }
 }
 
 fn bulk(track: Track, time: Time) -> Int {
+  claim result == exact_bulk(track, time)
+
   match track {
     :paired(ends, _) => time.paired_size(Both.by(side => ends.on(side).body_size))
     :lone(_, piece) => piece.body_size  // Even while it's small, it stays under what's set into it.
@@ -85,11 +141,7 @@ fn blend(fields: Both<Field>, place: Pose, cell: Cell, time: Time) -> F64 {
 
 // Warps a track's ends to the same place, and blends their distances from the outline.
 fn shape(track: Track, place: Pose, area: Bounds, time: Time) -> List<Cell> {
-  claim if track is :paired(ends, _) {
-    result.size >= min(ends.from.cells.size, ends.to.cells.size)
-  }
-
-  claim if track is :lone(side, piece) { result.size == time.lone_size(piece.cells.size, side) }
+  claim has_size_of(result, track, time)
 
   match track {
     :paired(ends, _) => {

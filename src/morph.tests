@@ -70,6 +70,37 @@ test "an eye moves across a face without leaving a hole" {
   expect film(3, "GGGGG GRGGG GGGGG", "GGGGG GGGRG GGGGG")[1] == "GGGGG GGRGG GGGGG"
 }
 
+test "a shrinking region can go behind a smaller one, and come out again" {
+  typed = scene.parse("""
+    color A #d02020
+    color B #2040d0
+    color C #20a040
+    color D #e0c020
+    color E #303030
+    figure a
+    EDBBB.DDDE
+    figure b
+    AACCCC
+    """)
+  puppet = rig.of(typed, cast.of(typed))
+  expect frames(typed, puppet, 9)[2..6].map(frame => grid.to_text(frame.letters))
+    == [".EBB.DDDE.\n", "..DDCCDD..\n", "..DBCCDD..\n", "..DACCDD..\n"]
+
+  // In the frame without B, its last cell is the very cell where the first D is drawn.
+  time = timing.of_frame(3, 9)
+  drawn = "BD".bytes.map(letter => {
+    index = puppet.tracks.find_where(track => track.letter(:from) == letter) else panic("no track")
+    shape(puppet.tracks[index], puppet.poses(time)[index], puppet.area, time)
+  })
+
+  expect drawn[0].size == 1 and drawn[0] == drawn[1]
+}
+
+test "where two regions cross, the smaller is in front, whichever was typed first" {
+  expect film(3, "R.....GGG", "GGG.....R")[1] == "...GRG..."
+  expect film(3, "GGG.....R", "R.....GGG")[1] == "...GRG..."
+}
+
 test "frames run from one figure to the other, in their colors" (
   sketch: SceneSketch,
   count: FewFrames,

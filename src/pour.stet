@@ -23,14 +23,14 @@ fn is_lower(a: Opening, b: Opening) -> Bool {
 // a thin strand to any other that would be left dry, so that no limb is dropped.
 pub fn pour(count: Size, springs: [Cell], area: Bounds, level: fn(Cell) -> F64) -> List<Cell> {
   require springs.all(spring => area.has(spring))
-  claim result.size == count
+  claim result.size == count and grid.are_distinct(result)
 
   wet = Set.of(springs)
   fill(count, springs, area, cell => level(cell) - if wet.has(cell) { spring_depth } else { 0.0 })
 }
 
 fn fill(count: Size, springs: [Cell], area: Bounds, level: fn(Cell) -> F64) -> List<Cell> {
-  claim result.size == count
+  claim result.size == count and grid.are_distinct(result)
 
   var rim = Heap<Opening>()
   for cell in springs {

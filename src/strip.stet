@@ -93,7 +93,7 @@ fn panel(shot: Film, layout: Layout, frame: Size, event_indexes: [Size]) -> Html
     <text y="-6">{frame + 1}</text>
     <rect width="{layout.picture_width}" height="{layout.picture_height}" fill="{paper}"/>
     <g transform="scale({layout.cell})">
-    {pictures.svg_cells(shot.typed, shot.frames[frame])}</g>
+    {pictures.svg_cells(shot.typed, shot.frames[frame].letters)}</g>
     {notes}
     """
 }

@@ -20,8 +20,8 @@ test "a long film wraps, and every frame is on it" {
   panels = panels_of(shot)
   expect panels.size == 8
   expect panels[0].starts_with("20 64)") and panels[6].starts_with("20 166)")
-  for index, letters in shot.frames {
-    expect panels[index].contains(pictures.svg_cells(shot.typed, letters)[0].xml())
+  for index, frame in shot.frames {
+    expect panels[index].contains(pictures.svg_cells(shot.typed, frame.letters)[0].xml())
   }
 }
 

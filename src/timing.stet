@@ -7,6 +7,12 @@ pub type FrameCount = Int where 2 <= it <= 65_535
 // The first frame is step 0, and the last is step `steps`.
 pub data Time { step: u16, steps: u16 } where step <= steps and steps > 0
 
+pub fn of_frame(index: Size, count: FrameCount) -> Time {
+  require index < count
+
+  Time { step: u16(index), steps: u16(count - 1) }
+}
+
 // Counts the steps to the other side's figure, which is this side's weight in the frame.
 pub fn Time.weight(self, side: Side) -> Int {
   if side is :from { @steps - @step } else { @step }
@@ -15,7 +21,28 @@ pub fn Time.weight(self, side: Side) -> Int {
 // Is 1 at this side's own figure, and 0 at the other.
 pub fn Time.share(self, side: Side) -> F64 { F64(@weight(side)) / F64(@steps) }
 
+// These two are the sizes below in exact arithmetic, for claims about whole frames.
+pub spec fn Time.exact_paired_size(self, from: Int, to: Int) -> Int {
+  from + ((to - from) * @step) / @steps
+}
+
+pub spec fn Time.exact_lone_size(self, size: Size, side: Side) -> Int {
+  // It's whole in its own figure's frame, and gone in the other's.
+  claim if @step == 0 {
+    result == if side is :from { size } else { 0 }
+  }
+
+  claim if @step == @steps {
+    result == if side is :to { size } else { 0 }
+  }
+
+  steps_left = if side is :from { @steps - @step } else { @step }
+  (size * steps_left * steps_left + @steps * @steps / 2) / (@steps * @steps)
+}
+
 pub fn Time.paired_size(self, sizes: Both<Size>) -> Int {
+  claim result == @exact_paired_size(sizes.from, sizes.to)
+
   // A piece with a partner can't fade away, or swell beyond both its ends.
   claim min(sizes.from, sizes.to) <= result <= max(sizes.from, sizes.to)
   claim if @step == 0 { result == sizes.from }
@@ -26,14 +53,7 @@ pub fn Time.paired_size(self, sizes: Both<Size>) -> Int {
 
 // A piece with no partner loses width and height evenly, so its area goes by the square.
 pub fn Time.lone_size(self, size: Size, side: Side) -> Int {
-  // It's whole in its own figure's frame, and gone in the other's.
-  claim if @step == 0 {
-    result == if side is :from { size } else { 0 }
-  }
-
-  claim if @step == @steps {
-    result == if side is :to { size } else { 0 }
-  }
+  claim result == @exact_lone_size(size, side)
 
   weight = @weight(side)
   whole = Int(@steps) * Int(@steps)
@@ -43,8 +63,8 @@ pub fn Time.lone_size(self, size: Size, side: Side) -> Int {
 // A piece that's shrinking away never grows, and one that's growing in never shrinks.
 pub proof fn lone_pieces_change_one_way(size: Size, earlier: Time, later: Time) {
   require earlier.steps == later.steps and earlier.step <= later.step
-  claim later.lone_size(size, :from) <= earlier.lone_size(size, :from)
-  claim later.lone_size(size, :to) >= earlier.lone_size(size, :to)
+  claim later.exact_lone_size(size, :from) <= earlier.exact_lone_size(size, :from)
+  claim later.exact_lone_size(size, :to) >= earlier.exact_lone_size(size, :to)
 
   whole = Int(later.steps) * Int(later.steps)
   squares_keep_order(size, later.weight(:from), earlier.weight(:from), whole)

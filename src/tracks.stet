@@ -48,10 +48,10 @@ pub spec fn have_letters_of(tracks: [Track], typed: Scene) -> Bool {
   }
 }
 
-// The piece is cut from this region, and has its letter.
+// The piece is some of this region, and has its letter.
 pub spec fn Piece.is_from(self, roles: Cast, side: Side, region: Int) -> Bool {
   all = roles.regions.on(side).all
-  @region == region and @region < all.size and @letter == all[@region].letter
+  @region == region and @region < all.size and @letter == all[@region].letter and @cells.size > 0
 }
 
 // The cells of the stage where a landmark starts and ends.
@@ -235,7 +235,10 @@ fn bodies_on_stage(typed: Scene, roles: Cast, side: Side) -> List<Body> {
 }
 
 fn Body.piece(self, cells: [Cell]) -> Piece {
-  claim result.region == @region and result.letter == @letter and result.cells == cells
+  claim result.region == @region
+    and result.letter == @letter
+    and result.cells == cells
+    and cells.size > 0
 
   Piece {
     region: @region,

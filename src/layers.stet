@@ -1,0 +1,68 @@
+// Stacks a frame's pieces, each of which was drawn by itself.
+import ./grid { Bounds, Cell, Grid }
+
+// Each cell of a piece shows that piece, or another that's drawn there and has no more bulk.
+pub spec fn hide_only_by_covering(owners: Grid<Size?>, pieces: [List<Cell>], bulks: [Int]) -> Bool {
+  bulks.size == pieces.size and every index, cells in pieces {
+    every cell in cells {
+      owners.get(cell) is some(some(top))
+        and top < pieces.size
+        and pieces[top].has(cell)
+        and bulks[top] <= bulks[index]
+    }
+  }
+}
+
+// Returns the piece that shows in each cell. Bulkier ones go down first, so details end up on top.
+pub fn stack(pieces: [List<Cell>], bulks: [Int], area: Bounds) -> Grid<Size?> {
+  require bulks.size == pieces.size
+  claim result.width == area.width() and result.rows.size == area.height()
+  claim hide_only_by_covering(result, pieces, bulks)
+  claim every cell: Cell {
+    if result.get(cell) is some(some(top)) { top < pieces.size and pieces[top].has(cell) }
+  }
+
+  var owners = Grid.filled_by<Size?>(area.width(), area.height(), _ => none)
+  indexes = List.filled_by(pieces.size, index => index)
+  prove every index in 0..pieces.size { indexes[index] == index and indexes.has(index) }
+  order = indexes.sorted_by(index => -bulks[index])
+  prove every index in 0..pieces.size { order.has(index) }
+  prove every a in 0..order.size {
+    every b in 0..a { bulks[order[a]] <= bulks[order[b]] }
+  }
+
+  for done, index in order {
+    invariant owners.width == area.width() and owners.rows.size == area.height()
+    invariant every cell: Cell {
+      if owners.get(cell) is some(some(top)) { top < pieces.size and pieces[top].has(cell) }
+    }
+
+    invariant every at in 0..done {
+      every cell in pieces[order[at]] {
+        owners.get(cell) is some(some(top)) and bulks[top] <= bulks[order[at]]
+      }
+    }
+
+    paint(edit owners, pieces[index], index)
+  }
+
+  owners
+}
+
+fn paint(edit owners: Grid<Size?>, cells: [Cell], index: Size) {
+  claim owners.width == old owners.width and owners.rows.size == old owners.rows.size
+  claim every cell in cells { owners.get(cell) is some(some(top)) and top == index }
+  claim every cell: Cell {
+    cells.has(cell) or owners.get(cell) == (old owners).get(cell)
+  }
+
+  for done, cell in cells {
+    invariant owners.width == old owners.width and owners.rows.size == old owners.rows.size
+    invariant every at in 0..done { owners.get(cells[at]) is some(some(top)) and top == index }
+    invariant every other: Cell {
+      cells.has(other) or owners.get(other) == (old owners).get(other)
+    }
+
+    owners.set(cell, index)
+  }
+}
