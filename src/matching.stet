@@ -78,6 +78,7 @@ pub fn unlinked(region_count: Size, links: [Link], side: Side) -> List<Size> {
   }
 
   claim every region in result { region < region_count }
+  claim result == range_list(0, region_count).filter(region => not is_linked(links, side, region))
 
   var regions = List<Size>()
   for region in 0..region_count {

@@ -1,11 +1,14 @@
 // Says in words what becomes of each region.
 import ./events { Event }
 import ./film { Film }
+import ./matching
 import ./stage
 import ./sides { Side }
 
 // Names a region by its letter and its first cell, which a `pair` line would accept.
 fn region_name(shot: Film, side: Side, index: Size) -> Text {
+  claim result == name_of(shot, side, index)
+
   region = shot.roles.regions.on(side).all[index]
   ink = shot.typed.ink(region.letter)
   first = region.cells[0]
@@ -24,7 +27,36 @@ fn event_line(shot: Film, index: Size) -> Text {
   "{index + 1}. frame {event.frame + 1}, cell {cell.x + 1},{cell.y + 1}: {caption(shot, event)}"
 }
 
+// The report has a heading for the figure's regions that are in no link, and a line for each.
+pub spec fn names_loners(report: [u8], shot: Film, side: Side) -> Bool {
+  loners = range_list(0, shot.roles.regions.on(side).all.size)
+    .filter(index => not matching.is_linked(shot.roles.links, side, index))
+  heading = if side is :from {
+    "\nNo partner, so it shrinks away\n".bytes
+  } else {
+    "\nNo partner, so it grows in\n".bytes
+  }
+
+  loners.size == 0
+    or report.contains(
+      heading + loners.flat_map(index => "  ".bytes + name_of(shot, side, index) + "\n".bytes)
+    )
+}
+
+spec fn name_of(shot: Film, side: Side, index: Int) -> [u8] {
+  region = shot.roles.regions.on(side).all.get(index) else return []
+  first = region.cells.first() else return []
+  place = "{Char(region.letter)} at ".bytes
+    + signed_decimal(first.x + 1)
+    + ",".bytes
+    + signed_decimal(first.y + 1)
+  ink = shot.typed.palette.get(region.letter) else return place
+  if ink.label.is_empty() { place } else { ink.label.bytes + " (".bytes + place + ")".bytes }
+}
+
 pub fn text(shot: Film) -> Text {
+  claim names_loners(result, shot, :from) and names_loners(result, shot, :to)
+
   var by_hand = List<Text>(), automatic = List<Text>()
   for link in shot.roles.links {
     from = region_name(shot, :from, link.from)
@@ -36,22 +68,55 @@ pub fn text(shot: Film) -> Text {
     lines.push("{from} -> {to}{note}")
   }
 
-  "{shot.typed.figures.from.name} into {shot.typed.figures.to.name}\n"
+  pairs = "{shot.typed.figures.from.name} into {shot.typed.figures.to.name}\n"
     + section("Paired by hand", by_hand)
     + section("Matched automatically", automatic)
-    + section("No partner, so it shrinks away", loner_names(shot, :from))
-    + section("No partner, so it grows in", loner_names(shot, :to))
-    + section(
-      "What happens where",
-      List.filled_by(shot.events.size, index => event_line(shot, index)),
-    )
+  shrinking = lone_section(shot, :from)
+  growing = lone_section(shot, :to)
+  happenings = section(
+    "What happens where",
+    List.filled_by(shot.events.size, index => event_line(shot, index)),
+  )
+  proof keeps_naming(pairs, shrinking, growing.bytes + happenings.bytes, shot, :from)
+  proof keeps_naming(pairs.bytes + shrinking.bytes, growing, happenings, shot, :to)
+  pairs + shrinking + growing + happenings
 }
 
-fn loner_names(shot: Film, side: Side) -> List<Text> {
-  shot.roles.loners(side).map(index => region_name(shot, side, index))
+proof fn keeps_naming(before: [u8], part: [u8], after: [u8], shot: Film, side: Side) {
+  require names_loners(part, shot, side)
+  claim names_loners(before + part + after, shot, side)
+}
+
+fn lone_section(shot: Film, side: Side) -> Text {
+  claim names_loners(result, shot, side)
+
+  heading = if side is :from {
+    "No partner, so it shrinks away"
+  } else {
+    "No partner, so it grows in"
+  }
+
+  loners = shot.roles.loners(side)
+  names = loners.map(index => region_name(shot, side, index))
+  proof flat_map_same(
+    names,
+    name => "  ".bytes + name.bytes + "\n".bytes,
+    loners,
+    index => "  ".bytes + name_of(shot, side, index) + "\n".bytes,
+  )
+  section(heading, names)
 }
 
 fn section(heading: Str, lines: [Text]) -> Text {
+  claim lines.size == 0
+    or result
+      == "\n".bytes
+        + heading.bytes
+        + "\n".bytes
+        + lines.flat_map(line => "  ".bytes + line.bytes + "\n".bytes)
+
   if lines.is_empty() { return "" }
-  "\n{heading}\n  {lines.join("\n  ")}\n"
+  var part = "\n{heading}\n"
+  for line in lines { part.add("  {line}\n") }
+  part
 }
