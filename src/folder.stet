@@ -31,6 +31,12 @@ pub fn would_lose(folder: Path, format: Format, file: Path) -> Bool {
 }
 
 pub fn save(folder: Path, style: Style, shot: Film) {
+  claim if succeeds {
+    any io.save(_, bytes, _) returned _ {
+      report.names_loners(bytes, shot, :from) and report.names_loners(bytes, shot, :to)
+    }
+  }
+
   io.make_folders(folder)
   for index, frame in shot.frames {
     letters = frame.letters

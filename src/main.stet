@@ -39,6 +39,25 @@ fn read_scene(file: cli.File) -> scene.Scene {
 }
 
 fn run(options: Options) {
+  // What's printed or saved is the film of the scene that was read, with as many frames as were
+  // asked for.
+  claim before film.make(typed, count) {
+    count == options.frames and any read_scene returned parsed { identical(parsed, typed) }
+  }
+
+  claim before folder.save(_, _, saved) {
+    any film.make returned made { identical(made, saved) }
+  }
+
+  claim if succeeds and options.out is not none { folder.save returned _ }
+  claim if succeeds {
+    any film.make returned made {
+      io.printed() is some(out)
+        and report.names_loners(out, made, :from)
+        and report.names_loners(out, made, :to)
+    }
+  }
+
   shot = film.make(read_scene(options.scene), options.frames)
   summary = report.text(shot)
   {
