@@ -1,6 +1,6 @@
 // A warp at one moment: where its pins are, and so where every other point is.
 import vectors { vec2 }
-import ./grid { Bounds, Point }
+import ./grid { Bounds, Cell, Point }
 import ./sides { Both, Side }
 import ./timing { Time }
 import ./turn
@@ -14,7 +14,17 @@ data Placed { ends: Both<Point>, blur: F64, now: Point }
 // Each spin turns its figure's piece to the way that it faces in this frame.
 pub type Pose { progress: F64, spins: Both<Point>, pins: List<Placed> }
 
+pub spec fn Pose.holds(self, landmarks: [Both<Cell>]) -> Bool {
+  every landmark in landmarks {
+    any pin in @pins { warp.is_pin_of(pin.ends, pin.blur, landmark) }
+  }
+}
+
 pub fn of(path: Warp, time: Time) -> Pose {
+  claim every landmarks: List<Both<Cell>> {
+    if path.holds(landmarks) { result.holds(landmarks) }
+  }
+
   progress = time.share(:to)
   center = path.centers.from.mix(path.centers.to, progress)
   spins = Both {
@@ -41,6 +51,10 @@ pub fn scaled(anchor: Point, now: Point, scale: F64) -> Pose {
 
 // Moves the pose so that each hinge is at the given point. Between hinges, it stretches.
 pub fn Pose.hung(self, hinges: [(Both<Point>, Point)]) -> Pose {
+  claim every landmarks: List<Both<Cell>> {
+    if @holds(landmarks) { result.holds(landmarks) }
+  }
+
   if hinges.is_empty() { return self }
 
   pulls = hinges.map(((ends, goal)) => (@locate(ends), goal))
@@ -60,6 +74,10 @@ pub fn Pose.hung(self, hinges: [(Both<Point>, Point)]) -> Pose {
 
 // Squashes a limb that would swing off the stage.
 pub fn Pose.keep_within(edit self, area: Bounds) {
+  claim every landmarks: List<Both<Cell>> {
+    if (old self).holds(landmarks) { @holds(landmarks) }
+  }
+
   for edit pin in @pins {
     pin.now = pin.now.max(area.low.point()).min(area.high.point())
   }

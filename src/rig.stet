@@ -22,6 +22,16 @@ pub type Rig {
   pub readonly outlines: Both<Field>?,  // of the whole figures, unless one is all blank
   motions: Map<Size, Motion>,
 }
+  claim keep_landmarks(@motions, @tracks)
+
+spec fn keep_landmarks(motions: Map<Size, Motion>, all: [Track]) -> Bool {
+  every index, motion in motions {
+    index < all.size
+      and if all[index] is :paired(_, landmarks) {
+        motion is :warps(path, _) and path.holds(landmarks)
+      }
+  }
+}
 
 type Contacts = Both<List<Map<Size, Contact>>>
 
@@ -35,6 +45,8 @@ pub fn of(typed: Scene, roles: Cast) -> Rig {
   touching = Both.by(side => contacts.find(all, side))
   var motions = Map<Size, Motion>()
   for index in hanging_order(all, touching) {
+    invariant keep_landmarks(motions, all)
+
     motions[index] = match all[index] {
       :paired(ends, landmarks) => {
         shared = joints_of(index, touching)
@@ -107,8 +119,18 @@ fn lone_motion(
 
 // Returns each track's pose.
 pub fn Rig.poses(self, time: Time) -> List<Pose> {
+  // Whatever else moves a piece, its landmarks stay pinned to their partners.
+  claim result.size == @tracks.size
+  claim every index, track in @tracks {
+    if track is :paired(_, landmarks) { result[index].holds(landmarks) }
+  }
+
   var poses = Map<Size, Pose>()
   for index, motion in @motions {
+    invariant every done, place in poses {
+      done < @tracks.size and if @tracks[done] is :paired(_, landmarks) { place.holds(landmarks) }
+    }
+
     var next = match motion {
       :warps(path, hinges) => {
         pose.of(path, time)

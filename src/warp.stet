@@ -34,10 +34,25 @@ const weak_pull = 0.02
 // How many cells a patch's remoteness is measured from.
 const max_stations = 24
 
+// A firm pin goes from the landmark's first cell to its second.
+pub spec fn is_pin_of(ends: Both<Point>, blur: F64, landmark: Both<Cell>) -> Bool {
+  identical(blur, firm_blur)
+    and identical(ends.from, landmark.from.point())
+    and identical(ends.to, landmark.to.point())
+}
+
+pub spec fn Warp.holds(self, landmarks: [Both<Cell>]) -> Bool {
+  every landmark in landmarks {
+    any pin in @pins { is_pin_of(pin.ends, pin.blur, landmark) }
+  }
+}
+
 // Cuts both pieces into equal numbers of patches, and pins each to one of the other's so that the
 // whole moves as little as it can. That makes a limb flow to a limb, where a plain blend would
 // shrink one and grow the other.
 pub fn between(ends: Both<Piece>, landmarks: [Both<Cell>], joints: [Joint]) -> Warp {
+  claim result.holds(landmarks)
+
   marks = landmarks.map(landmark => Both.by(side => landmark.on(side).point()))
   guides = marks.map(mark => Guide { ends: mark, pull: weak_pull }) + joints.map(joint => Guide {
     ends: joint.ends,
@@ -64,8 +79,13 @@ pub fn between(ends: Both<Piece>, landmarks: [Both<Cell>], joints: [Joint]) -> W
     pins.push(Pin { ends: centers, blur })
   }
 
-  for mark in marks { pins.push(Pin { ends: mark, blur: firm_blur }) }
-  for joint in joints { pins.push(Pin { ends: joint.ends, blur: blur / 2.0 }) }
+  spec first = pins.size
+  pins.append(marks.map(mark => Pin { ends: mark, blur: firm_blur }))
+  pins.append(joints.map(joint => Pin { ends: joint.ends, blur: blur / 2.0 }))
+  prove every at, landmark in landmarks {
+    is_pin_of(pins[first + at].ends, pins[first + at].blur, landmark)
+  }
+
   Warp { centers: Both.by(side => ends.on(side).center), angle, pins }
 }
 
