@@ -1,5 +1,6 @@
 import ./cast
-import ./sketches { SceneSketch, Sketch, scene_of }
+import ./regions
+import ./sketches { SceneSketch, Sketch, scene_of, scene_of_blocks }
 
 type FewFrames = Int where 2 <= it <= 7
 
@@ -33,6 +34,64 @@ test "a limb slides along its body, and isn't shrunk in one place and grown in a
 
 test "a landmark says which limb is which, where the body's ends look like limbs too" {
   expect film(3, limbed(3, 2), limbed(7, 2), "pair 3,1 7,1")[1] == limbed(5, 2)
+}
+
+test "a paired tip is halfway there in the middle frame, wherever its limb starts and ends" {
+  from = each(2..=8)
+  to = each(2..=8)
+  if (from + to) % 2 != 0 { return }
+
+  rows = film(3, limbed(from, 4), limbed(to, 4), "pair {from},1 {to},1")[1].words().list()
+  expect rows[0] == limbed((from + to) / 2, 4)[..9]
+}
+
+test "a paired shape crosses the stage whole, though its twin is right where it starts" (
+  sketch: Sketch,
+) {
+  region = regions.find(sketch.letters()).all.max_by(region => region.cells.size) else return
+  height = sketch.letters().height()
+  first = region.cells[0]
+  pair = "pair {first.x + 1},{first.y + 1} {first.x + 17},{first.y + 1}"
+  typed = scene_of(copies(region.cells, [0], height), copies(region.cells, [0, 16], height), pair)
+  for step, frame in frames(typed, rig.of(typed, cast.of(typed)), 5) {
+    // The twin has no partner and grows in, so it may be in front.
+    moved = region.cells.map(cell => cell.moved(4 * step, 0))
+    expect moved.all(cell => frame.letters.at(cell) == 'G')
+    expect frame.owners.cells().all(cell => frame.owners.at(cell) != 0 or moved.has(cell))
+  }
+}
+
+// Returns a figure that has the shape at each of these distances from its left edge.
+fn copies(shape: [Cell], lefts: [Int], height: Size) -> Text {
+  grid.to_text(Grid.filled_by(23, height, cell => {
+    if lefts.any(left => shape.has(cell.moved(-left, 0))) { u8('G') } else { blank }
+  }))
+}
+
+test "a landmark goes from its cell to its partner without a jump, and takes its piece along" {
+  typed = scene_of_blocks(each(0..300))
+  puppet = rig.of(typed, cast.of(typed))
+  times = List.filled_by(49, step => timing.of_frame(step, 49))
+  poses = times.map(time => puppet.poses(time))
+  for landmark in typed.landmarks {
+    ends = Both.by(side => stage.place(typed, side, landmark.cells.on(side)))
+    index = puppet.tracks.find_where(track => track is :paired(_, marks) and marks.has(ends))
+      else panic("a landmark has no track")
+
+    points = poses.map(all => all[index].points())
+    paths = List.filled_by(points[0].size, pin => points.map(now => now[pin]))
+    path = paths.last_where(path => {
+      (path[0] - ends.from.point()).length() < 1e-6 and (path[48] - ends.to.point()).length() < 1e-6
+    }) else panic("nothing goes from a landmark to its partner")
+
+    for step in 1..=48 { expect (path[step] - path[step - 1]).length() < 1.0 }
+
+    // A piece of a few cells can't always reach every landmark, but here it's never far off.
+    for step in 0..=48 by 8 {
+      cells = shape(puppet.tracks[index], poses[step][index], puppet.area, times[step])
+      expect cells.any(cell => (cell.point() - path[step]).length() < 2.0)
+    }
+  }
 }
 
 test "a bar swings, and a landmark says which way" {
@@ -117,8 +176,8 @@ test "frames run from one figure to the other, in their colors" (
 }
 
 // The end frames are copied. If the blend didn't agree with them, the animation would jump.
-test "the blend itself starts and ends at the figures" (sketch: SceneSketch) {
-  typed = sketch.scene()
+test "the blend itself starts and ends at the figures" (sketch: SceneSketch, seed: u32) {
+  typed = if each(true, false) { sketch.scene() } else { scene_of_blocks(seed) }
   puppet = rig.of(typed, cast.of(typed))
   expect draw(puppet, Time { step: 0, steps: 1 }).letters == stage.still(typed, :from)
   expect draw(puppet, Time { step: 1, steps: 1 }).letters == stage.still(typed, :to)

@@ -1,4 +1,5 @@
 // Small figures for generated tests.
+import random
 import ./grid { Grid }
 import ./scene { Scene }
 
@@ -41,9 +42,42 @@ pub fn SceneSketch.scene(self) -> Scene {
 }
 
 fn Sketch.pick(self, number: u8) -> Text? {
-  letters = @letters()
-  painted = letters.cells().filter(cell => letters.at(cell) != grid.blank)
-  if painted.is_empty() { return none }
-  cell = painted[Int(number) % painted.size]
+  cells = painted(@letters())
+  if cells.is_empty() { return none }
+  cell = cells[Int(number) % cells.size]
   "{cell.x + 1},{cell.y + 1}"
+}
+
+// Makes a scene of overlapping blocks, with up to `most_pairs` pairs. Its regions are larger than a
+// sketch's, so they have room to turn, split and pass over each other.
+pub fn scene_of_blocks(seed: Int, most_pairs: Size = 4) -> Scene {
+  var rng = random.new(u64(seed))
+  figures = [blocks(edit rng), blocks(edit rng)]
+  var pairs = ""
+  for _ in 0..rng.below(most_pairs + 1) {
+    cells = figures.filter_map(letters => rng.choice(painted(letters)))
+    [from, to] = cells else break
+    pairs.add("pair {from.x + 1},{from.y + 1} {to.x + 1},{to.y + 1}\n")
+  }
+
+  scene_of(grid.to_text(figures[0]), grid.to_text(figures[1]), pairs)
+}
+
+fn blocks(edit rng: random.Rng) -> Grid<u8> {
+  var letters = Grid.filled_by(2 + rng.below(11), 2 + rng.below(11), _ => grid.blank)
+  for _ in 0..2 + rng.below(6) {
+    letter = "RGBO."[rng.below(5)]
+    corner = grid.Cell { x: rng.below(letters.width), y: rng.below(letters.height()) }
+    right = corner.x + rng.below(letters.width - corner.x)
+    bottom = corner.y + rng.below(letters.height() - corner.y)
+    for y in corner.y..=bottom {
+      for x in corner.x..=right { letters.set(grid.Cell { x, y }, letter) }
+    }
+  }
+
+  letters
+}
+
+pub fn painted(letters: Grid<u8>) -> List<grid.Cell> {
+  letters.cells().filter(cell => letters.at(cell) != grid.blank)
 }
