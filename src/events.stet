@@ -34,6 +34,19 @@ fn first_frame_changed(side: Side, seen: Size) -> Size {
   if side is :from { seen + 1 } else { seen }
 }
 
+// Returns the middle of the cells. If that isn't on them, as when a ring is cut in two places, it
+// returns the one that's nearest.
+fn spot(cells: [Cell]) -> Point {
+  middle = grid.center(cells)
+  nearest = cells.map(cell => cell.point()).min_by(point => (point - middle).length_squared())
+    else panic("there are no cells to mark")
+  if (nearest.x - middle.x).abs() <= 0.5 and (nearest.y - middle.y).abs() <= 0.5 {
+    middle
+  } else {
+    nearest
+  }
+}
+
 fn endings(tracks: [Track], frames: [Frame], side: Side) -> List<Event> {
   kind: Kind = if side is :from { :vanishes } else { :appears }
   var events = Map<Size, Event>()
@@ -43,7 +56,7 @@ fn endings(tracks: [Track], frames: [Frame], side: Side) -> List<Event> {
       index = owner else continue
       if tracks[index] is :lone(own_side, piece) and own_side == side and not events.has(index) {
         frame = first_frame_changed(side, seen)
-        events[index] = Event { frame, kind, region: piece.region, place: grid.center(cells) }
+        events[index] = Event { frame, kind, region: piece.region, place: spot(cells) }
       }
     }
   }
@@ -60,7 +73,7 @@ fn partings(tracks: [Track], frames: [Frame], side: Side) -> List<Event> {
     for (one, other, region), cells in seams(frames[seen], regions) {
       if together.union(one, other) {
         frame = first_frame_changed(side, seen)
-        events.push(Event { frame, kind, region, place: grid.center(cells) })
+        events.push(Event { frame, kind, region, place: spot(cells) })
       }
     }
   }

@@ -31,6 +31,13 @@ test "a vanishing is at the first frame without the piece, and an appearance at 
   expect events_of("...", "..G") == ["3 appears 2,0"]
 }
 
+test "a ring that's cut in two places is marked on a cut, and not in its hole" {
+  ring = "...GGGG... ...G..G... ...G..G... ...G..G... ...GGGG..."
+  halves = "GG......GG G........G G........G G........G GG......GG"
+  expect events_of(ring, halves) == ["2 splits 5,0"]
+  expect events_of(halves, ring) == ["3 joins 5,0"]
+}
+
 expect events_of(".G.", "R.B", "pair 2,1 1,1\npair 2,1 3,1") == ["1 splits 1,0"]
 
 test "every split, join and lone region has its event, within the film" (sketch: SceneSketch) {
