@@ -32,6 +32,9 @@
   filled, unless the figures have a gap there too.
 - A split is marked on the first frame from which the pieces never again touch in one color, and a join
   on the first where they do. Unrelated pieces that only pass over each other get no mark.
+- Pieces that share a cell may never be seen to touch. They split on the first frame that shows both,
+  and join after the last, with the mark on the smaller. If no frame shows both, a split is marked on
+  the second frame and a join on the last.
 - A mark is at the middle of the seam or piece, as last seen before a split or vanishing, or first seen
   at a join or appearance. If that middle is off it, as with a ring, the mark is on its nearest cell.
 - The report's events give cells of the frame. Regions are named by cells of their own figure.

@@ -47,13 +47,21 @@ fn spot(cells: [Cell]) -> Point {
   }
 }
 
+// Returns the cells where each track shows, for those that do.
+fn showing(frame: Frame) -> Map<Size, List<Cell>> {
+  var found = Map<Size, List<Cell>>()
+  for cell in frame.owners.cells() {
+    if frame.owners.at(cell) is some(index) { found.get_or_insert(index, []).push(cell) }
+  }
+
+  found
+}
+
 fn endings(tracks: [Track], frames: [Frame], side: Side) -> List<Event> {
   kind: Kind = if side is :from { :vanishes } else { :appears }
   var events = Map<Size, Event>()
   for seen in toward(side, frames) {
-    owners = frames[seen].owners
-    for owner, cells in owners.cells().group_by(cell => owners.at(cell)) {
-      index = owner else continue
+    for index, cells in showing(frames[seen]) {
       if tracks[index] is :lone(own_side, piece) and own_side == side and not events.has(index) {
         frame = first_frame_changed(side, seen)
         events[index] = Event { frame, kind, region: piece.region, place: spot(cells) }
@@ -78,7 +86,24 @@ fn partings(tracks: [Track], frames: [Frame], side: Side) -> List<Event> {
     }
   }
 
-  // In a region with too few cells to go around, pieces hide each other, and show no seam.
+  // In a region with too few cells to go around, pieces hide each other, and show no seam. Going
+  // away from its figure, they part on the first frame that shows both, at the smaller of them.
+  pieces = regions.filter_map(region => region)
+  total = pieces.size - Set.of(pieces).size
+  for seen in toward(side.other(), frames)[1..] {
+    if events.size == total { break }
+
+    var largest = Map<Size, Size>()
+    for entry in showing(frames[seen]).entry_list().sorted_by(entry => -entry.value.size) {
+      region = regions[entry.key] else continue
+      if together.union(largest.get_or_insert(region, entry.key), entry.key) {
+        frame = first_frame_changed(side.other(), seen)
+        events.push(Event { frame, kind, region, place: spot(entry.value) })
+      }
+    }
+  }
+
+  // A piece that's never seen beside the rest of its region is marked next to that region's figure.
   frame = first_frame_changed(side, if side is :from { 0 } else { frames.size - 1 })
   var first_tracks = Map<Size, Size>()
   for index, track in tracks {

@@ -38,7 +38,13 @@ test "a ring that's cut in two places is marked on a cut, and not in its hole" {
   expect events_of(halves, ring) == ["3 joins 5,0"]
 }
 
-expect events_of(".G.", "R.B", "pair 2,1 1,1\npair 2,1 3,1") == ["1 splits 1,0"]
+test "a cell that's shared splits when both pieces show, and joins when one is hidden" {
+  typed = scene_of(".G.", "R.B", "pair 2,1 1,1\npair 2,1 3,1")
+  frames = morph.frames(typed, rig.of(typed, cast.of(typed)), 5)
+  expect frames[..3].map(frame => grid.to_text(frame.letters)) == [".G.\n", ".G.\n", ".RG\n"]
+  expect events_of(".G.", "R.B", "pair 2,1 1,1\npair 2,1 3,1") == ["2 splits 2,0"]
+  expect events_of("R.B", ".G.", "pair 1,1 2,1\npair 3,1 2,1") == ["3 joins 2,0"]
+}
 
 test "every split, join and lone region has its event, within the film" (sketch: SceneSketch) {
   typed = sketch.scene()
