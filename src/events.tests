@@ -1,6 +1,7 @@
 import ./cast
+import ./film { Film }
 import ./rig
-import ./sketches { SceneSketch, scene_of }
+import ./sketches { SceneSketch, scene_of, scene_of_blocks }
 
 // Returns the events of five frames, each as "frame kind x,y", all counted from 0.
 fn events_of(from: Str, to: Str, pairs: Str = "") -> List<Text> {
@@ -64,4 +65,132 @@ test "every split, join and lone region has its event, within the film" (sketch:
       expect events.count(event => event.kind == kind and event.region == region) == expected
     }
   }
+}
+
+type FewFrames = Int where 2 <= it <= 12
+
+test "each mark of a sketch has its exact frame and place" (sketch: SceneSketch, count: FewFrames) {
+  check_marks(film.make(sketch.scene(), count))
+}
+
+test "each mark of a scene of blocks has its exact frame and place" {
+  seed = each(0..400)
+  check_marks(film.make(scene_of_blocks(seed, most_pairs: 6), 2 + seed % 11))
+}
+
+// The rest is a slow model of the rules for marks in NOTES.md, which shares no code with `find`.
+
+// A frame that should have a mark, and the places where that may be.
+data Due { frame: Int, places: List<Point> }
+
+fn check_marks(shot: Film) {
+  expect shot.events.map(event => event.frame).is_sorted()
+
+  for side in Side.all {
+    // The model always starts from the region's own figure.
+    frames = if side is :from { shot.frames } else { shot.frames.reversed() }
+    for region in 0..shot.roles.regions.on(side).all.size {
+      tracks = shot.puppet.tracks
+      own = List
+        .filled_by(tracks.size, index => Size(index))
+        .filter(index => tracks[index].piece(side)?.region == region)
+
+      centers = own.filter_map(index => tracks[index].piece(side)?.center)
+      is_lone = tracks[own[0]] is :lone(_, _)
+      due = if is_lone { [ending_due(frames, own[0])] } else { partings_due(frames, own, centers) }
+      marks = shot.events.filter(event => event.kind.side == side and event.region == region)
+      expect marks.all(event => (event.kind is :vanishes | :appears) == is_lone)
+
+      // Played backward, the change between two frames first shows in the other one.
+      at = marks.map(event => if side is :from { event.frame } else { frames.size - event.frame })
+      expect at.sorted() == due.map(mark => mark.frame).sorted()
+      for index, event in marks {
+        places = due.filter(mark => mark.frame == at[index]).flat_map(mark => mark.places)
+        expect places.any(place => (place - event.place).length() < 1e-9)
+      }
+    }
+  }
+}
+
+fn ending_due(frames: [Frame], track: Size) -> Due {
+  last = frames.find_last_where(frame => not cells_of(frame, track).is_empty())
+    else panic("a lone region is in no frame")
+  Due { frame: last + 1, places: places_on(cells_of(frames[last], track)) }
+}
+
+// Each piece has the number of its group, and groups merge as they're found to belong together.
+fn partings_due(frames: [Frame], own: [Size], centers: [Point]) -> List<Due> {
+  var groups = copy own, due = List<Due>()
+  for at, frame in reverse frames {
+    var places = List<Point>()
+    apart = copy groups
+    for one in 0..own.size {
+      for other in 0..one {
+        cells = seam_between(frame, own[one], own[other])
+        if cells.is_empty() or apart[one] == apart[other] { continue }
+        places += places_on(cells)
+        groups = merged(groups, one, other)
+      }
+    }
+
+    due.grow_by(Set.of(apart).size - Set.of(groups).size, Due { frame: at + 1, places })
+  }
+
+  // What's still apart was never seen to touch.
+  for at in 1..frames.size {
+    shown = own.map(track => cells_of(frames[at], track))
+    var places = List<Point>()
+    apart = copy groups
+    for one in 0..own.size {
+      for other in 0..own.size {
+        if not (0 < shown[one].size <= shown[other].size) or apart[one] == apart[other] { continue }
+        places += places_on(shown[one])
+        groups = merged(groups, one, other)
+      }
+    }
+
+    due.grow_by(Set.of(apart).size - Set.of(groups).size, Due { frame: at, places })
+  }
+
+  due + List.filled(Set.of(groups).size - 1, Due { frame: 1, places: centers })
+}
+
+fn merged(groups: [Size], one: Int, other: Int) -> List<Size> {
+  groups.map(group => if group == groups[other] { groups[one] } else { group })
+}
+
+fn cells_of(frame: Frame, track: Size) -> List<Cell> {
+  frame.owners.cells().filter(cell => frame.owners.at(cell) == track)
+}
+
+// Lists both cells of each pair where the two tracks touch in one color.
+fn seam_between(frame: Frame, one: Size, other: Size) -> List<Cell> {
+  var cells = List<Cell>()
+  others = cells_of(frame, other)
+  for a in cells_of(frame, one) {
+    for b in others {
+      do_touch = (a.x - b.x).abs() <= 1 and (a.y - b.y).abs() <= 1
+      if do_touch and frame.letters.at(a) == frame.letters.at(b) { cells.extend([a, b]) }
+    }
+  }
+
+  cells
+}
+
+// Returns the cells' middle if it's on one of them, and otherwise those that are nearest to it.
+fn places_on(cells: [Cell]) -> List<Point> {
+  count = cells.size
+  total = Cell { x: cells.sum(cell => cell.x), y: cells.sum(cell => cell.y) }
+
+  // These are from the middle, times the count, so that ties are exact.
+  offsets = cells.map(cell => (cell.x * count - total.x, cell.y * count - total.y))
+  if offsets.any(((x, y)) => 2 * x.abs() <= count and 2 * y.abs() <= count) {
+    return [total.point() / F64(count)]
+  }
+
+  squares = offsets.map(((x, y)) => x * x + y * y)
+  List
+    .filled_by(count, index => index)
+    .filter(index => squares[index] == squares.min())
+    .map(index => cells[index].point())
 }

@@ -1,5 +1,5 @@
 import ./scene
-import ./sketches { scene_of }
+import ./sketches { scene_of, scene_of_blocks }
 
 // Returns the part of the strip that draws each frame.
 fn panels_of(shot: Film) -> List<Text> {
@@ -13,6 +13,47 @@ test "a split is ringed and captioned on its own frame, and nowhere else" {
   // Cells are 20 pixels wide here, and the split is between the sixth and the seventh.
   expect panels[2].contains(`<circle cx="120" cy="10" r="12"`)
   expect panels[2].contains(">G at 5,1 splits</text>")
+}
+
+// Returns the number that follows the first `before`, up to the next quote or bracket.
+fn number_after(part: Str, before: Str) -> F64 {
+  (_, some(rest)) = part.cut_text(before) else panic("there's no {before}")
+  rest.cut('"').0.cut(')').0.to_float() else panic("there's no number after {before}")
+}
+
+test "each panel has the rings and captions of its own events, over their places" {
+  seed = each(0..200)
+  shot = film.make(scene_of_blocks(seed), 2 + seed % 11)
+  for frame, part in panels_of(shot) {
+    expect part.contains("<text y=\"-6\">{frame + 1}</text>")
+    for path in pictures.svg_cells(shot.typed, shot.frames[frame].letters) {
+      expect part.contains(path.xml())
+    }
+
+    rings = part.lines().filter(line => line.contains(`stroke-width="2.5"`))
+    captions =
+      part.lines().filter(line => line.starts_with(`<text x="24"`) and line.contains(" at "))
+    own = shot.events.filter(event => event.frame == frame)
+    expect rings.size == own.size and captions.size == own.size
+
+    pixels = number_after(part, "scale(")
+    for index, event in own {
+      // A cell's place is its middle, which is half a cell from its corner in the picture.
+      expect (number_after(rings[index], `cx="`) - (event.place.x + 0.5) * pixels).abs() <= 0.5
+      expect (number_after(rings[index], `cy="`) - (event.place.y + 0.5) * pixels).abs() <= 0.5
+
+      region = shot.roles.regions.on(event.kind.side).all[event.region]
+      name = "{Char(region.letter)} at {region.cells[0].x + 1},{region.cells[0].y + 1}"
+      expect captions[index].ends_with(">{name} {event.kind.name}</text>")
+
+      // The report lists it under the number that's on its ring.
+      number = shot.events.count(other => other.frame < frame) + index + 1
+      cell = "{(event.place.x + 1.0).round()},{(event.place.y + 1.0).round()}"
+      expect part.count(`fill="#23222b">` + "{number}</text>") == 2
+      expect report.text(shot)
+        .contains("  {number}. frame {frame + 1}, cell {cell}: {name} {event.kind.name}\n")
+    }
+  }
 }
 
 test "a long film wraps, and every frame is on it" {
