@@ -48,6 +48,9 @@ test "saves the frames in each format, the strip and the report" with scenarios 
     expect read_file("a/b/report.txt") == hop_report
     expect (read_file("a/b/frame-002.svg") else "").contains(`d="M2 0h2v1h-2z"`)
 
+    expect run_command("hop -n 3 -o a/b --scale 255").exit_code == 0
+    expect (read_file("a/b/frame-002.svg") else "").contains(`width="1530" height="255"`)
+
     expect run_command("hop -n 3 -o a/b --format txt").exit_code == 0
     expect read_file("a/b/frame-003.txt") == "....GG\n"
 

@@ -90,7 +90,22 @@ test "a landmark goes from its cell to its partner without a jump, and takes its
     for step in 0..=48 by 8 {
       cells = shape(puppet.tracks[index], poses[step][index], puppet.area, times[step])
       expect cells.any(cell => (cell.point() - path[step]).length() < 2.0)
+
+      // What's drawn there comes from the two paired cells, unless another landmark passes by.
+      if puppet.tracks[index] is :paired(_, [_]) {
+        sources = poses[step][index].sources(path[step])
+        expect Side.all.all(side => (sources.on(side) - ends.on(side).point()).length() < 1.0)
+      }
     }
+  }
+}
+
+test "a limb that would swing out of the frame stays inside it" {
+  typed = scene_of_blocks(each(0..100))
+  puppet = rig.of(typed, cast.of(typed))
+  for point in puppet.poses(timing.of_frame(1, 3)).flat_map(place => place.points()) {
+    expect 0.0 <= point.x <= F64(stage.width(typed) - 1)
+      and 0.0 <= point.y <= F64(stage.height(typed) - 1)
   }
 }
 
@@ -158,6 +173,11 @@ test "a shrinking region can go behind a smaller one, and come out again" {
 test "where two regions cross, the smaller is in front, whichever was typed first" {
   expect film(3, "R.....GGG", "GGG.....R")[1] == "...GRG..."
   expect film(3, "GGG.....R", "R.....GGG")[1] == "...GRG..."
+}
+
+test "a small piece of a large region is still behind a smaller region" {
+  pairs = "pair 3,1 3,1\npair 1,2 9,2"
+  expect film(3, "GGGGGGG.. G..RRR...", "GGGGGGG.. ...RRR..G", pairs)[1] == "GGGGGGG.. ...RRR..."
 }
 
 test "frames run from one figure to the other, in their colors" (

@@ -1,3 +1,4 @@
+import ./regions { Region }
 import ./sketches { SceneSketch, scene_of }
 
 test "the report has a section for each fate" {
@@ -24,6 +25,26 @@ test "the report has a section for each fate" {
     """
 }
 
+test "a pair is listed as made by hand just when a landmark is in both regions" (
+  sketch: SceneSketch,
+) {
+  shot = film.make(sketch.scene(), 2)
+  parts = text(shot).split_text("\n\n").map(part => "{part}")
+  by_hand = parts.first_where(part => part.starts_with("Paired by hand")) else ""
+  for from in shot.roles.regions.from.all {
+    for to in shot.roles.regions.to.all {
+      is_paired = shot.typed.landmarks.any(
+        mark => from.cells.has(mark.cells.from) and to.cells.has(mark.cells.to)
+      )
+      expect by_hand.lines().has("  {name(from)} -> {name(to)}") == is_paired
+    }
+  }
+}
+
+fn name(region: Region) -> Text {
+  "{Char(region.letter)} at {region.cells[0].x + 1},{region.cells[0].y + 1}"
+}
+
 test "each region is named as paired or as having no partner, never both" (sketch: SceneSketch) {
   shot = film.make(sketch.scene(), 2)
   roles = shot.roles
@@ -32,10 +53,10 @@ test "each region is named as paired or as having no partner, never both" (sketc
   report = text(shot)
   lone_section = report.split_text("\n\n").first_where(part => part.starts_with(heading)) else ""
   for index, region in roles.regions.on(side).all {
-    name = "{Char(region.letter)} at {region.cells[0].x + 1},{region.cells[0].y + 1}"
     has_partner = roles.links.any(link => link.on(side) == index)
-    expect lone_section.lines().has("  {name}") == not has_partner
-    expect report.contains(if side is :from { "  {name} -> " } else { " -> {name}\n" })
-      == has_partner
+    expect lone_section.lines().has("  {name(region)}") == not has_partner
+    expect report.contains(
+      if side is :from { "  {name(region)} -> " } else { " -> {name(region)}\n" }
+    ) == has_partner
   }
 }
