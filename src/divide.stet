@@ -22,9 +22,6 @@ pub fn divide(body: [Cell], stakes: [Stake]) -> List<List<Cell>> {
   var free = Set.of(body), growths = List<Growth>()
   for done, stake in stakes {
     invariant growths.size == done and have_seeds(growths, stakes)
-    invariant every cell in body {
-      free.has(cell) or any each in growths { each.cells.has(cell) }
-    }
 
     var growth = Growth { stake, cells: [], rim: Heap() }
     path = join_up(stake.seeds, body).keys()
@@ -85,8 +82,6 @@ fn join_up(seeds: [Cell], body: [Cell]) -> Set<Cell> {
 
   steps = grid.steps_from(seeds[0], body)
   for done, seed in seeds {
-    invariant every at in 0..done { path.has(seeds[at]) }
-
     var cell = seed
     while not path.has(cell) {
       invariant every at in 0..done { path.has(seeds[at]) }

@@ -63,10 +63,8 @@ pub fn flood(start: Cell, reach: Reach, can_enter: fn(Cell) -> Bool) -> List<Cel
 
   var reached: List<Cell> = [start], seen = Set.of([start]), done = 0
   while done < reached.size {
-    invariant 0 <= done <= reached.size and reached.size > 0 and reached[0] == start
     invariant every cell: Cell { seen.has(cell) == reached.has(cell) }
     invariant is_one_part(reached)
-    invariant every at in 1..reached.size { can_enter(reached[at]) }
     invariant if reach is :corners {
       every at in 0..done {
         every next: Cell {
@@ -76,16 +74,11 @@ pub fn flood(start: Cell, reach: Reach, can_enter: fn(Cell) -> Bool) -> List<Cel
     }
 
     spec before = reached
-    spec seen_before = seen
     here = reached[done]
     around = here.neighbors()
     for tried, next in around {
       invariant before.is_prefix_of(reached)
       invariant is_one_part(reached)
-      invariant every cell: Cell { seen.has(cell) == reached.has(cell) }
-      invariant every cell: Cell {
-        if seen_before.has(cell) { seen.has(cell) }
-      }
 
       invariant if reach is :corners {
         every at in 0..tried {
@@ -239,8 +232,6 @@ pub fn Grid.cells(self) -> List<Cell> {
 
   var cells = List<Cell>()
   for y in 0..@rows.size {
-    invariant every cell: Cell { cells.has(cell) == (@has(cell) and cell.y < y) }
-
     for x in 0..@width {
       invariant every cell: Cell {
         cells.has(cell) == (@has(cell) and (cell.y < y or (cell.y == y and cell.x < x)))

@@ -24,15 +24,9 @@ pub fn stack(pieces: [List<Cell>], bulks: [Int], area: Bounds) -> Grid<Size?> {
 
   var owners = Grid.filled_by<Size?>(area.width(), area.height(), _ => none)
   indexes = List.filled_by(pieces.size, index => index)
-  prove every index in 0..pieces.size { indexes[index] == index and indexes.has(index) }
   order = indexes.sorted_by(index => -bulks[index])
-  prove every index in 0..pieces.size { order.has(index) }
-  prove every a in 0..order.size {
-    every b in 0..a { bulks[order[a]] <= bulks[order[b]] }
-  }
 
   for done, index in order {
-    invariant owners.width == area.width() and owners.rows.size == area.height()
     invariant every cell: Cell {
       if owners.get(cell) is some(some(top)) { top < pieces.size and pieces[top].has(cell) }
     }
@@ -56,13 +50,5 @@ fn paint(edit owners: Grid<Size?>, cells: [Cell], index: Size) {
     cells.has(cell) or owners.get(cell) == (old owners).get(cell)
   }
 
-  for done, cell in cells {
-    invariant owners.width == old owners.width and owners.rows.size == old owners.rows.size
-    invariant every at in 0..done { owners.get(cells[at]) is some(some(top)) and top == index }
-    invariant every other: Cell {
-      cells.has(other) or owners.get(other) == (old owners).get(other)
-    }
-
-    owners.set(cell, index)
-  }
+  for cell in cells { owners.set(cell, index) }
 }

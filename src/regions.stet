@@ -48,16 +48,9 @@ pub fn find(letters: Grid<u8>) -> Regions {
   var owners = Grid.filled_by<Size?>(letters.width, letters.height(), _ => none)
   cells = letters.cells()
   for done, first in cells {
-    invariant owners.width == letters.width and owners.rows.size == letters.rows.size
     invariant every region in all { region.is_in(letters) }
     invariant every index, region in all {
       every cell in region.cells { owners.has(cell) and owners.at(cell) == index }
-    }
-
-    invariant every cell: Cell {
-      if owners.has(cell) and owners.at(cell) is some(index) {
-        index < all.size and all[index].cells.has(cell)
-      }
     }
 
     invariant every at in 0..done {
@@ -73,11 +66,8 @@ pub fn find(letters: Grid<u8>) -> Regions {
       stays_outside(region, other, letters, region.cells.size)
     }
 
-    prove every cell in region.cells { owners.has(cell) and owners.at(cell) is none }
-
     spec before = owners
     for count, cell in region.cells {
-      invariant owners.width == letters.width and owners.rows.size == letters.rows.size
       invariant every other: Cell {
         if owners.has(other) {
           owners.at(other)
@@ -116,9 +106,6 @@ pub fn Regions.body(self, index: Size) -> List<Cell> {
   exposed = Set.of(outside.filter_map(cell => @owner(cell)))
   body =
     grid.flood(cells[0], :corners, cell => @owner(cell) is some(other) and not exposed.has(other))
-  prove not cells.has(box.low)
-  prove every cell in outside { @owner(cell) != index }
-  prove not exposed.has(index)
   proof grid.spreads_through(cells, body, cells.size)
 
   body

@@ -77,14 +77,7 @@ pub fn text(shot: Film) -> Text {
     "What happens where",
     List.filled_by(shot.events.size, index => event_line(shot, index)),
   )
-  proof keeps_naming(pairs, shrinking, growing.bytes + happenings.bytes, shot, :from)
-  proof keeps_naming(pairs.bytes + shrinking.bytes, growing, happenings, shot, :to)
   pairs + shrinking + growing + happenings
-}
-
-proof fn keeps_naming(before: [u8], part: [u8], after: [u8], shot: Film, side: Side) {
-  require names_loners(part, shot, side)
-  claim names_loners(before + part + after, shot, side)
 }
 
 fn lone_section(shot: Film, side: Side) -> Text {

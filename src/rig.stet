@@ -45,8 +45,6 @@ pub fn of(typed: Scene, roles: Cast) -> Rig {
   touching = Both.by(side => contacts.find(all, side))
   var motions = Map<Size, Motion>()
   for index in hanging_order(all, touching) {
-    invariant keep_landmarks(motions, all)
-
     motions[index] = match all[index] {
       :paired(ends, landmarks) => {
         shared = joints_of(index, touching)

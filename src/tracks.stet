@@ -130,22 +130,14 @@ fn paired_tracks(typed: Scene, roles: Cast, bodies: Both<List<Body>>) -> List<Tr
 
   landmarks = roles.links.map(link => marks_of(link, roles, typed))
   shares = Both.by(side => share_out(roles.links, landmarks, bodies, side))
-  prove keep_marks(shares.from, landmarks, :from) and keep_marks(shares.to, landmarks, :to)
 
   var tracks = List<Track>()
   for index, link in roles.links {
     invariant tracks.size == index
       and every at in 0..index { tracks[at].follows(roles.links[at], roles, typed) }
-    invariant every at in 0..index {
-      tracks[at] is :paired(ends, _)
-        and ends.from.cells == shares.from[at]
-        and ends.to.cells == shares.to[at]
-    }
 
     ends = Both.by(side => bodies.on(side)[link.on(side)].piece(shares.on(side)[index]))
-    prove ends.from.cells == shares.from[index] and ends.to.cells == shares.to[index]
     track: Track = :paired(ends, landmarks[index])
-    prove track.follows(link, roles, typed)
     tracks.push(track)
   }
 
@@ -269,8 +261,6 @@ fn share_out(
   var shares = links.map(link => bodies.on(side)[link.on(side)].cells)
   indexes = List.filled_by(links.size, index => index)
   for region, siblings in indexes.group_by(index => links[index].on(side)) {
-    invariant keep_marks(shares, landmarks, side) and cover(shares, links, bodies.on(side), side)
-
     if siblings.size == 1 { continue }
 
     body = bodies.on(side)[region].cells
@@ -286,7 +276,6 @@ fn share_out(
     })
 
     pieces = divide(body, stakes)
-    prove every index in siblings { index < links.size and links[index].on(side) == region }
     prove every a in 0..siblings.size {
       every b in 0..a { siblings[b] < siblings[a] }
     }
