@@ -7,6 +7,8 @@
 - "Override" is taken strictly: a region that holds a landmark gets no automatic partner at all. So
   if a frog is one green region, pairing only its toe with a boot sends the whole frog into the boot.
   More pairs share it out.
+- Going behind another piece isn't taken to be fading. So a small piece can be wholly hidden for some
+  frames and come out again, even while it's shrinking away. Should a cell of each always show?
 - The spec gives no limits, and figures have none. The frame count and the scale are limited only by
   their types, to 65,535 and 255.
 

@@ -53,16 +53,36 @@ a `pair` line to correct a match. Frames are as fine as the figures, so larger o
 
 ## What's checked
 
-Proved, for every run that finishes:
+A *piece* is what moves: a region with whatever is set into it, or its share of that if the region
+splits or joins. Each piece is drawn by itself, and then they're stacked to make the frame.
+
+Proved, for every run that finishes, of the film that the command makes from the scene that it read:
 - The first and last frames' letters are the figures, cell for cell, with blanks around them.
 - Every cell of every frame is blank, or has a letter that one of the figures has.
-- Regions that were paired by hand are linked, and get no other partner. Finding the region that a
-  landmark is in is only tested.
-- A piece with a partner is drawn with at least as many cells as the smaller of its two ends. One with
-  no partner goes steadily from whole to nothing, or from nothing to whole. Both counts are from
-  before pieces are stacked, and a smaller piece may pass in front of a larger one.
+- The regions are just the groups of touching cells of one letter, and every painted cell is in one.
+- The two regions that hold a `pair`'s cells are partners, and neither gets a partner that wasn't
+  typed. One piece starts with the first cell and ends with the second, and its warp pins the one to
+  the other at every moment. Where that pin goes, and that the drawing follows it, is only tested.
+- Every cell of every region is in a piece. A region with partners has a piece for each, and one with
+  none is a lone piece, whole.
+- The report, printed or saved, names every region that has no partner, under the right heading.
+- A piece with a partner is drawn in every frame, with a number of cells between those of its two
+  ends. A lone piece goes steadily from whole to nothing, or from nothing to whole.
+- In each frame between the ends, every cell that a piece is drawn in has that piece's letter, unless
+  another piece is drawn there, in front of it. So a color only drops out of a frame by going behind
+  something, by shrinking away, or by changing to its partner's. A lone piece shows nowhere else, but
+  a paired one may also fill blank cells. That those are only cracks, and that the region in front is
+  the smaller, is only tested.
 
-Only tested: reading the scene, turning letters into SVG and PPM, the automatic matching, that limbs
-travel and stay joined, that the report names every region with no partner, and the frame and place of
-each mark on the strip. That it never panics is tested on generated scenes. How good the in-betweens
-look was judged by eye.
+The proofs start after the scene is parsed, and stop at each frame's letters. They say how many cells
+a piece has, and not which. These are only tested:
+- Reading the scene, and printing or saving the letters as text, SVG and PPM.
+- The automatic matching, and the rest of the report.
+- That limbs travel and stay joined. On 300 generated scenes, each landmark goes from its cell to its
+  partner without a jump, and its piece is drawn less than two cells from it. That distance is
+  measured, and isn't a promise: a small piece with many landmarks can be further from one.
+- The frame and place of each mark, which are compared with a slow model on generated scenes, and then
+  with the strip's rings and the report's lines.
+- That it never panics, on generated scenes.
+
+How good the in-betweens look was judged by eye.

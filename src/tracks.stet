@@ -48,7 +48,7 @@ pub spec fn have_letters_of(tracks: [Track], typed: Scene) -> Bool {
   }
 }
 
-// The piece is some of this region, and has its letter.
+// The piece names this region, has its letter, and isn't empty.
 pub spec fn Piece.is_from(self, roles: Cast, side: Side, region: Int) -> Bool {
   all = roles.regions.on(side).all
   @region == region and @region < all.size and @letter == all[@region].letter and @cells.size > 0
@@ -137,8 +137,7 @@ fn paired_tracks(typed: Scene, roles: Cast, bodies: Both<List<Body>>) -> List<Tr
       and every at in 0..index { tracks[at].follows(roles.links[at], roles, typed) }
 
     ends = Both.by(side => bodies.on(side)[link.on(side)].piece(shares.on(side)[index]))
-    track: Track = :paired(ends, landmarks[index])
-    tracks.push(track)
+    tracks.push(:paired(ends, landmarks[index]))
   }
 
   proof shares_carry_links(tracks, shares.from, bodies.from, roles, typed, :from)
