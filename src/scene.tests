@@ -53,6 +53,11 @@ test "a mistake in a figure is reported with its line" {
   expect mistake_in("figure a\nG G").starts_with("2: expected color, figure")
 }
 
+test "an empty line between two rows is refused, and not dropped" {
+  expect mistake_in("color G green\nfigure a\nGGG\n\nGGG\nfigure b\nG")
+    == "4: a row can't be empty: type a dot for a blank row"
+}
+
 test "a pair's cells are counted from 1" {
   cells = Both { from: Cell { x: 2, y: 1 }, to: Cell { x: 0, y: 1 } }
   expect parse(sample).landmarks == [Landmark { cells, label: "toe and foot" }]
