@@ -58,6 +58,30 @@ test "an empty line between two rows is refused, and not dropped" {
     == "4: a row can't be empty: type a dot for a blank row"
 }
 
+table TypedLine | typed: Str {
+  full          | "GGG"
+  short         | ".G"
+  dots          | "..."
+  empty         | ""
+  spaces        | "  "
+  comment       | "# GG"
+}
+
+test "a figure that's read has each row where it was typed" (lines: List<TypedLine>) {
+  text = "color G green\nfigure a\n{lines.map(line => line.typed).join("\n")}\nfigure b\nG"
+  seen = lines.filter(line => line is not :comment).map(line => line.typed.trim())
+  top = seen.find_where(row => not row.is_empty()) else return
+  bottom = seen.find_last_where(row => not row.is_empty()) else return
+  rows = seen[top..bottom + 1]
+
+  scene = parse(text) catch _ {
+    expect rows.has("")
+    return
+  }
+
+  expect scene.figures.from.letters == grid.of_rows(rows)
+}
+
 test "a pair's cells are counted from 1" {
   cells = Both { from: Cell { x: 2, y: 1 }, to: Cell { x: 0, y: 1 } }
   expect parse(sample).landmarks == [Landmark { cells, label: "toe and foot" }]
