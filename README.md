@@ -43,6 +43,7 @@ the output couldn't be written.
 - `color LETTER COLOR [label]` takes any opaque CSS color that has no spaces in it. `color . COLOR`
   sets a background. Without one, blank cells are transparent in SVG and white in PPM.
 - `figure NAME` is followed by its rows, with a dot for each blank cell. A short row ends in blanks.
+  A blank row needs at least one dot, and an empty line between rows is refused.
 - `pair COLUMN,ROW COLUMN,ROW [label]` sends a cell of the first figure to a cell of the second, and
   so pairs their regions. Both count from 1, at that figure's top left. To split a region, pair it
   with several. To join regions, pair several with one.

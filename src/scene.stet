@@ -36,8 +36,10 @@ data Drawing { heading: Line, name: Text, rows: List<Line> = [] }
 
 pub fn parse(text: Str) -> Scene {
   var palette = Map<u8, Ink>(), drawings = List<Drawing>(), pairs = List<Line>()
+  var gap: Line? = none  // The latest empty line since the last row.
   for index, typed in text.lines() {
     line = Line { number: index + 1, text: typed.trim() }
+    if line.text.is_empty() { gap = line }
     if line.text.is_empty() or line.text.starts_with("#") { continue }
 
     words = line.text.words().list()
@@ -55,7 +57,12 @@ pub fn parse(text: Str) -> Scene {
           fail line.mistake("a row can't be indented: type a dot for each blank cell")
         }
 
+        if gap is some(empty) and not drawing.rows.is_empty() {
+          fail empty.mistake("a row can't be empty: type a dot for a blank row")
+        }
+
         drawing.rows.push(line)
+        gap = none
       }
       else => fail line.mistake("expected color, figure, pair, or a row of letters and dots")
     }
