@@ -140,6 +140,15 @@ test "no crack opens where a vanishing stripe was" {
   expect wide.all(frame => not frame.contains("."))
 }
 
+test "figures that fill the stage leave no blank between them" {
+  expect film(3, "RRGG", "GGRR")[1].count(".") == 0
+
+  // A frog hops across the sky, and grows a crown.
+  from = "BBBBBBBB BBBBBBBB BGGBBBBB BGGBBBBB RRRRRRRR"
+  to = "BBBBBOOB BBBBBGGB BBBBBGGB BBBBBGGB RRRRRRRR"
+  expect film(9, from, to).all(frame => not frame.contains("."))
+}
+
 test "an eye moves across a face without leaving a hole" {
   expect film(3, "GGGGG GRGGG GGGGG", "GGGGG GGGRG GGGGG")[1] == "GGGGG GGRGG GGGGG"
 }
