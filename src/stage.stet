@@ -56,10 +56,14 @@ pub spec fn shows(frame: Grid<u8>, figure: Grid<u8>) -> Bool {
   }
 }
 
-// Every cell is blank, or has a letter that's in one of the two figures.
+// Every cell has a letter that's in one of the two figures. Blank counts as a letter, since it's
+// drawn in a color too, but figures of different sizes have blanks around them.
 pub spec fn keeps_to_colors(frame: Grid<u8>, typed: Scene) -> Bool {
+  from = typed.figures.from.letters
+  to = typed.figures.to.letters
+  has_margin = from.width != to.width or from.rows.size != to.rows.size
   every row in frame.rows {
-    every letter in row { letter == blank or typed.has_letter(letter) }
+    every letter in row { typed.has_letter(letter) or (letter == blank and has_margin) }
   }
 }
 
