@@ -32,6 +32,8 @@
 - A region with no partner shrinks into, or grows from, the neighbor that it touches most.
 - A piece stays in one part on its way, by a thin strand if need be. Thin gaps between pieces are
   filled, unless the figures have a gap there too.
+- If both figures fill the stage, with no blank cell, the largest region that has a partner is taken
+  for the background, and shows through any gap. If none has a partner, the largest of all does.
 - A split is marked on the first frame from which the pieces never again touch in one color, and a join
   on the first where they do. Unrelated pieces that only pass over each other get no mark.
 - Pieces that share a cell may never be seen to touch. They split on the first frame that shows both,

@@ -59,7 +59,8 @@ splits or joins. Each piece is drawn by itself, and then they're stacked to make
 
 Proved, for every run that finishes, of the film that the command makes from the scene that it read:
 - The first and last frames' letters are the figures, cell for cell, with blanks around them.
-- Every cell of every frame is blank, or has a letter that one of the figures has.
+- Every cell of every frame has a letter that one of the figures has, or is blank. It's never blank
+  if the figures are one size and have no blank cell.
 - The regions are just the groups of touching cells of one letter, and every painted cell is in one.
 - The two regions that hold a `pair`'s cells are partners, and neither gets a partner that wasn't
   typed. One piece starts with the first cell and ends with the second, and its warp pins the one to
@@ -71,9 +72,10 @@ Proved, for every run that finishes, of the film that the command makes from the
   ends. A lone piece goes steadily from whole to nothing, or from nothing to whole.
 - In each frame between the ends, every cell that a piece is drawn in has that piece's letter, unless
   another piece is drawn there, in front of it. So a color only drops out of a frame by going behind
-  something, by shrinking away, or by changing to its partner's. A lone piece shows nowhere else, but
-  a paired one may also fill blank cells. That those are only cracks, and that the region in front is
-  the smaller, is only tested.
+  something, by shrinking away, or by changing to its partner's. A paired piece may also fill blank
+  cells. A lone one shows nowhere else, unless the figures have no blank cell and nothing has a
+  partner. That only cracks and the gaps in such full figures are filled, and that the region in
+  front is the smaller, is only tested.
 
 The proofs start after the scene is parsed, and stop at each frame's letters. They say how many cells
 a piece has, and not which. These are only tested:

@@ -20,7 +20,7 @@ pub type Film {
   claim @roles.is_of(@typed) and @roles.obeys(@typed.landmarks)
   claim tracks.play(@puppet.tracks, @roles, @typed)
   claim every side: Side { tracks.leave_none_out(@puppet.tracks, @roles, @typed, side) }
-  claim morph.animate(@frames, @puppet.tracks)
+  claim @puppet.has_colors_of(@typed) and morph.animate(@frames, @puppet)
 
 pub fn make(typed: Scene, count: FrameCount) -> Film {
   claim identical(result.typed, typed) and result.frames.size == count

@@ -43,6 +43,16 @@ pub fn stack(pieces: [List<Cell>], bulks: [Int], area: Bounds) -> Grid<Size?> {
   owners
 }
 
+// Shows the backdrop, if there is one, wherever no piece does.
+pub fn put_behind(owners: Grid<Size?>, backdrop: Size?) -> Grid<Size?> {
+  claim every cell: Cell {
+    result.get(cell)
+      == if owners.get(cell) is some(none) { some(backdrop) } else { owners.get(cell) }
+  }
+
+  Grid.filled_by(owners.width, owners.height(), cell => owners.at(cell) else backdrop)
+}
+
 fn paint(edit owners: Grid<Size?>, cells: [Cell], index: Size) {
   claim owners.width == old owners.width and owners.rows.size == old owners.rows.size
   claim every cell in cells { owners.get(cell) is some(some(top)) and top == index }

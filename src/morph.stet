@@ -18,14 +18,17 @@ import ./tracks { Track }
 pub data Frame { letters: Grid<u8>, owners: Grid<Size?>, pieces: ProofOnly<List<List<Cell>>> }
 
 // Each track was drawn at its size, and is only hidden where another is drawn in front of it. A
-// lone track shows nowhere else, and a paired one only where nothing was drawn, to close a crack.
-pub spec fn Frame.stacks(self, tracks: [Track], time: Time) -> Bool {
+// lone track shows nowhere else unless it's the backdrop, and the others only where nothing was
+// drawn.
+pub spec fn Frame.stacks(self, puppet: Rig, time: Time) -> Bool {
+  tracks = puppet.tracks
   @pieces.size == tracks.size
     and (every index, track in tracks { has_size_of(@pieces[index], track, time) })
     and layers.hide_only_by_covering(@owners, @pieces, tracks.map(track => exact_bulk(track, time)))
     and every cell: Cell {
       if @owners.get(cell) is some(some(top)) {
-        top < tracks.size and (@pieces[top].has(cell) or tracks[top] is :paired(_, _))
+        top < tracks.size
+          and (@pieces[top].has(cell) or tracks[top] is :paired(_, _) or puppet.backdrop == top)
       }
     }
 }
@@ -44,10 +47,10 @@ pub spec fn Frame.is_colored_by(self, tracks: [Track]) -> Bool {
 }
 
 // The frames are evenly spaced in time. The first and the last have the figures' own letters.
-pub spec fn animate(frames: [Frame], tracks: [Track]) -> Bool {
+pub spec fn animate(frames: [Frame], puppet: Rig) -> Bool {
   2 <= frames.size <= 65_535
-    and (every step, frame in frames { frame.stacks(tracks, timing.of_frame(step, frames.size)) })
-    and every step in 1..frames.size - 1 { frames[step].is_colored_by(tracks) }
+    and (every step, frame in frames { frame.stacks(puppet, timing.of_frame(step, frames.size)) })
+    and every step in 1..frames.size - 1 { frames[step].is_colored_by(puppet.tracks) }
 }
 
 spec fn has_size_of(cells: [Cell], track: Track, time: Time) -> Bool {
@@ -67,8 +70,8 @@ spec fn exact_bulk(track: Track, time: Time) -> Int {
 }
 
 pub fn frames(typed: Scene, puppet: Rig, count: FrameCount) -> List<Frame> {
-  proved require tracks.have_letters_of(puppet.tracks, typed)
-  claim result.size == count and animate(result, puppet.tracks)
+  proved require puppet.has_colors_of(typed)
+  claim result.size == count and animate(result, puppet)
   claim every frame in result { stage.keeps_to_colors(frame.letters, typed) }
   claim stage.shows(result[0].letters, typed.figures.from.letters)
   claim stage.shows(result[count - 1].letters, typed.figures.to.letters)
@@ -83,10 +86,10 @@ pub fn frames(typed: Scene, puppet: Rig, count: FrameCount) -> List<Frame> {
 
 fn draw(puppet: Rig, time: Time) -> Frame {
   claim every typed: Scene {
-    if tracks.have_letters_of(puppet.tracks, typed) { stage.keeps_to_colors(result.letters, typed) }
+    if puppet.has_colors_of(typed) { stage.keeps_to_colors(result.letters, typed) }
   }
 
-  claim result.stacks(puppet.tracks, time) and result.is_colored_by(puppet.tracks)
+  claim result.stacks(puppet, time) and result.is_colored_by(puppet.tracks)
 
   poses = puppet.poses(time)
   var pieces = List<List<Cell>>(), bulks = List<Int>()
@@ -103,13 +106,14 @@ fn draw(puppet: Rig, time: Time) -> Frame {
 
   prove bulks == puppet.tracks.map(track => exact_bulk(track, time))
   stacked = layers.stack(pieces, bulks, puppet.area)
-  owners = cracks.close(stacked, (index, cell) => {
+  closed = cracks.close(stacked, (index, cell) => {
     // A lone piece fills no cracks, or it would grow while it should be shrinking.
     puppet.tracks[index] is :paired(_, _)
       and puppet.outlines is some(outlines)
       and blend(outlines, poses[index], cell, time) < 0.0
   })
 
+  owners = layers.put_behind(closed, puppet.backdrop)
   prove layers.hide_only_by_covering(owners, pieces, bulks)
 
   changing = owners.cells().filter(cell => {

@@ -1,6 +1,6 @@
 import ./cast
 import ./regions
-import ./sketches { SceneSketch, Sketch, scene_of, scene_of_blocks }
+import ./sketches { Paint, SceneSketch, Sketch, scene_of, scene_of_blocks }
 
 type FewFrames = Int where 2 <= it <= 7
 
@@ -149,6 +149,22 @@ test "figures that fill the stage leave no blank between them" {
   expect film(9, from, to).all(frame => not frame.contains("."))
 }
 
+test "the largest region with a partner shows through the gaps in a full stage" {
+  expect film(3, "BBBBBBB RRGGBBB", "BBBBBBB GGRRBBB")[1] == "BBBBBBB BGGBBBB"
+}
+
+test "a full stage has no blank even if nothing on it has a partner" {
+  plain = "{"W".repeat(16)} ".repeat(16)
+  speckled = "{"GB".repeat(8)} {"RO".repeat(8)} ".repeat(8)
+  (from, to) = each((plain, speckled), (speckled, plain))
+  expect cast.of(scene_of(from, to, "color W white")).links == []
+
+  all = film(5, from, to, "color W white")
+  expect all.all(frame => not frame.contains("."))
+  whites = all.map(frame => frame.count("W"))
+  expect (if from == plain { whites.reversed() } else { whites }).is_sorted()
+}
+
 test "an eye moves across a face without leaving a hole" {
   expect film(3, "GGGGG GRGGG GGGGG", "GGGGG GGGRG GGGGG")[1] == "GGGGG GGRGG GGGGG"
 }
@@ -210,6 +226,19 @@ test "the blend itself starts and ends at the figures" (sketch: SceneSketch, see
   puppet = rig.of(typed, cast.of(typed))
   expect draw(puppet, Time { step: 0, steps: 1 }).letters == stage.still(typed, :from)
   expect draw(puppet, Time { step: 1, steps: 1 }).letters == stage.still(typed, :to)
+}
+
+test "full figures of one size only ever show their own letters" (
+  paints: [(Paint, Paint); 20],
+  count: FewFrames,
+) {
+  rows = Both.by(side => {
+    letters = paints.map(((from, to)) => Both { from, to }.on(side).letter.replace(".", "O"))
+    letters.chunks(5).map(row => row.join("")).join(" ")
+  })
+
+  all = film(count, rows.from, rows.to)
+  expect all.join("").bytes.all(letter => rows.from.has(letter) or rows.to.has(letter))
 }
 
 test "a figure that becomes itself never changes" (sketch: Sketch, count: FewFrames) {

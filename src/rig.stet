@@ -20,9 +20,16 @@ pub type Rig {
   pub readonly tracks: List<Track>,
   pub readonly area: Bounds,
   pub readonly outlines: Both<Field>?,  // of the whole figures, unless one is all blank
+  pub readonly backdrop: Size?,  // the track that shows through gaps, if the figures have no blank
   motions: Map<Size, Motion>,
 }
   claim keep_landmarks(@motions, @tracks)
+  claim if @backdrop is some(index) { can_be_backdrop(@tracks, index) }
+
+// A lone track has to shrink or grow, so it's only the backdrop if no track has a partner.
+spec fn can_be_backdrop(all: [Track], index: Size) -> Bool {
+  index < all.size and (all[index] is :paired(_, _) or every track in all { track is :lone(_, _) })
+}
 
 spec fn keep_landmarks(motions: Map<Size, Motion>, all: [Track]) -> Bool {
   every index, motion in motions {
@@ -33,11 +40,16 @@ spec fn keep_landmarks(motions: Map<Size, Motion>, all: [Track]) -> Bool {
   }
 }
 
+// The tracks have the scene's letters, and there's a backdrop just if the scene has no blank.
+pub spec fn Rig.has_colors_of(self, typed: Scene) -> Bool {
+  tracks.have_letters_of(@tracks, typed) and (@backdrop is none) == stage.has_blank(typed)
+}
+
 type Contacts = Both<List<Map<Size, Contact>>>
 
 pub fn of(typed: Scene, roles: Cast) -> Rig {
   proved require roles.has_letters_of(typed) and roles.is_of(typed)
-  claim tracks.have_letters_of(result.tracks, typed)
+  claim result.has_colors_of(typed)
   claim tracks.play(result.tracks, roles, typed)
   claim every side: Side { tracks.leave_none_out(result.tracks, roles, typed, side) }
 
@@ -56,7 +68,18 @@ pub fn of(typed: Scene, roles: Cast) -> Rig {
     }
   }
 
-  Rig { tracks: all, area: stage.area(typed), outlines: outlines_of(all), motions }
+  backdrop = if stage.has_blank(typed) { none } else { some(backdrop_of(all)) }
+  Rig { tracks: all, area: stage.area(typed), outlines: outlines_of(all), backdrop, motions }
+}
+
+// Figures that fill the stage have their background painted in, and it's taken to be the largest.
+fn backdrop_of(all: [Track]) -> Size {
+  claim can_be_backdrop(all, result)
+
+  all.find_max_by(track => match track {
+    :paired(ends, _) => (1, ends.from.body_size + ends.to.body_size)
+    :lone(_, piece) => (0, Int(piece.body_size))
+  }) else panic("a stage with no blank has no tracks")
 }
 
 fn outlines_of(all: [Track]) -> Both<Field>? {

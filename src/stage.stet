@@ -56,6 +56,16 @@ pub spec fn shows(frame: Grid<u8>, figure: Grid<u8>) -> Bool {
   }
 }
 
+// Whether the stage has a blank cell while one of the figures is on it.
+pub fn has_blank(typed: Scene) -> Bool {
+  from = typed.figures.from.letters
+  to = typed.figures.to.letters
+  from.width != to.width
+    or from.height() != to.height()
+    or from.rows.any(row => row.has(blank))
+    or to.rows.any(row => row.has(blank))
+}
+
 // Every cell has a letter that's in one of the two figures. Blank counts as a letter, since it's
 // drawn in a color too, but figures of different sizes have blanks around them.
 pub spec fn keeps_to_colors(frame: Grid<u8>, typed: Scene) -> Bool {
