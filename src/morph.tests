@@ -126,6 +126,13 @@ test "a region with no partner shrinks away or grows in" {
   expect film(5, "....", "GGGG GGGG GGGG GGGG") == shrinking.reversed()
 }
 
+test "an outline with no partner doesn't swell as what's inside it leaves" {
+  outlined = "BBBBBBBBBBBB {"BRRRRRGGGGGB ".repeat(10)}BBBBBBBBBBBB"
+  apart = "{"RRRRR{".".repeat(50)}GGGGG ".repeat(10)}."
+  sizes = film(12, outlined, apart).map(frame => frame.count("B"))
+  expect sizes.max() == sizes[0]
+}
+
 test "a region that splits is cut into pieces, which each go their own way" {
   expect film(3, "....GGGGGG....", "GGGG........GG")[1] == "..GGGG....GG.."
   expect film(3, "GGGG........GG", "....GGGGGG....")[1] == "..GGGG....GG.."
