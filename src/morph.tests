@@ -1,6 +1,6 @@
 import ./cast
 import ./regions
-import ./sketches { Paint, SceneSketch, Sketch, scene_of, scene_of_blocks }
+import ./sketches { Paint, SceneSketch, Sketch, scene_of, scene_of_blocks, scene_with_outline }
 
 type FewFrames = Int where 2 <= it <= 7
 
@@ -279,6 +279,22 @@ test "with nothing to become, each piece only shrinks, down to nothing" (sketch:
     })
 
     expect sizes[0] == 0 and sizes.is_sorted()
+  }
+}
+
+test "a region with no partner never shows more cells than were typed" {
+  outlined = scene_with_outline(each(0..120))
+  figures = outlined.figures
+  swapped = Scene { ..outlined, figures: Both { from: figures.to, to: figures.from } }
+  typed = each(outlined, swapped)
+  roles = cast.of(typed)
+  puppet = rig.of(typed, roles)
+  for frame in frames(typed, puppet, 12) {
+    for index, track in puppet.tracks {
+      :lone(side, piece) = track else continue
+      shown = frame.owners.rows.sum(row => row.count(owner => owner == index))
+      expect shown <= roles.regions.on(side).all[piece.region].cells.size
+    }
   }
 }
 

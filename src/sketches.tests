@@ -63,6 +63,23 @@ pub fn scene_of_blocks(seed: Int, most_pairs: Size = 4) -> Scene {
   scene_of(grid.to_text(figures[0]), grid.to_text(figures[1]), pairs)
 }
 
+// Makes a scene whose first figure has a black outline around blocks, blanks or specks. Nothing in
+// the second is black.
+pub fn scene_with_outline(seed: Int) -> Scene {
+  var rng = random.new(u64(seed))
+  inside = if seed % 4 == 0 { specks(edit rng) } else { blocks(edit rng) }
+  rows = grid.to_text(inside).replace(".", ["G", "K", "."][seed % 3]).lines().map(row => "K{row}K")
+  edge = "K".repeat(inside.width + 2)
+  apart = grid.to_text(blocks(edit rng)).lines().map(row => "{row}{".".repeat(30)}{row}")
+  to = if seed % 5 == 0 { "." } else { apart.join(" ") }
+  scene_of("{edge} {rows.join(" ")} {edge}", to, "color K black")
+}
+
+// No two cells that touch have the same letter.
+fn specks(edit rng: random.Rng) -> Grid<u8> {
+  Grid.filled_by(2 + rng.below(11), 2 + rng.below(11), cell => "RGBO"[cell.x % 2 + cell.y % 2 * 2])
+}
+
 fn blocks(edit rng: random.Rng) -> Grid<u8> {
   var letters = Grid.filled_by(2 + rng.below(11), 2 + rng.below(11), _ => grid.blank)
   for _ in 0..2 + rng.below(6) {
