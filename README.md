@@ -55,7 +55,8 @@ a `pair` line to correct a match. Frames are as fine as the figures, so larger o
 ## What's checked
 
 A *piece* is what moves: a region with whatever is set into it, or its share of that if the region
-splits or joins. Each piece is drawn by itself, and then they're stacked to make the frame.
+splits or joins. A lone outline, or a lone region around one with a partner, is a piece without what's
+inside it. Each piece is drawn by itself, and then they're stacked to make the frame.
 
 Proved, for every run that finishes, of the film that the command makes from the scene that it read:
 - The first and last frames' letters are the figures, cell for cell, with blanks around them.
@@ -84,6 +85,7 @@ a piece has, and not which. These are only tested:
 - That limbs travel and stay joined. On 300 generated scenes, each landmark goes from its cell to its
   partner without a jump, and its piece is drawn less than two cells from it. That distance is
   measured, and isn't a promise: a small piece with many landmarks can be further from one.
+- That a lone region never shows more cells than were typed, on generated outlined figures.
 - The frame and place of each mark, which are compared with a slow model on generated scenes, and then
   with the strip's rings and the report's lines.
 - That it never panics, on generated scenes.

@@ -126,6 +126,13 @@ test "a region with no partner shrinks away or grows in" {
   expect film(5, "....", "GGGG GGGG GGGG GGGG") == shrinking.reversed()
 }
 
+test "a face with no partner shrinks without holes opening around its eyes" {
+  face = "GGGGGGGGGGG GRRRGGGRRRG GRBRGGGRBRG GRRRGGGRRRG GGGGGGGGGGG GGOOOOOOOGG GGGGGGGGGGG"
+  for frame in film(12, face, ".") {
+    expect frame.words().all(row => not row.trim_chars(".").contains("."))
+  }
+}
+
 test "an outline with no partner doesn't swell as what's inside it leaves" {
   outlined = "BBBBBBBBBBBB {"BRRRRRGGGGGB ".repeat(10)}BBBBBBBBBBBB"
   apart = "{"RRRRR{".".repeat(50)}GGGGG ".repeat(10)}."

@@ -5,6 +5,7 @@ import ./divide { Stake, divide }
 import ./field { Field }
 import ./grid { Cell, Point }
 import ./matching { Link }
+import ./regions { Regions }
 import ./scene { Landmark, Scene }
 import ./sides { Both, Side }
 import ./stage
@@ -199,7 +200,23 @@ fn lone_tracks(typed: Scene, roles: Cast, bodies: [Body], side: Side) -> List<Tr
       or any track in result { track.piece(side) is some(piece) and piece.region == region }
   }
 
-  roles.loners(side).map(region => :lone(side, bodies[region].piece(bodies[region].cells)))
+  loners = roles.loners(side)
+  lone_set = Set.of(loners)
+  loners.map(region => {
+    cells = lone_cells(roles.regions.on(side), region, lone_set)
+    :lone(side, bodies[region].piece(cells.map(cell => stage.place(typed, side, cell))))
+  })
+}
+
+// A lone region is drawn whole behind what's set into it, unless uncovering that would make it
+// swell. It would if something there has a partner to leave for, or if it's mostly an outline.
+fn lone_cells(found: Regions, region: Size, loners: Set<Size>) -> List<Cell> {
+  claim every cell in found.all[region].cells { result.has(cell) }
+
+  own = found.all[region].cells
+  body = found.body(region)
+  goes_as_one = body.all(cell => found.owner(cell) is some(owner) and loners.has(owner))
+  if goes_as_one and body.size <= 2 * own.size { body } else { own }
 }
 
 // A region with all that's set into it.
