@@ -1,6 +1,9 @@
 import ./cast
+import ./grid { Point }
 import ./regions
-import ./sketches { Paint, SceneSketch, Sketch, scene_of, scene_of_blocks, scene_with_outline }
+import ./sketches {
+  Paint, SceneSketch, Sketch, enlarged, scene_of, scene_of_blocks, scene_with_outline,
+}
 
 type FewFrames = Int where 2 <= it <= 7
 
@@ -68,6 +71,40 @@ fn copies(shape: [Cell], lefts: [Int], height: Size) -> Text {
   }))
 }
 
+// Returns where the pin that goes from one cell to the other is, in each pose.
+fn path_between(ends: Both<Cell>, poses: [Pose]) -> List<Point> {
+  points = poses.map(place => place.points())
+  paths = List.filled_by(points[0].size, pin => points.map(now => now[pin]))
+  paths.last_where(path => {
+    (path[0] - ends.from.point()).length() < 1e-6
+      and (path[path.size - 1] - ends.to.point()).length() < 1e-6
+  }) else panic("nothing goes from a landmark to its partner")
+}
+
+// Expects each landmark's piece to be drawn on it or next to it, in each of twelve frames.
+fn check_landmarks_are_drawn(typed: Scene) {
+  puppet = rig.of(typed, cast.of(typed))
+  times = List.filled_by(12, step => timing.of_frame(step, 12))
+  for index, track in puppet.tracks {
+    :paired(_, marks) = track else continue
+    poses = times.map(time => puppet.poses(time)[index])
+    paths = marks.map(mark => path_between(mark, poses))
+    for step, time in times {
+      cells = shape(track, poses[step], puppet.area, time)
+      for path in paths {
+        spot = puppet.area.nearest(path[step])
+        expect cells.any(cell => (cell.x - spot.x).abs() <= 1 and (cell.y - spot.y).abs() <= 1)
+      }
+    }
+  }
+}
+
+test "a paired tip of a large piece doesn't drop out on its way" {
+  from = enlarged(".GG... ..GGG. ...GG. ..G... GG....", 6)
+  to = enlarged("....... ....... .....G. .....G. ....G.. ....G.. ....G..", 6)
+  check_landmarks_are_drawn(scene_of(from, to, "pair 12,3 30,25\npair 2,25 33,14\npair 5,29 28,32"))
+}
+
 test "a landmark goes from its cell to its partner without a jump, and takes its piece along" {
   typed = scene_of_blocks(each(0..300))
   puppet = rig.of(typed, cast.of(typed))
@@ -78,12 +115,7 @@ test "a landmark goes from its cell to its partner without a jump, and takes its
     index = puppet.tracks.find_where(track => track is :paired(_, marks) and marks.has(ends))
       else panic("a landmark has no track")
 
-    points = poses.map(all => all[index].points())
-    paths = List.filled_by(points[0].size, pin => points.map(now => now[pin]))
-    path = paths.last_where(path => {
-      (path[0] - ends.from.point()).length() < 1e-6 and (path[48] - ends.to.point()).length() < 1e-6
-    }) else panic("nothing goes from a landmark to its partner")
-
+    path = path_between(ends, poses.map(all => all[index]))
     for step in 1..=48 { expect (path[step] - path[step - 1]).length() < 1.0 }
 
     // A piece of a few cells can't always reach every landmark, but here it's never far off.

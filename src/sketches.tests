@@ -29,6 +29,13 @@ pub fn scene_of(from: Str, to: Str, pairs: Str = "") -> Scene {
   scene.parse("{colors}\n{figures}\n{pairs}") catch e { panic("a bad scene: {e.message}") }
 }
 
+// Makes each cell of such a figure a square of cells.
+pub fn enlarged(figure: Str, times: Size) -> Text {
+  figure.words()
+    .map(row => "{row.char_list().map(letter => "{letter}".repeat(times)).join("")} ".repeat(times))
+    .join("")
+}
+
 // Two figures, and pairs that each pick one painted cell of both.
 pub data SceneSketch { from: Sketch, to: Sketch, picks: List<(u8, u8)> }
 
