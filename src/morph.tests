@@ -2,7 +2,8 @@ import ./cast
 import ./grid { Point }
 import ./regions
 import ./sketches {
-  Paint, SceneSketch, Sketch, enlarged, scene_of, scene_of_blocks, scene_with_outline,
+  Paint, SceneSketch, Sketch, enlarged, scene_of, scene_of_blocks, scene_of_strokes,
+  scene_with_outline,
 }
 
 type FewFrames = Int where 2 <= it <= 7
@@ -103,6 +104,10 @@ test "a paired tip of a large piece doesn't drop out on its way" {
   from = enlarged(".GG... ..GGG. ...GG. ..G... GG....", 6)
   to = enlarged("....... ....... .....G. .....G. ....G.. ....G.. ....G..", 6)
   check_landmarks_are_drawn(scene_of(from, to, "pair 12,3 30,25\npair 2,25 33,14\npair 5,29 28,32"))
+}
+
+test "a piece that has cells to spare is drawn at each of its landmarks" {
+  check_landmarks_are_drawn(scene_of_strokes(each(0..30)))
 }
 
 test "a landmark goes from its cell to its partner without a jump, and takes its piece along" {

@@ -70,6 +70,35 @@ pub fn scene_of_blocks(seed: Int, most_pairs: Size = 4) -> Scene {
   scene_of(grid.to_text(figures[0]), grid.to_text(figures[1]), pairs)
 }
 
+// Makes a scene of two thick, bent strokes, with eight pairs that pull them every way.
+pub fn scene_of_strokes(seed: Int) -> Scene {
+  var rng = random.new(u64(seed))
+  figures = [enlarged(stroke(edit rng), 4), enlarged(stroke(edit rng), 4)]
+  cells = figures.map(figure => painted(grid.of_rows(figure.words().list())))
+  var pairs = ""
+  for _ in 0..8 {
+    from = cells[0][rng.below(cells[0].size)]
+    to = cells[1][rng.below(cells[1].size)]
+    pairs.add("pair {from.x + 1},{from.y + 1} {to.x + 1},{to.y + 1}\n")
+  }
+
+  scene_of(figures[0], figures[1], pairs)
+}
+
+fn stroke(edit rng: random.Rng) -> Text {
+  var letters = Grid.filled_by(7, 7, _ => grid.blank), pen = grid.Cell { x: 3, y: 3 }
+  for _ in 0..4 {
+    goal = grid.Cell { x: rng.below(7), y: rng.below(7) }
+    letters.set(pen, 'G')
+    while pen != goal {
+      pen = pen.moved((goal.x - pen.x).sign(), (goal.y - pen.y).sign())
+      letters.set(pen, 'G')
+    }
+  }
+
+  grid.to_text(letters)
+}
+
 // Makes a scene whose first figure has a black outline around blocks, blanks or specks. Nothing in
 // the second is black.
 pub fn scene_with_outline(seed: Int) -> Scene {
