@@ -30,8 +30,9 @@
 - Smaller regions are drawn in front of larger ones.
 - A limb that would swing out of the frame is squashed against its edge. Extra dots give it room.
 - A region with no partner shrinks into, or grows from, the neighbor that it touches most.
-- A piece stays in one part on its way, by a thin strand if need be. Thin gaps between pieces are
-  filled, unless the figures have a gap there too.
+- A piece stays in one part on its way, by a thin strand if need be, and runs one to each of its
+  landmarks if it has cells enough. Thin gaps between pieces are filled, unless the figures have a
+  gap there too.
 - If both figures fill the stage, with no blank cell, the largest region that has a partner is taken
   for the background, and shows through any gap. If none has a partner, the largest of all does.
 - A split is marked on the first frame from which the pieces never again touch in one color, and a join

@@ -83,8 +83,9 @@ a piece has, and not which. These are only tested:
 - Reading the scene, and printing or saving the letters as text, SVG and PPM.
 - The automatic matching, and the rest of the report.
 - That limbs travel and stay joined. On 300 generated scenes, each landmark goes from its cell to its
-  partner without a jump, and its piece is drawn less than two cells from it. That distance is
-  measured, and isn't a promise: a small piece with many landmarks can be further from one.
+  partner without a jump, and its piece is drawn less than two cells from it. On 30 with larger
+  figures, it's drawn on or next to each. A piece with too few cells to stretch between its landmarks
+  can be further from one.
 - That a lone region never shows more cells than were typed, on generated outlined figures.
 - The frame and place of each mark, which are compared with a slow model on generated scenes, and then
   with the strip's rings and the report's lines.

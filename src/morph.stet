@@ -157,6 +157,7 @@ fn shape(track: Track, place: Pose, area: Bounds, time: Time) -> List<Cell> {
         (cores + place.points()).map(point => area.nearest(point)),
         area,
         cell => blend(fields, place, cell, time),
+        landmarks: place.landmark_points().map(point => area.nearest(point)),
       )
     }
     :lone(side, piece) => {

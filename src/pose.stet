@@ -85,6 +85,10 @@ pub fn Pose.keep_within(edit self, area: Bounds) {
 
 pub fn Pose.points(self) -> List<Point> { @pins.map(pin => pin.now) }
 
+pub fn Pose.landmark_points(self) -> List<Point> {
+  @pins.filter(pin => pin.blur == warp.firm_blur).map(pin => pin.now)
+}
+
 // A point moves as the pins near it do. This falls by the fourth power of the distance, so that one
 // limb's pins hardly drag the next.
 fn influence(offset: Point, blur: F64) -> F64 {

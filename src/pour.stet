@@ -21,18 +21,48 @@ fn is_lower(a: Opening, b: Opening) -> Bool {
 
 // Returns `count` cells of `area` that all touch. It starts at the lowest of the springs, and runs
 // a thin strand to any other that would be left dry, so that no limb is dropped.
-pub fn pour(count: Size, springs: [Cell], area: Bounds, level: fn(Cell) -> F64) -> List<Cell> {
-  require springs.all(spring => area.has(spring))
+// If a landmark would still be missed, all of them are reached first, as long as the cells suffice.
+pub fn pour(
+  count: Size,
+  springs: [Cell],
+  area: Bounds,
+  level: fn(Cell) -> F64,
+  landmarks: [Cell] = [],
+) -> List<Cell> {
+  require springs.all(spring => area.has(spring)), landmarks.all(landmark => area.has(landmark))
   claim result.size == count and grid.are_distinct(result)
 
   wet = Set.of(springs)
-  fill(count, springs, area, cell => level(cell) - if wet.has(cell) { spring_depth } else { 0.0 })
+  settled = fill(count, springs, [], area, cell => level(cell) - depth(cell, wet))
+  if reaches(settled, landmarks) { return settled }
+
+  stretched = fill(count, springs, landmarks, area, cell => level(cell) - depth(cell, wet))
+  if reaches(stretched, landmarks) { stretched } else { settled }
 }
 
-fn fill(count: Size, springs: [Cell], area: Bounds, level: fn(Cell) -> F64) -> List<Cell> {
+fn depth(cell: Cell, springs: Set<Cell>) -> F64 {
+  if springs.has(cell) { spring_depth } else { 0.0 }
+}
+
+// Whether each landmark is one of the cells, or next to one.
+fn reaches(cells: [Cell], landmarks: [Cell]) -> Bool {
+  landmarks.all(landmark => {
+    cells.any(cell => (cell.x - landmark.x).abs() <= 1 and (cell.y - landmark.y).abs() <= 1)
+  })
+}
+
+// Strands are run to the `urgent` cells before any other is filled.
+fn fill(
+  count: Size,
+  springs: [Cell],
+  urgent: [Cell],
+  area: Bounds,
+  level: fn(Cell) -> F64,
+) -> List<Cell> {
   claim result.size == count and grid.are_distinct(result)
 
   var rim = Heap<Opening>()
+  for cell in urgent { rim.push(Opening { level: -F64.infinity(), cell }, is_lower) }
   for cell in springs {
     rim.push(Opening { level: max(level(cell), lowest_strand_level), cell }, is_lower)
   }

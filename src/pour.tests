@@ -27,3 +27,11 @@ test "an edge that's nearly level fills in one run" {
 
   expect grid.bounds(cells.filter(cell => cell.y == 0)).width() == 3
 }
+
+test "a landmark that would be left dry is reached, unless there are too few cells" {
+  levels = [-9.0, -9.0, -9.0, -9.5, 5.0, 5.0, 5.0]
+  row = Bounds { low: Cell { x: 0, y: 0 }, high: Cell { x: 6, y: 0 } }
+  (count, filled) = each((4, [3, 4, 5, 6][..]), (2, [3, 2][..]))
+  cells = pour(count, [Cell { x: 3, y: 0 }], row, cell => levels[cell.x], [Cell { x: 6, y: 0 }])
+  expect cells.map(cell => cell.x) == filled
+}

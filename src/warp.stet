@@ -19,7 +19,7 @@ pub data Warp { centers: Both<Point>, angle: F64, pins: List<Pin> }
 const max_patches = 200
 
 // The blur of a pin that has to be obeyed, whatever the pins around it say.
-const firm_blur = 0.25
+pub const firm_blur = 0.25
 
 // How much more these count than a patch's place in its piece.
 const landmark_weight = 4.0
