@@ -27,6 +27,13 @@ test "pieces that stay side by side split when their colors part" {
   expect events_of("G G G G", "G G R R", "pair 1,1 1,1\npair 1,4 1,4") == ["2 splits 0,1.5"]
 }
 
+test "two letters of one color split when a gap opens, and not when the letters differ" {
+  typed = scene_of("G G G G G G G G", "G G G . H H H H", "color H green")
+  shot = film.make(typed, 12)
+  gap = shot.frames.find_where(frame => grid.to_text(frame.letters).contains("."))
+  expect shot.events.map(event => event.frame) == [gap else panic("no gap opens")]
+}
+
 test "a vanishing is at the first frame without the piece, and an appearance at the first with it" {
   expect events_of("..G", "...") == ["2 vanishes 2,0"]
   expect events_of("...", "..G") == ["3 appears 2,0"]
