@@ -1,6 +1,7 @@
 import ./cast
 import ./film { Film }
 import ./rig
+import ./scene { Scene }
 import ./sketches { SceneSketch, scene_of, scene_of_blocks }
 
 // Returns the events of five frames, each as "frame kind x,y", all counted from 0.
@@ -85,6 +86,13 @@ test "each mark of a scene of blocks has its exact frame and place" {
   check_marks(film.make(scene_of_blocks(seed, most_pairs: 6), 2 + seed % 11))
 }
 
+test "each mark has its exact frame and place when letters share a color" {
+  seed = each(0..300)
+  var typed = scene_of_blocks(seed, most_pairs: 6)
+  for letter in "OB".bytes { typed.palette[letter] = typed.ink('R') }
+  check_marks(film.make(typed, 2 + seed % 11))
+}
+
 // The rest is a slow model of the rules for marks in NOTES.md, which shares no code with `find`.
 
 // A frame that should have a mark, and the places where that may be.
@@ -104,7 +112,12 @@ fn check_marks(shot: Film) {
 
       centers = own.filter_map(index => tracks[index].piece(side)?.center)
       is_lone = tracks[own[0]] is :lone(_, _)
-      due = if is_lone { [ending_due(frames, own[0])] } else { partings_due(frames, own, centers) }
+      due = if is_lone {
+        [ending_due(frames, own[0])]
+      } else {
+        partings_due(shot.typed, frames, own, centers)
+      }
+
       marks = shot.events.filter(event => event.kind.side == side and event.region == region)
       expect marks.all(event => (event.kind is :vanishes | :appears) == is_lone)
 
@@ -126,14 +139,23 @@ fn ending_due(frames: [Frame], track: Size) -> Due {
 }
 
 // Each piece has the number of its group, and groups merge as they're found to belong together.
-fn partings_due(frames: [Frame], own: [Size], centers: [Point]) -> List<Due> {
+fn partings_due(typed: Scene, frames: [Frame], own: [Size], centers: [Point]) -> List<Due> {
   var groups = copy own, due = List<Due>()
   for at, frame in reverse frames {
     var places = List<Point>()
     apart = copy groups
     for one in 0..own.size {
       for other in 0..one {
-        cells = seam_between(frame, own[one], own[other])
+        // Only their letters can tell apart two pieces that end up side by side in one color.
+        by_color = seam_between(frame, own[one], own[other], (a, b) => look_alike(typed, a, b))
+        by_letter = seam_between(frame, own[one], own[other], (a, b) => a == b)
+        at_end = seam_between(
+          frames[frames.size - 1],
+          own[one],
+          own[other],
+          (a, b) => look_alike(typed, a, b),
+        )
+        cells = if at_end.is_empty() { by_color } else { by_letter }
         if cells.is_empty() or apart[one] == apart[other] { continue }
         places += places_on(cells)
         groups = merged(groups, one, other)
@@ -170,14 +192,16 @@ fn cells_of(frame: Frame, track: Size) -> List<Cell> {
   frame.owners.cells().filter(cell => frame.owners.at(cell) == track)
 }
 
-// Lists both cells of each pair where the two tracks touch in one color.
-fn seam_between(frame: Frame, one: Size, other: Size) -> List<Cell> {
+fn look_alike(typed: Scene, a: u8, b: u8) -> Bool { typed.ink(a).color == typed.ink(b).color }
+
+// Lists both cells of each pair where the two tracks touch with letters that are alike.
+fn seam_between(frame: Frame, one: Size, other: Size, are_alike: fn(u8, u8) -> Bool) -> List<Cell> {
   var cells = List<Cell>()
   others = cells_of(frame, other)
   for a in cells_of(frame, one) {
     for b in others {
       do_touch = (a.x - b.x).abs() <= 1 and (a.y - b.y).abs() <= 1
-      if do_touch and frame.letters.at(a) == frame.letters.at(b) { cells.extend([a, b]) }
+      if do_touch and are_alike(frame.letters.at(a), frame.letters.at(b)) { cells.extend([a, b]) }
     }
   }
 
