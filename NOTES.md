@@ -37,6 +37,8 @@
   for the background, and shows through any gap. If none has a partner, the largest of all does.
 - A split is marked on the first frame from which the pieces never again touch in one color, and a join
   on the first where they do. Unrelated pieces that only pass over each other get no mark.
+- Two letters may have one color. Pieces that end up side by side in it are marked when their letters
+  part, since nothing else does.
 - Pieces that share a cell may never be seen to touch. They split on the first frame that shows both,
   and join after the last, with the mark on the smaller. If no frame shows both, a split is marked on
   the second frame and a join on the last.

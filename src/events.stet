@@ -3,6 +3,7 @@
 import graph
 import ./grid { Cell, Point }
 import ./morph { Frame }
+import ./scene { Scene }
 import ./sides { Side }
 import ./tracks { Track }
 
@@ -18,8 +19,11 @@ pub table Kind | side: Side {
 pub data Event { frame: Size, kind: Kind, region: Size, place: Point }
 
 // Returns the events in the order that they happen.
-pub fn find(tracks: [Track], frames: [Frame]) -> List<Event> {
-  events = Side.all.flat_map(side => partings(tracks, frames, side) + endings(tracks, frames, side))
+pub fn find(typed: Scene, tracks: [Track], frames: [Frame]) -> List<Event> {
+  events = Side.all.flat_map(side => {
+    partings(typed, tracks, frames, side) + endings(tracks, frames, side)
+  })
+
   events.sorted_by(event => (event.frame, event.place.y, event.place.x))
 }
 
@@ -73,12 +77,16 @@ fn endings(tracks: [Track], frames: [Frame], side: Side) -> List<Event> {
 }
 
 // A region that's shared among several partners has one event fewer than it has pieces.
-fn partings(tracks: [Track], frames: [Frame], side: Side) -> List<Event> {
+fn partings(typed: Scene, tracks: [Track], frames: [Frame], side: Side) -> List<Event> {
   kind: Kind = if side is :from { :splits } else { :joins }
   regions = tracks.map(track => track.piece(side)?.region)
   var events = List<Event>(), together = graph.UnionFind.new()
-  for seen in toward(side, frames) {
-    for (one, other, region), cells in seams(frames[seen], regions) {
+
+  // Pieces that end up side by side in one color are never seen to part, so their letters decide.
+  steps = toward(side, frames)
+  unparted = Set.of(seams(typed, frames[steps[0]], regions, by_letter: Set()).keys())
+  for seen in steps {
+    for (one, other, region), cells in seams(typed, frames[seen], regions, by_letter: unparted) {
       if together.union(one, other) {
         frame = first_frame_changed(side, seen)
         events.push(Event { frame, kind, region, place: spot(cells) })
@@ -116,17 +124,29 @@ fn partings(tracks: [Track], frames: [Frame], side: Side) -> List<Event> {
   events
 }
 
-// Finds where two tracks of one region touch in the same color, and so look like one piece.
-fn seams(frame: Frame, regions: [Size?]) -> Map<(Size, Size, Size), List<Cell>> {
-  var found = Map<(Size, Size, Size), List<Cell>>()
+// Two tracks, with the lower index first, and the region that they're both from.
+type Seam = (Size, Size, Size)
+
+// Finds where two tracks of one region touch in the same color, and so look like one piece. The
+// seams in `by_letter` need the same letter too.
+fn seams(
+  typed: Scene,
+  frame: Frame,
+  regions: [Size?],
+  by_letter: Set<Seam>,
+) -> Map<Seam, List<Cell>> {
+  var found = Map<Seam, List<Cell>>()
   for cell in frame.owners.cells() {
     one = frame.owners.at(cell) else continue
     region = regions[one] else continue
     for next in cell.neighbors() {
-      if frame.letters.get(next) != frame.letters.at(cell) { continue }
-      other = frame.owners.at(next) else continue
-      if one < other and regions[other] == region {
-        found.get_or_insert((one, other, region), []).extend([cell, next])
+      some(some(other)) = frame.owners.get(next) else continue
+      if one >= other or regions[other] != region { continue }
+
+      seam = (one, other, region)
+      (a, b) = (frame.letters.at(cell), frame.letters.at(next))
+      if a == b or (typed.ink(a).color == typed.ink(b).color and not by_letter.has(seam)) {
+        found.get_or_insert(seam, []).extend([cell, next])
       }
     }
   }

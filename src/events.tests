@@ -8,7 +8,7 @@ import ./sketches { SceneSketch, scene_of, scene_of_blocks }
 fn events_of(from: Str, to: Str, pairs: Str = "") -> List<Text> {
   typed = scene_of(from, to, pairs)
   puppet = rig.of(typed, cast.of(typed))
-  find(puppet.tracks, morph.frames(typed, puppet, 5)).map(event => {
+  find(typed, puppet.tracks, morph.frames(typed, puppet, 5)).map(event => {
     "{event.frame} {event.kind.name} {event.place.x},{event.place.y}"
   })
 }
@@ -59,7 +59,7 @@ test "every split, join and lone region has its event, within the film" (sketch:
   typed = sketch.scene()
   roles = cast.of(typed)
   puppet = rig.of(typed, roles)
-  events = find(puppet.tracks, morph.frames(typed, puppet, 4))
+  events = find(typed, puppet.tracks, morph.frames(typed, puppet, 4))
   expect events.all(event => 1 <= event.frame <= 3)
 
   for kind in Kind.all {

@@ -31,7 +31,7 @@ pub fn make(typed: Scene, count: FrameCount) -> Film {
   roles = cast.of(typed)
   puppet = rig.of(typed, roles)
   frames = morph.frames(typed, puppet, count)
-  Film { typed, roles, events: events.find(puppet.tracks, frames), frames, puppet }
+  Film { typed, roles, events: events.find(typed, puppet.tracks, frames), frames, puppet }
 }
 
 spec fn Film.drawn_size(self, index: Int, step: Int) -> Int {
