@@ -25,6 +25,17 @@ test "the report has a section for each fate" {
     """
 }
 
+test "an event's cell is one of its piece's, though the middle is on a corner" {
+  expect text(film.make(scene_of(".G G.", ".."), 2))
+    .contains("frame 2, cell 2,1: G at 2,1 vanishes")
+}
+
+test "a piece that's hidden at both ends is marked on its cells, and not between them" {
+  pairs = "pair 1,1 1,1\npair 3,1 1,1\npair 1,1 3,1\npair 3,1 3,1\npair 5,1 1,1"
+  report = text(film.make(scene_of("G.G.R G.G.. .G...", "B.O.. . .", pairs), 2))
+  expect report.contains("frame 2, cell 1,2: G at 1,1 splits")
+}
+
 test "a pair is listed as made by hand just when a landmark is in both regions" (
   sketch: SceneSketch,
 ) {
