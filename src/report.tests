@@ -1,5 +1,5 @@
 import ./regions { Region }
-import ./sketches { SceneSketch, scene_of }
+import ./sketches { SceneSketch, scene_of, scene_of_blocks }
 
 test "the report has a section for each fate" {
   typed = scene_of("R.GGGGGGG.B", "B.GGGGGG.BBB", "pair 11,1 1,1 toe to foot")
@@ -34,6 +34,21 @@ test "a piece that's hidden at both ends is marked on its cells, and not between
   pairs = "pair 1,1 1,1\npair 3,1 1,1\npair 1,1 3,1\npair 3,1 3,1\npair 5,1 1,1"
   report = text(film.make(scene_of("G.G.R G.G.. .G...", "B.O.. . .", pairs), 2))
   expect report.contains("frame 2, cell 1,2: G at 1,1 splits")
+}
+
+test "each event's cell shows its region, just before the change or just after" {
+  seed = each(0..300)
+  shot = film.make(scene_of_blocks(seed), 2 + seed % 11)
+  for index, event in shot.events {
+    (_, some(rest)) = event_line(shot, index).cut_text("cell ") else panic("there's no cell")
+    [some(column), some(row)] =
+      rest.cut(':').0.split(',').map(part => part.to_int()) else panic("a cell isn't two numbers")
+
+    expect shot.frames[event.frame - 1..event.frame + 1].any(frame => {
+      frame.owners.rows[row - 1][column - 1] is some(track)
+        and shot.puppet.tracks[track].piece(event.kind.side)?.region == event.region
+    })
+  }
 }
 
 test "a pair is listed as made by hand just when a landmark is in both regions" (
