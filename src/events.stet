@@ -38,17 +38,14 @@ fn first_frame_changed(side: Side, seen: Size) -> Size {
   if side is :from { seen + 1 } else { seen }
 }
 
-// Returns the middle of the cells. If that isn't on them, as when a ring is cut in two places, it
-// returns the one that's nearest.
+// Returns the middle of the cells. If the report would round that to some other cell, as when a
+// ring is cut in two places, it returns the one that's nearest.
 fn spot(cells: [Cell]) -> Point {
   middle = grid.center(cells)
-  nearest = cells.map(cell => cell.point()).min_by(point => (point - middle).length_squared())
+  if cells.has(grid.bounds(cells).nearest(middle)) { return middle }
+
+  cells.map(cell => cell.point()).min_by(point => (point - middle).length_squared())
     else panic("there are no cells to mark")
-  if (nearest.x - middle.x).abs() <= 0.5 and (nearest.y - middle.y).abs() <= 0.5 {
-    middle
-  } else {
-    nearest
-  }
 }
 
 // Returns the cells where each track shows, for those that do.
@@ -117,7 +114,7 @@ fn partings(typed: Scene, tracks: [Track], frames: [Frame], side: Side) -> List<
   for index, track in tracks {
     piece = track.piece(side) else continue
     if together.union(first_tracks.get_or_insert(piece.region, index), index) {
-      events.push(Event { frame, kind, region: piece.region, place: piece.center })
+      events.push(Event { frame, kind, region: piece.region, place: spot(piece.cells) })
     }
   }
 

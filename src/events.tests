@@ -110,7 +110,7 @@ fn check_marks(shot: Film) {
         .filled_by(tracks.size, index => Size(index))
         .filter(index => tracks[index].piece(side)?.region == region)
 
-      centers = own.filter_map(index => tracks[index].piece(side)?.center)
+      centers = own.flat_map(index => places_on(tracks[index].piece(side)?.cells else []))
       is_lone = tracks[own[0]] is :lone(_, _)
       due = if is_lone {
         [ending_due(frames, own[0])]
@@ -208,14 +208,15 @@ fn seam_between(frame: Frame, one: Size, other: Size, are_alike: fn(u8, u8) -> B
   cells
 }
 
-// Returns the cells' middle if it's on one of them, and otherwise those that are nearest to it.
+// Returns the cells' middle if it's on one of them, and otherwise those that are nearest to it. An
+// edge belongs to the cell below it, or to its right.
 fn places_on(cells: [Cell]) -> List<Point> {
   count = cells.size
   total = Cell { x: cells.sum(cell => cell.x), y: cells.sum(cell => cell.y) }
 
   // These are from the middle, times the count, so that ties are exact.
   offsets = cells.map(cell => (cell.x * count - total.x, cell.y * count - total.y))
-  if offsets.any(((x, y)) => 2 * x.abs() <= count and 2 * y.abs() <= count) {
+  if offsets.any(((x, y)) => -count < 2 * x <= count and -count < 2 * y <= count) {
     return [total.point() / F64(count)]
   }
 

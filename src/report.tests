@@ -33,7 +33,7 @@ test "an event's cell is one of its piece's, though the middle is on a corner" {
 test "a piece that's hidden at both ends is marked on its cells, and not between them" {
   pairs = "pair 1,1 1,1\npair 3,1 1,1\npair 1,1 3,1\npair 3,1 3,1\npair 5,1 1,1"
   report = text(film.make(scene_of("G.G.R G.G.. .G...", "B.O.. . .", pairs), 2))
-  expect report.contains("frame 2, cell 1,2: G at 1,1 splits")
+  expect report.contains("frame 2, cell 3,2: G at 1,1 splits")
 }
 
 test "each event's cell shows its region, just before the change or just after" {
