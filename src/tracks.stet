@@ -274,12 +274,26 @@ fn share_out(
   claim keep_marks(result, landmarks, side)
   claim cover(result, links, bodies.on(side), side)
 
-  var shares = links.map(link => bodies.on(side)[link.on(side)].cells)
+  var shares = List.filled(links.size, List<Cell>())
   indexes = List.filled_by(links.size, index => index)
-  for region, siblings in indexes.group_by(index => links[index].on(side)) {
-    if siblings.size == 1 { continue }
+  groups = indexes.group_by(index => links[index].on(side))
+  for region, siblings in groups {
+    invariant shares.size == links.size
+    invariant every index, link in links {
+      _rest.has(link.on(side))
+        or every mark in landmarks[index] { shares[index].has(mark.on(side)) }
+    }
+
+    invariant every link in links {
+      _rest.has(link.on(side)) or is_covered(link, shares, links, bodies.on(side), side)
+    }
 
     body = bodies.on(side)[region].cells
+    if siblings.size == 1 {
+      shares[siblings[0]] = body
+      continue
+    }
+
     partners = siblings.map(index => bodies.on(side.other())[links[index].on(side.other())].cells)
     spread = grid.bounds(partners.flat_map(partner => partner))
     stakes = List.filled_by(siblings.size, sibling => {
@@ -298,7 +312,7 @@ fn share_out(
 
     spec before = shares
     for sibling, piece in pieces {
-      invariant keep_marks(shares, landmarks, side)
+      invariant shares.size == links.size
       invariant every at in 0..sibling { shares[siblings[at]] == pieces[at] }
       invariant every index, link in links {
         link.on(side) == region or shares[index] == before[index]
@@ -313,13 +327,24 @@ fn share_out(
 
 // Each cell of a linked body is in the share of one of its links.
 spec fn cover(shares: [List<Cell>], links: [Link], bodies: [Body], side: Side) -> Bool {
-  shares.size == links.size and every link in links {
-    link.on(side) < bodies.size and every cell in bodies[link.on(side)].cells {
+  shares.size == links.size
+    and every link in links { is_covered(link, shares, links, bodies, side) }
+}
+
+spec fn is_covered(
+  link: Link,
+  shares: [List<Cell>],
+  links: [Link],
+  bodies: [Body],
+  side: Side,
+) -> Bool {
+  shares.size == links.size
+    and link.on(side) < bodies.size
+    and every cell in bodies[link.on(side)].cells {
       any index, sibling in links {
         sibling.on(side) == link.on(side) and shares[index].has(cell)
       }
     }
-  }
 }
 
 spec fn keep_marks(shares: [List<Cell>], landmarks: [List<Both<Cell>>], side: Side) -> Bool {
