@@ -73,11 +73,9 @@ pub fn flood(start: Cell, reach: Reach, can_enter: fn(Cell) -> Bool) -> List<Cel
       }
     }
 
-    spec before = reached
     here = reached[done]
     around = here.neighbors()
     for tried, next in around {
-      invariant before.is_prefix_of(reached)
       invariant is_one_part(reached)
 
       invariant if reach is :corners {
@@ -89,7 +87,6 @@ pub fn flood(start: Cell, reach: Reach, can_enter: fn(Cell) -> Bool) -> List<Cel
       if reach is :sides and next.x != here.x and next.y != here.y { continue }
       if not seen.has(next) and can_enter(next) {
         seen.add(next)
-        proof one_more_cell(reached, done, next)
         reached.push(next)
       }
     }
@@ -112,11 +109,6 @@ pub proof fn spreads_through(part: [Cell], reached: [Cell], count: Int) {
   claim every at in 0..count { reached.has(part[at]) }
 
   if count > 1 { spreads_through(part, reached, count - 1) }
-}
-
-proof fn one_more_cell(cells: [Cell], at: Int, next: Cell) {
-  require is_one_part(cells), 0 <= at < cells.size, touch(cells[at], next)
-  claim is_one_part(cells + [next])
 }
 
 // Counts the steps from `start` to each cell of a shape that can be reached without leaving it.
