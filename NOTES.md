@@ -8,9 +8,17 @@
   if a frog is one green region, pairing only its toe with a boot sends the whole frog into the boot.
   More pairs share it out.
 - Going behind another piece isn't taken to be fading. So a small piece can be wholly hidden for some
-  frames and come out again, even while it's shrinking away. Should a cell of each always show?
+  frames and come out again, even while it's shrinking away. With `-n 24`, the frog's tongue is gone
+  in frame 16 and back in 17. Should a cell of each always show? It would be a speck on whatever is in
+  front, and two pieces of one cell that meet still couldn't both show.
+- Only a region is said to split or join. Two regions that touch in one figure and are apart in the
+  other get no mark, though the silhouette comes apart. Should they?
+- Frame numbers have three digits or more, as `frame-%03d` expects. So from 1,000 frames on, sorting
+  the files by name puts them out of order. Should a long run pad them all to five?
 - The spec gives no limits, and figures have none. The frame count and the scale are limited only by
-  their types, to 65,535 and 255.
+  their types, to 65,535 and 255. Matching compares every region with every other, so thousands of
+  them are slow: 128 by 128 cells of random colors take some 20 s, and 256 by 256 take over 5 GB.
+  Should such a scene be refused?
 
 ## Rules that must always hold
 1. My first and last frames are the figures that I typed, cell for cell.

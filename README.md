@@ -17,7 +17,7 @@ fade. It also draws a strip that rings each place where a piece splits, joins, v
 
 Saving replaces those files, and removes frames of the same format that a longer run left there. The
 exit code is 1 for a mistake in the scene, 2 for a bad option or a scene that can't be read, and 3 if
-the output couldn't be written.
+the output couldn't be written. A closed pipe, as with `| head`, ends it quietly with 141.
 
 ## A scene
 
