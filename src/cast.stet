@@ -5,6 +5,7 @@ import ./matching { Link, Traits }
 import ./regions { Regions }
 import ./scene { Landmark, Scene }
 import ./sides { Both, Side }
+import ./stage
 
 pub data Cast { regions: Both<Regions>, links: List<Link> }
 
@@ -49,6 +50,7 @@ pub spec fn Cast.obeys(self, landmarks: [Landmark]) -> Bool {
 pub fn of(typed: Scene) -> Cast {
   claim result.is_of(typed) and result.obeys(typed.landmarks)
   claim result.has_letters_of(typed)
+  claim stage.has_blank(typed) or result.links.size > 0
 
   found = Both.by(side => regions.find(typed.figures.on(side).letters))
   traits = Both.by(side => traits_of(found.on(side), typed))
@@ -60,7 +62,24 @@ pub fn of(typed: Scene) -> Cast {
     by_hand.push(link_of(landmark, found))
   }
 
-  Cast { links: matching.match_up(traits, by_hand), regions: found }
+  var links = matching.match_up(traits, by_hand)
+
+  // A full stage needs a background to show through its gaps, and a lone region would swell there.
+  if links.is_empty() and not stage.has_blank(typed) {
+    links.push(Both.by(side => largest(found.on(side))))
+  }
+
+  Cast { links, regions: found }
+}
+
+// Returns the region with the most cells, and the first in reading order on a tie.
+fn largest(found: Regions) -> Size {
+  claim result < found.all.size and every index, region in found.all {
+    most = found.all[result].cells.size
+    if index < result { region.cells.size < most } else { region.cells.size <= most }
+  }
+
+  found.all.find_max_by(region => region.cells.size) else panic("a full stage has no regions")
 }
 
 fn link_of(landmark: Landmark, found: Both<Regions>) -> Link {

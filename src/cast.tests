@@ -26,6 +26,20 @@ test "regions that are unlike in every way have no partner" {
   expect cast.loners(:from) == [0] and cast.loners(:to) == [1]
 }
 
+test "on a full stage where nothing is alike, the largest regions match, the first on a tie" {
+  inks = "color W white\ncolor K black"
+  specks = "{"GB".repeat(24)} {"RO".repeat(24)} ".repeat(24)
+  even = "{"W".repeat(24)}{"K".repeat(24)} ".repeat(48)
+  uneven = "{"W".repeat(23)}{"K".repeat(25)} ".repeat(48)
+  expect links(even, specks, inks) == "0>0"
+  expect links(uneven, specks, inks) == "1>0"
+  expect links(specks, uneven, inks) == "0>1"
+
+  // One blank cell, or a margin, is background enough.
+  expect links(even, ".{specks[1..]}", inks) == ""
+  expect links("{even}{"W".repeat(48)}", specks, inks) == ""
+}
+
 test "a region splits among smaller ones of its color, and they join into it" {
   expect links("RRRRRR", "RR.RR.RR") == "0>1 0>0 0>2"
   expect links("RR.RR.RR", "RRRRRR") == "1>0 0>0 2>0"

@@ -18,8 +18,7 @@ import ./tracks { Track }
 pub data Frame { letters: Grid<u8>, owners: Grid<Size?>, pieces: ProofOnly<List<List<Cell>>> }
 
 // Each track was drawn at its size, and is only hidden where another is drawn in front of it. A
-// lone track shows nowhere else unless it's the backdrop, and the others only where nothing was
-// drawn.
+// lone track shows nowhere else, and the others only where nothing was drawn.
 pub spec fn Frame.stacks(self, puppet: Rig, time: Time) -> Bool {
   tracks = puppet.tracks
   @pieces.size == tracks.size
@@ -27,8 +26,7 @@ pub spec fn Frame.stacks(self, puppet: Rig, time: Time) -> Bool {
     and layers.hide_only_by_covering(@owners, @pieces, tracks.map(track => exact_bulk(track, time)))
     and every cell: Cell {
       if @owners.get(cell) is some(some(top)) {
-        top < tracks.size
-          and (@pieces[top].has(cell) or tracks[top] is :paired(_, _) or puppet.backdrop == top)
+        top < tracks.size and (@pieces[top].has(cell) or tracks[top] is :paired(_, _))
       }
     }
 }

@@ -204,16 +204,41 @@ test "the largest region with a partner shows through the gaps in a full stage" 
   expect film(3, "BBBBBBB RRGGBBB", "BBBBBBB GGRRBBB")[1] == "BBBBBBB BGGBBBB"
 }
 
-test "a full stage has no blank even if nothing on it has a partner" {
+test "a full stage has no blank even if nothing on it is alike" {
   plain = "{"W".repeat(16)} ".repeat(16)
-  speckled = "{"GB".repeat(8)} {"RO".repeat(8)} ".repeat(8)
-  (from, to) = each((plain, speckled), (speckled, plain))
-  expect cast.of(scene_of(from, to, "color W white")).links == []
+  (from, to) = each((plain, specks(16)), (specks(16), plain))
+  expect cast.of(scene_of(from, to, "color W white")).links == [Both { from: 0, to: 0 }]
 
   all = film(5, from, to, "color W white")
   expect all.all(frame => not frame.contains("."))
   whites = all.map(frame => frame.count("W"))
   expect (if from == plain { whites.reversed() } else { whites }).is_sorted()
+}
+
+// Returns a square in which no two cells that touch have the same letter.
+fn specks(side: Size) -> Text {
+  "{"GB".repeat(side / 2)} {"RO".repeat(side / 2)} ".repeat(side / 2)
+}
+
+test "on a full stage where nothing is alike, a lone region keeps to its own shape" {
+  halves = "{"W".repeat(12)}{"K".repeat(12)} ".repeat(24)
+  (from, to) = each((halves, specks(24)), (specks(24), halves))
+  typed = scene_of(from, to, "color W white\ncolor K black")
+  roles = cast.of(typed)
+  expect roles.links == [Both { from: 0, to: 0 }]
+
+  puppet = rig.of(typed, roles)
+  for step, frame in frames(typed, puppet, 12) {
+    time = timing.of_frame(step, 12)
+    poses = puppet.poses(time)
+    for cell in frame.owners.cells() {
+      index = frame.owners.at(cell) else panic("a full stage has a blank")
+      track = puppet.tracks[index]
+      expect track is :paired(_, _) or shape(track, poses[index], puppet.area, time).has(cell)
+    }
+
+    expect grid.to_text(frame.letters).count("K") <= 288
+  }
 }
 
 test "an eye moves across a face without leaving a hole" {

@@ -24,12 +24,8 @@ pub type Rig {
   motions: Map<Size, Motion>,
 }
   claim keep_landmarks(@motions, @tracks)
-  claim if @backdrop is some(index) { can_be_backdrop(@tracks, index) }
-
-// A lone track has to shrink or grow, so it's only the backdrop if no track has a partner.
-spec fn can_be_backdrop(all: [Track], index: Size) -> Bool {
-  index < all.size and (all[index] is :paired(_, _) or every track in all { track is :lone(_, _) })
-}
+  // A lone track has to shrink or grow, so it's never the backdrop.
+  claim if @backdrop is some(index) { index < @tracks.size and @tracks[index] is :paired(_, _) }
 
 spec fn keep_landmarks(motions: Map<Size, Motion>, all: [Track]) -> Bool {
   every index, motion in motions {
@@ -49,6 +45,7 @@ type Contacts = Both<List<Map<Size, Contact>>>
 
 pub fn of(typed: Scene, roles: Cast) -> Rig {
   proved require roles.has_letters_of(typed) and roles.is_of(typed)
+  proved require stage.has_blank(typed) or roles.links.size > 0
   claim result.has_colors_of(typed)
   claim tracks.play(result.tracks, roles, typed)
   claim every side: Side { tracks.leave_none_out(result.tracks, roles, typed, side) }
@@ -72,13 +69,15 @@ pub fn of(typed: Scene, roles: Cast) -> Rig {
   Rig { tracks: all, area: stage.area(typed), outlines: outlines_of(all), backdrop, motions }
 }
 
-// Figures that fill the stage have their background painted in, and it's taken to be the largest.
+// Figures that fill the stage have their background painted in. It's taken to be the largest track
+// that has a partner.
 fn backdrop_of(all: [Track]) -> Size {
-  claim can_be_backdrop(all, result)
+  proved require any track in all { track is :paired(_, _) }
+  claim result < all.size and all[result] is :paired(_, _)
 
   all.find_max_by(track => match track {
-    :paired(ends, _) => (1, ends.from.body_size + ends.to.body_size)
-    :lone(_, piece) => (0, Int(piece.body_size))
+    :paired(ends, _) => ends.from.body_size + ends.to.body_size
+    :lone(_, _) => -1
   }) else panic("a stage with no blank has no tracks")
 }
 
