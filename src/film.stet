@@ -6,12 +6,13 @@ import ./rig { Rig }
 import ./scene { Scene }
 import ./sides { Side }
 import ./stage
-import ./timing { FrameCount }
+import ./timing { Ease, FrameCount }
 import ./tracks
 
 // Only `make` can build one, so these claims hold for whatever the command prints or saves.
 pub type Film {
   pub readonly typed: Scene,
+  pub readonly ease: Ease,
   pub readonly roles: Cast,
   pub readonly puppet: Rig,
   pub readonly frames: List<Frame>,
@@ -20,18 +21,18 @@ pub type Film {
   claim @roles.is_of(@typed) and @roles.obeys(@typed.landmarks)
   claim tracks.play(@puppet.tracks, @roles, @typed)
   claim every side: Side { tracks.leave_none_out(@puppet.tracks, @roles, @typed, side) }
-  claim @puppet.has_colors_of(@typed) and morph.animate(@frames, @puppet)
+  claim @puppet.has_colors_of(@typed) and morph.animate(@frames, @puppet, @ease)
 
-pub fn make(typed: Scene, count: FrameCount) -> Film {
-  claim identical(result.typed, typed) and result.frames.size == count
+pub fn make(typed: Scene, count: FrameCount, ease: Ease = :steady) -> Film {
+  claim identical(result.typed, typed) and result.ease == ease and result.frames.size == count
   claim every frame in result.frames { stage.keeps_to_colors(frame.letters, typed) }
   claim stage.shows(result.frames[0].letters, typed.figures.from.letters)
   claim stage.shows(result.frames[count - 1].letters, typed.figures.to.letters)
 
   roles = cast.of(typed)
   puppet = rig.of(typed, roles)
-  frames = morph.frames(typed, puppet, count)
-  Film { typed, roles, events: events.find(typed, puppet.tracks, frames), frames, puppet }
+  frames = morph.frames(typed, puppet, count, ease)
+  Film { typed, ease, roles, events: events.find(typed, puppet.tracks, frames), frames, puppet }
 }
 
 spec fn Film.drawn_size(self, index: Int, step: Int) -> Int {
@@ -61,13 +62,13 @@ pub proof fn lone_tracks_change_one_way(shot: Film, index: Size, earlier: Size, 
     count = shot.frames.size
     prove every step in 0..count {
       shot.drawn_size(index, step)
-        == timing.of_frame(step, count).exact_lone_size(piece.cells.size, side)
+        == timing.of_frame(step, count, shot.ease).exact_lone_size(piece.cells.size, side)
     }
 
     timing.lone_pieces_change_one_way(
       piece.cells.size,
-      timing.of_frame(earlier, count),
-      timing.of_frame(later, count),
+      timing.of_frame(earlier, count, shot.ease),
+      timing.of_frame(later, count, shot.ease),
     )
   }
 }

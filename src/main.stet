@@ -41,7 +41,7 @@ fn read_scene(file: cli.File) -> scene.Scene {
 fn run(options: Options) {
   // What's printed or saved is the film of the scene that was read, with as many frames as were
   // asked for.
-  claim before film.make(typed, count) {
+  claim before film.make(typed, count, _) {
     count == options.frames and any read_scene returned parsed { identical(parsed, typed) }
   }
 

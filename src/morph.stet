@@ -10,7 +10,7 @@ import ./scene { Scene }
 import ./sides { Both, Side }
 import ./stage
 import ./tide
-import ./timing { FrameCount, Time }
+import ./timing { Ease, FrameCount, Time }
 import ./tracks { Track }
 
 // What a frame shows, and the index of the track that each painted cell belongs to. For proofs, it
@@ -44,10 +44,12 @@ pub spec fn Frame.is_colored_by(self, tracks: [Track]) -> Bool {
   }
 }
 
-// The frames are evenly spaced in time. The first and the last have the figures' own letters.
-pub spec fn animate(frames: [Frame], puppet: Rig) -> Bool {
+// The frames are spaced by the ease. The first and the last have the figures' own letters.
+pub spec fn animate(frames: [Frame], puppet: Rig, ease: Ease) -> Bool {
   2 <= frames.size <= 65_535
-    and (every step, frame in frames { frame.stacks(puppet, timing.of_frame(step, frames.size)) })
+    and (every step, frame in frames {
+      frame.stacks(puppet, timing.of_frame(step, frames.size, ease))
+    })
     and every step in 1..frames.size - 1 { frames[step].is_colored_by(puppet.tracks) }
 }
 
@@ -67,14 +69,14 @@ spec fn exact_bulk(track: Track, time: Time) -> Int {
   }
 }
 
-pub fn frames(typed: Scene, puppet: Rig, count: FrameCount) -> List<Frame> {
+pub fn frames(typed: Scene, puppet: Rig, count: FrameCount, ease: Ease = :steady) -> List<Frame> {
   proved require puppet.has_colors_of(typed)
-  claim result.size == count and animate(result, puppet)
+  claim result.size == count and animate(result, puppet, ease)
   claim every frame in result { stage.keeps_to_colors(frame.letters, typed) }
   claim stage.shows(result[0].letters, typed.figures.from.letters)
   claim stage.shows(result[count - 1].letters, typed.figures.to.letters)
 
-  var all = List.filled_by(count, step => draw(puppet, timing.of_frame(step, count)))
+  var all = List.filled_by(count, step => draw(puppet, timing.of_frame(step, count, ease)))
 
   // The blend gives these too, but a copy doesn't depend on any rounding.
   all[0].letters = stage.still(typed, :from)

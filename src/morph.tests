@@ -296,6 +296,19 @@ test "frames run from one figure to the other, in their colors" (
   }
 }
 
+test "travel, size and color all follow the ease" {
+  typed = scene_of_blocks(each(0..40))
+  (ease, steps) = each(
+    (Ease.ease_in, [0, 1, 4, 9, 16]),
+    (Ease.ease_out, [0, 7, 12, 15, 16]),
+    (Ease.ease_in_out, [0, 2, 8, 14, 16]),
+  )
+
+  steady = letters_of(typed, 17)
+  eased = frames(typed, rig.of(typed, cast.of(typed)), 5, ease)
+  expect eased.map(frame => frame.letters) == steps.map(step => steady[step])
+}
+
 // The end frames are copied. If the blend didn't agree with them, the animation would jump.
 test "the blend itself starts and ends at the figures" (sketch: SceneSketch, seed: u32) {
   typed = if each(true, false) { sketch.scene() } else { scene_of_blocks(seed) }
@@ -328,7 +341,7 @@ test "a paired piece is always in one part, and never smaller than both its ends
 ) {
   typed = sketch.scene()
   puppet = rig.of(typed, cast.of(typed))
-  time = Time { step: u16(step - 1), steps: 7 }
+  time = Time { step: u32(step - 1), steps: 7 }
   for index, place in puppet.poses(time) {
     :paired(ends, _) = puppet.tracks[index] else continue
     cells = shape(puppet.tracks[index], place, puppet.area, time)
@@ -343,7 +356,7 @@ test "with nothing to become, each piece only shrinks, down to nothing" (sketch:
   puppet = rig.of(typed, cast.of(typed))
   for index, track in puppet.tracks {
     sizes = List.filled_by(5, step => {
-      time = Time { step: u16(4 - step), steps: 4 }
+      time = Time { step: u32(4 - step), steps: 4 }
       shape(track, puppet.poses(time)[index], puppet.area, time).size
     })
 

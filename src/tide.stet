@@ -19,5 +19,5 @@ pub fn reached(cells: Set<Cell>, time: Time) -> Set<Cell> {
 test "the wave runs down a column at an even pace" {
   column = List.filled_by(8, y => Cell { x: 3, y })
   step = each(0..=4)
-  expect reached(Set.of(column), Time { step: u16(step), steps: 4 }) == Set.of(column[..2 * step])
+  expect reached(Set.of(column), Time { step: u32(step), steps: 4 }) == Set.of(column[..2 * step])
 }

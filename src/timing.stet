@@ -4,13 +4,29 @@ import ./sides { Both, Side }
 
 pub type FrameCount = Int where 2 <= it <= 65_535
 
-// The first frame is step 0, and the last is step `steps`.
-pub data Time { step: u16, steps: u16 } where step <= steps and steps > 0
+// How a move is spaced in time.
+pub type Ease = steady | ease_in | ease_out | ease_in_out
 
-pub fn of_frame(index: Size, count: FrameCount) -> Time {
+// The melt has gone `step / steps` of the way.
+pub data Time { step: u32, steps: u32 } where step <= steps and steps > 0
+
+// Returns how far the melt has gone in one of a move's frames. The fraction is exact and in lowest
+// terms, so frames that are equally far along can't be rounded differently.
+pub fn of_frame(index: Size, count: FrameCount, ease: Ease = :steady) -> Time {
   require index < count
 
-  Time { step: u16(index), steps: u16(count - 1) }
+  last = count - 1
+  whole = last * last
+  left = last - index
+  gone = match ease {
+    :steady => index * last
+    :ease_in => index * index
+    :ease_out => whole - left * left
+    :ease_in_out => if index <= left { 2 * index * index } else { whole - 2 * left * left }
+  }
+
+  common = gone.gcd(whole)
+  Time { step: u32(gone / common), steps: u32(whole / common) }
 }
 
 // Counts the steps to the other side's figure, which is this side's weight in the frame.
@@ -55,9 +71,9 @@ pub fn Time.paired_size(self, sizes: Both<Size>) -> Int {
 pub fn Time.lone_size(self, size: Size, side: Side) -> Int {
   claim result == @exact_lone_size(size, side)
 
-  weight = @weight(side)
-  whole = Int(@steps) * Int(@steps)
-  (size * weight * weight + whole / 2) / whole
+  weight = i128(@weight(side))
+  whole = i128(@steps) * i128(@steps)
+  Int((i128(size) * weight * weight + whole / 2) / whole)
 }
 
 // A piece that's shrinking away never grows, and one that's growing in never shrinks.
@@ -77,9 +93,29 @@ proof fn squares_keep_order(size: Int, low: Int, high: Int, whole: Int) {
 }
 
 fn in_five_frames(size: fn(Time) -> Int) -> List<Int> {
-  List.filled_by(5, step => size(Time { step: u16(step), steps: 4 }))
+  List.filled_by(5, step => size(Time { step: u32(step), steps: 4 }))
 }
 
 expect in_five_frames(time => time.paired_size(Both { from: 9, to: 1 })) == [9, 7, 5, 3, 1]
 expect in_five_frames(time => time.lone_size(16, :from)) == [16, 9, 4, 1, 0]
 expect in_five_frames(time => time.lone_size(2, :to)) == [0, 0, 1, 1, 2]
+
+table sixteenths(ease: Ease) -> [Int; 5] {
+  :steady      => [0, 4, 8, 12, 16]
+  :ease_in     => [0, 1, 4, 9, 16]
+  :ease_out    => [0, 7, 12, 15, 16]
+  :ease_in_out => [0, 2, 8, 14, 16]
+}
+
+test "an eased frame has the very time of a steady one that's as far along" {
+  (ease, index) = (each(Ease.all), each(0..5))
+  expect of_frame(index, 5, ease) == of_frame(sixteenths(ease)[index], 17)
+}
+
+test "the longest move's sizes don't overflow" {
+  time = of_frame(1, 65_535, :ease_in)
+  expect time == Time { step: 1, steps: 65_534 * 65_534 }
+  expect time.lone_size(1_000_000, :from) == 1_000_000 and time.lone_size(1_000_000, :to) == 0
+  expect of_frame(65_533, 65_535, :ease_out).paired_size(Both { from: 1, to: 1_000_001 })
+    == 1_000_000
+}
