@@ -2,6 +2,7 @@
 import colors { Color }
 import ./grid { Cell, Grid, blank }
 import ./sides { Both }
+import ./stage { Room }
 
 // What a letter stands for. The label names its regions in the report, and may be empty.
 pub data Ink { color: Color, label: Text }
@@ -11,8 +12,12 @@ pub data Figure { name: Text, letters: Grid<u8> }
 // A painted cell of each figure, paired by hand. The label may be empty.
 pub data Landmark { cells: Both<Cell>, label: Text = "" }
 
-// The palette has every letter of both figures. It has `blank` only if a background was chosen.
-pub data Scene { palette: Map<u8, Ink>, figures: Both<Figure>, landmarks: List<Landmark> }
+// A palette has every letter of the figures. It has `blank` only if a background was chosen.
+pub type Palette = Map<u8, Ink>
+
+// Two figures on a stage, which is all that a melt depends on besides how far it has gone.
+pub data Scene { palette: Palette, figures: Both<Figure>, landmarks: List<Landmark>, room: Room }
+  where room.fits(figures.from.letters) and room.fits(figures.to.letters)
 
 // Whether either figure has a cell of this letter.
 pub spec fn Scene.has_letter(self, letter: u8) -> Bool {
@@ -74,7 +79,8 @@ pub fn parse(text: Str) -> Scene {
   }
 
   figures = Both { from: from.to_figure(palette), to: to.to_figure(palette) }
-  Scene { landmarks: pairs.map(line => parse_landmark(line, figures)), palette, figures }
+  landmarks = pairs.map(line => parse_landmark(line, figures))
+  Scene { landmarks, palette, room: stage.room_for([figures.from, figures.to]), figures }
 }
 
 fn add_ink(edit palette: Map<u8, Ink>, line: Line, words: [Str]) {

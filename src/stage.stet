@@ -1,16 +1,30 @@
-// The grid that all frames share. It's as wide as the wider figure and as tall as the taller, and
-// each figure stands at the bottom, in the middle.
+// The grid that all frames share. Each figure stands at the bottom, in the middle.
 import ./grid { Bounds, Cell, Grid, blank }
-import ./scene { Scene }
+import ./scene { Figure, Scene }
 import ./sides { Side }
 
-pub fn width(typed: Scene) -> Size {
-  max(typed.figures.from.letters.width, typed.figures.to.letters.width)
+// The size of a stage, in cells.
+pub data Room { width: Size, height: Size }
+
+pub fn Room.fits(self, letters: Grid<u8>) -> Bool {
+  letters.width <= @width and letters.height() <= @height
 }
 
-pub fn height(typed: Scene) -> Size {
-  max(typed.figures.from.letters.height(), typed.figures.to.letters.height())
+pub fn Room.is_size_of(self, letters: Grid<u8>) -> Bool {
+  letters.width == @width and letters.height() == @height
 }
+
+// Returns a stage that's as wide as the widest figure, and as tall as the tallest.
+pub fn room_for(figures: [Figure]) -> Room {
+  Room {
+    width: figures.map(figure => figure.letters.width).max() else 0,
+    height: figures.map(figure => figure.letters.height()).max() else 0,
+  }
+}
+
+pub fn width(typed: Scene) -> Size { typed.room.width }
+
+pub fn height(typed: Scene) -> Size { typed.room.height }
 
 pub fn area(typed: Scene) -> Bounds {
   Bounds { low: Cell { x: 0, y: 0 }, high: Cell { x: width(typed) - 1, y: height(typed) - 1 } }
@@ -60,18 +74,18 @@ pub spec fn shows(frame: Grid<u8>, figure: Grid<u8>) -> Bool {
 pub fn has_blank(typed: Scene) -> Bool {
   from = typed.figures.from.letters
   to = typed.figures.to.letters
-  from.width != to.width
-    or from.height() != to.height()
+  not typed.room.is_size_of(from)
+    or not typed.room.is_size_of(to)
     or from.rows.any(row => row.has(blank))
     or to.rows.any(row => row.has(blank))
 }
 
 // Every cell has a letter that's in one of the two figures. Blank counts as a letter, since it's
-// drawn in a color too, but figures of different sizes have blanks around them.
+// drawn in a color too, but a figure that's smaller than the stage has blanks around it.
 pub spec fn keeps_to_colors(frame: Grid<u8>, typed: Scene) -> Bool {
   from = typed.figures.from.letters
   to = typed.figures.to.letters
-  has_margin = from.width != to.width or from.rows.size != to.rows.size
+  has_margin = not typed.room.is_size_of(from) or not typed.room.is_size_of(to)
   every row in frame.rows {
     every letter in row { typed.has_letter(letter) or (letter == blank and has_margin) }
   }
@@ -79,7 +93,7 @@ pub spec fn keeps_to_colors(frame: Grid<u8>, typed: Scene) -> Bool {
 
 // Returns the stage with one figure on it.
 pub fn still(typed: Scene, side: Side) -> Grid<u8> {
-  claim shows(result, typed.figures.on(side).letters)
+  claim shows(result, typed.figures.on(side).letters) and typed.room.is_size_of(result)
   claim keeps_to_colors(result, typed)
 
   letters = typed.figures.on(side).letters
