@@ -1,4 +1,4 @@
-import ./sketches { SceneSketch, Sketch, scene_of }
+import ./sketches { SceneSketch, Sketch, scene_in, scene_of }
 
 const frog: [u8] = embed "../examples/frog.scene"
 
@@ -88,7 +88,7 @@ test "a region with a landmark has just the partners that it was given" (sketch:
 
 test "without its pairs, the frog's parts still find sensible partners" {
   unpaired = frog.utf8_lossy().lines().filter(line => not line.starts_with("pair")).join("\n")
-  cast = of(scene.parse(unpaired))
+  cast = of(scene_in(unpaired))
   letters = cast.links.map(link => {
     "{Char(cast.regions.from.all[link.from].letter)}{Char(cast.regions.to.all[link.to].letter)}"
   })

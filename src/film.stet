@@ -44,42 +44,42 @@ spec fn Film.drawn_size(self, index: Int, step: Int) -> Int {
 }
 
 // A lone track goes steadily from whole to nothing, or from nothing to whole.
-pub proof fn lone_tracks_change_one_way(shot: Film, index: Size, earlier: Size, later: Size) {
-  require index < shot.puppet.tracks.size, earlier <= later < shot.frames.size
-  claim if shot.puppet.tracks[index] is :lone(:from, piece) {
-    shot.drawn_size(index, 0) == piece.cells.size
-      and shot.drawn_size(index, earlier) >= shot.drawn_size(index, later)
-      and shot.drawn_size(index, shot.frames.size - 1) == 0
+pub proof fn lone_tracks_change_one_way(melt: Film, index: Size, earlier: Size, later: Size) {
+  require index < melt.puppet.tracks.size, earlier <= later < melt.frames.size
+  claim if melt.puppet.tracks[index] is :lone(:from, piece) {
+    melt.drawn_size(index, 0) == piece.cells.size
+      and melt.drawn_size(index, earlier) >= melt.drawn_size(index, later)
+      and melt.drawn_size(index, melt.frames.size - 1) == 0
   }
 
-  claim if shot.puppet.tracks[index] is :lone(:to, piece) {
-    shot.drawn_size(index, 0) == 0
-      and shot.drawn_size(index, earlier) <= shot.drawn_size(index, later)
-      and shot.drawn_size(index, shot.frames.size - 1) == piece.cells.size
+  claim if melt.puppet.tracks[index] is :lone(:to, piece) {
+    melt.drawn_size(index, 0) == 0
+      and melt.drawn_size(index, earlier) <= melt.drawn_size(index, later)
+      and melt.drawn_size(index, melt.frames.size - 1) == piece.cells.size
   }
 
-  if shot.puppet.tracks[index] is :lone(side, piece) {
-    count = shot.frames.size
+  if melt.puppet.tracks[index] is :lone(side, piece) {
+    count = melt.frames.size
     prove every step in 0..count {
-      shot.drawn_size(index, step)
-        == timing.of_frame(step, count, shot.ease).exact_lone_size(piece.cells.size, side)
+      melt.drawn_size(index, step)
+        == timing.of_frame(step, count, melt.ease).exact_lone_size(piece.cells.size, side)
     }
 
     timing.lone_pieces_change_one_way(
       piece.cells.size,
-      timing.of_frame(earlier, count, shot.ease),
-      timing.of_frame(later, count, shot.ease),
+      timing.of_frame(earlier, count, melt.ease),
+      timing.of_frame(later, count, melt.ease),
     )
   }
 }
 
 // A track with a partner is drawn in every frame. If it can't be seen, other tracks are drawn over
 // all of it.
-pub proof fn paired_tracks_never_fade(shot: Film, index: Size, step: Size) {
-  require index < shot.roles.links.size, step < shot.frames.size
-  claim shot.frames[step].pieces[index].size > 0
-  claim every cell in shot.frames[step].pieces[index] {
-    shot.frames[step].owners.get(cell) is some(some(top))
-      and shot.frames[step].pieces[top].has(cell)
+pub proof fn paired_tracks_never_fade(melt: Film, index: Size, step: Size) {
+  require index < melt.roles.links.size, step < melt.frames.size
+  claim melt.frames[step].pieces[index].size > 0
+  claim every cell in melt.frames[step].pieces[index] {
+    melt.frames[step].owners.get(cell) is some(some(top))
+      and melt.frames[step].pieces[top].has(cell)
   }
 }

@@ -1,9 +1,9 @@
 // Saves the frames, and the files that go with them, in the folder that the user named.
 import io
-import ./film { Film }
 import ./grid
 import ./pictures { Scale }
 import ./report
+import ./shots { Shot }
 import ./strip
 
 pub type Format = svg | ppm | txt
@@ -30,20 +30,17 @@ pub fn would_lose(folder: Path, format: Format, file: Path) -> Bool {
   })
 }
 
-pub fn save(folder: Path, style: Style, shot: Film) {
+pub fn save(folder: Path, style: Style, shot: Shot) {
   claim if succeeds {
-    any io.save(_, bytes, _) returned _ {
-      report.names_loners(bytes, shot, :from) and report.names_loners(bytes, shot, :to)
-    }
+    any io.save(_, bytes, _) returned _ { report.names_all_loners(bytes, shot) }
   }
 
   io.make_folders(folder)
-  for index, frame in shot.frames {
-    letters = frame.letters
+  for index, letters in shot.frames {
     io.save_with("{folder}/{frame_name(index + 1, style.format)}", durable: false, add => {
       match style.format {
-        :svg => add(pictures.svg(shot.typed, letters, style.scale))
-        :ppm => pictures.write_ppm(shot.typed, letters, style.scale, add)
+        :svg => add(pictures.svg(shot.typed.palette, letters, style.scale))
+        :ppm => pictures.write_ppm(shot.typed.palette, letters, style.scale, add)
         :txt => add(grid.to_text(letters))
       }
     })

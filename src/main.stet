@@ -2,12 +2,13 @@
 import cli
 import io
 import system
-import ./film
 import ./folder
 import ./grid
 import ./pictures
 import ./report
 import ./scene
+import ./sheet
+import ./shots
 import ./timing
 
 // Melts one typed figure into another.
@@ -30,7 +31,7 @@ Options is cli.Cli {
 // The ways that a run can fail. Each one holds the message for the user.
 type Failure = bad_scene(Text) | bad_option(Text) | read_failed(Text) | write_failed(Text)
 
-fn read_scene(file: cli.File) -> scene.Scene {
+fn read_scene(file: cli.File) -> sheet.Sheet {
   text = io.read_text(file.path()) catch e { fail Failure.read_failed("{e}") }
   scene.parse(text) catch mistake {
     place = if mistake.line is some(line) { "{file}:{line}" } else { "{file}" }
@@ -39,26 +40,24 @@ fn read_scene(file: cli.File) -> scene.Scene {
 }
 
 fn run(options: Options) {
-  // What's printed or saved is the film of the scene that was read, with as many frames as were
+  // What's printed or saved is the shot of the scene that was read, with as many frames as were
   // asked for.
-  claim before film.make(typed, count, _) {
+  claim before shots.make(typed, count) {
     count == options.frames and any read_scene returned parsed { identical(parsed, typed) }
   }
 
   claim before folder.save(_, _, saved) {
-    any film.make returned made { identical(made, saved) }
+    any shots.make returned made { identical(made, saved) }
   }
 
   claim if succeeds and options.out is not none { folder.save returned _ }
   claim if succeeds {
-    any film.make returned made {
-      io.printed() is some(out)
-        and report.names_loners(out, made, :from)
-        and report.names_loners(out, made, :to)
+    any shots.make returned made {
+      io.printed() is some(out) and report.names_all_loners(out, made)
     }
   }
 
-  shot = film.make(read_scene(options.scene), options.frames)
+  shot = shots.make(read_scene(options.scene), options.frames)
   summary = report.text(shot)
   {
     if options.out is some(out) {
@@ -71,9 +70,7 @@ fn run(options: Options) {
       io.with_stdout(add => add(summary))
     } else {
       io.with_stdout(add => {
-        for index, frame in shot.frames {
-          add("frame {index + 1}\n{grid.to_text(frame.letters)}\n")
-        }
+        for index, frame in shot.frames { add("frame {index + 1}\n{grid.to_text(frame)}\n") }
 
         add(summary)
       })

@@ -2,7 +2,7 @@ import ./cast
 import ./grid { Point }
 import ./regions
 import ./sketches {
-  Paint, SceneSketch, Sketch, enlarged, scene_of, scene_of_blocks, scene_of_strokes,
+  Paint, SceneSketch, Sketch, enlarged, scene_in, scene_of, scene_of_blocks, scene_of_strokes,
   scene_with_outline,
 }
 
@@ -246,7 +246,7 @@ test "an eye moves across a face without leaving a hole" {
 }
 
 test "a shrinking region can go behind a smaller one, and come out again" {
-  typed = scene.parse("""
+  typed = scene_in("""
     color A #d02020
     color B #2040d0
     color C #20a040
@@ -383,7 +383,7 @@ test "a region with no partner never shows more cells than were typed" {
 const frog: [u8] = embed "../examples/frog.scene"
 
 test "every part of the frog that has a partner can be seen in every frame" {
-  typed = scene.parse(frog.utf8_lossy())
+  typed = scene_in(frog.utf8_lossy())
   roles = cast.of(typed)
   for frame in frames(typed, rig.of(typed, roles), 12) {
     for index in 0..roles.links.size { expect frame.owners.rows.any(row => row.has(index)) }

@@ -2,31 +2,29 @@
 import colors { Color }
 import markup
 import ./grid { Grid, blank }
-import ./scene { Scene }
+import ./scene { Palette }
 
 // The pixels along one side of a cell.
 pub type Scale = Int where 1 <= it <= 255
 
 // The color of blank cells, in a picture that can't leave them transparent.
-pub fn paper(typed: Scene) -> Color {
-  typed.palette.get(blank)?.color else colors.rgb(255, 255, 255)
-}
+pub fn paper(palette: Palette) -> Color { palette.get(blank)?.color else colors.rgb(255, 255, 255) }
 
 pub fn hex(color: Color) -> Text { "#{Int(color.rgba >> 8).hex(6)}" }
 
-pub fn svg(typed: Scene, letters: Grid<u8>, scale: Scale) -> Text {
+pub fn svg(palette: Palette, letters: Grid<u8>, scale: Scale) -> Text {
   width = letters.width
   height = letters.height()
   picture: Html = """
     <svg xmlns="http://www.w3.org/2000/svg" width="{width * scale}" height="{height * scale}" viewBox="0 0 {width} {height}">
-    {svg_cells(typed, letters)}</svg>
+    {svg_cells(palette, letters)}</svg>
 
     """
   picture.xml()
 }
 
 // Returns a path for each letter, in units of one cell.
-pub fn svg_cells(typed: Scene, letters: Grid<u8>) -> List<Html> {
+pub fn svg_cells(palette: Palette, letters: Grid<u8>) -> List<Html> {
   var outlines = Map<u8, Text>()
   for y, row in letters.rows {
     var x = 0
@@ -38,8 +36,8 @@ pub fn svg_cells(typed: Scene, letters: Grid<u8>) -> List<Html> {
 
   var paths = List<Html>()
   for letter, outline in outlines {
-    if letter == blank and not typed.palette.has(blank) { continue }
-    fill = hex(typed.ink(letter).color)
+    if letter == blank and not palette.has(blank) { continue }
+    fill = hex(scene.ink(palette, letter).color)
     paths.push("<path fill=\"{fill}\" shape-rendering=\"crispEdges\" d=\"{outline}\"/>\n")
   }
 
@@ -47,12 +45,12 @@ pub fn svg_cells(typed: Scene, letters: Grid<u8>) -> List<Html> {
 }
 
 // Passes a binary PPM file to `add`, a row of pixels at a time.
-pub fn write_ppm<E>(typed: Scene, letters: Grid<u8>, scale: Scale, add: fn([u8]) fails E) {
+pub fn write_ppm<E>(palette: Palette, letters: Grid<u8>, scale: Scale, add: fn([u8]) fails E) {
   add("P6\n{letters.width * scale} {letters.height() * scale}\n255\n")
   for row in letters.rows {
     var pixels = List<u8>()
     for letter in row {
-      color = if letter == blank { paper(typed) } else { typed.ink(letter).color }
+      color = if letter == blank { paper(palette) } else { scene.ink(palette, letter).color }
       for _ in 0..scale { pixels.extend([color.red(), color.green(), color.blue()]) }
     }
 

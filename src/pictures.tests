@@ -2,21 +2,21 @@ import ./sketches { scene_of }
 
 test "an SVG has a path for each color, and no background unless one was chosen" {
   letters = grid.of_rows(["RR.", ".BR"])
-  expect svg(scene_of("R", "B"), letters, 10) == """
+  expect svg(scene_of("R", "B").palette, letters, 10) == """
     <svg xmlns="http://www.w3.org/2000/svg" width="30" height="20" viewBox="0 0 3 2">
     <path fill="#ff0000" shape-rendering="crispEdges" d="M0 0h2v1h-2zM2 1h1v1h-1z"/>
     <path fill="#0000ff" shape-rendering="crispEdges" d="M1 1h1v1h-1z"/>
     </svg>
 
     """
-  expect svg(scene_of("R", "B", "color . #010203"), letters, 10)
+  expect svg(scene_of("R", "B", "color . #010203").palette, letters, 10)
     .contains(`fill="#010203" shape-rendering="crispEdges" d="M2 0h1v1h-1zM0 1h1v1h-1z"`)
 }
 
 test "a PPM has a square of pixels for each cell, on white unless a background was chosen" {
   (line, background) = each(("", [u8(255), 255, 255]), ("color . #010203", [u8(1), 2, 3]))
   var file = List<u8>()
-  write_ppm(scene_of("R", "B", line), grid.of_rows(["R."]), 2, bytes => file.extend(bytes))
+  write_ppm(scene_of("R", "B", line).palette, grid.of_rows(["R."]), 2, bytes => file.extend(bytes))
   row = concat([[255, 0, 0, 255, 0, 0], background, background])
   expect file == concat(["P6\n4 2\n255\n", row, row])
 }

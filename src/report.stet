@@ -2,35 +2,36 @@
 import ./events { Event }
 import ./film { Film }
 import ./matching
+import ./shots { Shot, Span }
 import ./stage
 import ./sides { Side }
 
 // Names a region by its letter and its first cell, which a `pair` line would accept.
-fn region_name(shot: Film, side: Side, index: Size) -> Text {
-  claim result == name_of(shot, side, index)
+fn region_name(melt: Film, side: Side, index: Size) -> Text {
+  claim result == name_of(melt, side, index)
 
-  region = shot.roles.regions.on(side).all[index]
-  ink = shot.typed.ink(region.letter)
+  region = melt.roles.regions.on(side).all[index]
+  ink = melt.typed.ink(region.letter)
   first = region.cells[0]
   place = "{Char(region.letter)} at {first.x + 1},{first.y + 1}"
   if ink.label.is_empty() { place } else { "{ink.label} ({place})" }
 }
 
-pub fn caption(shot: Film, event: Event) -> Text {
-  "{region_name(shot, event.kind.side, event.region)} {event.kind.name}"
+pub fn caption(melt: Film, event: Event) -> Text {
+  "{region_name(melt, event.kind.side, event.region)} {event.kind.name}"
 }
 
 // The number is the one on the event's mark in the strip.
-fn event_line(shot: Film, index: Size) -> Text {
-  event = shot.events[index]
-  cell = stage.area(shot.typed).nearest(event.place)
-  "{index + 1}. frame {event.frame + 1}, cell {cell.x + 1},{cell.y + 1}: {caption(shot, event)}"
+fn event_line(span: Span, melt: Film, event: Event, number: Int) -> Text {
+  frame = span.frame_number(event.frame)
+  cell = stage.area(melt.typed).nearest(event.place)
+  "{number}. frame {frame}, cell {cell.x + 1},{cell.y + 1}: {caption(melt, event)}"
 }
 
 // The report has a heading for the figure's regions that are in no link, and a line for each.
-pub spec fn names_loners(report: [u8], shot: Film, side: Side) -> Bool {
-  loners = range_list(0, shot.roles.regions.on(side).all.size)
-    .filter(index => not matching.is_linked(shot.roles.links, side, index))
+pub spec fn names_loners(report: [u8], melt: Film, side: Side) -> Bool {
+  loners = range_list(0, melt.roles.regions.on(side).all.size)
+    .filter(index => not matching.is_linked(melt.roles.links, side, index))
   heading = if side is :from {
     "\nNo partner, so it shrinks away\n".bytes
   } else {
@@ -39,49 +40,74 @@ pub spec fn names_loners(report: [u8], shot: Film, side: Side) -> Bool {
 
   loners.size == 0
     or report.contains(
-      heading + loners.flat_map(index => "  ".bytes + name_of(shot, side, index) + "\n".bytes)
+      heading + loners.flat_map(index => "  ".bytes + name_of(melt, side, index) + "\n".bytes)
     )
 }
 
-spec fn name_of(shot: Film, side: Side, index: Int) -> [u8] {
-  region = shot.roles.regions.on(side).all.get(index) else return []
+spec fn name_of(melt: Film, side: Side, index: Int) -> [u8] {
+  region = melt.roles.regions.on(side).all.get(index) else return []
   first = region.cells.first() else return []
   place = "{Char(region.letter)} at ".bytes
     + signed_decimal(first.x + 1)
     + ",".bytes
     + signed_decimal(first.y + 1)
-  ink = shot.typed.palette.get(region.letter) else return place
+  ink = melt.typed.palette.get(region.letter) else return place
   if ink.label.is_empty() { place } else { ink.label.bytes + " (".bytes + place + ")".bytes }
 }
 
-pub fn text(shot: Film) -> Text {
-  claim names_loners(result, shot, :from) and names_loners(result, shot, :to)
+pub spec fn names_all_loners(report: [u8], shot: Shot) -> Bool {
+  every span in shot.spans {
+    names_loners(report, span.melt, :from) and names_loners(report, span.melt, :to)
+  }
+}
+
+pub fn text(shot: Shot) -> Text {
+  claim names_all_loners(result, shot)
+
+  var all = "", earlier_events = 0
+  for index, span in shot.spans {
+    if index > 0 { all.add("\n") }
+    all.add("{title(shot, span)}\n")
+    all.add(sections(span, span.melt, earlier_events))
+    earlier_events += span.melt.events.size
+  }
+
+  all
+}
+
+pub fn title(shot: Shot, span: Span) -> Text {
+  "{shot.name(span.keys.from)} into {shot.name(span.keys.to)}"
+}
+
+fn sections(span: Span, melt: Film, earlier_events: Int) -> Text {
+  claim names_loners(result, melt, :from) and names_loners(result, melt, :to)
 
   var by_hand = List<Text>(), automatic = List<Text>()
-  for link in shot.roles.links {
-    from = region_name(shot, :from, link.from)
-    to = region_name(shot, :to, link.to)
-    landmarks = shot.roles.landmarks_of(link, shot.typed.landmarks)
+  for link in melt.roles.links {
+    from = region_name(melt, :from, link.from)
+    to = region_name(melt, :to, link.to)
+    landmarks = melt.roles.landmarks_of(link, melt.typed.landmarks)
     labels = landmarks.map(landmark => landmark.label).filter(label => not label.is_empty())
     note = if labels.is_empty() { "" } else { ": {labels.join(", ")}" }
     edit lines = if landmarks.is_empty() { automatic } else { by_hand }
     lines.push("{from} -> {to}{note}")
   }
 
-  pairs = "{shot.typed.figures.from.name} into {shot.typed.figures.to.name}\n"
-    + section("Paired by hand", by_hand)
-    + section("Matched automatically", automatic)
-  shrinking = lone_section(shot, :from)
-  growing = lone_section(shot, :to)
+  pairs = section("Paired by hand", by_hand) + section("Matched automatically", automatic)
+  shrinking = lone_section(melt, :from)
+  growing = lone_section(melt, :to)
   happenings = section(
     "What happens where",
-    List.filled_by(shot.events.size, index => event_line(shot, index)),
+    List.filled_by(
+      melt.events.size,
+      index => event_line(span, melt, melt.events[index], earlier_events + index + 1),
+    ),
   )
   pairs + shrinking + growing + happenings
 }
 
-fn lone_section(shot: Film, side: Side) -> Text {
-  claim names_loners(result, shot, side)
+fn lone_section(melt: Film, side: Side) -> Text {
+  claim names_loners(result, melt, side)
 
   heading = if side is :from {
     "No partner, so it shrinks away"
@@ -89,13 +115,13 @@ fn lone_section(shot: Film, side: Side) -> Text {
     "No partner, so it grows in"
   }
 
-  loners = shot.roles.loners(side)
-  names = loners.map(index => region_name(shot, side, index))
+  loners = melt.roles.loners(side)
+  names = loners.map(index => region_name(melt, side, index))
   proof flat_map_same(
     names,
     name => "  ".bytes + name.bytes + "\n".bytes,
     loners,
-    index => "  ".bytes + name_of(shot, side, index) + "\n".bytes,
+    index => "  ".bytes + name_of(melt, side, index) + "\n".bytes,
   )
   section(heading, names)
 }

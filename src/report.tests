@@ -1,9 +1,9 @@
 import ./regions { Region }
-import ./sketches { SceneSketch, scene_of, scene_of_blocks }
+import ./sketches { SceneSketch, scene_of, scene_of_blocks, shot_of }
 
 test "the report has a section for each fate" {
   typed = scene_of("R.GGGGGGG.B", "B.GGGGGG.BBB", "pair 11,1 1,1 toe to foot")
-  expect text(film.make(typed, 5)) == """
+  expect text(shot_of(typed, 5)) == """
     a into b
 
     Paired by hand
@@ -26,27 +26,28 @@ test "the report has a section for each fate" {
 }
 
 test "an event's cell is one of its piece's, though the middle is on a corner" {
-  expect text(film.make(scene_of(".G G.", ".."), 2))
-    .contains("frame 2, cell 2,1: G at 2,1 vanishes")
+  expect text(shot_of(scene_of(".G G.", ".."), 2)).contains("frame 2, cell 2,1: G at 2,1 vanishes")
 }
 
 test "a piece that's hidden at both ends is marked on its cells, and not between them" {
   pairs = "pair 1,1 1,1\npair 3,1 1,1\npair 1,1 3,1\npair 3,1 3,1\npair 5,1 1,1"
-  report = text(film.make(scene_of("G.G.R G.G.. .G...", "B.O.. . .", pairs), 2))
+  report = text(shot_of(scene_of("G.G.R G.G.. .G...", "B.O.. . .", pairs), 2))
   expect report.contains("frame 2, cell 3,2: G at 1,1 splits")
 }
 
 test "each event's cell shows its region, just before the change or just after" {
   seed = each(0..300)
-  shot = film.make(scene_of_blocks(seed), 2 + seed % 11)
-  for index, event in shot.events {
-    (_, some(rest)) = event_line(shot, index).cut_text("cell ") else panic("there's no cell")
+  shot = shot_of(scene_of_blocks(seed), 2 + seed % 11)
+  melt = shot.spans[0].melt
+  lines = text(shot).lines().filter(line => line.contains(", cell ")).map(line => "{line}")
+  for index, event in melt.events {
+    (_, some(rest)) = lines[index].cut_text("cell ") else panic("there's no cell")
     [some(column), some(row)] =
       rest.cut(':').0.split(',').map(part => part.to_int()) else panic("a cell isn't two numbers")
 
-    expect shot.frames[event.frame - 1..event.frame + 1].any(frame => {
+    expect melt.frames[event.frame - 1..event.frame + 1].any(frame => {
       frame.owners.rows[row - 1][column - 1] is some(track)
-        and shot.puppet.tracks[track].piece(event.kind.side)?.region == event.region
+        and melt.puppet.tracks[track].piece(event.kind.side)?.region == event.region
     })
   }
 }
@@ -54,12 +55,13 @@ test "each event's cell shows its region, just before the change or just after" 
 test "a pair is listed as made by hand just when a landmark is in both regions" (
   sketch: SceneSketch,
 ) {
-  shot = film.make(sketch.scene(), 2)
+  shot = shot_of(sketch.scene(), 2)
+  melt = shot.spans[0].melt
   parts = text(shot).split_text("\n\n").map(part => "{part}")
   by_hand = parts.first_where(part => part.starts_with("Paired by hand")) else ""
-  for from in shot.roles.regions.from.all {
-    for to in shot.roles.regions.to.all {
-      is_paired = shot.typed.landmarks.any(
+  for from in melt.roles.regions.from.all {
+    for to in melt.roles.regions.to.all {
+      is_paired = melt.typed.landmarks.any(
         mark => from.cells.has(mark.cells.from) and to.cells.has(mark.cells.to)
       )
       expect by_hand.lines().has("  {name(from)} -> {name(to)}") == is_paired
@@ -72,8 +74,9 @@ fn name(region: Region) -> Text {
 }
 
 test "each region is named as paired or as having no partner, never both" (sketch: SceneSketch) {
-  shot = film.make(sketch.scene(), 2)
-  roles = shot.roles
+  shot = shot_of(sketch.scene(), 2)
+  melt = shot.spans[0].melt
+  roles = melt.roles
   side = each(Side.all)
   heading = if side is :from { "No partner, so it shrinks" } else { "No partner, so it grows" }
   report = text(shot)

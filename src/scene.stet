@@ -1,6 +1,7 @@
 // Reads the file that the animator types. README.md describes its lines.
 import colors { Color }
 import ./grid { Cell, Grid, blank }
+import ./sheet { Sheet }
 import ./sides { Both }
 import ./stage { Room }
 
@@ -24,9 +25,11 @@ pub spec fn Scene.has_letter(self, letter: u8) -> Bool {
   grid.shows_letter(@figures.from.letters, letter) or grid.shows_letter(@figures.to.letters, letter)
 }
 
-pub fn Scene.ink(self, letter: u8) -> read Ink {
-  @palette.get(letter) else panic("a letter has no color")
+pub fn ink(palette: Palette, letter: u8) -> read Ink {
+  palette.get(letter) else panic("a letter has no color")
 }
+
+pub fn Scene.ink(self, letter: u8) -> read Ink { ink(@palette, letter) }
 
 // Something that's wrong with the file. The line is none if no one line is to blame.
 pub data Mistake { line: Int?, message: Text }
@@ -39,7 +42,7 @@ fn Line.mistake(self, message: Str) -> Mistake { Mistake { line: @number, messag
 // A figure as it was typed. Its letters are checked at the end, so that colors may come after it.
 data Drawing { heading: Line, name: Text, rows: List<Line> = [] }
 
-pub fn parse(text: Str) -> Scene {
+pub fn parse(text: Str) -> Sheet {
   var palette = Map<u8, Ink>(), drawings = List<Drawing>(), pairs = List<Line>()
   var gap: Line? = none  // The latest empty line since the last row.
   for index, typed in text.lines() {
@@ -80,7 +83,7 @@ pub fn parse(text: Str) -> Scene {
 
   figures = Both { from: from.to_figure(palette), to: to.to_figure(palette) }
   landmarks = pairs.map(line => parse_landmark(line, figures))
-  Scene { landmarks, palette, room: stage.room_for([figures.from, figures.to]), figures }
+  Sheet { palette, figures: [figures.from, figures.to], landmarks }
 }
 
 fn add_ink(edit palette: Map<u8, Ink>, line: Line, words: [Str]) {

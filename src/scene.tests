@@ -24,8 +24,8 @@ test "a scene has its colors and two figures" {
   scene = parse(sample)
   expect scene.palette.get('G') == Ink { color: colors.rgb(0x3a, 0x9d, 0x4f), label: "webbed foot" }
   expect scene.palette.get('Y') == Ink { color: colors.rgb(255, 215, 0), label: "" }
-  expect scene.figures.from == Figure { name: "small frog", letters: grid.of_rows([".G.", "GGG"]) }
-  expect scene.figures.to == Figure { name: "prince", letters: grid.of_rows(["Y", "G"]) }
+  expect scene.figures[0] == Figure { name: "small frog", letters: grid.of_rows([".G.", "GGG"]) }
+  expect scene.figures[1] == Figure { name: "prince", letters: grid.of_rows(["Y", "G"]) }
 }
 
 expect parse(sample.replace("\n", " \r\n")) == parse(sample)
@@ -79,7 +79,7 @@ test "a figure that's read has each row where it was typed" (lines: List<TypedLi
     return
   }
 
-  expect scene.figures.from.letters == grid.of_rows(rows)
+  expect scene.figures[0].letters == grid.of_rows(rows)
 }
 
 test "a pair's cells are counted from 1" {

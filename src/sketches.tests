@@ -2,6 +2,11 @@
 import random
 import ./grid { Grid }
 import ./scene { Scene }
+import ./sheet { Sheet }
+import ./shots { Shot }
+import ./sides { Both }
+import ./stage
+import ./timing { FrameCount }
 
 // With only three colors, generated figures have many regions that touch and tie.
 pub table Paint | letter: Str {
@@ -26,7 +31,19 @@ pub fn Sketch.letters(self) -> Grid<u8> { grid.of_rows(@rows().map(row => row[..
 pub fn scene_of(from: Str, to: Str, pairs: Str = "") -> Scene {
   colors = "color R red\ncolor G green\ncolor B blue\ncolor O orangered"
   figures = "figure a\n{from.replace(" ", "\n")}\nfigure b\n{to.replace(" ", "\n")}"
-  scene.parse("{colors}\n{figures}\n{pairs}") catch e { panic("a bad scene: {e.message}") }
+  scene_in("{colors}\n{figures}\n{pairs}")
+}
+
+// Reads a file of two figures, and returns the move from the first to the second.
+pub fn scene_in(text: Str) -> Scene {
+  typed = scene.parse(text) catch e { panic("a bad scene: {e.message}") }
+  typed.scene(Both { from: 0, to: 1 }, stage.room_for(typed.figures))
+}
+
+// Returns the shot that has just this one move.
+pub fn shot_of(typed: Scene, count: FrameCount) -> Shot {
+  figures: List<scene.Figure> = [typed.figures.from, typed.figures.to]
+  shots.make(Sheet { palette: typed.palette, figures, landmarks: typed.landmarks }, count)
 }
 
 // Makes each cell of such a figure a square of cells.

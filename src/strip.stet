@@ -2,10 +2,10 @@
 // Lengths here are in pixels.
 import markup
 import ./events { Kind }
-import ./film { Film }
+import ./grid { Point }
 import ./pictures
 import ./report
-import ./stage
+import ./shots { Shot }
 
 const frames_per_row = 6
 const picture_size = 240  // A frame's longer side is about this long, unless it has more cells.
@@ -21,40 +21,62 @@ table mark_color(kind: Kind) -> Str {
   :appears  => "#8be35c"
 }
 
+// An event of the shot. Its frame counts from 0, and its number is the one in the report.
+data Mark { number: Int, frame: Size, kind: Kind, place: Point, caption: Text }
+
+fn marks_of(shot: Shot) -> List<Mark> {
+  var marks = List<Mark>()
+  for span in shot.spans {
+    melt = span.melt
+    for event in melt.events {
+      marks.push(Mark {
+        number: marks.size + 1,
+        frame: span.frame_number(event.frame) - 1,
+        kind: event.kind,
+        place: event.place,
+        caption: report.caption(melt, event),
+      })
+    }
+  }
+
+  marks
+}
+
 // The sizes that all panels share. A panel has a frame's number, its picture and its captions.
 data Layout { cell: Int, picture_width: Int, picture_height: Int, panel_width: Int }
 
-fn layout_of(shot: Film) -> Layout {
-  area = stage.area(shot.typed)
-  cell = max(picture_size / max(area.width(), area.height()), 1)
-  longest = shot.events.map(event => report.caption(shot, event).char_count()).max() else 0
+fn layout_of(shot: Shot, marks: [Mark]) -> Layout {
+  room = shot.room
+  cell = max(picture_size / max(room.width, room.height), 1)
+  longest = marks.map(mark => mark.caption.char_count()).max() else 0
   Layout {
     cell,
-    picture_width: area.width() * cell,
-    picture_height: area.height() * cell,
-    panel_width: max(max(area.width() * cell, line_height + longest * letter_width), 2 * gap),
+    picture_width: room.width * cell,
+    picture_height: room.height * cell,
+    panel_width: max(max(room.width * cell, line_height + longest * letter_width), 2 * gap),
   }
 }
 
-pub fn svg(shot: Film) -> Text {
-  layout = layout_of(shot)
-  var events_in = List.filled(shot.frames.size, List<Size>())
-  for index, event in shot.events { events_in[event.frame].push(index) }
+pub fn svg(shot: Shot) -> Text {
+  marks = marks_of(shot)
+  layout = layout_of(shot, marks)
+  var marks_in = List.filled(shot.frames.size, List<Mark>())
+  for mark in marks { marks_in[mark.frame].push(mark) }
 
   var panels = List<Html>(), top = heading_height
   for first in 0..shot.frames.size by frames_per_row {
-    var most_events = 0
+    var most_marks = 0
     for frame in first..min(first + frames_per_row, shot.frames.size) {
       left = gap + (frame - first) * (layout.panel_width + gap)
-      inside = panel(shot, layout, frame, events_in[frame])
+      inside = panel(shot, layout, frame, marks_in[frame])
       panels.push("<g transform=\"translate({left} {top})\">\n{inside}</g>\n")
-      most_events = max(most_events, events_in[frame].size)
+      most_marks = max(most_marks, marks_in[frame].size)
     }
 
-    top += layout.picture_height + (most_events + 1) * line_height + gap
+    top += layout.picture_height + (most_marks + 1) * line_height + gap
   }
 
-  title = "{shot.typed.figures.from.name} into {shot.typed.figures.to.name}"
+  title = report.title(shot, shot.spans[0])
   panels_width = min(shot.frames.size, frames_per_row) * (layout.panel_width + gap)
   width = gap + max(panels_width, 2 * letter_width * title.char_count() + gap)
   picture: Html = """
@@ -67,12 +89,11 @@ pub fn svg(shot: Film) -> Text {
   picture.xml()
 }
 
-fn panel(shot: Film, layout: Layout, frame: Size, event_indexes: [Size]) -> Html {
+fn panel(shot: Shot, layout: Layout, frame: Size, marks: [Mark]) -> Html {
   var notes = List<Html>()
-  for line, index in event_indexes {
-    event = shot.events[index]
-    color = mark_color(event.kind)
-    spot = (event.place + 0.5) * F64(layout.cell)
+  for line, mark in marks {
+    color = mark_color(mark.kind)
+    spot = (mark.place + 0.5) * F64(layout.cell)
     x = spot.x.round().to_int_clamped(0, layout.picture_width)
     y = spot.y.round().to_int_clamped(0, layout.picture_height)
 
@@ -82,18 +103,18 @@ fn panel(shot: Film, layout: Layout, frame: Size, event_indexes: [Size]) -> Html
     notes.push("""
       <circle cx="{x}" cy="{y}" r="12" fill="none" stroke="#23222b" stroke-width="5"/>
       <circle cx="{x}" cy="{y}" r="12" fill="none" stroke="{color}" stroke-width="2.5"/>
-      {badge(x + right, y + down, index + 1, color)}{badge(9, caption_y, index + 1, color)}
-      <text x="24" y="{caption_y + 4}">{report.caption(shot, event)}</text>
+      {badge(x + right, y + down, mark.number, color)}{badge(9, caption_y, mark.number, color)}
+      <text x="24" y="{caption_y + 4}">{mark.caption}</text>
 
       """)
   }
 
-  paper = pictures.hex(pictures.paper(shot.typed))
+  paper = pictures.hex(pictures.paper(shot.typed.palette))
   """
     <text y="-6">{frame + 1}</text>
     <rect width="{layout.picture_width}" height="{layout.picture_height}" fill="{paper}"/>
     <g transform="scale({layout.cell})">
-    {pictures.svg_cells(shot.typed, shot.frames[frame].letters)}</g>
+    {pictures.svg_cells(shot.typed.palette, shot.frames[frame])}</g>
     {notes}
     """
 }

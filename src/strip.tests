@@ -1,13 +1,12 @@
-import ./scene
-import ./sketches { scene_of, scene_of_blocks }
+import ./sketches { scene_in, scene_of, scene_of_blocks, shot_of }
 
 // Returns the part of the strip that draws each frame.
-fn panels_of(shot: Film) -> List<Text> {
+fn panels_of(shot: Shot) -> List<Text> {
   svg(shot).split_text("translate(").map(part => "{part}")[1..]
 }
 
 test "a split is ringed and captioned on its own frame, and nowhere else" {
-  panels = panels_of(film.make(scene_of("....GGGG....", "GG........GG"), 5))
+  panels = panels_of(shot_of(scene_of("....GGGG....", "GG........GG"), 5))
   expect panels.map(part => part.contains("<circle")) == [false, false, true, false, false]
 
   // Cells are 20 pixels wide here, and the split is between the sixth and the seventh.
@@ -23,17 +22,18 @@ fn number_after(part: Str, before: Str) -> F64 {
 
 test "each panel has the rings and captions of its own events, over their places" {
   seed = each(0..200)
-  shot = film.make(scene_of_blocks(seed), 2 + seed % 11)
+  shot = shot_of(scene_of_blocks(seed), 2 + seed % 11)
+  melt = shot.spans[0].melt
   for frame, part in panels_of(shot) {
     expect part.contains("<text y=\"-6\">{frame + 1}</text>")
-    for path in pictures.svg_cells(shot.typed, shot.frames[frame].letters) {
+    for path in pictures.svg_cells(shot.typed.palette, melt.frames[frame].letters) {
       expect part.contains(path.xml())
     }
 
     rings = part.lines().filter(line => line.contains(`stroke-width="2.5"`))
     captions =
       part.lines().filter(line => line.starts_with(`<text x="24"`) and line.contains(" at "))
-    own = shot.events.filter(event => event.frame == frame)
+    own = melt.events.filter(event => event.frame == frame)
     expect rings.size == own.size and captions.size == own.size
 
     pixels = number_after(part, "scale(")
@@ -42,12 +42,12 @@ test "each panel has the rings and captions of its own events, over their places
       expect (number_after(rings[index], `cx="`) - (event.place.x + 0.5) * pixels).abs() <= 0.5
       expect (number_after(rings[index], `cy="`) - (event.place.y + 0.5) * pixels).abs() <= 0.5
 
-      region = shot.roles.regions.on(event.kind.side).all[event.region]
+      region = melt.roles.regions.on(event.kind.side).all[event.region]
       name = "{Char(region.letter)} at {region.cells[0].x + 1},{region.cells[0].y + 1}"
       expect captions[index].ends_with(">{name} {event.kind.name}</text>")
 
       // The report lists it under the number that's on its ring.
-      number = shot.events.count(other => other.frame < frame) + index + 1
+      number = melt.events.count(other => other.frame < frame) + index + 1
       cell = "{(event.place.x + 1.0).round()},{(event.place.y + 1.0).round()}"
       expect part.count(`fill="#23222b">` + "{number}</text>") == 2
       expect report.text(shot)
@@ -57,17 +57,17 @@ test "each panel has the rings and captions of its own events, over their places
 }
 
 test "a long film wraps, and every frame is on it" {
-  shot = film.make(scene_of("G...", "...G"), 8)
+  shot = shot_of(scene_of("G...", "...G"), 8)
   panels = panels_of(shot)
   expect panels.size == 8
   expect panels[0].starts_with("20 64)") and panels[6].starts_with("20 166)")
   for index, frame in shot.frames {
-    expect panels[index].contains(pictures.svg_cells(shot.typed, frame.letters)[0].xml())
+    expect panels[index].contains(pictures.svg_cells(shot.typed.palette, frame)[0].xml())
   }
 }
 
 test "names can't add markup" {
-  typed = scene.parse("color G green <b>\nfigure </svg>&\nG\nfigure b\n.")
-  picture = svg(film.make(typed, 2))
+  typed = scene_in("color G green <b>\nfigure </svg>&\nG\nfigure b\n.")
+  picture = svg(shot_of(typed, 2))
   expect picture.contains("&lt;/svg&gt;&amp; into b") and picture.contains("&lt;b&gt; (G at 1,1)")
 }
