@@ -1,7 +1,7 @@
 // Reads the file that the animator types. README.md describes its lines.
 import colors { Color }
 import ./grid { Cell, Grid, blank }
-import ./sheet { Sheet }
+import ./sheet { Pair, Sheet }
 import ./sides { Both }
 import ./stage { Room }
 
@@ -76,14 +76,23 @@ pub fn parse(text: Str) -> Sheet {
     }
   }
 
-  [from, to] = drawings else fail Mistake {
-    line: none,
-    message: "a scene needs two figures, and this has {drawings.size}",
+  if drawings.size != 2 {
+    fail Mistake { line: none, message: "a scene needs two figures, and this has {drawings.size}" }
   }
 
-  figures = Both { from: from.to_figure(palette), to: to.to_figure(palette) }
-  landmarks = pairs.map(line => parse_landmark(line, figures))
-  Sheet { palette, figures: [figures.from, figures.to], landmarks }
+  figures = drawings.map(drawing => drawing.to_figure(palette))
+  var names = Names()
+  for index, figure in figures { names[figure.name] = index }
+
+  moves = Set.of([Both<Size> { from: 0, to: 1 }])
+  Sheet { pairs: pairs.map(line => parse_pair(line, figures, names, moves)), palette, figures }
+}
+
+// The index of each figure, by its name.
+type Names = Map<Text, Size>
+
+fn figure_named(line: Line, name: Str, names: Names) -> Size {
+  names.get(name) else fail line.mistake("there's no figure named {name}")
 }
 
 fn add_ink(edit palette: Map<u8, Ink>, line: Line, words: [Str]) {
@@ -114,24 +123,54 @@ fn Drawing.to_figure(self, palette: Map<u8, Ink>) -> Figure {
   Figure { name: @name, letters: grid.of_rows(@rows.map(row => row.text)) }
 }
 
-fn parse_landmark(line: Line, figures: Both<Figure>) -> Landmark {
-  words = line.text.words().list()
-  [_, from, to, ..] =
-    words else fail line.mistake("expected a cell of each figure, as in: pair 2,14 9,30")
+fn parse_pair(line: Line, figures: [Figure], names: Names, moves: Set<Both<Size>>) -> Pair {
+  words = line.text.words().list()[1..]
+  (ends, cells, label) = if names_its_figures(words, names) {
+    [from_name, from, to_name, to, ..] = words
+      else fail line.mistake("expected two figures and cells, as in: pair frog 2,14 prince 9,30")
 
-  Landmark {
-    cells: Both {
-      from: parse_cell(line, from, figures.from),
-      to: parse_cell(line, to, figures.to),
-    },
-    label: words[3..].join(" "),
+    named = Both {
+      from: figure_named(line, from_name, names),
+      to: figure_named(line, to_name, names),
+    }
+
+    (named, Both { from, to }, words[4..])
+  } else {
+    [from, to, ..] =
+      words else fail line.mistake("expected a cell of each figure, as in: pair 2,14 9,30")
+
+    (Both<Size> { from: 0, to: 1 }, Both { from, to }, words[2..])
   }
+
+  (one, other) = (figures[ends.from], figures[ends.to])
+  if not moves.has(ends) and not moves.has(ends.swapped()) {
+    fail line.mistake("no move is between {one.name} and {other.name}, so this pair isn't used")
+  }
+
+  landmark = Landmark {
+    cells: Both { from: parse_cell(line, cells.from, one), to: parse_cell(line, cells.to, other) },
+    label: label.join(" "),
+  }
+
+  Pair { figures: ends, landmark }
+}
+
+// Tells "frog 2,14 prince 9,30" from "2,14 9,30", even if a name or a cell is mistyped.
+fn names_its_figures(words: [Str], names: Names) -> Bool {
+  first = words.first() else return false
+  if numbers_in(first) is not none { return false }
+  names.has(first) or (words.get(3) is some(last) and numbers_in(last) is not none)
+}
+
+fn numbers_in(cell: Str) -> (Int, Int)? {
+  [some(column), some(row)] = cell.split(',').map(part => part.to_int()) else return none
+  (column, row)
 }
 
 // Reads "column,row". People count both from 1.
 fn parse_cell(line: Line, text: Str, figure: Figure) -> Cell {
-  [some(column), some(row)] = text.split(',').map(part => part.to_int())
-    else fail line.mistake("{text} isn't a column and a row, such as 2,14")
+  (column, row) =
+    numbers_in(text) else fail line.mistake("{text} isn't a column and a row, such as 2,14")
 
   width = figure.letters.width
   height = figure.letters.height()

@@ -1,4 +1,5 @@
 import tasks
+import ./sketches { scene_in, scene_of }
 
 const sample = """
   # A comment.
@@ -84,7 +85,7 @@ test "a figure that's read has each row where it was typed" (lines: List<TypedLi
 
 test "a pair's cells are counted from 1" {
   cells = Both { from: Cell { x: 2, y: 1 }, to: Cell { x: 0, y: 1 } }
-  expect parse(sample).landmarks == [Landmark { cells, label: "toe and foot" }]
+  expect scene_in(sample).landmarks == [Landmark { cells, label: "toe and foot" }]
 }
 
 test "a mistake in a pair is reported with its line" {
@@ -99,6 +100,28 @@ test "a mistake in a pair is reported with its line" {
   garbled = each("toe", "2", "2,", "2,1,1", "99999999999999999999,1")
   expect mistake_in("pair {garbled} 1,1\n{sample}")
     == "1: {garbled} isn't a column and a row, such as 2,14"
+}
+
+test "a pair may name its figures, in either order" {
+  named = scene_of("RG", "G B", each("pair a 2,1 b 1,2 big toe", "pair b 1,2 a 2,1 big toe"))
+  expect named == scene_of("RG", "G B", "pair 2,1 1,2 big toe")
+}
+
+test "a label can look like a figure and a cell" {
+  expect scene_of("RG", "G B", "pair 2,1 1,2 b 1,1").landmarks[0].label == "b 1,1"
+}
+
+test "a mistake in a pair that names its figures is reported with its line" {
+  (pair, message) = each(
+    ("a 1,1 b", "expected two figures and cells, as in: pair frog 2,14 prince 9,30"),
+    ("x 1,1 b 1,1", "there's no figure named x"),
+    ("a 1,1 x 1,1", "there's no figure named x"),
+    ("a 1,1 a 2,1", "no move is between a and a, so this pair isn't used"),
+    ("b 2,1 a 1,1", "2,1 is outside b, which runs from 1,1 to 1,1"),
+    ("b 1,1 a toe", "toe isn't a column and a row, such as 2,14"),
+  )
+
+  expect mistake_in("pair {pair}\ncolor G green\nfigure a\nGG\nfigure b\nG") == "1: {message}"
 }
 
 test "a damaged scene is read or refused, and never panics" (position: u16, new_byte: u8?) {

@@ -14,4 +14,6 @@ pub fn Both.on(self, side: Side) -> read T {
   if side is :from { @from } else { @to }
 }
 
+pub fn Both.swapped<T: Copy>(self) -> Both<T> { Both { from: @to, to: @from } }
+
 expect Both.by(side => side.other().name).on(:from) == "to"

@@ -2,7 +2,7 @@
 import random
 import ./grid { Grid }
 import ./scene { Scene }
-import ./sheet { Sheet }
+import ./sheet { Pair, Sheet }
 import ./shots { Shot }
 import ./sides { Both }
 import ./stage
@@ -43,7 +43,8 @@ pub fn scene_in(text: Str) -> Scene {
 // Returns the shot that has just this one move.
 pub fn shot_of(typed: Scene, count: FrameCount) -> Shot {
   figures: List<scene.Figure> = [typed.figures.from, typed.figures.to]
-  shots.make(Sheet { palette: typed.palette, figures, landmarks: typed.landmarks }, count)
+  pairs = typed.landmarks.map(landmark => Pair { figures: Both { from: 0, to: 1 }, landmark })
+  shots.make(Sheet { palette: typed.palette, figures, pairs }, count)
 }
 
 // Makes each cell of such a figure a square of cells.
