@@ -11,13 +11,14 @@ import ./sheet
 import ./shots
 import ./timing
 
-// Melts one typed figure into another.
+// Melts one typed figure into another, or times a whole shot from key poses.
 data Options {
-  scene: cli.File,  // the file with the colors, the two figures and any pairs
-  out: cli.File?,  // the folder to save in. Without it, the frames are printed as letters
-  frames: timing.FrameCount = 12,  // how many frames to make, counting both figures
+  scene: cli.File,  // the file with the colors, the figures, and any pairs and keys
+  out: cli.File?,   // the folder to save in. Without it, the frames are printed as letters
+  // how many frames to make if there are no keys, counting both figures (default: 12)
+  frames: timing.FrameCount?,
   format: folder.Format = :svg,  // how to save the frames
-  scale: pictures.Scale = 12,  // pixels along one side of a cell
+  scale: pictures.Scale = 12,    // pixels along one side of a cell
 }
 
 Options is cli.Cli {
@@ -27,6 +28,8 @@ Options is cli.Cli {
   format as "--format",
   scale as "--scale N"
 }
+
+const default_frames: timing.FrameCount = 12
 
 // The ways that a run can fail. Each one holds the message for the user.
 type Failure = bad_scene(Text) | bad_option(Text) | read_failed(Text) | write_failed(Text)
@@ -42,8 +45,9 @@ fn read_scene(file: cli.File) -> sheet.Sheet {
 fn run(options: Options) {
   // What's printed or saved is the shot of the scene that was read, with as many frames as were
   // asked for.
-  claim before shots.make(typed, count) {
-    count == options.frames and any read_scene returned parsed { identical(parsed, typed) }
+  claim before shots.make(given, count) {
+    count == (options.frames else default_frames)
+      and any read_scene returned parsed { identical(parsed, given) }
   }
 
   claim before folder.save(_, _, saved) {
@@ -57,7 +61,12 @@ fn run(options: Options) {
     }
   }
 
-  shot = shots.make(read_scene(options.scene), options.frames)
+  typed = read_scene(options.scene)
+  if typed.keys is not none and options.frames is not none {
+    fail Failure.bad_option("-n can't be used with keys, since the last key ends the shot")
+  }
+
+  shot = shots.make(typed, options.frames else default_frames)
   summary = report.text(shot)
   {
     if options.out is some(out) {

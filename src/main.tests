@@ -91,3 +91,25 @@ test "a bad option exits with 2, and a folder that can't be written with 3" with
     expect run_command("hop -o bad").exit_code == 3
   })
 }
+
+test "-n can't be given with keys" with scenarios {
+  with_tool(() => {
+    write_file("keyed", "{hop}\nkey 1 before\nkey 12 after")
+    expect run_command("keyed -n 12 -o out") == CommandResult {
+      exit_code: 2,
+      stderr: "melt: -n can't be used with keys, since the last key ends the shot\n",
+    }
+
+    expect read_file("out/report.txt") is none
+  })
+}
+
+test "a hold and a move are printed with the shot's frame numbers" with scenarios {
+  with_tool(() => {
+    write_file("keyed", "{hop}\nkey 1 before\nkey 2 before\nkey 4 after")
+    frames = "frame 1\nGG....\n\nframe 2\nGG....\n\nframe 3\n..GG..\n\nframe 4\n....GG\n\n"
+    move = hop_report.replace("into after", "into after, frames 2 to 4")
+    expect run_command("keyed")
+      == CommandResult { stdout: "{frames}before holds, frames 1 to 2\n\n{move}" }
+  })
+}

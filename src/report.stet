@@ -57,7 +57,9 @@ spec fn name_of(melt: Film, side: Side, index: Int) -> [u8] {
 
 pub spec fn names_all_loners(report: [u8], shot: Shot) -> Bool {
   every span in shot.spans {
-    names_loners(report, span.melt, :from) and names_loners(report, span.melt, :to)
+    if span.action is :move(melt) {
+      names_loners(report, melt, :from) and names_loners(report, melt, :to)
+    }
   }
 }
 
@@ -68,15 +70,23 @@ pub fn text(shot: Shot) -> Text {
   for index, span in shot.spans {
     if index > 0 { all.add("\n") }
     all.add("{title(shot, span)}\n")
-    all.add(sections(span, span.melt, earlier_events))
-    earlier_events += span.melt.events.size
+    if span.action is :move(melt) {
+      all.add(sections(span, melt, earlier_events))
+      earlier_events += melt.events.size
+    }
   }
 
   all
 }
 
 pub fn title(shot: Shot, span: Span) -> Text {
-  "{shot.name(span.keys.from)} into {shot.name(span.keys.to)}"
+  (from, to) = (span.keys.from, span.keys.to)
+  action = match span.action {
+    :hold(_) => "{shot.name(from)} holds"
+    :move(_) => "{shot.name(from)} into {shot.name(to)}"
+  }
+
+  if shot.typed.keys is none { action } else { "{action}, frames {from.frame} to {to.frame}" }
 }
 
 fn sections(span: Span, melt: Film, earlier_events: Int) -> Text {

@@ -38,7 +38,7 @@ test "a piece that's hidden at both ends is marked on its cells, and not between
 test "each event's cell shows its region, just before the change or just after" {
   seed = each(0..300)
   shot = shot_of(scene_of_blocks(seed), 2 + seed % 11)
-  melt = shot.spans[0].melt
+  :move(melt) = shot.spans[0].action else panic("there's no move")
   lines = text(shot).lines().filter(line => line.contains(", cell ")).map(line => "{line}")
   for index, event in melt.events {
     (_, some(rest)) = lines[index].cut_text("cell ") else panic("there's no cell")
@@ -56,7 +56,7 @@ test "a pair is listed as made by hand just when a landmark is in both regions" 
   sketch: SceneSketch,
 ) {
   shot = shot_of(sketch.scene(), 2)
-  melt = shot.spans[0].melt
+  :move(melt) = shot.spans[0].action else panic("there's no move")
   parts = text(shot).split_text("\n\n").map(part => "{part}")
   by_hand = parts.first_where(part => part.starts_with("Paired by hand")) else ""
   for from in melt.roles.regions.from.all {
@@ -75,7 +75,7 @@ fn name(region: Region) -> Text {
 
 test "each region is named as paired or as having no partner, never both" (sketch: SceneSketch) {
   shot = shot_of(sketch.scene(), 2)
-  melt = shot.spans[0].melt
+  :move(melt) = shot.spans[0].action else panic("there's no move")
   roles = melt.roles
   side = each(Side.all)
   heading = if side is :from { "No partner, so it shrinks" } else { "No partner, so it grows" }

@@ -1,9 +1,10 @@
 // Reads the file that the animator types. README.md describes its lines.
 import colors { Color }
 import ./grid { Cell, Grid, blank }
-import ./sheet { Pair, Sheet }
+import ./sheet { FrameNumber, Key, Keys, Pair, Sheet }
 import ./sides { Both }
 import ./stage { Room }
+import ./timing { Ease }
 
 // What a letter stands for. The label names its regions in the report, and may be empty.
 pub data Ink { color: Color, label: Text }
@@ -44,6 +45,7 @@ data Drawing { heading: Line, name: Text, rows: List<Line> = [] }
 
 pub fn parse(text: Str) -> Sheet {
   var palette = Map<u8, Ink>(), drawings = List<Drawing>(), pairs = List<Line>()
+  var key_lines = List<Line>()
   var gap: Line? = none  // The latest empty line since the last row.
   for index, typed in text.lines() {
     line = Line { number: index + 1, text: typed.trim() }
@@ -54,11 +56,9 @@ pub fn parse(text: Str) -> Sheet {
     match words {
       ["color", ..] => add_ink(edit palette, line, words[1..])
       ["pair", ..] => pairs.push(line)
+      ["key", _, ..] => key_lines.push(line)  // The word alone may be a row of three letters.
       ["figure"] => fail line.mistake("a figure needs a name, as in: figure frog")
-      ["figure", ..] => {
-        if drawings.size == 2 { fail line.mistake("a scene has only two figures") }
-        drawings.push(Drawing { heading: line, name: words[1..].join(" ") })
-      }
+      ["figure", ..] => drawings.push(Drawing { heading: line, name: words[1..].join(" ") })
       [_] => {
         edit drawing = drawings.last() else fail line.mistake("a row needs a figure line above it")
         if not typed.starts_with(line.text) {
@@ -72,20 +72,45 @@ pub fn parse(text: Str) -> Sheet {
         drawing.rows.push(line)
         gap = none
       }
-      else => fail line.mistake("expected color, figure, pair, or a row of letters and dots")
+      else => fail line.mistake("expected color, figure, pair, key, or a row of letters and dots")
     }
   }
 
-  if drawings.size != 2 {
-    fail Mistake { line: none, message: "a scene needs two figures, and this has {drawings.size}" }
-  }
+  has_keys = not key_lines.is_empty()
+  if has_keys { check_names(drawings) } else { check_two(drawings) }
 
   figures = drawings.map(drawing => drawing.to_figure(palette))
   var names = Names()
   for index, figure in figures { names[figure.name] = index }
 
-  moves = Set.of([Both<Size> { from: 0, to: 1 }])
-  Sheet { pairs: pairs.map(line => parse_pair(line, figures, names, moves)), palette, figures }
+  keys = if has_keys { some(parse_keys(key_lines, names)) } else { none }
+  var typed = Sheet { palette, figures, pairs: [], keys }
+  moves = typed.moves()
+  typed.pairs = pairs.map(line => parse_pair(line, typed, names, moves))
+  typed
+}
+
+fn check_two(drawings: [Drawing]) {
+  if drawings.get(2) is some(third) {
+    fail third.heading.mistake("a scene has only two figures, unless it has keys")
+  }
+
+  if drawings.size < 2 {
+    fail Mistake { line: none, message: "a scene needs two figures, and this has {drawings.size}" }
+  }
+}
+
+fn check_names(drawings: [Drawing]) {
+  var seen = Set<Text>()
+  for drawing in drawings {
+    (line, name) = (drawing.heading, drawing.name)
+    if name.has(' ') {
+      fail line.mistake("{name} isn't one word, as a name has to be with keys")
+    }
+
+    if seen.has(name) { fail line.mistake("there's already a figure named {name}") }
+    seen.add(name)
+  }
 }
 
 // The index of each figure, by its name.
@@ -93,6 +118,46 @@ type Names = Map<Text, Size>
 
 fn figure_named(line: Line, name: Str, names: Names) -> Size {
   names.get(name) else fail line.mistake("there's no figure named {name}")
+}
+
+fn parse_keys(lines: [Line], names: Names) -> Keys {
+  keys = lines.map(line => parse_key(line, names))
+  if keys[0].frame != 1 { fail lines[0].mistake("the first key has to be on frame 1") }
+  if keys.size == 1 { fail lines[0].mistake("a shot needs at least two keys") }
+  for at, key in keys {
+    if at > 0 and key.frame <= keys[at - 1].frame {
+      fail lines[at].mistake("frame {key.frame} isn't after the key on frame {keys[at - 1].frame}")
+    }
+  }
+
+  for at, key in keys {
+    starts_move = keys.get(at + 1) is some(next) and next.figure != key.figure
+    if key.ease != :steady and not starts_move {
+      fail lines[at].mistake("this ease starts no move: put it on the key that a move leaves")
+    }
+  }
+
+  keys
+}
+
+fn parse_key(line: Line, names: Names) -> Key {
+  words = line.text.words().list()
+  if not (3 <= words.size <= 4) {
+    fail line.mistake("expected a frame, a figure and any ease, as in: key 6 frog ease-in")
+  }
+
+  frame = FrameNumber.of(words[1].to_int() else 0)
+    else fail line.mistake("{words[1]} isn't a frame from 1 to 65,535")
+
+  ease: Ease = match words[3..] {
+    [] => :steady
+    ["ease-in"] => :ease_in
+    ["ease-out"] => :ease_out
+    ["ease-in-out"] => :ease_in_out
+    else => fail line.mistake("{words[3]} isn't ease-in, ease-out or ease-in-out")
+  }
+
+  Key { frame, figure: figure_named(line, words[2], names), ease }
 }
 
 fn add_ink(edit palette: Map<u8, Ink>, line: Line, words: [Str]) {
@@ -123,9 +188,9 @@ fn Drawing.to_figure(self, palette: Map<u8, Ink>) -> Figure {
   Figure { name: @name, letters: grid.of_rows(@rows.map(row => row.text)) }
 }
 
-fn parse_pair(line: Line, figures: [Figure], names: Names, moves: Set<Both<Size>>) -> Pair {
+fn parse_pair(line: Line, typed: Sheet, names: Names, moves: Set<Both<Size>>) -> Pair {
   words = line.text.words().list()[1..]
-  (ends, cells, label) = if names_its_figures(words, names) {
+  (ends, cells, label) = if names_its_figures(words, names, has_keys: typed.keys is not none) {
     [from_name, from, to_name, to, ..] = words
       else fail line.mistake("expected two figures and cells, as in: pair frog 2,14 prince 9,30")
 
@@ -139,10 +204,14 @@ fn parse_pair(line: Line, figures: [Figure], names: Names, moves: Set<Both<Size>
     [from, to, ..] =
       words else fail line.mistake("expected a cell of each figure, as in: pair 2,14 9,30")
 
+    if typed.figures.size != 2 {
+      fail line.mistake("a pair has to name its figures, unless the scene has just two")
+    }
+
     (Both<Size> { from: 0, to: 1 }, Both { from, to }, words[2..])
   }
 
-  (one, other) = (figures[ends.from], figures[ends.to])
+  (one, other) = (typed.figures[ends.from], typed.figures[ends.to])
   if not moves.has(ends) and not moves.has(ends.swapped()) {
     fail line.mistake("no move is between {one.name} and {other.name}, so this pair isn't used")
   }
@@ -156,9 +225,13 @@ fn parse_pair(line: Line, figures: [Figure], names: Names, moves: Set<Both<Size>
 }
 
 // Tells "frog 2,14 prince 9,30" from "2,14 9,30", even if a name or a cell is mistyped.
-fn names_its_figures(words: [Str], names: Names) -> Bool {
+fn names_its_figures(words: [Str], names: Names, has_keys: Bool) -> Bool {
   first = words.first() else return false
-  if numbers_in(first) is not none { return false }
+  if numbers_in(first) is not none {
+    // With keys, even this may be a figure's name.
+    return has_keys and words.size >= 4 and names.has(first) and names.has(words[2])
+  }
+
   names.has(first) or (words.get(3) is some(last) and numbers_in(last) is not none)
 }
 

@@ -49,7 +49,8 @@ test "a mistake in a figure is reported with its line" {
   expect mistake_in("figure a\nfigure b\n.") == "1: a has no rows"
   expect mistake_in("figure a\n.\nfigure b\n.é") == "4: é has no color line"
   expect mistake_in("figure a\n.X\nfigure b\n.") == "2: X has no color line"
-  expect mistake_in("figure a\nfigure b\nfigure c") == "3: a scene has only two figures"
+  expect mistake_in("figure a\nfigure b\nfigure c")
+    == "3: a scene has only two figures, unless it has keys"
   expect mistake_in("figure a\n G") == "2: a row can't be indented: type a dot for each blank cell"
   expect mistake_in("figure a\nG G").starts_with("2: expected color, figure")
 }
@@ -124,8 +125,74 @@ test "a mistake in a pair that names its figures is reported with its line" {
   expect mistake_in("pair {pair}\ncolor G green\nfigure a\nGG\nfigure b\nG") == "1: {message}"
 }
 
+// Seven lines, so that what follows starts on the eighth.
+const three = "color G green\nfigure a\nG\nfigure b\nG\nfigure c\nG\n"
+
+test "keys put figures on frames, wherever they're typed" {
+  typed = parse("key 1 c\nkey 2 c ease-in\n{three}key 9 a ease-in-out\nkey 65535 c")
+  expect typed.keys == some([
+    Key { frame: 1, figure: 2 },
+    Key { frame: 2, figure: 2, ease: :ease_in },
+    Key { frame: 9, figure: 0, ease: :ease_in_out },
+    Key { frame: 65_535, figure: 2 },
+  ])
+}
+
+test "a mistake in a key is reported with its line" {
+  no_move = "this ease starts no move: put it on the key that a move leaves"
+  shape = "expected a frame, a figure and any ease, as in: key 6 frog ease-in"
+  (keys, message) = each(
+    ("key 1 a", "8: a shot needs at least two keys"),
+    ("key 2 a\nkey 3 b", "8: the first key has to be on frame 1"),
+    ("key 1 a\nkey 1 b", "9: frame 1 isn't after the key on frame 1"),
+    ("key 1 a\nkey 5 b\nkey 4 c", "10: frame 4 isn't after the key on frame 5"),
+    ("key 0 a\nkey 2 b", "8: 0 isn't a frame from 1 to 65,535"),
+    ("key 1 a\nkey 65536 b", "9: 65536 isn't a frame from 1 to 65,535"),
+    ("key 1 a\nkey b 2", "9: b isn't a frame from 1 to 65,535"),
+    ("key 1 a\nkey 2 x", "9: there's no figure named x"),
+    ("key 1 a steady\nkey 2 b", "8: steady isn't ease-in, ease-out or ease-in-out"),
+    ("key 1 a ease-in\nkey 2 a\nkey 3 b", "8: {no_move}"),
+    ("key 1 a\nkey 2 b ease-out", "9: {no_move}"),
+    ("key 1\nkey 2 b", "8: {shape}"),
+    ("key 1 a ease-in now\nkey 2 b", "8: {shape}"),
+  )
+
+  expect mistake_in("{three}{keys}") == message
+}
+
+test "only with keys does each figure need its own name, of one word" {
+  (name, message) = each(
+    ("a", "4: there's already a figure named a"),
+    ("b c", "4: b c isn't one word, as a name has to be with keys"),
+  )
+
+  figures = "color G green\nfigure a\nG\nfigure {name}\nG\n"
+  expect mistake_in(figures) == "none"
+  expect mistake_in("{figures}key 1 a\nkey 2 a") == message
+}
+
+test "a pair needs a move between its figures, and names unless there are two" {
+  expect mistake_in("{three}pair c 1,1 a 1,1\nkey 1 a\nkey 2 b\nkey 3 c")
+    == "8: no move is between c and a, so this pair isn't used"
+  expect mistake_in("{three}pair a 1,1 a 1,1\nkey 1 a\nkey 2 a")
+    == "8: no move is between a and a, so this pair isn't used"
+  expect mistake_in("pair 1,1 1,1\ncolor G green\nfigure a\nG\nfigure b\nG\nkey 1 a\nkey 2 a")
+    == "1: no move is between a and b, so this pair isn't used"
+
+  figures = each(three, "color G green\nfigure a\nG\n")
+  expect mistake_in("pair 1,1 1,1\n{figures}key 1 a\nkey 2 a")
+    == "1: a pair has to name its figures, unless the scene has just two"
+}
+
+test "a name may look like a cell, and a row like a key" {
+  inks = "color k red\ncolor e red\ncolor y red\n"
+  typed = parse("{inks}figure 1,1\nkey\nfigure b\nk\nkey 1 b\nkey 2 1,1\npair 1,1 3,1 b 1,1")
+  expect typed.figures[0].letters == grid.of_rows(["key"])
+  expect typed.pairs[0].landmark.cells.from == Cell { x: 2, y: 0 }
+}
+
 test "a damaged scene is read or refused, and never panics" (position: u16, new_byte: u8?) {
-  var input = copy sample.bytes
+  var input = copy each(sample, "{three}key 1 a ease-in\nkey 5 c\npair c 1,1 a 1,1").bytes
   index = Int(position) % input.size
   if new_byte is some(byte) { input[index] = byte } else { input.truncate(index) }
   _ = tasks.isolated(

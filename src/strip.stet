@@ -27,7 +27,7 @@ data Mark { number: Int, frame: Size, kind: Kind, place: Point, caption: Text }
 fn marks_of(shot: Shot) -> List<Mark> {
   var marks = List<Mark>()
   for span in shot.spans {
-    melt = span.melt
+    :move(melt) = span.action else continue
     for event in melt.events {
       marks.push(Mark {
         number: marks.size + 1,

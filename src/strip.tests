@@ -23,7 +23,7 @@ fn number_after(part: Str, before: Str) -> F64 {
 test "each panel has the rings and captions of its own events, over their places" {
   seed = each(0..200)
   shot = shot_of(scene_of_blocks(seed), 2 + seed % 11)
-  melt = shot.spans[0].melt
+  :move(melt) = shot.spans[0].action else panic("there's no move")
   for frame, part in panels_of(shot) {
     expect part.contains("<text y=\"-6\">{frame + 1}</text>")
     for path in pictures.svg_cells(shot.typed.palette, melt.frames[frame].letters) {
