@@ -113,3 +113,16 @@ test "a hold and a move are printed with the shot's frame numbers" with scenario
       == CommandResult { stdout: "{frames}before holds, frames 1 to 2\n\n{move}" }
   })
 }
+
+test "a pair that no move uses is a mistake, and nothing is saved" with scenarios {
+  with_tool(() => {
+    figures = "color A red\nfigure a\nA..\nfigure b\n.A.\nfigure c\n..A\n"
+    write_file("s.scene", "{figures}pair a 1,1 c 3,1\nkey 1 a\nkey 3 b\nkey 5 c\n")
+    expect run_command("s.scene -o out") == CommandResult {
+      exit_code: 1,
+      stderr: "melt: s.scene:8: no move is between a and c, so this pair isn't used\n",
+    }
+
+    expect read_file("out/frame-001.svg") is none and read_file("out/report.txt") is none
+  })
+}

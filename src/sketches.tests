@@ -88,6 +88,31 @@ pub fn scene_of_blocks(seed: Int, most_pairs: Size = 4) -> Scene {
   scene_of(grid.to_text(figures[0]), grid.to_text(figures[1]), pairs)
 }
 
+// Returns a scene file with three figures of blocks, keys that are 1, 2 or 4 frames apart, and a
+// pair for some of the moves.
+pub fn keyed_blocks(seed: Int) -> Text {
+  var rng = random.new(u64(seed))
+  figures = List.filled_by(3, _ => blocks(edit rng))
+  var text = "color R red\ncolor G green\ncolor B blue\ncolor O orangered\n"
+  for index, letters in figures { text.add("figure f{index}\n{grid.to_text(letters)}") }
+
+  var frame = 1, here = rng.below(3)
+  for _ in 0..1 + rng.below(5) {
+    next = rng.below(3)
+    ease = if next == here { "" } else { ["", "ease-in", "ease-out", "ease-in-out"][rng.below(4)] }
+    text.add("key {frame} f{here} {ease}\n")
+    cells = [here, next].filter_map(index => rng.choice(painted(figures[index])))
+    if next != here and rng.below(2) == 0 and cells is [from, to] {
+      text.add("pair f{here} {from.x + 1},{from.y + 1} f{next} {to.x + 1},{to.y + 1}\n")
+    }
+
+    frame += [1, 2, 4][rng.below(3)]
+    here = next
+  }
+
+  "{text}key {frame} f{here}\n"
+}
+
 // Makes a scene of two thick, bent strokes, with eight pairs that pull them every way.
 pub fn scene_of_strokes(seed: Int) -> Scene {
   var rng = random.new(u64(seed))
