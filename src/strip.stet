@@ -42,24 +42,37 @@ fn marks_of(shot: Shot) -> List<Mark> {
   marks
 }
 
-// The sizes that all panels share. A panel has a frame's number, its picture and its captions.
+// Returns each frame's number, and its figure's name if a key was typed for it.
+fn labels_of(shot: Shot) -> List<Text> {
+  var labels = List.filled_by(shot.frames.size, frame => "{frame + 1}")
+  if shot.typed.keys is some(keys) {
+    for key in keys { labels[key.frame - 1].add(" {shot.name(key)}") }
+  }
+
+  labels
+}
+
+// The sizes that all panels share. A panel has a frame's label, its picture and its captions.
 data Layout { cell: Int, picture_width: Int, picture_height: Int, panel_width: Int }
 
-fn layout_of(shot: Shot, marks: [Mark]) -> Layout {
+fn layout_of(shot: Shot, labels: [Text], marks: [Mark]) -> Layout {
   room = shot.room
   cell = max(picture_size / max(room.width, room.height), 1)
   longest = marks.map(mark => mark.caption.char_count()).max() else 0
+  longest_label = labels.map(label => label.char_count()).max() else 0
+  text_width = max(line_height + longest * letter_width, longest_label * letter_width)
   Layout {
     cell,
     picture_width: room.width * cell,
     picture_height: room.height * cell,
-    panel_width: max(max(room.width * cell, line_height + longest * letter_width), 2 * gap),
+    panel_width: max(max(room.width * cell, text_width), 2 * gap),
   }
 }
 
 pub fn svg(shot: Shot) -> Text {
   marks = marks_of(shot)
-  layout = layout_of(shot, marks)
+  labels = labels_of(shot)
+  layout = layout_of(shot, labels, marks)
   var marks_in = List.filled(shot.frames.size, List<Mark>())
   for mark in marks { marks_in[mark.frame].push(mark) }
 
@@ -68,7 +81,7 @@ pub fn svg(shot: Shot) -> Text {
     var most_marks = 0
     for frame in first..min(first + frames_per_row, shot.frames.size) {
       left = gap + (frame - first) * (layout.panel_width + gap)
-      inside = panel(shot, layout, frame, marks_in[frame])
+      inside = panel(shot, layout, frame, labels[frame], marks_in[frame])
       panels.push("<g transform=\"translate({left} {top})\">\n{inside}</g>\n")
       most_marks = max(most_marks, marks_in[frame].size)
     }
@@ -76,7 +89,12 @@ pub fn svg(shot: Shot) -> Text {
     top += layout.picture_height + (most_marks + 1) * line_height + gap
   }
 
-  title = report.title(shot, shot.spans[0])
+  title = if shot.typed.keys is none {
+    report.title(shot, shot.spans[0])
+  } else {
+    "A shot of {shot.frames.size} frames"
+  }
+
   panels_width = min(shot.frames.size, frames_per_row) * (layout.panel_width + gap)
   width = gap + max(panels_width, 2 * letter_width * title.char_count() + gap)
   picture: Html = """
@@ -89,7 +107,7 @@ pub fn svg(shot: Shot) -> Text {
   picture.xml()
 }
 
-fn panel(shot: Shot, layout: Layout, frame: Size, marks: [Mark]) -> Html {
+fn panel(shot: Shot, layout: Layout, frame: Size, label: Str, marks: [Mark]) -> Html {
   var notes = List<Html>()
   for line, mark in marks {
     color = mark_color(mark.kind)
@@ -111,7 +129,7 @@ fn panel(shot: Shot, layout: Layout, frame: Size, marks: [Mark]) -> Html {
 
   paper = pictures.hex(pictures.paper(shot.typed.palette))
   """
-    <text y="-6">{frame + 1}</text>
+    <text y="-6">{label}</text>
     <rect width="{layout.picture_width}" height="{layout.picture_height}" fill="{paper}"/>
     <g transform="scale({layout.cell})">
     {pictures.svg_cells(shot.typed.palette, shot.frames[frame])}</g>

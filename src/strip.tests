@@ -1,4 +1,5 @@
-import ./sketches { scene_in, scene_of, scene_of_blocks, shot_of }
+import ./scene
+import ./sketches { keyed_blocks, scene_in, scene_of, scene_of_blocks, shot_of }
 
 // Returns the part of the strip that draws each frame.
 fn panels_of(shot: Shot) -> List<Text> {
@@ -70,4 +71,41 @@ test "names can't add markup" {
   typed = scene_in("color G green <b>\nfigure </svg>&\nG\nfigure b\n.")
   picture = svg(shot_of(typed, 2))
   expect picture.contains("&lt;/svg&gt;&amp; into b") and picture.contains("&lt;b&gt; (G at 1,1)")
+}
+
+test "a shot's strip has every frame, each key's name, and the report's numbers" {
+  typed = scene.parse(keyed_blocks(each(0..80)))
+  keys = typed.keys else panic("there are no keys")
+  shot = shots.make(typed, 12)
+  panels = panels_of(shot)
+  expect panels.size == keys[keys.size - 1].frame
+
+  summary = report.text(shot)
+  events = summary.lines().filter(line => line.contains(", cell "))
+  var number = 0
+  for index, part in panels {
+    key = keys.first_where(key => key.frame == index + 1)
+    name = if key is some(found) { " f{found.figure}" } else { "" }
+    expect part.contains("<text y=\"-6\">{index + 1}{name}</text>")
+    for path in pictures.svg_cells(typed.palette, shot.frames[index]) {
+      expect part.contains(path.xml())
+    }
+
+    own = events.filter(line => line.contains(". frame {index + 1}, "))
+    expect part.count(`stroke-width="2.5"`) == own.size
+    for line in own {
+      number += 1
+      expect line.starts_with("  {number}. ") and part.count(`fill="#23222b">` + "{number}<") == 2
+      expect part.contains(">{line.cut(':').1?.trim() else "no caption"}</text>")
+    }
+  }
+
+  expect number == events.size
+}
+
+test "a key's name can't add markup, or run into the next panel" {
+  name = "<b>{"o".repeat(97)}"
+  shot = shots.make(scene.parse("figure {name}\n.\nkey 1 {name}\nkey 2 {name}"), 12)
+  expect svg(shot).contains(">1 &lt;b&gt;ooo")
+  expect panels_of(shot)[1].starts_with("{2 * gap + 102 * letter_width} ")
 }
