@@ -1,17 +1,18 @@
 // Saves the frames, and the files that go with them, in the folder that the user named.
 import io
 import ./grid
-import ./pictures { Scale }
+import ./pictures { Fps, Scale }
 import ./report
 import ./shots { Shot }
 import ./strip
 
 pub type Format = svg | ppm | txt
 
-pub data Style { format: Format, scale: Scale }
+pub data Style { format: Format, scale: Scale, fps: Fps }
 
 const report_name = "report.txt"
 const strip_name = "strip.svg"
+const player_name = "play.svg"
 
 fn frame_name(number: Int, format: Format) -> Text { "frame-{number.zero_pad(3)}.{format.name}" }
 
@@ -25,7 +26,8 @@ fn frame_number(name: Str, format: Format) -> Int? {
 pub fn would_lose(folder: Path, format: Format, file: Path) -> Bool {
   if not io.exists(folder) { return false }
   io.list_names(folder).any(name => {
-    is_ours = name == report_name or name == strip_name or frame_number(name, format) is not none
+    is_ours =
+      [report_name, strip_name, player_name].has(name) or frame_number(name, format) is not none
     is_ours and io.is_same_file("{folder}/{name}", file)
   })
 }
@@ -52,6 +54,10 @@ pub fn save(folder: Path, style: Style, shot: Shot) {
       io.remove("{folder}/{name}", durable: false)
     }
   }
+
+  io.save_with("{folder}/{player_name}", durable: false, add => {
+    pictures.write_player(shot.typed.palette, shot.frames, style.scale, style.fps, add)
+  })
 
   io.save("{folder}/{strip_name}", strip.svg(shot), durable: false)
   io.save("{folder}/{report_name}", report.text(shot), durable: false)

@@ -19,6 +19,7 @@ data Options {
   frames: timing.FrameCount?,
   format: folder.Format = :svg,  // how to save the frames
   scale: pictures.Scale = 12,    // pixels along one side of a cell
+  fps: pictures.Fps = 12,        // frames a second in play.svg
 }
 
 Options is cli.Cli {
@@ -26,7 +27,8 @@ Options is cli.Cli {
   out as "-o --out FOLDER",
   frames as "-n --frames N",
   format as "--format",
-  scale as "--scale N"
+  scale as "--scale N",
+  fps as "--fps N"
 }
 
 const default_frames: timing.FrameCount = 12
@@ -74,7 +76,7 @@ fn run(options: Options) {
         fail Failure.bad_option("saving in {out} would replace the scene itself")
       }
 
-      style = folder.Style { format: options.format, scale: options.scale }
+      style = folder.Style { format: options.format, scale: options.scale, fps: options.fps }
       folder.save(out.path(), style, shot)
       io.with_stdout(add => add(summary))
     } else {

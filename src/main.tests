@@ -74,7 +74,7 @@ test "a shorter run removes the extra frames of its format, and nothing else" wi
 
 test "the scene is never saved over" with scenarios {
   with_tool(() => {
-    name = each("report.txt", "strip.svg", "frame-001.txt", "frame-099.txt")
+    name = each("report.txt", "strip.svg", "play.svg", "frame-001.txt", "frame-099.txt")
     write_file(name, hop)
     expect run_command("{name} -o . --format txt") == CommandResult {
       exit_code: 2,
@@ -87,7 +87,9 @@ test "the scene is never saved over" with scenarios {
 
 test "a bad option exits with 2, and a folder that can't be written with 3" with scenarios {
   with_tool(() => {
-    expect run_command("hop {each("-n 1", "-n 65536", "--scale 0", "--format gif")}").exit_code == 2
+    expect run_command(
+      "hop {each("-n 1", "-n 65536", "--scale 0", "--format gif", "--fps 0", "--fps 61")}"
+    ).exit_code == 2
     expect run_command("hop -o bad").exit_code == 3
   })
 }
@@ -124,5 +126,34 @@ test "a pair that no move uses is a mistake, and nothing is saved" with scenario
     }
 
     expect read_file("out/frame-001.svg") is none and read_file("out/report.txt") is none
+  })
+}
+
+test "every format comes with a player, at the scale and 12 frames a second" with scenarios {
+  with_tool(() => {
+    expect run_command("hop -n 3 -o out --scale 5 --format {each("svg", "ppm", "txt")}").exit_code
+      == 0
+    player = read_file("out/play.svg") else ""
+    expect player.contains(`width="30" height="5"`) and player.count(`dur="0.25s"`) == 3
+  })
+}
+
+test "a shot is saved, and plays at --fps" with scenarios {
+  with_tool(() => {
+    figures = "color A red ball\nfigure left\nA....\nfigure right\n....A\npair 1,1 5,1 hop\n"
+    write_file("s.scene", "{figures}key 1 right ease-out\nkey 4 left\nkey 6 left\n")
+    summary = """
+      right into left, frames 1 to 4
+
+      Paired by hand
+        ball (A at 5,1) -> ball (A at 1,1): hop
+
+      left holds, frames 4 to 6
+
+      """
+    expect run_command("s.scene -o out --fps 24") == CommandResult { stdout: summary }
+    expect read_file("out/report.txt") == summary
+    expect read_file("out/frame-006.svg") is not none and read_file("out/frame-007.svg") is none
+    expect (read_file("out/play.svg") else "").count(`dur="0.25s"`) == 6
   })
 }

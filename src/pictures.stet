@@ -7,6 +7,9 @@ import ./scene { Palette }
 // The pixels along one side of a cell.
 pub type Scale = Int where 1 <= it <= 255
 
+// The frames that are played in a second.
+pub type Fps = Int where 1 <= it <= 60
+
 // The color of blank cells, in a picture that can't leave them transparent.
 pub fn paper(palette: Palette) -> Color { palette.get(blank)?.color else colors.rgb(255, 255, 255) }
 
@@ -21,6 +24,43 @@ pub fn svg(palette: Palette, letters: Grid<u8>, scale: Scale) -> Text {
 
     """
   picture.xml()
+}
+
+// Passes `add` an SVG that shows the frames one at a time, over and over. It has no script: each
+// frame is only visible for its share of a loop that they all repeat.
+pub fn write_player<E>(
+  palette: Palette,
+  frames: [Grid<u8>],
+  scale: Scale,
+  fps: Fps,
+  add: fn([u8]) fails E,
+) {
+  width = frames[0].width
+  height = frames[0].height()
+  seconds = ratio(frames.size, fps)
+  add("""
+    <svg xmlns="http://www.w3.org/2000/svg" width="{width * scale}" height="{height * scale}" viewBox="0 0 {width} {height}">
+
+    """)
+  for index, letters in frames {
+    // This only counts in a viewer that can't animate.
+    at_rest = if index == 0 { "visible" } else { "hidden" }
+    turn = "0;{ratio(index, frames.size)};{ratio(index + 1, frames.size)}"
+    add("""
+      <g visibility="{at_rest}">
+      <animate attributeName="visibility" values="hidden;visible;hidden" keyTimes="{turn}" calcMode="discrete" dur="{seconds}s" repeatCount="indefinite"/>
+
+      """)
+    for path in svg_cells(palette, letters) { add(path.xml()) }
+    add("</g>\n")
+  }
+
+  add("</svg>\n")
+}
+
+// Nine places are enough for the longest shot's times to be right to a tenth of a millisecond.
+fn ratio(part: Int, whole: Int) -> Text {
+  (F64(part) / F64(whole)).to_fixed(9).without_trailing_zeros()
 }
 
 // Returns a path for each letter, in units of one cell.

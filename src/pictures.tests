@@ -20,3 +20,22 @@ test "a PPM has a square of pixels for each cell, on white unless a background w
   row = concat([[255, 0, 0, 255, 0, 0], background, background])
   expect file == concat(["P6\n4 2\n255\n", row, row])
 }
+
+test "the player shows each frame for its own share of the loop" {
+  var file = List<u8>()
+  frames = [grid.of_rows(["R."]), grid.of_rows([".B"])]
+  write_player(scene_of("R", "B").palette, frames, 10, 3, bytes => file.extend(bytes))
+  expect file.utf8_lossy() == """
+    <svg xmlns="http://www.w3.org/2000/svg" width="20" height="10" viewBox="0 0 2 1">
+    <g visibility="visible">
+    <animate attributeName="visibility" values="hidden;visible;hidden" keyTimes="0;0;0.5" calcMode="discrete" dur="0.666666667s" repeatCount="indefinite"/>
+    <path fill="#ff0000" shape-rendering="crispEdges" d="M0 0h1v1h-1z"/>
+    </g>
+    <g visibility="hidden">
+    <animate attributeName="visibility" values="hidden;visible;hidden" keyTimes="0;0.5;1" calcMode="discrete" dur="0.666666667s" repeatCount="indefinite"/>
+    <path fill="#0000ff" shape-rendering="crispEdges" d="M1 0h1v1h-1z"/>
+    </g>
+    </svg>
+
+    """
+}
