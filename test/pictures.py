@@ -1,6 +1,6 @@
 #!/usr/bin/env python3
-# Runs the built program on the examples, and on a frog of 272 by 272 cells. It reads the saved
-# pictures back with parsers of its own, and compares them with what was typed.
+# Runs the built program on the examples, on a frog of 272 by 272 cells, and on the longest shot. It
+# reads the saved pictures back with parsers of its own, and compares them with what was typed.
 import os
 import pathlib
 import re
@@ -48,12 +48,34 @@ def read_ppm(path):
 
 def read_svg(path):
     root = xml.parse(path).getroot()
+    return painted(root, root)
+
+
+def painted(root, group):
     rows = [["#ffffff"] * int(root.get("width")) for _ in range(int(root.get("height")))]
-    for shape in root.iter(SVG + "path"):
+    for shape in group.iter(SVG + "path"):
         for run in re.findall(r"M(\d+) (\d+)h(\d+)v1h-\3z", shape.get("d")):
             x, y, length = map(int, run)
             rows[y][x : x + length] = [shape.get("fill")] * length
     return rows
+
+
+# Returns the frames that play.svg shows in turn. Each is visible from just when the one before is
+# hidden, and for one frame's time.
+def read_player(path, fps):
+    root = xml.parse(path).getroot()
+    assert {node.tag for node in root.iter()} <= {SVG + tag for tag in ["svg", "g", "animate", "path"]}
+    hidden_at = 0
+    for index, group in enumerate(root):
+        timing = group.find(SVG + "animate").attrib
+        assert (timing["attributeName"], timing["values"]) == ("visibility", "hidden;visible;hidden")
+        assert (timing["calcMode"], timing["repeatCount"]) == ("discrete", "indefinite")
+        seconds = float(timing["dur"].removesuffix("s"))
+        start, shown_at, end = map(float, timing["keyTimes"].split(";"))
+        assert (start, shown_at) == (0, hidden_at) and abs(end * seconds - (index + 1) / fps) < 1e-4
+        hidden_at = end
+    assert hidden_at == 1
+    return [painted(root, group) for group in root]
 
 
 def on_stage(figure, width, height):
@@ -78,6 +100,7 @@ def check(text):
         assert [frames[0], frames[-1]] == ends
         assert all(set(row) <= allowed for frame in frames for row in frame)
         assert all(before != after for before, after in zip(frames, frames[1:]))
+        assert read_player("out/play.svg", 12) == frames
         films.append(frames)
     assert films[0] == films[1]
 
@@ -86,7 +109,18 @@ def check(text):
     assert events == [caption for caption in captions if " at " in caption]
 
 
+def check_longest_shot():
+    figures = "color A #ff0000\nfigure left\nA....\nfigure right\n....A\n"
+    pathlib.Path("scene").write_text(figures + "key 1 left\nkey 2 left ease-in\nkey 65535 right\n")
+    options = ["-o", "long", "--format", "txt", "--scale", "1", "--fps", "7"]
+    subprocess.run([os.environ["PROGRAM"], "scene", *options], check=True, capture_output=True)
+    columns = [frame[0].index("#ff0000") for frame in read_player("long/play.svg", 7)]
+    assert columns == [0] + [round(4 * (step / 65533) ** 2) for step in range(65534)]
+    assert pathlib.Path("long/frame-65535.txt").read_text() == "....A\n"
+
+
 check((EXAMPLES / "wave.scene").read_text())
 frog = (EXAMPLES / "frog.scene").read_text()
 check(frog)
 check(enlarged(frog, 8))
+check_longest_shot()
