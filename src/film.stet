@@ -65,6 +65,7 @@ pub proof fn lone_tracks_change_one_way(melt: Film, index: Size, earlier: Size, 
         == timing.of_frame(step, count, melt.ease).exact_lone_size(piece.cells.size, side)
     }
 
+    timing.never_turns_back(earlier, later, count, melt.ease)
     timing.lone_pieces_change_one_way(
       piece.cells.size,
       timing.of_frame(earlier, count, melt.ease),

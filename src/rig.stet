@@ -65,6 +65,7 @@ pub fn of(typed: Scene, roles: Cast) -> Rig {
     }
   }
 
+  prove if roles.links.size > 0 { all[0] is :paired(_, _) }
   backdrop = if stage.has_blank(typed) { none } else { some(backdrop_of(all)) }
   Rig { tracks: all, area: stage.area(typed), outlines: outlines_of(all), backdrop, motions }
 }

@@ -14,6 +14,10 @@ pub data Time { step: u32, steps: u32 } where step <= steps and steps > 0
 // terms, so frames that are equally far along can't be rounded differently.
 pub fn of_frame(index: Size, count: FrameCount, ease: Ease = :steady) -> Time {
   require index < count
+  claim result.step * (count - 1) * (count - 1)
+    == exact_progress(index, count - 1, ease) * result.steps
+  claim result.is_in_lowest_terms()
+  claim (result.step == 0) == (index == 0) and (result.step == result.steps) == (index == count - 1)
 
   last = count - 1
   whole = last * last
@@ -25,8 +29,101 @@ pub fn of_frame(index: Size, count: FrameCount, ease: Ease = :steady) -> Time {
     :ease_in_out => if index <= left { 2 * index * index } else { whole - 2 * left * left }
   }
 
+  prove gone == exact_progress(index, last, ease)
+  in_lowest_terms(gone, whole)
+}
+
+// The ease's curve at t = index / last, multiplied out, and times the square of `last`.
+pub spec fn exact_progress(index: Int, last: Int, ease: Ease) -> Int {
+  match ease {
+    :steady => index * last
+    :ease_in => index * index
+    :ease_out => 2 * index * last - index * index
+    :ease_in_out => if 2 * index < last {
+      2 * index * index
+    } else {
+      4 * index * last - 2 * index * index - last * last
+    }
+  }
+}
+
+pub spec fn Time.is_in_lowest_terms(self) -> Bool {
+  every factor: Int {
+    if factor > 1 { @step % factor != 0 or @steps % factor != 0 }
+  }
+}
+
+fn in_lowest_terms(gone: Int, whole: Int) -> Time {
+  require 0 <= gone <= whole, 0 < whole <= 65_534 * 65_534
+  claim result.step * whole == gone * result.steps
+  claim result.is_in_lowest_terms()
+
   common = gone.gcd(whole)
-  Time { step: u32(gone / common), steps: u32(whole / common) }
+  time = Time { step: u32(gone / common), steps: u32(whole / common) }
+  prove gone == time.step * common and whole == time.steps * common
+  prove every factor: Int {
+    if factor > 1 and time.step % factor == 0 and time.steps % factor == 0 {
+      gone % (factor * common) == 0 and whole % (factor * common) == 0
+    }
+  } by {
+    multiples_scale(time.step, factor, common)
+    multiples_scale(time.steps, factor, common)
+  }
+
+  time
+}
+
+proof fn multiples_scale(number: Int, factor: Int, scale: Int) {
+  require number >= 0, scale > 0
+  claim if factor > 0 and number % factor == 0 { (number * scale) % (factor * scale) == 0 }
+
+  if factor > 0 and number % factor == 0 {
+    prove number * scale == (number / factor) * (factor * scale)
+  }
+}
+
+pub spec fn Time.is_as_far_as(self, other: Time) -> Bool {
+  @step * other.steps == other.step * @steps
+}
+
+// There's only one way to write a fraction in lowest terms.
+pub proof fn equally_far_is_equal(one: Time, other: Time) {
+  require one.is_in_lowest_terms(), other.is_in_lowest_terms(), one.is_as_far_as(other)
+  claim one == other
+
+  has_fewest_steps(one, other.step, other.steps)
+  has_fewest_steps(other, one.step, one.steps)
+}
+
+// If the fraction could be written with fewer steps, Euclid's algorithm would find a common factor.
+proof fn has_fewest_steps(time: Time, step: Int, steps: Int) {
+  require time.is_in_lowest_terms(), steps > 0, time.step * steps == step * time.steps
+  claim time.steps <= steps
+  decreases steps
+
+  if steps < time.steps {
+    times = time.steps / steps
+    rest = time.steps % steps
+    if rest > 0 {
+      has_fewest_steps(time, time.step - times * step, rest)
+    } else {
+      prove time.steps == steps * times and time.step == step * times
+      prove times > 1 and time.step % times == 0 and time.steps % times == 0
+    }
+  }
+}
+
+// No ease turns back.
+pub proof fn never_turns_back(earlier: Size, later: Size, count: FrameCount, ease: Ease) {
+  require earlier <= later < count
+  claim of_frame(earlier, count, ease).is_not_past(of_frame(later, count, ease))
+
+  last = count - 1
+  prove exact_progress(earlier, last, ease) <= exact_progress(later, last, ease) by { cases ease }
+}
+
+pub spec fn Time.is_not_past(self, other: Time) -> Bool {
+  @step * other.steps <= other.step * @steps
 }
 
 // Counts the steps to the other side's figure, which is this side's weight in the frame.
@@ -78,18 +175,32 @@ pub fn Time.lone_size(self, size: Size, side: Side) -> Int {
 
 // A piece that's shrinking away never grows, and one that's growing in never shrinks.
 pub proof fn lone_pieces_change_one_way(size: Size, earlier: Time, later: Time) {
-  require earlier.steps == later.steps and earlier.step <= later.step
+  require earlier.is_not_past(later)
   claim later.exact_lone_size(size, :from) <= earlier.exact_lone_size(size, :from)
   claim later.exact_lone_size(size, :to) >= earlier.exact_lone_size(size, :to)
 
-  whole = Int(later.steps) * Int(later.steps)
-  squares_keep_order(size, later.weight(:from), earlier.weight(:from), whole)
-  squares_keep_order(size, earlier.weight(:to), later.weight(:to), whole)
+  squares_keep_order(size, later.weight(:from), later.steps, earlier.weight(:from), earlier.steps)
+  squares_keep_order(size, earlier.weight(:to), earlier.steps, later.weight(:to), later.steps)
 }
 
-proof fn squares_keep_order(size: Int, low: Int, high: Int, whole: Int) {
-  require size >= 0, 0 <= low <= high, whole > 0
-  claim (size * low * low + whole / 2) / whole <= (size * high * high + whole / 2) / whole
+// Rounding keeps the order of the squares of two fractions, a / b and c / d.
+proof fn squares_keep_order(size: Int, a: Int, b: Int, c: Int, d: Int) {
+  require size >= 0, a >= 0, b > 0, c >= 0, d > 0, a * d <= c * b
+  claim (size * a * a + b * b / 2) / (b * b) <= (size * c * c + d * d / 2) / (d * d)
+
+  prove (a * d) * (a * d) <= (c * b) * (c * b)
+  prove (size * a * a) * (d * d) <= (size * c * c) * (b * b)
+
+  rounding_keeps_order(size * a * a, b * b, size * c * c, d * d)
+}
+
+proof fn rounding_keeps_order(a: Int, b: Int, c: Int, d: Int) {
+  require a >= 0, b > 0, c >= 0, d > 0, a * d <= c * b
+  claim (a + b / 2) / b <= (c + d / 2) / d
+
+  rounded = (a + b / 2) / b
+  prove (2 * rounded - 1) * b <= 2 * a
+  prove (2 * rounded - 1) * d <= 2 * c
 }
 
 fn in_five_frames(size: fn(Time) -> Int) -> List<Int> {
