@@ -22,10 +22,17 @@ pub type Film {
   claim tracks.play(@puppet.tracks, @roles, @typed)
   claim every side: Side { tracks.leave_none_out(@puppet.tracks, @roles, @typed, side) }
   claim @puppet.has_colors_of(@typed) and morph.animate(@frames, @puppet, @ease)
+  claim identical(@puppet, rig_for(@typed))
+  claim every step, frame in @frames {
+    frame.letters == morph.letters_at(@typed, @puppet, timing.of_frame(step, @frames.size, @ease))
+  }
+
+fn rig_for(typed: Scene) -> Rig { rig.of(typed, cast.of(typed)) }
 
 pub fn make(typed: Scene, count: FrameCount, ease: Ease = :steady) -> Film {
   claim identical(result.typed, typed) and result.ease == ease and result.frames.size == count
   claim every frame in result.frames { stage.keeps_to_colors(frame.letters, typed) }
+  claim every frame in result.frames { typed.room.is_size_of(frame.letters) }
   claim stage.shows(result.frames[0].letters, typed.figures.from.letters)
   claim stage.shows(result.frames[count - 1].letters, typed.figures.to.letters)
 
@@ -33,6 +40,19 @@ pub fn make(typed: Scene, count: FrameCount, ease: Ease = :steady) -> Film {
   puppet = rig.of(typed, roles)
   frames = morph.frames(typed, puppet, count, ease)
   Film { typed, ease, roles, events: events.find(typed, puppet.tracks, frames), frames, puppet }
+}
+
+// Two films of one scene have the same frame wherever they're equally far along.
+pub proof fn timing_changes_no_drawing(one: Film, step: Size, other: Film, other_step: Size) {
+  require identical(one.typed, other.typed), step < one.frames.size, other_step < other.frames.size
+  require timing.of_frame(step, one.frames.size, one.ease)
+    .is_as_far_as(timing.of_frame(other_step, other.frames.size, other.ease))
+  claim one.frames[step].letters == other.frames[other_step].letters
+
+  timing.equally_far_is_equal(
+    timing.of_frame(step, one.frames.size, one.ease),
+    timing.of_frame(other_step, other.frames.size, other.ease),
+  )
 }
 
 spec fn Film.drawn_size(self, index: Int, step: Int) -> Int {

@@ -70,9 +70,14 @@ spec fn exact_bulk(track: Track, time: Time) -> Int {
 }
 
 pub fn frames(typed: Scene, puppet: Rig, count: FrameCount, ease: Ease = :steady) -> List<Frame> {
-  proved require puppet.has_colors_of(typed)
+  proved require puppet.has_colors_of(typed) and puppet.area == stage.area(typed)
   claim result.size == count and animate(result, puppet, ease)
   claim every frame in result { stage.keeps_to_colors(frame.letters, typed) }
+  claim every step, frame in result {
+    frame.letters == letters_at(typed, puppet, timing.of_frame(step, count, ease))
+  }
+
+  claim every frame in result { typed.room.is_size_of(frame.letters) }
   claim stage.shows(result[0].letters, typed.figures.from.letters)
   claim stage.shows(result[count - 1].letters, typed.figures.to.letters)
 
@@ -84,12 +89,22 @@ pub fn frames(typed: Scene, puppet: Rig, count: FrameCount, ease: Ease = :steady
   all
 }
 
+// What a frame shows once the melt has gone this far. It's for claims, and knows of no ease or
+// length.
+pub fn letters_at(typed: Scene, puppet: Rig, time: Time) -> Grid<u8> {
+  if time.step == 0 { return stage.still(typed, :from) }
+  if time.step == time.steps { return stage.still(typed, :to) }
+  draw(puppet, time).letters
+}
+
 fn draw(puppet: Rig, time: Time) -> Frame {
   claim every typed: Scene {
     if puppet.has_colors_of(typed) { stage.keeps_to_colors(result.letters, typed) }
   }
 
   claim result.stacks(puppet, time) and result.is_colored_by(puppet.tracks)
+  claim result.letters.width == puppet.area.width()
+    and result.letters.height() == puppet.area.height()
 
   poses = puppet.poses(time)
   var pieces = List<List<Cell>>(), bulks = List<Int>()

@@ -46,7 +46,7 @@ type Contacts = Both<List<Map<Size, Contact>>>
 pub fn of(typed: Scene, roles: Cast) -> Rig {
   proved require roles.has_letters_of(typed) and roles.is_of(typed)
   proved require stage.has_blank(typed) or roles.links.size > 0
-  claim result.has_colors_of(typed)
+  claim result.has_colors_of(typed) and result.area == stage.area(typed)
   claim tracks.play(result.tracks, roles, typed)
   claim every side: Side { tracks.leave_none_out(result.tracks, roles, typed, side) }
 
