@@ -24,6 +24,22 @@ pub fn Pair.serving(self, move: Both<Size>) -> Landmark? {
   Landmark { ..@landmark, cells: @landmark.cells.swapped() }
 }
 
+pub spec fn Pair.is_between(self, move: Both<Size>) -> Bool {
+  (@figures.from == move.from and @figures.to == move.to)
+    or (@figures.from == move.to and @figures.to == move.from)
+}
+
+// The landmark has the pair's cell in each of the move's figures.
+pub spec fn Pair.gives(self, landmark: Landmark, move: Both<Size>) -> Bool {
+  cells = @landmark.cells
+  @is_between(move)
+    and if @figures.from == move.from {
+      landmark.cells.from == cells.from and landmark.cells.to == cells.to
+    } else {
+      landmark.cells.from == cells.to and landmark.cells.to == cells.from
+    }
+}
+
 // Without keys, there are just two figures.
 pub data Sheet { palette: Palette, figures: List<Figure>, pairs: List<Pair>, keys: Keys? = none }
 
@@ -40,12 +56,38 @@ pub fn Sheet.moves(self) -> Set<Both<Size>> {
   Set.of(ends.filter(move => move.from != move.to))
 }
 
+// The stage is as wide as the widest figure that has a key, and as tall as the tallest.
+pub spec fn Sheet.is_stage_of(self, room: Room, keys: [Key]) -> Bool {
+  (every key in keys {
+    key.figure < @figures.size and room.fits(@figures[key.figure].letters)
+  })
+    and (keys.size == 0
+      or ((any key in keys { @figures[key.figure].letters.width == room.width })
+        and any key in keys { @figures[key.figure].letters.height() == room.height }))
+}
+
 pub fn Sheet.room_for(self, keys: [Key]) -> Room {
+  claim @is_stage_of(result, keys)
+
   stage.room_for(keys.map(key => @figures[key.figure]))
 }
 
 // Returns what a move from one figure to another melts.
 pub fn Sheet.scene(self, move: Both<Size>, room: Room) -> Scene {
+  claim result.room == room and move.from < @figures.size and move.to < @figures.size
+  claim result.figures.from == @figures[move.from] and result.figures.to == @figures[move.to]
+
+  // It has each pair between its figures, turned the way that it goes, and no other.
+  claim every pair in @pairs {
+    if pair.is_between(move) {
+      any landmark in result.landmarks { pair.gives(landmark, move) }
+    }
+  }
+
+  claim every landmark in result.landmarks {
+    any pair in @pairs { pair.gives(landmark, move) }
+  }
+
   Scene {
     palette: @palette,
     figures: Both.by(side => @figures[move.on(side)]),

@@ -1,7 +1,7 @@
 // A whole shot, ready to be written out.
 import ./film { Film }
 import ./grid { Grid }
-import ./sheet { Key, Sheet }
+import ./sheet { FrameNumber, Key, Sheet }
 import ./sides { Both }
 import ./stage { Room }
 import ./timing { FrameCount }
@@ -18,25 +18,71 @@ pub type Shot {
   pub readonly spans: List<Span>,
   pub readonly frames: List<Grid<u8>>,
 }
+  claim every span in @spans { span.is_of(@typed, @room) and span.is_in(@frames) }
 
 // The count is only for a sheet that has no keys.
 pub fn make(typed: Sheet, count: FrameCount) -> Shot {
+  claim identical(result.typed, typed) and result.follows(typed.timed(count))
+
   keys = typed.timed(count)
   room = typed.room_for(keys)
   spans = List.filled_by(keys.size - 1, at => {
     span_of(typed, Both { from: keys[at], to: keys[at + 1] }, room)
   })
 
-  var frames: List<Grid<u8>> = [spans[0].frame(0)]
-  for span in spans {
-    for step in 1..span.size() { frames.push(span.frame(step)) }
-  }
+  Shot { typed, room, frames: frames_of(spans, typed, room), spans }
+}
 
-  Shot { typed, room, spans, frames }
+// There's a span from each key to the next, on the stage that the keys call for.
+pub spec fn Shot.follows(self, keys: [Key]) -> Bool {
+  @typed.is_stage_of(@room, keys)
+    and @spans.size == keys.size - 1
+    and @frames.size == keys[keys.size - 1].frame
+    and every at, span in @spans { span.keys.from == keys[at] and span.keys.to == keys[at + 1] }
+}
+
+// It's a hold of its keys' one figure, or a move between their two with the first key's ease.
+spec fn Span.is_of(self, typed: Sheet, room: Room) -> Bool {
+  (from, to) = (@keys.from, @keys.to)
+  from.frame < to.frame
+    and from.figure < typed.figures.size
+    and to.figure < typed.figures.size
+    and match @action {
+      :hold(letters) => from.figure == to.figure and is_still(letters, typed, from, room)
+      :move(melt) => from.figure != to.figure
+        and identical(melt.typed, typed.scene(@figures(), room))
+        and melt.ease == from.ease
+        and melt.frames.size == @size()
+        and is_still(melt.frames[0].letters, typed, from, room)
+        and is_still(melt.frames[@size() - 1].letters, typed, to, room)
+        and every frame in melt.frames { stage.keeps_to_colors(frame.letters, melt.typed) }
+    }
+}
+
+// The frame is the key's figure, cell for cell, in its place on the stage.
+spec fn is_still(frame: Grid<u8>, typed: Sheet, key: Key, room: Room) -> Bool {
+  key.figure < typed.figures.size
+    and room.is_size_of(frame)
+    and stage.shows(frame, typed.figures[key.figure].letters)
+}
+
+// The shot's frames from its first key to its last are the span's own.
+spec fn Span.is_in(self, frames: [Grid<u8>]) -> Bool {
+  first = @keys.from.frame - 1
+  @keys.to.frame <= frames.size and every index in first..@keys.to.frame {
+    match @action {
+      :hold(letters) => frames[index] == letters
+      :move(melt) =>
+        index - first < melt.frames.size and frames[index] == melt.frames[index - first].letters
+    }
+  }
 }
 
 fn span_of(typed: Sheet, keys: Both<Key>, room: Room) -> Span {
-  scene = typed.scene(Both.by(side => keys.on(side).figure), room)
+  require keys.from.frame < keys.to.frame
+  claim result.keys == keys and result.is_of(typed, room)
+
+  scene = typed.scene(Both { from: keys.from.figure, to: keys.to.figure }, room)
   if keys.from.figure == keys.to.figure {
     return Span { keys, action: :hold(stage.still(scene, :from)) }
   }
@@ -44,6 +90,40 @@ fn span_of(typed: Sheet, keys: Both<Key>, room: Room) -> Span {
   count = keys.to.frame - keys.from.frame + 1
   Span { keys, action: :move(film.make(scene, count, keys.from.ease)) }
 }
+
+// Lays the spans end to end.
+fn frames_of(spans: [Span], typed: Sheet, room: Room) -> List<Grid<u8>> {
+  proved require spans.size > 0 and spans[0].keys.from.frame == 1
+  proved require every span in spans { span.is_of(typed, room) }
+  proved require every at in 1..spans.size { spans[at].keys.from == spans[at - 1].keys.to }
+  claim result.size == spans[spans.size - 1].keys.to.frame
+  claim every span in spans { span.is_in(result) }
+
+  var frames: List<Grid<u8>> = [spans[0].frame(0)]
+  for done, span in spans {
+    invariant frames.size == if done == 0 { 1 } else { spans[done - 1].keys.to.frame }
+    invariant is_still(
+      frames[frames.size - 1],
+      typed,
+      if done == 0 { spans[0].keys.from } else { spans[done - 1].keys.to },
+      room,
+    )
+    invariant every at in 0..done { spans[at].is_in(frames) }
+
+    // The span starts with the frame that's already there.
+    proof stage.stands_in_one_place(
+      frames[frames.size - 1],
+      span.frame(0),
+      typed.figures[span.keys.from.figure].letters,
+      room,
+    )
+    frames.append(List.filled_by(span.size() - 1, step => span.frame(step + 1)))
+  }
+
+  frames
+}
+
+fn Span.figures(self) -> Both<Size> { Both { from: @keys.from.figure, to: @keys.to.figure } }
 
 // Counts its frames, with both keys'.
 fn Span.size(self) -> Int { @keys.to.frame - @keys.from.frame + 1 }
@@ -59,3 +139,25 @@ fn Span.frame(self, step: Size) -> read Grid<u8> {
 pub fn Span.frame_number(self, step: Size) -> Int { @keys.from.frame + step }
 
 pub fn Shot.name(self, key: Key) -> Str { @typed.figures[key.figure].name }
+
+// Every key's frame, and every frame of a hold, is its figure cell for cell.
+pub proof fn keys_and_holds_are_their_figures(shot: Shot, span: Span, number: FrameNumber) {
+  require any own in shot.spans { identical(own, span) }
+  require span.keys.from.frame <= number <= span.keys.to.frame
+  claim if number == span.keys.from.frame or span.keys.from.figure == span.keys.to.figure {
+    is_still(shot.frames[number - 1], shot.typed, span.keys.from, shot.room)
+  }
+
+  claim if number == span.keys.to.frame {
+    is_still(shot.frames[number - 1], shot.typed, span.keys.to, shot.room)
+  }
+}
+
+// A move's frames have only its own two figures' colors.
+pub proof fn moves_keep_to_their_colors(shot: Shot, span: Span, number: FrameNumber) {
+  require any own in shot.spans { identical(own, span) }
+  require span.keys.from.frame <= number <= span.keys.to.frame
+  claim if span.keys.from.figure != span.keys.to.figure {
+    stage.keeps_to_colors(shot.frames[number - 1], shot.typed.scene(span.figures(), shot.room))
+  }
+}

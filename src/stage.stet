@@ -16,6 +16,11 @@ pub fn Room.is_size_of(self, letters: Grid<u8>) -> Bool {
 
 // Returns a stage that's as wide as the widest figure, and as tall as the tallest.
 pub fn room_for(figures: [Figure]) -> Room {
+  claim every figure in figures { result.fits(figure.letters) }
+  claim figures.size == 0
+    or ((any figure in figures { figure.letters.width == result.width })
+      and any figure in figures { figure.letters.height() == result.height })
+
   Room {
     width: figures.map(figure => figure.letters.width).max() else 0,
     height: figures.map(figure => figure.letters.height()).max() else 0,
@@ -68,6 +73,12 @@ pub spec fn shows(frame: Grid<u8>, figure: Grid<u8>) -> Bool {
         }
     }
   }
+}
+
+// A figure only has one place on a stage.
+pub proof fn stands_in_one_place(one: Grid<u8>, other: Grid<u8>, figure: Grid<u8>, room: Room) {
+  require shows(one, figure), shows(other, figure), room.is_size_of(one), room.is_size_of(other)
+  claim one == other
 }
 
 // Whether the stage has a blank cell while one of the figures is on it.
