@@ -55,7 +55,8 @@
 - The report's events give cells of the frame. Regions are named by cells of their own figure.
 - Frame numbers in file names have three digits or more, so from 1,000 on they don't sort by name.
 - No scene is refused for its size, though thousands of regions are slow: 128 by 128 cells of random
-  colors take some 20 s, and 256 by 256 take over 5 GB.
+  colors take some 20 s, and 256 by 256 take over 5 GB. Each move is worked out and kept by itself:
+  1,000 between the frog and the prince take 14 s and 200 MB.
 - play.svg gives every frame the same time, the last too. A viewer that can't animate shows the first.
 - The command refuses to save if that would replace or remove the scene file.
 - The same scene and options always give the same files.

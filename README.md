@@ -3,17 +3,19 @@
 `melt` turns one typed figure into another, and makes the frames in between. It matches up their
 regions, warps each toward its partner and blends their distance fields, so limbs travel and don't
 fade. It also draws a strip that rings each place where a piece splits, joins, vanishes or appears.
+With keys, it times a whole shot of holds and eased moves among any number of figures.
 
     stet build -o tmp/melt
-    tmp/melt examples/frog.scene -o tmp/frog     # then open tmp/frog/strip.svg
+    tmp/melt examples/frog.scene -o tmp/frog     # then open tmp/frog/play.svg or strip.svg
     tmp/melt examples/wave.scene -n 5            # prints the frames as letters
 
 | Option | Meaning |
 |-|-|
-| `-o FOLDER` | Save frame-001.svg and the rest, strip.svg and report.txt. Without it, the frames and the report are printed. |
-| `-n N` | The number of frames, counting both figures: 2 to 65,535, and 12 if it's left out. |
-| `--format svg`, `ppm` or `txt` | How frames are saved. The strip is always SVG. |
+| `-o FOLDER` | Save frame-001.svg and the rest, play.svg, strip.svg and report.txt. Without it, the frames and the report are printed. |
+| `-n N` | The number of frames, counting both figures: 2 to 65,535, and 12 if it's left out. It's refused with keys. |
+| `--format svg`, `ppm` or `txt` | How frames are saved. The strip and play.svg are always SVG. |
 | `--scale N` | Pixels along one side of a saved frame's cell: 1 to 255, and 12 if it's left out. |
+| `--fps N` | Frames a second in play.svg, which loops in a browser and has no scripts: 1 to 60, and 12 if it's left out. |
 
 Saving replaces those files, and removes frames of the same format that a longer run left there. The
 exit code is 1 for a mistake in the scene, 2 for a bad option or a scene that can't be read, and 3 if
@@ -43,7 +45,8 @@ the output couldn't be written. A closed pipe, as with `| head`, ends it quietly
 - `color LETTER COLOR [label]` takes any opaque CSS color that has no spaces in it. `color . COLOR`
   sets a background. Without one, blank cells are transparent in SVG and white in PPM.
 - `figure NAME` is followed by its rows, with a dot for each blank cell. A short row ends in blanks.
-  A blank row needs at least one dot, and an empty line between rows is refused.
+  A blank row needs at least one dot, and an empty line between rows is refused. A scene without keys
+  has exactly two figures.
 - `pair COLUMN,ROW COLUMN,ROW [label]` sends a cell of the first figure to a cell of the second, and
   so pairs their regions. Both count from 1, at that figure's top left. To split a region, pair it
   with several. To join regions, pair several with one.
@@ -52,16 +55,48 @@ A *region* is cells of one letter that touch at a side or a corner. Those that a
 matched by color, size and position. The report names each by its first cell, which you can copy into
 a `pair` line to correct a match. Frames are as fine as the figures, so larger ones melt more smoothly.
 
+## A shot
+
+    key 1 frog
+    key 6 frog ease-in
+    key 12 crouch ease-out
+    key 24 prince
+
+    pair crouch 1,14 prince 6,34 toe
+
+- `key FRAME FIGURE [EASE]` puts a figure on a frame. There are at least two keys, rising from frame 1
+  to at most 65,535, and the last ends the shot. Each figure then needs its own one-word name.
+- Neighboring keys with the same figure make a *hold*. Others make a *move*, which melts as above.
+- The stage is as wide as the widest figure that has a key, and as tall as the tallest. Each stands at
+  the bottom, in the middle.
+- An ease shapes the move that leaves its key, and is refused where none does. At fraction t of the
+  move's time, the melt has gone t with no ease, t² with `ease-in` and 1−(1−t)² with `ease-out`. With
+  `ease-in-out` it's 2t² until halfway, and then 1−2(1−t)².
+- `pair FIGURE COLUMN,ROW FIGURE COLUMN,ROW [label]` serves every move between those two figures, in
+  either direction. A pair without names needs a scene of just two figures. A pair that no move uses
+  is refused.
+
+The report gives the holds and moves in order. Its frames and events are numbered through the whole
+shot, as they are on the strip, which also names each key's figure.
+
 ## What's checked
 
 A *piece* is what moves: a region with whatever is set into it, or its share of that if the region
 splits or joins. A lone outline, or a lone region around one with a partner, is a piece without what's
 inside it. Each piece is drawn by itself, and then they're stacked to make the frame.
 
-Proved, for every run that finishes, of the film that the command makes from the scene that it read:
-- The first and last frames' letters are the figures, cell for cell, with blanks around them.
-- Every cell of every frame has a letter that one of the figures has, or is blank. It's never blank
-  if the figures are one size and have no blank cell.
+Proved, for every run that finishes, of the shot that the command makes from the scene that it read. A
+scene without keys is one move, from its first figure to its second.
+- Every key's frame, and every frame of a hold, has its figure's letters cell for cell, at the bottom
+  and in the middle of one stage, with blanks around them. That stage just fits the keyed figures.
+- Every cell of a move's frames has a letter that one of its own two figures has, or is blank. It's
+  never blank if both fill the stage.
+- Each frame of a move is exactly as far along as its ease's curve says. With the same stage, colors,
+  figures and pairs, in the same order, frames that are equally far along have the same letters,
+  whatever the ease, length or other keys.
+- A move has each pair that's between its two figures, turned the way that it goes, and no other.
+
+And in each move:
 - The regions are just the groups of touching cells of one letter, and every painted cell is in one.
 - The two regions that hold a `pair`'s cells are partners, and neither gets a partner that wasn't
   typed. One piece starts with the first cell and ends with the second, and its warp pins the one to
@@ -69,19 +104,22 @@ Proved, for every run that finishes, of the film that the command makes from the
 - Every cell of every region is in a piece. A region with partners has a piece for each, and one with
   none is a lone piece, whole.
 - The report, printed or saved, names every region that has no partner, under the right heading.
+  That it's under the right move's title is only tested.
 - A piece with a partner is drawn in every frame, with a number of cells between those of its two
-  ends. A lone piece goes steadily from whole to nothing, or from nothing to whole.
+  ends. A lone piece goes from whole to nothing, or from nothing to whole, and never turns back.
 - In each frame between the ends, every cell that a piece is drawn in has that piece's letter, unless
   another piece is drawn there, in front of it. So a color only drops out of a frame by going behind
   something, by shrinking away, or by changing to its partner's. A paired piece may also fill blank
-  cells. A lone one shows nowhere else, unless the figures have no blank cell and nothing has a
-  partner. That only cracks and the gaps in such full figures are filled, and that the region in
-  front is the smaller, is only tested.
+  cells. A lone one shows nowhere else, without exception. That only cracks and the gaps in a full
+  stage are filled, and that the region in front is the smaller, is only tested.
 
 The proofs start after the scene is parsed, and stop at each frame's letters. They say how many cells
 a piece has, and not which. These are only tested:
 - Reading the scene, and printing or saving the letters as text, SVG and PPM.
-- The automatic matching, and the rest of the report.
+- That play.svg has each frame in turn, for its own time. That a browser plays it was checked by hand,
+  in Chromium.
+- The automatic matching, including that of the largest regions on a full stage, and the rest of the
+  report.
 - That limbs travel and stay joined. On 300 generated scenes, each landmark goes from its cell to its
   partner without a jump, and its piece is drawn less than two cells from it. On 30 with larger
   figures, it's drawn on or next to each. A piece with too few cells to stretch between its landmarks

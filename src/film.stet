@@ -1,4 +1,4 @@
-// A whole morph, ready to be written out.
+// One move of a shot: the whole melt from one figure into another.
 import ./cast { Cast }
 import ./events { Event }
 import ./morph { Frame }
@@ -63,7 +63,7 @@ spec fn Film.drawn_size(self, index: Int, step: Int) -> Int {
   }
 }
 
-// A lone track goes steadily from whole to nothing, or from nothing to whole.
+// A lone track goes from whole to nothing, or from nothing to whole, and never turns back.
 pub proof fn lone_tracks_change_one_way(melt: Film, index: Size, earlier: Size, later: Size) {
   require index < melt.puppet.tracks.size, earlier <= later < melt.frames.size
   claim if melt.puppet.tracks[index] is :lone(:from, piece) {

@@ -15,7 +15,7 @@ import ./timing
 data Options {
   scene: cli.File,  // the file with the colors, the figures, and any pairs and keys
   out: cli.File?,   // the folder to save in. Without it, the frames are printed as letters
-  // how many frames to make if there are no keys, counting both figures (default: 12)
+  // how many frames to make without keys, counting both figures: 12 if it's left out
   frames: timing.FrameCount?,
   format: folder.Format = :svg,  // how to save the frames
   scale: pictures.Scale = 12,    // pixels along one side of a cell
