@@ -29,7 +29,6 @@ pub fn of_frame(index: Size, count: FrameCount, ease: Ease = :steady) -> Time {
     :ease_in_out => if index <= left { 2 * index * index } else { whole - 2 * left * left }
   }
 
-  prove gone == exact_progress(index, last, ease)
   in_lowest_terms(gone, whole)
 }
 
@@ -60,26 +59,15 @@ fn in_lowest_terms(gone: Int, whole: Int) -> Time {
 
   common = gone.gcd(whole)
   time = Time { step: u32(gone / common), steps: u32(whole / common) }
-  prove gone == time.step * common and whole == time.steps * common
+
+  // A factor that was left would make a common divisor that's greater than the greatest.
   prove every factor: Int {
     if factor > 1 and time.step % factor == 0 and time.steps % factor == 0 {
       gone % (factor * common) == 0 and whole % (factor * common) == 0
     }
-  } by {
-    multiples_scale(time.step, factor, common)
-    multiples_scale(time.steps, factor, common)
   }
 
   time
-}
-
-proof fn multiples_scale(number: Int, factor: Int, scale: Int) {
-  require number >= 0, scale > 0
-  claim if factor > 0 and number % factor == 0 { (number * scale) % (factor * scale) == 0 }
-
-  if factor > 0 and number % factor == 0 {
-    prove number * scale == (number / factor) * (factor * scale)
-  }
 }
 
 pub spec fn Time.is_as_far_as(self, other: Time) -> Bool {
@@ -188,9 +176,6 @@ proof fn squares_keep_order(size: Int, a: Int, b: Int, c: Int, d: Int) {
   require size >= 0, a >= 0, b > 0, c >= 0, d > 0, a * d <= c * b
   claim (size * a * a + b * b / 2) / (b * b) <= (size * c * c + d * d / 2) / (d * d)
 
-  prove (a * d) * (a * d) <= (c * b) * (c * b)
-  prove (size * a * a) * (d * d) <= (size * c * c) * (b * b)
-
   rounding_keeps_order(size * a * a, b * b, size * c * c, d * d)
 }
 
@@ -199,7 +184,6 @@ proof fn rounding_keeps_order(a: Int, b: Int, c: Int, d: Int) {
   claim (a + b / 2) / b <= (c + d / 2) / d
 
   rounded = (a + b / 2) / b
-  prove (2 * rounded - 1) * b <= 2 * a
   prove (2 * rounded - 1) * d <= 2 * c
 }
 

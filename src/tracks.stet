@@ -131,6 +131,8 @@ fn paired_tracks(typed: Scene, roles: Cast, bodies: Both<List<Body>>) -> List<Tr
 
   landmarks = roles.links.map(link => marks_of(link, roles, typed))
   shares = Both.by(side => share_out(roles.links, landmarks, bodies, side))
+
+  // Each link's share has its landmarks.
   prove keep_marks(shares.from, landmarks, :from) and keep_marks(shares.to, landmarks, :to)
 
   var tracks = List<Track>()
@@ -139,6 +141,8 @@ fn paired_tracks(typed: Scene, roles: Cast, bodies: Both<List<Body>>) -> List<Tr
       and every at in 0..index { tracks[at].follows(roles.links[at], roles, typed) }
 
     ends = Both.by(side => bodies.on(side)[link.on(side)].piece(shares.on(side)[index]))
+
+    // So the track's ends have them too. Without these two steps, the proof is a long search.
     prove ends.from.cells == shares.from[index] and ends.to.cells == shares.to[index]
     tracks.push(:paired(ends, landmarks[index]))
   }
