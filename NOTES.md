@@ -1,22 +1,23 @@
 # Notes
 
 ## Open questions about the spec
-- "The same two figures, melted equally far" is taken to mean in the same direction. The way back is
-  its own melt, and not the way there reversed: in the ticket's own case, color runs down both times.
-- Two solid figures of one size don't "fill the stage" if a third keyed figure makes it larger. Their
-  move then has blank cells, which aren't taken for a color, and gets no background or forced match.
+None.
 
 ## Rules that must always hold
 1. Every key's frame, and every frame of a hold, is its figure cell for cell, always in the same
    place. Without keys, my first and last frames are the two figures.
 2. A move's frames have only its own two figures' colors.
 3. Timing never changes a drawing: on one stage, the same two figures and pairs, melted equally far,
-   give the same frame, whatever the ease, length or other keys.
+   give the same frame, whatever the ease, length or other keys. The way back is its own melt.
 4. What I pair by hand is paired, and the automatic matching keeps off those regions.
 5. A region with a partner travels to it. It doesn't fade away and come back.
 6. A region with no partner shrinks away or grows in, and the report names it. It shows only in its
    own shrinking or growing shape, without exception.
 7. The strip marks each split, join and vanishing at the frame and the place where it happens.
+8. `--on` never changes how many frames a shot has, or how long it plays.
+9. `--on` invents no drawing and shows none early: each frame is one that the same run without it
+   shows, on that frame or an earlier one.
+10. With `--on 1`, everything printed and saved is the same as without `--on`.
 
 ## Other rules that a user would notice
 - Size and position are compared relative to each figure's painted cells, and color as the eye sees it.
@@ -27,8 +28,13 @@
   pairing only its toe with a boot sends the whole frog into the boot. More pairs share it out.
 - Where two figures fill the stage and nothing would get a partner, the region of each with the most
   cells is matched, the first in reading order on a tie. Nothing else splits from it or joins it.
+- Two solid figures of one size don't fill a stage that a third keyed figure has made larger. Their
+  move then has blank cells, which aren't taken for a color, and gets no background or forced match.
 - A figure that can't be exactly in the middle of the stage stands half a cell to the left.
 - Three keys in a row with one figure make two holds, and two lines of the report.
+- With `--on`, a key is a drawing too, on its own frame, even between two Nth frames (rule 1). So is
+  the last frame without keys. It stays up until the next drawing, and doesn't restart the count.
+- A move with no Nth frame between its keys has no in-betweens, and cuts from one figure to the other.
 - A pair that names no figures goes from the first figure typed to the second, whatever the keys' order.
 - A pair may name its figures in a scene without keys too, if their names are one word and differ.
 - The word `key` alone on a line is still a row, of the letters k, e and y.
@@ -49,9 +55,11 @@
   part, since nothing else does.
 - Pieces that share a cell may never be seen to touch. They split on the first frame that shows both,
   and join after the last, with the mark on the smaller. If no frame shows both, a split is marked on
-  the second frame and a join on the last.
+  the move's second drawing and a join on its last.
 - A mark is at the middle of the seam or piece, as last seen before a split or vanishing, or first seen
   at a join or appearance. If that middle is off it, as with a ring, the mark is on its nearest cell.
+- With `--on`, marks go by the frames as they're shown. So none is on a repeated frame, and what would
+  only have shown on an in-between that isn't drawn doesn't count.
 - The report's events give cells of the frame. Regions are named by cells of their own figure.
 - Frame numbers in file names have three digits or more, so from 1,000 on they don't sort by name.
 - No scene is refused for its size, though thousands of regions are slow: 128 by 128 cells of random
