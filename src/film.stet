@@ -1,18 +1,20 @@
 // One move of a shot: the whole melt from one figure into another.
 import ./cast { Cast }
 import ./events { Event }
+import ./exposure { Exposure }
 import ./morph { Frame }
 import ./rig { Rig }
 import ./scene { Scene }
 import ./sides { Side }
 import ./stage
-import ./timing { Ease, FrameCount }
+import ./timing { Ease, FrameCount, Time }
 import ./tracks
 
 // Only `make` can build one, so these claims hold for whatever the command prints or saves.
 pub type Film {
   pub readonly typed: Scene,
   pub readonly ease: Ease,
+  pub readonly exposed: Exposure,
   pub readonly roles: Cast,
   pub readonly puppet: Rig,
   pub readonly frames: List<Frame>,
@@ -21,16 +23,22 @@ pub type Film {
   claim @roles.is_of(@typed) and @roles.obeys(@typed.landmarks)
   claim tracks.play(@puppet.tracks, @roles, @typed)
   claim every side: Side { tracks.leave_none_out(@puppet.tracks, @roles, @typed, side) }
-  claim @puppet.has_colors_of(@typed) and morph.animate(@frames, @puppet, @ease)
+  claim @puppet.has_colors_of(@typed) and morph.animate(@frames, @puppet, @ease, @exposed)
   claim identical(@puppet, rig_for(@typed))
   claim every step, frame in @frames {
-    frame.letters == morph.letters_at(@typed, @puppet, timing.of_frame(step, @frames.size, @ease))
+    frame.letters == morph.letters_at(@typed, @puppet, @exposed.time(step, @frames.size, @ease))
   }
 
 fn rig_for(typed: Scene) -> Rig { rig.of(typed, cast.of(typed)) }
 
-pub fn make(typed: Scene, count: FrameCount, ease: Ease = :steady) -> Film {
-  claim identical(result.typed, typed) and result.ease == ease and result.frames.size == count
+pub fn make(
+  typed: Scene,
+  count: FrameCount,
+  ease: Ease = :steady,
+  exposed: Exposure = Exposure {},
+) -> Film {
+  claim identical(result.typed, typed) and result.frames.size == count
+  claim result.ease == ease and result.exposed == exposed
   claim every frame in result.frames { stage.keeps_to_colors(frame.letters, typed) }
   claim every frame in result.frames { typed.room.is_size_of(frame.letters) }
   claim stage.shows(result.frames[0].letters, typed.figures.from.letters)
@@ -38,21 +46,28 @@ pub fn make(typed: Scene, count: FrameCount, ease: Ease = :steady) -> Film {
 
   roles = cast.of(typed)
   puppet = rig.of(typed, roles)
-  frames = morph.frames(typed, puppet, count, ease)
-  Film { typed, ease, roles, events: events.find(typed, puppet.tracks, frames), frames, puppet }
+  frames = morph.frames(typed, puppet, count, ease, exposed)
+  Film {
+    typed,
+    ease,
+    exposed,
+    roles,
+    events: events.find(typed, puppet.tracks, frames),
+    frames,
+    puppet,
+  }
 }
+
+// How far the melt has gone in the drawing that a frame shows.
+spec fn Film.time(self, step: Size) -> Time { @exposed.time(step, @frames.size, @ease) }
 
 // Two films of one scene have the same frame wherever they're equally far along.
 pub proof fn timing_changes_no_drawing(one: Film, step: Size, other: Film, other_step: Size) {
   require identical(one.typed, other.typed), step < one.frames.size, other_step < other.frames.size
-  require timing.of_frame(step, one.frames.size, one.ease)
-    .is_as_far_as(timing.of_frame(other_step, other.frames.size, other.ease))
+  require one.time(step).is_as_far_as(other.time(other_step))
   claim one.frames[step].letters == other.frames[other_step].letters
 
-  timing.equally_far_is_equal(
-    timing.of_frame(step, one.frames.size, one.ease),
-    timing.of_frame(other_step, other.frames.size, other.ease),
-  )
+  timing.equally_far_is_equal(one.time(step), other.time(other_step))
 }
 
 spec fn Film.drawn_size(self, index: Int, step: Int) -> Int {
@@ -81,16 +96,16 @@ pub proof fn lone_tracks_change_one_way(melt: Film, index: Size, earlier: Size, 
   if melt.puppet.tracks[index] is :lone(side, piece) {
     count = melt.frames.size
     prove every step in 0..count {
-      melt.drawn_size(index, step)
-        == timing.of_frame(step, count, melt.ease).exact_lone_size(piece.cells.size, side)
+      melt.drawn_size(index, step) == melt.time(step).exact_lone_size(piece.cells.size, side)
     }
 
-    timing.never_turns_back(earlier, later, count, melt.ease)
-    timing.lone_pieces_change_one_way(
-      piece.cells.size,
-      timing.of_frame(earlier, count, melt.ease),
-      timing.of_frame(later, count, melt.ease),
+    timing.never_turns_back(
+      melt.exposed.shown(earlier, count),
+      melt.exposed.shown(later, count),
+      count,
+      melt.ease,
     )
+    timing.lone_pieces_change_one_way(piece.cells.size, melt.time(earlier), melt.time(later))
   }
 }
 

@@ -1,5 +1,6 @@
 // Draws the frames.
 import ./cracks
+import ./exposure { Exposure }
 import ./field { Field, mix }
 import ./grid { Bounds, Cell, Grid, blank }
 import ./layers
@@ -44,13 +45,15 @@ pub spec fn Frame.is_colored_by(self, tracks: [Track]) -> Bool {
   }
 }
 
-// The frames are spaced by the ease. The first and the last have the figures' own letters.
-pub spec fn animate(frames: [Frame], puppet: Rig, ease: Ease) -> Bool {
+// The drawings are spaced by the ease. The first and the last have the figures' own letters.
+pub spec fn animate(frames: [Frame], puppet: Rig, ease: Ease, exposed: Exposure) -> Bool {
   2 <= frames.size <= 65_535
     and (every step, frame in frames {
-      frame.stacks(puppet, timing.of_frame(step, frames.size, ease))
+      frame.stacks(puppet, exposed.time(step, frames.size, ease))
     })
-    and every step in 1..frames.size - 1 { frames[step].is_colored_by(puppet.tracks) }
+    and every step in 0..frames.size - 1 {
+      exposed.shown(step, frames.size) == 0 or frames[step].is_colored_by(puppet.tracks)
+    }
 }
 
 spec fn has_size_of(cells: [Cell], track: Track, time: Time) -> Bool {
@@ -69,23 +72,39 @@ spec fn exact_bulk(track: Track, time: Time) -> Int {
   }
 }
 
-pub fn frames(typed: Scene, puppet: Rig, count: FrameCount, ease: Ease = :steady) -> List<Frame> {
+pub fn frames(
+  typed: Scene,
+  puppet: Rig,
+  count: FrameCount,
+  ease: Ease = :steady,
+  exposed: Exposure = Exposure {},
+) -> List<Frame> {
   proved require puppet.has_colors_of(typed) and puppet.area == stage.area(typed)
-  claim result.size == count and animate(result, puppet, ease)
+  claim result.size == count and animate(result, puppet, ease, exposed)
   claim every frame in result { stage.keeps_to_colors(frame.letters, typed) }
   claim every step, frame in result {
-    frame.letters == letters_at(typed, puppet, timing.of_frame(step, count, ease))
+    frame.letters == letters_at(typed, puppet, exposed.time(step, count, ease))
   }
 
   claim every frame in result { typed.room.is_size_of(frame.letters) }
   claim stage.shows(result[0].letters, typed.figures.from.letters)
   claim stage.shows(result[count - 1].letters, typed.figures.to.letters)
 
-  var all = List.filled_by(count, step => draw(puppet, timing.of_frame(step, count, ease)))
+  var all = List<Frame>()
+  for step in 0..count {
+    if exposed.shown(step, count) < step {
+      all.push(all[step - 1])
+      continue
+    }
 
-  // The blend gives these too, but a copy doesn't depend on any rounding.
-  all[0].letters = stage.still(typed, :from)
-  all[count - 1].letters = stage.still(typed, :to)
+    var frame = draw(puppet, timing.of_frame(step, count, ease))
+
+    // The blend gives these too, but a copy doesn't depend on any rounding.
+    if step == 0 { frame.letters = stage.still(typed, :from) }
+    if step == count - 1 { frame.letters = stage.still(typed, :to) }
+    all.push(frame)
+  }
+
   all
 }
 

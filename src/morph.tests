@@ -309,6 +309,15 @@ test "travel, size and color all follow the ease" {
   expect eased.map(frame => frame.letters) == steps.map(step => steady[step])
 }
 
+test "a drawing stays up until the next, and the last figure is always drawn" {
+  typed = scene_of_blocks(each(0..40))
+  (puppet, ease) = (rig.of(typed, cast.of(typed)), each(Ease.all))
+  ones = frames(typed, puppet, 7, ease)
+  threes = frames(typed, puppet, 7, ease, Exposure { on: 3, earlier_frames: 1 })
+  expect threes.map(frame => (frame.letters, frame.owners))
+    == [0, 0, 2, 2, 2, 5, 6].map(step => (ones[step].letters, ones[step].owners))
+}
+
 // The end frames are copied. If the blend didn't agree with them, the animation would jump.
 test "the blend itself starts and ends at the figures" (sketch: SceneSketch, seed: u32) {
   typed = if each(true, false) { sketch.scene() } else { scene_of_blocks(seed) }
