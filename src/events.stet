@@ -1,10 +1,12 @@
 // Finds where pieces split, join, vanish and appear. It looks at the finished frames, so that a
 // mark is where the animator sees the thing happen.
 import graph
+import ./exposure { Exposure }
 import ./grid { Cell, Point }
 import ./morph { Frame }
 import ./scene { Scene }
 import ./sides { Side }
+import ./timing { FrameCount }
 import ./tracks { Track }
 
 // The side is the figure that has the region.
@@ -19,9 +21,14 @@ pub table Kind | side: Side {
 pub data Event { frame: Size, kind: Kind, region: Size, place: Point }
 
 // Returns the events in the order that they happen.
-pub fn find(typed: Scene, tracks: [Track], frames: [Frame]) -> List<Event> {
+pub fn find(
+  typed: Scene,
+  tracks: [Track],
+  frames: [Frame],
+  exposed: Exposure = Exposure {},
+) -> List<Event> {
   events = Side.all.flat_map(side => {
-    partings(typed, tracks, frames, side) + endings(tracks, frames, side)
+    partings(typed, tracks, frames, exposed, side) + endings(tracks, frames, side)
   })
 
   events.sorted_by(event => (event.frame, event.place.y, event.place.x))
@@ -74,7 +81,13 @@ fn endings(tracks: [Track], frames: [Frame], side: Side) -> List<Event> {
 }
 
 // A region that's shared among several partners has one event fewer than it has pieces.
-fn partings(typed: Scene, tracks: [Track], frames: [Frame], side: Side) -> List<Event> {
+fn partings(
+  typed: Scene,
+  tracks: [Track],
+  frames: [Frame],
+  exposed: Exposure,
+  side: Side,
+) -> List<Event> {
   kind: Kind = if side is :from { :splits } else { :joins }
   regions = tracks.map(track => track.piece(side)?.region)
   var events = List<Event>(), together = graph.UnionFind.new()
@@ -91,11 +104,15 @@ fn partings(typed: Scene, tracks: [Track], frames: [Frame], side: Side) -> List<
     }
   }
 
+  // Nothing parts while the region's own figure is up, and the first figure may be repeated.
+  still_frames = if side is :from { exposed.second_drawing(FrameCount(frames.size)) } else { 1 }
+  away = toward(side.other(), frames)[still_frames..]
+
   // In a region with too few cells to go around, pieces hide each other, and show no seam. Going
   // away from its figure, they part on the first frame that shows both, at the smaller of them.
   pieces = regions.filter_map(region => region)
   total = pieces.size - Set.of(pieces).size
-  for seen in toward(side.other(), frames)[1..] {
+  for seen in away {
     if events.size == total { break }
 
     var largest = Map<Size, Size>()
@@ -109,7 +126,7 @@ fn partings(typed: Scene, tracks: [Track], frames: [Frame], side: Side) -> List<
   }
 
   // A piece that's never seen beside the rest of its region is marked next to that region's figure.
-  frame = first_frame_changed(side, if side is :from { 0 } else { frames.size - 1 })
+  frame = first_frame_changed(side.other(), away[0])
   var first_tracks = Map<Size, Size>()
   for index, track in tracks {
     piece = track.piece(side) else continue

@@ -5,12 +5,13 @@ import ./scene { Scene }
 import ./sketches { SceneSketch, scene_of, scene_of_blocks }
 
 // Returns the events of five frames, each as "frame kind x,y", all counted from 0.
-fn events_of(from: Str, to: Str, pairs: Str = "") -> List<Text> {
+fn events_of(from: Str, to: Str, pairs: Str = "", exposed: Exposure = Exposure {}) -> List<Text> {
   typed = scene_of(from, to, pairs)
   puppet = rig.of(typed, cast.of(typed))
-  find(typed, puppet.tracks, morph.frames(typed, puppet, 5)).map(event => {
-    "{event.frame} {event.kind.name} {event.place.x},{event.place.y}"
-  })
+  find(typed, puppet.tracks, morph.frames(typed, puppet, 5, :steady, exposed), exposed)
+    .map(event => {
+      "{event.frame} {event.kind.name} {event.place.x},{event.place.y}"
+    })
 }
 
 expect events_of("GG...", "...GG") == []
@@ -55,6 +56,17 @@ test "a cell that's shared splits when both pieces show, and joins when one is h
   expect events_of("R.B", ".G.", "pair 1,1 2,1\npair 3,1 2,1") == ["3 joins 2,0"]
 }
 
+test "on threes, a mark waits for the drawing that shows it" {
+  threes = Exposure { on: 3 }
+  expect events_of("....GGGG....", "GG........GG", exposed: threes) == ["3 splits 5.5,0"]
+  expect events_of("..G", "...", exposed: threes) == ["3 vanishes 2,0"]
+}
+
+test "pieces that no drawing shows together part on the second drawing, and not on a repeat" {
+  pairs = "pair 2,1 1,1\npair 2,1 3,1"
+  expect events_of(".G.", "R.B", pairs, Exposure { on: 12 }) == ["4 splits 2,0"]
+}
+
 test "every split, join and lone region has its event, within the film" (sketch: SceneSketch) {
   typed = sketch.scene()
   roles = cast.of(typed)
@@ -93,6 +105,21 @@ test "each mark has its exact frame and place when letters share a color" {
   check_marks(film.make(typed, 2 + seed % 11))
 }
 
+test "on twos and beyond, each mark has its exact frame and place" {
+  seed = each(0..400)
+  exposed = Exposure { on: 2 + seed % 4, earlier_frames: seed % 7 }
+  check_marks(film.make(scene_of_blocks(seed, most_pairs: 6), 2 + seed % 11, :steady, exposed))
+}
+
+test "a sketch's marks are exact at any exposure" (
+  sketch: SceneSketch,
+  count: FewFrames,
+  on: exposure.Interval,
+  earlier_frames: u16,
+) {
+  check_marks(film.make(sketch.scene(), count, :steady, Exposure { on, earlier_frames }))
+}
+
 // The rest is a slow model of the rules for marks in NOTES.md, which shares no code with `find`.
 
 // A frame that should have a mark, and the places where that may be.
@@ -101,9 +128,17 @@ data Due { frame: Int, places: List<Point> }
 fn check_marks(shot: Film) {
   expect shot.events.map(event => event.frame).is_sorted()
 
+  // The model only looks at the drawings, which are the two keys and the shot's Nth frames.
+  last = shot.frames.size - 1
+  drawn = List.filled_by(last + 1, step => step).filter(step => {
+    step == 0 or step == last or (shot.exposed.earlier_frames + step) % shot.exposed.on == 0
+  })
+
+  drawings = drawn.map(step => shot.frames[step])
+
   for side in Side.all {
     // The model always starts from the region's own figure.
-    frames = if side is :from { shot.frames } else { shot.frames.reversed() }
+    frames = if side is :from { drawings } else { drawings.reversed() }
     for region in 0..shot.roles.regions.on(side).all.size {
       tracks = shot.puppet.tracks
       own = List
@@ -122,7 +157,11 @@ fn check_marks(shot: Film) {
       expect marks.all(event => (event.kind is :vanishes | :appears) == is_lone)
 
       // Played backward, the change between two frames first shows in the other one.
-      at = marks.map(event => if side is :from { event.frame } else { frames.size - event.frame })
+      at = marks.map(event => {
+        drawing = drawn.find(event.frame) else panic("a mark is on a repeated frame")
+        if side is :from { drawing } else { frames.size - drawing }
+      })
+
       expect at.sorted() == due.map(mark => mark.frame).sorted()
       for index, event in marks {
         places = due.filter(mark => mark.frame == at[index]).flat_map(mark => mark.places)

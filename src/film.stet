@@ -52,7 +52,7 @@ pub fn make(
     ease,
     exposed,
     roles,
-    events: events.find(typed, puppet.tracks, frames),
+    events: events.find(typed, puppet.tracks, frames, exposed),
     frames,
     puppet,
   }
