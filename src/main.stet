@@ -2,6 +2,7 @@
 import cli
 import io
 import system
+import ./exposure
 import ./folder
 import ./grid
 import ./pictures
@@ -17,6 +18,7 @@ data Options {
   out: cli.File?,   // the folder to save in. Without it, the frames are printed as letters
   // how many frames to make without keys, counting both figures: 12 if it's left out
   frames: timing.FrameCount?,
+  on: exposure.Interval = 1,     // draw in-betweens on every Nth frame, so 2 shoots on twos
   format: folder.Format = :svg,  // how to save the frames
   scale: pictures.Scale = 12,    // pixels along one side of a cell
   fps: pictures.Fps = 12,        // frames a second in play.svg
@@ -26,6 +28,7 @@ Options is cli.Cli {
   scene as "SCENE",
   out as "-o --out FOLDER",
   frames as "-n --frames N",
+  on as "--on N",
   format as "--format",
   scale as "--scale N",
   fps as "--fps N"
@@ -45,10 +48,11 @@ fn read_scene(file: cli.File) -> sheet.Sheet {
 }
 
 fn run(options: Options) {
-  // What's printed or saved is the shot of the scene that was read, with as many frames as were
-  // asked for.
-  claim before shots.make(given, count) {
+  // What's printed or saved is the shot of the scene that was read, with the length and the
+  // exposure that were asked for.
+  claim before shots.make(given, count, on) {
     count == (options.frames else default_frames)
+      and on == options.on
       and any read_scene returned parsed { identical(parsed, given) }
   }
 
@@ -68,7 +72,7 @@ fn run(options: Options) {
     fail Failure.bad_option("-n can't be used with keys, since the last key ends the shot")
   }
 
-  shot = shots.make(typed, options.frames else default_frames)
+  shot = shots.make(typed, options.frames else default_frames, options.on)
   summary = report.text(shot)
   {
     if options.out is some(out) {

@@ -1,4 +1,5 @@
 // A whole shot, ready to be written out.
+import ./exposure { Exposure, Interval }
 import ./film { Film }
 import ./grid { Grid }
 import ./sheet { FrameNumber, Key, Sheet }
@@ -15,22 +16,23 @@ pub type Action = hold(Grid<u8>) | move(Film)
 pub type Shot {
   pub readonly typed: Sheet,
   pub readonly room: Room,
+  pub readonly on: Interval,
   pub readonly spans: List<Span>,
   pub readonly frames: List<Grid<u8>>,
 }
-  claim every span in @spans { span.is_of(@typed, @room) and span.is_in(@frames) }
+  claim every span in @spans { span.is_of(@typed, @room, @on) and span.is_in(@frames) }
 
 // The count is only for a sheet that has no keys.
-pub fn make(typed: Sheet, count: FrameCount) -> Shot {
-  claim identical(result.typed, typed) and result.follows(typed.timed(count))
+pub fn make(typed: Sheet, count: FrameCount, on: Interval = 1) -> Shot {
+  claim identical(result.typed, typed) and result.on == on and result.follows(typed.timed(count))
 
   keys = typed.timed(count)
   room = typed.room_for(keys)
   spans = List.filled_by(keys.size - 1, at => {
-    span_of(typed, Both { from: keys[at], to: keys[at + 1] }, room)
+    span_of(typed, Both { from: keys[at], to: keys[at + 1] }, room, on)
   })
 
-  Shot { typed, room, frames: frames_of(spans, typed, room), spans }
+  Shot { typed, room, on, frames: frames_of(spans, typed, room, on), spans }
 }
 
 // There's a span from each key to the next, on the stage that the keys call for.
@@ -42,7 +44,7 @@ pub spec fn Shot.follows(self, keys: [Key]) -> Bool {
 }
 
 // It's a hold of its keys' one figure, or a move between their two with the first key's ease.
-spec fn Span.is_of(self, typed: Sheet, room: Room) -> Bool {
+spec fn Span.is_of(self, typed: Sheet, room: Room, on: Interval) -> Bool {
   (from, to) = (@keys.from, @keys.to)
   from.frame < to.frame
     and from.figure < typed.figures.size
@@ -52,6 +54,7 @@ spec fn Span.is_of(self, typed: Sheet, room: Room) -> Bool {
       :move(melt) => from.figure != to.figure
         and identical(melt.typed, typed.scene(@figures(), room))
         and melt.ease == from.ease
+        and melt.exposed == Exposure { on, earlier_frames: from.frame - 1 }
         and melt.frames.size == @size()
         and is_still(melt.frames[0].letters, typed, from, room)
         and is_still(melt.frames[@size() - 1].letters, typed, to, room)
@@ -78,9 +81,9 @@ spec fn Span.is_in(self, frames: [Grid<u8>]) -> Bool {
   }
 }
 
-fn span_of(typed: Sheet, keys: Both<Key>, room: Room) -> Span {
+fn span_of(typed: Sheet, keys: Both<Key>, room: Room, on: Interval) -> Span {
   require keys.from.frame < keys.to.frame
-  claim result.keys == keys and result.is_of(typed, room)
+  claim result.keys == keys and result.is_of(typed, room, on)
 
   scene = typed.scene(Both { from: keys.from.figure, to: keys.to.figure }, room)
   if keys.from.figure == keys.to.figure {
@@ -88,13 +91,14 @@ fn span_of(typed: Sheet, keys: Both<Key>, room: Room) -> Span {
   }
 
   count = keys.to.frame - keys.from.frame + 1
-  Span { keys, action: :move(film.make(scene, count, keys.from.ease)) }
+  exposed = Exposure { on, earlier_frames: keys.from.frame - 1 }
+  Span { keys, action: :move(film.make(scene, count, keys.from.ease, exposed)) }
 }
 
 // Lays the spans end to end.
-fn frames_of(spans: [Span], typed: Sheet, room: Room) -> List<Grid<u8>> {
+fn frames_of(spans: [Span], typed: Sheet, room: Room, on: Interval) -> List<Grid<u8>> {
   proved require spans.size > 0 and spans[0].keys.from.frame == 1
-  proved require every span in spans { span.is_of(typed, room) }
+  proved require every span in spans { span.is_of(typed, room, on) }
   proved require every at in 1..spans.size { spans[at].keys.from == spans[at - 1].keys.to }
   claim result.size == spans[spans.size - 1].keys.to.frame
   claim every span in spans { span.is_in(result) }

@@ -224,7 +224,7 @@ test "keys and holds are their figures, and a move has only its own two figures'
   height = figures.map(figure => figure.height()).max() else 0
   stills = figures.map(figure => stood(figure, width, height))
 
-  frames = make(typed, 12).frames.map(frame => grid.to_text(frame))
+  frames = make(typed, 12, each(1, 2, 3)).frames.map(frame => grid.to_text(frame))
   expect frames.size == keys[keys.size - 1].frame
   for at in 1..keys.size {
     own = frames[keys[at - 1].frame - 1..keys[at].frame]
@@ -257,6 +257,21 @@ test "a move's frames are those of a steady move by itself, that are as far alon
       step = (16.0 * progress(from.ease, t)).to_int() else panic("a time isn't a number")
       expect shot.frames[number - 1] == alone.frames[step].letters
     }
+  }
+}
+
+test "each frame is what the latest key or Nth frame shows on ones" {
+  typed = scene.parse(keyed_blocks(each(0..60)))
+  keys = typed.keys else panic("there are no keys")
+  on = each(1, 2, 3, 5, 12)
+  (ones, shot) = (make(typed, 12), make(typed, 12, on))
+  expect shot.frames.size == ones.frames.size
+
+  var next_drawing = 1, up = copy ones.frames[0]
+  for index, frame in ones.frames {
+    if index + 1 == next_drawing or keys.any(key => key.frame == index + 1) { up = frame }
+    if index + 1 == next_drawing { next_drawing += on }
+    expect shot.frames[index] == up
   }
 }
 

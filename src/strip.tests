@@ -76,7 +76,7 @@ test "names can't add markup" {
 test "a shot's strip has every frame, each key's name, and the report's numbers" {
   typed = scene.parse(keyed_blocks(each(0..80)))
   keys = typed.keys else panic("there are no keys")
-  shot = shots.make(typed, 12)
+  shot = shots.make(typed, 12, each(1, 2))
   panels = panels_of(shot)
   expect panels.size == keys[keys.size - 1].frame
 
