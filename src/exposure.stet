@@ -12,9 +12,23 @@ pub data Exposure { on: Interval = 1, earlier_frames: Size = 0 }
 // keys are always drawn, wherever they fall.
 pub fn Exposure.shown(self, step: Size, count: FrameCount) -> Size {
   require step < count
+  claim result <= step
+  claim (result == step) == (step == 0 or step == count - 1 or (@earlier_frames + step) % @on == 0)
 
   if step == count - 1 { return step }
   max(step - (@earlier_frames + step) % @on, 0)
+}
+
+// A frame that gets no drawing shows what the one before it did.
+pub proof fn repeats_the_frame_before(exposed: Exposure, step: Size, count: FrameCount) {
+  require step < count, exposed.shown(step, count) < step
+  claim exposed.shown(step, count) == exposed.shown(step - 1, count)
+}
+
+// No drawing comes back once a later one is up.
+pub proof fn keeps_order(exposed: Exposure, earlier: Size, later: Size, count: FrameCount) {
+  require earlier <= later < count
+  claim exposed.shown(earlier, count) <= exposed.shown(later, count)
 }
 
 // Returns how far the melt has gone in the drawing that's up on this frame.

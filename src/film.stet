@@ -99,6 +99,7 @@ pub proof fn lone_tracks_change_one_way(melt: Film, index: Size, earlier: Size, 
       melt.drawn_size(index, step) == melt.time(step).exact_lone_size(piece.cells.size, side)
     }
 
+    exposure.keeps_order(melt.exposed, earlier, later, count)
     timing.never_turns_back(
       melt.exposed.shown(earlier, count),
       melt.exposed.shown(later, count),

@@ -92,7 +92,17 @@ pub fn frames(
 
   var all = List<Frame>()
   for step in 0..count {
+    invariant all.size == step
+    invariant every at, frame in all {
+      frame.stacks(puppet, exposed.time(at, count, ease))
+        and frame.letters == letters_at(typed, puppet, exposed.time(at, count, ease))
+        and stage.keeps_to_colors(frame.letters, typed)
+        and typed.room.is_size_of(frame.letters)
+        and (exposed.shown(at, count) == 0 or at == count - 1 or frame.is_colored_by(puppet.tracks))
+    }
+
     if exposed.shown(step, count) < step {
+      proof exposure.repeats_the_frame_before(exposed, step, count)
       all.push(all[step - 1])
       continue
     }
