@@ -2,7 +2,7 @@
 import ./exposure { Exposure, Interval }
 import ./film { Film }
 import ./grid { Grid }
-import ./sheet { FrameNumber, Key, Sheet }
+import ./sheet { FrameNumber, Key, Keys, Sheet }
 import ./sides { Both }
 import ./stage { Room }
 import ./timing { FrameCount }
@@ -163,5 +163,58 @@ pub proof fn moves_keep_to_their_colors(shot: Shot, span: Span, number: FrameNum
   require span.keys.from.frame <= number <= span.keys.to.frame
   claim if span.keys.from.figure != span.keys.to.figure {
     stage.keeps_to_colors(shot.frames[number - 1], shot.typed.scene(span.figures(), shot.room))
+  }
+}
+
+// Both are shots of one sheet with these keys, and the other is on ones.
+spec fn Shot.is_reshoot_of(self, ones: Shot, keys: Keys) -> Bool {
+  identical(@typed, ones.typed) and @follows(keys) and ones.follows(keys) and ones.on == 1
+}
+
+// Returns the frame whose drawing is up: the latest that has a key, or is among the frames 1,
+// 1 + on, 1 + 2 * on and so on.
+spec fn Span.latest_drawing(self, number: Int, on: Interval) -> Int {
+  if number == @keys.to.frame { number } else { max(@keys.from.frame, 1 + (number - 1) / on * on) }
+}
+
+// Each drawing is just what its frame shows on ones, and it stays up until the next.
+pub proof fn drawings_stay_up(shot: Shot, ones: Shot, keys: Keys, at: Size, number: FrameNumber) {
+  require shot.is_reshoot_of(ones, keys), at < shot.spans.size
+  require keys[at].frame <= number <= keys[at + 1].frame
+  claim shot.frames[number - 1] == ones.frames[shot.spans[at].latest_drawing(number, shot.on) - 1]
+
+  (span, plain) = (shot.spans[at], ones.spans[at])
+  drawn = span.latest_drawing(number, shot.on)
+  prove shot.room == ones.room
+  prove span.keys.from.frame <= drawn <= number
+  prove span.is_of(shot.typed, shot.room, shot.on) and span.is_in(shot.frames)
+  prove plain.is_of(ones.typed, ones.room, 1) and plain.is_in(ones.frames)
+  if span.action is :move(melt) and plain.action is :move(other) {
+    (step, other_step) = (number - span.keys.from.frame, drawn - span.keys.from.frame)
+    prove melt.exposed.shown(step, melt.frames.size) == other_step
+    prove other.exposed.shown(other_step, other.frames.size) == other_step
+    film.timing_changes_no_drawing(melt, step, other, other_step)
+  } else {
+    stage.stands_in_one_place(
+      shot.frames[number - 1],
+      ones.frames[drawn - 1],
+      shot.typed.figures[span.keys.from.figure].letters,
+      shot.room,
+    )
+  }
+}
+
+// No exposure changes a shot's length, invents a drawing or shows one early.
+pub proof fn exposure_only_repeats(shot: Shot, ones: Shot, keys: Keys, number: FrameNumber) {
+  require shot.is_reshoot_of(ones, keys)
+  claim shot.frames.size == ones.frames.size
+  claim if number <= shot.frames.size {
+    any earlier in 0..number { shot.frames[number - 1] == ones.frames[earlier] }
+  }
+
+  if number <= shot.frames.size {
+    at = keys[1..].find_where(key => key.frame >= number) else 0
+    drawings_stay_up(shot, ones, keys, at, number)
+    prove 1 <= shot.spans[at].latest_drawing(number, shot.on) <= number
   }
 }
