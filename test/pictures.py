@@ -109,13 +109,14 @@ def check(text):
     assert events == [caption for caption in captions if " at " in caption]
 
 
-def check_longest_shot():
+def check_longest_shot(on):
     figures = "color A #ff0000\nfigure left\nA....\nfigure right\n....A\n"
     pathlib.Path("scene").write_text(figures + "key 1 left\nkey 2 left ease-in\nkey 65535 right\n")
-    options = ["-o", "long", "--format", "txt", "--scale", "1", "--fps", "7"]
+    options = ["-o", "long", "--format", "txt", "--scale", "1", "--fps", "7", "--on", str(on)]
     subprocess.run([os.environ["PROGRAM"], "scene", *options], check=True, capture_output=True)
     columns = [frame[0].index("#ff0000") for frame in read_player("long/play.svg", 7)]
-    assert columns == [0] + [round(4 * (step / 65533) ** 2) for step in range(65534)]
+    ones = [0] + [round(4 * (step / 65533) ** 2) for step in range(65534)]
+    assert columns == [ones[index // on * on] for index in range(65534)] + [4]
     assert pathlib.Path("long/frame-65535.txt").read_text() == "....A\n"
 
 
@@ -123,4 +124,5 @@ check((EXAMPLES / "wave.scene").read_text())
 frog = (EXAMPLES / "frog.scene").read_text()
 check(frog)
 check(enlarged(frog, 8))
-check_longest_shot()
+check_longest_shot(on=1)
+check_longest_shot(on=12)
