@@ -13,6 +13,7 @@ With keys, it times a whole shot of holds and eased moves among any number of fi
 |-|-|
 | `-o FOLDER` | Save frame-001.svg and the rest, play.svg, strip.svg and report.txt. Without it, the frames and the report are printed. |
 | `-n N` | The number of frames, counting both figures: 2 to 65,535, and 12 if it's left out. It's refused with keys. |
+| `--on N` | Draw in-betweens on every Nth frame, so `--on 2` shoots on twos: 1 to 12, and 1 if it's left out. |
 | `--format svg`, `ppm` or `txt` | How frames are saved. The strip and play.svg are always SVG. |
 | `--scale N` | Pixels along one side of a saved frame's cell: 1 to 255, and 12 if it's left out. |
 | `--fps N` | Frames a second in play.svg, which loops in a browser and has no scripts: 1 to 60, and 12 if it's left out. |
@@ -79,6 +80,16 @@ a `pair` line to correct a match. Frames are as fine as the figures, so larger o
 The report gives the holds and moves in order. Its frames and events are numbered through the whole
 shot, as they are on the strip, which also names each key's figure.
 
+## On twos
+
+With `--on N`, in-betweens are drawn on every Nth frame, counting from frame 1 through the whole shot.
+On twos that's frames 1, 3, 5 and so on, and on threes it's 1, 4, 7. Each is just what that frame shows
+without `--on`, and it stays up until the next drawing. A key is always drawn on its own frame, even
+between two of those, and so is the last frame of a scene without keys.
+
+A repeated frame has its own number, file, panel and time in play.svg, so the shot is as long as ever.
+The strip and the report mark each event on the drawing that first shows it.
+
 ## What's checked
 
 A *piece* is what moves: a region with whatever is set into it, or its share of that if the region
@@ -91,9 +102,11 @@ scene without keys is one move, from its first figure to its second.
   and in the middle of one stage, with blanks around them. That stage just fits the keyed figures.
 - Every cell of a move's frames has a letter that one of its own two figures has, or is blank. It's
   never blank if both fill the stage.
-- Each frame of a move is exactly as far along as its ease's curve says. With the same stage, colors,
-  figures and pairs, in the same order, frames that are equally far along have the same letters,
-  whatever the ease, length or other keys.
+- Each drawing of a move is exactly as far along as its ease's curve says for the frame that it's
+  drawn on. With the same stage, colors, figures and pairs, in the same order, drawings that are equally
+  far along have the same letters, whatever the ease, length, `--on` or other keys.
+- `--on` never changes the number of frames. Each has the letters that the latest key or Nth frame has
+  without `--on`, so no drawing is invented or shown early. On ones, every frame is its own drawing.
 - A move has each pair that's between its two figures, turned the way that it goes, and no other.
 
 And in each move:
@@ -107,8 +120,8 @@ And in each move:
   That it's under the right move's title is only tested.
 - A piece with a partner is drawn in every frame, with a number of cells between those of its two
   ends. A lone piece goes from whole to nothing, or from nothing to whole, and never turns back.
-- In each frame between the ends, every cell that a piece is drawn in has that piece's letter, unless
-  another piece is drawn there, in front of it. So a color only drops out of a frame by going behind
+- In each in-between, every cell that a piece is drawn in has that piece's letter, unless another
+  piece is drawn there, in front of it. So a color only drops out of a frame by going behind
   something, by shrinking away, or by changing to its partner's. A paired piece may also fill blank
   cells. A lone one shows nowhere else, without exception. That only cracks and the gaps in a full
   stage are filled, and that the region in front is the smaller, is only tested.
@@ -125,8 +138,8 @@ a piece has, and not which. These are only tested:
   figures, it's drawn on or next to each. A piece with too few cells to stretch between its landmarks
   can be further from one.
 - That a lone region never shows more cells than were typed, on generated outlined figures.
-- The frame and place of each mark, which are compared with a slow model on generated scenes, and then
-  with the strip's rings and the report's lines.
+- The frame and place of each mark, with and without `--on`. They're compared with a slow model on
+  generated scenes, and then with the strip's rings and the report's lines.
 - That it never panics, on generated scenes.
 
 How good the in-betweens look was judged by eye.
