@@ -186,13 +186,11 @@ pub proof fn drawings_stay_up(shot: Shot, ones: Shot, keys: Keys, at: Size, numb
   (span, plain) = (shot.spans[at], ones.spans[at])
   drawn = span.latest_drawing(number, shot.on)
   prove shot.room == ones.room
-  prove span.keys.from.frame <= drawn <= number
   prove span.is_of(shot.typed, shot.room, shot.on) and span.is_in(shot.frames)
   prove plain.is_of(ones.typed, ones.room, 1) and plain.is_in(ones.frames)
   if span.action is :move(melt) and plain.action is :move(other) {
     (step, other_step) = (number - span.keys.from.frame, drawn - span.keys.from.frame)
     prove melt.exposed.shown(step, melt.frames.size) == other_step
-    prove other.exposed.shown(other_step, other.frames.size) == other_step
     film.timing_changes_no_drawing(melt, step, other, other_step)
   } else {
     stage.stands_in_one_place(
@@ -215,6 +213,5 @@ pub proof fn exposure_only_repeats(shot: Shot, ones: Shot, keys: Keys, number: F
   if number <= shot.frames.size {
     at = keys[1..].find_where(key => key.frame >= number) else 0
     drawings_stay_up(shot, ones, keys, at, number)
-    prove 1 <= shot.spans[at].latest_drawing(number, shot.on) <= number
   }
 }
