@@ -92,43 +92,50 @@ The strip and the report mark each event on the drawing that first shows it.
 
 ## What's checked
 
-A *piece* is what moves: a region with whatever is set into it, or its share of that if the region
-splits or joins. A lone outline, or a lone region around one with a partner, is a piece without what's
-inside it. Each piece is drawn by itself, and then they're stacked to make the frame.
+A *piece* is what moves: a region with whatever is set into it, as an eye is into a face, or its share
+of that if the region splits or joins. A region with no partner is *lone*. If it's an outline, or is
+around a region that has a partner, its piece leaves out what's inside. Each piece is drawn by itself,
+and then they're stacked to make the frame.
 
-Proved, for every run that finishes, of the shot that the command makes from the scene that it read. A
-scene without keys is one move, from its first figure to its second.
+These are proved for every run that finishes. A scene without keys counts as one move.
 - Every key's frame, and every frame of a hold, has its figure's letters cell for cell, at the bottom
   and in the middle of one stage, with blanks around them. That stage just fits the keyed figures.
 - Every cell of a move's frames has a letter that one of its own two figures has, or is blank. It's
   never blank if both fill the stage.
-- Each drawing of a move is exactly as far along as its ease's curve says for the frame that it's
-  drawn on. With the same stage, colors, figures and pairs, in the same order, drawings that are equally
-  far along have the same letters, whatever the ease, length, `--on` or other keys.
+- Each drawing of a move is made for exactly the fraction of the melt that its ease's curve gives. That
+  the pieces' places and colors, and the sizes of those with partners, follow it is only tested.
+- Timing never changes a drawing. The same fraction gives the same letters, whatever the ease, length,
+  `--on` or other keys, as long as the stage, colors, figures and pairs are the same and in one order.
 - `--on` never changes the number of frames. Each has the letters that the latest key or Nth frame has
-  without `--on`, so no drawing is invented or shown early. On ones, every frame is its own drawing.
+  without `--on`, so no drawing is invented or shown early. With `--on 1`, each frame of a move is
+  its own drawing.
 - A move has each pair that's between its two figures, turned the way that it goes, and no other.
 
 And in each move:
 - The regions are just the groups of touching cells of one letter, and every painted cell is in one.
 - The two regions that hold a `pair`'s cells are partners, and neither gets a partner that wasn't
-  typed. One piece starts with the first cell and ends with the second, and its warp pins the one to
-  the other at every moment. Where that pin goes, and that the drawing follows it, is only tested.
+  typed. One piece starts with the first cell and ends with the second. That the in-betweens carry
+  the one cell to the other is only tested.
 - Every cell of every region is in a piece. A region with partners has a piece for each, and one with
-  none is a lone piece, whole.
+  none is all in one lone piece. That a piece takes in nothing more than what's set into its region
+  is only tested.
 - The report, printed or saved, names every region that has no partner, under the right heading.
   That it's under the right move's title is only tested.
 - A piece with a partner is drawn in every frame, with a number of cells between those of its two
   ends. A lone piece goes from whole to nothing, or from nothing to whole, and never turns back.
-- In each in-between, every cell that a piece is drawn in has that piece's letter, unless another
-  piece is drawn there, in front of it. So a color only drops out of a frame by going behind
-  something, by shrinking away, or by changing to its partner's. A paired piece may also fill blank
-  cells. A lone one shows nowhere else, without exception. That only cracks and the gaps in a full
-  stage are filled, and that the region in front is the smaller, is only tested.
+  These sizes count hidden cells too. So a piece can go out of sight, and an outline with a partner
+  can turn solid as what's inside it leaves.
+- In an in-between, a piece shows wherever it's drawn, unless another is in front of it. So a color only
+  drops out by going behind something, by shrinking away, or by changing to its partner's. That the
+  smaller region is the one in front is only tested.
+- A lone piece shows only where it's drawn. One with a partner may also fill blank cells, and that
+  those are just cracks, or gaps in a full stage, is only tested.
 
-The proofs start after the scene is parsed, and stop at each frame's letters. They say how many cells
-a piece has, and not which. These are only tested:
-- Reading the scene, and printing or saving the letters as text, SVG and PPM.
+The proofs start once the scene and the options are read, and stop at each frame's letters. They say
+how many cells a piece has, and not which. These are only tested:
+- Reading the scene and the options, and putting the figures of a scene without keys on its first and
+  last frames.
+- Printing or saving the letters as text, SVG and PPM, and which files saving replaces or removes.
 - That play.svg has each frame in turn, for its own time. That a browser plays it was checked by hand,
   in Chromium.
 - The automatic matching, including that of the largest regions on a full stage, and the rest of the
