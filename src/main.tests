@@ -72,6 +72,37 @@ test "a shorter run removes the extra frames of its format, and nothing else" wi
   })
 }
 
+test "frames that were drawn by hand stay, and one line says so" with scenarios {
+  with_tool(() => {
+    format = each("svg", "ppm", "txt")
+    drawings = ["1000", "101", "025", "026"].map(number => "out/frame-{number}.{format}")
+    for path in drawings { write_file(path, "drawn by hand") }
+    expect run_command("hop -n 24 -o out --format {format}") == CommandResult {
+      stdout: hop_report,
+      stderr: "melt: kept 4 frames past the shot's end, starting with frame-025.{format}\n",
+    }
+
+    expect drawings.all(path => read_file(path) == "drawn by hand")
+  })
+}
+
+test "a shorter run removes its own leftovers, and keeps the drawing after them" with scenarios {
+  with_tool(() => {
+    drawing = "color B blue\nfigure still\nB\nfigure mine\nB\n"
+    write_file("s.scene", ball(5))
+    write_file("shot/frame-006.txt", drawing)
+    for count in [5, 3] {
+      expect run_command("s.scene -o shot --format txt -n {count}") == CommandResult {
+        stdout: "left into right\n{ball_matched(1, 5)}",
+        stderr: "melt: kept 1 frame past the shot's end, starting with frame-006.txt\n",
+      }
+    }
+
+    expect read_file("shot/frame-006.txt") == drawing
+    expect read_file("shot/frame-004.txt") is none and read_file("shot/frame-005.txt") is none
+  })
+}
+
 test "the scene is never saved over" with scenarios {
   with_tool(() => {
     name = each("report.txt", "strip.svg", "play.svg", "frame-001.txt", "frame-099.txt")
