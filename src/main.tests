@@ -1,5 +1,7 @@
 // These tests run the real main on a simulated machine.
-import server/scenarios { CommandResult, read_file, read_file_bytes, run_command, write_file }
+import server/scenarios {
+  CommandResult, main_host, read_file, read_file_bytes, run_command, write_file,
+}
 
 const hop = """
   color G green body
@@ -100,6 +102,92 @@ test "a shorter run removes its own leftovers, and keeps the drawing after them"
 
     expect read_file("shot/frame-006.txt") == drawing
     expect read_file("shot/frame-004.txt") is none and read_file("shot/frame-005.txt") is none
+  })
+}
+
+type FewFrames = Int where 2 <= it <= 6
+
+// What can happen in a folder. A frame is retouched without changing its size. Those that melt
+// removed are put back just as they were. To scribble is to ruin each file that isn't a frame.
+type Chore =
+  | save(folder.Format, FewFrames)
+  | draw(folder.Format, FewFrames)
+  | retouch(folder.Format, FewFrames)
+  | put_back
+  | scribble
+
+fn frame_path(format: folder.Format, number: Int) -> Text { "out/frame-00{number}.{format.name}" }
+
+fn files_in_out() -> Map<Text, List<u8>> {
+  var files = main_host().edit_disk(disk => disk.files)
+  files.retain((path, _) => path.starts_with("out/"))
+  files
+}
+
+// Saves a shot, and expects that just the untouched leftovers go, and nothing else changes.
+fn check_save(format: folder.Format, count: FewFrames, untouched: Set<Text>) {
+  before = files_in_out()
+  late = List.filled_by(6 - count, at => frame_path(format, count + 1 + at))
+  kept = late.filter(path => before.has(path) and not untouched.has(path))
+  warning = if kept.first() is some(first) {
+    "melt: kept {kept.size.with_noun("frame")} past the shot's end, starting with {first[4..]}\n"
+  } else {
+    ""
+  }
+
+  expect run_command("hop -o out --scale 1 -n {count} --format {format.name}")
+    == CommandResult { stdout: hop_report, stderr: warning }
+
+  written = List.filled_by(count, at => frame_path(format, at + 1))
+  for path, contents in before {
+    if late.has(path) and untouched.has(path) {
+      expect read_file_bytes(path) is none
+    } else if path.contains("frame-") and not written.has(path) {
+      expect read_file_bytes(path) == contents
+    }
+  }
+}
+
+test "saving removes just the frames that melt saved there and nobody has touched" (
+  chores: [Chore; 12],
+) with scenarios {
+  with_tool(() => {
+    var untouched = Set<Text>(), backups = Map<Text, List<u8>>()
+    for chore in chores {
+      match chore {
+        :save(format, count) => {
+          check_save(format, count, untouched)
+          untouched.retain(path => not path.ends_with(format.name))
+          for number in 1..=count {
+            path = frame_path(format, number)
+            untouched.add(path)
+            backups[path] = read_file_bytes(path) else panic("a frame wasn't saved")
+          }
+        }
+        :draw(format, number) => {
+          write_file(frame_path(format, number), "drawn by hand")
+          _ = untouched.swap_remove(frame_path(format, number))
+        }
+        :retouch(format, number) => {
+          var contents = read_file_bytes(frame_path(format, number)) else continue
+          contents[contents.size - 1] = '!'
+          write_file(frame_path(format, number), contents)
+          _ = untouched.swap_remove(frame_path(format, number))
+        }
+        :put_back => for path, backup in backups {
+          if read_file_bytes(path) is none { write_file(path, backup) }
+        }
+        :scribble => {
+          for path, _ in files_in_out() {
+            if not path.contains("frame-") { write_file(path, [0xff, 0, '\n']) }
+          }
+
+          untouched.clear()
+        }
+      }
+    }
+
+    for format in folder.Format.all { check_save(format, 2, untouched) }
   })
 }
 
