@@ -1,7 +1,9 @@
 # Notes
 
 ## Open questions about the spec
-None.
+- Is a copy of a whole folder, with its hidden record, still "that folder"? I took it to be, so a
+  shorter run there removes the untouched leftovers. A record that knew its folder would differ from
+  one folder to the next, against rule 10.
 
 ## Rules that must always hold
 1. Every key's frame, and every frame of a hold, is its figure cell for cell, always in the same
@@ -18,6 +20,7 @@ None.
 9. `--on` invents no drawing and shows none early: each frame is one that the same run without it
    shows, on that frame or an earlier one.
 10. With `--on 1`, everything printed and saved is the same as without `--on`.
+11. Saving never removes a file that melt didn't save there, or that has changed since.
 
 ## Other rules that a user would notice
 - Size and position are compared relative to each figure's painted cells, and color as the eye sees it.
@@ -66,5 +69,8 @@ None.
   colors take some 20 s, and 256 by 256 take over 5 GB. Each move is worked out and kept by itself:
   1,000 between the frog and the prince take 14 s and 200 MB.
 - play.svg gives every frame the same time, the last too. A viewer that can't animate shows the first.
-- The command refuses to save if that would replace or remove the scene file.
+- The command refuses to save if the scene is in the folder under a name that saving uses, which
+  includes that of any frame of the format.
+- A frame has changed if its bytes have, whatever its date. One that's now a link, can't be read, or
+  was saved before melt kept a record, stays. So do those of a run that failed before its last frame.
 - The same scene and options always give the same files.

@@ -18,8 +18,12 @@ With keys, it times a whole shot of holds and eased moves among any number of fi
 | `--scale N` | Pixels along one side of a saved frame's cell: 1 to 255, and 12 if it's left out. |
 | `--fps N` | Frames a second in play.svg, which loops in a browser and has no scripts: 1 to 60, and 12 if it's left out. |
 
-Saving replaces those files, and removes frames of the same format that a longer run left there. The
-exit code is 1 for a mistake in the scene, 2 for a bad option or a scene that can't be read, and 3 if
+Saving replaces those files. It removes a frame past the shot's end only if a longer run saved it there,
+in the same format, and it hasn't changed since. To tell, it keeps a hidden record in the folder, such
+as .melt-svg.sha256. Any other frames of that format past the end stay, and a line on standard error
+counts them and names the first. That isn't a failure.
+
+The exit code is 1 for a mistake in the scene, 2 for a bad option or a scene that can't be read, and 3 if
 the output couldn't be written. A closed pipe, as with `| head`, ends it quietly with 141.
 
 ## A scene

@@ -6,6 +6,7 @@ import ./exposure
 import ./folder
 import ./grid
 import ./pictures
+import ./record
 import ./report
 import ./scene
 import ./sheet
@@ -38,6 +39,10 @@ const default_frames: timing.FrameCount = 12
 
 // The ways that a run can fail. Each one holds the message for the user.
 type Failure = bad_scene(Text) | bad_option(Text) | read_failed(Text) | write_failed(Text)
+
+// A file is only removed just after the record has vouched for it.
+claim before io.remove(removed, _) { last record.Record.vouches_for(path: removed) returned true }
+claim never uses files except [files.read, io.make_folders, io.save, io.save_with, io.remove]
 
 fn read_scene(file: cli.File) -> sheet.Sheet {
   text = io.read_text(file.path()) catch e { fail Failure.read_failed("{e}") }
@@ -81,7 +86,12 @@ fn run(options: Options) {
       }
 
       style = folder.Style { format: options.format, scale: options.scale, fps: options.fps }
-      folder.save(out.path(), style, shot)
+      kept = folder.save(out.path(), style, shot)
+      if kept.first() is some(first) {
+        frames = kept.size.with_noun("frame")
+        io.print_error("melt: kept {frames} past the shot's end, starting with {first}")
+      }
+
       io.with_stdout(add => add(summary))
     } else {
       io.with_stdout(add => {

@@ -1,4 +1,5 @@
 // These tests run the real main on a simulated machine.
+import file_details
 import server/scenarios {
   CommandResult, main_host, read_file, read_file_bytes, run_command, write_file,
 }
@@ -105,6 +106,18 @@ test "a shorter run removes its own leftovers, and keeps the drawing after them"
   })
 }
 
+test "a frame stays if it came from another folder, or can't be read" with scenarios {
+  with_tool(() => {
+    expect run_command("hop -n 4 -o a").exit_code == 0
+    write_file("b/frame-004.svg", read_file("a/frame-004.svg") else panic("a frame wasn't saved"))
+    file_details.chmod("a/frame-004.svg", 0)
+    expect run_command("hop -n 3 -o {each("a", "b")}") == CommandResult {
+      stdout: hop_report,
+      stderr: "melt: kept 1 frame past the shot's end, starting with frame-004.svg\n",
+    }
+  })
+}
+
 type FewFrames = Int where 2 <= it <= 6
 
 // What can happen in a folder. A frame is retouched without changing its size. Those that melt
@@ -193,7 +206,14 @@ test "saving removes just the frames that melt saved there and nobody has touche
 
 test "the scene is never saved over" with scenarios {
   with_tool(() => {
-    name = each("report.txt", "strip.svg", "play.svg", "frame-001.txt", "frame-099.txt")
+    name = each(
+      "report.txt",
+      "strip.svg",
+      "play.svg",
+      "frame-001.txt",
+      "frame-099.txt",
+      ".melt-txt.sha256",
+    )
     write_file(name, hop)
     expect run_command("{name} -o . --format txt") == CommandResult {
       exit_code: 2,
