@@ -408,3 +408,41 @@ test "--on is a whole number from 1 to 12, or nothing is saved" with scenarios {
     expect run_command("--help").stdout.contains("--on N")
   })
 }
+
+// Returns a 4 by 4 box on a floor of 12 cells, with this letter around it and these rows above.
+fn box_on_floor(left: Size, air: Str, above: Str) -> Text {
+  "{above}{"{air.repeat(left)}AAAA{air.repeat(8 - left)} ".repeat(4)}CCCCCCCCCCCC"
+}
+
+// Expects the frames of a move from the first of them to the last, and these automatic matches.
+fn check_move(colors: Str, frames: [Text], matches: Str) {
+  (left, right) = (frames[0].replace(" ", "\n"), frames[frames.size - 1].replace(" ", "\n"))
+  check_printed(
+    "{colors}\nfigure left\n{left}\nfigure right\n{right}\n",
+    "-n {frames.size}",
+    frames.map(frame => frame[..]),
+    "left into right\n\nMatched automatically\n{matches}\n",
+  )
+}
+
+test "a floor stays where it is while a box slides along it" with scenarios {
+  with_tool(() => {
+    frames = List.filled_by(5, step => box_on_floor(2 * step, ".", ""))
+    check_move("color A red box\ncolor C green floor", frames, """
+        box (A at 1,1) -> box (A at 9,1)
+        floor (C at 1,5) -> floor (C at 1,5)
+      """)
+  })
+}
+
+test "a frame keeps its outline while its picture is taken out" with scenarios {
+  with_tool(() => {
+    edge = "KKKKKKK................."
+    rows = ["KYYYYYK.................", "K.....K...YYYYY.........", "K.....K............YYYYY"]
+    frames = rows.map(row => "{edge} {"{row} ".repeat(5)}{edge}")
+    check_move("color K black frame\ncolor Y gold picture", frames, """
+        frame (K at 1,1) -> frame (K at 1,1)
+        picture (Y at 2,2) -> picture (Y at 20,2)
+      """)
+  })
+}
