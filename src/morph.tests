@@ -3,7 +3,7 @@ import ./grid { Point }
 import ./regions
 import ./sketches {
   Paint, SceneSketch, Sketch, enlarged, scene_in, scene_of, scene_of_blocks, scene_of_strokes,
-  scene_with_outline,
+  scene_with_outline, scene_with_scenery,
 }
 
 type FewFrames = Int where 2 <= it <= 7
@@ -387,6 +387,54 @@ test "a region with no partner never shows more cells than were typed" {
       expect shown <= roles.regions.on(side).all[piece.region].cells.size
     }
   }
+}
+
+// Expects the rule for still regions in NOTES.md to hold, and returns how many there are.
+fn check_still_regions(typed: Scene) -> Int {
+  roles = cast.of(typed)
+  puppet = rig.of(typed, roles)
+  all = frames(typed, puppet, 7)
+  marks =
+    typed.landmarks.map(mark => Both.by(side => stage.place(typed, side, mark.cells.on(side))))
+  var count = 0
+  for index, link in roles.links {
+    ends = Both.by(side => roles.regions.on(side).all[link.on(side)])
+    cells = Both.by(side => Set.of(ends.on(side).cells.map(cell => stage.place(typed, side, cell))))
+    if ends.from.letter != ends.to.letter or cells.from != cells.to { continue }
+    if roles.links.count(other => other.from == link.from or other.to == link.to) > 1 { continue }
+    if marks.any(mark => cells.from.has(mark.from) and mark.to != mark.from) { continue }
+
+    count += 1
+    for frame in all {
+      for cell in frame.owners.cells() {
+        top = frame.owners.at(cell)
+        if not cells.from.has(cell) {
+          expect top != index or puppet.backdrop == index
+        } else if top != index {
+          // Only something that's no larger passes in front.
+          track = puppet.tracks[top else panic("a still region has a hole")]
+          expect Side.all.any(side => {
+            track.piece(side) is some(piece) and piece.body_size <= cells.from.size
+          })
+        }
+      }
+    }
+  }
+
+  count
+}
+
+test "scenery keeps its place and shape, whatever moves around it" {
+  batch = each(0..10)
+  counts = List.filled_by(30, at => check_still_regions(scene_with_scenery(30 * batch + at)))
+  expect counts.sum() >= 15
+}
+
+test "what's the same in two sketches stays so" (sketch: Sketch, edits: [(u8, Paint); 4]) {
+  var paints = copy sketch.paints
+  for (at, paint) in edits { paints[Int(at) % paints.size] = paint }
+  edited = Sketch { ..sketch, paints }
+  _ = check_still_regions(SceneSketch { from: sketch, to: edited, picks: [] }.scene())
 }
 
 const frog: [u8] = embed "../examples/frog.scene"

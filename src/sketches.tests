@@ -154,6 +154,39 @@ pub fn scene_with_outline(seed: Int) -> Scene {
   scene_of("{edge} {rows.join(" ")} {edge}", to, "color K black")
 }
 
+// Makes a scene of blocks that share some black scenery: floors, posts and outlines. It may
+// have a white sky, a margin around one figure, and pairs that pin or move any of its cells.
+pub fn scene_with_scenery(seed: Int) -> Scene {
+  var rng = random.new(u64(seed))
+  scenery = List.filled_by(1 + rng.below(2), _ => {
+    (x, y) = (rng.below(9), rng.below(12))
+    grid.bounds([grid.Cell { x, y }, grid.Cell { x: rng.below(12), y: [y, rng.below(12)][x % 2] }])
+  })
+
+  figures = List.filled_by(2, _ => {
+    things = blocks(edit rng)
+    (right, down) = (rng.below(13 - things.width), rng.below(13 - things.height()))
+    Grid.filled_by(12, 12, cell => {
+      if scenery.any(box => box.has(cell) and not box.grown(-1).has(cell)) { return u8('K') }
+      letter = things.get(cell.moved(-right, -down)) else grid.blank
+      if letter == grid.blank and seed % 3 == 0 { 'W' } else { letter }
+    })
+  })
+
+  margin = if seed % 3 == 1 { 1 } else { 0 }
+  var pairs = ""
+  for _ in 0..rng.below(3) {
+    [from, to] = figures.filter_map(letters => rng.choice(painted(letters))) else break
+    goal = if figures[0].at(from) == 'K' and rng.below(3) > 0 { from } else { to }
+    pairs.add("pair {from.x + 1},{from.y + 1} {goal.x + 1 + margin},{goal.y + 1 + margin}\n")
+  }
+
+  dots = ".".repeat(margin)
+  rows = grid.to_text(figures[1]).lines().map(row => "{dots}{row}{dots}")
+  inks = "color K black\ncolor W white"
+  scene_of(grid.to_text(figures[0]), "{dots} {rows.join(" ")}".trim(), "{inks}\n{pairs}")
+}
+
 // No two cells that touch have the same letter.
 fn specks(edit rng: random.Rng) -> Grid<u8> {
   Grid.filled_by(2 + rng.below(11), 2 + rng.below(11), cell => "RGBO"[cell.x % 2 + cell.y % 2 * 2])
