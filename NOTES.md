@@ -21,6 +21,10 @@
    shows, on that frame or an earlier one.
 10. With `--on 1`, everything printed and saved is the same as without `--on`.
 11. Saving never removes a file that melt didn't save there, or that has changed since.
+12. A region that has the same letter and the same cells of the stage in both figures, and is its own
+    only partner, is *still*, unless a pair sends one of its cells elsewhere. It keeps its place and
+    shape in every frame of the move. Other things may pass in front of it, and a full stage's
+    background still shows through gaps.
 
 ## Other rules that a user would notice
 - Size and position are compared relative to each figure's painted cells, and color as the eye sees it.
@@ -44,11 +48,14 @@
 - Where partners differ in color, the new color runs down the whole figure in one wave.
 - Smaller regions are drawn in front of larger ones. A piece can be wholly hidden for some frames and
   come out again, even while it's shrinking away.
+- What's set into a region counts toward its size, for that and for the background, unless it's still.
 - A limb that would swing out of the frame is squashed against its edge. Extra dots give it room.
 - A region with no partner shrinks into, or grows from, the neighbor that it touches most.
 - A piece stays in one part on its way, by a thin strand if need be, and runs one to each of its
   landmarks if it has cells enough. Thin gaps between pieces are filled, unless the figures have a
-  gap there too.
+  gap there too. A still region doesn't fill its side of one.
+- A piece that touches a still region in both figures stays joined to it, as an arm does to a shoulder.
+  But if the place where they touch travels with the piece, it slides freely, as a box does on a floor.
 - If both figures fill the stage, with no blank cell, the largest region that has a partner is taken
   for the background, and shows through any gap.
 - A split is marked on the first frame from which the pieces never again touch in one color, and a join

@@ -60,6 +60,11 @@ A *region* is cells of one letter that touch at a side or a corner. Those that a
 matched by color, size and position. The report names each by its first cell, which you can copy into
 a `pair` line to correct a match. Frames are as fine as the figures, so larger ones melt more smoothly.
 
+A region is *still* if it has the same letter and the same cells of the stage in both figures, it's its
+own only partner, and no pair sends one of its cells elsewhere. It then keeps its place and shape, though
+other things may pass in front of it. Scenery that differs by even one cell melts like anything else, and
+may be dragged by what touches it.
+
 ## A shot
 
     key 1 frog
@@ -128,7 +133,7 @@ And in each move:
 - A piece with a partner is drawn in every frame, with a number of cells between those of its two
   ends. A lone piece goes from whole to nothing, or from nothing to whole, and never turns back.
   These sizes count hidden cells too. So a piece can go out of sight, and an outline with a partner
-  can turn solid as what's inside it leaves.
+  that isn't still can turn solid as what's inside it leaves.
 - In an in-between, a piece shows wherever it's drawn, unless another is in front of it. So a color only
   drops out by going behind something, by shrinking away, or by changing to its partner's. That the
   smaller region is the one in front is only tested.

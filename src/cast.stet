@@ -106,6 +106,19 @@ pub fn Cast.landmarks_of(self, link: Link, landmarks: [Landmark]) -> List<Landma
   landmarks.filter(landmark => is_link_of(link, landmark, @regions))
 }
 
+// A region is still if it has the same letter and cells of the stage in both figures, it's its own
+// only partner, and no pair sends one of its cells elsewhere.
+pub fn Cast.is_still(self, link: Link, typed: Scene) -> Bool {
+  from = @regions.from.all[link.from]
+  to = @regions.to.all[link.to]
+  from.letter == to.letter
+    and from.cells.size == to.cells.size
+    and from.cells.all(cell => @regions.to.owner(stage.same_place(typed, cell)) == link.to)
+    and @links.all(other => (other.from == link.from) == (other.to == link.to))
+    and @landmarks_of(link, typed.landmarks)
+      .all(landmark => stage.same_place(typed, landmark.cells.from) == landmark.cells.to)
+}
+
 // Lists the regions that have no partner.
 pub fn Cast.loners(self, side: Side) -> List<Size> {
   matching.unlinked(@regions.on(side).all.size, @links, side)

@@ -151,8 +151,10 @@ fn draw(puppet: Rig, time: Time) -> Frame {
   prove bulks == puppet.tracks.map(track => exact_bulk(track, time))
   stacked = layers.stack(pieces, bulks, puppet.area)
   closed = cracks.close(stacked, (index, cell) => {
-    // A lone piece fills no cracks, or it would grow while it should be shrinking.
+    // A lone piece fills no cracks, or it would grow while it should be shrinking. Nor does a still
+    // one, which keeps its shape.
     puppet.tracks[index] is :paired(_, _)
+      and not puppet.tracks[index].is_still()
       and puppet.outlines is some(outlines)
       and blend(outlines, poses[index], cell, time) < 0.0
   })
@@ -192,6 +194,7 @@ fn shape(track: Track, place: Pose, area: Bounds, time: Time) -> List<Cell> {
   claim has_size_of(result, track, time)
 
   match track {
+    :paired(ends, _) if track.is_still() => ends.from.cells
     :paired(ends, _) => {
       size = time.paired_size(Both.by(side => ends.on(side).cells.size))
       fields = Both.by(side => ends.on(side).distances)

@@ -52,11 +52,12 @@ pub fn of(typed: Scene, roles: Cast) -> Rig {
 
   all = tracks.of(typed, roles)
   touching = Both.by(side => contacts.find(all, side))
+  joined = List.filled_by(all.size, index => joints_of(index, all, touching))
   var motions = Map<Size, Motion>()
-  for index in hanging_order(all, touching) {
+  for index in hanging_order(all, touching, joined) {
     motions[index] = match all[index] {
       :paired(ends, landmarks) => {
-        shared = joints_of(index, touching)
+        shared: [(Size, Both<Point>)] = if all[index].is_still() { [] } else { joined[index] }
         joints =
           shared.map(((other, points)) => Joint { ends: points, is_hinge: motions.has(other) })
         :warps(warp.between(ends, landmarks, joints), shared.filter(joint => motions.has(joint.0)))
@@ -88,37 +89,57 @@ fn outlines_of(all: [Track]) -> Both<Field>? {
   Both.by(side => field.of(cells.on(side)))
 }
 
-// Lists the tracks that touch this one in both figures, and where they do.
-fn joints_of(index: Size, touching: Contacts) -> List<(Size, Both<Point>)> {
+// Lists the tracks that touch this one in both figures, and where they do, unless one of the two
+// only slides along the other.
+fn joints_of(index: Size, all: [Track], touching: Contacts) -> List<(Size, Both<Point>)> {
   touching.from[index].filter_map((other, from) => {
     to = try touching.to[index].get(other)
-    (other, Both { from: from.point, to: to.point })
+    points = Both { from: from.point, to: to.point }
+    if slides(all[index], all[other], points) or slides(all[other], all[index], points) {
+      return none
+    }
+
+    (other, points)
   })
 }
 
-// Starts with the largest piece, and goes on to the largest that touches one that's been listed.
-// Pieces with a partner come first, since those without may not be there to hang from.
-fn hanging_order(all: [Track], touching: Contacts) -> List<Size> {
+// Whether a piece slides along a still one, as a box does along a floor. The place where they touch
+// then travels with it, while an arm's stays at its shoulder.
+fn slides(mover: Track, ground: Track, contact: Both<Point>) -> Bool {
+  :paired(ends, _) = mover else return false
+  shift = contact.to - contact.from
+  travel = ends.to.center - ends.from.center
+  ground.is_still() and (shift - travel).length() < shift.length()
+}
+
+// Starts with the still pieces, and goes on to the largest that's joined to one that's been listed,
+// or else the largest of all. Pieces with a partner come first, since those without may not be
+// there to hang from.
+fn hanging_order(
+  all: [Track],
+  touching: Contacts,
+  joined: [List<(Size, Both<Point>)>],
+) -> List<Size> {
   ranks = all.map(track => match track {
+    :paired(_, _) if track.is_still() => (false, Int.min_value())
     :paired(ends, _) => (false, -ends.from.cells.size - ends.to.cells.size)
     :lone(_, piece) => (true, -piece.cells.size)
   })
 
   var waiting = Heap<(Bool, Bool, Int, Size)>(), order = Set<Size>()
   for index, (is_lone, rank) in ranks {
-    waiting.push((is_lone, true, rank, index), (a, b) => a < b)
+    waiting.push((is_lone, not all[index].is_still(), rank, index), (a, b) => a < b)
   }
 
   while waiting.pop((a, b) => a < b) is some((_, _, _, index)) {
     if order.has(index) { continue }
     order.add(index)
-    for side in Side.all {
-      for other, _ in touching.on(side)[index] {
-        (is_lone, rank) = ranks[other]
-        if is_lone or touching.on(side.other())[index].has(other) {
-          waiting.push((is_lone, false, rank, other), (a, b) => a < b)
-        }
-      }
+    loners = Side.all
+      .flat_map(side => touching.on(side)[index].keys())
+      .filter(other => all[other] is :lone(_, _))
+    for other in joined[index].map(joint => joint.0) + loners {
+      (is_lone, rank) = ranks[other]
+      waiting.push((is_lone, false, rank, other), (a, b) => a < b)
     }
   }
 

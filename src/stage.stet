@@ -59,6 +59,12 @@ pub fn place(typed: Scene, side: Side, cell: Cell) -> Cell {
   cell.moved(offset.x, offset.y)
 }
 
+// Returns the cell of the second figure that stands where this cell of the first does.
+pub fn same_place(typed: Scene, cell: Cell) -> Cell {
+  offset = corner(typed, :to)
+  place(typed, :from, cell).moved(-offset.x, -offset.y)
+}
+
 // The figure is there cell for cell, at the bottom and in the middle, and all else is blank.
 pub spec fn shows(frame: Grid<u8>, figure: Grid<u8>) -> Bool {
   left = (frame.width - figure.width) / 2

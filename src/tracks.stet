@@ -19,6 +19,7 @@ pub data Piece {
   radius: F64,
   distances: Field,
   body_size: Size,  // of the whole region
+  is_still: Bool,
 }
 
 pub type Track = paired(ends: Both<Piece>, landmarks: List<Both<Cell>>) | lone(Side, Piece)
@@ -39,6 +40,8 @@ pub fn Track.letter(self, side: Side) -> u8 {
 }
 
 pub fn Track.changes_color(self) -> Bool { @letter(:from) != @letter(:to) }
+
+pub fn Track.is_still(self) -> Bool { self is :paired(ends, _) and ends.from.is_still }
 
 pub spec fn have_letters_of(tracks: [Track], typed: Scene) -> Bool {
   every track in tracks {
@@ -225,8 +228,9 @@ fn lone_cells(found: Regions, region: Size, loners: Set<Size>) -> List<Cell> {
   if goes_as_one and body.size <= 2 * own.size { body } else { own }
 }
 
-// A region with all that's set into it.
-data Body { region: Size, letter: u8, cells: List<Cell> }
+// A region with all that's set into it. A still region has just its own cells, since it keeps its
+// shape whatever leaves it.
+data Body { region: Size, letter: u8, cells: List<Cell>, is_still: Bool }
 
 spec fn are_bodies(bodies: [Body], typed: Scene, roles: Cast, side: Side) -> Bool {
   all = roles.regions.on(side).all
@@ -241,10 +245,16 @@ fn bodies_on_stage(typed: Scene, roles: Cast, side: Side) -> List<Body> {
   claim are_bodies(result, typed, roles, side)
 
   found = roles.regions.on(side)
-  List.filled_by(found.all.size, region => Body {
-    region,
-    letter: found.all[region].letter,
-    cells: found.body(region).map(cell => stage.place(typed, side, cell)),
+  still = Set.of(roles.links.filter(link => roles.is_still(link, typed)).map(link => link.on(side)))
+  List.filled_by(found.all.size, region => {
+    is_still = still.has(region)
+    cells = if is_still { found.all[region].cells } else { found.body(region) }
+    Body {
+      region,
+      letter: found.all[region].letter,
+      cells: cells.map(cell => stage.place(typed, side, cell)),
+      is_still,
+    }
   })
 }
 
@@ -262,6 +272,7 @@ fn Body.piece(self, cells: [Cell]) -> Piece {
     radius: grid.radius(cells),
     distances: field.of(cells),
     body_size: @cells.size,
+    is_still: @is_still,
   }
 }
 
