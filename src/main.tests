@@ -446,3 +446,14 @@ test "a frame keeps its outline while its picture is taken out" with scenarios {
       """)
   })
 }
+
+test "a box slides along a floor under a painted sky too" with scenarios {
+  with_tool(() => {
+    frames = List.filled_by(5, step => box_on_floor(2 * step, "B", "BBBBBBBBBBBB ".repeat(2)))
+    check_move("color A red box\ncolor B skyblue sky\ncolor C green floor", frames, """
+        sky (B at 1,1) -> sky (B at 1,1)
+        box (A at 1,3) -> box (A at 9,3)
+        floor (C at 1,7) -> floor (C at 1,7)
+      """)
+  })
+}
