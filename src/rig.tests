@@ -19,17 +19,37 @@ test "a hand stays on an arm that swings from its shoulder" {
   expect holds_together(out, up)
 }
 
+// Expects a move from the first drawing to the last to give just these. Spaces separate their rows.
+fn check_drawings(drawings: [Text]) {
+  typed = scene_of(drawings[0], drawings[drawings.size - 1])
+  frames = morph.frames(typed, of(typed, cast.of(typed)), timing.FrameCount(drawings.size))
+  expect frames.map(frame => grid.to_text(frame.letters).lines().join(" ")) == drawings
+}
+
 test "a box slides along a floor unchanged, even from over its end" {
   (width, height) = each((1, 1), (4, 1), (4, 4), (2, 6))
   (start, floor) = (each(0, 3), each("...GGGGGGGGGGGGGG", "GGGGGGGGGGGGGGGGG GGGGGGGGGGGGGGGGG"))
-  drawings = List.filled_by(5, step => {
+  check_drawings(List.filled_by(5, step => {
     row = "{".".repeat(start + 2 * step)}{"R".repeat(width)}".pad_end(17, '.')
     "{"{row} ".repeat(height)}{floor}"
-  })
+  }))
+}
 
-  typed = scene_of(drawings[0], drawings[4])
-  frames = morph.frames(typed, of(typed, cast.of(typed)), 5)
-  expect frames.map(frame => grid.to_text(frame.letters).lines().join(" ")) == drawings
+test "a shape crosses a painted sky unchanged, from any edge and with or without a floor" {
+  shape = each(["R"][..], ["RRRR"][..], ["RRR", "RRR", "RRR"][..], ["R..", "R..", "RRR"][..])
+  letters = grid.of_rows(shape)
+  (right, down) = each((2, 0), (1, 0), (0, 1), (2, 1), (-1, 1))
+  left = if right < 0 { 14 - letters.width } else { each(0, 1) }
+  top = if down == 0 { each(0, 8 - shape.size) } else { 4 - shape.size }
+  floor = each("", " GGGGGGGGGGGGGG")
+  check_drawings(List.filled_by(5, step => {
+    sky = grid.Grid.filled_by(14, 8, cell => {
+      is_in = letters.get(cell.moved(-left - right * step, -top - down * step)) == 'R'
+      if is_in { u8('R') } else { 'B' }
+    })
+
+    grid.to_text(sky).lines().join(" ") + floor
+  }))
 }
 
 test "a crown grows from a head that's moving, and sinks into one" {
