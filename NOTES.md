@@ -53,11 +53,12 @@
 - A region with no partner shrinks into, or grows from, the neighbor that it touches most.
 - A piece stays in one part on its way, by a thin strand if need be, and runs one to each of its
   landmarks if it has cells enough. Thin gaps between pieces are filled, unless the figures have a
-  gap there too. A still region doesn't fill its side of one.
+  gap there too. A still region doesn't fill its side of one. Nor is a gap filled between a piece and
+  the background, or a still region that nothing is joined to.
 - A piece that touches a still region in both figures stays joined to it, as an arm does to a shoulder.
   But if the place where they touch travels with the piece, it slides freely, as a box does on a floor.
 - If both figures fill the stage, with no blank cell, the largest region that has a partner is taken
-  for the background, and shows through any gap.
+  for the background, and shows through any gap. Things cross it as they would a blank stage.
 - A split is marked on the first frame from which the pieces never again touch in one color, and a join
   on the first where they do. Unrelated pieces that only pass over each other get no mark, and nor do
   separate regions that touch and then part.

@@ -19,7 +19,7 @@ type Motion =
 pub type Rig {
   pub readonly tracks: List<Track>,
   pub readonly area: Bounds,
-  pub readonly outlines: Both<Field>?,  // of the whole figures, unless one is all blank
+  pub readonly outlines: Both<Field>?,  // of the figures without scenery, unless one is empty
   pub readonly backdrop: Size?,  // the track that shows through gaps, if the figures have no blank
   motions: Map<Size, Motion>,
 }
@@ -43,6 +43,9 @@ pub spec fn Rig.has_colors_of(self, typed: Scene) -> Bool {
 
 type Contacts = Both<List<Map<Size, Contact>>>
 
+// The other tracks that one is joined to, and where they touch it in each figure.
+type Joints = List<(Size, Both<Point>)>
+
 pub fn of(typed: Scene, roles: Cast) -> Rig {
   proved require roles.has_letters_of(typed) and roles.is_of(typed)
   proved require stage.has_blank(typed) or roles.links.size > 0
@@ -51,13 +54,15 @@ pub fn of(typed: Scene, roles: Cast) -> Rig {
   claim every side: Side { tracks.leave_none_out(result.tracks, roles, typed, side) }
 
   all = tracks.of(typed, roles)
+  prove if roles.links.size > 0 { all[0] is :paired(_, _) }
+  backdrop = if stage.has_blank(typed) { none } else { some(backdrop_of(all)) }
   touching = Both.by(side => contacts.find(all, side))
-  joined = List.filled_by(all.size, index => joints_of(index, all, touching))
+  joined = List.filled_by(all.size, index => joints_of(index, all, touching, backdrop))
   var motions = Map<Size, Motion>()
   for index in hanging_order(all, touching, joined) {
     motions[index] = match all[index] {
       :paired(ends, landmarks) => {
-        shared: [(Size, Both<Point>)] = if all[index].is_still() { [] } else { joined[index] }
+        shared: Joints = if all[index].is_still() { [] } else { joined[index] }
         joints =
           shared.map(((other, points)) => Joint { ends: points, is_hinge: motions.has(other) })
         :warps(warp.between(ends, landmarks, joints), shared.filter(joint => motions.has(joint.0)))
@@ -66,13 +71,12 @@ pub fn of(typed: Scene, roles: Cast) -> Rig {
     }
   }
 
-  prove if roles.links.size > 0 { all[0] is :paired(_, _) }
-  backdrop = if stage.has_blank(typed) { none } else { some(backdrop_of(all)) }
-  Rig { tracks: all, area: stage.area(typed), outlines: outlines_of(all), backdrop, motions }
+  outlines = outlines_of(all, joined, backdrop)
+  Rig { tracks: all, area: stage.area(typed), outlines, backdrop, motions }
 }
 
 // Figures that fill the stage have their background painted in. It's taken to be the largest track
-// that has a partner.
+// that has a partner. Like a blank stage, it's joined to nothing.
 fn backdrop_of(all: [Track]) -> Size {
   proved require any track in all { track is :paired(_, _) }
   claim result < all.size and all[result] is :paired(_, _)
@@ -83,16 +87,25 @@ fn backdrop_of(all: [Track]) -> Size {
   }) else panic("a stage with no blank has no tracks")
 }
 
-fn outlines_of(all: [Track]) -> Both<Field>? {
-  cells = Both.by(side => all.flat_map(track => track.piece(side)?.cells else []))
+// Scenery is left out, since the gap between it and a figure is no crack, even as they meet or
+// part.
+fn outlines_of(all: [Track], joined: [Joints], backdrop: Size?) -> Both<Field>? {
+  figure = List.filled_by(all.size, index => index).filter(index => {
+    is_scenery = index == backdrop or (all[index].is_still() and joined[index].is_empty())
+    not is_scenery
+  })
+
+  cells = Both.by(side => figure.flat_map(index => all[index].piece(side)?.cells else []))
   if cells.from.is_empty() or cells.to.is_empty() { return none }
   Both.by(side => field.of(cells.on(side)))
 }
 
 // Lists the tracks that touch this one in both figures, and where they do, unless one of the two
 // only slides along the other.
-fn joints_of(index: Size, all: [Track], touching: Contacts) -> List<(Size, Both<Point>)> {
+fn joints_of(index: Size, all: [Track], touching: Contacts, backdrop: Size?) -> Joints {
   touching.from[index].filter_map((other, from) => {
+    if index == backdrop or other == backdrop { return none }
+
     to = try touching.to[index].get(other)
     points = Both { from: from.point, to: to.point }
     if slides(all[index], all[other], points) or slides(all[other], all[index], points) {
@@ -115,11 +128,7 @@ fn slides(mover: Track, ground: Track, contact: Both<Point>) -> Bool {
 // Starts with the still pieces, and goes on to the largest that's joined to one that's been listed,
 // or else the largest of all. Pieces with a partner come first, since those without may not be
 // there to hang from.
-fn hanging_order(
-  all: [Track],
-  touching: Contacts,
-  joined: [List<(Size, Both<Point>)>],
-) -> List<Size> {
+fn hanging_order(all: [Track], touching: Contacts, joined: [Joints]) -> List<Size> {
   ranks = all.map(track => match track {
     :paired(_, _) if track.is_still() => (false, Int.min_value())
     :paired(ends, _) => (false, -ends.from.cells.size - ends.to.cells.size)
