@@ -177,6 +177,29 @@ test "an outline with no partner doesn't swell as what's inside it leaves" {
   expect sizes.max() == sizes[0]
 }
 
+// Returns a gold box of this size, with a black outline that's this thick.
+fn outlined(width: Size, height: Size, thickness: Int = 1) -> Grid<u8> {
+  Grid.filled_by(width, height, cell => {
+    depth = min(min(cell.x, width - 1 - cell.x), min(cell.y, height - 1 - cell.y))
+    if depth < thickness { u8('K') } else { 'Y' }
+  })
+}
+
+fn outline_frames(from: Grid<u8>, to: Grid<u8>, count: FrameCount) -> List<Grid<u8>> {
+  letters_of(scene_of(grid.to_text(from), grid.to_text(to), "color K black\ncolor Y gold"), count)
+}
+
+test "a one-cell gap in an outline leaves the box as it is, wherever it opens or closes" {
+  shut = outlined(12, 12)
+  var open = copy shut
+  open.set(shut.cells().filter(cell => shut.at(cell) == 'K')[each(0..44)], blank)
+  (from, to) = each((shut, open), (open, shut))
+  for frame in outline_frames(from, to, 12) {
+    expect shut.cells().all(cell => (frame.at(cell) == 'Y') == (shut.at(cell) == 'Y'))
+    expect shut.cells().count(cell => frame.at(cell) != from.at(cell)) <= 4
+  }
+}
+
 test "a region that splits is cut into pieces, which each go their own way" {
   expect film(3, "....GGGGGG....", "GGGG........GG")[1] == "..GGGG....GG.."
   expect film(3, "GGGG........GG", "....GGGGGG....")[1] == "..GGGG....GG.."
