@@ -1,3 +1,4 @@
+import random
 import ./cast
 import ./grid { Point }
 import ./regions
@@ -198,6 +199,51 @@ test "a one-cell gap in an outline leaves the box as it is, wherever it opens or
     expect shut.cells().all(cell => (frame.at(cell) == 'Y') == (shut.at(cell) == 'Y'))
     expect shut.cells().count(cell => frame.at(cell) != from.at(cell)) <= 4
   }
+}
+
+test "an outline's gaps never flood its fill or bare it, at any size, still or sliding" {
+  var rng = random.new(u64(each(0..150)))
+  thickness = 1 + rng.below(2)
+  shut = outlined(10 + rng.below(9), 10 + rng.below(9), thickness)
+  var open = copy shut
+  for _ in 0..1 + rng.below(3) {
+    // A gap runs through the outline, from one of the four sides.
+    (x, y) = (2 + rng.below(shut.width - 4), 2 + rng.below(shut.height() - 4))
+    side = rng.below(4)
+    for depth in 0..thickness {
+      (far_x, far_y) = (shut.width - 1 - depth, shut.height() - 1 - depth)
+      (column, row) = [(depth, y), (far_x, y), (x, depth), (x, far_y)][side]
+      open.set(Cell { x: column, y: row }, blank)
+    }
+  }
+
+  (from, to) = each((shut, open), (open, shut))
+  speed = rng.below(3)
+  for step, frame in outline_frames(shifted(from, 0), shifted(to, 6 * speed), 7) {
+    box = shifted(shut, step * speed)
+    for letter in "YK".bytes {
+      typed = box.cells().filter(cell => box.at(cell) == letter)
+      expect 4 * typed.count(cell => frame.at(cell) == letter) >= 3 * typed.size
+    }
+  }
+}
+
+// Puts a figure this far from the left of a wider one.
+fn shifted(figure: Grid<u8>, left: Int) -> Grid<u8> {
+  Grid.filled_by(32, figure.height(), cell => figure.get(cell.moved(-left, 0)) else blank)
+}
+
+test "outlines and fills that gain gaps still start and end at their figures" (
+  edits: [(u8, Paint); 5],
+) {
+  rings = Grid.filled_by(9, 9, cell => "RGBR."[max((cell.x - 4).abs(), (cell.y - 4).abs())])
+  var torn = copy rings
+  for (at, paint) in edits { torn.set(rings.cells()[Int(at) % 81], paint.letter[0]) }
+  (from, to) = each((rings, torn), (torn, rings))
+  typed = scene_of(grid.to_text(from), grid.to_text(to))
+  puppet = rig.of(typed, cast.of(typed))
+  expect draw(puppet, Time { step: 0, steps: 1 }).letters == from
+  expect draw(puppet, Time { step: 1, steps: 1 }).letters == to
 }
 
 test "a region that splits is cut into pieces, which each go their own way" {
