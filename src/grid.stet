@@ -175,6 +175,7 @@ pub fn Bounds.grown(self, margin: Int) -> Bounds {
 
 pub fn Bounds.width(self) -> Int { @high.x - @low.x + 1 }
 pub fn Bounds.height(self) -> Int { @high.y - @low.y + 1 }
+pub fn Bounds.area(self) -> Int { @width() * @height() }
 
 // Returns how far across and down the rectangle a point is, from 0 to 1.
 pub fn Bounds.relative(self, point: Point) -> Point {

@@ -1,5 +1,6 @@
 // Turns matched regions into the pieces that move: one track for each link, and one for each region
 // that has no partner. From here on, cells are the stage's.
+import ./bodies as body_cells
 import ./cast { Cast }
 import ./divide { Stake, divide }
 import ./field { Field }
@@ -118,7 +119,8 @@ pub fn of(typed: Scene, roles: Cast) -> List<Track> {
   claim play(result, roles, typed)
   claim every side: Side { leave_none_out(result, roles, typed, side) }
 
-  bodies = Both.by(side => bodies_on_stage(typed, roles, side))
+  cells = body_cells.of(roles)
+  bodies = Both.by(side => bodies_on_stage(typed, roles, cells.on(side), side))
   paired_tracks(typed, roles, bodies)
     + lone_tracks(typed, roles, bodies.from, :from)
     + lone_tracks(typed, roles, bodies.to, :to)
@@ -241,14 +243,14 @@ spec fn are_bodies(bodies: [Body], typed: Scene, roles: Cast, side: Side) -> Boo
   }
 }
 
-fn bodies_on_stage(typed: Scene, roles: Cast, side: Side) -> List<Body> {
+fn bodies_on_stage(typed: Scene, roles: Cast, whole: [List<Cell>], side: Side) -> List<Body> {
   claim are_bodies(result, typed, roles, side)
 
   found = roles.regions.on(side)
   still = Set.of(roles.links.filter(link => roles.is_still(link, typed)).map(link => link.on(side)))
   List.filled_by(found.all.size, region => {
     is_still = still.has(region)
-    cells = if is_still { found.all[region].cells } else { found.body(region) }
+    cells = if is_still { found.all[region].cells } else { whole[region] }
     Body {
       region,
       letter: found.all[region].letter,
