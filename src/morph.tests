@@ -515,3 +515,14 @@ test "every part of the frog that has a partner can be seen in every frame" {
     for index in 0..roles.links.size { expect frame.owners.rows.any(row => row.has(index)) }
   }
 }
+
+test "the frog's tongue touches its head for as long as it shows, and so does the crown" {
+  typed = scene_in(frog.utf8_lossy())
+  for letters in letters_of(typed, each(12, 24, 301)) {
+    for lone in "PY".bytes {
+      cells = letters.cells().filter(cell => letters.at(cell) == lone)
+      around = cells.flat_map(cell => cell.neighbors().filter_map(next => letters.get(next)))
+      expect cells.is_empty() or around.any(letter => "GSH".has(letter))
+    }
+  }
+}
