@@ -48,9 +48,9 @@
 - Where partners differ in color, the new color runs down the whole figure in one wave.
 - Smaller regions are drawn in front of larger ones. A piece can be wholly hidden for some frames and
   come out again, even while it's shrinking away.
-- A region that's set into another in one figure is taken to be in the other too, despite a gap, if
-  it's mostly within that one's bounds. So a fill keeps its outline behind it. But an outline that gaps
-  cut into strokes, each smaller than the fill, moves as a line, and may wobble over the fill's edge.
+- An outline whose fill is a quarter of it or more stays behind that fill when a gap opens, if the fill
+  is still mostly within its bounds. But one that gaps cut into strokes, each smaller than the fill,
+  moves as a line, and may wobble over the fill's edge.
 - What's set into a region counts toward its size, for that and for the background, unless it's still.
 - A limb that would swing out of the frame is squashed against its edge. Extra dots give it room.
 - A region with no partner shrinks into, or grows from, the neighbor that it touches most.

@@ -2,17 +2,22 @@
 // behind its fill, so a gap in one figure mustn't leave a solid shape to melt into a thin line.
 import ./cast { Cast }
 import ./grid { Bounds, Cell }
-import ./regions { Regions }
 import ./sides { Both, Side }
 
-// A region in its own figure: its body as that's typed, the others that are set into it, and its
-// partners in the other figure.
-data Host { box: Bounds, body: List<Cell>, insets: Set<Size>, partners: List<Size> }
+// A region in its own figure, with the others that are set into it as it's typed, and its partners
+// in the other figure.
+data Host {
+  cells: List<Cell>,
+  box: Bounds,
+  body: List<Cell>,
+  insets: Set<Size>,
+  partners: List<Size>,
+}
 
 // Returns the cells of each region's body, in its own figure.
 pub fn of(roles: Cast) -> Both<List<List<Cell>>> {
   hosts = Both.by(side => hosts_of(roles, side))
-  Both.by(side => on_side(roles.regions.on(side), hosts.on(side), hosts.on(side.other())))
+  Both.by(side => on_side(hosts.on(side), hosts.on(side.other())))
 }
 
 fn hosts_of(roles: Cast, side: Side) -> List<Host> {
@@ -20,6 +25,7 @@ fn hosts_of(roles: Cast, side: Side) -> List<Host> {
   var hosts = List.filled_by(found.all.size, region => {
     body = found.body(region)
     Host {
+      cells: found.all[region].cells,
       box: grid.bounds(found.all[region].cells),
       insets: Set.of(body.filter_map(cell => found.owner(cell)).filter(owner => owner != region)),
       body,
@@ -31,21 +37,20 @@ fn hosts_of(roles: Cast, side: Side) -> List<Host> {
   hosts
 }
 
-fn on_side(found: Regions, here: [Host], there: [Host]) -> List<List<Cell>> {
+fn on_side(here: [Host], there: [Host]) -> List<List<Cell>> {
   var bodies = here.map(host => host.body)
 
   // A body takes in all of each body that's inside it. So it's larger, and is drawn behind them.
-  for region in List
-      .filled_by(here.size, region => region)
-      .sorted_by(region => here[region].box.area()) {
+  indexes = List.filled_by(here.size, index => index)
+  for region in indexes.sorted_by(index => here[index].box.area()) {
     host = here[region]
     if is_cut_up(host, here, there) {
-      bodies[region] = found.all[region].cells
+      bodies[region] = host.cells
       continue
     }
 
     grown = host.insets.keys().filter(inset => bodies[inset].size > here[inset].body.size)
-    added = behind_gaps(host, found, here, there) + grown
+    added = behind_gaps(host, here, there) + grown
     if added.is_empty() { continue }
 
     inside = Set.of(host.body + added.flat_map(inner => bodies[inner]))
@@ -66,15 +71,21 @@ fn is_cut_up(host: Host, here: [Host], there: [Host]) -> Bool {
   host.insets.any(fill => here[fill].body.size > longest and not here[fill].partners.is_empty())
 }
 
-// Lists the regions that would be set into this one but for a gap: they're set into its partner in
-// the other figure, and here they're still mostly within its bounds.
-fn behind_gaps(host: Host, found: Regions, here: [Host], there: [Host]) -> List<Size> {
-  whole = host.partners.filter(partner => not is_cut_up(there[partner], there, here))
-  insets = whole.flat_map(partner => there[partner].insets.keys())
-  Set.of(insets.flat_map(inset => there[inset].partners)).keys().filter(inner => {
-    cells = found.all[inner].cells
+// Lists the regions that would be set into this one but for a gap: they fill its partner in the
+// other figure, and here they're still mostly within its bounds.
+fn behind_gaps(host: Host, here: [Host], there: [Host]) -> List<Size> {
+  outlines = host.partners.filter(partner => {
+    there[partner].is_outline() and not is_cut_up(there[partner], there, here)
+  })
+
+  fills = outlines.flat_map(outline => there[outline].insets.keys())
+  Set.of(fills.flat_map(fill => there[fill].partners)).keys().filter(inner => {
+    cells = here[inner].cells
     not host.insets.has(inner)
       and here[inner].box.area() < host.box.area()
       and 2 * cells.count(cell => host.box.grown(-1).has(cell)) > cells.size
   })
 }
+
+// A quarter or more of an outline's body is its fill. A face's eyes and mouth come to less.
+fn Host.is_outline(self) -> Bool { 4 * @cells.size <= 3 * @body.size }

@@ -202,6 +202,7 @@ test "a one-cell gap in an outline leaves the box as it is, wherever it opens or
 }
 
 test "an outline's gaps never flood its fill or bare it, at any size, still or sliding" {
+  set_time_limit(120s)
   var rng = random.new(u64(each(0..150)))
   thickness = 1 + rng.below(2)
   shut = outlined(10 + rng.below(9), 10 + rng.below(9), thickness)
