@@ -4,7 +4,7 @@ import ./grid { Point }
 import ./regions
 import ./sketches {
   Paint, SceneSketch, Sketch, enlarged, scene_in, scene_of, scene_of_blocks, scene_of_strokes,
-  scene_with_outline, scene_with_scenery,
+  scene_with_outline, scene_with_scenery, scene_with_tail,
 }
 
 type FewFrames = Int where 2 <= it <= 7
@@ -517,13 +517,37 @@ test "every part of the frog that has a partner can be seen in every frame" {
   }
 }
 
+// Whether a letter touches one of some others, if it shows at all.
+fn stays_on(letters: Grid<u8>, lone: u8, hosts: Str) -> Bool {
+  cells = letters.cells().filter(cell => letters.at(cell) == lone)
+  around = cells.flat_map(cell => cell.neighbors().filter_map(next => letters.get(next)))
+  cells.is_empty() or around.any(letter => hosts.has(letter))
+}
+
 test "the frog's tongue touches its head for as long as it shows, and so does the crown" {
-  typed = scene_in(frog.utf8_lossy())
-  for letters in letters_of(typed, each(12, 24, 301)) {
-    for lone in "PY".bytes {
-      cells = letters.cells().filter(cell => letters.at(cell) == lone)
-      around = cells.flat_map(cell => cell.neighbors().filter_map(next => letters.get(next)))
-      expect cells.is_empty() or around.any(letter => "GSH".has(letter))
-    }
+  for letters in letters_of(scene_in(frog.utf8_lossy()), each(12, 24, 301)) {
+    expect stays_on(letters, 'P', "GSH") and stays_on(letters, 'Y', "GSH")
+  }
+}
+
+test "a tail stays on the body that it shrinks into or grows from, and its tip on the tail" {
+  typed = scene_with_tail(each(0..80))
+  landmarks = typed.landmarks.map(mark => scene.Landmark { cells: mark.cells.swapped() })
+  back = Scene { ..typed, figures: typed.figures.swapped(), landmarks }
+  for letters in letters_of(each(typed, back), 16) {
+    expect stays_on(letters, 'K', "G") and stays_on(letters, 'W', "KG")
+  }
+}
+
+test "a fill with no partner shrinks into one side of a still outline" {
+  full = outlined(each(4..12), each(5, 8))
+  empty = grid.of_rows(grid.to_text(full).replace("Y", ".").lines())
+  all = outline_frames(full, empty, 16)
+  expect all.all(letters => stays_on(letters, 'Y', "K"))
+
+  // It doesn't hop from side to side, so each frame's fill overlaps the one before.
+  fills = all.map(letters => letters.cells().filter(cell => letters.at(cell) == 'Y'))
+  for step in 1..16 {
+    expect fills[step].is_empty() or fills[step].any(cell => fills[step - 1].has(cell))
   }
 }

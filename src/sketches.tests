@@ -128,6 +128,28 @@ pub fn scene_of_strokes(seed: Int) -> Scene {
   scene_of(figures[0], figures[1], pairs)
 }
 
+// Makes a scene of two green strokes. The first has a black tail, which may have a white tip, and
+// neither of those has a partner.
+pub fn scene_with_tail(seed: Int) -> Scene {
+  var rng = random.new(u64(seed))
+  strokes = List.filled_by(2, _ => {
+    letters = grid.of_rows(enlarged(stroke(edit rng), 2).words().list())
+    Grid.filled_by(22, 22, cell => letters.get(cell.moved(-4, -4)) else grid.blank)
+  })
+
+  var tailed = copy strokes[0]
+  roots = strokes.map(letters => rng.choice(painted(letters)) else panic("a stroke is empty"))
+  (right, down) = [(1, 0), (1, 1), (0, 1), (-1, 1), (-1, 0), (-1, -1), (0, -1), (1, -1)][seed % 8]
+  ray = List.filled_by(22, step => roots[0].moved(step * right, step * down))
+  last = ray.find_last_where(cell => tailed.get(cell) == 'G') else panic("a root isn't green")
+  for at, letter in ["KKKK", "KKKW", "KKWW", "KWWW"][rng.below(4)].bytes {
+    tailed.set(ray[last + 1 + at], letter)
+  }
+
+  pair = "pair {roots[0].x + 1},{roots[0].y + 1} {roots[1].x + 1},{roots[1].y + 1}"
+  scene_of(grid.to_text(tailed), grid.to_text(strokes[1]), "color K black\ncolor W white\n{pair}")
+}
+
 fn stroke(edit rng: random.Rng) -> Text {
   var letters = Grid.filled_by(7, 7, _ => grid.blank), pen = grid.Cell { x: 3, y: 3 }
   for _ in 0..4 {
