@@ -53,7 +53,10 @@
   moves as a line, and may wobble over the fill's edge.
 - What's set into a region counts toward its size, for that and for the background, unless it's still.
 - A limb that would swing out of the frame is squashed against its edge. Extra dots give it room.
-- A region with no partner shrinks into, or grows from, the neighbor that it touches most.
+- A region with no partner shrinks into, or grows from, the neighbor that it touches most, and keeps
+  touching it, within README.md's limits. Of two such regions that touch, only one goes into the other.
+  If that neighbor goes first, it stays on what the neighbor went into. In an empty outline, it goes
+  to one side.
 - A piece stays in one part on its way, by a thin strand if need be, and runs one to each of its
   landmarks if it has cells enough. Thin gaps between pieces are filled, unless the figures have a
   gap there too. A still region doesn't fill its side of one. Nor is a gap filled between a piece and

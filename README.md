@@ -65,6 +65,11 @@ own only partner, and no pair sends one of its cells elsewhere. It then keeps it
 other things may pass in front of it. Scenery that differs by even one cell melts like anything else, and
 may be dragged by what touches it.
 
+A region with no partner shrinks into a neighbor, or grows from one, and touches it at a side or a corner
+for as long as it shows. There are three limits. The neighbor may be out of sight, or all gone. Another
+shrinking or growing region may pass in front of the place where they touch. And it isn't moved off the
+stage, or behind something, to reach a neighbor that's hemmed in.
+
 ## A shot
 
     key 1 frog

@@ -1,4 +1,5 @@
 // Draws the frames.
+import ./cling
 import ./cracks
 import ./exposure { Exposure }
 import ./field { Field, mix }
@@ -136,19 +137,7 @@ fn draw(puppet: Rig, time: Time) -> Frame {
     and result.letters.height() == puppet.area.height()
 
   poses = puppet.poses(time)
-  var pieces = List<List<Cell>>(), bulks = List<Int>()
-  for index, track in puppet.tracks {
-    invariant pieces.size == index and bulks.size == index
-    invariant every at in 0..index {
-      has_size_of(pieces[at], puppet.tracks[at], time)
-        and bulks[at] == exact_bulk(puppet.tracks[at], time)
-    }
-
-    pieces.push(shape(track, poses[index], puppet.area, time))
-    bulks.push(bulk(track, time))
-  }
-
-  prove bulks == puppet.tracks.map(track => exact_bulk(track, time))
+  (pieces, bulks) = pieces_at(puppet, poses, time)
   stacked = layers.stack(pieces, bulks, puppet.area)
   closed = cracks.close(stacked, (index, cell) => {
     // A lone piece fills no cracks, or it would grow while it should be shrinking. Nor does a still
@@ -173,6 +162,27 @@ fn draw(puppet: Rig, time: Time) -> Frame {
   })
 
   Frame { letters, owners, pieces: proof_only(pieces) }
+}
+
+// Returns each track's cells, and its bulk.
+fn pieces_at(puppet: Rig, poses: [Pose], time: Time) -> (List<List<Cell>>, List<Int>) {
+  claim result.0.size == puppet.tracks.size
+  claim every index, track in puppet.tracks { has_size_of(result.0[index], track, time) }
+  claim result.1 == puppet.tracks.map(track => exact_bulk(track, time))
+
+  var pieces = List<List<Cell>>(), bulks = List<Int>()
+  for index, track in puppet.tracks {
+    invariant pieces.size == index and bulks.size == index
+    invariant every at in 0..index {
+      has_size_of(pieces[at], puppet.tracks[at], time)
+        and bulks[at] == exact_bulk(puppet.tracks[at], time)
+    }
+
+    pieces.push(shape(track, poses[index], puppet.area, time))
+    bulks.push(bulk(track, time))
+  }
+
+  (cling.hold_on(puppet, pieces, bulks), bulks)
 }
 
 fn bulk(track: Track, time: Time) -> Int {

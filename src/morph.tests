@@ -300,11 +300,10 @@ test "on a full stage where nothing is alike, a lone region keeps to its own sha
   puppet = rig.of(typed, roles)
   for step, frame in frames(typed, puppet, 12) {
     time = timing.of_frame(step, 12)
-    poses = puppet.poses(time)
+    (pieces, _) = pieces_at(puppet, puppet.poses(time), time)
     for cell in frame.owners.cells() {
       index = frame.owners.at(cell) else panic("a full stage has a blank")
-      track = puppet.tracks[index]
-      expect track is :paired(_, _) or shape(track, poses[index], puppet.area, time).has(cell)
+      expect puppet.tracks[index] is :paired(_, _) or pieces[index].has(cell)
     }
 
     expect grid.to_text(frame.letters).count("K") <= 288
@@ -545,9 +544,10 @@ test "a fill with no partner shrinks into one side of a still outline" {
   all = outline_frames(full, empty, 16)
   expect all.all(letters => stays_on(letters, 'Y', "K"))
 
-  // It doesn't hop from side to side, so each frame's fill overlaps the one before.
+  // It doesn't hop from side to side, so each frame's fill is on or next to the one before.
   fills = all.map(letters => letters.cells().filter(cell => letters.at(cell) == 'Y'))
   for step in 1..16 {
-    expect fills[step].is_empty() or fills[step].any(cell => fills[step - 1].has(cell))
+    near = fills[step - 1] + fills[step - 1].flat_map(cell => cell.neighbors())
+    expect fills[step].all(cell => near.has(cell))
   }
 }

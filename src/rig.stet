@@ -67,7 +67,7 @@ pub fn of(typed: Scene, roles: Cast) -> Rig {
           shared.map(((other, points)) => Joint { ends: points, is_hinge: motions.has(other) })
         :warps(warp.between(ends, landmarks, joints), shared.filter(joint => motions.has(joint.0)))
       }
-      :lone(side, piece) => lone_motion(side, piece, touching.on(side)[index], motions)
+      :lone(side, piece) => lone_motion(side, piece, all, touching.on(side)[index], motions)
     }
   }
 
@@ -160,12 +160,31 @@ fn hanging_order(all: [Track], touching: Contacts, joined: [Joints]) -> List<Siz
 fn lone_motion(
   side: Side,
   piece: Piece,
+  all: [Track],
   touching: Map<Size, Contact>,
   placed: Map<Size, Motion>,
 ) -> Motion {
   hosts = touching.entry_list().filter(entry => placed.has(entry.key))
   host = hosts.max_by(entry => entry.value.length) else return :scales(side, piece.center, none)
-  :scales(side, host.value.point, host.key)
+  ground = all[host.key].piece(side) else panic("a host isn't in its guest's figure")
+  middle = host.value.point
+  if ground.distances.at(middle) < 0.5 { return :scales(side, middle, host.key) }
+
+  // The middle of a curved border can be far from it, as that of an empty outline is.
+  border = piece.cells.map(cell => cell.point()).filter(point => ground.distances.at(point) < 1.0)
+  nearest = border.min_by(point => (point - middle).length()) else panic("a host isn't touched")
+  :scales(side, nearest, host.key)
+}
+
+// A lone track's figure, and the track there that it shrinks into or grows from.
+pub data Guest { side: Side, host: Size }
+
+// Returns the lone tracks that have a host, each after its own.
+pub fn Rig.guests(self) -> Map<Size, Guest> {
+  Map.of_pairs(@motions.filter_map((index, motion) => {
+    :scales(side, _, some(host)) = motion else return none
+    (index, Guest { side, host })
+  }))
 }
 
 // Returns each track's pose.

@@ -120,9 +120,22 @@ def check_longest_shot(on):
     assert pathlib.Path("long/frame-65535.txt").read_text() == "....A\n"
 
 
+def check_tongue(count):
+    command = [os.environ["PROGRAM"], EXAMPLES / "frog.scene", "-n", str(count)]
+    printed = subprocess.run(command, check=True, capture_output=True, text=True).stdout
+    for frame in printed.split("\n\n")[:count]:
+        rows = frame.splitlines()[1:]
+        tongue = [(row.index("P"), row.rindex("P"), y) for y, row in enumerate(rows) if "P" in row]
+        around = "".join(
+            row[left - 1 : right + 2] for left, right, y in tongue for row in rows[y - 1 : y + 2]
+        )
+        assert not tongue or set(around) & set("GSH"), frame
+
+
 check((EXAMPLES / "wave.scene").read_text())
 frog = (EXAMPLES / "frog.scene").read_text()
 check(frog)
 check(enlarged(frog, 8))
+check_tongue(5003)
 check_longest_shot(on=1)
 check_longest_shot(on=12)

@@ -1,0 +1,104 @@
+// Keeps a lone piece on the neighbor that it shrinks into or grows from. Its pose only brings it
+// near, since the neighbor's outline is a blend, and both are rounded to cells.
+import ./grid { Bounds, Cell, Grid }
+import ./layers
+import ./rig { Guest, Rig }
+
+const no_shift = Cell { x: 0, y: 0 }
+
+// Returns the pieces, with each lone one that has come loose moved back by the shortest way.
+pub fn hold_on(puppet: Rig, drawn: [List<Cell>], bulks: [Int]) -> List<List<Cell>> {
+  guests = puppet.guests()
+  if guests.is_empty() { return drawn }
+
+  var settled = copy drawn
+  for index, _ in guests { settled[index].clear() }
+  var pile = Pile.of(puppet, bulks, settled)
+  var shifts = List.filled(drawn.size, no_shift)
+  for index, first in guests {
+    if drawn[index].is_empty() { continue }
+
+    // What's on a lone piece goes along with it, and outlasts it on the next one down.
+    var guest = first
+    while drawn[guest.host].is_empty() and guests.get(guest.host) is some(next) { guest = next }
+    along = shifts[guest.host]
+    start = if fits(grid.bounds(drawn[index]), along, puppet.area) { along } else { no_shift }
+    way = pile.way_back(index, guest, moved(drawn[index], start))
+    shifts[index] = start.moved(way.x, way.y)
+    pile.add(index, moved(drawn[index], shifts[index]))
+  }
+
+  List.filled_by(drawn.size, index => moved(drawn[index], shifts[index]))
+}
+
+fn moved(cells: [Cell], shift: Cell) -> List<Cell> {
+  cells.map(cell => cell.moved(shift.x, shift.y))
+}
+
+fn fits(box: Bounds, shift: Cell, area: Bounds) -> Bool {
+  area.has(box.low.moved(shift.x, shift.y)) and area.has(box.high.moved(shift.x, shift.y))
+}
+
+fn length(shift: Cell) -> F64 { shift.point().length() }
+
+// The pieces that are in place so far, and the one that shows in each cell.
+data Pile { puppet: read Rig, bulks: [Int], pieces: List<List<Cell>>, owners: Grid<Size?> }
+
+fn Pile.of(puppet: Rig, bulks: [Int], take pieces: List<List<Cell>>) -> Pile {
+  Pile { puppet, bulks, owners: layers.stack(pieces, bulks, puppet.area), pieces }
+}
+
+fn Pile.add(edit self, index: Size, take cells: List<Cell>) {
+  for cell in cells {
+    if @would_show(index, cell) { @owners.set(cell, index) }
+  }
+
+  @pieces[index] = cells
+}
+
+// The order is that of `layers.stack`.
+fn Pile.would_show(self, index: Size, cell: Cell) -> Bool {
+  owner = @owners.get(cell) else return false
+  top = owner else return true
+  @bulks[index] < @bulks[top] or (@bulks[index] == @bulks[top] and index > top)
+}
+
+// A host's region may be in several pieces, and any of them will do.
+fn Pile.is_host(self, index: Size, guest: Guest) -> Bool {
+  tracks = @puppet.tracks
+  tracks[index].piece(guest.side)?.region == tracks[guest.host].piece(guest.side)?.region
+}
+
+fn Pile.shows_host(self, cell: Cell, guest: Guest) -> Bool {
+  owner = @owners.get(cell) else return false
+  (owner else @puppet.backdrop) is some(top) and @is_host(top, guest)
+}
+
+// Returns the least shift that has a piece seen to touch its host. It stays where it is if it's out
+// of sight, or if no such shift keeps it on the stage.
+fn Pile.way_back(self, index: Size, guest: Guest, cells: [Cell]) -> Cell {
+  shown = Set.of(cells.filter(cell => @would_show(index, cell)))
+  is_on = shown.any(cell => {
+    @shows_host(cell, guest) or cell.neighbors().any(next => @shows_host(next, guest))
+  })
+
+  if is_on or shown.is_empty() { return no_shift }
+
+  var seats = Set<Cell>()
+  for other, piece in @pieces {
+    if not @is_host(other, guest) { continue }
+    for cell in piece.filter(cell => @owners.at(cell) == other) {
+      around = cell.neighbors().filter(next => not @shows_host(next, guest))
+      seats.extend(around.filter(next => @would_show(index, next)))
+    }
+  }
+
+  box = grid.bounds(cells)
+  edge = shown.keys().filter(cell => cell.neighbors().any(next => not shown.has(next)))
+  ways = seats.filter_map(seat => {
+    shifts = edge.map(cell => seat.moved(-cell.x, -cell.y))
+    shifts.filter(shift => fits(box, shift, @puppet.area)).min_by(length)
+  })
+
+  ways.min_by(length) else no_shift
+}
