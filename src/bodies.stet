@@ -2,6 +2,7 @@
 // behind its fill, so a gap in one figure mustn't leave a solid shape to melt into a thin line.
 import ./cast { Cast }
 import ./grid { Bounds, Cell }
+import ./regions { Regions }
 import ./sides { Both, Side }
 
 // A region in its own figure, with the others that are set into it as it's typed, and its partners
@@ -16,11 +17,26 @@ data Host {
 
 // Returns the cells of each region's body, in its own figure.
 pub fn of(roles: Cast) -> Both<List<List<Cell>>> {
+  claim hold(result.from, roles.regions.from) and hold(result.to, roles.regions.to)
+
   hosts = Both.by(side => hosts_of(roles, side))
   Both.by(side => on_side(hosts.on(side), hosts.on(side.other())))
 }
 
+// Each body has all of its region's own cells.
+pub spec fn hold(bodies: [List<Cell>], found: Regions) -> Bool {
+  bodies.size == found.all.size and every index, region in found.all {
+    every cell in region.cells { bodies[index].has(cell) }
+  }
+}
+
 fn hosts_of(roles: Cast, side: Side) -> List<Host> {
+  claim result.size == roles.regions.on(side).all.size
+  claim every index, host in result {
+    host.cells == roles.regions.on(side).all[index].cells
+      and every cell in host.cells { host.body.has(cell) }
+  }
+
   found = roles.regions.on(side)
   var hosts = List.filled_by(found.all.size, region => {
     body = found.body(region)
@@ -38,11 +54,23 @@ fn hosts_of(roles: Cast, side: Side) -> List<Host> {
 }
 
 fn on_side(here: [Host], there: [Host]) -> List<List<Cell>> {
+  proved require every host in here {
+    grid.is_one_part(host.cells) and every cell in host.cells { host.body.has(cell) }
+  }
+
+  claim result.size == here.size and every index, host in here {
+    every cell in host.cells { result[index].has(cell) }
+  }
+
   var bodies = here.map(host => host.body)
 
   // A body takes in all of each body that's inside it. So it's larger, and is drawn behind them.
   indexes = List.filled_by(here.size, index => index)
   for region in indexes.sorted_by(index => here[index].box.area()) {
+    invariant bodies.size == here.size and every index, host in here {
+      every cell in host.cells { bodies[index].has(cell) }
+    }
+
     host = here[region]
     if is_cut_up(host, here, there) {
       bodies[region] = host.cells
@@ -54,7 +82,8 @@ fn on_side(here: [Host], there: [Host]) -> List<List<Cell>> {
     if added.is_empty() { continue }
 
     inside = Set.of(host.body + added.flat_map(inner => bodies[inner]))
-    bodies[region] = grid.flood(host.body[0], :corners, cell => inside.has(cell))
+    bodies[region] = grid.flood(host.cells[0], :corners, cell => inside.has(cell))
+    proof grid.spreads_through(host.cells, bodies[region], host.cells.size)
   }
 
   bodies

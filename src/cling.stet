@@ -8,6 +8,16 @@ const no_shift = Cell { x: 0, y: 0 }
 
 // Returns the pieces, with each lone one that has come loose moved back by the shortest way.
 pub fn hold_on(puppet: Rig, drawn: [List<Cell>], bulks: [Int]) -> List<List<Cell>> {
+  claim result.size == drawn.size
+  claim every index, cells in drawn {
+    result[index].size == cells.size
+      and if grid.are_distinct(cells) { grid.are_distinct(result[index]) }
+  }
+
+  claim every index, track in puppet.tracks {
+    if index < drawn.size and track is :paired(_, _) { result[index] == drawn[index] }
+  }
+
   guests = puppet.guests()
   if guests.is_empty() { return drawn }
 
@@ -16,6 +26,9 @@ pub fn hold_on(puppet: Rig, drawn: [List<Cell>], bulks: [Int]) -> List<List<Cell
   var pile = Pile.of(puppet, bulks, settled)
   var shifts = List.filled(drawn.size, no_shift)
   for index, first in guests {
+    invariant shifts.size == drawn.size
+      and every at, shift in shifts { guests.has(at) or shift == no_shift }
+
     if drawn[index].is_empty() { continue }
 
     // What's on a lone piece goes along with it, and outlasts it on the next one down.

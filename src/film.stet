@@ -2,6 +2,7 @@
 import ./cast { Cast }
 import ./events { Event }
 import ./exposure { Exposure }
+import ./grid
 import ./morph { Frame }
 import ./rig { Rig }
 import ./scene { Scene }
@@ -22,6 +23,7 @@ pub type Film {
 }
   claim @roles.is_of(@typed) and @roles.obeys(@typed.landmarks)
   claim tracks.play(@puppet.tracks, @roles, @typed)
+  claim tracks.keep_still(@puppet.tracks, @roles, @typed)
   claim every side: Side { tracks.leave_none_out(@puppet.tracks, @roles, @typed, side) }
   claim @puppet.has_colors_of(@typed) and morph.animate(@frames, @puppet, @ease, @exposed)
   claim identical(@puppet, rig_for(@typed))
@@ -118,5 +120,25 @@ pub proof fn paired_tracks_never_fade(melt: Film, index: Size, step: Size) {
   claim every cell in melt.frames[step].pieces[index] {
     melt.frames[step].owners.get(cell) is some(some(top))
       and melt.frames[step].pieces[top].has(cell)
+  }
+}
+
+// A still track is drawn on its region's own cells in every frame, and only another that's drawn
+// there can hide it. It shows nowhere else, unless it's the background of a full stage.
+pub proof fn still_tracks_stay_put(melt: Film, index: Size, step: Size) {
+  require index < melt.roles.links.size, step < melt.frames.size
+  require melt.puppet.tracks[index].is_still()
+
+  spec region = melt.roles.regions.from.all[melt.roles.links[index].from]
+  spec frame = melt.frames[step]
+  claim stage.are_at(frame.pieces[index], melt.typed, :from, region.cells)
+  claim every cell in frame.pieces[index] {
+    frame.owners.get(cell) is some(some(top)) and frame.pieces[top].has(cell)
+  }
+
+  claim every cell: grid.Cell {
+    if frame.owners.get(cell) is some(some(top)) and top == index {
+      frame.pieces[index].has(cell) or melt.puppet.backdrop == index
+    }
   }
 }

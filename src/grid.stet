@@ -52,6 +52,7 @@ pub type Reach = sides | corners
 // Lists the cells that can be reached from `start`, nearest first.
 pub fn flood(start: Cell, reach: Reach, can_enter: fn(Cell) -> Bool) -> List<Cell> {
   claim result.size > 0 and result[0] == start and is_one_part(result)
+  claim are_distinct(result)
   claim every at in 1..result.size { can_enter(result[at]) }
   claim if reach is :corners {
     every cell in result {
@@ -64,7 +65,7 @@ pub fn flood(start: Cell, reach: Reach, can_enter: fn(Cell) -> Bool) -> List<Cel
   var reached: List<Cell> = [start], seen = Set.of([start]), done = 0
   while done < reached.size {
     invariant every cell: Cell { seen.has(cell) == reached.has(cell) }
-    invariant is_one_part(reached)
+    invariant is_one_part(reached) and are_distinct(reached)
     invariant if reach is :corners {
       every at in 0..done {
         every next: Cell {
@@ -76,7 +77,7 @@ pub fn flood(start: Cell, reach: Reach, can_enter: fn(Cell) -> Bool) -> List<Cel
     here = reached[done]
     around = here.neighbors()
     for tried, next in around {
-      invariant is_one_part(reached)
+      invariant is_one_part(reached) and are_distinct(reached)
 
       invariant if reach is :corners {
         every at in 0..tried {

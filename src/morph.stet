@@ -20,7 +20,8 @@ import ./tracks { Track }
 pub data Frame { letters: Grid<u8>, owners: Grid<Size?>, pieces: ProofOnly<List<List<Cell>>> }
 
 // Each track was drawn at its size, and is only hidden where another is drawn in front of it. A
-// lone track shows nowhere else, and the others only where nothing was drawn.
+// lone track shows nowhere else, nor does a still one unless it's the backdrop. The others only do
+// where nothing was drawn.
 pub spec fn Frame.stacks(self, puppet: Rig, time: Time) -> Bool {
   tracks = puppet.tracks
   @pieces.size == tracks.size
@@ -28,7 +29,10 @@ pub spec fn Frame.stacks(self, puppet: Rig, time: Time) -> Bool {
     and layers.hide_only_by_covering(@owners, @pieces, tracks.map(track => exact_bulk(track, time)))
     and every cell: Cell {
       if @owners.get(cell) is some(some(top)) {
-        top < tracks.size and (@pieces[top].has(cell) or tracks[top] is :paired(_, _))
+        top < tracks.size
+          and (@pieces[top].has(cell)
+            or (tracks[top] is :paired(_, _)
+              and (not tracks[top].is_still() or puppet.backdrop == top)))
       }
     }
 }
@@ -60,8 +64,9 @@ pub spec fn animate(frames: [Frame], puppet: Rig, ease: Ease, exposed: Exposure)
 spec fn has_size_of(cells: [Cell], track: Track, time: Time) -> Bool {
   grid.are_distinct(cells) and match track {
     :paired(ends, _) => min(ends.from.cells.size, ends.to.cells.size)
-      <= cells.size
-      <= max(ends.from.cells.size, ends.to.cells.size)
+        <= cells.size
+        <= max(ends.from.cells.size, ends.to.cells.size)
+      and (not ends.from.is_still or cells == ends.from.cells)
     :lone(side, piece) => cells.size == time.exact_lone_size(piece.cells.size, side)
   }
 }
@@ -201,6 +206,10 @@ fn blend(fields: Both<Field>, place: Pose, cell: Cell, time: Time) -> F64 {
 
 // Warps a track's ends to the same place, and blends their distances from the outline.
 fn shape(track: Track, place: Pose, area: Bounds, time: Time) -> List<Cell> {
+  proved require if track is :paired(ends, _) and ends.from.is_still {
+    grid.are_distinct(ends.from.cells)
+  }
+
   claim has_size_of(result, track, time)
 
   match track {

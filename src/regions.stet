@@ -6,7 +6,9 @@ pub data Region { letter: u8, cells: List<Cell> }
 
 // A figure's regions in reading order, and the index of the one that each cell belongs to.
 pub type Regions { pub readonly all: List<Region>, owners: Grid<Size?> }
-  claim every region in @all { grid.is_one_part(region.cells) }
+  claim every region in @all {
+    grid.is_one_part(region.cells) and grid.are_distinct(region.cells)
+  }
 
   // So no cell is in two regions.
   claim every index, region in @all {
@@ -34,7 +36,7 @@ pub spec fn Regions.make_up(self, letters: Grid<u8>) -> Bool {
 
 fn region_at(first: Cell, letters: Grid<u8>) -> Region {
   require letters.has(first), letters.at(first) != blank
-  claim result.is_in(letters) and result.cells[0] == first
+  claim result.is_in(letters) and result.cells[0] == first and grid.are_distinct(result.cells)
 
   letter = letters.at(first)
   Region { letter, cells: grid.flood(first, :corners, cell => letters.get(cell) == letter) }
@@ -48,7 +50,7 @@ pub fn find(letters: Grid<u8>) -> Regions {
   var owners = Grid.filled_by<Size?>(letters.width, letters.height(), _ => none)
   cells = letters.cells()
   for done, first in cells {
-    invariant every region in all { region.is_in(letters) }
+    invariant every region in all { region.is_in(letters) and grid.are_distinct(region.cells) }
     invariant every index, region in all {
       every cell in region.cells { owners.has(cell) and owners.at(cell) == index }
     }

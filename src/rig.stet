@@ -24,6 +24,9 @@ pub type Rig {
   motions: Map<Size, Motion>,
 }
   claim keep_landmarks(@motions, @tracks)
+  claim every track in @tracks {
+    if track is :paired(ends, _) and ends.from.is_still { grid.are_distinct(ends.from.cells) }
+  }
   // A lone track has to shrink or grow, so it's never the backdrop.
   claim if @backdrop is some(index) { index < @tracks.size and @tracks[index] is :paired(_, _) }
 
@@ -50,7 +53,7 @@ pub fn of(typed: Scene, roles: Cast) -> Rig {
   proved require roles.has_letters_of(typed) and roles.is_of(typed)
   proved require stage.has_blank(typed) or roles.links.size > 0
   claim result.has_colors_of(typed) and result.area == stage.area(typed)
-  claim tracks.play(result.tracks, roles, typed)
+  claim tracks.play(result.tracks, roles, typed) and tracks.keep_still(result.tracks, roles, typed)
   claim every side: Side { tracks.leave_none_out(result.tracks, roles, typed, side) }
 
   all = tracks.of(typed, roles)
@@ -181,6 +184,8 @@ pub data Guest { side: Side, host: Size }
 
 // Returns the lone tracks that have a host, each after its own.
 pub fn Rig.guests(self) -> Map<Size, Guest> {
+  claim every index, _ in result { index < @tracks.size and @tracks[index] is :lone(_, _) }
+
   Map.of_pairs(@motions.filter_map((index, motion) => {
     :scales(side, _, some(host)) = motion else return none
     (index, Guest { side, host })

@@ -52,6 +52,11 @@ pub spec fn covers(cells: [Cell], typed: Scene, side: Side, cell: Cell) -> Bool 
   any on_stage in cells { is_at(on_stage, typed, side, cell) }
 }
 
+// These are just the cells of the stage where those of a figure stand, in the same order.
+pub spec fn are_at(on_stage: [Cell], typed: Scene, side: Side, cells: [Cell]) -> Bool {
+  on_stage.size == cells.size and every at, cell in cells { is_at(on_stage[at], typed, side, cell) }
+}
+
 pub fn place(typed: Scene, side: Side, cell: Cell) -> Cell {
   claim is_at(result, typed, side, cell)
 

@@ -81,6 +81,18 @@ pub spec fn Track.follows(self, link: Link, roles: Cast, typed: Scene) -> Bool {
     }
 }
 
+// A still track has its region's own cells, each once, and no others.
+pub spec fn keep_still(tracks: [Track], roles: Cast, typed: Scene) -> Bool {
+  all = roles.regions.from.all
+  every track in tracks {
+    if track is :paired(ends, _) and ends.from.is_still {
+      ends.from.region < all.size
+        and stage.are_at(ends.from.cells, typed, :from, all[ends.from.region].cells)
+        and grid.are_distinct(ends.from.cells)
+    }
+  }
+}
+
 // The track has the whole of a region that's in no link.
 pub spec fn Track.is_loner(self, roles: Cast, typed: Scene) -> Bool {
   self is :lone(side, piece)
@@ -116,7 +128,7 @@ pub spec fn Track.carries(self, cell: Cell, region: Int, typed: Scene, side: Sid
 pub fn of(typed: Scene, roles: Cast) -> List<Track> {
   proved require roles.has_letters_of(typed) and roles.is_of(typed)
   claim have_letters_of(result, typed)
-  claim play(result, roles, typed)
+  claim play(result, roles, typed) and keep_still(result, roles, typed)
   claim every side: Side { leave_none_out(result, roles, typed, side) }
 
   cells = body_cells.of(roles)
@@ -130,7 +142,8 @@ fn paired_tracks(typed: Scene, roles: Cast, bodies: Both<List<Body>>) -> List<Tr
   proved require roles.is_of(typed)
   proved require are_bodies(bodies.from, typed, roles, :from)
     and are_bodies(bodies.to, typed, roles, :to)
-  claim result.size == roles.links.size
+  proved require are_bare_if_still(bodies.from, typed, roles, :from)
+  claim result.size == roles.links.size and keep_still(result, roles, typed)
   claim every index, link in roles.links { result[index].follows(link, roles, typed) }
   claim carry_links(result, roles, typed, :from) and carry_links(result, roles, typed, :to)
 
@@ -144,6 +157,7 @@ fn paired_tracks(typed: Scene, roles: Cast, bodies: Both<List<Body>>) -> List<Tr
   for index, link in roles.links {
     invariant tracks.size == index
       and every at in 0..index { tracks[at].follows(roles.links[at], roles, typed) }
+    invariant keep_still(tracks, roles, typed)
 
     ends = Both.by(side => bodies.on(side)[link.on(side)].piece(shares.on(side)[index]))
 
@@ -243,8 +257,18 @@ spec fn are_bodies(bodies: [Body], typed: Scene, roles: Cast, side: Side) -> Boo
   }
 }
 
+spec fn are_bare_if_still(bodies: [Body], typed: Scene, roles: Cast, side: Side) -> Bool {
+  all = roles.regions.on(side).all
+  bodies.size == all.size and every index, body in bodies {
+    if body.is_still {
+      stage.are_at(body.cells, typed, side, all[index].cells) and grid.are_distinct(body.cells)
+    }
+  }
+}
+
 fn bodies_on_stage(typed: Scene, roles: Cast, whole: [List<Cell>], side: Side) -> List<Body> {
-  claim are_bodies(result, typed, roles, side)
+  proved require body_cells.hold(whole, roles.regions.on(side))
+  claim are_bodies(result, typed, roles, side) and are_bare_if_still(result, typed, roles, side)
 
   found = roles.regions.on(side)
   still = Set.of(roles.links.filter(link => roles.is_still(link, typed)).map(link => link.on(side)))
@@ -265,6 +289,7 @@ fn Body.piece(self, cells: [Cell]) -> Piece {
     and result.letter == @letter
     and result.cells == cells
     and cells.size > 0
+  claim if result.is_still { @is_still and cells == @cells }
 
   Piece {
     region: @region,
@@ -274,7 +299,7 @@ fn Body.piece(self, cells: [Cell]) -> Piece {
     radius: grid.radius(cells),
     distances: field.of(cells),
     body_size: @cells.size,
-    is_still: @is_still,
+    is_still: @is_still and cells == @cells,  // Only a whole body is.
   }
 }
 
