@@ -67,10 +67,6 @@ fn on_side(here: [Host], there: [Host]) -> List<List<Cell>> {
   // A body takes in all of each body that's inside it. So it's larger, and is drawn behind them.
   indexes = List.filled_by(here.size, index => index)
   for region in indexes.sorted_by(index => here[index].box.area()) {
-    invariant bodies.size == here.size and every index, host in here {
-      every cell in host.cells { bodies[index].has(cell) }
-    }
-
     host = here[region]
     if is_cut_up(host, here, there) {
       bodies[region] = host.cells

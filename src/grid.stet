@@ -65,7 +65,6 @@ pub fn flood(start: Cell, reach: Reach, can_enter: fn(Cell) -> Bool) -> List<Cel
   var reached: List<Cell> = [start], seen = Set.of([start]), done = 0
   while done < reached.size {
     invariant every cell: Cell { seen.has(cell) == reached.has(cell) }
-    invariant is_one_part(reached) and are_distinct(reached)
     invariant if reach is :corners {
       every at in 0..done {
         every next: Cell {

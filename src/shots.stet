@@ -193,6 +193,7 @@ pub proof fn drawings_stay_up(shot: Shot, ones: Shot, keys: Keys, at: Size, numb
     prove melt.exposed.shown(step, melt.frames.size) == other_step
     film.timing_changes_no_drawing(melt, step, other, other_step)
   } else {
+    // A hold has the same frame throughout.
     stage.stands_in_one_place(
       shot.frames[number - 1],
       ones.frames[drawn - 1],

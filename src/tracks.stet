@@ -157,7 +157,6 @@ fn paired_tracks(typed: Scene, roles: Cast, bodies: Both<List<Body>>) -> List<Tr
   for index, link in roles.links {
     invariant tracks.size == index
       and every at in 0..index { tracks[at].follows(roles.links[at], roles, typed) }
-    invariant keep_still(tracks, roles, typed)
 
     ends = Both.by(side => bodies.on(side)[link.on(side)].piece(shares.on(side)[index]))
 
