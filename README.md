@@ -108,8 +108,9 @@ The strip and the report mark each event on the drawing that first shows it.
 
 A *piece* is what moves: a region with whatever is set into it, as an eye is into a face, or its share
 of that if the region splits or joins. A region with no partner is *lone*. If it's an outline, or is
-around a region that has a partner, its piece leaves out what's inside. Each piece is drawn by itself,
-and then they're stacked to make the frame.
+around a region that has a partner, its piece leaves out what's inside. So does that of a still region,
+or of an outline that gaps cut into strokes. Each piece is drawn by itself, and then they're stacked to
+make the frame.
 
 These are proved for every run that finishes. A scene without keys counts as one move.
 - Every key's frame, and every frame of a hold, has its figure's letters cell for cell, at the bottom
@@ -124,6 +125,9 @@ These are proved for every run that finishes. A scene without keys counts as one
   without `--on`, so no drawing is invented or shown early. With `--on 1`, each frame of a move is
   its own drawing.
 - A move has each pair that's between its two figures, turned the way that it goes, and no other.
+- A file is only removed once it has passed the check against the folder's record. That only melt's own
+  unchanged frames pass it is only tested, on generated histories of a folder. An edit in the instant
+  between the check and the removal would be lost.
 
 And in each move:
 - The regions are just the groups of touching cells of one letter, and every painted cell is in one.
@@ -131,8 +135,8 @@ And in each move:
   typed. One piece starts with the first cell and ends with the second. That the in-betweens carry
   the one cell to the other is only tested.
 - Every cell of every region is in a piece. A region with partners has a piece for each, and one with
-  none is all in one lone piece. That a piece takes in nothing more than what's set into its region
-  is only tested.
+  none is all in one lone piece. That a piece takes in nothing more than what's set into its region,
+  or would be but for a gap, is only tested.
 - The report, printed or saved, names every region that has no partner, under the right heading.
   That it's under the right move's title is only tested.
 - A piece with a partner is drawn in every frame, with a number of cells between those of its two
@@ -142,14 +146,16 @@ And in each move:
 - In an in-between, a piece shows wherever it's drawn, unless another is in front of it. So a color only
   drops out by going behind something, by shrinking away, or by changing to its partner's. That the
   smaller region is the one in front is only tested.
+- A region that was found to be still is drawn on just its own cells in every frame. It shows nowhere
+  else, unless it's a full stage's background. Finding the still regions is only tested.
 - A lone piece shows only where it's drawn. One with a partner may also fill blank cells, and that
   those are just cracks, or gaps in a full stage, is only tested.
 
-The proofs start once the scene and the options are read, and stop at each frame's letters. They say
-how many cells a piece has, and not which. These are only tested:
+The proofs start once the scene and the options are read, and stop at each frame's letters. Unless
+a piece is still, they say how many cells it has, and not which. These are only tested:
 - Reading the scene and the options, and putting the figures of a scene without keys on its first and
   last frames.
-- Printing or saving the letters as text, SVG and PPM, and which files saving replaces or removes.
+- Printing or saving the letters as text, SVG and PPM, and which files saving replaces.
 - That play.svg has each frame in turn, for its own time. That a browser plays it was checked by hand,
   in Chromium.
 - The automatic matching, including that of the largest regions on a full stage, and the rest of the
@@ -158,6 +164,10 @@ how many cells a piece has, and not which. These are only tested:
   partner without a jump, and its piece is drawn less than two cells from it. On 30 with larger
   figures, it's drawn on or next to each. A piece with too few cells to stretch between its landmarks
   can be further from one.
+- That a gap in an outline doesn't flood its fill, at each place on one box and on 150 generated ones.
+- That shapes slide along a floor or across a painted sky unchanged.
+- That a lone region stays on its neighbor: the frog's tongue in a move of 5,003 frames, and 80
+  generated tails with tips, both ways.
 - That a lone region never shows more cells than were typed, on generated outlined figures.
 - The frame and place of each mark, with and without `--on`. They're compared with a slow model on
   generated scenes, and then with the strip's rings and the report's lines.

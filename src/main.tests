@@ -447,6 +447,29 @@ test "a frame keeps its outline while its picture is taken out" with scenarios {
   })
 }
 
+test "a box that gains a gap keeps its gold in every saved frame" with scenarios {
+  with_tool(() => {
+    (edge, rows) = ("KKKKKKKKKKKK\n", "KYYYYYYYYYYK\n".repeat(4))
+    shut = "{edge}{rows}KYYYYYYYYYYK\nKYYYYYYYYYYK\n{rows}{edge}"
+    open = "{edge}{rows}KYYYYYYYYYYK\nKYYYYYYYYYY.\n{rows}{edge}"
+    colors = "color K black outline\ncolor Y gold fill"
+    write_file("s.scene", "{colors}\nfigure shut\n{shut}figure open\n{open}")
+    summary = """
+      shut into open
+
+      Matched automatically
+        outline (K at 1,1) -> outline (K at 1,1)
+        fill (Y at 2,2) -> fill (Y at 2,2)
+
+      """
+    expect run_command("s.scene -o out --format txt") == CommandResult { stdout: summary }
+    for number in 1..=12 {
+      saved = read_file("out/frame-{number.zero_pad(3)}.txt")
+      expect saved == shut or saved == open
+    }
+  })
+}
+
 test "a box slides along a floor under a painted sky too" with scenarios {
   with_tool(() => {
     frames = List.filled_by(5, step => box_on_floor(2 * step, "B", "BBBBBBBBBBBB ".repeat(2)))
