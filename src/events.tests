@@ -1,7 +1,6 @@
 import ./cast
 import ./film { Film }
 import ./rig
-import ./scene { Scene }
 import ./sketches { SceneSketch, scene_of, scene_of_blocks }
 
 // Returns the events of five frames, each as "frame kind x,y", all counted from 0.

@@ -5,10 +5,10 @@ import system
 import ./exposure
 import ./folder
 import ./grid
+import ./parser
 import ./pictures
 import ./record
 import ./report
-import ./scene
 import ./sheet
 import ./shots
 import ./timing
@@ -46,7 +46,7 @@ claim never uses files except [files.read, io.make_folders, io.save, io.save_wit
 
 fn read_scene(file: cli.File) -> sheet.Sheet {
   text = io.read_text(file.path()) catch e { fail Failure.read_failed("{e}") }
-  scene.parse(text) catch mistake {
+  parser.parse(text) catch mistake {
     place = if mistake.line is some(line) { "{file}:{line}" } else { "{file}" }
     fail Failure.bad_scene("{place}: {mistake.message}")
   }

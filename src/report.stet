@@ -3,8 +3,8 @@ import ./events { Event }
 import ./film { Film }
 import ./matching
 import ./shots { Shot, Span }
-import ./stage
 import ./sides { Side }
+import ./stage
 
 // Names a region by its letter and its first cell, which a `pair` line would accept.
 fn region_name(melt: Film, side: Side, index: Size) -> Text {

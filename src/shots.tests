@@ -1,10 +1,10 @@
+import ./parser
 import ./report
-import ./scene
 import ./sketches { keyed_blocks }
 
 // Expects the frames, each with its rows separated by spaces, and the report.
 fn check_shot(text: Str, frames: [Str], summary: Str) {
-  shot = make(scene.parse(text), 12)
+  shot = make(parser.parse(text), 12)
   expect shot.frames.map(frame => grid.to_text(frame).lines().join(" "))
     == frames.map(frame => "{frame}")
   expect report.text(shot) == summary
@@ -217,7 +217,7 @@ fn stood(figure: Grid<u8>, width: Size, height: Size) -> Text {
 }
 
 test "keys and holds are their figures, and a move has only its own two figures' letters" {
-  typed = scene.parse(keyed_blocks(each(0..150)))
+  typed = parser.parse(keyed_blocks(each(0..150)))
   keys = typed.keys else panic("there are no keys")
   figures = keys.map(key => typed.figures[key.figure].letters)
   width = figures.map(figure => figure.width).max() else 0
@@ -245,7 +245,7 @@ fn progress(ease: timing.Ease, t: F64) -> F64 {
 }
 
 test "a move's frames are those of a steady move by itself, that are as far along" {
-  typed = scene.parse(keyed_blocks(each(0..60)))
+  typed = parser.parse(keyed_blocks(each(0..60)))
   shot = make(typed, 12)
   for span in shot.spans {
     (from, to) = (span.keys.from, span.keys.to)
@@ -261,7 +261,7 @@ test "a move's frames are those of a steady move by itself, that are as far alon
 }
 
 test "each frame is what the latest key or Nth frame shows on ones" {
-  typed = scene.parse(keyed_blocks(each(0..60)))
+  typed = parser.parse(keyed_blocks(each(0..60)))
   keys = typed.keys else panic("there are no keys")
   on = each(1, 2, 3, 5, 12)
   (ones, shot) = (make(typed, 12), make(typed, 12, on))
@@ -278,6 +278,6 @@ test "each frame is what the latest key or Nth frame shows on ones" {
 test "solid figures have no background on a stage that another figure makes larger" {
   text =
     "color R red\ncolor G green\nfigure a\nRRGG\nfigure b\nGGRR\nfigure c\nRRRRRR\nkey 1 a\nkey 3 b"
-  expect not grid.to_text(make(scene.parse(text), 12).frames[1]).contains(".")
-  expect grid.to_text(make(scene.parse("{text}\nkey 4 c"), 12).frames[1]) == "..GG..\n"
+  expect not grid.to_text(make(parser.parse(text), 12).frames[1]).contains(".")
+  expect grid.to_text(make(parser.parse("{text}\nkey 4 c"), 12).frames[1]) == "..GG..\n"
 }

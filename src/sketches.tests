@@ -1,6 +1,7 @@
 // Small figures for generated tests.
 import random
 import ./grid { Grid }
+import ./parser
 import ./scene { Scene }
 import ./sheet { Pair, Sheet }
 import ./shots { Shot }
@@ -36,7 +37,7 @@ pub fn scene_of(from: Str, to: Str, pairs: Str = "") -> Scene {
 
 // Reads a file of two figures, and returns the move from the first to the second.
 pub fn scene_in(text: Str) -> Scene {
-  typed = scene.parse(text) catch e { panic("a bad scene: {e.message}") }
+  typed = parser.parse(text) catch e { panic("a bad scene: {e.message}") }
   typed.scene(Both { from: 0, to: 1 }, stage.room_for(typed.figures))
 }
 

@@ -1,4 +1,4 @@
-import ./scene
+import ./parser
 import ./sketches { keyed_blocks, scene_in, scene_of, scene_of_blocks, shot_of }
 
 // Returns the part of the strip that draws each frame.
@@ -74,7 +74,7 @@ test "names can't add markup" {
 }
 
 test "a shot's strip has every frame, each key's name, and the report's numbers" {
-  typed = scene.parse(keyed_blocks(each(0..80)))
+  typed = parser.parse(keyed_blocks(each(0..80)))
   keys = typed.keys else panic("there are no keys")
   shot = shots.make(typed, 12, each(1, 2))
   panels = panels_of(shot)
@@ -105,7 +105,7 @@ test "a shot's strip has every frame, each key's name, and the report's numbers"
 
 test "a key's name can't add markup, or run into the next panel" {
   name = "<b>{"o".repeat(97)}"
-  shot = shots.make(scene.parse("figure {name}\n.\nkey 1 {name}\nkey 2 {name}"), 12)
+  shot = shots.make(parser.parse("figure {name}\n.\nkey 1 {name}\nkey 2 {name}"), 12)
   expect svg(shot).contains(">1 &lt;b&gt;ooo")
   expect panels_of(shot)[1].starts_with("{2 * gap + 102 * letter_width} ")
 }

@@ -1,5 +1,4 @@
 import tasks
-import ./cast
 import ./rig
 import ./sketches { scene_of }
 
