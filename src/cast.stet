@@ -1,23 +1,23 @@
-// The regions of a scene's two figures, and what becomes of each.
+// The regions of a move's two figures, and what becomes of each.
 import vectors { vec3 }
 import ./grid
 import ./matching { Link, Traits }
+import ./moves { Landmark, Move }
 import ./regions { Regions }
-import ./scene { Landmark, Scene }
 import ./sides { Both, Side }
 import ./stage
 
 pub data Cast { regions: Both<Regions>, links: List<Link> }
 
-pub spec fn Cast.has_letters_of(self, typed: Scene) -> Bool {
-  (every region in @regions.from.all { typed.has_letter(region.letter) })
-    and every region in @regions.to.all { typed.has_letter(region.letter) }
+pub spec fn Cast.has_letters_of(self, move: Move) -> Bool {
+  (every region in @regions.from.all { move.has_letter(region.letter) })
+    and every region in @regions.to.all { move.has_letter(region.letter) }
 }
 
-// The regions are those of the scene's figures, and each link is between two of them.
-pub spec fn Cast.is_of(self, typed: Scene) -> Bool {
-  @regions.from.make_up(typed.figures.from.letters)
-    and @regions.to.make_up(typed.figures.to.letters)
+// The regions are those of the move's figures, and each link is between two of them.
+pub spec fn Cast.is_of(self, move: Move) -> Bool {
+  @regions.from.make_up(move.figures.from.letters)
+    and @regions.to.make_up(move.figures.to.letters)
     and every link in @links {
       link.from < @regions.from.all.size and link.to < @regions.to.all.size
     }
@@ -47,17 +47,17 @@ pub spec fn Cast.obeys(self, landmarks: [Landmark]) -> Bool {
     }
 }
 
-pub fn of(typed: Scene) -> Cast {
-  claim result.is_of(typed) and result.obeys(typed.landmarks)
-  claim result.has_letters_of(typed)
-  claim stage.has_blank(typed) or result.links.size > 0
+pub fn of(move: Move) -> Cast {
+  claim result.is_of(move) and result.obeys(move.landmarks)
+  claim result.has_letters_of(move)
+  claim stage.has_blank(move) or result.links.size > 0
 
-  found = Both.by(side => regions.find(typed.figures.on(side).letters))
-  traits = Both.by(side => traits_of(found.on(side), typed))
+  found = Both.by(side => regions.find(move.figures.on(side).letters))
+  traits = Both.by(side => traits_of(found.on(side), move))
   var by_hand = List<Link>()
-  for done, landmark in typed.landmarks {
+  for done, landmark in move.landmarks {
     invariant by_hand.size == done
-      and every at in 0..done { is_link_of(by_hand[at], typed.landmarks[at], found) }
+      and every at in 0..done { is_link_of(by_hand[at], move.landmarks[at], found) }
 
     by_hand.push(link_of(landmark, found))
   }
@@ -65,7 +65,7 @@ pub fn of(typed: Scene) -> Cast {
   var links = matching.match_up(traits, by_hand)
 
   // A full stage needs a background to show through its gaps, and a lone region would swell there.
-  if links.is_empty() and not stage.has_blank(typed) {
+  if links.is_empty() and not stage.has_blank(move) {
     links.push(Both.by(side => largest(found.on(side))))
   }
 
@@ -108,15 +108,15 @@ pub fn Cast.landmarks_of(self, link: Link, landmarks: [Landmark]) -> List<Landma
 
 // A region is still if it has the same letter and cells of the stage in both figures, it's its own
 // only partner, and no pair sends one of its cells elsewhere.
-pub fn Cast.is_still(self, link: Link, typed: Scene) -> Bool {
+pub fn Cast.is_still(self, link: Link, move: Move) -> Bool {
   from = @regions.from.all[link.from]
   to = @regions.to.all[link.to]
   from.letter == to.letter
     and from.cells.size == to.cells.size
-    and from.cells.all(cell => @regions.to.owner(stage.same_place(typed, cell)) == link.to)
+    and from.cells.all(cell => @regions.to.owner(stage.same_place(move, cell)) == link.to)
     and @links.all(other => (other.from == link.from) == (other.to == link.to))
-    and @landmarks_of(link, typed.landmarks)
-      .all(landmark => stage.same_place(typed, landmark.cells.from) == landmark.cells.to)
+    and @landmarks_of(link, move.landmarks)
+      .all(landmark => stage.same_place(move, landmark.cells.from) == landmark.cells.to)
 }
 
 // Lists the regions that have no partner.
@@ -124,7 +124,7 @@ pub fn Cast.loners(self, side: Side) -> List<Size> {
   matching.unlinked(@regions.on(side).all.size, @links, side)
 }
 
-fn traits_of(found: Regions, typed: Scene) -> List<Traits> {
+fn traits_of(found: Regions, move: Move) -> List<Traits> {
   claim result.size <= found.all.size
 
   painted = found.all.flat_map(region => region.cells)
@@ -132,7 +132,7 @@ fn traits_of(found: Regions, typed: Scene) -> List<Traits> {
 
   box = grid.bounds(painted)
   found.all.map(region => {
-    (lightness, a, b) = typed.ink(region.letter).color.to_oklab()
+    (lightness, a, b) = move.ink(region.letter).color.to_oklab()
     Traits {
       color: vec3(lightness, a, b),
       share: F64(region.cells.size) / F64(painted.size),

@@ -1,10 +1,10 @@
-import ./sketches { SceneSketch, Sketch, scene_in, scene_of }
+import ./sketches { MoveSketch, Sketch, move_in, move_of }
 
 const frog: [u8] = embed "../examples/frog.scene"
 
 // Returns the links as "0>1 1>0", where regions are numbered in reading order.
 fn links(from: Str, to: Str, pairs: Str = "") -> Text {
-  of(scene_of(from, to, pairs)).links.map(link => "{link.from}>{link.to}").join(" ")
+  of(move_of(from, to, pairs)).links.map(link => "{link.from}>{link.to}").join(" ")
 }
 
 test "color decides between regions of one size" {
@@ -21,7 +21,7 @@ test "position decides between regions of one color and size" {
 }
 
 test "regions that are unlike in every way have no partner" {
-  cast = of(scene_of("RGGGGGGGG", "GGGGGGBBB"))
+  cast = of(move_of("RGGGGGGGG", "GGGGGGBBB"))
   expect cast.links == [Link { from: 1, to: 0 }]
   expect cast.loners(:from) == [0] and cast.loners(:to) == [1]
 }
@@ -64,18 +64,18 @@ expect links("RR", "GB", "pair 1,1 1,1\npair 2,1 2,1") == "0>0 0>1"
 expect links("..", each("..", "RG")) == ""
 
 test "a figure's regions each match themselves" (sketch: Sketch) {
-  cast = of(SceneSketch { from: sketch, to: sketch, picks: [] }.scene())
+  cast = of(MoveSketch { from: sketch, to: sketch, picks: [] }.move())
   expect cast.links == List.filled_by(cast.regions.from.all.size, i => Link { from: i, to: i })
 }
 
-test "a region with a landmark has just the partners that it was given" (sketch: SceneSketch) {
-  typed = sketch.scene()
-  cast = of(typed)
+test "a region with a landmark has just the partners that it was given" (sketch: MoveSketch) {
+  move = sketch.move()
+  cast = of(move)
   side = each(Side.all)
   here = cast.regions.on(side).all
   there = cast.regions.on(side.other()).all
   for index, region in here {
-    marks = typed.landmarks.filter(mark => region.cells.has(mark.cells.on(side)))
+    marks = move.landmarks.filter(mark => region.cells.has(mark.cells.on(side)))
     if marks.is_empty() { continue }
 
     for partner_index, partner in there {
@@ -88,7 +88,7 @@ test "a region with a landmark has just the partners that it was given" (sketch:
 
 test "without its pairs, the frog's parts still find sensible partners" {
   unpaired = frog.utf8_lossy().lines().filter(line => not line.starts_with("pair")).join("\n")
-  cast = of(scene_in(unpaired))
+  cast = of(move_in(unpaired))
   letters = cast.links.map(link => {
     "{Char(cast.regions.from.all[link.from].letter)}{Char(cast.regions.to.all[link.to].letter)}"
   })

@@ -4,7 +4,7 @@ import graph
 import ./exposure { Exposure }
 import ./grid { Cell, Point }
 import ./morph { Frame }
-import ./scene { Scene }
+import ./moves { Move }
 import ./sides { Side }
 import ./timing { FrameCount }
 import ./tracks { Track }
@@ -22,13 +22,13 @@ pub data Event { frame: Size, kind: Kind, region: Size, place: Point }
 
 // Returns the events in the order that they happen.
 pub fn find(
-  typed: Scene,
+  move: Move,
   tracks: [Track],
   frames: [Frame],
   exposed: Exposure = Exposure {},
 ) -> List<Event> {
   events = Side.all.flat_map(side => {
-    partings(typed, tracks, frames, exposed, side) + endings(tracks, frames, side)
+    partings(move, tracks, frames, exposed, side) + endings(tracks, frames, side)
   })
 
   events.sorted_by(event => (event.frame, event.place.y, event.place.x))
@@ -82,7 +82,7 @@ fn endings(tracks: [Track], frames: [Frame], side: Side) -> List<Event> {
 
 // A region that's shared among several partners has one event fewer than it has pieces.
 fn partings(
-  typed: Scene,
+  move: Move,
   tracks: [Track],
   frames: [Frame],
   exposed: Exposure,
@@ -94,9 +94,9 @@ fn partings(
 
   // Pieces that end up side by side in one color are never seen to part, so their letters decide.
   steps = toward(side, frames)
-  unparted = Set.of(seams(typed, frames[steps[0]], regions, by_letter: Set()).keys())
+  unparted = Set.of(seams(move, frames[steps[0]], regions, by_letter: Set()).keys())
   for seen in steps {
-    for (one, other, region), cells in seams(typed, frames[seen], regions, by_letter: unparted) {
+    for (one, other, region), cells in seams(move, frames[seen], regions, by_letter: unparted) {
       if together.union(one, other) {
         frame = first_frame_changed(side, seen)
         events.push(Event { frame, kind, region, place: spot(cells) })
@@ -144,7 +144,7 @@ type Seam = (Size, Size, Size)
 // Finds where two tracks of one region touch in the same color, and so look like one piece. The
 // seams in `by_letter` need the same letter too.
 fn seams(
-  typed: Scene,
+  move: Move,
   frame: Frame,
   regions: [Size?],
   by_letter: Set<Seam>,
@@ -159,7 +159,7 @@ fn seams(
 
       seam = (one, other, region)
       (a, b) = (frame.letters.at(cell), frame.letters.at(next))
-      if a == b or (typed.ink(a).color == typed.ink(b).color and not by_letter.has(seam)) {
+      if a == b or (move.ink(a).color == move.ink(b).color and not by_letter.has(seam)) {
         found.get_or_insert(seam, []).extend([cell, next])
       }
     }

@@ -1,23 +1,22 @@
 import ./cast
 import ./film { Film }
 import ./rig
-import ./sketches { SceneSketch, scene_of, scene_of_blocks }
+import ./sketches { MoveSketch, move_of, move_of_blocks }
 
 // Returns the events of five frames, each as "frame kind x,y", all counted from 0.
 fn events_of(from: Str, to: Str, pairs: Str = "", exposed: Exposure = Exposure {}) -> List<Text> {
-  typed = scene_of(from, to, pairs)
-  puppet = rig.of(typed, cast.of(typed))
-  find(typed, puppet.tracks, morph.frames(typed, puppet, 5, :steady, exposed), exposed)
-    .map(event => {
-      "{event.frame} {event.kind.name} {event.place.x},{event.place.y}"
-    })
+  move = move_of(from, to, pairs)
+  puppet = rig.of(move, cast.of(move))
+  find(move, puppet.tracks, morph.frames(move, puppet, 5, :steady, exposed), exposed).map(event => {
+    "{event.frame} {event.kind.name} {event.place.x},{event.place.y}"
+  })
 }
 
 expect events_of("GG...", "...GG") == []
 
 test "a split is at the first frame with a gap, and a join at the first without" {
-  typed = scene_of("....GGGG....", "GG........GG")
-  frames = morph.frames(typed, rig.of(typed, cast.of(typed)), 5)
+  move = move_of("....GGGG....", "GG........GG")
+  frames = morph.frames(move, rig.of(move, cast.of(move)), 5)
   expect frames[1..3].map(frame => grid.to_text(frame.letters))
     == ["...GGGGGG...\n", "..GG....GG..\n"]
   expect events_of("....GGGG....", "GG........GG") == ["2 splits 5.5,0"]
@@ -29,10 +28,10 @@ test "pieces that stay side by side split when their colors part" {
 }
 
 test "two letters of one color split when a gap opens, and not when the letters differ" {
-  typed = scene_of("G G G G G G G G", "G G G . H H H H", "color H green")
-  shot = film.make(typed, 12)
-  gap = shot.frames.find_where(frame => grid.to_text(frame.letters).contains("."))
-  expect shot.events.map(event => event.frame) == [gap else panic("no gap opens")]
+  move = move_of("G G G G G G G G", "G G G . H H H H", "color H green")
+  melt = film.make(move, 12)
+  gap = melt.frames.find_where(frame => grid.to_text(frame.letters).contains("."))
+  expect melt.events.map(event => event.frame) == [gap else panic("no gap opens")]
 }
 
 test "a vanishing is at the first frame without the piece, and an appearance at the first with it" {
@@ -48,8 +47,8 @@ test "a ring that's cut in two places is marked on a cut, and not in its hole" {
 }
 
 test "a cell that's shared splits when both pieces show, and joins when one is hidden" {
-  typed = scene_of(".G.", "R.B", "pair 2,1 1,1\npair 2,1 3,1")
-  frames = morph.frames(typed, rig.of(typed, cast.of(typed)), 5)
+  move = move_of(".G.", "R.B", "pair 2,1 1,1\npair 2,1 3,1")
+  frames = morph.frames(move, rig.of(move, cast.of(move)), 5)
   expect frames[..3].map(frame => grid.to_text(frame.letters)) == [".G.\n", ".G.\n", ".RG\n"]
   expect events_of(".G.", "R.B", "pair 2,1 1,1\npair 2,1 3,1") == ["2 splits 2,0"]
   expect events_of("R.B", ".G.", "pair 1,1 2,1\npair 3,1 2,1") == ["3 joins 2,0"]
@@ -66,11 +65,11 @@ test "pieces that no drawing shows together part on the second drawing, and not 
   expect events_of(".G.", "R.B", pairs, Exposure { on: 12 }) == ["4 splits 2,0"]
 }
 
-test "every split, join and lone region has its event, within the film" (sketch: SceneSketch) {
-  typed = sketch.scene()
-  roles = cast.of(typed)
-  puppet = rig.of(typed, roles)
-  events = find(typed, puppet.tracks, morph.frames(typed, puppet, 4))
+test "every split, join and lone region has its event, within the film" (sketch: MoveSketch) {
+  move = sketch.move()
+  roles = cast.of(move)
+  puppet = rig.of(move, roles)
+  events = find(move, puppet.tracks, morph.frames(move, puppet, 4))
   expect events.all(event => 1 <= event.frame <= 3)
 
   for kind in Kind.all {
@@ -88,35 +87,35 @@ test "every split, join and lone region has its event, within the film" (sketch:
 
 type FewFrames = Int where 2 <= it <= 12
 
-test "each mark of a sketch has its exact frame and place" (sketch: SceneSketch, count: FewFrames) {
-  check_marks(film.make(sketch.scene(), count))
+test "each mark of a sketch has its exact frame and place" (sketch: MoveSketch, count: FewFrames) {
+  check_marks(film.make(sketch.move(), count))
 }
 
-test "each mark of a scene of blocks has its exact frame and place" {
+test "each mark of a move of blocks has its exact frame and place" {
   seed = each(0..400)
-  check_marks(film.make(scene_of_blocks(seed, most_pairs: 6), 2 + seed % 11))
+  check_marks(film.make(move_of_blocks(seed, most_pairs: 6), 2 + seed % 11))
 }
 
 test "each mark has its exact frame and place when letters share a color" {
   seed = each(0..300)
-  var typed = scene_of_blocks(seed, most_pairs: 6)
-  for letter in "OB".bytes { typed.palette[letter] = typed.ink('R') }
-  check_marks(film.make(typed, 2 + seed % 11))
+  var move = move_of_blocks(seed, most_pairs: 6)
+  for letter in "OB".bytes { move.palette[letter] = move.ink('R') }
+  check_marks(film.make(move, 2 + seed % 11))
 }
 
 test "on twos and beyond, each mark has its exact frame and place" {
   seed = each(0..400)
   exposed = Exposure { on: 2 + seed % 4, earlier_frames: seed % 7 }
-  check_marks(film.make(scene_of_blocks(seed, most_pairs: 6), 2 + seed % 11, :steady, exposed))
+  check_marks(film.make(move_of_blocks(seed, most_pairs: 6), 2 + seed % 11, :steady, exposed))
 }
 
 test "a sketch's marks are exact at any exposure" (
-  sketch: SceneSketch,
+  sketch: MoveSketch,
   count: FewFrames,
   on: exposure.Interval,
   earlier_frames: u16,
 ) {
-  check_marks(film.make(sketch.scene(), count, :steady, Exposure { on, earlier_frames }))
+  check_marks(film.make(sketch.move(), count, :steady, Exposure { on, earlier_frames }))
 }
 
 // The rest is a slow model of the rules for marks in NOTES.md, which shares no code with `find`.
@@ -124,22 +123,22 @@ test "a sketch's marks are exact at any exposure" (
 // A frame that should have a mark, and the places where that may be.
 data Due { frame: Int, places: List<Point> }
 
-fn check_marks(shot: Film) {
-  expect shot.events.map(event => event.frame).is_sorted()
+fn check_marks(melt: Film) {
+  expect melt.events.map(event => event.frame).is_sorted()
 
   // The model only looks at the drawings, which are the two keys and the shot's Nth frames.
-  last = shot.frames.size - 1
+  last = melt.frames.size - 1
   drawn = List.filled_by(last + 1, step => step).filter(step => {
-    step == 0 or step == last or (shot.exposed.earlier_frames + step) % shot.exposed.on == 0
+    step == 0 or step == last or (melt.exposed.earlier_frames + step) % melt.exposed.on == 0
   })
 
-  drawings = drawn.map(step => shot.frames[step])
+  drawings = drawn.map(step => melt.frames[step])
 
   for side in Side.all {
     // The model always starts from the region's own figure.
     frames = if side is :from { drawings } else { drawings.reversed() }
-    for region in 0..shot.roles.regions.on(side).all.size {
-      tracks = shot.puppet.tracks
+    for region in 0..melt.roles.regions.on(side).all.size {
+      tracks = melt.puppet.tracks
       own = List
         .filled_by(tracks.size, index => Size(index))
         .filter(index => tracks[index].piece(side)?.region == region)
@@ -149,10 +148,10 @@ fn check_marks(shot: Film) {
       due = if is_lone {
         [ending_due(frames, own[0])]
       } else {
-        partings_due(shot.typed, frames, own, centers)
+        partings_due(melt.move, frames, own, centers)
       }
 
-      marks = shot.events.filter(event => event.kind.side == side and event.region == region)
+      marks = melt.events.filter(event => event.kind.side == side and event.region == region)
       expect marks.all(event => (event.kind is :vanishes | :appears) == is_lone)
 
       // Played backward, the change between two frames first shows in the other one.
@@ -177,7 +176,7 @@ fn ending_due(frames: [Frame], track: Size) -> Due {
 }
 
 // Each piece has the number of its group, and groups merge as they're found to belong together.
-fn partings_due(typed: Scene, frames: [Frame], own: [Size], centers: [Point]) -> List<Due> {
+fn partings_due(move: Move, frames: [Frame], own: [Size], centers: [Point]) -> List<Due> {
   var groups = copy own, due = List<Due>()
   for at, frame in reverse frames {
     var places = List<Point>()
@@ -185,13 +184,13 @@ fn partings_due(typed: Scene, frames: [Frame], own: [Size], centers: [Point]) ->
     for one in 0..own.size {
       for other in 0..one {
         // Only their letters can tell apart two pieces that end up side by side in one color.
-        by_color = seam_between(frame, own[one], own[other], (a, b) => look_alike(typed, a, b))
+        by_color = seam_between(frame, own[one], own[other], (a, b) => look_alike(move, a, b))
         by_letter = seam_between(frame, own[one], own[other], (a, b) => a == b)
         at_end = seam_between(
           frames[frames.size - 1],
           own[one],
           own[other],
-          (a, b) => look_alike(typed, a, b),
+          (a, b) => look_alike(move, a, b),
         )
         cells = if at_end.is_empty() { by_color } else { by_letter }
         if cells.is_empty() or apart[one] == apart[other] { continue }
@@ -230,7 +229,7 @@ fn cells_of(frame: Frame, track: Size) -> List<Cell> {
   frame.owners.cells().filter(cell => frame.owners.at(cell) == track)
 }
 
-fn look_alike(typed: Scene, a: u8, b: u8) -> Bool { typed.ink(a).color == typed.ink(b).color }
+fn look_alike(move: Move, a: u8, b: u8) -> Bool { move.ink(a).color == move.ink(b).color }
 
 // Lists both cells of each pair where the two tracks touch with letters that are alike.
 fn seam_between(frame: Frame, one: Size, other: Size, are_alike: fn(u8, u8) -> Bool) -> List<Cell> {

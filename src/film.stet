@@ -1,11 +1,11 @@
-// One move of a shot: the whole melt from one figure into another.
+// A move with all of its frames drawn, and its events found.
 import ./cast { Cast }
 import ./events { Event }
 import ./exposure { Exposure }
 import ./grid
 import ./morph { Frame }
+import ./moves { Move }
 import ./rig { Rig }
-import ./scene { Scene }
 import ./sides { Side }
 import ./stage
 import ./timing { Ease, FrameCount, Time }
@@ -13,7 +13,7 @@ import ./tracks
 
 // Only `make` can build one, so these claims hold for whatever the command prints or saves.
 pub type Film {
-  pub readonly typed: Scene,
+  pub readonly move: Move,
   pub readonly ease: Ease,
   pub readonly exposed: Exposure,
   pub readonly roles: Cast,
@@ -21,40 +21,40 @@ pub type Film {
   pub readonly frames: List<Frame>,
   pub readonly events: List<Event>,
 }
-  claim @roles.is_of(@typed) and @roles.obeys(@typed.landmarks)
-  claim tracks.play(@puppet.tracks, @roles, @typed)
-  claim tracks.keep_still(@puppet.tracks, @roles, @typed)
-  claim every side: Side { tracks.leave_none_out(@puppet.tracks, @roles, @typed, side) }
-  claim @puppet.has_colors_of(@typed) and morph.animate(@frames, @puppet, @ease, @exposed)
-  claim identical(@puppet, rig_for(@typed))
+  claim @roles.is_of(@move) and @roles.obeys(@move.landmarks)
+  claim tracks.play(@puppet.tracks, @roles, @move)
+  claim tracks.keep_still(@puppet.tracks, @roles, @move)
+  claim every side: Side { tracks.leave_none_out(@puppet.tracks, @roles, @move, side) }
+  claim @puppet.has_colors_of(@move) and morph.animate(@frames, @puppet, @ease, @exposed)
+  claim identical(@puppet, rig_for(@move))
   claim every step, frame in @frames {
-    frame.letters == morph.letters_at(@typed, @puppet, @exposed.time(step, @frames.size, @ease))
+    frame.letters == morph.letters_at(@move, @puppet, @exposed.time(step, @frames.size, @ease))
   }
 
-fn rig_for(typed: Scene) -> Rig { rig.of(typed, cast.of(typed)) }
+fn rig_for(move: Move) -> Rig { rig.of(move, cast.of(move)) }
 
 pub fn make(
-  typed: Scene,
+  move: Move,
   count: FrameCount,
   ease: Ease = :steady,
   exposed: Exposure = Exposure {},
 ) -> Film {
-  claim identical(result.typed, typed) and result.frames.size == count
+  claim identical(result.move, move) and result.frames.size == count
   claim result.ease == ease and result.exposed == exposed
-  claim every frame in result.frames { stage.keeps_to_colors(frame.letters, typed) }
-  claim every frame in result.frames { typed.room.is_size_of(frame.letters) }
-  claim stage.shows(result.frames[0].letters, typed.figures.from.letters)
-  claim stage.shows(result.frames[count - 1].letters, typed.figures.to.letters)
+  claim every frame in result.frames { stage.keeps_to_colors(frame.letters, move) }
+  claim every frame in result.frames { move.room.is_size_of(frame.letters) }
+  claim stage.shows(result.frames[0].letters, move.figures.from.letters)
+  claim stage.shows(result.frames[count - 1].letters, move.figures.to.letters)
 
-  roles = cast.of(typed)
-  puppet = rig.of(typed, roles)
-  frames = morph.frames(typed, puppet, count, ease, exposed)
+  roles = cast.of(move)
+  puppet = rig.of(move, roles)
+  frames = morph.frames(move, puppet, count, ease, exposed)
   Film {
-    typed,
+    move,
     ease,
     exposed,
     roles,
-    events: events.find(typed, puppet.tracks, frames, exposed),
+    events: events.find(move, puppet.tracks, frames, exposed),
     frames,
     puppet,
   }
@@ -63,9 +63,9 @@ pub fn make(
 // How far the melt has gone in the drawing that a frame shows.
 spec fn Film.time(self, step: Size) -> Time { @exposed.time(step, @frames.size, @ease) }
 
-// Two films of one scene have the same frame wherever they're equally far along.
+// Two films of one move have the same frame wherever they're equally far along.
 pub proof fn timing_changes_no_drawing(one: Film, step: Size, other: Film, other_step: Size) {
-  require identical(one.typed, other.typed), step < one.frames.size, other_step < other.frames.size
+  require identical(one.move, other.move), step < one.frames.size, other_step < other.frames.size
   require one.time(step).is_as_far_as(other.time(other_step))
   claim one.frames[step].letters == other.frames[other_step].letters
 
@@ -131,7 +131,7 @@ pub proof fn still_tracks_stay_put(melt: Film, index: Size, step: Size) {
 
   spec region = melt.roles.regions.from.all[melt.roles.links[index].from]
   spec frame = melt.frames[step]
-  claim stage.are_at(frame.pieces[index], melt.typed, :from, region.cells)
+  claim stage.are_at(frame.pieces[index], melt.move, :from, region.cells)
   claim every cell in frame.pieces[index] {
     frame.owners.get(cell) is some(some(top)) and frame.pieces[top].has(cell)
   }

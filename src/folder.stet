@@ -2,10 +2,10 @@
 import io
 import sha256 { Sha256 }
 import ./grid { Grid }
+import ./moves { Palette }
 import ./pictures { Fps, Scale }
 import ./record { Record }
 import ./report
-import ./scene { Palette }
 import ./shots { Shot }
 import ./strip
 

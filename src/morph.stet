@@ -5,10 +5,10 @@ import ./exposure { Exposure }
 import ./field { Field, mix }
 import ./grid { Bounds, Cell, Grid, blank }
 import ./layers
+import ./moves { Move }
 import ./pose { Pose }
 import ./pour { pour }
 import ./rig { Rig }
-import ./scene { Scene }
 import ./sides { Both, Side }
 import ./stage
 import ./tide
@@ -79,31 +79,31 @@ spec fn exact_bulk(track: Track, time: Time) -> Int {
 }
 
 pub fn frames(
-  typed: Scene,
+  move: Move,
   puppet: Rig,
   count: FrameCount,
   ease: Ease = :steady,
   exposed: Exposure = Exposure {},
 ) -> List<Frame> {
-  proved require puppet.has_colors_of(typed) and puppet.area == stage.area(typed)
+  proved require puppet.has_colors_of(move) and puppet.area == stage.area(move)
   claim result.size == count and animate(result, puppet, ease, exposed)
-  claim every frame in result { stage.keeps_to_colors(frame.letters, typed) }
+  claim every frame in result { stage.keeps_to_colors(frame.letters, move) }
   claim every step, frame in result {
-    frame.letters == letters_at(typed, puppet, exposed.time(step, count, ease))
+    frame.letters == letters_at(move, puppet, exposed.time(step, count, ease))
   }
 
-  claim every frame in result { typed.room.is_size_of(frame.letters) }
-  claim stage.shows(result[0].letters, typed.figures.from.letters)
-  claim stage.shows(result[count - 1].letters, typed.figures.to.letters)
+  claim every frame in result { move.room.is_size_of(frame.letters) }
+  claim stage.shows(result[0].letters, move.figures.from.letters)
+  claim stage.shows(result[count - 1].letters, move.figures.to.letters)
 
   var all = List<Frame>()
   for step in 0..count {
     invariant all.size == step
     invariant every at, frame in all {
       frame.stacks(puppet, exposed.time(at, count, ease))
-        and frame.letters == letters_at(typed, puppet, exposed.time(at, count, ease))
-        and stage.keeps_to_colors(frame.letters, typed)
-        and typed.room.is_size_of(frame.letters)
+        and frame.letters == letters_at(move, puppet, exposed.time(at, count, ease))
+        and stage.keeps_to_colors(frame.letters, move)
+        and move.room.is_size_of(frame.letters)
         and (exposed.shown(at, count) == 0 or at == count - 1 or frame.is_colored_by(puppet.tracks))
     }
 
@@ -116,8 +116,8 @@ pub fn frames(
     var frame = draw(puppet, timing.of_frame(step, count, ease))
 
     // The blend gives these too, but a copy doesn't depend on any rounding.
-    if step == 0 { frame.letters = stage.still(typed, :from) }
-    if step == count - 1 { frame.letters = stage.still(typed, :to) }
+    if step == 0 { frame.letters = stage.still(move, :from) }
+    if step == count - 1 { frame.letters = stage.still(move, :to) }
     all.push(frame)
   }
 
@@ -126,15 +126,15 @@ pub fn frames(
 
 // What a frame shows once the melt has gone this far. It's for claims, and knows of no ease or
 // length.
-pub fn letters_at(typed: Scene, puppet: Rig, time: Time) -> Grid<u8> {
-  if time.step == 0 { return stage.still(typed, :from) }
-  if time.step == time.steps { return stage.still(typed, :to) }
+pub fn letters_at(move: Move, puppet: Rig, time: Time) -> Grid<u8> {
+  if time.step == 0 { return stage.still(move, :from) }
+  if time.step == time.steps { return stage.still(move, :to) }
   draw(puppet, time).letters
 }
 
 fn draw(puppet: Rig, time: Time) -> Frame {
-  claim every typed: Scene {
-    if puppet.has_colors_of(typed) { stage.keeps_to_colors(result.letters, typed) }
+  claim every move: Move {
+    if puppet.has_colors_of(move) { stage.keeps_to_colors(result.letters, move) }
   }
 
   claim result.stacks(puppet, time) and result.is_colored_by(puppet.tracks)

@@ -1,22 +1,23 @@
 import random
 import ./cast
 import ./grid { Point }
+import ./moves { Landmark }
 import ./regions
 import ./sketches {
-  Paint, SceneSketch, Sketch, enlarged, scene_in, scene_of, scene_of_blocks, scene_of_strokes,
-  scene_with_outline, scene_with_scenery, scene_with_tail,
+  MoveSketch, Paint, Sketch, enlarged, move_in, move_of, move_of_blocks, move_of_strokes,
+  move_with_outline, move_with_scenery, move_with_tail,
 }
 
 type FewFrames = Int where 2 <= it <= 7
 
-fn letters_of(typed: Scene, count: FrameCount) -> List<Grid<u8>> {
-  frames(typed, rig.of(typed, cast.of(typed)), count).map(frame => frame.letters)
+fn letters_of(move: Move, count: FrameCount) -> List<Grid<u8>> {
+  frames(move, rig.of(move, cast.of(move)), count).map(frame => frame.letters)
 }
 
 // Returns each frame with its rows separated by spaces.
 fn film(count: FrameCount, from: Str, to: Str, pairs: Str = "") -> List<Text> {
-  typed = scene_of(from, to, pairs)
-  letters_of(typed, count).map(frame => grid.to_text(frame).lines().join(" "))
+  move = move_of(from, to, pairs)
+  letters_of(move, count).map(frame => grid.to_text(frame).lines().join(" "))
 }
 
 test "a region travels, and keeps its shape" {
@@ -57,8 +58,8 @@ test "a paired shape crosses the stage whole, though its twin is right where it 
   height = sketch.letters().height()
   first = region.cells[0]
   pair = "pair {first.x + 1},{first.y + 1} {first.x + 17},{first.y + 1}"
-  typed = scene_of(copies(region.cells, [0], height), copies(region.cells, [0, 16], height), pair)
-  for step, frame in frames(typed, rig.of(typed, cast.of(typed)), 5) {
+  move = move_of(copies(region.cells, [0], height), copies(region.cells, [0, 16], height), pair)
+  for step, frame in frames(move, rig.of(move, cast.of(move)), 5) {
     // The twin has no partner and grows in, so it may be in front.
     moved = region.cells.map(cell => cell.moved(4 * step, 0))
     expect moved.all(cell => frame.letters.at(cell) == 'G')
@@ -84,8 +85,8 @@ fn path_between(ends: Both<Cell>, poses: [Pose]) -> List<Point> {
 }
 
 // Expects each landmark's piece to be drawn on it or next to it, in each of twelve frames.
-fn check_landmarks_are_drawn(typed: Scene) {
-  puppet = rig.of(typed, cast.of(typed))
+fn check_landmarks_are_drawn(move: Move) {
+  puppet = rig.of(move, cast.of(move))
   times = List.filled_by(12, step => timing.of_frame(step, 12))
   for index, track in puppet.tracks {
     :paired(_, marks) = track else continue
@@ -104,20 +105,20 @@ fn check_landmarks_are_drawn(typed: Scene) {
 test "a paired tip of a large piece doesn't drop out on its way" {
   from = enlarged(".GG... ..GGG. ...GG. ..G... GG....", 6)
   to = enlarged("....... ....... .....G. .....G. ....G.. ....G.. ....G..", 6)
-  check_landmarks_are_drawn(scene_of(from, to, "pair 12,3 30,25\npair 2,25 33,14\npair 5,29 28,32"))
+  check_landmarks_are_drawn(move_of(from, to, "pair 12,3 30,25\npair 2,25 33,14\npair 5,29 28,32"))
 }
 
 test "a piece that has cells to spare is drawn at each of its landmarks" {
-  check_landmarks_are_drawn(scene_of_strokes(each(0..30)))
+  check_landmarks_are_drawn(move_of_strokes(each(0..30)))
 }
 
 test "a landmark goes from its cell to its partner without a jump, and takes its piece along" {
-  typed = scene_of_blocks(each(0..300))
-  puppet = rig.of(typed, cast.of(typed))
+  move = move_of_blocks(each(0..300))
+  puppet = rig.of(move, cast.of(move))
   times = List.filled_by(49, step => timing.of_frame(step, 49))
   poses = times.map(time => puppet.poses(time))
-  for landmark in typed.landmarks {
-    ends = Both.by(side => stage.place(typed, side, landmark.cells.on(side)))
+  for landmark in move.landmarks {
+    ends = Both.by(side => stage.place(move, side, landmark.cells.on(side)))
     index = puppet.tracks.find_where(track => track is :paired(_, marks) and marks.has(ends))
       else panic("a landmark has no track")
 
@@ -139,11 +140,11 @@ test "a landmark goes from its cell to its partner without a jump, and takes its
 }
 
 test "a limb that would swing out of the frame stays inside it" {
-  typed = scene_of_blocks(each(0..100))
-  puppet = rig.of(typed, cast.of(typed))
+  move = move_of_blocks(each(0..100))
+  puppet = rig.of(move, cast.of(move))
   for point in puppet.poses(timing.of_frame(1, 3)).flat_map(place => place.points()) {
-    expect 0.0 <= point.x <= F64(stage.width(typed) - 1)
-      and 0.0 <= point.y <= F64(stage.height(typed) - 1)
+    expect 0.0 <= point.x <= F64(stage.width(move) - 1)
+      and 0.0 <= point.y <= F64(stage.height(move) - 1)
   }
 }
 
@@ -187,7 +188,7 @@ fn outlined(width: Size, height: Size, thickness: Int = 1) -> Grid<u8> {
 }
 
 fn outline_frames(from: Grid<u8>, to: Grid<u8>, count: FrameCount) -> List<Grid<u8>> {
-  letters_of(scene_of(grid.to_text(from), grid.to_text(to), "color K black\ncolor Y gold"), count)
+  letters_of(move_of(grid.to_text(from), grid.to_text(to), "color K black\ncolor Y gold"), count)
 }
 
 test "a one-cell gap in an outline leaves the box as it is, wherever it opens or closes" {
@@ -223,8 +224,8 @@ test "an outline's gaps never flood its fill or bare it, at any size, still or s
   for step, frame in outline_frames(shifted(from, 0), shifted(to, 6 * speed), 7) {
     box = shifted(shut, step * speed)
     for letter in "YK".bytes {
-      typed = box.cells().filter(cell => box.at(cell) == letter)
-      expect 4 * typed.count(cell => frame.at(cell) == letter) >= 3 * typed.size
+      own = box.cells().filter(cell => box.at(cell) == letter)
+      expect 4 * own.count(cell => frame.at(cell) == letter) >= 3 * own.size
     }
   }
 }
@@ -241,8 +242,8 @@ test "outlines and fills that gain gaps still start and end at their figures" (
   var torn = copy rings
   for (at, paint) in edits { torn.set(rings.cells()[Int(at) % 81], paint.letter[0]) }
   (from, to) = each((rings, torn), (torn, rings))
-  typed = scene_of(grid.to_text(from), grid.to_text(to))
-  puppet = rig.of(typed, cast.of(typed))
+  move = move_of(grid.to_text(from), grid.to_text(to))
+  puppet = rig.of(move, cast.of(move))
   expect draw(puppet, Time { step: 0, steps: 1 }).letters == from
   expect draw(puppet, Time { step: 1, steps: 1 }).letters == to
 }
@@ -277,7 +278,7 @@ test "the largest region with a partner shows through the gaps in a full stage" 
 test "a full stage has no blank even if nothing on it is alike" {
   plain = "{"W".repeat(16)} ".repeat(16)
   (from, to) = each((plain, specks(16)), (specks(16), plain))
-  expect cast.of(scene_of(from, to, "color W white")).links == [Both { from: 0, to: 0 }]
+  expect cast.of(move_of(from, to, "color W white")).links == [Both { from: 0, to: 0 }]
 
   all = film(5, from, to, "color W white")
   expect all.all(frame => not frame.contains("."))
@@ -293,12 +294,12 @@ fn specks(side: Size) -> Text {
 test "on a full stage where nothing is alike, a lone region keeps to its own shape" {
   halves = "{"W".repeat(12)}{"K".repeat(12)} ".repeat(24)
   (from, to) = each((halves, specks(24)), (specks(24), halves))
-  typed = scene_of(from, to, "color W white\ncolor K black")
-  roles = cast.of(typed)
+  move = move_of(from, to, "color W white\ncolor K black")
+  roles = cast.of(move)
   expect roles.links == [Both { from: 0, to: 0 }]
 
-  puppet = rig.of(typed, roles)
-  for step, frame in frames(typed, puppet, 12) {
+  puppet = rig.of(move, roles)
+  for step, frame in frames(move, puppet, 12) {
     time = timing.of_frame(step, 12)
     (pieces, _) = pieces_at(puppet, puppet.poses(time), time)
     for cell in frame.owners.cells() {
@@ -315,7 +316,7 @@ test "an eye moves across a face without leaving a hole" {
 }
 
 test "a shrinking region can go behind a smaller one, and come out again" {
-  typed = scene_in("""
+  move = move_in("""
     color A #d02020
     color B #2040d0
     color C #20a040
@@ -326,8 +327,8 @@ test "a shrinking region can go behind a smaller one, and come out again" {
     figure b
     AACCCC
     """)
-  puppet = rig.of(typed, cast.of(typed))
-  expect frames(typed, puppet, 9)[2..6].map(frame => grid.to_text(frame.letters))
+  puppet = rig.of(move, cast.of(move))
+  expect frames(move, puppet, 9)[2..6].map(frame => grid.to_text(frame.letters))
     == [".EBB.DDDE.\n", "..DDCCDD..\n", "..DBCCDD..\n", "..DACCDD..\n"]
 
   // In the frame without B, its last cell is the very cell where the first D is drawn.
@@ -351,13 +352,13 @@ test "a small piece of a large region is still behind a smaller region" {
 }
 
 test "frames run from one figure to the other, in their colors" (
-  sketch: SceneSketch,
+  sketch: MoveSketch,
   count: FewFrames,
 ) {
-  typed = sketch.scene()
-  all = letters_of(typed, count)
+  move = sketch.move()
+  all = letters_of(move, count)
   expect all.size == count
-  expect all[0] == stage.still(typed, :from) and all[count - 1] == stage.still(typed, :to)
+  expect all[0] == stage.still(move, :from) and all[count - 1] == stage.still(move, :to)
 
   typed_letters = ".\n" + (sketch.from.rows() + sketch.to.rows()).join("")
   for frame in all {
@@ -366,33 +367,33 @@ test "frames run from one figure to the other, in their colors" (
 }
 
 test "travel, size and color all follow the ease" {
-  typed = scene_of_blocks(each(0..40))
+  move = move_of_blocks(each(0..40))
   (ease, steps) = each(
     (Ease.ease_in, [0, 1, 4, 9, 16]),
     (Ease.ease_out, [0, 7, 12, 15, 16]),
     (Ease.ease_in_out, [0, 2, 8, 14, 16]),
   )
 
-  steady = letters_of(typed, 17)
-  eased = frames(typed, rig.of(typed, cast.of(typed)), 5, ease)
+  steady = letters_of(move, 17)
+  eased = frames(move, rig.of(move, cast.of(move)), 5, ease)
   expect eased.map(frame => frame.letters) == steps.map(step => steady[step])
 }
 
 test "a drawing stays up until the next, and the last figure is always drawn" {
-  typed = scene_of_blocks(each(0..40))
-  (puppet, ease) = (rig.of(typed, cast.of(typed)), each(Ease.all))
-  ones = frames(typed, puppet, 7, ease)
-  threes = frames(typed, puppet, 7, ease, Exposure { on: 3, earlier_frames: 1 })
+  move = move_of_blocks(each(0..40))
+  (puppet, ease) = (rig.of(move, cast.of(move)), each(Ease.all))
+  ones = frames(move, puppet, 7, ease)
+  threes = frames(move, puppet, 7, ease, Exposure { on: 3, earlier_frames: 1 })
   expect threes.map(frame => (frame.letters, frame.owners))
     == [0, 0, 2, 2, 2, 5, 6].map(step => (ones[step].letters, ones[step].owners))
 }
 
 // The end frames are copied. If the blend didn't agree with them, the animation would jump.
-test "the blend itself starts and ends at the figures" (sketch: SceneSketch, seed: u32) {
-  typed = if each(true, false) { sketch.scene() } else { scene_of_blocks(seed) }
-  puppet = rig.of(typed, cast.of(typed))
-  expect draw(puppet, Time { step: 0, steps: 1 }).letters == stage.still(typed, :from)
-  expect draw(puppet, Time { step: 1, steps: 1 }).letters == stage.still(typed, :to)
+test "the blend itself starts and ends at the figures" (sketch: MoveSketch, seed: u32) {
+  move = if each(true, false) { sketch.move() } else { move_of_blocks(seed) }
+  puppet = rig.of(move, cast.of(move))
+  expect draw(puppet, Time { step: 0, steps: 1 }).letters == stage.still(move, :from)
+  expect draw(puppet, Time { step: 1, steps: 1 }).letters == stage.still(move, :to)
 }
 
 test "full figures of one size only ever show their own letters" (
@@ -409,16 +410,16 @@ test "full figures of one size only ever show their own letters" (
 }
 
 test "a figure that becomes itself never changes" (sketch: Sketch, count: FewFrames) {
-  typed = SceneSketch { from: sketch, to: sketch, picks: [] }.scene()
-  expect letters_of(typed, count).all(frame => frame == sketch.letters())
+  move = MoveSketch { from: sketch, to: sketch, picks: [] }.move()
+  expect letters_of(move, count).all(frame => frame == sketch.letters())
 }
 
 test "a paired piece is always in one part, and never smaller than both its ends" (
-  sketch: SceneSketch,
+  sketch: MoveSketch,
   step: FewFrames,
 ) {
-  typed = sketch.scene()
-  puppet = rig.of(typed, cast.of(typed))
+  move = sketch.move()
+  puppet = rig.of(move, cast.of(move))
   time = Time { step: u32(step - 1), steps: 7 }
   for index, place in puppet.poses(time) {
     :paired(ends, _) = puppet.tracks[index] else continue
@@ -429,9 +430,9 @@ test "a paired piece is always in one part, and never smaller than both its ends
 }
 
 test "with nothing to become, each piece only shrinks, down to nothing" (sketch: Sketch) {
-  typed =
-    SceneSketch { from: sketch, to: Sketch { width: 1, paints: [:none_at_all] }, picks: [] }.scene()
-  puppet = rig.of(typed, cast.of(typed))
+  move =
+    MoveSketch { from: sketch, to: Sketch { width: 1, paints: [:none_at_all] }, picks: [] }.move()
+  puppet = rig.of(move, cast.of(move))
   for index, track in puppet.tracks {
     sizes = List.filled_by(5, step => {
       time = Time { step: u32(4 - step), steps: 4 }
@@ -443,13 +444,13 @@ test "with nothing to become, each piece only shrinks, down to nothing" (sketch:
 }
 
 test "a region with no partner never shows more cells than were typed" {
-  outlined = scene_with_outline(each(0..120))
+  outlined = move_with_outline(each(0..120))
   figures = outlined.figures
-  swapped = Scene { ..outlined, figures: Both { from: figures.to, to: figures.from } }
-  typed = each(outlined, swapped)
-  roles = cast.of(typed)
-  puppet = rig.of(typed, roles)
-  for frame in frames(typed, puppet, 12) {
+  swapped = Move { ..outlined, figures: Both { from: figures.to, to: figures.from } }
+  move = each(outlined, swapped)
+  roles = cast.of(move)
+  puppet = rig.of(move, roles)
+  for frame in frames(move, puppet, 12) {
     for index, track in puppet.tracks {
       :lone(side, piece) = track else continue
       shown = frame.owners.rows.sum(row => row.count(owner => owner == index))
@@ -459,16 +460,15 @@ test "a region with no partner never shows more cells than were typed" {
 }
 
 // Expects the rule for still regions in NOTES.md to hold, and returns how many there are.
-fn check_still_regions(typed: Scene) -> Int {
-  roles = cast.of(typed)
-  puppet = rig.of(typed, roles)
-  all = frames(typed, puppet, 7)
-  marks =
-    typed.landmarks.map(mark => Both.by(side => stage.place(typed, side, mark.cells.on(side))))
+fn check_still_regions(move: Move) -> Int {
+  roles = cast.of(move)
+  puppet = rig.of(move, roles)
+  all = frames(move, puppet, 7)
+  marks = move.landmarks.map(mark => Both.by(side => stage.place(move, side, mark.cells.on(side))))
   var count = 0
   for index, link in roles.links {
     ends = Both.by(side => roles.regions.on(side).all[link.on(side)])
-    cells = Both.by(side => Set.of(ends.on(side).cells.map(cell => stage.place(typed, side, cell))))
+    cells = Both.by(side => Set.of(ends.on(side).cells.map(cell => stage.place(move, side, cell))))
     if ends.from.letter != ends.to.letter or cells.from != cells.to { continue }
     if roles.links.count(other => other.from == link.from or other.to == link.to) > 1 { continue }
     if marks.any(mark => cells.from.has(mark.from) and mark.to != mark.from) { continue }
@@ -495,7 +495,7 @@ fn check_still_regions(typed: Scene) -> Int {
 
 test "scenery keeps its place and shape, whatever moves around it" {
   batch = each(0..10)
-  counts = List.filled_by(30, at => check_still_regions(scene_with_scenery(30 * batch + at)))
+  counts = List.filled_by(30, at => check_still_regions(move_with_scenery(30 * batch + at)))
   expect counts.sum() >= 15
 }
 
@@ -503,15 +503,15 @@ test "what's the same in two sketches stays so" (sketch: Sketch, edits: [(u8, Pa
   var paints = copy sketch.paints
   for (at, paint) in edits { paints[Int(at) % paints.size] = paint }
   edited = Sketch { ..sketch, paints }
-  _ = check_still_regions(SceneSketch { from: sketch, to: edited, picks: [] }.scene())
+  _ = check_still_regions(MoveSketch { from: sketch, to: edited, picks: [] }.move())
 }
 
 const frog: [u8] = embed "../examples/frog.scene"
 
 test "every part of the frog that has a partner can be seen in every frame" {
-  typed = scene_in(frog.utf8_lossy())
-  roles = cast.of(typed)
-  for frame in frames(typed, rig.of(typed, roles), 12) {
+  move = move_in(frog.utf8_lossy())
+  roles = cast.of(move)
+  for frame in frames(move, rig.of(move, roles), 12) {
     for index in 0..roles.links.size { expect frame.owners.rows.any(row => row.has(index)) }
   }
 }
@@ -524,16 +524,16 @@ fn stays_on(letters: Grid<u8>, lone: u8, hosts: Str) -> Bool {
 }
 
 test "the frog's tongue touches its head for as long as it shows, and so does the crown" {
-  for letters in letters_of(scene_in(frog.utf8_lossy()), each(12, 24, 301)) {
+  for letters in letters_of(move_in(frog.utf8_lossy()), each(12, 24, 301)) {
     expect stays_on(letters, 'P', "GSH") and stays_on(letters, 'Y', "GSH")
   }
 }
 
 test "a tail stays on the body that it shrinks into or grows from, and its tip on the tail" {
-  typed = scene_with_tail(each(0..80))
-  landmarks = typed.landmarks.map(mark => scene.Landmark { cells: mark.cells.swapped() })
-  back = Scene { ..typed, figures: typed.figures.swapped(), landmarks }
-  for letters in letters_of(each(typed, back), 16) {
+  move = move_with_tail(each(0..80))
+  landmarks = move.landmarks.map(mark => Landmark { cells: mark.cells.swapped() })
+  back = Move { ..move, figures: move.figures.swapped(), landmarks }
+  for letters in letters_of(each(move, back), 16) {
     expect stays_on(letters, 'K', "G") and stays_on(letters, 'W', "KG")
   }
 }

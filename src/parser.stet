@@ -1,7 +1,7 @@
 // Reads the file that the animator types. README.md describes its lines.
 import colors
 import ./grid { Cell, blank }
-import ./scene { Figure, Ink, Landmark }
+import ./moves { Figure, Ink, Landmark }
 import ./sheet { FrameNumber, Key, Keys, Pair, Sheet }
 import ./sides { Both }
 import ./timing { Ease }
@@ -59,8 +59,8 @@ pub fn parse(text: Str) -> Sheet {
 
   keys = if has_keys { some(parse_keys(key_lines, names)) } else { none }
   var typed = Sheet { palette, figures, pairs: [], keys }
-  moves = typed.moves()
-  typed.pairs = pairs.map(line => parse_pair(line, typed, names, moves))
+  move_ends = typed.move_ends()
+  typed.pairs = pairs.map(line => parse_pair(line, typed, names, move_ends))
   typed
 }
 
@@ -162,7 +162,7 @@ fn Drawing.to_figure(self, palette: Map<u8, Ink>) -> Figure {
   Figure { name: @name, letters: grid.of_rows(@rows.map(row => row.text)) }
 }
 
-fn parse_pair(line: Line, typed: Sheet, names: Names, moves: Set<Both<Size>>) -> Pair {
+fn parse_pair(line: Line, typed: Sheet, names: Names, move_ends: Set<Both<Size>>) -> Pair {
   words = line.text.words().list()[1..]
   (ends, cells, label) = if names_its_figures(words, names, has_keys: typed.keys is not none) {
     [from_name, from, to_name, to, ..] = words
@@ -186,7 +186,7 @@ fn parse_pair(line: Line, typed: Sheet, names: Names, moves: Set<Both<Size>>) ->
   }
 
   (one, other) = (typed.figures[ends.from], typed.figures[ends.to])
-  if not moves.has(ends) and not moves.has(ends.swapped()) {
+  if not move_ends.has(ends) and not move_ends.has(ends.swapped()) {
     fail line.mistake("no move is between {one.name} and {other.name}, so this pair isn't used")
   }
 

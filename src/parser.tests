@@ -1,5 +1,5 @@
 import tasks
-import ./sketches { scene_in, scene_of }
+import ./sketches { move_in, move_of }
 
 const sample = """
   # A comment.
@@ -86,7 +86,7 @@ test "a figure that's read has each row where it was typed" (lines: List<TypedLi
 
 test "a pair's cells are counted from 1" {
   cells = Both { from: Cell { x: 2, y: 1 }, to: Cell { x: 0, y: 1 } }
-  expect scene_in(sample).landmarks == [Landmark { cells, label: "toe and foot" }]
+  expect move_in(sample).landmarks == [Landmark { cells, label: "toe and foot" }]
 }
 
 test "a mistake in a pair is reported with its line" {
@@ -104,12 +104,12 @@ test "a mistake in a pair is reported with its line" {
 }
 
 test "a pair may name its figures, in either order" {
-  named = scene_of("RG", "G B", each("pair a 2,1 b 1,2 big toe", "pair b 1,2 a 2,1 big toe"))
-  expect named == scene_of("RG", "G B", "pair 2,1 1,2 big toe")
+  named = move_of("RG", "G B", each("pair a 2,1 b 1,2 big toe", "pair b 1,2 a 2,1 big toe"))
+  expect named == move_of("RG", "G B", "pair 2,1 1,2 big toe")
 }
 
 test "a label can look like a figure and a cell" {
-  expect scene_of("RG", "G B", "pair 2,1 1,2 b 1,1").landmarks[0].label == "b 1,1"
+  expect move_of("RG", "G B", "pair 2,1 1,2 b 1,1").landmarks[0].label == "b 1,1"
 }
 
 test "a mistake in a pair that names its figures is reported with its line" {

@@ -11,7 +11,7 @@ fn region_name(melt: Film, side: Side, index: Size) -> Text {
   claim result == name_of(melt, side, index)
 
   region = melt.roles.regions.on(side).all[index]
-  ink = melt.typed.ink(region.letter)
+  ink = melt.move.ink(region.letter)
   first = region.cells[0]
   place = "{Char(region.letter)} at {first.x + 1},{first.y + 1}"
   if ink.label.is_empty() { place } else { "{ink.label} ({place})" }
@@ -24,7 +24,7 @@ pub fn caption(melt: Film, event: Event) -> Text {
 // The number is the one on the event's mark in the strip.
 fn event_line(span: Span, melt: Film, event: Event, number: Int) -> Text {
   frame = span.frame_number(event.frame)
-  cell = stage.area(melt.typed).nearest(event.place)
+  cell = stage.area(melt.move).nearest(event.place)
   "{number}. frame {frame}, cell {cell.x + 1},{cell.y + 1}: {caption(melt, event)}"
 }
 
@@ -51,7 +51,7 @@ spec fn name_of(melt: Film, side: Side, index: Int) -> [u8] {
     + signed_decimal(first.x + 1)
     + ",".bytes
     + signed_decimal(first.y + 1)
-  ink = melt.typed.palette.get(region.letter) else return place
+  ink = melt.move.palette.get(region.letter) else return place
   if ink.label.is_empty() { place } else { ink.label.bytes + " (".bytes + place + ")".bytes }
 }
 
@@ -96,7 +96,7 @@ fn sections(span: Span, melt: Film, earlier_events: Int) -> Text {
   for link in melt.roles.links {
     from = region_name(melt, :from, link.from)
     to = region_name(melt, :to, link.to)
-    landmarks = melt.roles.landmarks_of(link, melt.typed.landmarks)
+    landmarks = melt.roles.landmarks_of(link, melt.move.landmarks)
     labels = landmarks.map(landmark => landmark.label).filter(label => not label.is_empty())
     note = if labels.is_empty() { "" } else { ": {labels.join(", ")}" }
     edit lines = if landmarks.is_empty() { automatic } else { by_hand }

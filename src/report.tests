@@ -1,9 +1,9 @@
 import ./regions { Region }
-import ./sketches { SceneSketch, scene_of, scene_of_blocks, shot_of }
+import ./sketches { MoveSketch, move_of, move_of_blocks, shot_of }
 
 test "the report has a section for each fate" {
-  typed = scene_of("R.GGGGGGG.B", "B.GGGGGG.BBB", "pair 11,1 1,1 toe to foot")
-  expect text(shot_of(typed, 5)) == """
+  move = move_of("R.GGGGGGG.B", "B.GGGGGG.BBB", "pair 11,1 1,1 toe to foot")
+  expect text(shot_of(move, 5)) == """
     a into b
 
     Paired by hand
@@ -26,18 +26,18 @@ test "the report has a section for each fate" {
 }
 
 test "an event's cell is one of its piece's, though the middle is on a corner" {
-  expect text(shot_of(scene_of(".G G.", ".."), 2)).contains("frame 2, cell 2,1: G at 2,1 vanishes")
+  expect text(shot_of(move_of(".G G.", ".."), 2)).contains("frame 2, cell 2,1: G at 2,1 vanishes")
 }
 
 test "a piece that's hidden at both ends is marked on its cells, and not between them" {
   pairs = "pair 1,1 1,1\npair 3,1 1,1\npair 1,1 3,1\npair 3,1 3,1\npair 5,1 1,1"
-  report = text(shot_of(scene_of("G.G.R G.G.. .G...", "B.O.. . .", pairs), 2))
+  report = text(shot_of(move_of("G.G.R G.G.. .G...", "B.O.. . .", pairs), 2))
   expect report.contains("frame 2, cell 3,2: G at 1,1 splits")
 }
 
 test "each event's cell shows its region, just before the change or just after" {
   seed = each(0..300)
-  shot = shot_of(scene_of_blocks(seed), 2 + seed % 11)
+  shot = shot_of(move_of_blocks(seed), 2 + seed % 11)
   :move(melt) = shot.spans[0].action else panic("there's no move")
   lines = text(shot).lines().filter(line => line.contains(", cell ")).map(line => "{line}")
   for index, event in melt.events {
@@ -53,15 +53,15 @@ test "each event's cell shows its region, just before the change or just after" 
 }
 
 test "a pair is listed as made by hand just when a landmark is in both regions" (
-  sketch: SceneSketch,
+  sketch: MoveSketch,
 ) {
-  shot = shot_of(sketch.scene(), 2)
+  shot = shot_of(sketch.move(), 2)
   :move(melt) = shot.spans[0].action else panic("there's no move")
   parts = text(shot).split_text("\n\n").map(part => "{part}")
   by_hand = parts.first_where(part => part.starts_with("Paired by hand")) else ""
   for from in melt.roles.regions.from.all {
     for to in melt.roles.regions.to.all {
-      is_paired = melt.typed.landmarks.any(
+      is_paired = melt.move.landmarks.any(
         mark => from.cells.has(mark.cells.from) and to.cells.has(mark.cells.to)
       )
       expect by_hand.lines().has("  {name(from)} -> {name(to)}") == is_paired
@@ -73,8 +73,8 @@ fn name(region: Region) -> Text {
   "{Char(region.letter)} at {region.cells[0].x + 1},{region.cells[0].y + 1}"
 }
 
-test "each region is named as paired or as having no partner, never both" (sketch: SceneSketch) {
-  shot = shot_of(sketch.scene(), 2)
+test "each region is named as paired or as having no partner, never both" (sketch: MoveSketch) {
+  shot = shot_of(sketch.move(), 2)
   :move(melt) = shot.spans[0].action else panic("there's no move")
   roles = melt.roles
   side = each(Side.all)

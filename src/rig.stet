@@ -3,8 +3,8 @@ import ./cast { Cast }
 import ./contacts { Contact }
 import ./field { Field }
 import ./grid { Bounds, Point }
+import ./moves { Move }
 import ./pose { Pose }
-import ./scene { Scene }
 import ./sides { Both, Side }
 import ./stage
 import ./timing { Time }
@@ -39,9 +39,9 @@ spec fn keep_landmarks(motions: Map<Size, Motion>, all: [Track]) -> Bool {
   }
 }
 
-// The tracks have the scene's letters, and there's a backdrop just if the scene has no blank.
-pub spec fn Rig.has_colors_of(self, typed: Scene) -> Bool {
-  tracks.have_letters_of(@tracks, typed) and (@backdrop is none) == stage.has_blank(typed)
+// The tracks have the move's letters, and there's a backdrop just if the stage has no blank.
+pub spec fn Rig.has_colors_of(self, move: Move) -> Bool {
+  tracks.have_letters_of(@tracks, move) and (@backdrop is none) == stage.has_blank(move)
 }
 
 type Contacts = Both<List<Map<Size, Contact>>>
@@ -49,16 +49,16 @@ type Contacts = Both<List<Map<Size, Contact>>>
 // The other tracks that one is joined to, and where they touch it in each figure.
 type Joints = List<(Size, Both<Point>)>
 
-pub fn of(typed: Scene, roles: Cast) -> Rig {
-  proved require roles.has_letters_of(typed) and roles.is_of(typed)
-  proved require stage.has_blank(typed) or roles.links.size > 0
-  claim result.has_colors_of(typed) and result.area == stage.area(typed)
-  claim tracks.play(result.tracks, roles, typed) and tracks.keep_still(result.tracks, roles, typed)
-  claim every side: Side { tracks.leave_none_out(result.tracks, roles, typed, side) }
+pub fn of(move: Move, roles: Cast) -> Rig {
+  proved require roles.has_letters_of(move) and roles.is_of(move)
+  proved require stage.has_blank(move) or roles.links.size > 0
+  claim result.has_colors_of(move) and result.area == stage.area(move)
+  claim tracks.play(result.tracks, roles, move) and tracks.keep_still(result.tracks, roles, move)
+  claim every side: Side { tracks.leave_none_out(result.tracks, roles, move, side) }
 
-  all = tracks.of(typed, roles)
+  all = tracks.of(move, roles)
   prove if roles.links.size > 0 { all[0] is :paired(_, _) }
-  backdrop = if stage.has_blank(typed) { none } else { some(backdrop_of(all)) }
+  backdrop = if stage.has_blank(move) { none } else { some(backdrop_of(all)) }
   touching = Both.by(side => contacts.find(all, side))
   joined = List.filled_by(all.size, index => joints_of(index, all, touching, backdrop))
   var motions = Map<Size, Motion>()
@@ -75,7 +75,7 @@ pub fn of(typed: Scene, roles: Cast) -> Rig {
   }
 
   outlines = outlines_of(all, joined, backdrop)
-  Rig { tracks: all, area: stage.area(typed), outlines, backdrop, motions }
+  Rig { tracks: all, area: stage.area(move), outlines, backdrop, motions }
 }
 
 // Figures that fill the stage have their background painted in. It's taken to be the largest track

@@ -1,10 +1,10 @@
 import ./morph
-import ./sketches { scene_of }
+import ./sketches { move_of }
 
 // Whether every frame's painted cells all touch.
 fn holds_together(from: Str, to: Str) -> Bool {
-  typed = scene_of(from, to)
-  morph.frames(typed, of(typed, cast.of(typed)), 9).all(frame => {
+  move = move_of(from, to)
+  morph.frames(move, of(move, cast.of(move)), 9).all(frame => {
     letters = frame.letters
     painted = letters.cells().filter(cell => letters.at(cell) != grid.blank)
     grid.flood(painted[0], :corners, cell => painted.has(cell)).size == painted.size
@@ -21,8 +21,8 @@ test "a hand stays on an arm that swings from its shoulder" {
 
 // Expects a move from the first drawing to the last to give just these. Spaces separate their rows.
 fn check_drawings(drawings: [Text]) {
-  typed = scene_of(drawings[0], drawings[drawings.size - 1])
-  frames = morph.frames(typed, of(typed, cast.of(typed)), timing.FrameCount(drawings.size))
+  move = move_of(drawings[0], drawings[drawings.size - 1])
+  frames = morph.frames(move, of(move, cast.of(move)), timing.FrameCount(drawings.size))
   expect frames.map(frame => grid.to_text(frame.letters).lines().join(" ")) == drawings
 }
 

@@ -1,5 +1,5 @@
 // All that a scene file says, like an animator's exposure sheet.
-import ./scene { Figure, Landmark, Palette, Scene }
+import ./moves { Figure, Landmark, Move, Palette }
 import ./sides { Both }
 import ./stage { Room }
 import ./timing { Ease, FrameCount }
@@ -18,22 +18,22 @@ pub type Keys = List<Key>
 pub data Pair { figures: Both<Size>, landmark: Landmark }
 
 // Returns the landmark as a move meets it, or none if the move isn't between the pair's figures.
-pub fn Pair.serving(self, move: Both<Size>) -> Landmark? {
-  if @figures == move { return @landmark }
-  if @figures.swapped() != move { return none }
+pub fn Pair.serving(self, ends: Both<Size>) -> Landmark? {
+  if @figures == ends { return @landmark }
+  if @figures.swapped() != ends { return none }
   Landmark { ..@landmark, cells: @landmark.cells.swapped() }
 }
 
-pub spec fn Pair.is_between(self, move: Both<Size>) -> Bool {
-  (@figures.from == move.from and @figures.to == move.to)
-    or (@figures.from == move.to and @figures.to == move.from)
+pub spec fn Pair.is_between(self, ends: Both<Size>) -> Bool {
+  (@figures.from == ends.from and @figures.to == ends.to)
+    or (@figures.from == ends.to and @figures.to == ends.from)
 }
 
 // The landmark has the pair's cell in each of the move's figures.
-pub spec fn Pair.gives(self, landmark: Landmark, move: Both<Size>) -> Bool {
+pub spec fn Pair.gives(self, landmark: Landmark, ends: Both<Size>) -> Bool {
   cells = @landmark.cells
-  @is_between(move)
-    and if @figures.from == move.from {
+  @is_between(ends)
+    and if @figures.from == ends.from {
       landmark.cells.from == cells.from and landmark.cells.to == cells.to
     } else {
       landmark.cells.from == cells.to and landmark.cells.to == cells.from
@@ -49,11 +49,11 @@ pub fn Sheet.timed(self, count: FrameCount) -> Keys {
 }
 
 // Returns the figures at the two ends of each move.
-pub fn Sheet.moves(self) -> Set<Both<Size>> {
+pub fn Sheet.move_ends(self) -> Set<Both<Size>> {
   keys = @timed(2)
-  ends =
+  spans =
     List.filled_by(keys.size - 1, at => Both { from: keys[at].figure, to: keys[at + 1].figure })
-  Set.of(ends.filter(move => move.from != move.to))
+  Set.of(spans.filter(ends => ends.from != ends.to))
 }
 
 // The stage is as wide as the widest figure that has a key, and as tall as the tallest.
@@ -72,26 +72,26 @@ pub fn Sheet.room_for(self, keys: [Key]) -> Room {
   stage.room_for(keys.map(key => @figures[key.figure]))
 }
 
-// Returns what a move from one figure to another melts.
-pub fn Sheet.scene(self, move: Both<Size>, room: Room) -> Scene {
-  claim result.room == room and move.from < @figures.size and move.to < @figures.size
-  claim result.figures.from == @figures[move.from] and result.figures.to == @figures[move.to]
+// Returns the move between the figures with these indexes.
+pub fn Sheet.move(self, ends: Both<Size>, room: Room) -> Move {
+  claim result.room == room and ends.from < @figures.size and ends.to < @figures.size
+  claim result.figures.from == @figures[ends.from] and result.figures.to == @figures[ends.to]
 
   // It has each pair between its figures, turned the way that it goes, and no other.
   claim every pair in @pairs {
-    if pair.is_between(move) {
-      any landmark in result.landmarks { pair.gives(landmark, move) }
+    if pair.is_between(ends) {
+      any landmark in result.landmarks { pair.gives(landmark, ends) }
     }
   }
 
   claim every landmark in result.landmarks {
-    any pair in @pairs { pair.gives(landmark, move) }
+    any pair in @pairs { pair.gives(landmark, ends) }
   }
 
-  Scene {
+  Move {
     palette: @palette,
-    figures: Both.by(side => @figures[move.on(side)]),
-    landmarks: @pairs.filter_map(pair => pair.serving(move)),
+    figures: Both.by(side => @figures[ends.on(side)]),
+    landmarks: @pairs.filter_map(pair => pair.serving(ends)),
     room,
   }
 }

@@ -52,13 +52,13 @@ spec fn Span.is_of(self, typed: Sheet, room: Room, on: Interval) -> Bool {
     and match @action {
       :hold(letters) => from.figure == to.figure and is_still(letters, typed, from, room)
       :move(melt) => from.figure != to.figure
-        and identical(melt.typed, typed.scene(@figures(), room))
+        and identical(melt.move, typed.move(@figures(), room))
         and melt.ease == from.ease
         and melt.exposed == Exposure { on, earlier_frames: from.frame - 1 }
         and melt.frames.size == @size()
         and is_still(melt.frames[0].letters, typed, from, room)
         and is_still(melt.frames[@size() - 1].letters, typed, to, room)
-        and every frame in melt.frames { stage.keeps_to_colors(frame.letters, melt.typed) }
+        and every frame in melt.frames { stage.keeps_to_colors(frame.letters, melt.move) }
     }
 }
 
@@ -85,14 +85,14 @@ fn span_of(typed: Sheet, keys: Both<Key>, room: Room, on: Interval) -> Span {
   require keys.from.frame < keys.to.frame
   claim result.keys == keys and result.is_of(typed, room, on)
 
-  scene = typed.scene(Both { from: keys.from.figure, to: keys.to.figure }, room)
+  move = typed.move(Both { from: keys.from.figure, to: keys.to.figure }, room)
   if keys.from.figure == keys.to.figure {
-    return Span { keys, action: :hold(stage.still(scene, :from)) }
+    return Span { keys, action: :hold(stage.still(move, :from)) }
   }
 
   count = keys.to.frame - keys.from.frame + 1
   exposed = Exposure { on, earlier_frames: keys.from.frame - 1 }
-  Span { keys, action: :move(film.make(scene, count, keys.from.ease, exposed)) }
+  Span { keys, action: :move(film.make(move, count, keys.from.ease, exposed)) }
 }
 
 // Lays the spans end to end.
@@ -162,7 +162,7 @@ pub proof fn moves_keep_to_their_colors(shot: Shot, span: Span, number: FrameNum
   require any own in shot.spans { identical(own, span) }
   require span.keys.from.frame <= number <= span.keys.to.frame
   claim if span.keys.from.figure != span.keys.to.figure {
-    stage.keeps_to_colors(shot.frames[number - 1], shot.typed.scene(span.figures(), shot.room))
+    stage.keeps_to_colors(shot.frames[number - 1], shot.typed.move(span.figures(), shot.room))
   }
 }
 

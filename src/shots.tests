@@ -251,7 +251,7 @@ test "a move's frames are those of a steady move by itself, that are as far alon
     (from, to) = (span.keys.from, span.keys.to)
     if from.figure == to.figure { continue }
 
-    alone = film.make(typed.scene(Both { from: from.figure, to: to.figure }, shot.room), 17)
+    alone = film.make(typed.move(Both { from: from.figure, to: to.figure }, shot.room), 17)
     for number in from.frame..=to.frame {
       t = F64(number - from.frame) / F64(to.frame - from.frame)
       step = (16.0 * progress(from.ease, t)).to_int() else panic("a time isn't a number")

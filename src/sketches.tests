@@ -1,8 +1,8 @@
 // Small figures for generated tests.
 import random
 import ./grid { Grid }
+import ./moves { Figure, Move }
 import ./parser
-import ./scene { Scene }
 import ./sheet { Pair, Sheet }
 import ./shots { Shot }
 import ./sides { Both }
@@ -28,24 +28,24 @@ pub fn Sketch.rows(self) -> List<Text> {
 
 pub fn Sketch.letters(self) -> Grid<u8> { grid.of_rows(@rows().map(row => row[..])) }
 
-// Reads a scene whose figures' rows are separated by spaces, as in "RR. .GG".
-pub fn scene_of(from: Str, to: Str, pairs: Str = "") -> Scene {
+// Returns a move between figures whose rows are separated by spaces, as in "RR. .GG".
+pub fn move_of(from: Str, to: Str, pairs: Str = "") -> Move {
   colors = "color R red\ncolor G green\ncolor B blue\ncolor O orangered"
   figures = "figure a\n{from.replace(" ", "\n")}\nfigure b\n{to.replace(" ", "\n")}"
-  scene_in("{colors}\n{figures}\n{pairs}")
+  move_in("{colors}\n{figures}\n{pairs}")
 }
 
-// Reads a file of two figures, and returns the move from the first to the second.
-pub fn scene_in(text: Str) -> Scene {
-  typed = parser.parse(text) catch e { panic("a bad scene: {e.message}") }
-  typed.scene(Both { from: 0, to: 1 }, stage.room_for(typed.figures))
+// Reads a scene of two figures, and returns the move from the first to the second.
+pub fn move_in(text: Str) -> Move {
+  scene = parser.parse(text) catch e { panic("a bad scene: {e.message}") }
+  scene.move(Both { from: 0, to: 1 }, stage.room_for(scene.figures))
 }
 
 // Returns the shot that has just this one move.
-pub fn shot_of(typed: Scene, count: FrameCount) -> Shot {
-  figures: List<scene.Figure> = [typed.figures.from, typed.figures.to]
-  pairs = typed.landmarks.map(landmark => Pair { figures: Both { from: 0, to: 1 }, landmark })
-  shots.make(Sheet { palette: typed.palette, figures, pairs }, count)
+pub fn shot_of(move: Move, count: FrameCount) -> Shot {
+  figures: List<Figure> = [move.figures.from, move.figures.to]
+  pairs = move.landmarks.map(landmark => Pair { figures: Both { from: 0, to: 1 }, landmark })
+  shots.make(Sheet { palette: move.palette, figures, pairs }, count)
 }
 
 // Makes each cell of such a figure a square of cells.
@@ -56,15 +56,15 @@ pub fn enlarged(figure: Str, times: Size) -> Text {
 }
 
 // Two figures, and pairs that each pick one painted cell of both.
-pub data SceneSketch { from: Sketch, to: Sketch, picks: List<(u8, u8)> }
+pub data MoveSketch { from: Sketch, to: Sketch, picks: List<(u8, u8)> }
 
-pub fn SceneSketch.scene(self) -> Scene {
+pub fn MoveSketch.move(self) -> Move {
   var pairs = ""
   for (from, to) in @picks.first_items(5) {
     if @from.pick(from) is some(a) and @to.pick(to) is some(b) { pairs.add("pair {a} {b}\n") }
   }
 
-  scene_of(@from.rows().join(" "), @to.rows().join(" "), pairs)
+  move_of(@from.rows().join(" "), @to.rows().join(" "), pairs)
 }
 
 fn Sketch.pick(self, number: u8) -> Text? {
@@ -74,9 +74,9 @@ fn Sketch.pick(self, number: u8) -> Text? {
   "{cell.x + 1},{cell.y + 1}"
 }
 
-// Makes a scene of overlapping blocks, with up to `most_pairs` pairs. Its regions are larger than a
-// sketch's, so they have room to turn, split and pass over each other.
-pub fn scene_of_blocks(seed: Int, most_pairs: Size = 4) -> Scene {
+// Makes a move between figures of overlapping blocks, with up to `most_pairs` pairs. Its regions
+// are larger than a sketch's, so they have room to turn, split and pass over each other.
+pub fn move_of_blocks(seed: Int, most_pairs: Size = 4) -> Move {
   var rng = random.new(u64(seed))
   figures = [blocks(edit rng), blocks(edit rng)]
   var pairs = ""
@@ -86,7 +86,7 @@ pub fn scene_of_blocks(seed: Int, most_pairs: Size = 4) -> Scene {
     pairs.add("pair {from.x + 1},{from.y + 1} {to.x + 1},{to.y + 1}\n")
   }
 
-  scene_of(grid.to_text(figures[0]), grid.to_text(figures[1]), pairs)
+  move_of(grid.to_text(figures[0]), grid.to_text(figures[1]), pairs)
 }
 
 // Returns a scene file with three figures of blocks, keys that are 1, 2 or 4 frames apart, and a
@@ -114,8 +114,8 @@ pub fn keyed_blocks(seed: Int) -> Text {
   "{text}key {frame} f{here}\n"
 }
 
-// Makes a scene of two thick, bent strokes, with eight pairs that pull them every way.
-pub fn scene_of_strokes(seed: Int) -> Scene {
+// Makes a move between two thick, bent strokes, with eight pairs that pull them every way.
+pub fn move_of_strokes(seed: Int) -> Move {
   var rng = random.new(u64(seed))
   figures = [enlarged(stroke(edit rng), 4), enlarged(stroke(edit rng), 4)]
   cells = figures.map(figure => painted(grid.of_rows(figure.words().list())))
@@ -126,12 +126,12 @@ pub fn scene_of_strokes(seed: Int) -> Scene {
     pairs.add("pair {from.x + 1},{from.y + 1} {to.x + 1},{to.y + 1}\n")
   }
 
-  scene_of(figures[0], figures[1], pairs)
+  move_of(figures[0], figures[1], pairs)
 }
 
-// Makes a scene of two green strokes. The first has a black tail, which may have a white tip, and
-// neither of those has a partner.
-pub fn scene_with_tail(seed: Int) -> Scene {
+// Makes a move between two green strokes. The first has a black tail, which may have a white tip,
+// and neither of those has a partner.
+pub fn move_with_tail(seed: Int) -> Move {
   var rng = random.new(u64(seed))
   strokes = List.filled_by(2, _ => {
     letters = grid.of_rows(enlarged(stroke(edit rng), 2).words().list())
@@ -148,7 +148,7 @@ pub fn scene_with_tail(seed: Int) -> Scene {
   }
 
   pair = "pair {roots[0].x + 1},{roots[0].y + 1} {roots[1].x + 1},{roots[1].y + 1}"
-  scene_of(grid.to_text(tailed), grid.to_text(strokes[1]), "color K black\ncolor W white\n{pair}")
+  move_of(grid.to_text(tailed), grid.to_text(strokes[1]), "color K black\ncolor W white\n{pair}")
 }
 
 fn stroke(edit rng: random.Rng) -> Text {
@@ -165,21 +165,21 @@ fn stroke(edit rng: random.Rng) -> Text {
   grid.to_text(letters)
 }
 
-// Makes a scene whose first figure has a black outline around blocks, blanks or specks. Nothing in
+// Makes a move whose first figure has a black outline around blocks, blanks or specks. Nothing in
 // the second is black.
-pub fn scene_with_outline(seed: Int) -> Scene {
+pub fn move_with_outline(seed: Int) -> Move {
   var rng = random.new(u64(seed))
   inside = if seed % 4 == 0 { specks(edit rng) } else { blocks(edit rng) }
   rows = grid.to_text(inside).replace(".", ["G", "K", "."][seed % 3]).lines().map(row => "K{row}K")
   edge = "K".repeat(inside.width + 2)
   apart = grid.to_text(blocks(edit rng)).lines().map(row => "{row}{".".repeat(30)}{row}")
   to = if seed % 5 == 0 { "." } else { apart.join(" ") }
-  scene_of("{edge} {rows.join(" ")} {edge}", to, "color K black")
+  move_of("{edge} {rows.join(" ")} {edge}", to, "color K black")
 }
 
-// Makes a scene of blocks that share some black scenery: floors, posts and outlines. It may
+// Makes a move between blocks that share some black scenery: floors, posts and outlines. It may
 // have a white sky, a margin around one figure, and pairs that pin or move any of its cells.
-pub fn scene_with_scenery(seed: Int) -> Scene {
+pub fn move_with_scenery(seed: Int) -> Move {
   var rng = random.new(u64(seed))
   scenery = List.filled_by(1 + rng.below(2), _ => {
     (x, y) = (rng.below(9), rng.below(12))
@@ -207,7 +207,7 @@ pub fn scene_with_scenery(seed: Int) -> Scene {
   dots = ".".repeat(margin)
   rows = grid.to_text(figures[1]).lines().map(row => "{dots}{row}{dots}")
   inks = "color K black\ncolor W white"
-  scene_of(grid.to_text(figures[0]), "{dots} {rows.join(" ")}".trim(), "{inks}\n{pairs}")
+  move_of(grid.to_text(figures[0]), "{dots} {rows.join(" ")}".trim(), "{inks}\n{pairs}")
 }
 
 // No two cells that touch have the same letter.

@@ -1,6 +1,6 @@
 // The grid that all frames share. Each figure stands at the bottom, in the middle.
 import ./grid { Bounds, Cell, Grid, blank }
-import ./scene { Figure, Scene }
+import ./moves { Figure, Move }
 import ./sides { Side }
 
 // The size of a stage, in cells.
@@ -27,47 +27,47 @@ pub fn room_for(figures: [Figure]) -> Room {
   }
 }
 
-pub fn width(typed: Scene) -> Size { typed.room.width }
+pub fn width(move: Move) -> Size { move.room.width }
 
-pub fn height(typed: Scene) -> Size { typed.room.height }
+pub fn height(move: Move) -> Size { move.room.height }
 
-pub fn area(typed: Scene) -> Bounds {
-  Bounds { low: Cell { x: 0, y: 0 }, high: Cell { x: width(typed) - 1, y: height(typed) - 1 } }
+pub fn area(move: Move) -> Bounds {
+  Bounds { low: Cell { x: 0, y: 0 }, high: Cell { x: width(move) - 1, y: height(move) - 1 } }
 }
 
 // Returns where a figure's top left cell is on the stage.
-pub fn corner(typed: Scene, side: Side) -> Cell {
-  letters = typed.figures.on(side).letters
-  Cell { x: (width(typed) - letters.width) / 2, y: height(typed) - letters.height() }
+pub fn corner(move: Move, side: Side) -> Cell {
+  letters = move.figures.on(side).letters
+  Cell { x: (width(move) - letters.width) / 2, y: height(move) - letters.height() }
 }
 
 // The cell of the stage is where this cell of a figure stands.
-pub spec fn is_at(on_stage: Cell, typed: Scene, side: Side, cell: Cell) -> Bool {
-  letters = typed.figures.on(side).letters
-  on_stage.x == cell.x + (width(typed) - letters.width) / 2
-    and on_stage.y == cell.y + height(typed) - letters.rows.size
+pub spec fn is_at(on_stage: Cell, move: Move, side: Side, cell: Cell) -> Bool {
+  letters = move.figures.on(side).letters
+  on_stage.x == cell.x + (width(move) - letters.width) / 2
+    and on_stage.y == cell.y + height(move) - letters.rows.size
 }
 
-pub spec fn covers(cells: [Cell], typed: Scene, side: Side, cell: Cell) -> Bool {
-  any on_stage in cells { is_at(on_stage, typed, side, cell) }
+pub spec fn covers(cells: [Cell], move: Move, side: Side, cell: Cell) -> Bool {
+  any on_stage in cells { is_at(on_stage, move, side, cell) }
 }
 
 // These are just the cells of the stage where those of a figure stand, in the same order.
-pub spec fn are_at(on_stage: [Cell], typed: Scene, side: Side, cells: [Cell]) -> Bool {
-  on_stage.size == cells.size and every at, cell in cells { is_at(on_stage[at], typed, side, cell) }
+pub spec fn are_at(on_stage: [Cell], move: Move, side: Side, cells: [Cell]) -> Bool {
+  on_stage.size == cells.size and every at, cell in cells { is_at(on_stage[at], move, side, cell) }
 }
 
-pub fn place(typed: Scene, side: Side, cell: Cell) -> Cell {
-  claim is_at(result, typed, side, cell)
+pub fn place(move: Move, side: Side, cell: Cell) -> Cell {
+  claim is_at(result, move, side, cell)
 
-  offset = corner(typed, side)
+  offset = corner(move, side)
   cell.moved(offset.x, offset.y)
 }
 
 // Returns the cell of the second figure that stands where this cell of the first does.
-pub fn same_place(typed: Scene, cell: Cell) -> Cell {
-  offset = corner(typed, :to)
-  place(typed, :from, cell).moved(-offset.x, -offset.y)
+pub fn same_place(move: Move, cell: Cell) -> Cell {
+  offset = corner(move, :to)
+  place(move, :from, cell).moved(-offset.x, -offset.y)
 }
 
 // The figure is there cell for cell, at the bottom and in the middle, and all else is blank.
@@ -93,34 +93,34 @@ pub proof fn stands_in_one_place(one: Grid<u8>, other: Grid<u8>, figure: Grid<u8
 }
 
 // Whether the stage has a blank cell while one of the figures is on it.
-pub fn has_blank(typed: Scene) -> Bool {
-  from = typed.figures.from.letters
-  to = typed.figures.to.letters
-  not typed.room.is_size_of(from)
-    or not typed.room.is_size_of(to)
+pub fn has_blank(move: Move) -> Bool {
+  from = move.figures.from.letters
+  to = move.figures.to.letters
+  not move.room.is_size_of(from)
+    or not move.room.is_size_of(to)
     or from.rows.any(row => row.has(blank))
     or to.rows.any(row => row.has(blank))
 }
 
 // Every cell has a letter that's in one of the two figures. Blank counts as a letter, since it's
 // drawn in a color too, but a figure that's smaller than the stage has blanks around it.
-pub spec fn keeps_to_colors(frame: Grid<u8>, typed: Scene) -> Bool {
-  from = typed.figures.from.letters
-  to = typed.figures.to.letters
-  has_margin = not typed.room.is_size_of(from) or not typed.room.is_size_of(to)
+pub spec fn keeps_to_colors(frame: Grid<u8>, move: Move) -> Bool {
+  from = move.figures.from.letters
+  to = move.figures.to.letters
+  has_margin = not move.room.is_size_of(from) or not move.room.is_size_of(to)
   every row in frame.rows {
-    every letter in row { typed.has_letter(letter) or (letter == blank and has_margin) }
+    every letter in row { move.has_letter(letter) or (letter == blank and has_margin) }
   }
 }
 
 // Returns the stage with one figure on it.
-pub fn still(typed: Scene, side: Side) -> Grid<u8> {
-  claim shows(result, typed.figures.on(side).letters) and typed.room.is_size_of(result)
-  claim keeps_to_colors(result, typed)
+pub fn still(move: Move, side: Side) -> Grid<u8> {
+  claim shows(result, move.figures.on(side).letters) and move.room.is_size_of(result)
+  claim keeps_to_colors(result, move)
 
-  letters = typed.figures.on(side).letters
-  offset = corner(typed, side)
-  Grid.filled_by(width(typed), height(typed), cell => {
+  letters = move.figures.on(side).letters
+  offset = corner(move, side)
+  Grid.filled_by(width(move), height(move), cell => {
     letters.get(cell.moved(-offset.x, -offset.y)) else blank
   })
 }

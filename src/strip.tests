@@ -1,5 +1,5 @@
 import ./parser
-import ./sketches { keyed_blocks, scene_in, scene_of, scene_of_blocks, shot_of }
+import ./sketches { keyed_blocks, move_in, move_of, move_of_blocks, shot_of }
 
 // Returns the part of the strip that draws each frame.
 fn panels_of(shot: Shot) -> List<Text> {
@@ -7,7 +7,7 @@ fn panels_of(shot: Shot) -> List<Text> {
 }
 
 test "a split is ringed and captioned on its own frame, and nowhere else" {
-  panels = panels_of(shot_of(scene_of("....GGGG....", "GG........GG"), 5))
+  panels = panels_of(shot_of(move_of("....GGGG....", "GG........GG"), 5))
   expect panels.map(part => part.contains("<circle")) == [false, false, true, false, false]
 
   // Cells are 20 pixels wide here, and the split is between the sixth and the seventh.
@@ -23,7 +23,7 @@ fn number_after(part: Str, before: Str) -> F64 {
 
 test "each panel has the rings and captions of its own events, over their places" {
   seed = each(0..200)
-  shot = shot_of(scene_of_blocks(seed), 2 + seed % 11)
+  shot = shot_of(move_of_blocks(seed), 2 + seed % 11)
   :move(melt) = shot.spans[0].action else panic("there's no move")
   for frame, part in panels_of(shot) {
     expect part.contains("<text y=\"-6\">{frame + 1}</text>")
@@ -58,7 +58,7 @@ test "each panel has the rings and captions of its own events, over their places
 }
 
 test "a long film wraps, and every frame is on it" {
-  shot = shot_of(scene_of("G...", "...G"), 8)
+  shot = shot_of(move_of("G...", "...G"), 8)
   panels = panels_of(shot)
   expect panels.size == 8
   expect panels[0].starts_with("20 64)") and panels[6].starts_with("20 166)")
@@ -68,8 +68,8 @@ test "a long film wraps, and every frame is on it" {
 }
 
 test "names can't add markup" {
-  typed = scene_in("color G green <b>\nfigure </svg>&\nG\nfigure b\n.")
-  picture = svg(shot_of(typed, 2))
+  move = move_in("color G green <b>\nfigure </svg>&\nG\nfigure b\n.")
+  picture = svg(shot_of(move, 2))
   expect picture.contains("&lt;/svg&gt;&amp; into b") and picture.contains("&lt;b&gt; (G at 1,1)")
 }
 

@@ -6,8 +6,8 @@ import ./divide { Stake, divide }
 import ./field { Field }
 import ./grid { Cell, Point }
 import ./matching { Link }
+import ./moves { Landmark, Move }
 import ./regions { Regions }
-import ./scene { Landmark, Scene }
 import ./sides { Both, Side }
 import ./stage
 
@@ -44,11 +44,11 @@ pub fn Track.changes_color(self) -> Bool { @letter(:from) != @letter(:to) }
 
 pub fn Track.is_still(self) -> Bool { self is :paired(ends, _) and ends.from.is_still }
 
-pub spec fn have_letters_of(tracks: [Track], typed: Scene) -> Bool {
+pub spec fn have_letters_of(tracks: [Track], move: Move) -> Bool {
   every track in tracks {
     match track {
-      :paired(ends, _) => typed.has_letter(ends.from.letter) and typed.has_letter(ends.to.letter)
-      :lone(_, piece) => typed.has_letter(piece.letter)
+      :paired(ends, _) => move.has_letter(ends.from.letter) and move.has_letter(ends.to.letter)
+      :lone(_, piece) => move.has_letter(piece.letter)
     }
   }
 }
@@ -60,94 +60,94 @@ pub spec fn Piece.is_from(self, roles: Cast, side: Side, region: Int) -> Bool {
 }
 
 // The cells of the stage where a landmark starts and ends.
-pub spec fn is_mark_of(mark: Both<Cell>, landmark: Landmark, typed: Scene) -> Bool {
-  stage.is_at(mark.from, typed, :from, landmark.cells.from)
-    and stage.is_at(mark.to, typed, :to, landmark.cells.to)
+pub spec fn is_mark_of(mark: Both<Cell>, landmark: Landmark, move: Move) -> Bool {
+  stage.is_at(mark.from, move, :from, landmark.cells.from)
+    and stage.is_at(mark.to, move, :to, landmark.cells.to)
 }
 
 // The track goes from one of the link's regions to the other. It has each landmark that pairs them,
 // and its two ends have that landmark's two cells.
-pub spec fn Track.follows(self, link: Link, roles: Cast, typed: Scene) -> Bool {
+pub spec fn Track.follows(self, link: Link, roles: Cast, move: Move) -> Bool {
   self is :paired(ends, marks)
     and ends.from.is_from(roles, :from, link.from)
     and ends.to.is_from(roles, :to, link.to)
     and (every mark in marks {
       ends.from.cells.has(mark.from) and ends.to.cells.has(mark.to)
     })
-    and every landmark in typed.landmarks {
+    and every landmark in move.landmarks {
       if roles.pairs(link, landmark) {
-        any mark in marks { is_mark_of(mark, landmark, typed) }
+        any mark in marks { is_mark_of(mark, landmark, move) }
       }
     }
 }
 
 // A still track has its region's own cells, each once, and no others.
-pub spec fn keep_still(tracks: [Track], roles: Cast, typed: Scene) -> Bool {
+pub spec fn keep_still(tracks: [Track], roles: Cast, move: Move) -> Bool {
   all = roles.regions.from.all
   every track in tracks {
     if track is :paired(ends, _) and ends.from.is_still {
       ends.from.region < all.size
-        and stage.are_at(ends.from.cells, typed, :from, all[ends.from.region].cells)
+        and stage.are_at(ends.from.cells, move, :from, all[ends.from.region].cells)
         and grid.are_distinct(ends.from.cells)
     }
   }
 }
 
 // The track has the whole of a region that's in no link.
-pub spec fn Track.is_loner(self, roles: Cast, typed: Scene) -> Bool {
+pub spec fn Track.is_loner(self, roles: Cast, move: Move) -> Bool {
   self is :lone(side, piece)
     and piece.is_from(roles, side, piece.region)
     and (every link in roles.links { link.on(side) != piece.region })
     and every cell in roles.regions.on(side).all[piece.region].cells {
-      stage.covers(piece.cells, typed, side, cell)
+      stage.covers(piece.cells, move, side, cell)
     }
 }
 
 // The first tracks are those of the links, in the same order, and the rest are of lone regions.
-pub spec fn play(tracks: [Track], roles: Cast, typed: Scene) -> Bool {
+pub spec fn play(tracks: [Track], roles: Cast, move: Move) -> Bool {
   tracks.size >= roles.links.size
-    and (every index, link in roles.links { tracks[index].follows(link, roles, typed) })
-    and every index in roles.links.size..tracks.size { tracks[index].is_loner(roles, typed) }
+    and (every index, link in roles.links { tracks[index].follows(link, roles, move) })
+    and every index in roles.links.size..tracks.size { tracks[index].is_loner(roles, move) }
 }
 
 // Every cell of every region of this figure is in one of that region's tracks.
-pub spec fn leave_none_out(tracks: [Track], roles: Cast, typed: Scene, side: Side) -> Bool {
+pub spec fn leave_none_out(tracks: [Track], roles: Cast, move: Move, side: Side) -> Bool {
   every index, region in roles.regions.on(side).all {
     every cell in region.cells {
-      any track in tracks { track.carries(cell, index, typed, side) }
+      any track in tracks { track.carries(cell, index, move, side) }
     }
   }
 }
 
-pub spec fn Track.carries(self, cell: Cell, region: Int, typed: Scene, side: Side) -> Bool {
+pub spec fn Track.carries(self, cell: Cell, region: Int, move: Move, side: Side) -> Bool {
   @piece(side) is some(piece)
     and piece.region == region
-    and stage.covers(piece.cells, typed, side, cell)
+    and stage.covers(piece.cells, move, side, cell)
 }
 
-pub fn of(typed: Scene, roles: Cast) -> List<Track> {
-  proved require roles.has_letters_of(typed) and roles.is_of(typed)
-  claim have_letters_of(result, typed)
-  claim play(result, roles, typed) and keep_still(result, roles, typed)
-  claim every side: Side { leave_none_out(result, roles, typed, side) }
+pub fn of(move: Move, roles: Cast) -> List<Track> {
+  proved require roles.has_letters_of(move) and roles.is_of(move)
+  claim have_letters_of(result, move)
+  claim play(result, roles, move) and keep_still(result, roles, move)
+  claim every side: Side { leave_none_out(result, roles, move, side) }
 
   cells = body_cells.of(roles)
-  bodies = Both.by(side => bodies_on_stage(typed, roles, cells.on(side), side))
-  paired_tracks(typed, roles, bodies)
-    + lone_tracks(typed, roles, bodies.from, :from)
-    + lone_tracks(typed, roles, bodies.to, :to)
+  bodies = Both.by(side => bodies_on_stage(move, roles, cells.on(side), side))
+  paired_tracks(move, roles, bodies)
+    + lone_tracks(move, roles, bodies.from, :from)
+    + lone_tracks(move, roles, bodies.to, :to)
 }
 
-fn paired_tracks(typed: Scene, roles: Cast, bodies: Both<List<Body>>) -> List<Track> {
-  proved require roles.is_of(typed)
-  proved require are_bodies(bodies.from, typed, roles, :from)
-    and are_bodies(bodies.to, typed, roles, :to)
-  proved require are_bare_if_still(bodies.from, typed, roles, :from)
-  claim result.size == roles.links.size and keep_still(result, roles, typed)
-  claim every index, link in roles.links { result[index].follows(link, roles, typed) }
-  claim carry_links(result, roles, typed, :from) and carry_links(result, roles, typed, :to)
+fn paired_tracks(move: Move, roles: Cast, bodies: Both<List<Body>>) -> List<Track> {
+  proved require roles.is_of(move)
+  proved require are_bodies(bodies.from, move, roles, :from)
+    and are_bodies(bodies.to, move, roles, :to)
+  proved require are_bare_if_still(bodies.from, move, roles, :from)
+  claim result.size == roles.links.size and keep_still(result, roles, move)
+  claim every index, link in roles.links { result[index].follows(link, roles, move) }
+  claim carry_links(result, roles, move, :from) and carry_links(result, roles, move, :to)
 
-  landmarks = roles.links.map(link => marks_of(link, roles, typed))
+  landmarks = roles.links.map(link => marks_of(link, roles, move))
   shares = Both.by(side => share_out(roles.links, landmarks, bodies, side))
 
   // Each link's share has its landmarks.
@@ -156,7 +156,7 @@ fn paired_tracks(typed: Scene, roles: Cast, bodies: Both<List<Body>>) -> List<Tr
   var tracks = List<Track>()
   for index, link in roles.links {
     invariant tracks.size == index
-      and every at in 0..index { tracks[at].follows(roles.links[at], roles, typed) }
+      and every at in 0..index { tracks[at].follows(roles.links[at], roles, move) }
 
     ends = Both.by(side => bodies.on(side)[link.on(side)].piece(shares.on(side)[index]))
 
@@ -165,16 +165,16 @@ fn paired_tracks(typed: Scene, roles: Cast, bodies: Both<List<Body>>) -> List<Tr
     tracks.push(:paired(ends, landmarks[index]))
   }
 
-  proof shares_carry_links(tracks, shares.from, bodies.from, roles, typed, :from)
-  proof shares_carry_links(tracks, shares.to, bodies.to, roles, typed, :to)
+  proof shares_carry_links(tracks, shares.from, bodies.from, roles, move, :from)
+  proof shares_carry_links(tracks, shares.to, bodies.to, roles, move, :to)
   tracks
 }
 
-spec fn carry_links(tracks: [Track], roles: Cast, typed: Scene, side: Side) -> Bool {
+spec fn carry_links(tracks: [Track], roles: Cast, move: Move, side: Side) -> Bool {
   all = roles.regions.on(side).all
   every link in roles.links {
     link.on(side) < all.size and every cell in all[link.on(side)].cells {
-      any track in tracks { track.carries(cell, link.on(side), typed, side) }
+      any track in tracks { track.carries(cell, link.on(side), move, side) }
     }
   }
 }
@@ -184,10 +184,10 @@ proof fn shares_carry_links(
   shares: [List<Cell>],
   bodies: [Body],
   roles: Cast,
-  typed: Scene,
+  move: Move,
   side: Side,
 ) {
-  require are_bodies(bodies, typed, roles, side), cover(shares, roles.links, bodies, side)
+  require are_bodies(bodies, move, roles, side), cover(shares, roles.links, bodies, side)
   require tracks.size == shares.size
   require every index, link in roles.links {
     tracks[index].piece(side) is some(piece)
@@ -195,30 +195,30 @@ proof fn shares_carry_links(
       and piece.cells == shares[index]
   }
 
-  claim carry_links(tracks, roles, typed, side)
+  claim carry_links(tracks, roles, move, side)
 }
 
 // Returns the landmarks that made a link, as cells of the stage.
-fn marks_of(link: Link, roles: Cast, typed: Scene) -> List<Both<Cell>> {
-  claim every landmark in typed.landmarks {
+fn marks_of(link: Link, roles: Cast, move: Move) -> List<Both<Cell>> {
+  claim every landmark in move.landmarks {
     if roles.pairs(link, landmark) {
-      any mark in result { is_mark_of(mark, landmark, typed) }
+      any mark in result { is_mark_of(mark, landmark, move) }
     }
   }
 
   claim every mark in result {
-    any landmark in typed.landmarks {
-      roles.pairs(link, landmark) and is_mark_of(mark, landmark, typed)
+    any landmark in move.landmarks {
+      roles.pairs(link, landmark) and is_mark_of(mark, landmark, move)
     }
   }
 
-  roles.landmarks_of(link, typed.landmarks)
-    .map(landmark => Both.by(side => stage.place(typed, side, landmark.cells.on(side))))
+  roles.landmarks_of(link, move.landmarks)
+    .map(landmark => Both.by(side => stage.place(move, side, landmark.cells.on(side))))
 }
 
-fn lone_tracks(typed: Scene, roles: Cast, bodies: [Body], side: Side) -> List<Track> {
-  proved require are_bodies(bodies, typed, roles, side)
-  claim every track in result { track.is_loner(roles, typed) }
+fn lone_tracks(move: Move, roles: Cast, bodies: [Body], side: Side) -> List<Track> {
+  proved require are_bodies(bodies, move, roles, side)
+  claim every track in result { track.is_loner(roles, move) }
   claim every region in 0..bodies.size {
     (any link in roles.links { link.on(side) == region })
       or any track in result { track.piece(side) is some(piece) and piece.region == region }
@@ -228,7 +228,7 @@ fn lone_tracks(typed: Scene, roles: Cast, bodies: [Body], side: Side) -> List<Tr
   lone_set = Set.of(loners)
   loners.map(region => {
     cells = lone_cells(roles.regions.on(side), region, lone_set)
-    :lone(side, bodies[region].piece(cells.map(cell => stage.place(typed, side, cell))))
+    :lone(side, bodies[region].piece(cells.map(cell => stage.place(move, side, cell))))
   })
 }
 
@@ -247,37 +247,37 @@ fn lone_cells(found: Regions, region: Size, loners: Set<Size>) -> List<Cell> {
 // shape whatever leaves it.
 data Body { region: Size, letter: u8, cells: List<Cell>, is_still: Bool }
 
-spec fn are_bodies(bodies: [Body], typed: Scene, roles: Cast, side: Side) -> Bool {
+spec fn are_bodies(bodies: [Body], move: Move, roles: Cast, side: Side) -> Bool {
   all = roles.regions.on(side).all
   bodies.size == all.size and every index, body in bodies {
     body.region == index
       and body.letter == all[index].letter
-      and every cell in all[index].cells { stage.covers(body.cells, typed, side, cell) }
+      and every cell in all[index].cells { stage.covers(body.cells, move, side, cell) }
   }
 }
 
-spec fn are_bare_if_still(bodies: [Body], typed: Scene, roles: Cast, side: Side) -> Bool {
+spec fn are_bare_if_still(bodies: [Body], move: Move, roles: Cast, side: Side) -> Bool {
   all = roles.regions.on(side).all
   bodies.size == all.size and every index, body in bodies {
     if body.is_still {
-      stage.are_at(body.cells, typed, side, all[index].cells) and grid.are_distinct(body.cells)
+      stage.are_at(body.cells, move, side, all[index].cells) and grid.are_distinct(body.cells)
     }
   }
 }
 
-fn bodies_on_stage(typed: Scene, roles: Cast, whole: [List<Cell>], side: Side) -> List<Body> {
+fn bodies_on_stage(move: Move, roles: Cast, whole: [List<Cell>], side: Side) -> List<Body> {
   proved require body_cells.hold(whole, roles.regions.on(side))
-  claim are_bodies(result, typed, roles, side) and are_bare_if_still(result, typed, roles, side)
+  claim are_bodies(result, move, roles, side) and are_bare_if_still(result, move, roles, side)
 
   found = roles.regions.on(side)
-  still = Set.of(roles.links.filter(link => roles.is_still(link, typed)).map(link => link.on(side)))
+  still = Set.of(roles.links.filter(link => roles.is_still(link, move)).map(link => link.on(side)))
   List.filled_by(found.all.size, region => {
     is_still = still.has(region)
     cells = if is_still { found.all[region].cells } else { whole[region] }
     Body {
       region,
       letter: found.all[region].letter,
-      cells: cells.map(cell => stage.place(typed, side, cell)),
+      cells: cells.map(cell => stage.place(move, side, cell)),
       is_still,
     }
   })

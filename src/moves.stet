@@ -1,4 +1,4 @@
-// The figures of one move, with their colors and landmarks.
+// One move of a shot, from one figure to another.
 import colors { Color }
 import ./grid { Cell, Grid }
 import ./sides { Both }
@@ -16,11 +16,11 @@ pub data Landmark { cells: Both<Cell>, label: Text = "" }
 pub type Palette = Map<u8, Ink>
 
 // Two figures on a stage, which is all that a melt depends on besides how far it has gone.
-pub data Scene { palette: Palette, figures: Both<Figure>, landmarks: List<Landmark>, room: Room }
+pub data Move { palette: Palette, figures: Both<Figure>, landmarks: List<Landmark>, room: Room }
   where room.fits(figures.from.letters) and room.fits(figures.to.letters)
 
 // Whether either figure has a cell of this letter.
-pub spec fn Scene.has_letter(self, letter: u8) -> Bool {
+pub spec fn Move.has_letter(self, letter: u8) -> Bool {
   grid.shows_letter(@figures.from.letters, letter) or grid.shows_letter(@figures.to.letters, letter)
 }
 
@@ -28,4 +28,4 @@ pub fn ink(palette: Palette, letter: u8) -> read Ink {
   palette.get(letter) else panic("a letter has no color")
 }
 
-pub fn Scene.ink(self, letter: u8) -> read Ink { ink(@palette, letter) }
+pub fn Move.ink(self, letter: u8) -> read Ink { ink(@palette, letter) }
