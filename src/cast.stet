@@ -2,8 +2,9 @@
 import vectors { vec3 }
 import ./grid
 import ./matching { Link, Traits }
-import ./moves { Landmark, Move }
+import ./moves { Move }
 import ./regions { Regions }
+import ./scenes { Landmark }
 import ./sides { Both, Side }
 import ./stage
 

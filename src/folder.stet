@@ -2,10 +2,10 @@
 import io
 import sha256 { Sha256 }
 import ./grid { Grid }
-import ./moves { Palette }
 import ./pictures { Fps, Scale }
 import ./record { Record }
 import ./report
+import ./scenes { Palette }
 import ./shots { Shot }
 import ./strip
 
@@ -49,7 +49,7 @@ pub fn save(folder: Path, style: Style, shot: Shot) -> List<Text> {
   var saved = Record()
   for index, letters in shot.frames {
     name = frame_name(index + 1, style.format)
-    saved.add(name, save_frame("{folder}/{name}", style, shot.typed.palette, letters))
+    saved.add(name, save_frame("{folder}/{name}", style, shot.scene.palette, letters))
   }
 
   record_path: Path = "{folder}/{record_name(style.format)}"
@@ -57,7 +57,7 @@ pub fn save(folder: Path, style: Style, shot: Shot) -> List<Text> {
   io.save(record_path, saved.text(), durable: false)
 
   io.save_with("{folder}/{player_name}", durable: false, add => {
-    pictures.write_player(shot.typed.palette, shot.frames, style.scale, style.fps, add)
+    pictures.write_player(shot.scene.palette, shot.frames, style.scale, style.fps, add)
   })
 
   io.save("{folder}/{strip_name}", strip.svg(shot), durable: false)

@@ -9,7 +9,7 @@ import ./parser
 import ./pictures
 import ./record
 import ./report
-import ./sheet
+import ./scenes
 import ./shots
 import ./timing
 
@@ -44,7 +44,7 @@ type Failure = bad_scene(Text) | bad_option(Text) | read_failed(Text) | write_fa
 claim before io.remove(removed, _) { last record.Record.vouches_for(path: removed) returned true }
 claim never uses files except [files.read, io.make_folders, io.save, io.save_with, io.remove]
 
-fn read_scene(file: cli.File) -> sheet.Sheet {
+fn read_scene(file: cli.File) -> scenes.Scene {
   text = io.read_text(file.path()) catch e { fail Failure.read_failed("{e}") }
   parser.parse(text) catch mistake {
     place = if mistake.line is some(line) { "{file}:{line}" } else { "{file}" }
@@ -72,12 +72,12 @@ fn run(options: Options) {
     }
   }
 
-  typed = read_scene(options.scene)
-  if typed.keys is not none and options.frames is not none {
+  scene = read_scene(options.scene)
+  if scene.keys is not none and options.frames is not none {
     fail Failure.bad_option("-n can't be used with keys, since the last key ends the shot")
   }
 
-  shot = shots.make(typed, options.frames else default_frames, options.on)
+  shot = shots.make(scene, options.frames else default_frames, options.on)
   summary = report.text(shot)
   {
     if options.out is some(out) {

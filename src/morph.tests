@@ -1,8 +1,8 @@
 import random
 import ./cast
 import ./grid { Point }
-import ./moves { Landmark }
 import ./regions
+import ./scenes { Landmark }
 import ./sketches {
   MoveSketch, Paint, Sketch, enlarged, move_in, move_of, move_of_blocks, move_of_strokes,
   move_with_outline, move_with_scenery, move_with_tail,
@@ -360,9 +360,9 @@ test "frames run from one figure to the other, in their colors" (
   expect all.size == count
   expect all[0] == stage.still(move, :from) and all[count - 1] == stage.still(move, :to)
 
-  typed_letters = ".\n" + (sketch.from.rows() + sketch.to.rows()).join("")
+  allowed = ".\n" + (sketch.from.rows() + sketch.to.rows()).join("")
   for frame in all {
-    expect grid.to_text(frame).bytes.all(letter => typed_letters.has(letter))
+    expect grid.to_text(frame).bytes.all(letter => allowed.has(letter))
   }
 }
 

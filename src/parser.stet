@@ -1,8 +1,7 @@
-// Reads the file that the animator types. README.md describes its lines.
+// Reads a scene, which is the file that the animator types. README.md describes its lines.
 import colors
 import ./grid { Cell, blank }
-import ./moves { Figure, Ink, Landmark }
-import ./sheet { FrameNumber, Key, Keys, Pair, Sheet }
+import ./scenes { Figure, FrameNumber, Ink, Key, Keys, Landmark, Pair, Scene }
 import ./sides { Both }
 import ./timing { Ease }
 
@@ -17,7 +16,7 @@ fn Line.mistake(self, message: Str) -> Mistake { Mistake { line: @number, messag
 // A figure as it was typed. Its letters are checked at the end, so that colors may come after it.
 data Drawing { heading: Line, name: Text, rows: List<Line> = [] }
 
-pub fn parse(text: Str) -> Sheet {
+pub fn parse(text: Str) -> Scene {
   var palette = Map<u8, Ink>(), drawings = List<Drawing>(), pairs = List<Line>()
   var key_lines = List<Line>()
   var gap: Line? = none  // The latest empty line since the last row.
@@ -58,10 +57,10 @@ pub fn parse(text: Str) -> Sheet {
   for index, figure in figures { names[figure.name] = index }
 
   keys = if has_keys { some(parse_keys(key_lines, names)) } else { none }
-  var typed = Sheet { palette, figures, pairs: [], keys }
-  move_ends = typed.move_ends()
-  typed.pairs = pairs.map(line => parse_pair(line, typed, names, move_ends))
-  typed
+  var scene = Scene { palette, figures, pairs: [], keys }
+  move_ends = scene.move_ends()
+  scene.pairs = pairs.map(line => parse_pair(line, scene, names, move_ends))
+  scene
 }
 
 fn check_two(drawings: [Drawing]) {
@@ -162,9 +161,9 @@ fn Drawing.to_figure(self, palette: Map<u8, Ink>) -> Figure {
   Figure { name: @name, letters: grid.of_rows(@rows.map(row => row.text)) }
 }
 
-fn parse_pair(line: Line, typed: Sheet, names: Names, move_ends: Set<Both<Size>>) -> Pair {
+fn parse_pair(line: Line, scene: Scene, names: Names, move_ends: Set<Both<Size>>) -> Pair {
   words = line.text.words().list()[1..]
-  (ends, cells, label) = if names_its_figures(words, names, has_keys: typed.keys is not none) {
+  (ends, cells, label) = if names_its_figures(words, names, has_keys: scene.keys is not none) {
     [from_name, from, to_name, to, ..] = words
       else fail line.mistake("expected two figures and cells, as in: pair frog 2,14 prince 9,30")
 
@@ -178,14 +177,14 @@ fn parse_pair(line: Line, typed: Sheet, names: Names, move_ends: Set<Both<Size>>
     [from, to, ..] =
       words else fail line.mistake("expected a cell of each figure, as in: pair 2,14 9,30")
 
-    if typed.figures.size != 2 {
+    if scene.figures.size != 2 {
       fail line.mistake("a pair has to name its figures, unless the scene has just two")
     }
 
     (Both<Size> { from: 0, to: 1 }, Both { from, to }, words[2..])
   }
 
-  (one, other) = (typed.figures[ends.from], typed.figures[ends.to])
+  (one, other) = (scene.figures[ends.from], scene.figures[ends.to])
   if not move_ends.has(ends) and not move_ends.has(ends.swapped()) {
     fail line.mistake("no move is between {one.name} and {other.name}, so this pair isn't used")
   }

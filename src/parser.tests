@@ -60,18 +60,18 @@ test "an empty line between two rows is refused, and not dropped" {
     == "4: a row can't be empty: type a dot for a blank row"
 }
 
-table TypedLine | typed: Str {
-  full          | "GGG"
-  short         | ".G"
-  dots          | "..."
-  empty         | ""
-  spaces        | "  "
-  comment       | "# GG"
+table RawLine | text: Str {
+  full        | "GGG"
+  short       | ".G"
+  dots        | "..."
+  empty       | ""
+  spaces      | "  "
+  comment     | "# GG"
 }
 
-test "a figure that's read has each row where it was typed" (lines: List<TypedLine>) {
-  text = "color G green\nfigure a\n{lines.map(line => line.typed).join("\n")}\nfigure b\nG"
-  seen = lines.filter(line => line is not :comment).map(line => line.typed.trim())
+test "a figure that's read has each row where it was typed" (lines: List<RawLine>) {
+  text = "color G green\nfigure a\n{lines.map(line => line.text).join("\n")}\nfigure b\nG"
+  seen = lines.filter(line => line is not :comment).map(line => line.text.trim())
   top = seen.find_where(row => not row.is_empty()) else return
   bottom = seen.find_last_where(row => not row.is_empty()) else return
   rows = seen[top..bottom + 1]
@@ -129,8 +129,8 @@ test "a mistake in a pair that names its figures is reported with its line" {
 const three = "color G green\nfigure a\nG\nfigure b\nG\nfigure c\nG\n"
 
 test "keys put figures on frames, wherever they're typed" {
-  typed = parse("key 1 c\nkey 2 c ease-in\n{three}key 9 a ease-in-out\nkey 65535 c")
-  expect typed.keys == some([
+  scene = parse("key 1 c\nkey 2 c ease-in\n{three}key 9 a ease-in-out\nkey 65535 c")
+  expect scene.keys == some([
     Key { frame: 1, figure: 2 },
     Key { frame: 2, figure: 2, ease: :ease_in },
     Key { frame: 9, figure: 0, ease: :ease_in_out },
@@ -186,9 +186,9 @@ test "a pair needs a move between its figures, and names unless there are two" {
 
 test "a name may look like a cell, and a row like a key" {
   inks = "color k red\ncolor e red\ncolor y red\n"
-  typed = parse("{inks}figure 1,1\nkey\nfigure b\nk\nkey 1 b\nkey 2 1,1\npair 1,1 3,1 b 1,1")
-  expect typed.figures[0].letters == grid.of_rows(["key"])
-  expect typed.pairs[0].landmark.cells.from == Cell { x: 2, y: 0 }
+  scene = parse("{inks}figure 1,1\nkey\nfigure b\nk\nkey 1 b\nkey 2 1,1\npair 1,1 3,1 b 1,1")
+  expect scene.figures[0].letters == grid.of_rows(["key"])
+  expect scene.pairs[0].landmark.cells.from == Cell { x: 2, y: 0 }
 }
 
 test "a damaged scene is read or refused, and never panics" (position: u16, new_byte: u8?) {

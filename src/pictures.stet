@@ -2,7 +2,7 @@
 import colors { Color }
 import markup
 import ./grid { Grid, blank }
-import ./moves { Palette }
+import ./scenes { Palette }
 
 // The pixels along one side of a cell.
 pub type Scale = Int where 1 <= it <= 255
@@ -77,7 +77,7 @@ pub fn svg_cells(palette: Palette, letters: Grid<u8>) -> List<Html> {
   var paths = List<Html>()
   for letter, outline in outlines {
     if letter == blank and not palette.has(blank) { continue }
-    fill = hex(moves.ink(palette, letter).color)
+    fill = hex(scenes.ink(palette, letter).color)
     paths.push("<path fill=\"{fill}\" shape-rendering=\"crispEdges\" d=\"{outline}\"/>\n")
   }
 
@@ -90,7 +90,7 @@ pub fn write_ppm<E>(palette: Palette, letters: Grid<u8>, scale: Scale, add: fn([
   for row in letters.rows {
     var pixels = List<u8>()
     for letter in row {
-      color = if letter == blank { paper(palette) } else { moves.ink(palette, letter).color }
+      color = if letter == blank { paper(palette) } else { scenes.ink(palette, letter).color }
       for _ in 0..scale { pixels.extend([color.red(), color.green(), color.blue()]) }
     }
 

@@ -86,7 +86,7 @@ pub fn title(shot: Shot, span: Span) -> Text {
     :move(_) => "{shot.name(from)} into {shot.name(to)}"
   }
 
-  if shot.typed.keys is none { action } else { "{action}, frames {from.frame} to {to.frame}" }
+  if shot.scene.keys is none { action } else { "{action}, frames {from.frame} to {to.frame}" }
 }
 
 fn sections(span: Span, melt: Film, earlier_events: Int) -> Text {

@@ -2,7 +2,7 @@
 import ./exposure { Exposure, Interval }
 import ./film { Film }
 import ./grid { Grid }
-import ./sheet { FrameNumber, Key, Keys, Sheet }
+import ./scenes { FrameNumber, Key, Keys, Scene }
 import ./sides { Both }
 import ./stage { Room }
 import ./timing { FrameCount }
@@ -14,59 +14,59 @@ pub type Action = hold(Grid<u8>) | move(Film)
 
 // Only `make` can build one, so its claims hold for whatever the command prints or saves.
 pub type Shot {
-  pub readonly typed: Sheet,
+  pub readonly scene: Scene,
   pub readonly room: Room,
   pub readonly on: Interval,
   pub readonly spans: List<Span>,
   pub readonly frames: List<Grid<u8>>,
 }
-  claim every span in @spans { span.is_of(@typed, @room, @on) and span.is_in(@frames) }
+  claim every span in @spans { span.is_of(@scene, @room, @on) and span.is_in(@frames) }
 
-// The count is only for a sheet that has no keys.
-pub fn make(typed: Sheet, count: FrameCount, on: Interval = 1) -> Shot {
-  claim identical(result.typed, typed) and result.on == on and result.follows(typed.timed(count))
+// The count is only for a scene that has no keys.
+pub fn make(scene: Scene, count: FrameCount, on: Interval = 1) -> Shot {
+  claim identical(result.scene, scene) and result.on == on and result.follows(scene.timed(count))
 
-  keys = typed.timed(count)
-  room = typed.room_for(keys)
+  keys = scene.timed(count)
+  room = scene.room_for(keys)
   spans = List.filled_by(keys.size - 1, at => {
-    span_of(typed, Both { from: keys[at], to: keys[at + 1] }, room, on)
+    span_of(scene, Both { from: keys[at], to: keys[at + 1] }, room, on)
   })
 
-  Shot { typed, room, on, frames: frames_of(spans, typed, room, on), spans }
+  Shot { scene, room, on, frames: frames_of(spans, scene, room, on), spans }
 }
 
 // There's a span from each key to the next, on the stage that the keys call for.
 pub spec fn Shot.follows(self, keys: [Key]) -> Bool {
-  @typed.is_stage_of(@room, keys)
+  @scene.is_stage_of(@room, keys)
     and @spans.size == keys.size - 1
     and @frames.size == keys[keys.size - 1].frame
     and every at, span in @spans { span.keys.from == keys[at] and span.keys.to == keys[at + 1] }
 }
 
 // It's a hold of its keys' one figure, or a move between their two with the first key's ease.
-spec fn Span.is_of(self, typed: Sheet, room: Room, on: Interval) -> Bool {
+spec fn Span.is_of(self, scene: Scene, room: Room, on: Interval) -> Bool {
   (from, to) = (@keys.from, @keys.to)
   from.frame < to.frame
-    and from.figure < typed.figures.size
-    and to.figure < typed.figures.size
+    and from.figure < scene.figures.size
+    and to.figure < scene.figures.size
     and match @action {
-      :hold(letters) => from.figure == to.figure and is_still(letters, typed, from, room)
+      :hold(letters) => from.figure == to.figure and is_still(letters, scene, from, room)
       :move(melt) => from.figure != to.figure
-        and identical(melt.move, typed.move(@figures(), room))
+        and identical(melt.move, scene.move(@figures(), room))
         and melt.ease == from.ease
         and melt.exposed == Exposure { on, earlier_frames: from.frame - 1 }
         and melt.frames.size == @size()
-        and is_still(melt.frames[0].letters, typed, from, room)
-        and is_still(melt.frames[@size() - 1].letters, typed, to, room)
+        and is_still(melt.frames[0].letters, scene, from, room)
+        and is_still(melt.frames[@size() - 1].letters, scene, to, room)
         and every frame in melt.frames { stage.keeps_to_colors(frame.letters, melt.move) }
     }
 }
 
 // The frame is the key's figure, cell for cell, in its place on the stage.
-spec fn is_still(frame: Grid<u8>, typed: Sheet, key: Key, room: Room) -> Bool {
-  key.figure < typed.figures.size
+spec fn is_still(frame: Grid<u8>, scene: Scene, key: Key, room: Room) -> Bool {
+  key.figure < scene.figures.size
     and room.is_size_of(frame)
-    and stage.shows(frame, typed.figures[key.figure].letters)
+    and stage.shows(frame, scene.figures[key.figure].letters)
 }
 
 // The shot's frames from its first key to its last are the span's own.
@@ -81,11 +81,11 @@ spec fn Span.is_in(self, frames: [Grid<u8>]) -> Bool {
   }
 }
 
-fn span_of(typed: Sheet, keys: Both<Key>, room: Room, on: Interval) -> Span {
+fn span_of(scene: Scene, keys: Both<Key>, room: Room, on: Interval) -> Span {
   require keys.from.frame < keys.to.frame
-  claim result.keys == keys and result.is_of(typed, room, on)
+  claim result.keys == keys and result.is_of(scene, room, on)
 
-  move = typed.move(Both { from: keys.from.figure, to: keys.to.figure }, room)
+  move = scene.move(Both { from: keys.from.figure, to: keys.to.figure }, room)
   if keys.from.figure == keys.to.figure {
     return Span { keys, action: :hold(stage.still(move, :from)) }
   }
@@ -96,9 +96,9 @@ fn span_of(typed: Sheet, keys: Both<Key>, room: Room, on: Interval) -> Span {
 }
 
 // Lays the spans end to end.
-fn frames_of(spans: [Span], typed: Sheet, room: Room, on: Interval) -> List<Grid<u8>> {
+fn frames_of(spans: [Span], scene: Scene, room: Room, on: Interval) -> List<Grid<u8>> {
   proved require spans.size > 0 and spans[0].keys.from.frame == 1
-  proved require every span in spans { span.is_of(typed, room, on) }
+  proved require every span in spans { span.is_of(scene, room, on) }
   proved require every at in 1..spans.size { spans[at].keys.from == spans[at - 1].keys.to }
   claim result.size == spans[spans.size - 1].keys.to.frame
   claim every span in spans { span.is_in(result) }
@@ -108,7 +108,7 @@ fn frames_of(spans: [Span], typed: Sheet, room: Room, on: Interval) -> List<Grid
     invariant frames.size == if done == 0 { 1 } else { spans[done - 1].keys.to.frame }
     invariant is_still(
       frames[frames.size - 1],
-      typed,
+      scene,
       if done == 0 { spans[0].keys.from } else { spans[done - 1].keys.to },
       room,
     )
@@ -118,7 +118,7 @@ fn frames_of(spans: [Span], typed: Sheet, room: Room, on: Interval) -> List<Grid
     proof stage.stands_in_one_place(
       frames[frames.size - 1],
       span.frame(0),
-      typed.figures[span.keys.from.figure].letters,
+      scene.figures[span.keys.from.figure].letters,
       room,
     )
     frames.append(List.filled_by(span.size() - 1, step => span.frame(step + 1)))
@@ -142,18 +142,18 @@ fn Span.frame(self, step: Size) -> read Grid<u8> {
 // Returns the shot's number for one of the span's own frames, which count from 0.
 pub fn Span.frame_number(self, step: Size) -> Int { @keys.from.frame + step }
 
-pub fn Shot.name(self, key: Key) -> Str { @typed.figures[key.figure].name }
+pub fn Shot.name(self, key: Key) -> Str { @scene.figures[key.figure].name }
 
 // Every key's frame, and every frame of a hold, is its figure cell for cell.
 pub proof fn keys_and_holds_are_their_figures(shot: Shot, span: Span, number: FrameNumber) {
   require any own in shot.spans { identical(own, span) }
   require span.keys.from.frame <= number <= span.keys.to.frame
   claim if number == span.keys.from.frame or span.keys.from.figure == span.keys.to.figure {
-    is_still(shot.frames[number - 1], shot.typed, span.keys.from, shot.room)
+    is_still(shot.frames[number - 1], shot.scene, span.keys.from, shot.room)
   }
 
   claim if number == span.keys.to.frame {
-    is_still(shot.frames[number - 1], shot.typed, span.keys.to, shot.room)
+    is_still(shot.frames[number - 1], shot.scene, span.keys.to, shot.room)
   }
 }
 
@@ -162,13 +162,13 @@ pub proof fn moves_keep_to_their_colors(shot: Shot, span: Span, number: FrameNum
   require any own in shot.spans { identical(own, span) }
   require span.keys.from.frame <= number <= span.keys.to.frame
   claim if span.keys.from.figure != span.keys.to.figure {
-    stage.keeps_to_colors(shot.frames[number - 1], shot.typed.move(span.figures(), shot.room))
+    stage.keeps_to_colors(shot.frames[number - 1], shot.scene.move(span.figures(), shot.room))
   }
 }
 
-// Both are shots of one sheet with these keys, and the other is on ones.
+// Both are shots of one scene with these keys, and the other is on ones.
 spec fn Shot.is_reshoot_of(self, ones: Shot, keys: Keys) -> Bool {
-  identical(@typed, ones.typed) and @follows(keys) and ones.follows(keys) and ones.on == 1
+  identical(@scene, ones.scene) and @follows(keys) and ones.follows(keys) and ones.on == 1
 }
 
 // Returns the frame whose drawing is up: the latest that has a key, or is among the frames 1,
@@ -186,8 +186,8 @@ pub proof fn drawings_stay_up(shot: Shot, ones: Shot, keys: Keys, at: Size, numb
   (span, plain) = (shot.spans[at], ones.spans[at])
   drawn = span.latest_drawing(number, shot.on)
   prove shot.room == ones.room
-  prove span.is_of(shot.typed, shot.room, shot.on) and span.is_in(shot.frames)
-  prove plain.is_of(ones.typed, ones.room, 1) and plain.is_in(ones.frames)
+  prove span.is_of(shot.scene, shot.room, shot.on) and span.is_in(shot.frames)
+  prove plain.is_of(ones.scene, ones.room, 1) and plain.is_in(ones.frames)
   if span.action is :move(melt) and plain.action is :move(other) {
     (step, other_step) = (number - span.keys.from.frame, drawn - span.keys.from.frame)
     prove melt.exposed.shown(step, melt.frames.size) == other_step
@@ -197,7 +197,7 @@ pub proof fn drawings_stay_up(shot: Shot, ones: Shot, keys: Keys, at: Size, numb
     stage.stands_in_one_place(
       shot.frames[number - 1],
       ones.frames[drawn - 1],
-      shot.typed.figures[span.keys.from.figure].letters,
+      shot.scene.figures[span.keys.from.figure].letters,
       shot.room,
     )
   }

@@ -217,14 +217,14 @@ fn stood(figure: Grid<u8>, width: Size, height: Size) -> Text {
 }
 
 test "keys and holds are their figures, and a move has only its own two figures' letters" {
-  typed = parser.parse(keyed_blocks(each(0..150)))
-  keys = typed.keys else panic("there are no keys")
-  figures = keys.map(key => typed.figures[key.figure].letters)
+  scene = parser.parse(keyed_blocks(each(0..150)))
+  keys = scene.keys else panic("there are no keys")
+  figures = keys.map(key => scene.figures[key.figure].letters)
   width = figures.map(figure => figure.width).max() else 0
   height = figures.map(figure => figure.height()).max() else 0
   stills = figures.map(figure => stood(figure, width, height))
 
-  frames = make(typed, 12, each(1, 2, 3)).frames.map(frame => grid.to_text(frame))
+  frames = make(scene, 12, each(1, 2, 3)).frames.map(frame => grid.to_text(frame))
   expect frames.size == keys[keys.size - 1].frame
   for at in 1..keys.size {
     own = frames[keys[at - 1].frame - 1..keys[at].frame]
@@ -245,13 +245,13 @@ fn progress(ease: timing.Ease, t: F64) -> F64 {
 }
 
 test "a move's frames are those of a steady move by itself, that are as far along" {
-  typed = parser.parse(keyed_blocks(each(0..60)))
-  shot = make(typed, 12)
+  scene = parser.parse(keyed_blocks(each(0..60)))
+  shot = make(scene, 12)
   for span in shot.spans {
     (from, to) = (span.keys.from, span.keys.to)
     if from.figure == to.figure { continue }
 
-    alone = film.make(typed.move(Both { from: from.figure, to: to.figure }, shot.room), 17)
+    alone = film.make(scene.move(Both { from: from.figure, to: to.figure }, shot.room), 17)
     for number in from.frame..=to.frame {
       t = F64(number - from.frame) / F64(to.frame - from.frame)
       step = (16.0 * progress(from.ease, t)).to_int() else panic("a time isn't a number")
@@ -261,10 +261,10 @@ test "a move's frames are those of a steady move by itself, that are as far alon
 }
 
 test "each frame is what the latest key or Nth frame shows on ones" {
-  typed = parser.parse(keyed_blocks(each(0..60)))
-  keys = typed.keys else panic("there are no keys")
+  scene = parser.parse(keyed_blocks(each(0..60)))
+  keys = scene.keys else panic("there are no keys")
   on = each(1, 2, 3, 5, 12)
-  (ones, shot) = (make(typed, 12), make(typed, 12, on))
+  (ones, shot) = (make(scene, 12), make(scene, 12, on))
   expect shot.frames.size == ones.frames.size
 
   var next_drawing = 1, up = copy ones.frames[0]

@@ -1,9 +1,9 @@
 // Small figures for generated tests.
 import random
 import ./grid { Grid }
-import ./moves { Figure, Move }
+import ./moves { Move }
 import ./parser
-import ./sheet { Pair, Sheet }
+import ./scenes { Figure, Pair, Scene }
 import ./shots { Shot }
 import ./sides { Both }
 import ./stage
@@ -45,7 +45,7 @@ pub fn move_in(text: Str) -> Move {
 pub fn shot_of(move: Move, count: FrameCount) -> Shot {
   figures: List<Figure> = [move.figures.from, move.figures.to]
   pairs = move.landmarks.map(landmark => Pair { figures: Both { from: 0, to: 1 }, landmark })
-  shots.make(Sheet { palette: move.palette, figures, pairs }, count)
+  shots.make(Scene { palette: move.palette, figures, pairs }, count)
 }
 
 // Makes each cell of such a figure a square of cells.

@@ -1,6 +1,7 @@
 // The grid that all frames share. Each figure stands at the bottom, in the middle.
 import ./grid { Bounds, Cell, Grid, blank }
-import ./moves { Figure, Move }
+import ./moves { Move }
+import ./scenes { Figure }
 import ./sides { Side }
 
 // The size of a stage, in cells.

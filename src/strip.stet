@@ -45,7 +45,7 @@ fn marks_of(shot: Shot) -> List<Mark> {
 // Returns each frame's number, and its figure's name if a key was typed for it.
 fn labels_of(shot: Shot) -> List<Text> {
   var labels = List.filled_by(shot.frames.size, frame => "{frame + 1}")
-  if shot.typed.keys is some(keys) {
+  if shot.scene.keys is some(keys) {
     for key in keys { labels[key.frame - 1].add(" {shot.name(key)}") }
   }
 
@@ -89,7 +89,7 @@ pub fn svg(shot: Shot) -> Text {
     top += layout.picture_height + (most_marks + 1) * line_height + gap
   }
 
-  title = if shot.typed.keys is none {
+  title = if shot.scene.keys is none {
     report.title(shot, shot.spans[0])
   } else {
     "A shot of {shot.frames.size} frames"
@@ -127,12 +127,12 @@ fn panel(shot: Shot, layout: Layout, frame: Size, label: Str, marks: [Mark]) -> 
       """)
   }
 
-  paper = pictures.hex(pictures.paper(shot.typed.palette))
+  paper = pictures.hex(pictures.paper(shot.scene.palette))
   """
     <text y="-6">{label}</text>
     <rect width="{layout.picture_width}" height="{layout.picture_height}" fill="{paper}"/>
     <g transform="scale({layout.cell})">
-    {pictures.svg_cells(shot.typed.palette, shot.frames[frame])}</g>
+    {pictures.svg_cells(shot.scene.palette, shot.frames[frame])}</g>
     {notes}
     """
 }

@@ -27,7 +27,7 @@ test "each panel has the rings and captions of its own events, over their places
   :move(melt) = shot.spans[0].action else panic("there's no move")
   for frame, part in panels_of(shot) {
     expect part.contains("<text y=\"-6\">{frame + 1}</text>")
-    for path in pictures.svg_cells(shot.typed.palette, melt.frames[frame].letters) {
+    for path in pictures.svg_cells(shot.scene.palette, melt.frames[frame].letters) {
       expect part.contains(path.xml())
     }
 
@@ -63,7 +63,7 @@ test "a long film wraps, and every frame is on it" {
   expect panels.size == 8
   expect panels[0].starts_with("20 64)") and panels[6].starts_with("20 166)")
   for index, frame in shot.frames {
-    expect panels[index].contains(pictures.svg_cells(shot.typed.palette, frame)[0].xml())
+    expect panels[index].contains(pictures.svg_cells(shot.scene.palette, frame)[0].xml())
   }
 }
 
@@ -74,9 +74,9 @@ test "names can't add markup" {
 }
 
 test "a shot's strip has every frame, each key's name, and the report's numbers" {
-  typed = parser.parse(keyed_blocks(each(0..80)))
-  keys = typed.keys else panic("there are no keys")
-  shot = shots.make(typed, 12, each(1, 2))
+  scene = parser.parse(keyed_blocks(each(0..80)))
+  keys = scene.keys else panic("there are no keys")
+  shot = shots.make(scene, 12, each(1, 2))
   panels = panels_of(shot)
   expect panels.size == keys[keys.size - 1].frame
 
@@ -87,7 +87,7 @@ test "a shot's strip has every frame, each key's name, and the report's numbers"
     key = keys.first_where(key => key.frame == index + 1)
     name = if key is some(found) { " f{found.figure}" } else { "" }
     expect part.contains("<text y=\"-6\">{index + 1}{name}</text>")
-    for path in pictures.svg_cells(typed.palette, shot.frames[index]) {
+    for path in pictures.svg_cells(scene.palette, shot.frames[index]) {
       expect part.contains(path.xml())
     }
 

@@ -6,8 +6,9 @@ import ./divide { Stake, divide }
 import ./field { Field }
 import ./grid { Cell, Point }
 import ./matching { Link }
-import ./moves { Landmark, Move }
+import ./moves { Move }
 import ./regions { Regions }
+import ./scenes { Landmark }
 import ./sides { Both, Side }
 import ./stage
 

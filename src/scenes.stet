@@ -1,8 +1,25 @@
-// All that a scene file says, like an animator's exposure sheet.
-import ./moves { Figure, Landmark, Move, Palette }
+// All that the animator types in a scene: colors, figures, pairs and keys.
+import colors { Color }
+import ./grid { Cell, Grid }
+import ./moves { Move }
 import ./sides { Both }
 import ./stage { Room }
 import ./timing { Ease, FrameCount }
+
+// What a letter stands for. The label names its regions in the report, and may be empty.
+pub data Ink { color: Color, label: Text }
+
+// A palette has every letter of the figures. It has `blank` only if a background was chosen.
+pub type Palette = Map<u8, Ink>
+
+pub fn ink(palette: Palette, letter: u8) -> read Ink {
+  palette.get(letter) else panic("a letter has no color")
+}
+
+pub data Figure { name: Text, letters: Grid<u8> }
+
+// A painted cell of each figure, paired by hand. The label may be empty.
+pub data Landmark { cells: Both<Cell>, label: Text = "" }
 
 pub type FrameNumber = Int where 1 <= it <= 65_535
 
@@ -41,15 +58,15 @@ pub spec fn Pair.gives(self, landmark: Landmark, ends: Both<Size>) -> Bool {
 }
 
 // Without keys, there are just two figures.
-pub data Sheet { palette: Palette, figures: List<Figure>, pairs: List<Pair>, keys: Keys? = none }
+pub data Scene { palette: Palette, figures: List<Figure>, pairs: List<Pair>, keys: Keys? = none }
 
 // Returns the keys that were typed, or else two that go from figure to figure in `count` frames.
-pub fn Sheet.timed(self, count: FrameCount) -> Keys {
+pub fn Scene.timed(self, count: FrameCount) -> Keys {
   @keys else [Key { frame: 1, figure: 0 }, Key { frame: count, figure: 1 }]
 }
 
 // Returns the figures at the two ends of each move.
-pub fn Sheet.move_ends(self) -> Set<Both<Size>> {
+pub fn Scene.move_ends(self) -> Set<Both<Size>> {
   keys = @timed(2)
   spans =
     List.filled_by(keys.size - 1, at => Both { from: keys[at].figure, to: keys[at + 1].figure })
@@ -57,7 +74,7 @@ pub fn Sheet.move_ends(self) -> Set<Both<Size>> {
 }
 
 // The stage is as wide as the widest figure that has a key, and as tall as the tallest.
-pub spec fn Sheet.is_stage_of(self, room: Room, keys: [Key]) -> Bool {
+pub spec fn Scene.is_stage_of(self, room: Room, keys: [Key]) -> Bool {
   (every key in keys {
     key.figure < @figures.size and room.fits(@figures[key.figure].letters)
   })
@@ -66,14 +83,14 @@ pub spec fn Sheet.is_stage_of(self, room: Room, keys: [Key]) -> Bool {
         and any key in keys { @figures[key.figure].letters.height() == room.height }))
 }
 
-pub fn Sheet.room_for(self, keys: [Key]) -> Room {
+pub fn Scene.room_for(self, keys: [Key]) -> Room {
   claim @is_stage_of(result, keys)
 
   stage.room_for(keys.map(key => @figures[key.figure]))
 }
 
 // Returns the move between the figures with these indexes.
-pub fn Sheet.move(self, ends: Both<Size>, room: Room) -> Move {
+pub fn Scene.move(self, ends: Both<Size>, room: Room) -> Move {
   claim result.room == room and ends.from < @figures.size and ends.to < @figures.size
   claim result.figures.from == @figures[ends.from] and result.figures.to == @figures[ends.to]
 
