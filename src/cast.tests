@@ -75,13 +75,14 @@ test "a region with a landmark has just the partners that it was given" (sketch:
   here = cast.regions.on(side).all
   there = cast.regions.on(side.other()).all
   for index, region in here {
-    marks = move.landmarks.filter(mark => region.cells.has(mark.cells.on(side)))
-    if marks.is_empty() { continue }
+    landmarks = move.landmarks.filter(landmark => region.cells.has(landmark.cells.on(side)))
+    if landmarks.is_empty() { continue }
 
     for partner_index, partner in there {
+      is_paired = landmarks.any(landmark => partner.cells.has(landmark.cells.on(side.other())))
       expect cast.links.count(
         link => link.on(side) == index and link.on(side.other()) == partner_index
-      ) == if marks.any(mark => partner.cells.has(mark.cells.on(side.other()))) { 1 } else { 0 }
+      ) == if is_paired { 1 } else { 0 }
     }
   }
 }

@@ -105,8 +105,8 @@ fn partings(
   }
 
   // Nothing parts while the region's own figure is up, and the first figure may be repeated.
-  still_frames = if side is :from { exposed.second_drawing(FrameCount(frames.size)) } else { 1 }
-  away = toward(side.other(), frames)[still_frames..]
+  figure_frames = if side is :from { exposed.second_drawing(FrameCount(frames.size)) } else { 1 }
+  away = toward(side.other(), frames)[figure_frames..]
 
   // In a region with too few cells to go around, pieces hide each other, and show no seam. Going
   // away from its figure, they part on the first frame that shows both, at the smaller of them.

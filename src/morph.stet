@@ -116,8 +116,8 @@ pub fn frames(
     var frame = draw(puppet, timing.of_frame(step, count, ease))
 
     // The blend gives these too, but a copy doesn't depend on any rounding.
-    if step == 0 { frame.letters = stage.still(move, :from) }
-    if step == count - 1 { frame.letters = stage.still(move, :to) }
+    if step == 0 { frame.letters = stage.key_frame(move, :from) }
+    if step == count - 1 { frame.letters = stage.key_frame(move, :to) }
     all.push(frame)
   }
 
@@ -127,8 +127,8 @@ pub fn frames(
 // What a frame shows once the melt has gone this far. It's for claims, and knows of no ease or
 // length.
 pub fn letters_at(move: Move, puppet: Rig, time: Time) -> Grid<u8> {
-  if time.step == 0 { return stage.still(move, :from) }
-  if time.step == time.steps { return stage.still(move, :to) }
+  if time.step == 0 { return stage.key_frame(move, :from) }
+  if time.step == time.steps { return stage.key_frame(move, :to) }
   draw(puppet, time).letters
 }
 

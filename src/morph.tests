@@ -89,9 +89,9 @@ fn check_landmarks_are_drawn(move: Move) {
   puppet = rig.of(move, cast.of(move))
   times = List.filled_by(12, step => timing.of_frame(step, 12))
   for index, track in puppet.tracks {
-    :paired(_, marks) = track else continue
+    :paired(_, landmarks) = track else continue
     poses = times.map(time => puppet.poses(time)[index])
-    paths = marks.map(mark => path_between(mark, poses))
+    paths = landmarks.map(landmark => path_between(landmark, poses))
     for step, time in times {
       cells = shape(track, poses[step], puppet.area, time)
       for path in paths {
@@ -119,8 +119,9 @@ test "a landmark goes from its cell to its partner without a jump, and takes its
   poses = times.map(time => puppet.poses(time))
   for landmark in move.landmarks {
     ends = Both.by(side => stage.place(move, side, landmark.cells.on(side)))
-    index = puppet.tracks.find_where(track => track is :paired(_, marks) and marks.has(ends))
-      else panic("a landmark has no track")
+    index = puppet.tracks.find_where(
+      track => track is :paired(_, landmarks) and landmarks.has(ends)
+    ) else panic("a landmark has no track")
 
     path = path_between(ends, poses.map(all => all[index]))
     for step in 1..=48 { expect (path[step] - path[step - 1]).length() < 1.0 }
@@ -358,7 +359,7 @@ test "frames run from one figure to the other, in their colors" (
   move = sketch.move()
   all = letters_of(move, count)
   expect all.size == count
-  expect all[0] == stage.still(move, :from) and all[count - 1] == stage.still(move, :to)
+  expect all[0] == stage.key_frame(move, :from) and all[count - 1] == stage.key_frame(move, :to)
 
   allowed = ".\n" + (sketch.from.rows() + sketch.to.rows()).join("")
   for frame in all {
@@ -392,8 +393,8 @@ test "a drawing stays up until the next, and the last figure is always drawn" {
 test "the blend itself starts and ends at the figures" (sketch: MoveSketch, seed: u32) {
   move = if each(true, false) { sketch.move() } else { move_of_blocks(seed) }
   puppet = rig.of(move, cast.of(move))
-  expect draw(puppet, Time { step: 0, steps: 1 }).letters == stage.still(move, :from)
-  expect draw(puppet, Time { step: 1, steps: 1 }).letters == stage.still(move, :to)
+  expect draw(puppet, Time { step: 0, steps: 1 }).letters == stage.key_frame(move, :from)
+  expect draw(puppet, Time { step: 1, steps: 1 }).letters == stage.key_frame(move, :to)
 }
 
 test "full figures of one size only ever show their own letters" (
@@ -464,14 +465,18 @@ fn check_still_regions(move: Move) -> Int {
   roles = cast.of(move)
   puppet = rig.of(move, roles)
   all = frames(move, puppet, 7)
-  marks = move.landmarks.map(mark => Both.by(side => stage.place(move, side, mark.cells.on(side))))
+  landmarks = move.landmarks.map(
+    landmark => Both.by(side => stage.place(move, side, landmark.cells.on(side)))
+  )
   var count = 0
   for index, link in roles.links {
     ends = Both.by(side => roles.regions.on(side).all[link.on(side)])
     cells = Both.by(side => Set.of(ends.on(side).cells.map(cell => stage.place(move, side, cell))))
     if ends.from.letter != ends.to.letter or cells.from != cells.to { continue }
     if roles.links.count(other => other.from == link.from or other.to == link.to) > 1 { continue }
-    if marks.any(mark => cells.from.has(mark.from) and mark.to != mark.from) { continue }
+    if landmarks.any(landmark => cells.from.has(landmark.from) and landmark.to != landmark.from) {
+      continue
+    }
 
     count += 1
     for frame in all {
@@ -531,7 +536,7 @@ test "the frog's tongue touches its head for as long as it shows, and so does th
 
 test "a tail stays on the body that it shrinks into or grows from, and its tip on the tail" {
   move = move_with_tail(each(0..80))
-  landmarks = move.landmarks.map(mark => Landmark { cells: mark.cells.swapped() })
+  landmarks = move.landmarks.map(landmark => Landmark { cells: landmark.cells.swapped() })
   back = Move { ..move, figures: move.figures.swapped(), landmarks }
   for letters in letters_of(each(move, back), 16) {
     expect stays_on(letters, 'K', "G") and stays_on(letters, 'W', "KG")

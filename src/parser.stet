@@ -14,10 +14,10 @@ data Line { number: Int, text: Str }
 fn Line.mistake(self, message: Str) -> Mistake { Mistake { line: @number, message } }
 
 // A figure as it was typed. Its letters are checked at the end, so that colors may come after it.
-data Drawing { heading: Line, name: Text, rows: List<Line> = [] }
+data Draft { heading: Line, name: Text, rows: List<Line> = [] }
 
 pub fn parse(text: Str) -> Scene {
-  var palette = Map<u8, Ink>(), drawings = List<Drawing>(), pairs = List<Line>()
+  var palette = Map<u8, Ink>(), drafts = List<Draft>(), pairs = List<Line>()
   var key_lines = List<Line>()
   var gap: Line? = none  // The latest empty line since the last row.
   for index, raw_line in text.lines() {
@@ -31,18 +31,18 @@ pub fn parse(text: Str) -> Scene {
       ["pair", ..] => pairs.push(line)
       ["key", _, ..] => key_lines.push(line)  // The word alone may be a row of three letters.
       ["figure"] => fail line.mistake("a figure needs a name, as in: figure frog")
-      ["figure", ..] => drawings.push(Drawing { heading: line, name: words[1..].join(" ") })
+      ["figure", ..] => drafts.push(Draft { heading: line, name: words[1..].join(" ") })
       [_] => {
-        edit drawing = drawings.last() else fail line.mistake("a row needs a figure line above it")
+        edit draft = drafts.last() else fail line.mistake("a row needs a figure line above it")
         if not raw_line.starts_with(line.text) {
           fail line.mistake("a row can't be indented: type a dot for each blank cell")
         }
 
-        if gap is some(empty) and not drawing.rows.is_empty() {
+        if gap is some(empty) and not draft.rows.is_empty() {
           fail empty.mistake("a row can't be empty: type a dot for a blank row")
         }
 
-        drawing.rows.push(line)
+        draft.rows.push(line)
         gap = none
       }
       else => fail line.mistake("expected color, figure, pair, key, or a row of letters and dots")
@@ -50,9 +50,9 @@ pub fn parse(text: Str) -> Scene {
   }
 
   has_keys = not key_lines.is_empty()
-  if has_keys { check_names(drawings) } else { check_two(drawings) }
+  if has_keys { check_names(drafts) } else { check_two(drafts) }
 
-  figures = drawings.map(drawing => drawing.to_figure(palette))
+  figures = drafts.map(draft => draft.to_figure(palette))
   var names = Names()
   for index, figure in figures { names[figure.name] = index }
 
@@ -63,20 +63,20 @@ pub fn parse(text: Str) -> Scene {
   scene
 }
 
-fn check_two(drawings: [Drawing]) {
-  if drawings.get(2) is some(third) {
+fn check_two(drafts: [Draft]) {
+  if drafts.get(2) is some(third) {
     fail third.heading.mistake("a scene has only two figures, unless it has keys")
   }
 
-  if drawings.size < 2 {
-    fail Mistake { line: none, message: "a scene needs two figures, and this has {drawings.size}" }
+  if drafts.size < 2 {
+    fail Mistake { line: none, message: "a scene needs two figures, and this has {drafts.size}" }
   }
 }
 
-fn check_names(drawings: [Drawing]) {
+fn check_names(drafts: [Draft]) {
   var seen = Set<Text>()
-  for drawing in drawings {
-    (line, name) = (drawing.heading, drawing.name)
+  for draft in drafts {
+    (line, name) = (draft.heading, draft.name)
     if name.has(' ') {
       fail line.mistake("{name} isn't one word, as a name has to be with keys")
     }
@@ -149,7 +149,7 @@ fn add_ink(edit palette: Map<u8, Ink>, line: Line, words: [Str]) {
   palette[name[0]] = Ink { color, label: words[2..].join(" ") }
 }
 
-fn Drawing.to_figure(self, palette: Map<u8, Ink>) -> Figure {
+fn Draft.to_figure(self, palette: Map<u8, Ink>) -> Figure {
   if @rows.is_empty() { fail @heading.mistake("{@name} has no rows") }
   for row in @rows {
     for letter in row.text.chars {

@@ -62,7 +62,7 @@ test "a pair is listed as made by hand just when a landmark is in both regions" 
   for from in melt.roles.regions.from.all {
     for to in melt.roles.regions.to.all {
       is_paired = melt.move.landmarks.any(
-        mark => from.cells.has(mark.cells.from) and to.cells.has(mark.cells.to)
+        landmark => from.cells.has(landmark.cells.from) and to.cells.has(landmark.cells.to)
       )
       expect by_hand.lines().has("  {name(from)} -> {name(to)}") == is_paired
     }

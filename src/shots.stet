@@ -50,20 +50,20 @@ spec fn Span.is_of(self, scene: Scene, room: Room, on: Interval) -> Bool {
     and from.figure < scene.figures.size
     and to.figure < scene.figures.size
     and match @action {
-      :hold(letters) => from.figure == to.figure and is_still(letters, scene, from, room)
+      :hold(letters) => from.figure == to.figure and shows_key(letters, scene, from, room)
       :move(melt) => from.figure != to.figure
         and identical(melt.move, scene.move(@figures(), room))
         and melt.ease == from.ease
         and melt.exposed == Exposure { on, earlier_frames: from.frame - 1 }
         and melt.frames.size == @size()
-        and is_still(melt.frames[0].letters, scene, from, room)
-        and is_still(melt.frames[@size() - 1].letters, scene, to, room)
+        and shows_key(melt.frames[0].letters, scene, from, room)
+        and shows_key(melt.frames[@size() - 1].letters, scene, to, room)
         and every frame in melt.frames { stage.keeps_to_colors(frame.letters, melt.move) }
     }
 }
 
 // The frame is the key's figure, cell for cell, in its place on the stage.
-spec fn is_still(frame: Grid<u8>, scene: Scene, key: Key, room: Room) -> Bool {
+spec fn shows_key(frame: Grid<u8>, scene: Scene, key: Key, room: Room) -> Bool {
   key.figure < scene.figures.size
     and room.is_size_of(frame)
     and stage.shows(frame, scene.figures[key.figure].letters)
@@ -87,7 +87,7 @@ fn span_of(scene: Scene, keys: Both<Key>, room: Room, on: Interval) -> Span {
 
   move = scene.move(Both { from: keys.from.figure, to: keys.to.figure }, room)
   if keys.from.figure == keys.to.figure {
-    return Span { keys, action: :hold(stage.still(move, :from)) }
+    return Span { keys, action: :hold(stage.key_frame(move, :from)) }
   }
 
   count = keys.to.frame - keys.from.frame + 1
@@ -106,7 +106,7 @@ fn frames_of(spans: [Span], scene: Scene, room: Room, on: Interval) -> List<Grid
   var frames: List<Grid<u8>> = [spans[0].frame(0)]
   for done, span in spans {
     invariant frames.size == if done == 0 { 1 } else { spans[done - 1].keys.to.frame }
-    invariant is_still(
+    invariant shows_key(
       frames[frames.size - 1],
       scene,
       if done == 0 { spans[0].keys.from } else { spans[done - 1].keys.to },
@@ -149,11 +149,11 @@ pub proof fn keys_and_holds_are_their_figures(shot: Shot, span: Span, number: Fr
   require any own in shot.spans { identical(own, span) }
   require span.keys.from.frame <= number <= span.keys.to.frame
   claim if number == span.keys.from.frame or span.keys.from.figure == span.keys.to.figure {
-    is_still(shot.frames[number - 1], shot.scene, span.keys.from, shot.room)
+    shows_key(shot.frames[number - 1], shot.scene, span.keys.from, shot.room)
   }
 
   claim if number == span.keys.to.frame {
-    is_still(shot.frames[number - 1], shot.scene, span.keys.to, shot.room)
+    shows_key(shot.frames[number - 1], shot.scene, span.keys.to, shot.room)
   }
 }
 

@@ -222,15 +222,16 @@ test "keys and holds are their figures, and a move has only its own two figures'
   figures = keys.map(key => scene.figures[key.figure].letters)
   width = figures.map(figure => figure.width).max() else 0
   height = figures.map(figure => figure.height()).max() else 0
-  stills = figures.map(figure => stood(figure, width, height))
+  key_frames = figures.map(figure => stood(figure, width, height))
 
   frames = make(scene, 12, each(1, 2, 3)).frames.map(frame => grid.to_text(frame))
   expect frames.size == keys[keys.size - 1].frame
   for at in 1..keys.size {
     own = frames[keys[at - 1].frame - 1..keys[at].frame]
-    expect own[0] == stills[at - 1] and own[own.size - 1] == stills[at]
-    if keys[at - 1].figure == keys[at].figure { expect own.all(frame => frame == stills[at]) }
-    expect own.join("").bytes.all(letter => stills[at - 1].has(letter) or stills[at].has(letter))
+    expect own[0] == key_frames[at - 1] and own[own.size - 1] == key_frames[at]
+    if keys[at - 1].figure == keys[at].figure { expect own.all(frame => frame == key_frames[at]) }
+    expect own.join("").bytes
+      .all(letter => key_frames[at - 1].has(letter) or key_frames[at].has(letter))
   }
 }
 

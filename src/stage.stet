@@ -114,8 +114,8 @@ pub spec fn keeps_to_colors(frame: Grid<u8>, move: Move) -> Bool {
   }
 }
 
-// Returns the stage with one figure on it.
-pub fn still(move: Move, side: Side) -> Grid<u8> {
+// Returns what a key's frame shows, which is the stage with just that figure on it.
+pub fn key_frame(move: Move, side: Side) -> Grid<u8> {
   claim shows(result, move.figures.on(side).letters) and move.room.is_size_of(result)
   claim keeps_to_colors(result, move)
 

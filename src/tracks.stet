@@ -61,23 +61,23 @@ pub spec fn Piece.is_from(self, roles: Cast, side: Side, region: Int) -> Bool {
 }
 
 // The cells of the stage where a landmark starts and ends.
-pub spec fn is_mark_of(mark: Both<Cell>, landmark: Landmark, move: Move) -> Bool {
-  stage.is_at(mark.from, move, :from, landmark.cells.from)
-    and stage.is_at(mark.to, move, :to, landmark.cells.to)
+pub spec fn is_on_stage(placed: Both<Cell>, landmark: Landmark, move: Move) -> Bool {
+  stage.is_at(placed.from, move, :from, landmark.cells.from)
+    and stage.is_at(placed.to, move, :to, landmark.cells.to)
 }
 
 // The track goes from one of the link's regions to the other. It has each landmark that pairs them,
 // and its two ends have that landmark's two cells.
 pub spec fn Track.follows(self, link: Link, roles: Cast, move: Move) -> Bool {
-  self is :paired(ends, marks)
+  self is :paired(ends, landmarks)
     and ends.from.is_from(roles, :from, link.from)
     and ends.to.is_from(roles, :to, link.to)
-    and (every mark in marks {
-      ends.from.cells.has(mark.from) and ends.to.cells.has(mark.to)
+    and (every placed in landmarks {
+      ends.from.cells.has(placed.from) and ends.to.cells.has(placed.to)
     })
     and every landmark in move.landmarks {
       if roles.pairs(link, landmark) {
-        any mark in marks { is_mark_of(mark, landmark, move) }
+        any placed in landmarks { is_on_stage(placed, landmark, move) }
       }
     }
 }
@@ -148,11 +148,11 @@ fn paired_tracks(move: Move, roles: Cast, bodies: Both<List<Body>>) -> List<Trac
   claim every index, link in roles.links { result[index].follows(link, roles, move) }
   claim carry_links(result, roles, move, :from) and carry_links(result, roles, move, :to)
 
-  landmarks = roles.links.map(link => marks_of(link, roles, move))
+  landmarks = roles.links.map(link => landmarks_on_stage(link, roles, move))
   shares = Both.by(side => share_out(roles.links, landmarks, bodies, side))
 
   // Each link's share has its landmarks.
-  prove keep_marks(shares.from, landmarks, :from) and keep_marks(shares.to, landmarks, :to)
+  prove hold_landmarks(shares.from, landmarks, :from) and hold_landmarks(shares.to, landmarks, :to)
 
   var tracks = List<Track>()
   for index, link in roles.links {
@@ -200,16 +200,16 @@ proof fn shares_carry_links(
 }
 
 // Returns the landmarks that made a link, as cells of the stage.
-fn marks_of(link: Link, roles: Cast, move: Move) -> List<Both<Cell>> {
+fn landmarks_on_stage(link: Link, roles: Cast, move: Move) -> List<Both<Cell>> {
   claim every landmark in move.landmarks {
     if roles.pairs(link, landmark) {
-      any mark in result { is_mark_of(mark, landmark, move) }
+      any placed in result { is_on_stage(placed, landmark, move) }
     }
   }
 
-  claim every mark in result {
+  claim every placed in result {
     any landmark in move.landmarks {
-      roles.pairs(link, landmark) and is_mark_of(mark, landmark, move)
+      roles.pairs(link, landmark) and is_on_stage(placed, landmark, move)
     }
   }
 
@@ -311,11 +311,12 @@ fn share_out(
   side: Side,
 ) -> List<List<Cell>> {
   proved require landmarks.size == links.size and every index, link in links {
-    link.on(side) < bodies.on(side).size
-      and every mark in landmarks[index] { bodies.on(side)[link.on(side)].cells.has(mark.on(side)) }
+    link.on(side) < bodies.on(side).size and every placed in landmarks[index] {
+      bodies.on(side)[link.on(side)].cells.has(placed.on(side))
+    }
   }
 
-  claim keep_marks(result, landmarks, side)
+  claim hold_landmarks(result, landmarks, side)
   claim cover(result, links, bodies.on(side), side)
 
   var shares = List.filled(links.size, List<Cell>())
@@ -325,7 +326,7 @@ fn share_out(
     invariant shares.size == links.size
     invariant every index, link in links {
       _rest.has(link.on(side))
-        or every mark in landmarks[index] { shares[index].has(mark.on(side)) }
+        or every placed in landmarks[index] { shares[index].has(placed.on(side)) }
     }
 
     invariant every link in links {
@@ -341,10 +342,10 @@ fn share_out(
     partners = siblings.map(index => bodies.on(side.other())[links[index].on(side.other())].cells)
     spread = grid.bounds(partners.flat_map(partner => partner))
     stakes = List.filled_by(siblings.size, sibling => {
-      marked = landmarks[siblings[sibling]].map(landmark => landmark.on(side))
+      paired = landmarks[siblings[sibling]].map(landmark => landmark.on(side))
       place = spread.relative(grid.center(partners[sibling]))
       Stake {
-        seeds: if marked.is_empty() { [cell_at(place, body)] } else { marked },
+        seeds: if paired.is_empty() { [cell_at(place, body)] } else { paired },
         weight: F64(partners[sibling].size),
       }
     })
@@ -391,9 +392,9 @@ spec fn is_covered(
     }
 }
 
-spec fn keep_marks(shares: [List<Cell>], landmarks: [List<Both<Cell>>], side: Side) -> Bool {
-  shares.size == landmarks.size and every index, marks in landmarks {
-    every mark in marks { shares[index].has(mark.on(side)) }
+spec fn hold_landmarks(shares: [List<Cell>], landmarks: [List<Both<Cell>>], side: Side) -> Bool {
+  shares.size == landmarks.size and every index, own in landmarks {
+    every placed in own { shares[index].has(placed.on(side)) }
   }
 }
 

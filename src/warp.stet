@@ -53,8 +53,8 @@ pub spec fn Warp.holds(self, landmarks: [Both<Cell>]) -> Bool {
 pub fn between(ends: Both<Piece>, landmarks: [Both<Cell>], joints: [Joint]) -> Warp {
   claim result.holds(landmarks)
 
-  marks = landmarks.map(landmark => Both.by(side => landmark.on(side).point()))
-  guides = marks.map(mark => Guide { ends: mark, pull: weak_pull }) + joints.map(joint => Guide {
+  points = landmarks.map(landmark => Both.by(side => landmark.on(side).point()))
+  guides = points.map(point => Guide { ends: point, pull: weak_pull }) + joints.map(joint => Guide {
     ends: joint.ends,
     pull: if joint.is_hinge { hinge_pull } else { weak_pull },
   })
@@ -80,7 +80,7 @@ pub fn between(ends: Both<Piece>, landmarks: [Both<Cell>], joints: [Joint]) -> W
   }
 
   spec first = pins.size
-  pins.append(marks.map(mark => Pin { ends: mark, blur: firm_blur }))
+  pins.append(points.map(point => Pin { ends: point, blur: firm_blur }))
   pins.append(joints.map(joint => Pin { ends: joint.ends, blur: blur / 2.0 }))
   prove every at, landmark in landmarks {
     is_pin_of(pins[first + at].ends, pins[first + at].blur, landmark)
