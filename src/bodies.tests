@@ -1,6 +1,4 @@
-import ./sketches { move_in }
-
-const frog: [u8] = embed "../examples/frog.scene"
+import ./helpers { frog, move_in }
 
 test "no part of the frog or the prince is taken for an outline with a gap" {
   roles = cast.of(move_in(frog.utf8_lossy()))

@@ -1,6 +1,5 @@
-import ./sketches { MoveSketch, Sketch, move_in, move_of }
-
-const frog: [u8] = embed "../examples/frog.scene"
+import ./helpers { frog, move_in, move_of, spaced, specks }
+import ./sketches { MoveSketch, Sketch }
 
 // Returns the links as "0>1 1>0", where regions are numbered in reading order.
 fn links(from: Str, to: Str, pairs: Str = "") -> Text {
@@ -28,16 +27,16 @@ test "regions that are unlike in every way have no partner" {
 
 test "on a full stage where nothing is alike, the largest regions match, the first on a tie" {
   inks = "color W white\ncolor K black"
-  specks = "{"GB".repeat(24)} {"RO".repeat(24)} ".repeat(24)
+  speckled = spaced(specks(48, 48))
   even = "{"W".repeat(24)}{"K".repeat(24)} ".repeat(48)
   uneven = "{"W".repeat(23)}{"K".repeat(25)} ".repeat(48)
-  expect links(even, specks, inks) == "0>0"
-  expect links(uneven, specks, inks) == "1>0"
-  expect links(specks, uneven, inks) == "0>1"
+  expect links(even, speckled, inks) == "0>0"
+  expect links(uneven, speckled, inks) == "1>0"
+  expect links(speckled, uneven, inks) == "0>1"
 
   // One blank cell, or a margin, is background enough.
-  expect links(even, ".{specks[1..]}", inks) == ""
-  expect links("{even}{"W".repeat(48)}", specks, inks) == ""
+  expect links(even, ".{speckled[1..]}", inks) == ""
+  expect links("{even}{"W".repeat(48)}", speckled, inks) == ""
 }
 
 test "a region splits among smaller ones of its color, and they join into it" {

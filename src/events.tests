@@ -1,13 +1,10 @@
-import ./cast
 import ./film { Film }
-import ./rig
-import ./sketches { MoveSketch, move_of, move_of_blocks }
+import ./helpers { FewFrames, melted, move_of }
+import ./sketches { MoveSketch, move_of_blocks }
 
 // Returns the events of five frames, each as "frame kind x,y", all counted from 0.
 fn events_of(from: Str, to: Str, pairs: Str = "", exposed: Exposure = Exposure {}) -> List<Text> {
-  move = move_of(from, to, pairs)
-  puppet = rig.of(move, cast.of(move))
-  find(move, puppet.tracks, morph.frames(move, puppet, 5, :steady, exposed), exposed).map(event => {
+  film.make(move_of(from, to, pairs), 5, :steady, exposed).events.map(event => {
     "{event.frame} {event.kind.name} {event.place.x},{event.place.y}"
   })
 }
@@ -15,10 +12,7 @@ fn events_of(from: Str, to: Str, pairs: Str = "", exposed: Exposure = Exposure {
 expect events_of("GG...", "...GG") == []
 
 test "a split is at the first frame with a gap, and a join at the first without" {
-  move = move_of("....GGGG....", "GG........GG")
-  frames = morph.frames(move, rig.of(move, cast.of(move)), 5)
-  expect frames[1..3].map(frame => grid.to_text(frame.letters))
-    == ["...GGGGGG...\n", "..GG....GG..\n"]
+  expect melted(5, "....GGGG....", "GG........GG")[1..3] == ["...GGGGGG...", "..GG....GG.."]
   expect events_of("....GGGG....", "GG........GG") == ["2 splits 5.5,0"]
   expect events_of("GG........GG", "....GGGG....") == ["3 joins 5.5,0"]
 }
@@ -47,9 +41,7 @@ test "a ring that's cut in two places is marked on a cut, and not in its hole" {
 }
 
 test "a cell that's shared splits when both pieces show, and joins when one is hidden" {
-  move = move_of(".G.", "R.B", "pair 2,1 1,1\npair 2,1 3,1")
-  frames = morph.frames(move, rig.of(move, cast.of(move)), 5)
-  expect frames[..3].map(frame => grid.to_text(frame.letters)) == [".G.\n", ".G.\n", ".RG\n"]
+  expect melted(5, ".G.", "R.B", "pair 2,1 1,1\npair 2,1 3,1")[..3] == [".G.", ".G.", ".RG"]
   expect events_of(".G.", "R.B", "pair 2,1 1,1\npair 2,1 3,1") == ["2 splits 2,0"]
   expect events_of("R.B", ".G.", "pair 1,1 2,1\npair 3,1 2,1") == ["3 joins 2,0"]
 }
@@ -66,10 +58,8 @@ test "pieces that no drawing shows together part on the second drawing, and not 
 }
 
 test "every split, join and lone region has its event, within the film" (sketch: MoveSketch) {
-  move = sketch.move()
-  roles = cast.of(move)
-  puppet = rig.of(move, roles)
-  events = find(move, puppet.tracks, morph.frames(move, puppet, 4))
+  melt = film.make(sketch.move(), 4)
+  (roles, events) = (melt.roles, melt.events)
   expect events.all(event => 1 <= event.frame <= 3)
 
   for kind in Kind.all {
@@ -84,8 +74,6 @@ test "every split, join and lone region has its event, within the film" (sketch:
     }
   }
 }
-
-type FewFrames = Int where 2 <= it <= 12
 
 test "each mark of a sketch has its exact frame and place" (sketch: MoveSketch, count: FewFrames) {
   check_marks(film.make(sketch.move(), count))

@@ -1,3 +1,4 @@
+import ./helpers { painted }
 import ./sketches { Sketch }
 
 test "a field is 0 on the outline, and keeps growing far from it" {
@@ -8,8 +9,7 @@ test "a field is 0 on the outline, and keeps growing far from it" {
 }
 
 test "a field agrees with measuring to every cell" (sketch: Sketch) {
-  letters = sketch.letters()
-  shape = letters.cells().filter(cell => letters.at(cell) != grid.blank)
+  shape = painted(sketch.letters())
   if shape.is_empty() { return }
 
   distances = of(shape)

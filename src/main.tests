@@ -3,6 +3,7 @@ import file_details
 import server/scenarios {
   CommandResult, main_host, read_file, read_file_bytes, run_command, write_file,
 }
+import ./helpers { FewFrames, most_frames, unspaced }
 
 const hop = """
   color G green body
@@ -118,8 +119,6 @@ test "a frame stays if it came from another folder, or can't be read" with scena
   })
 }
 
-type FewFrames = Int where 2 <= it <= 6
-
 // What can happen in a folder. A frame is retouched without changing its size. Those that melt
 // removed are put back just as they were. To scribble is to ruin each file that isn't a frame.
 type Chore =
@@ -129,7 +128,9 @@ type Chore =
   | put_back
   | scribble
 
-fn frame_path(format: folder.Format, number: Int) -> Text { "out/frame-00{number}.{format.name}" }
+fn frame_path(format: folder.Format, number: Int) -> Text {
+  "out/frame-{number.zero_pad(3)}.{format.name}"
+}
 
 fn files_in_out() -> Map<Text, List<u8>> {
   var files = main_host().edit_disk(disk => disk.files)
@@ -140,7 +141,7 @@ fn files_in_out() -> Map<Text, List<u8>> {
 // Saves a shot, and expects that just the untouched leftovers go, and nothing else changes.
 fn check_save(format: folder.Format, count: FewFrames, untouched: Set<Text>) {
   before = files_in_out()
-  late = List.filled_by(6 - count, at => frame_path(format, count + 1 + at))
+  late = List.filled_by(most_frames - count, at => frame_path(format, count + 1 + at))
   kept = late.filter(path => before.has(path) and not untouched.has(path))
   warning = if kept.first() is some(first) {
     "melt: kept {kept.size.with_noun("frame")} past the shot's end, starting with {first[4..]}\n"
@@ -310,7 +311,7 @@ fn ball_matched(from: Int, to: Int) -> Text {
 // Expects the frames, each with its rows separated by spaces, and then the report.
 fn check_printed(text: Str, options: Str, frames: [Str], summary: Str) {
   write_file("s.scene", text)
-  printed = List.filled_by(frames.size, at => "frame {at + 1}\n{frames[at].replace(" ", "\n")}\n\n")
+  printed = List.filled_by(frames.size, at => "frame {at + 1}\n{unspaced(frames[at])}\n\n")
   expect run_command("s.scene {options}") == CommandResult { stdout: printed.join("") + summary }
 }
 
@@ -416,7 +417,7 @@ fn box_on_floor(left: Size, air: Str, above: Str) -> Text {
 
 // Expects the frames of a move from the first of them to the last, and these automatic matches.
 fn check_move(colors: Str, frames: [Text], matches: Str) {
-  (left, right) = (frames[0].replace(" ", "\n"), frames[frames.size - 1].replace(" ", "\n"))
+  (left, right) = (unspaced(frames[0]), unspaced(frames[frames.size - 1]))
   check_printed(
     "{colors}\nfigure left\n{left}\nfigure right\n{right}\n",
     "-n {frames.size}",

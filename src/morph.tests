@@ -1,27 +1,18 @@
 import random
 import ./cast
 import ./grid { Point }
+import ./helpers {
+  FewFrames, enlarged, frames_of, frog, letters_of, melted, move_in, move_of, rig_of, spaced,
+  specks, way_back,
+}
 import ./regions
-import ./scenes { Landmark }
 import ./sketches {
-  MoveSketch, Paint, Sketch, enlarged, move_in, move_of, move_of_blocks, move_of_strokes,
-  move_with_outline, move_with_scenery, move_with_tail,
-}
-
-type FewFrames = Int where 2 <= it <= 7
-
-fn letters_of(move: Move, count: FrameCount) -> List<Grid<u8>> {
-  frames(move, rig.of(move, cast.of(move)), count).map(frame => frame.letters)
-}
-
-// Returns each frame with its rows separated by spaces.
-fn film(count: FrameCount, from: Str, to: Str, pairs: Str = "") -> List<Text> {
-  move = move_of(from, to, pairs)
-  letters_of(move, count).map(frame => grid.to_text(frame).lines().join(" "))
+  MoveSketch, Paint, Sketch, move_of_blocks, move_of_strokes, move_with_outline, move_with_scenery,
+  move_with_tail,
 }
 
 test "a region travels, and keeps its shape" {
-  expect film(3, "GG.... G..... GG....", "....GG ....G. ....GG")[1] == "..GG.. ..G... ..GG.."
+  expect melted(3, "GG.... G..... GG....", "....GG ....G. ....GG")[1] == "..GG.. ..G... ..GG.."
 }
 
 // Returns a figure whose limb is in this column, on a body that's this many rows thick.
@@ -31,7 +22,7 @@ fn limbed(column: Size, thickness: Size) -> Text {
 }
 
 test "a limb slides along its body, and isn't shrunk in one place and grown in another" {
-  rows = film(3, limbed(3, 4), limbed(7, 4))[1].words().list()
+  rows = melted(3, limbed(3, 4), limbed(7, 4))[1].words().list()
   expect rows[..3] == ["....G...."; 3] and rows[4..] == ["GGGGGGGGG"; 4]
 
   // With no landmark, the limb's root is matched with the body's edge, and may lag by a cell.
@@ -39,7 +30,7 @@ test "a limb slides along its body, and isn't shrunk in one place and grown in a
 }
 
 test "a landmark says which limb is which, where the body's ends look like limbs too" {
-  expect film(3, limbed(3, 2), limbed(7, 2), "pair 3,1 7,1")[1] == limbed(5, 2)
+  expect melted(3, limbed(3, 2), limbed(7, 2), "pair 3,1 7,1")[1] == limbed(5, 2)
 }
 
 test "a paired tip is halfway there in the middle frame, wherever its limb starts and ends" {
@@ -47,7 +38,7 @@ test "a paired tip is halfway there in the middle frame, wherever its limb start
   to = each(2..=8)
   if (from + to) % 2 != 0 { return }
 
-  rows = film(3, limbed(from, 4), limbed(to, 4), "pair {from},1 {to},1")[1].words().list()
+  rows = melted(3, limbed(from, 4), limbed(to, 4), "pair {from},1 {to},1")[1].words().list()
   expect rows[0] == limbed((from + to) / 2, 4)[..9]
 }
 
@@ -59,7 +50,7 @@ test "a paired shape crosses the stage whole, though its twin is right where it 
   first = region.cells[0]
   pair = "pair {first.x + 1},{first.y + 1} {first.x + 17},{first.y + 1}"
   move = move_of(copies(region.cells, [0], height), copies(region.cells, [0, 16], height), pair)
-  for step, frame in frames(move, rig.of(move, cast.of(move)), 5) {
+  for step, frame in frames_of(move, 5) {
     // The twin has no partner and grows in, so it may be in front.
     moved = region.cells.map(cell => cell.moved(4 * step, 0))
     expect moved.all(cell => frame.letters.at(cell) == 'G')
@@ -86,7 +77,7 @@ fn path_between(ends: Both<Cell>, poses: [Pose]) -> List<Point> {
 
 // Expects each landmark's piece to be drawn on it or next to it, in each of twelve frames.
 fn check_landmarks_are_drawn(move: Move) {
-  puppet = rig.of(move, cast.of(move))
+  puppet = rig_of(move)
   times = List.filled_by(12, step => timing.of_frame(step, 12))
   for index, track in puppet.tracks {
     :paired(_, landmarks) = track else continue
@@ -114,7 +105,7 @@ test "a piece that has cells to spare is drawn at each of its landmarks" {
 
 test "a landmark goes from its cell to its partner without a jump, and takes its piece along" {
   move = move_of_blocks(each(0..300))
-  puppet = rig.of(move, cast.of(move))
+  puppet = rig_of(move)
   times = List.filled_by(49, step => timing.of_frame(step, 49))
   poses = times.map(time => puppet.poses(time))
   for landmark in move.landmarks {
@@ -142,7 +133,7 @@ test "a landmark goes from its cell to its partner without a jump, and takes its
 
 test "a limb that would swing out of the frame stays inside it" {
   move = move_of_blocks(each(0..100))
-  puppet = rig.of(move, cast.of(move))
+  puppet = rig_of(move)
   for point in puppet.poses(timing.of_frame(1, 3)).flat_map(place => place.points()) {
     expect 0.0 <= point.x <= F64(stage.width(move) - 1)
       and 0.0 <= point.y <= F64(stage.height(move) - 1)
@@ -153,22 +144,22 @@ test "a bar swings, and a landmark says which way" {
   flat = "..... ..... GGGGG ..... ....."
   upright = "..G.. ..G.. ..G.. ..G.. ..G.."
   (pair, slope) = each(("pair 1,3 3,1", "G. .G"), ("pair 1,3 3,5", ".G G."))
-  rows = film(3, flat, upright, pair)[1].words().list()
+  rows = melted(3, flat, upright, pair)[1].words().list()
 
   // Halfway, the bar lies along one diagonal, so look at the cells that are diagonal to its middle.
   expect [rows[1], rows[3]].map(row => "{row[1..2]}{row[3..4]}").join(" ") == slope
 }
 
 test "a region with no partner shrinks away or grows in" {
-  shrinking = film(5, "GGGG GGGG GGGG GGGG", "....")
+  shrinking = melted(5, "GGGG GGGG GGGG GGGG", "....")
   expect shrinking.map(frame => frame.count("G")) == [16, 9, 4, 1, 0]
   expect shrinking[2] == ".... .GG. .GG. ...."
-  expect film(5, "....", "GGGG GGGG GGGG GGGG") == shrinking.reversed()
+  expect melted(5, "....", "GGGG GGGG GGGG GGGG") == shrinking.reversed()
 }
 
 test "a face with no partner shrinks without holes opening around its eyes" {
   face = "GGGGGGGGGGG GRRRGGGRRRG GRBRGGGRBRG GRRRGGGRRRG GGGGGGGGGGG GGOOOOOOOGG GGGGGGGGGGG"
-  for frame in film(12, face, ".") {
+  for frame in melted(12, face, ".") {
     expect frame.words().all(row => not row.trim_chars(".").contains("."))
   }
 }
@@ -176,7 +167,7 @@ test "a face with no partner shrinks without holes opening around its eyes" {
 test "an outline with no partner doesn't swell as what's inside it leaves" {
   outlined = "BBBBBBBBBBBB {"BRRRRRGGGGGB ".repeat(10)}BBBBBBBBBBBB"
   apart = "{"RRRRR{".".repeat(50)}GGGGG ".repeat(10)}."
-  sizes = film(12, outlined, apart).map(frame => frame.count("B"))
+  sizes = melted(12, outlined, apart).map(frame => frame.count("B"))
   expect sizes.max() == sizes[0]
 }
 
@@ -244,62 +235,58 @@ test "outlines and fills that gain gaps still start and end at their figures" (
   for (at, paint) in edits { torn.set(rings.cells()[Int(at) % 81], paint.letter[0]) }
   (from, to) = each((rings, torn), (torn, rings))
   move = move_of(grid.to_text(from), grid.to_text(to))
-  puppet = rig.of(move, cast.of(move))
+  puppet = rig_of(move)
   expect draw(puppet, Time { step: 0, steps: 1 }).letters == from
   expect draw(puppet, Time { step: 1, steps: 1 }).letters == to
 }
 
 test "a region that splits is cut into pieces, which each go their own way" {
-  expect film(3, "....GGGGGG....", "GGGG........GG")[1] == "..GGGG....GG.."
-  expect film(3, "GGGG........GG", "....GGGGGG....")[1] == "..GGGG....GG.."
+  expect melted(3, "....GGGGGG....", "GGGG........GG")[1] == "..GGGG....GG.."
+  expect melted(3, "GGGG........GG", "....GGGGGG....")[1] == "..GGGG....GG.."
 }
 
 test "a new color runs down from the top" {
-  expect film(4, "R R R", "B B B") == ["R R R", "B R R", "B B R", "B B B"]
+  expect melted(4, "R R R", "B B B") == ["R R R", "B R R", "B B R", "B B B"]
 }
 
 test "no crack opens where a vanishing stripe was" {
-  wide = film(5, "RRRRR RRRRR GGGGG BBBBB BBBBB", "RRRRR RRRRR BBBBB BBBBB BBBBB")
+  wide = melted(5, "RRRRR RRRRR GGGGG BBBBB BBBBB", "RRRRR RRRRR BBBBB BBBBB BBBBB")
   expect wide.all(frame => not frame.contains("."))
 }
 
 test "figures that fill the stage leave no blank between them" {
-  expect film(3, "RRGG", "GGRR")[1].count(".") == 0
+  expect melted(3, "RRGG", "GGRR")[1].count(".") == 0
 
   // A frog hops across the sky, and grows a crown.
   from = "BBBBBBBB BBBBBBBB BGGBBBBB BGGBBBBB RRRRRRRR"
   to = "BBBBBOOB BBBBBGGB BBBBBGGB BBBBBGGB RRRRRRRR"
-  expect film(9, from, to).all(frame => not frame.contains("."))
+  expect melted(9, from, to).all(frame => not frame.contains("."))
 }
 
 test "the largest region with a partner shows through the gaps in a full stage" {
-  expect film(3, "BBBBBBB RRGGBBB", "BBBBBBB GGRRBBB")[1] == "BBBBBBB BGGBBBB"
+  expect melted(3, "BBBBBBB RRGGBBB", "BBBBBBB GGRRBBB")[1] == "BBBBBBB BGGBBBB"
 }
 
 test "a full stage has no blank even if nothing on it is alike" {
   plain = "{"W".repeat(16)} ".repeat(16)
-  (from, to) = each((plain, specks(16)), (specks(16), plain))
+  speckled = spaced(specks(16, 16))
+  (from, to) = each((plain, speckled), (speckled, plain))
   expect cast.of(move_of(from, to, "color W white")).links == [Both { from: 0, to: 0 }]
 
-  all = film(5, from, to, "color W white")
+  all = melted(5, from, to, "color W white")
   expect all.all(frame => not frame.contains("."))
   whites = all.map(frame => frame.count("W"))
   expect (if from == plain { whites.reversed() } else { whites }).is_sorted()
 }
 
-// Returns a square in which no two cells that touch have the same letter.
-fn specks(side: Size) -> Text {
-  "{"GB".repeat(side / 2)} {"RO".repeat(side / 2)} ".repeat(side / 2)
-}
-
 test "on a full stage where nothing is alike, a lone region keeps to its own shape" {
   halves = "{"W".repeat(12)}{"K".repeat(12)} ".repeat(24)
-  (from, to) = each((halves, specks(24)), (specks(24), halves))
+  speckled = spaced(specks(24, 24))
+  (from, to) = each((halves, speckled), (speckled, halves))
   move = move_of(from, to, "color W white\ncolor K black")
-  roles = cast.of(move)
-  expect roles.links == [Both { from: 0, to: 0 }]
+  expect cast.of(move).links == [Both { from: 0, to: 0 }]
 
-  puppet = rig.of(move, roles)
+  puppet = rig_of(move)
   for step, frame in frames(move, puppet, 12) {
     time = timing.of_frame(step, 12)
     (pieces, _) = pieces_at(puppet, puppet.poses(time), time)
@@ -313,7 +300,7 @@ test "on a full stage where nothing is alike, a lone region keeps to its own sha
 }
 
 test "an eye moves across a face without leaving a hole" {
-  expect film(3, "GGGGG GRGGG GGGGG", "GGGGG GGGRG GGGGG")[1] == "GGGGG GGRGG GGGGG"
+  expect melted(3, "GGGGG GRGGG GGGGG", "GGGGG GGGRG GGGGG")[1] == "GGGGG GGRGG GGGGG"
 }
 
 test "a shrinking region can go behind a smaller one, and come out again" {
@@ -328,7 +315,7 @@ test "a shrinking region can go behind a smaller one, and come out again" {
     figure b
     AACCCC
     """)
-  puppet = rig.of(move, cast.of(move))
+  puppet = rig_of(move)
   expect frames(move, puppet, 9)[2..6].map(frame => grid.to_text(frame.letters))
     == [".EBB.DDDE.\n", "..DDCCDD..\n", "..DBCCDD..\n", "..DACCDD..\n"]
 
@@ -343,13 +330,13 @@ test "a shrinking region can go behind a smaller one, and come out again" {
 }
 
 test "where two regions cross, the smaller is in front, whichever was typed first" {
-  expect film(3, "R.....GGG", "GGG.....R")[1] == "...GRG..."
-  expect film(3, "GGG.....R", "R.....GGG")[1] == "...GRG..."
+  expect melted(3, "R.....GGG", "GGG.....R")[1] == "...GRG..."
+  expect melted(3, "GGG.....R", "R.....GGG")[1] == "...GRG..."
 }
 
 test "a small piece of a large region is still behind a smaller region" {
   pairs = "pair 3,1 3,1\npair 1,2 9,2"
-  expect film(3, "GGGGGGG.. G..RRR...", "GGGGGGG.. ...RRR..G", pairs)[1] == "GGGGGGG.. ...RRR..."
+  expect melted(3, "GGGGGGG.. G..RRR...", "GGGGGGG.. ...RRR..G", pairs)[1] == "GGGGGGG.. ...RRR..."
 }
 
 test "frames run from one figure to the other, in their colors" (
@@ -376,13 +363,13 @@ test "travel, size and color all follow the ease" {
   )
 
   steady = letters_of(move, 17)
-  eased = frames(move, rig.of(move, cast.of(move)), 5, ease)
+  eased = frames(move, rig_of(move), 5, ease)
   expect eased.map(frame => frame.letters) == steps.map(step => steady[step])
 }
 
 test "a drawing stays up until the next, and the last figure is always drawn" {
   move = move_of_blocks(each(0..40))
-  (puppet, ease) = (rig.of(move, cast.of(move)), each(Ease.all))
+  (puppet, ease) = (rig_of(move), each(Ease.all))
   ones = frames(move, puppet, 7, ease)
   threes = frames(move, puppet, 7, ease, Exposure { on: 3, earlier_frames: 1 })
   expect threes.map(frame => (frame.letters, frame.owners))
@@ -392,7 +379,7 @@ test "a drawing stays up until the next, and the last figure is always drawn" {
 // The end frames are copied. If the blend didn't agree with them, the animation would jump.
 test "the blend itself starts and ends at the figures" (sketch: MoveSketch, seed: u32) {
   move = if each(true, false) { sketch.move() } else { move_of_blocks(seed) }
-  puppet = rig.of(move, cast.of(move))
+  puppet = rig_of(move)
   expect draw(puppet, Time { step: 0, steps: 1 }).letters == stage.key_frame(move, :from)
   expect draw(puppet, Time { step: 1, steps: 1 }).letters == stage.key_frame(move, :to)
 }
@@ -406,7 +393,7 @@ test "full figures of one size only ever show their own letters" (
     letters.chunks(5).map(row => row.join("")).join(" ")
   })
 
-  all = film(count, rows.from, rows.to)
+  all = melted(count, rows.from, rows.to)
   expect all.join("").bytes.all(letter => rows.from.has(letter) or rows.to.has(letter))
 }
 
@@ -417,11 +404,10 @@ test "a figure that becomes itself never changes" (sketch: Sketch, count: FewFra
 
 test "a paired piece is always in one part, and never smaller than both its ends" (
   sketch: MoveSketch,
-  step: FewFrames,
 ) {
   move = sketch.move()
-  puppet = rig.of(move, cast.of(move))
-  time = Time { step: u32(step - 1), steps: 7 }
+  puppet = rig_of(move)
+  time = Time { step: u32(each(1..=6)), steps: 7 }
   for index, place in puppet.poses(time) {
     :paired(ends, _) = puppet.tracks[index] else continue
     cells = shape(puppet.tracks[index], place, puppet.area, time)
@@ -433,7 +419,7 @@ test "a paired piece is always in one part, and never smaller than both its ends
 test "with nothing to become, each piece only shrinks, down to nothing" (sketch: Sketch) {
   move =
     MoveSketch { from: sketch, to: Sketch { width: 1, paints: [:none_at_all] }, picks: [] }.move()
-  puppet = rig.of(move, cast.of(move))
+  puppet = rig_of(move)
   for index, track in puppet.tracks {
     sizes = List.filled_by(5, step => {
       time = Time { step: u32(4 - step), steps: 4 }
@@ -446,11 +432,8 @@ test "with nothing to become, each piece only shrinks, down to nothing" (sketch:
 
 test "a region with no partner never shows more cells than were typed" {
   outlined = move_with_outline(each(0..120))
-  figures = outlined.figures
-  swapped = Move { ..outlined, figures: Both { from: figures.to, to: figures.from } }
-  move = each(outlined, swapped)
-  roles = cast.of(move)
-  puppet = rig.of(move, roles)
+  move = each(outlined, way_back(outlined))
+  (roles, puppet) = (cast.of(move), rig_of(move))
   for frame in frames(move, puppet, 12) {
     for index, track in puppet.tracks {
       :lone(side, piece) = track else continue
@@ -462,8 +445,7 @@ test "a region with no partner never shows more cells than were typed" {
 
 // Expects the rule for still regions in NOTES.md to hold, and returns how many there are.
 fn check_still_regions(move: Move) -> Int {
-  roles = cast.of(move)
-  puppet = rig.of(move, roles)
+  (roles, puppet) = (cast.of(move), rig_of(move))
   all = frames(move, puppet, 7)
   landmarks = move.landmarks.map(
     landmark => Both.by(side => stage.place(move, side, landmark.cells.on(side)))
@@ -511,12 +493,10 @@ test "what's the same in two sketches stays so" (sketch: Sketch, edits: [(u8, Pa
   _ = check_still_regions(MoveSketch { from: sketch, to: edited, picks: [] }.move())
 }
 
-const frog: [u8] = embed "../examples/frog.scene"
-
 test "every part of the frog that has a partner can be seen in every frame" {
   move = move_in(frog.utf8_lossy())
   roles = cast.of(move)
-  for frame in frames(move, rig.of(move, roles), 12) {
+  for frame in frames_of(move, 12) {
     for index in 0..roles.links.size { expect frame.owners.rows.any(row => row.has(index)) }
   }
 }
@@ -536,9 +516,7 @@ test "the frog's tongue touches its head for as long as it shows, and so does th
 
 test "a tail stays on the body that it shrinks into or grows from, and its tip on the tail" {
   move = move_with_tail(each(0..80))
-  landmarks = move.landmarks.map(landmark => Landmark { cells: landmark.cells.swapped() })
-  back = Move { ..move, figures: move.figures.swapped(), landmarks }
-  for letters in letters_of(each(move, back), 16) {
+  for letters in letters_of(each(move, way_back(move)), 16) {
     expect stays_on(letters, 'K', "G") and stays_on(letters, 'W', "KG")
   }
 }

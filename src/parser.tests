@@ -1,5 +1,5 @@
 import tasks
-import ./sketches { move_in, move_of }
+import ./helpers { move_in, move_of }
 
 const sample = """
   # A comment.

@@ -1,4 +1,4 @@
-import ./sketches { move_of }
+import ./helpers { move_of }
 
 test "an SVG has a path for each color, and no background unless one was chosen" {
   letters = grid.of_rows(["RR.", ".BR"])

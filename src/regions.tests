@@ -1,3 +1,4 @@
+import ./helpers { painted }
 import ./sketches { Sketch }
 
 fn sizes(rows: [Str]) -> List<Int> {
@@ -17,12 +18,12 @@ test "a body takes in what's set into it, but not holes, islands or what slips o
 
 test "regions agree with labels that spread until they settle" (sketch: Sketch) {
   letters = sketch.letters()
-  painted = letters.cells().filter(cell => letters.at(cell) != blank)
-  var labels = List.filled_by(painted.size, index => index), has_changed = true
+  cells = painted(letters)
+  var labels = List.filled_by(cells.size, index => index), has_changed = true
   while has_changed {
     has_changed = false
-    for i, a in painted {
-      for j, b in painted {
+    for i, a in cells {
+      for j, b in cells {
         do_touch = (a.x - b.x).abs() <= 1 and (a.y - b.y).abs() <= 1
         if do_touch and letters.at(a) == letters.at(b) and labels[j] < labels[i] {
           labels[i] = labels[j]
@@ -33,10 +34,10 @@ test "regions agree with labels that spread until they settle" (sketch: Sketch) 
   }
 
   found = find(letters)
-  expect found.all.sum(region => region.cells.size) == painted.size
-  for i, a in painted {
+  expect found.all.sum(region => region.cells.size) == cells.size
+  for i, a in cells {
     region = found.all[found.owner(a) else panic("a painted cell has no region")]
-    expect region.letter == letters.at(a) and region.cells[0] == painted[labels[i]]
+    expect region.letter == letters.at(a) and region.cells[0] == cells[labels[i]]
     expect region.cells.has(a)
   }
 }

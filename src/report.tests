@@ -1,5 +1,6 @@
+import ./helpers { move_of, shot_of }
 import ./regions { Region }
-import ./sketches { MoveSketch, move_of, move_of_blocks, shot_of }
+import ./sketches { MoveSketch, move_of_blocks }
 
 test "the report has a section for each fate" {
   move = move_of("R.GGGGGGG.B", "B.GGGGGG.BBB", "pair 11,1 1,1 toe to foot")

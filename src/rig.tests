@@ -1,13 +1,10 @@
-import ./morph
-import ./sketches { move_of }
+import ./helpers { letters_of, melted, move_of, painted, spaced }
 
 // Whether every frame's painted cells all touch.
 fn holds_together(from: Str, to: Str) -> Bool {
-  move = move_of(from, to)
-  morph.frames(move, of(move, cast.of(move)), 9).all(frame => {
-    letters = frame.letters
-    painted = letters.cells().filter(cell => letters.at(cell) != grid.blank)
-    grid.flood(painted[0], :corners, cell => painted.has(cell)).size == painted.size
+  letters_of(move_of(from, to), 9).all(letters => {
+    cells = painted(letters)
+    grid.flood(cells[0], :corners, cell => cells.has(cell)).size == cells.size
   })
 }
 
@@ -21,9 +18,7 @@ test "a hand stays on an arm that swings from its shoulder" {
 
 // Expects a move from the first drawing to the last to give just these. Spaces separate their rows.
 fn check_drawings(drawings: [Text]) {
-  move = move_of(drawings[0], drawings[drawings.size - 1])
-  frames = morph.frames(move, of(move, cast.of(move)), timing.FrameCount(drawings.size))
-  expect frames.map(frame => grid.to_text(frame.letters).lines().join(" ")) == drawings
+  expect melted(drawings.size, drawings[0], drawings[drawings.size - 1]) == drawings
 }
 
 test "a box slides along a floor unchanged, even from over its end" {
@@ -48,7 +43,7 @@ test "a shape crosses a painted sky unchanged, from any edge and with or without
       if is_in { u8('R') } else { 'B' }
     })
 
-    grid.to_text(sky).lines().join(" ") + floor
+    spaced(sky) + floor
   }))
 }
 

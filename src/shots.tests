@@ -1,3 +1,4 @@
+import ./helpers { spaced }
 import ./parser
 import ./report
 import ./sketches { keyed_blocks }
@@ -5,8 +6,7 @@ import ./sketches { keyed_blocks }
 // Expects the frames, each with its rows separated by spaces, and the report.
 fn check_shot(text: Str, frames: [Str], summary: Str) {
   shot = make(parser.parse(text), 12)
-  expect shot.frames.map(frame => grid.to_text(frame).lines().join(" "))
-    == frames.map(frame => "{frame}")
+  expect shot.frames.map(spaced) == frames.map(frame => "{frame}")
   expect report.text(shot) == summary
 }
 

@@ -1,13 +1,8 @@
 // Small figures for generated tests.
 import random
 import ./grid { Grid }
+import ./helpers { enlarged, move_of, painted, specks }
 import ./moves { Move }
-import ./parser
-import ./scenes { Figure, Pair, Scene }
-import ./shots { Shot }
-import ./sides { Both }
-import ./stage
-import ./timing { FrameCount }
 
 // With only three colors, generated figures have many regions that touch and tie.
 pub table Paint | letter: Str {
@@ -27,33 +22,6 @@ pub fn Sketch.rows(self) -> List<Text> {
 }
 
 pub fn Sketch.letters(self) -> Grid<u8> { grid.of_rows(@rows().map(row => row[..])) }
-
-// Returns a move between figures whose rows are separated by spaces, as in "RR. .GG".
-pub fn move_of(from: Str, to: Str, pairs: Str = "") -> Move {
-  colors = "color R red\ncolor G green\ncolor B blue\ncolor O orangered"
-  figures = "figure a\n{from.replace(" ", "\n")}\nfigure b\n{to.replace(" ", "\n")}"
-  move_in("{colors}\n{figures}\n{pairs}")
-}
-
-// Reads a scene of two figures, and returns the move from the first to the second.
-pub fn move_in(text: Str) -> Move {
-  scene = parser.parse(text) catch e { panic("a bad scene: {e.message}") }
-  scene.move(Both { from: 0, to: 1 }, stage.room_for(scene.figures))
-}
-
-// Returns the shot that has just this one move.
-pub fn shot_of(move: Move, count: FrameCount) -> Shot {
-  figures: List<Figure> = [move.figures.from, move.figures.to]
-  pairs = move.landmarks.map(landmark => Pair { figures: Both { from: 0, to: 1 }, landmark })
-  shots.make(Scene { palette: move.palette, figures, pairs }, count)
-}
-
-// Makes each cell of such a figure a square of cells.
-pub fn enlarged(figure: Str, times: Size) -> Text {
-  figure.words()
-    .map(row => "{row.char_list().map(letter => "{letter}".repeat(times)).join("")} ".repeat(times))
-    .join("")
-}
 
 // Two figures, and pairs that each pick one painted cell of both.
 pub data MoveSketch { from: Sketch, to: Sketch, picks: List<(u8, u8)> }
@@ -169,7 +137,12 @@ fn stroke(edit rng: random.Rng) -> Text {
 // the second is black.
 pub fn move_with_outline(seed: Int) -> Move {
   var rng = random.new(u64(seed))
-  inside = if seed % 4 == 0 { specks(edit rng) } else { blocks(edit rng) }
+  inside = if seed % 4 == 0 {
+    specks(2 + rng.below(11), 2 + rng.below(11), "RGBO")
+  } else {
+    blocks(edit rng)
+  }
+
   rows = grid.to_text(inside).replace(".", ["G", "K", "."][seed % 3]).lines().map(row => "K{row}K")
   edge = "K".repeat(inside.width + 2)
   apart = grid.to_text(blocks(edit rng)).lines().map(row => "{row}{".".repeat(30)}{row}")
@@ -210,11 +183,6 @@ pub fn move_with_scenery(seed: Int) -> Move {
   move_of(grid.to_text(figures[0]), "{dots} {rows.join(" ")}".trim(), "{inks}\n{pairs}")
 }
 
-// No two cells that touch have the same letter.
-fn specks(edit rng: random.Rng) -> Grid<u8> {
-  Grid.filled_by(2 + rng.below(11), 2 + rng.below(11), cell => "RGBO"[cell.x % 2 + cell.y % 2 * 2])
-}
-
 fn blocks(edit rng: random.Rng) -> Grid<u8> {
   var letters = Grid.filled_by(2 + rng.below(11), 2 + rng.below(11), _ => grid.blank)
   for _ in 0..2 + rng.below(6) {
@@ -228,8 +196,4 @@ fn blocks(edit rng: random.Rng) -> Grid<u8> {
   }
 
   letters
-}
-
-pub fn painted(letters: Grid<u8>) -> List<grid.Cell> {
-  letters.cells().filter(cell => letters.at(cell) != grid.blank)
 }

@@ -1,4 +1,4 @@
-import ./sketches { move_of }
+import ./helpers { move_of }
 
 test "figures of different sizes stand at the bottom, in the middle" {
   move = move_of("RGGG", "B G B")

@@ -1,5 +1,6 @@
+import ./helpers { move_in, move_of, shot_of }
 import ./parser
-import ./sketches { keyed_blocks, move_in, move_of, move_of_blocks, shot_of }
+import ./sketches { keyed_blocks, move_of_blocks }
 
 // Returns the part of the strip that draws each frame.
 fn panels_of(shot: Shot) -> List<Text> {

@@ -1,6 +1,6 @@
 import tasks
+import ./helpers { move_of }
 import ./rig
-import ./sketches { move_of }
 
 const side_length = 64
 
