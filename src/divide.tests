@@ -1,3 +1,4 @@
+import ./helpers { melted }
 import ./regions
 import ./sketches { Sketch }
 
@@ -25,4 +26,9 @@ test "pieces cover the body, hold their seeds and are each in one part" (
     expect stakes[index].seeds.all(seed => piece.has(seed))
     expect grid.flood(piece[0], :corners, cell => piece.has(cell)).size == piece.size
   }
+}
+
+test "a region that splits is cut into pieces, which each go their own way" {
+  expect melted(3, "....GGGGGG....", "GGGG........GG")[1] == "..GGGG....GG.."
+  expect melted(3, "GGGG........GG", "....GGGGGG....")[1] == "..GGGG....GG.."
 }

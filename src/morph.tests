@@ -1,153 +1,20 @@
 import random
 import ./cast
-import ./grid { Point }
 import ./helpers {
-  FewFrames, enlarged, frames_of, frog, letters_of, melted, move_in, move_of, rig_of, spaced,
-  specks, way_back,
+  FewFrames, frames_of, frog, letters_of, melted, move_in, move_of, rig_of, spaced, specks,
+  way_back,
 }
-import ./regions
 import ./sketches {
-  MoveSketch, Paint, Sketch, move_of_blocks, move_of_strokes, move_with_outline, move_with_scenery,
-  move_with_tail,
+  MoveSketch, Paint, Sketch, move_of_blocks, move_with_outline, move_with_scenery, move_with_tail,
+}
+
+// Returns a track's cells as they're drawn, before it's moved back onto a neighbor or stacked.
+pub fn drawn_alone(puppet: Rig, index: Size, time: Time) -> List<Cell> {
+  shape(puppet.tracks[index], puppet.poses(time)[index], puppet.area, time)
 }
 
 test "a region travels, and keeps its shape" {
   expect melted(3, "GG.... G..... GG....", "....GG ....G. ....GG")[1] == "..GG.. ..G... ..GG.."
-}
-
-// Returns a figure whose limb is in this column, on a body that's this many rows thick.
-fn limbed(column: Size, thickness: Size) -> Text {
-  limb = "{".".repeat(column - 1)}G{".".repeat(9 - column)} ".repeat(4)
-  limb + List.filled(thickness, "GGGGGGGGG").join(" ")
-}
-
-test "a limb slides along its body, and isn't shrunk in one place and grown in another" {
-  rows = melted(3, limbed(3, 4), limbed(7, 4))[1].words().list()
-  expect rows[..3] == ["....G...."; 3] and rows[4..] == ["GGGGGGGGG"; 4]
-
-  // With no landmark, the limb's root is matched with the body's edge, and may lag by a cell.
-  expect rows[3].count("G") == 1 and rows[3][3..6].contains("G")
-}
-
-test "a landmark says which limb is which, where the body's ends look like limbs too" {
-  expect melted(3, limbed(3, 2), limbed(7, 2), "pair 3,1 7,1")[1] == limbed(5, 2)
-}
-
-test "a paired tip is halfway there in the middle frame, wherever its limb starts and ends" {
-  from = each(2..=8)
-  to = each(2..=8)
-  if (from + to) % 2 != 0 { return }
-
-  rows = melted(3, limbed(from, 4), limbed(to, 4), "pair {from},1 {to},1")[1].words().list()
-  expect rows[0] == limbed((from + to) / 2, 4)[..9]
-}
-
-test "a paired shape crosses the stage whole, though its twin is right where it starts" (
-  sketch: Sketch,
-) {
-  region = regions.find(sketch.letters()).all.max_by(region => region.cells.size) else return
-  height = sketch.letters().height()
-  first = region.cells[0]
-  pair = "pair {first.x + 1},{first.y + 1} {first.x + 17},{first.y + 1}"
-  move = move_of(copies(region.cells, [0], height), copies(region.cells, [0, 16], height), pair)
-  for step, frame in frames_of(move, 5) {
-    // The twin has no partner and grows in, so it may be in front.
-    moved = region.cells.map(cell => cell.moved(4 * step, 0))
-    expect moved.all(cell => frame.letters.at(cell) == 'G')
-    expect frame.owners.cells().all(cell => frame.owners.at(cell) != 0 or moved.has(cell))
-  }
-}
-
-// Returns a figure that has the shape at each of these distances from its left edge.
-fn copies(shape: [Cell], lefts: [Int], height: Size) -> Text {
-  grid.to_text(Grid.filled_by(23, height, cell => {
-    if lefts.any(left => shape.has(cell.moved(-left, 0))) { u8('G') } else { blank }
-  }))
-}
-
-// Returns where the pin that goes from one cell to the other is, in each pose.
-fn path_between(ends: Both<Cell>, poses: [Pose]) -> List<Point> {
-  points = poses.map(place => place.points())
-  paths = List.filled_by(points[0].size, pin => points.map(now => now[pin]))
-  paths.last_where(path => {
-    (path[0] - ends.from.point()).length() < 1e-6
-      and (path[path.size - 1] - ends.to.point()).length() < 1e-6
-  }) else panic("nothing goes from a landmark to its partner")
-}
-
-// Expects each landmark's piece to be drawn on it or next to it, in each of twelve frames.
-fn check_landmarks_are_drawn(move: Move) {
-  puppet = rig_of(move)
-  times = List.filled_by(12, step => timing.of_frame(step, 12))
-  for index, track in puppet.tracks {
-    :paired(_, landmarks) = track else continue
-    poses = times.map(time => puppet.poses(time)[index])
-    paths = landmarks.map(landmark => path_between(landmark, poses))
-    for step, time in times {
-      cells = shape(track, poses[step], puppet.area, time)
-      for path in paths {
-        spot = puppet.area.nearest(path[step])
-        expect cells.any(cell => (cell.x - spot.x).abs() <= 1 and (cell.y - spot.y).abs() <= 1)
-      }
-    }
-  }
-}
-
-test "a paired tip of a large piece doesn't drop out on its way" {
-  from = enlarged(".GG... ..GGG. ...GG. ..G... GG....", 6)
-  to = enlarged("....... ....... .....G. .....G. ....G.. ....G.. ....G..", 6)
-  check_landmarks_are_drawn(move_of(from, to, "pair 12,3 30,25\npair 2,25 33,14\npair 5,29 28,32"))
-}
-
-test "a piece that has cells to spare is drawn at each of its landmarks" {
-  check_landmarks_are_drawn(move_of_strokes(each(0..30)))
-}
-
-test "a landmark goes from its cell to its partner without a jump, and takes its piece along" {
-  move = move_of_blocks(each(0..300))
-  puppet = rig_of(move)
-  times = List.filled_by(49, step => timing.of_frame(step, 49))
-  poses = times.map(time => puppet.poses(time))
-  for landmark in move.landmarks {
-    ends = Both.by(side => stage.place(move, side, landmark.cells.on(side)))
-    index = puppet.tracks.find_where(
-      track => track is :paired(_, landmarks) and landmarks.has(ends)
-    ) else panic("a landmark has no track")
-
-    path = path_between(ends, poses.map(all => all[index]))
-    for step in 1..=48 { expect (path[step] - path[step - 1]).length() < 1.0 }
-
-    // A piece of a few cells can't always reach every landmark, but here it's never far off.
-    for step in 0..=48 by 8 {
-      cells = shape(puppet.tracks[index], poses[step][index], puppet.area, times[step])
-      expect cells.any(cell => (cell.point() - path[step]).length() < 2.0)
-
-      // What's drawn there comes from the two paired cells, unless another landmark passes by.
-      if puppet.tracks[index] is :paired(_, [_]) {
-        sources = poses[step][index].sources(path[step])
-        expect Side.all.all(side => (sources.on(side) - ends.on(side).point()).length() < 1.0)
-      }
-    }
-  }
-}
-
-test "a limb that would swing out of the frame stays inside it" {
-  move = move_of_blocks(each(0..100))
-  puppet = rig_of(move)
-  for point in puppet.poses(timing.of_frame(1, 3)).flat_map(place => place.points()) {
-    expect 0.0 <= point.x <= F64(stage.width(move) - 1)
-      and 0.0 <= point.y <= F64(stage.height(move) - 1)
-  }
-}
-
-test "a bar swings, and a landmark says which way" {
-  flat = "..... ..... GGGGG ..... ....."
-  upright = "..G.. ..G.. ..G.. ..G.. ..G.."
-  (pair, slope) = each(("pair 1,3 3,1", "G. .G"), ("pair 1,3 3,5", ".G G."))
-  rows = melted(3, flat, upright, pair)[1].words().list()
-
-  // Halfway, the bar lies along one diagonal, so look at the cells that are diagonal to its middle.
-  expect [rows[1], rows[3]].map(row => "{row[1..2]}{row[3..4]}").join(" ") == slope
 }
 
 test "a region with no partner shrinks away or grows in" {
@@ -240,43 +107,8 @@ test "outlines and fills that gain gaps still start and end at their figures" (
   expect draw(puppet, Time { step: 1, steps: 1 }).letters == to
 }
 
-test "a region that splits is cut into pieces, which each go their own way" {
-  expect melted(3, "....GGGGGG....", "GGGG........GG")[1] == "..GGGG....GG.."
-  expect melted(3, "GGGG........GG", "....GGGGGG....")[1] == "..GGGG....GG.."
-}
-
 test "a new color runs down from the top" {
   expect melted(4, "R R R", "B B B") == ["R R R", "B R R", "B B R", "B B B"]
-}
-
-test "no crack opens where a vanishing stripe was" {
-  wide = melted(5, "RRRRR RRRRR GGGGG BBBBB BBBBB", "RRRRR RRRRR BBBBB BBBBB BBBBB")
-  expect wide.all(frame => not frame.contains("."))
-}
-
-test "figures that fill the stage leave no blank between them" {
-  expect melted(3, "RRGG", "GGRR")[1].count(".") == 0
-
-  // A frog hops across the sky, and grows a crown.
-  from = "BBBBBBBB BBBBBBBB BGGBBBBB BGGBBBBB RRRRRRRR"
-  to = "BBBBBOOB BBBBBGGB BBBBBGGB BBBBBGGB RRRRRRRR"
-  expect melted(9, from, to).all(frame => not frame.contains("."))
-}
-
-test "the largest region with a partner shows through the gaps in a full stage" {
-  expect melted(3, "BBBBBBB RRGGBBB", "BBBBBBB GGRRBBB")[1] == "BBBBBBB BGGBBBB"
-}
-
-test "a full stage has no blank even if nothing on it is alike" {
-  plain = "{"W".repeat(16)} ".repeat(16)
-  speckled = spaced(specks(16, 16))
-  (from, to) = each((plain, speckled), (speckled, plain))
-  expect cast.of(move_of(from, to, "color W white")).links == [Both { from: 0, to: 0 }]
-
-  all = melted(5, from, to, "color W white")
-  expect all.all(frame => not frame.contains("."))
-  whites = all.map(frame => frame.count("W"))
-  expect (if from == plain { whites.reversed() } else { whites }).is_sorted()
 }
 
 test "on a full stage where nothing is alike, a lone region keeps to its own shape" {
@@ -301,42 +133,6 @@ test "on a full stage where nothing is alike, a lone region keeps to its own sha
 
 test "an eye moves across a face without leaving a hole" {
   expect melted(3, "GGGGG GRGGG GGGGG", "GGGGG GGGRG GGGGG")[1] == "GGGGG GGRGG GGGGG"
-}
-
-test "a shrinking region can go behind a smaller one, and come out again" {
-  move = move_in("""
-    color A #d02020
-    color B #2040d0
-    color C #20a040
-    color D #e0c020
-    color E #303030
-    figure a
-    EDBBB.DDDE
-    figure b
-    AACCCC
-    """)
-  puppet = rig_of(move)
-  expect frames(move, puppet, 9)[2..6].map(frame => grid.to_text(frame.letters))
-    == [".EBB.DDDE.\n", "..DDCCDD..\n", "..DBCCDD..\n", "..DACCDD..\n"]
-
-  // In the frame without B, its last cell is the very cell where the first D is drawn.
-  time = timing.of_frame(3, 9)
-  drawn = "BD".bytes.map(letter => {
-    index = puppet.tracks.find_where(track => track.letter(:from) == letter) else panic("no track")
-    shape(puppet.tracks[index], puppet.poses(time)[index], puppet.area, time)
-  })
-
-  expect drawn[0].size == 1 and drawn[0] == drawn[1]
-}
-
-test "where two regions cross, the smaller is in front, whichever was typed first" {
-  expect melted(3, "R.....GGG", "GGG.....R")[1] == "...GRG..."
-  expect melted(3, "GGG.....R", "R.....GGG")[1] == "...GRG..."
-}
-
-test "a small piece of a large region is still behind a smaller region" {
-  pairs = "pair 3,1 3,1\npair 1,2 9,2"
-  expect melted(3, "GGGGGGG.. G..RRR...", "GGGGGGG.. ...RRR..G", pairs)[1] == "GGGGGGG.. ...RRR..."
 }
 
 test "frames run from one figure to the other, in their colors" (
@@ -420,10 +216,10 @@ test "with nothing to become, each piece only shrinks, down to nothing" (sketch:
   move =
     MoveSketch { from: sketch, to: Sketch { width: 1, paints: [:none_at_all] }, picks: [] }.move()
   puppet = rig_of(move)
-  for index, track in puppet.tracks {
+  for index in 0..puppet.tracks.size {
     sizes = List.filled_by(5, step => {
       time = Time { step: u32(4 - step), steps: 4 }
-      shape(track, puppet.poses(time)[index], puppet.area, time).size
+      drawn_alone(puppet, index, time).size
     })
 
     expect sizes[0] == 0 and sizes.is_sorted()

@@ -1,4 +1,4 @@
-import ./helpers { letters_of, melted, move_of, painted, spaced }
+import ./helpers { letters_of, melted, move_of, painted, spaced, specks }
 
 // Whether every frame's painted cells all touch.
 fn holds_together(from: Str, to: Str) -> Bool {
@@ -51,4 +51,29 @@ test "a crown grows from a head that's moving, and sinks into one" {
   bare = ".............. GGG........... GGG..........."
   crowned = "...........RRR ...........GGG ...........GGG"
   expect holds_together(bare, crowned) and holds_together(crowned, bare)
+}
+
+test "figures that fill the stage leave no blank between them" {
+  expect melted(3, "RRGG", "GGRR")[1].count(".") == 0
+
+  // A frog hops across the sky, and grows a crown.
+  from = "BBBBBBBB BBBBBBBB BGGBBBBB BGGBBBBB RRRRRRRR"
+  to = "BBBBBOOB BBBBBGGB BBBBBGGB BBBBBGGB RRRRRRRR"
+  expect melted(9, from, to).all(frame => not frame.contains("."))
+}
+
+test "the largest region with a partner shows through the gaps in a full stage" {
+  expect melted(3, "BBBBBBB RRGGBBB", "BBBBBBB GGRRBBB")[1] == "BBBBBBB BGGBBBB"
+}
+
+test "a full stage has no blank even if nothing on it is alike" {
+  plain = "{"W".repeat(16)} ".repeat(16)
+  speckled = spaced(specks(16, 16))
+  (from, to) = each((plain, speckled), (speckled, plain))
+  expect cast.of(move_of(from, to, "color W white")).links == [Both { from: 0, to: 0 }]
+
+  all = melted(5, from, to, "color W white")
+  expect all.all(frame => not frame.contains("."))
+  whites = all.map(frame => frame.count("W"))
+  expect (if from == plain { whites.reversed() } else { whites }).is_sorted()
 }
