@@ -1,8 +1,98 @@
-import ./helpers { frog, move_in }
+import random
+import ./grid { Grid, blank }
+import ./helpers { frog, melted, move_in, move_of, rig_of, way_back }
+import ./morph { blended_ends }
+import ./sketches { Paint, move_with_outline, outline_frames, outlined }
 
 test "no part of the frog or the prince is taken for an outline with a gap" {
   roles = cast.of(move_in(frog.utf8_lossy()))
   side = each(Side.all)
   found = roles.regions.on(side)
   expect of(roles).on(side) == List.filled_by(found.all.size, region => found.body(region))
+}
+
+test "an eye moves across a face without leaving a hole" {
+  expect melted(3, "GGGGG GRGGG GGGGG", "GGGGG GGGRG GGGGG")[1] == "GGGGG GGRGG GGGGG"
+}
+
+test "a face with no partner shrinks without holes opening around its eyes" {
+  face = "GGGGGGGGGGG GRRRGGGRRRG GRBRGGGRBRG GRRRGGGRRRG GGGGGGGGGGG GGOOOOOOOGG GGGGGGGGGGG"
+  for frame in melted(12, face, ".") {
+    expect frame.words().all(row => not row.trim_chars(".").contains("."))
+  }
+}
+
+test "an outline with no partner doesn't swell as what's inside it leaves" {
+  boxed = "BBBBBBBBBBBB {"BRRRRRGGGGGB ".repeat(10)}BBBBBBBBBBBB"
+  apart = "{"RRRRR{".".repeat(50)}GGGGG ".repeat(10)}."
+  sizes = melted(12, boxed, apart).map(frame => frame.count("B"))
+  expect sizes.max() == sizes[0]
+}
+
+test "a region with no partner never shows more cells than were typed" {
+  forward = move_with_outline(each(0..120))
+  move = each(forward, way_back(forward))
+  (roles, puppet) = (cast.of(move), rig_of(move))
+  for frame in morph.frames(move, puppet, 12) {
+    for index, track in puppet.tracks {
+      :lone(side, piece) = track else continue
+      shown = frame.owners.rows.sum(row => row.count(owner => owner == index))
+      expect shown <= roles.regions.on(side).all[piece.region].cells.size
+    }
+  }
+}
+
+test "a one-cell gap in an outline leaves the box as it is, wherever it opens or closes" {
+  shut = outlined(12, 12)
+  var open = copy shut
+  open.set(shut.cells().filter(cell => shut.at(cell) == 'K')[each(0..44)], blank)
+  (from, to) = each((shut, open), (open, shut))
+  for frame in outline_frames(from, to, 12) {
+    expect shut.cells().all(cell => (frame.at(cell) == 'Y') == (shut.at(cell) == 'Y'))
+    expect shut.cells().count(cell => frame.at(cell) != from.at(cell)) <= 4
+  }
+}
+
+test "an outline's gaps never flood its fill or bare it, at any size, still or sliding" {
+  set_time_limit(120s)
+  var rng = random.new(u64(each(0..150)))
+  thickness = 1 + rng.below(2)
+  shut = outlined(10 + rng.below(9), 10 + rng.below(9), thickness)
+  var open = copy shut
+  for _ in 0..1 + rng.below(3) {
+    // A gap runs through the outline, from one of the four sides.
+    (x, y) = (2 + rng.below(shut.width - 4), 2 + rng.below(shut.height() - 4))
+    side = rng.below(4)
+    for depth in 0..thickness {
+      (far_x, far_y) = (shut.width - 1 - depth, shut.height() - 1 - depth)
+      (column, row) = [(depth, y), (far_x, y), (x, depth), (x, far_y)][side]
+      open.set(Cell { x: column, y: row }, blank)
+    }
+  }
+
+  (from, to) = each((shut, open), (open, shut))
+  speed = rng.below(3)
+  for step, frame in outline_frames(shifted(from, 0), shifted(to, 6 * speed), 7) {
+    box = shifted(shut, step * speed)
+    for letter in "YK".bytes {
+      own = box.cells().filter(cell => box.at(cell) == letter)
+      expect 4 * own.count(cell => frame.at(cell) == letter) >= 3 * own.size
+    }
+  }
+}
+
+// Puts a figure this far from the left of a wider one.
+fn shifted(figure: Grid<u8>, left: Int) -> Grid<u8> {
+  Grid.filled_by(32, figure.height(), cell => figure.get(cell.moved(-left, 0)) else blank)
+}
+
+test "outlines and fills that gain gaps still start and end at their figures" (
+  edits: [(u8, Paint); 5],
+) {
+  rings = Grid.filled_by(9, 9, cell => "RGBR."[max((cell.x - 4).abs(), (cell.y - 4).abs())])
+  var torn = copy rings
+  for (at, paint) in edits { torn.set(rings.cells()[Int(at) % 81], paint.letter[0]) }
+  (from, to) = each((rings, torn), (torn, rings))
+  move = move_of(grid.to_text(from), grid.to_text(to))
+  expect blended_ends(move) == Both { from, to }
 }

@@ -79,3 +79,8 @@ pub fn specks(width: Size, height: Size, letters: Str = "GBRO") -> Grid<u8> {
 pub fn painted(letters: Grid<u8>) -> List<Cell> {
   letters.cells().filter(cell => letters.at(cell) != blank)
 }
+
+// Expects a move from the first drawing to the last to give just these, which are spaced.
+pub fn check_drawings(drawings: [Text]) {
+  expect melted(drawings.size, drawings[0], drawings[drawings.size - 1]) == drawings
+}

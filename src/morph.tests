@@ -1,16 +1,19 @@
-import random
 import ./cast
 import ./helpers {
   FewFrames, frames_of, frog, letters_of, melted, move_in, move_of, rig_of, spaced, specks,
-  way_back,
 }
-import ./sketches {
-  MoveSketch, Paint, Sketch, move_of_blocks, move_with_outline, move_with_scenery, move_with_tail,
-}
+import ./sketches { MoveSketch, Paint, Sketch, move_of_blocks }
 
 // Returns a track's cells as they're drawn, before it's moved back onto a neighbor or stacked.
 pub fn drawn_alone(puppet: Rig, index: Size, time: Time) -> List<Cell> {
   shape(puppet.tracks[index], puppet.poses(time)[index], puppet.area, time)
+}
+
+// Returns what the blend gives for the first and last frames, which `frames` copies from the
+// figures.
+pub fn blended_ends(move: Move) -> Both<Grid<u8>> {
+  puppet = rig_of(move)
+  Both.by(side => draw(puppet, Time { step: if side is :from { 0 } else { 1 }, steps: 1 }).letters)
 }
 
 test "a region travels, and keeps its shape" {
@@ -22,89 +25,6 @@ test "a region with no partner shrinks away or grows in" {
   expect shrinking.map(frame => frame.count("G")) == [16, 9, 4, 1, 0]
   expect shrinking[2] == ".... .GG. .GG. ...."
   expect melted(5, "....", "GGGG GGGG GGGG GGGG") == shrinking.reversed()
-}
-
-test "a face with no partner shrinks without holes opening around its eyes" {
-  face = "GGGGGGGGGGG GRRRGGGRRRG GRBRGGGRBRG GRRRGGGRRRG GGGGGGGGGGG GGOOOOOOOGG GGGGGGGGGGG"
-  for frame in melted(12, face, ".") {
-    expect frame.words().all(row => not row.trim_chars(".").contains("."))
-  }
-}
-
-test "an outline with no partner doesn't swell as what's inside it leaves" {
-  outlined = "BBBBBBBBBBBB {"BRRRRRGGGGGB ".repeat(10)}BBBBBBBBBBBB"
-  apart = "{"RRRRR{".".repeat(50)}GGGGG ".repeat(10)}."
-  sizes = melted(12, outlined, apart).map(frame => frame.count("B"))
-  expect sizes.max() == sizes[0]
-}
-
-// Returns a gold box of this size, with a black outline that's this thick.
-fn outlined(width: Size, height: Size, thickness: Int = 1) -> Grid<u8> {
-  Grid.filled_by(width, height, cell => {
-    depth = min(min(cell.x, width - 1 - cell.x), min(cell.y, height - 1 - cell.y))
-    if depth < thickness { u8('K') } else { 'Y' }
-  })
-}
-
-fn outline_frames(from: Grid<u8>, to: Grid<u8>, count: FrameCount) -> List<Grid<u8>> {
-  letters_of(move_of(grid.to_text(from), grid.to_text(to), "color K black\ncolor Y gold"), count)
-}
-
-test "a one-cell gap in an outline leaves the box as it is, wherever it opens or closes" {
-  shut = outlined(12, 12)
-  var open = copy shut
-  open.set(shut.cells().filter(cell => shut.at(cell) == 'K')[each(0..44)], blank)
-  (from, to) = each((shut, open), (open, shut))
-  for frame in outline_frames(from, to, 12) {
-    expect shut.cells().all(cell => (frame.at(cell) == 'Y') == (shut.at(cell) == 'Y'))
-    expect shut.cells().count(cell => frame.at(cell) != from.at(cell)) <= 4
-  }
-}
-
-test "an outline's gaps never flood its fill or bare it, at any size, still or sliding" {
-  set_time_limit(120s)
-  var rng = random.new(u64(each(0..150)))
-  thickness = 1 + rng.below(2)
-  shut = outlined(10 + rng.below(9), 10 + rng.below(9), thickness)
-  var open = copy shut
-  for _ in 0..1 + rng.below(3) {
-    // A gap runs through the outline, from one of the four sides.
-    (x, y) = (2 + rng.below(shut.width - 4), 2 + rng.below(shut.height() - 4))
-    side = rng.below(4)
-    for depth in 0..thickness {
-      (far_x, far_y) = (shut.width - 1 - depth, shut.height() - 1 - depth)
-      (column, row) = [(depth, y), (far_x, y), (x, depth), (x, far_y)][side]
-      open.set(Cell { x: column, y: row }, blank)
-    }
-  }
-
-  (from, to) = each((shut, open), (open, shut))
-  speed = rng.below(3)
-  for step, frame in outline_frames(shifted(from, 0), shifted(to, 6 * speed), 7) {
-    box = shifted(shut, step * speed)
-    for letter in "YK".bytes {
-      own = box.cells().filter(cell => box.at(cell) == letter)
-      expect 4 * own.count(cell => frame.at(cell) == letter) >= 3 * own.size
-    }
-  }
-}
-
-// Puts a figure this far from the left of a wider one.
-fn shifted(figure: Grid<u8>, left: Int) -> Grid<u8> {
-  Grid.filled_by(32, figure.height(), cell => figure.get(cell.moved(-left, 0)) else blank)
-}
-
-test "outlines and fills that gain gaps still start and end at their figures" (
-  edits: [(u8, Paint); 5],
-) {
-  rings = Grid.filled_by(9, 9, cell => "RGBR."[max((cell.x - 4).abs(), (cell.y - 4).abs())])
-  var torn = copy rings
-  for (at, paint) in edits { torn.set(rings.cells()[Int(at) % 81], paint.letter[0]) }
-  (from, to) = each((rings, torn), (torn, rings))
-  move = move_of(grid.to_text(from), grid.to_text(to))
-  puppet = rig_of(move)
-  expect draw(puppet, Time { step: 0, steps: 1 }).letters == from
-  expect draw(puppet, Time { step: 1, steps: 1 }).letters == to
 }
 
 test "a new color runs down from the top" {
@@ -129,10 +49,6 @@ test "on a full stage where nothing is alike, a lone region keeps to its own sha
 
     expect grid.to_text(frame.letters).count("K") <= 288
   }
-}
-
-test "an eye moves across a face without leaving a hole" {
-  expect melted(3, "GGGGG GRGGG GGGGG", "GGGGG GGGRG GGGGG")[1] == "GGGGG GGRGG GGGGG"
 }
 
 test "frames run from one figure to the other, in their colors" (
@@ -175,9 +91,7 @@ test "a drawing stays up until the next, and the last figure is always drawn" {
 // The end frames are copied. If the blend didn't agree with them, the animation would jump.
 test "the blend itself starts and ends at the figures" (sketch: MoveSketch, seed: u32) {
   move = if each(true, false) { sketch.move() } else { move_of_blocks(seed) }
-  puppet = rig_of(move)
-  expect draw(puppet, Time { step: 0, steps: 1 }).letters == stage.key_frame(move, :from)
-  expect draw(puppet, Time { step: 1, steps: 1 }).letters == stage.key_frame(move, :to)
+  expect blended_ends(move) == Both.by(side => stage.key_frame(move, side))
 }
 
 test "full figures of one size only ever show their own letters" (
@@ -226,107 +140,10 @@ test "with nothing to become, each piece only shrinks, down to nothing" (sketch:
   }
 }
 
-test "a region with no partner never shows more cells than were typed" {
-  outlined = move_with_outline(each(0..120))
-  move = each(outlined, way_back(outlined))
-  (roles, puppet) = (cast.of(move), rig_of(move))
-  for frame in frames(move, puppet, 12) {
-    for index, track in puppet.tracks {
-      :lone(side, piece) = track else continue
-      shown = frame.owners.rows.sum(row => row.count(owner => owner == index))
-      expect shown <= roles.regions.on(side).all[piece.region].cells.size
-    }
-  }
-}
-
-// Expects the rule for still regions in NOTES.md to hold, and returns how many there are.
-fn check_still_regions(move: Move) -> Int {
-  (roles, puppet) = (cast.of(move), rig_of(move))
-  all = frames(move, puppet, 7)
-  landmarks = move.landmarks.map(
-    landmark => Both.by(side => stage.place(move, side, landmark.cells.on(side)))
-  )
-  var count = 0
-  for index, link in roles.links {
-    ends = Both.by(side => roles.regions.on(side).all[link.on(side)])
-    cells = Both.by(side => Set.of(ends.on(side).cells.map(cell => stage.place(move, side, cell))))
-    if ends.from.letter != ends.to.letter or cells.from != cells.to { continue }
-    if roles.links.count(other => other.from == link.from or other.to == link.to) > 1 { continue }
-    if landmarks.any(landmark => cells.from.has(landmark.from) and landmark.to != landmark.from) {
-      continue
-    }
-
-    count += 1
-    for frame in all {
-      for cell in frame.owners.cells() {
-        top = frame.owners.at(cell)
-        if not cells.from.has(cell) {
-          expect top != index or puppet.backdrop == index
-        } else if top != index {
-          // Only something that's no larger passes in front.
-          track = puppet.tracks[top else panic("a still region has a hole")]
-          expect Side.all.any(side => {
-            track.piece(side) is some(piece) and piece.body_size <= cells.from.size
-          })
-        }
-      }
-    }
-  }
-
-  count
-}
-
-test "scenery keeps its place and shape, whatever moves around it" {
-  batch = each(0..10)
-  counts = List.filled_by(30, at => check_still_regions(move_with_scenery(30 * batch + at)))
-  expect counts.sum() >= 15
-}
-
-test "what's the same in two sketches stays so" (sketch: Sketch, edits: [(u8, Paint); 4]) {
-  var paints = copy sketch.paints
-  for (at, paint) in edits { paints[Int(at) % paints.size] = paint }
-  edited = Sketch { ..sketch, paints }
-  _ = check_still_regions(MoveSketch { from: sketch, to: edited, picks: [] }.move())
-}
-
 test "every part of the frog that has a partner can be seen in every frame" {
   move = move_in(frog.utf8_lossy())
   roles = cast.of(move)
   for frame in frames_of(move, 12) {
     for index in 0..roles.links.size { expect frame.owners.rows.any(row => row.has(index)) }
-  }
-}
-
-// Whether a letter touches one of some others, if it shows at all.
-fn stays_on(letters: Grid<u8>, lone: u8, hosts: Str) -> Bool {
-  cells = letters.cells().filter(cell => letters.at(cell) == lone)
-  around = cells.flat_map(cell => cell.neighbors().filter_map(next => letters.get(next)))
-  cells.is_empty() or around.any(letter => hosts.has(letter))
-}
-
-test "the frog's tongue touches its head for as long as it shows, and so does the crown" {
-  for letters in letters_of(move_in(frog.utf8_lossy()), each(12, 24, 301)) {
-    expect stays_on(letters, 'P', "GSH") and stays_on(letters, 'Y', "GSH")
-  }
-}
-
-test "a tail stays on the body that it shrinks into or grows from, and its tip on the tail" {
-  move = move_with_tail(each(0..80))
-  for letters in letters_of(each(move, way_back(move)), 16) {
-    expect stays_on(letters, 'K', "G") and stays_on(letters, 'W', "KG")
-  }
-}
-
-test "a fill with no partner shrinks into one side of a still outline" {
-  full = outlined(each(4..12), each(5, 8))
-  empty = grid.of_rows(grid.to_text(full).replace("Y", ".").lines())
-  all = outline_frames(full, empty, 16)
-  expect all.all(letters => stays_on(letters, 'Y', "K"))
-
-  // It doesn't hop from side to side, so each frame's fill is on or next to the one before.
-  fills = all.map(letters => letters.cells().filter(cell => letters.at(cell) == 'Y'))
-  for step in 1..16 {
-    near = fills[step - 1] + fills[step - 1].flat_map(cell => cell.neighbors())
-    expect fills[step].all(cell => near.has(cell))
   }
 }

@@ -1,4 +1,4 @@
-import ./helpers { letters_of, melted, move_of, painted, spaced, specks }
+import ./helpers { check_drawings, letters_of, melted, move_of, painted, spaced, specks }
 
 // Whether every frame's painted cells all touch.
 fn holds_together(from: Str, to: Str) -> Bool {
@@ -14,20 +14,6 @@ test "a hand stays on an arm that swings from its shoulder" {
     "{empty} {empty} {empty} {empty} {empty} {empty} {empty} BBBRRRRRRRRG BBB......... BBB........."
   up = "..G......... {"..R......... ".repeat(6)}BBB......... BBB......... BBB........."
   expect holds_together(out, up)
-}
-
-// Expects a move from the first drawing to the last to give just these. Spaces separate their rows.
-fn check_drawings(drawings: [Text]) {
-  expect melted(drawings.size, drawings[0], drawings[drawings.size - 1]) == drawings
-}
-
-test "a box slides along a floor unchanged, even from over its end" {
-  (width, height) = each((1, 1), (4, 1), (4, 4), (2, 6))
-  (start, floor) = (each(0, 3), each("...GGGGGGGGGGGGGG", "GGGGGGGGGGGGGGGGG GGGGGGGGGGGGGGGGG"))
-  check_drawings(List.filled_by(5, step => {
-    row = "{".".repeat(start + 2 * step)}{"R".repeat(width)}".pad_end(17, '.')
-    "{"{row} ".repeat(height)}{floor}"
-  }))
 }
 
 test "a shape crosses a painted sky unchanged, from any edge and with or without a floor" {

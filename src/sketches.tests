@@ -1,8 +1,9 @@
 // Small figures for generated tests.
 import random
 import ./grid { Grid }
-import ./helpers { enlarged, move_of, painted, specks }
+import ./helpers { enlarged, letters_of, move_of, painted, specks }
 import ./moves { Move }
+import ./timing { FrameCount }
 
 // With only three colors, generated figures have many regions that touch and tie.
 pub table Paint | letter: Str {
@@ -196,4 +197,17 @@ fn blocks(edit rng: random.Rng) -> Grid<u8> {
   }
 
   letters
+}
+
+// Returns a gold box of this size, with a black outline that's this thick.
+pub fn outlined(width: Size, height: Size, thickness: Int = 1) -> Grid<u8> {
+  Grid.filled_by(width, height, cell => {
+    depth = min(min(cell.x, width - 1 - cell.x), min(cell.y, height - 1 - cell.y))
+    if depth < thickness { u8('K') } else { 'Y' }
+  })
+}
+
+// Returns the frames of a move between two such boxes.
+pub fn outline_frames(from: Grid<u8>, to: Grid<u8>, count: FrameCount) -> List<Grid<u8>> {
+  letters_of(move_of(grid.to_text(from), grid.to_text(to), "color K black\ncolor Y gold"), count)
 }
