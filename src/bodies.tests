@@ -1,6 +1,8 @@
 import random
+import server/scenarios { CommandResult, read_file, run_command, write_file }
 import ./grid { Grid, blank }
 import ./helpers { frog, melted, move_in, move_of, rig_of, way_back }
+import ./main { with_tool }
 import ./morph { blended_ends }
 import ./sketches { Paint, move_with_outline, outline_frames, outlined }
 
@@ -95,4 +97,27 @@ test "outlines and fills that gain gaps still start and end at their figures" (
   (from, to) = each((rings, torn), (torn, rings))
   move = move_of(grid.to_text(from), grid.to_text(to))
   expect blended_ends(move) == Both { from, to }
+}
+
+test "a box that gains a gap keeps its gold in every saved frame" with scenarios {
+  with_tool(() => {
+    (edge, rows) = ("KKKKKKKKKKKK\n", "KYYYYYYYYYYK\n".repeat(4))
+    shut = "{edge}{rows}KYYYYYYYYYYK\nKYYYYYYYYYYK\n{rows}{edge}"
+    open = "{edge}{rows}KYYYYYYYYYYK\nKYYYYYYYYYY.\n{rows}{edge}"
+    colors = "color K black outline\ncolor Y gold fill"
+    write_file("s.scene", "{colors}\nfigure shut\n{shut}figure open\n{open}")
+    summary = """
+      shut into open
+
+      Matched automatically
+        outline (K at 1,1) -> outline (K at 1,1)
+        fill (Y at 2,2) -> fill (Y at 2,2)
+
+      """
+    expect run_command("s.scene -o out --format txt") == CommandResult { stdout: summary }
+    for number in 1..=12 {
+      saved = read_file("out/frame-{number.zero_pad(3)}.txt")
+      expect saved == shut or saved == open
+    }
+  })
 }

@@ -235,7 +235,7 @@ test "keys and holds are their figures, and a move has only its own two figures'
   }
 }
 
-// The ticket's curves, for a move of 2 or 4 steps. Floats are exact there.
+// The eases' curves as README.md gives them, for a move of 2 or 4 steps. Floats are exact there.
 fn progress(ease: timing.Ease, t: F64) -> F64 {
   match ease {
     :steady => t

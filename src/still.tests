@@ -1,6 +1,8 @@
 // Tests of still regions, which cast.stet finds and several modules have to leave in place.
+import server/scenarios
 import ./cast
 import ./helpers { check_drawings, rig_of }
+import ./main { check_move, with_tool }
 import ./morph
 import ./moves { Move }
 import ./sides { Both, Side }
@@ -64,4 +66,42 @@ test "a box slides along a floor unchanged, even from over its end" {
     row = "{".".repeat(start + 2 * step)}{"R".repeat(width)}".pad_end(17, '.')
     "{"{row} ".repeat(height)}{floor}"
   }))
+}
+
+// Returns a 4 by 4 box on a floor of 12 cells, with this letter around it and these rows above.
+fn box_on_floor(left: Size, air: Str, above: Str) -> Text {
+  "{above}{"{air.repeat(left)}AAAA{air.repeat(8 - left)} ".repeat(4)}CCCCCCCCCCCC"
+}
+
+test "a floor stays where it is while a box slides along it" with scenarios {
+  with_tool(() => {
+    frames = List.filled_by(5, step => box_on_floor(2 * step, ".", ""))
+    check_move("color A red box\ncolor C green floor", frames, """
+        box (A at 1,1) -> box (A at 9,1)
+        floor (C at 1,5) -> floor (C at 1,5)
+      """)
+  })
+}
+
+test "a box slides along a floor under a painted sky too" with scenarios {
+  with_tool(() => {
+    frames = List.filled_by(5, step => box_on_floor(2 * step, "B", "BBBBBBBBBBBB ".repeat(2)))
+    check_move("color A red box\ncolor B skyblue sky\ncolor C green floor", frames, """
+        sky (B at 1,1) -> sky (B at 1,1)
+        box (A at 1,3) -> box (A at 9,3)
+        floor (C at 1,7) -> floor (C at 1,7)
+      """)
+  })
+}
+
+test "a frame keeps its outline while its picture is taken out" with scenarios {
+  with_tool(() => {
+    edge = "KKKKKKK................."
+    rows = ["KYYYYYK.................", "K.....K...YYYYY.........", "K.....K............YYYYY"]
+    frames = rows.map(row => "{edge} {"{row} ".repeat(5)}{edge}")
+    check_move("color K black frame\ncolor Y gold picture", frames, """
+        frame (K at 1,1) -> frame (K at 1,1)
+        picture (Y at 2,2) -> picture (Y at 20,2)
+      """)
+  })
 }

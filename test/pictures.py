@@ -1,6 +1,7 @@
 #!/usr/bin/env python3
 # Runs the built program on the examples, on a frog of 272 by 272 cells, and on the longest shot. It
-# reads the saved pictures back with parsers of its own, and compares them with what was typed.
+# reads the saved pictures back with parsers of its own, and compares them with what was typed. It
+# also checks that the frog's tongue stays on its head through a move of 5,003 frames.
 import os
 import pathlib
 import re
