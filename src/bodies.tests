@@ -2,7 +2,7 @@ import random
 import server/scenarios { CommandResult, read_file, run_command, write_file }
 import ./grid { Grid, blank }
 import ./helpers { frog, melted, move_in, move_of, rig_of, way_back }
-import ./main { with_tool }
+import ./main { check_move, with_tool }
 import ./morph { blended_ends }
 import ./sketches { Paint, move_with_outline, outline_frames, outlined }
 
@@ -13,8 +13,16 @@ test "no part of the frog or the prince is taken for an outline with a gap" {
   expect of(roles).on(side) == List.filled_by(found.all.size, region => found.body(region))
 }
 
-test "an eye moves across a face without leaving a hole" {
+test "an eye moves across a face without leaving a hole" with scenarios {
   expect melted(3, "GGGGG GRGGG GGGGG", "GGGGG GGGRG GGGGG")[1] == "GGGGG GGRGG GGGGG"
+
+  with_tool(() => {
+    frames = ["GKGGG", "GGKGG", "GGGKG"].map(row => "GGGGG {row} GGGGG")
+    check_move("color G green face\ncolor K black eye", frames, """
+        face (G at 1,1) -> face (G at 1,1)
+        eye (K at 2,2) -> eye (K at 4,2)
+      """)
+  })
 }
 
 test "a face with no partner shrinks without holes opening around its eyes" {
@@ -119,5 +127,21 @@ test "a box that gains a gap keeps its gold in every saved frame" with scenarios
       saved = read_file("out/frame-{number.zero_pad(3)}.txt")
       expect saved == shut or saved == open
     }
+  })
+}
+
+test "an outline that two gaps cut in half stays a line around its fill" with scenarios {
+  with_tool(() => {
+    half = "KYYYYYK KYYYYYK"
+    shut = "KKKKKKK {half} KYYYYYK {half} KKKKKKK"
+    cut = "KKKKKKK {half} .YYYYY. {half} KKKKKKK"
+    check_move("color K black outline\ncolor Y gold fill", [shut, shut, cut], """
+        outline (K at 1,1) -> outline (K at 1,5)
+        fill (Y at 2,2) -> fill (Y at 2,2)
+        outline (K at 1,1) -> outline (K at 1,1)
+
+      What happens where
+        1. frame 3, cell 1,4: outline (K at 1,1) splits
+      """)
   })
 }

@@ -1,4 +1,6 @@
+import server/scenarios
 import ./helpers { frog, letters_of, move_in, way_back }
+import ./main { check_move, with_tool }
 import ./sketches { move_with_tail, outline_frames, outlined }
 
 // Whether a letter touches one of some others, if it shows at all.
@@ -33,4 +35,26 @@ test "a fill with no partner shrinks into one side of a still outline" {
     near = fills[step - 1] + fills[step - 1].flat_map(cell => cell.neighbors())
     expect fills[step].all(cell => near.has(cell))
   }
+}
+
+test "juice drains from a glass that stays as it is" with scenarios {
+  with_tool(() => {
+    insides = [
+      "YYYY YYYY YYYY YYYY",
+      "YYY. YYY. YYY. ....",
+      ".YY. .YY. .... ....",
+      ".Y.. .... .... ....",
+      ".... .... .... ....",
+    ]
+    frames = insides.map(rows => "KKKKKK K{rows.replace(" ", "K K")}K KKKKKK")
+    check_move("color K black glass\ncolor Y gold juice", frames, """
+        glass (K at 1,1) -> glass (K at 1,1)
+
+      No partner, so it shrinks away
+        juice (Y at 2,2)
+
+      What happens where
+        1. frame 5, cell 3,2: juice (Y at 2,2) vanishes
+      """)
+  })
 }

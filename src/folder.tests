@@ -74,6 +74,19 @@ test "the scene is never saved over" with scenarios {
   })
 }
 
+test "a scene that's named like the report isn't saved over in another folder either"
+    with scenarios {
+  with_tool(() => {
+    write_file("shot/report.txt", hop)
+    expect run_command("shot/report.txt -o shot") == CommandResult {
+      exit_code: 2,
+      stderr: "melt: saving in shot would replace the scene itself\n",
+    }
+
+    expect read_file("shot/report.txt") == hop
+  })
+}
+
 test "a shorter run removes the extra frames of its format, and nothing else" with scenarios {
   with_tool(() => {
     expect run_command("hop -n 4 -o out").exit_code == 0

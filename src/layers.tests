@@ -1,4 +1,6 @@
+import server/scenarios
 import ./helpers { letters_of, melted, move_in, rig_of, spaced }
+import ./main { check_move, with_tool }
 import ./morph { drawn_alone }
 import ./timing
 
@@ -36,4 +38,20 @@ test "a shrinking region can go behind a smaller one, and come out again" {
   })
 
   expect drawn[0].size == 1 and drawn[0] == drawn[1]
+}
+
+test "of two regions of one size, the one that's listed later is in front" with scenarios {
+  with_tool(() => {
+    frames: List<Text> = [
+      "R.....GGG ......... BBB...YYY",
+      "...GRG... ......... ...YYY...",
+      "GGG.....R ......... YYY...BBB",
+    ]
+    check_move("color R red\ncolor G green\ncolor B blue\ncolor Y gold", frames, """
+        R at 1,1 -> R at 9,1
+        G at 7,1 -> G at 1,1
+        B at 1,3 -> B at 7,3
+        Y at 7,3 -> Y at 1,3
+      """)
+  })
 }

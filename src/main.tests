@@ -40,7 +40,8 @@ pub fn check_printed(text: Str, options: Str, frames: [Str], summary: Str) {
   expect run_command("s.scene {options}") == CommandResult { stdout: printed.join("") + summary }
 }
 
-// Expects the frames of a move from the first of them to the last, and these automatic matches.
+// Expects the frames of a move from the first of them to the last, and the rest of the report from
+// its automatic matches on.
 pub fn check_move(colors: Str, frames: [Text], matches: Str) {
   (left, right) = (unspaced(frames[0]), unspaced(frames[frames.size - 1]))
   check_printed(
@@ -68,6 +69,16 @@ test "a scene that's wrong or missing has its own exit code" with scenarios {
 
     expect run_command("x")
       == CommandResult { exit_code: 2, stderr: "melt: \"x\": no such file or folder\n" }
+  })
+}
+
+test "a mistake is reported with its file and its line" with scenarios {
+  with_tool(() => {
+    write_file("s.scene", "color G green\nfigure a\nGGG\n\nGGG\nfigure b\nG\n")
+    expect run_command("s.scene") == CommandResult {
+      exit_code: 1,
+      stderr: "melt: s.scene:4: a row can't be empty: type a dot for a blank row\n",
+    }
   })
 }
 
@@ -122,5 +133,33 @@ test "--on is a whole number from 1 to 12, or nothing is saved" with scenarios {
     expect read_file("out/frame-001.svg") is none and read_file("out/report.txt") is none
     expect run_command("hop --on 12").exit_code == 0
     expect run_command("--help").stdout.contains("--on N")
+  })
+}
+
+test "a split and a join are numbered through the shot" with scenarios {
+  with_tool(() => {
+    (whole, half, parts) = ("....GGGGGG....", "..GGGG....GG..", "GGGG........GG")
+    figures = "color G green slime\nfigure whole\n{whole}\nfigure parts\n{parts}\n"
+    text = "{figures}key 1 whole\nkey 3 parts\nkey 5 whole\n"
+    check_printed(text, "", [whole, half, parts, half, whole], """
+      whole into parts, frames 1 to 3
+
+      Matched automatically
+        slime (G at 5,1) -> slime (G at 1,1)
+        slime (G at 5,1) -> slime (G at 13,1)
+
+      What happens where
+        1. frame 2, cell 9,1: slime (G at 5,1) splits
+
+      parts into whole, frames 3 to 5
+
+      Matched automatically
+        slime (G at 1,1) -> slime (G at 5,1)
+        slime (G at 13,1) -> slime (G at 5,1)
+
+      What happens where
+        2. frame 5, cell 9,1: slime (G at 5,1) joins
+
+      """)
   })
 }

@@ -1,4 +1,6 @@
+import server/scenarios
 import ./helpers { check_drawings, letters_of, melted, move_of, painted, spaced, specks }
+import ./main { check_move, with_tool }
 
 // Whether every frame's painted cells all touch.
 fn holds_together(from: Str, to: Str) -> Bool {
@@ -14,6 +16,20 @@ test "a hand stays on an arm that swings from its shoulder" {
     "{empty} {empty} {empty} {empty} {empty} {empty} {empty} BBBRRRRRRRRG BBB......... BBB........."
   up = "..G......... {"..R......... ".repeat(6)}BBB......... BBB......... BBB........."
   expect holds_together(out, up)
+}
+
+test "an arm swings up from a still body's shoulder" with scenarios {
+  with_tool(() => {
+    frames = [
+      "....... ....... ....... ....... BBBRRRR",
+      "....... .....R. ....R.. ..RR... BBB....",
+      "..R.... ..R.... ..R.... ..R.... BBB....",
+    ].map(top => "{top} BBB.... BBB....")
+    check_move("color B blue body\ncolor R red arm", frames, """
+        body (B at 1,5) -> body (B at 1,5)
+        arm (R at 4,5) -> arm (R at 3,1)
+      """)
+  })
 }
 
 test "a shape crosses a painted sky unchanged, from any edge and with or without a floor" {
