@@ -2,7 +2,7 @@ import ./cast
 import ./helpers {
   FewFrames, frames_of, frog, letters_of, melted, move_in, move_of, rig_of, spaced, specks,
 }
-import ./sketches { MoveSketch, Paint, Sketch, move_of_blocks }
+import ./sketches { MoveSketch, Paint, Sketch, move_of_blocks, move_with_tail }
 
 // Returns a track's cells as they're drawn, before it's moved back onto a neighbor or stacked.
 pub fn drawn_alone(puppet: Rig, index: Size, time: Time) -> List<Cell> {
@@ -31,6 +31,39 @@ test "a new color runs down from the top" {
   expect melted(4, "R R R", "B B B") == ["R R R", "B R R", "B B R", "B B B"]
 }
 
+// Expects each lone piece to be just what `shape` drew, though it may have been shifted, and to
+// show nowhere else. Returns how many times one was shifted.
+fn check_lone_shapes(move: Move, count: FrameCount) -> Int {
+  puppet = rig_of(move)
+  var shifted = 0
+  for step, frame in frames(move, puppet, count) {
+    time = timing.of_frame(step, count)
+    poses = puppet.poses(time)
+    (pieces, _) = pieces_at(puppet, poses, time)
+    for index, track in puppet.tracks {
+      if track is not :lone(_, _) { continue }
+
+      drawn = shape(track, poses[index], puppet.area, time)
+      expect from_corner(pieces[index]) == from_corner(drawn)
+      if pieces[index] != drawn { shifted += 1 }
+    }
+
+    for cell in frame.owners.cells() {
+      index = frame.owners.at(cell) else continue
+      expect puppet.tracks[index] is not :lone(_, _) or pieces[index].has(cell)
+    }
+  }
+
+  shifted
+}
+
+// Measures cells from the top left of their bounds, which leaves just their shape.
+fn from_corner(cells: [Cell]) -> List<Cell> {
+  if cells.is_empty() { return [] }
+  corner = grid.bounds(cells).low
+  cells.map(cell => cell.moved(-corner.x, -corner.y))
+}
+
 test "on a full stage where nothing is alike, a lone region keeps to its own shape" {
   halves = "{"W".repeat(12)}{"K".repeat(12)} ".repeat(24)
   speckled = spaced(specks(24, 24))
@@ -38,17 +71,15 @@ test "on a full stage where nothing is alike, a lone region keeps to its own sha
   move = move_of(from, to, "color W white\ncolor K black")
   expect cast.of(move).links == [Both { from: 0, to: 0 }]
 
-  puppet = rig_of(move)
-  for step, frame in frames(move, puppet, 12) {
-    time = timing.of_frame(step, 12)
-    (pieces, _) = pieces_at(puppet, puppet.poses(time), time)
-    for cell in frame.owners.cells() {
-      index = frame.owners.at(cell) else panic("a full stage has a blank")
-      expect puppet.tracks[index] is :paired(_, _) or pieces[index].has(cell)
-    }
-
+  _ = check_lone_shapes(move, 12)
+  for frame in frames_of(move, 12) {
+    expect frame.owners.cells().all(cell => frame.owners.at(cell) is not none)
     expect grid.to_text(frame.letters).count("K") <= 288
   }
+}
+
+test "a tail keeps to its own shape as it's moved back onto its body" {
+  expect List.filled_by(40, seed => check_lone_shapes(move_with_tail(seed), 12)).sum() > 0
 }
 
 test "frames run from one figure to the other, in their colors" (
