@@ -15,7 +15,7 @@ pub fn hold_on(puppet: Rig, drawn: [List<Cell>], bulks: [Int]) -> List<List<Cell
   }
 
   claim every index, track in puppet.tracks {
-    if index < drawn.size and track is :paired(_, _) { result[index] == drawn[index] }
+    if index < drawn.size and track.is_paired() { result[index] == drawn[index] }
   }
 
   guests = puppet.guests()

@@ -31,8 +31,8 @@ pub spec fn Frame.stacks(self, puppet: Rig, time: Time) -> Bool {
       if @owners.get(cell) is some(some(top)) {
         top < tracks.size
           and (@pieces[top].has(cell)
-            or (tracks[top] is :paired(_, _)
-              and (not tracks[top].is_still() or puppet.backdrop == top)))
+            or tracks[top] is :moving(_, _)
+            or (tracks[top].is_still() and puppet.backdrop == top))
       }
     }
 }
@@ -63,17 +63,18 @@ pub spec fn animate(frames: [Frame], puppet: Rig, ease: Ease, exposed: Exposure)
 
 spec fn has_size_of(cells: [Cell], track: Track, time: Time) -> Bool {
   grid.are_distinct(cells) and match track {
-    :paired(ends, _) => min(ends.from.cells.size, ends.to.cells.size)
-        <= cells.size
-        <= max(ends.from.cells.size, ends.to.cells.size)
-      and (not ends.from.is_still or cells == ends.from.cells)
+    :still(ends, _) => cells == ends.from.cells
+    :moving(ends, _) => min(ends.from.cells.size, ends.to.cells.size)
+      <= cells.size
+      <= max(ends.from.cells.size, ends.to.cells.size)
     :lone(side, piece) => cells.size == time.exact_lone_size(piece.cells.size, side)
   }
 }
 
 spec fn exact_bulk(track: Track, time: Time) -> Int {
   match track {
-    :paired(ends, _) => time.exact_paired_size(ends.from.body_size, ends.to.body_size)
+    :still(ends, _) | :moving(ends, _) =>
+      time.exact_paired_size(ends.from.body_size, ends.to.body_size)
     :lone(_, piece) => piece.body_size
   }
 }
@@ -147,8 +148,7 @@ fn draw(puppet: Rig, time: Time) -> Frame {
   closed = cracks.close(stacked, (index, cell) => {
     // A lone piece fills no cracks, or it would grow while it should be shrinking. Nor does a still
     // one, which keeps its shape.
-    puppet.tracks[index] is :paired(_, _)
-      and not puppet.tracks[index].is_still()
+    puppet.tracks[index] is :moving(_, _)
       and puppet.outlines is some(outlines)
       and blend(outlines, poses[index], cell, time) < 0.0
   })
@@ -194,7 +194,7 @@ fn bulk(track: Track, time: Time) -> Int {
   claim result == exact_bulk(track, time)
 
   match track {
-    :paired(ends, _) => time.paired_size(Both.by(side => ends.on(side).body_size))
+    :still(ends, _) | :moving(ends, _) => time.paired_size(Both.by(side => ends.on(side).body_size))
     :lone(_, piece) => piece.body_size  // Even while it's small, it stays under what's set into it.
   }
 }
@@ -206,15 +206,11 @@ fn blend(fields: Both<Field>, place: Pose, cell: Cell, time: Time) -> F64 {
 
 // Warps a track's ends to the same place, and blends their distances from the outline.
 fn shape(track: Track, place: Pose, area: Bounds, time: Time) -> List<Cell> {
-  proved require if track is :paired(ends, _) and ends.from.is_still {
-    grid.are_distinct(ends.from.cells)
-  }
-
   claim has_size_of(result, track, time)
 
   match track {
-    :paired(ends, _) if track.is_still() => ends.from.cells
-    :paired(ends, _) => {
+    :still(ends, _) => ends.from.cells
+    :moving(ends, _) => {
       size = time.paired_size(Both.by(side => ends.on(side).cells.size))
       fields = Both.by(side => ends.on(side).distances)
       cores = Side.all.map(side => place.carry(side, ends.on(side).core().point()))

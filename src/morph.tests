@@ -41,7 +41,7 @@ fn check_lone_shapes(move: Move, count: FrameCount) -> Int {
     poses = puppet.poses(time)
     (pieces, _) = pieces_at(puppet, poses, time)
     for index, track in puppet.tracks {
-      if track is not :lone(_, _) { continue }
+      if track.is_paired() { continue }
 
       drawn = shape(track, poses[index], puppet.area, time)
       expect from_corner(pieces[index]) == from_corner(drawn)
@@ -50,7 +50,7 @@ fn check_lone_shapes(move: Move, count: FrameCount) -> Int {
 
     for cell in frame.owners.cells() {
       index = frame.owners.at(cell) else continue
-      expect puppet.tracks[index] is not :lone(_, _) or pieces[index].has(cell)
+      expect puppet.tracks[index].is_paired() or pieces[index].has(cell)
     }
   }
 
@@ -150,7 +150,7 @@ test "a paired piece is always in one part, and never smaller than both its ends
   puppet = rig_of(move)
   time = Time { step: u32(each(1..=6)), steps: 7 }
   for index, place in puppet.poses(time) {
-    :paired(ends, _) = puppet.tracks[index] else continue
+    (:still(ends, _) | :moving(ends, _)) = puppet.tracks[index] else continue
     cells = shape(puppet.tracks[index], place, puppet.area, time)
     expect cells.size >= min(ends.from.cells.size, ends.to.cells.size)
     expect grid.flood(cells[0], :corners, cell => cells.has(cell)).size == cells.size

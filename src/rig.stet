@@ -24,17 +24,14 @@ pub type Rig {
   motions: Map<Size, Motion>,
 }
   claim keep_landmarks(@motions, @tracks)
-  claim every track in @tracks {
-    if track is :paired(ends, _) and ends.from.is_still { grid.are_distinct(ends.from.cells) }
-  }
   // A lone track has to shrink or grow, so it's never the backdrop.
-  claim if @backdrop is some(index) { index < @tracks.size and @tracks[index] is :paired(_, _) }
+  claim if @backdrop is some(index) { index < @tracks.size and @tracks[index].is_paired() }
 
 spec fn keep_landmarks(motions: Map<Size, Motion>, all: [Track]) -> Bool {
   every index, motion in motions {
     index < all.size
-      and if all[index] is :paired(_, landmarks) {
-        motion is :warps(path, _) and path.holds(landmarks)
+      and if all[index].is_paired() {
+        motion is :warps(path, _) and path.holds(all[index].landmarks())
       }
   }
 }
@@ -57,15 +54,17 @@ pub fn of(move: Move, roles: Cast) -> Rig {
   claim every side: Side { tracks.leave_none_out(result.tracks, roles, move, side) }
 
   all = tracks.of(move, roles)
-  prove if roles.links.size > 0 { all[0] is :paired(_, _) }
+  prove if roles.links.size > 0 { all[0].is_paired() }
   backdrop = if stage.has_blank(move) { none } else { some(backdrop_of(all)) }
   touching = Both.by(side => contacts.find(all, side))
   joined = List.filled_by(all.size, index => joints_of(index, all, touching, backdrop))
   var motions = Map<Size, Motion>()
   for index in hanging_order(all, touching, joined) {
     motions[index] = match all[index] {
-      :paired(ends, landmarks) => {
-        shared: Joints = if all[index].is_still() { [] } else { joined[index] }
+      // It hangs from nothing, and only has a pose for the sake of what hangs from it.
+      :still(ends, landmarks) => :warps(warp.between(ends, landmarks, []), [])
+      :moving(ends, landmarks) => {
+        shared = joined[index]
         joints =
           shared.map(((other, points)) => Joint { ends: points, is_hinge: motions.has(other) })
         :warps(warp.between(ends, landmarks, joints), shared.filter(joint => motions.has(joint.0)))
@@ -81,11 +80,11 @@ pub fn of(move: Move, roles: Cast) -> Rig {
 // Figures that fill the stage have their background painted in. It's taken to be the largest track
 // that has a partner. Like a blank stage, it's joined to nothing.
 fn backdrop_of(all: [Track]) -> Size {
-  proved require any track in all { track is :paired(_, _) }
-  claim result < all.size and all[result] is :paired(_, _)
+  proved require any track in all { track.is_paired() }
+  claim result < all.size and all[result].is_paired()
 
   all.find_max_by(track => match track {
-    :paired(ends, _) => ends.from.body_size + ends.to.body_size
+    :still(ends, _) | :moving(ends, _) => ends.from.body_size + ends.to.body_size
     :lone(_, _) => -1
   }) else panic("a stage with no blank has no tracks")
 }
@@ -122,36 +121,49 @@ fn joints_of(index: Size, all: [Track], touching: Contacts, backdrop: Size?) -> 
 // Whether a piece slides along a still one, as a box does along a floor. The place where they touch
 // then travels with it, while an arm's stays at its shoulder.
 fn slides(mover: Track, ground: Track, contact: Both<Point>) -> Bool {
-  :paired(ends, _) = mover else return false
+  :moving(ends, _) = mover else return false
   shift = contact.to - contact.from
   travel = ends.to.center - ends.from.center
   ground.is_still() and (shift - travel).length() < shift.length()
 }
 
-// Starts with the still pieces, and goes on to the largest that's joined to one that's been listed,
-// or else the largest of all. Pieces with a partner come first, since those without may not be
-// there to hang from.
-fn hanging_order(all: [Track], touching: Contacts, joined: [Joints]) -> List<Size> {
-  ranks = all.map(track => match track {
-    :paired(_, _) if track.is_still() => (false, Int.min_value())
-    :paired(ends, _) => (false, -ends.from.cells.size - ends.to.cells.size)
-    :lone(_, piece) => (true, -piece.cells.size)
-  })
+// The kinds of track, in the order that they're hung. Still ones come first, since they hang from
+// nothing, and lone ones last, since they may not be there to hang from. A track is attached once a
+// track that it could hang from has been hung.
+type Tier = still | moving_attached | moving_loose | lone_attached | lone_loose
 
-  var waiting = Heap<(Bool, Bool, Int, Size)>(), order = Set<Size>()
-  for index, (is_lone, rank) in ranks {
-    waiting.push((is_lone, not all[index].is_still(), rank, index), (a, b) => a < b)
+data Waiting { tier: Tier, size: Int, index: Size }
+
+fn Waiting.of(all: [Track], index: Size, is_attached: Bool) -> Waiting {
+  tier: Tier = match all[index] {
+    :still(_, _) => :still
+    :moving(_, _) => if is_attached { :moving_attached } else { :moving_loose }
+    :lone(_, _) => if is_attached { :lone_attached } else { :lone_loose }
   }
 
-  while waiting.pop((a, b) => a < b) is some((_, _, _, index)) {
+  Waiting { tier, size: Side.all.sum(side => all[index].piece(side)?.cells.size else 0), index }
+}
+
+// Within a tier, the largest goes first.
+fn goes_before(a: Waiting, b: Waiting) -> Bool {
+  (Int(a.tier), -a.size, a.index) < (Int(b.tier), -b.size, b.index)
+}
+
+// Lists the tracks so that each comes after those that it will hang from.
+fn hanging_order(all: [Track], touching: Contacts, joined: [Joints]) -> List<Size> {
+  var waiting = Heap<Waiting>(), order = Set<Size>()
+  for index in 0..all.size {
+    waiting.push(Waiting.of(all, index, is_attached: false), goes_before)
+  }
+
+  while waiting.pop(goes_before) is some(Waiting { index, .. }) {
     if order.has(index) { continue }
     order.add(index)
     loners = Side.all
       .flat_map(side => touching.on(side)[index].keys())
-      .filter(other => all[other] is :lone(_, _))
+      .filter(other => not all[other].is_paired())
     for other in joined[index].map(joint => joint.0) + loners {
-      (is_lone, rank) = ranks[other]
-      waiting.push((is_lone, false, rank, other), (a, b) => a < b)
+      waiting.push(Waiting.of(all, other, is_attached: true), goes_before)
     }
   }
 
@@ -196,14 +208,12 @@ pub fn Rig.guests(self) -> Map<Size, Guest> {
 pub fn Rig.poses(self, time: Time) -> List<Pose> {
   // Whatever else moves a piece, its landmarks stay pinned to their partners.
   claim result.size == @tracks.size
-  claim every index, track in @tracks {
-    if track is :paired(_, landmarks) { result[index].holds(landmarks) }
-  }
+  claim every index, track in @tracks { result[index].holds(track.landmarks()) }
 
   var poses = Map<Size, Pose>()
   for index, motion in @motions {
     invariant every done, place in poses {
-      done < @tracks.size and if @tracks[done] is :paired(_, landmarks) { place.holds(landmarks) }
+      done < @tracks.size and place.holds(@tracks[done].landmarks())
     }
 
     var next = match motion {

@@ -13,22 +13,36 @@ import ./sides { Both, Side }
 import ./stage
 
 // One end of a track. Its cells all touch.
-pub data Piece {
-  region: Size,
-  letter: u8,
-  cells: List<Cell>,
-  center: Point,
-  radius: F64,
-  distances: Field,
-  body_size: Size,  // of the whole region
-  is_still: Bool,
+pub type Piece {
+  pub readonly region: Size,
+  pub readonly letter: u8,
+  pub readonly cells: List<Cell>,
+  pub readonly center: Point,
+  pub readonly radius: F64,
+  pub readonly distances: Field,
+  pub readonly body_size: Size,  // of the whole region
 }
+  claim grid.are_distinct(@cells)
 
-pub type Track = paired(ends: Both<Piece>, landmarks: List<Both<Cell>>) | lone(Side, Piece)
+// A track that has a partner is paired, and is either still or moving. `Cast.is_still` says which.
+pub type Track =
+  | still(ends: Both<Piece>, landmarks: List<Both<Cell>>)
+  | moving(ends: Both<Piece>, landmarks: List<Both<Cell>>)
+  | lone(Side, Piece)
+
+pub fn Track.is_still(self) -> Bool { self is :still(_, _) }
+pub fn Track.is_paired(self) -> Bool { self is not :lone(_, _) }
+
+pub fn Track.landmarks(self) -> [Both<Cell>] {
+  match self {
+    :still(_, landmarks) | :moving(_, landmarks) => landmarks
+    :lone(_, _) => []
+  }
+}
 
 pub fn Track.piece(self, side: Side) -> read Piece? {
   match self {
-    :paired(ends, _) => ends.on(side)
+    :still(ends, _) | :moving(ends, _) => ends.on(side)
     :lone(own_side, piece) => if own_side == side { piece } else { none }
   }
 }
@@ -36,19 +50,18 @@ pub fn Track.piece(self, side: Side) -> read Piece? {
 // A lone track has the same letter all the way.
 pub fn Track.letter(self, side: Side) -> u8 {
   match self {
-    :paired(ends, _) => ends.on(side).letter
+    :still(ends, _) | :moving(ends, _) => ends.on(side).letter
     :lone(_, piece) => piece.letter
   }
 }
 
 pub fn Track.changes_color(self) -> Bool { @letter(:from) != @letter(:to) }
 
-pub fn Track.is_still(self) -> Bool { self is :paired(ends, _) and ends.from.is_still }
-
 pub spec fn have_letters_of(tracks: [Track], move: Move) -> Bool {
   every track in tracks {
     match track {
-      :paired(ends, _) => move.has_letter(ends.from.letter) and move.has_letter(ends.to.letter)
+      :still(ends, _) | :moving(ends, _) =>
+        move.has_letter(ends.from.letter) and move.has_letter(ends.to.letter)
       :lone(_, piece) => move.has_letter(piece.letter)
     }
   }
@@ -69,7 +82,7 @@ pub spec fn is_on_stage(placed: Both<Cell>, landmark: Landmark, move: Move) -> B
 // The track goes from one of the link's regions to the other. It has each landmark that pairs them,
 // and its two ends have that landmark's two cells.
 pub spec fn Track.follows(self, link: Link, roles: Cast, move: Move) -> Bool {
-  self is :paired(ends, landmarks)
+  (self is :still(ends, landmarks) | :moving(ends, landmarks))
     and ends.from.is_from(roles, :from, link.from)
     and ends.to.is_from(roles, :to, link.to)
     and (every placed in landmarks {
@@ -82,14 +95,13 @@ pub spec fn Track.follows(self, link: Link, roles: Cast, move: Move) -> Bool {
     }
 }
 
-// A still track has its region's own cells, each once, and no others.
+// A still track has its region's own cells, and no others.
 pub spec fn keep_still(tracks: [Track], roles: Cast, move: Move) -> Bool {
   all = roles.regions.from.all
   every track in tracks {
-    if track is :paired(ends, _) and ends.from.is_still {
+    if track is :still(ends, _) {
       ends.from.region < all.size
         and stage.are_at(ends.from.cells, move, :from, all[ends.from.region].cells)
-        and grid.are_distinct(ends.from.cells)
     }
   }
 }
@@ -163,7 +175,10 @@ fn paired_tracks(move: Move, roles: Cast, bodies: Both<List<Body>>) -> List<Trac
 
     // So the track's ends have them too. Without these two steps, the proof is a long search.
     prove ends.from.cells == shares.from[index] and ends.to.cells == shares.to[index]
-    tracks.push(:paired(ends, landmarks[index]))
+    is_still = roles.is_still(link, move)
+    tracks.push(
+      if is_still { :still(ends, landmarks[index]) } else { :moving(ends, landmarks[index]) }
+    )
   }
 
   proof shares_carry_links(tracks, shares.from, bodies.from, roles, move, :from)
@@ -246,7 +261,7 @@ fn lone_cells(found: Regions, region: Size, loners: Set<Size>) -> List<Cell> {
 
 // A region with all that's set into it. A still region has just its own cells, since it keeps its
 // shape whatever leaves it.
-data Body { region: Size, letter: u8, cells: List<Cell>, is_still: Bool }
+data Body { region: Size, letter: u8, cells: List<Cell> }
 
 spec fn are_bodies(bodies: [Body], move: Move, roles: Cast, side: Side) -> Bool {
   all = roles.regions.on(side).all
@@ -259,9 +274,9 @@ spec fn are_bodies(bodies: [Body], move: Move, roles: Cast, side: Side) -> Bool 
 
 spec fn are_bare_if_still(bodies: [Body], move: Move, roles: Cast, side: Side) -> Bool {
   all = roles.regions.on(side).all
-  bodies.size == all.size and every index, body in bodies {
-    if body.is_still {
-      stage.are_at(body.cells, move, side, all[index].cells) and grid.are_distinct(body.cells)
+  bodies.size == all.size and every link in roles.links {
+    if roles.is_still(link, move) {
+      stage.are_at(bodies[link.on(side)].cells, move, side, all[link.on(side)].cells)
     }
   }
 }
@@ -273,23 +288,21 @@ fn bodies_on_stage(move: Move, roles: Cast, whole: [List<Cell>], side: Side) -> 
   found = roles.regions.on(side)
   still = Set.of(roles.links.filter(link => roles.is_still(link, move)).map(link => link.on(side)))
   List.filled_by(found.all.size, region => {
-    is_still = still.has(region)
-    cells = if is_still { found.all[region].cells } else { whole[region] }
+    cells = if still.has(region) { found.all[region].cells } else { whole[region] }
     Body {
       region,
       letter: found.all[region].letter,
       cells: cells.map(cell => stage.place(move, side, cell)),
-      is_still,
     }
   })
 }
 
 fn Body.piece(self, cells: [Cell]) -> Piece {
+  proved require grid.are_distinct(cells)
   claim result.region == @region
     and result.letter == @letter
     and result.cells == cells
     and cells.size > 0
-  claim if result.is_still { @is_still and cells == @cells }
 
   Piece {
     region: @region,
@@ -299,7 +312,6 @@ fn Body.piece(self, cells: [Cell]) -> Piece {
     radius: grid.radius(cells),
     distances: field.of(cells),
     body_size: @cells.size,
-    is_still: @is_still and cells == @cells,  // Only a whole body is.
   }
 }
 

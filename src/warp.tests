@@ -74,9 +74,9 @@ fn check_landmarks_are_drawn(move: Move) {
   puppet = rig_of(move)
   times = List.filled_by(12, step => timing.of_frame(step, 12))
   for index, track in puppet.tracks {
-    :paired(_, landmarks) = track else continue
+    if not track.is_paired() { continue }
     poses = times.map(time => puppet.poses(time)[index])
-    paths = landmarks.map(landmark => path_between(landmark, poses))
+    paths = track.landmarks().map(landmark => path_between(landmark, poses))
     for step, time in times {
       cells = drawn_alone(puppet, index, time)
       for path in paths {
@@ -104,9 +104,8 @@ test "a landmark goes from its cell to its partner without a jump, and takes its
   poses = times.map(time => puppet.poses(time))
   for landmark in move.landmarks {
     ends = Both.by(side => stage.place(move, side, landmark.cells.on(side)))
-    index = puppet.tracks.find_where(
-      track => track is :paired(_, landmarks) and landmarks.has(ends)
-    ) else panic("a landmark has no track")
+    index = puppet.tracks.find_where(track => track.landmarks().has(ends))
+      else panic("a landmark has no track")
 
     path = path_between(ends, poses.map(all => all[index]))
     for step in 1..=48 { expect (path[step] - path[step - 1]).length() < 1.0 }
@@ -117,7 +116,7 @@ test "a landmark goes from its cell to its partner without a jump, and takes its
       expect cells.any(cell => (cell.point() - path[step]).length() < 2.0)
 
       // What's drawn there comes from the two paired cells, unless another landmark passes by.
-      if puppet.tracks[index] is :paired(_, [_]) {
+      if puppet.tracks[index].landmarks().size == 1 {
         sources = poses[step][index].sources(path[step])
         expect Side.all.all(side => (sources.on(side) - ends.on(side).point()).length() < 1.0)
       }
