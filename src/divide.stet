@@ -1,15 +1,123 @@
 // Shares out a region that splits, or that several others join into.
-import ./grid { Cell }
+import ./grid { Cell, Point }
+import ./matching { Link }
+import ./sides { Both, Side }
+import ./tracks { Body }
+
+// Returns each link's cells on one side: its region's body, or a part if the region has more links.
+pub fn share_out(
+  links: [Link],
+  landmarks: [List<Both<Cell>>],
+  bodies: Both<List<Body>>,
+  side: Side,
+) -> List<List<Cell>> {
+  proved require landmarks.size == links.size and every index, link in links {
+    link.on(side) < bodies.on(side).size and every placed in landmarks[index] {
+      bodies.on(side)[link.on(side)].cells.has(placed.on(side))
+    }
+  }
+
+  claim hold_landmarks(result, landmarks, side)
+  claim cover(result, links, bodies.on(side), side)
+
+  var shares = List.filled(links.size, List<Cell>())
+  indexes = List.filled_by(links.size, index => index)
+  groups = indexes.group_by(index => links[index].on(side))
+  for region, siblings in groups {
+    invariant shares.size == links.size
+    invariant every index, link in links {
+      _rest.has(link.on(side))
+        or every placed in landmarks[index] { shares[index].has(placed.on(side)) }
+    }
+
+    invariant every link in links {
+      _rest.has(link.on(side)) or is_covered(link, shares, links, bodies.on(side), side)
+    }
+
+    body = bodies.on(side)[region].cells
+    if siblings.size == 1 {
+      shares[siblings[0]] = body
+      continue
+    }
+
+    partners = siblings.map(index => bodies.on(side.other())[links[index].on(side.other())].cells)
+    spread = grid.bounds(partners.flat_map(partner => partner))
+    stakes = List.filled_by(siblings.size, sibling => {
+      paired = landmarks[siblings[sibling]].map(landmark => landmark.on(side))
+      place = spread.relative(grid.center(partners[sibling]))
+      Stake {
+        seeds: if paired.is_empty() { [cell_at(place, body)] } else { paired },
+        weight: F64(partners[sibling].size),
+      }
+    })
+
+    pieces = divide(body, stakes)
+    prove every a in 0..siblings.size {
+      every b in 0..a { siblings[b] < siblings[a] }
+    }
+
+    spec before = shares
+    for sibling, piece in pieces {
+      invariant shares.size == links.size
+      invariant every at in 0..sibling { shares[siblings[at]] == pieces[at] }
+      invariant every index, link in links {
+        link.on(side) == region or shares[index] == before[index]
+      }
+
+      shares[siblings[sibling]] = piece
+    }
+  }
+
+  shares
+}
+
+// Each cell of a linked body is in the share of one of its links.
+pub spec fn cover(shares: [List<Cell>], links: [Link], bodies: [Body], side: Side) -> Bool {
+  shares.size == links.size
+    and every link in links { is_covered(link, shares, links, bodies, side) }
+}
+
+spec fn is_covered(
+  link: Link,
+  shares: [List<Cell>],
+  links: [Link],
+  bodies: [Body],
+  side: Side,
+) -> Bool {
+  shares.size == links.size
+    and link.on(side) < bodies.size
+    and every cell in bodies[link.on(side)].cells {
+      any index, sibling in links {
+        sibling.on(side) == link.on(side) and shares[index].has(cell)
+      }
+    }
+}
+
+pub spec fn hold_landmarks(
+  shares: [List<Cell>],
+  landmarks: [List<Both<Cell>>],
+  side: Side,
+) -> Bool {
+  shares.size == landmarks.size and every index, own in landmarks {
+    every placed in own { shares[index].has(placed.on(side)) }
+  }
+}
+
+// Returns the shape's cell that's nearest to a place, which is relative to the shape's bounds.
+fn cell_at(place: Point, shape: [Cell]) -> Cell {
+  box = grid.bounds(shape)
+  shape.min_by(cell => (box.relative(cell.point()) - place).length()) else panic("a shape is empty")
+}
 
 // One partner's stake in the region: the cells that it must get, and its size beside the others.
-pub data Stake { seeds: List<Cell>, weight: F64 }
+data Stake { seeds: List<Cell>, weight: F64 }
 
 // A piece as it grows, with the cells that it could take next and their distances from its seeds.
 data Growth { stake: Stake, cells: List<Cell>, rim: Heap<(Int, Int, Int)> }
 
 // Returns a piece for each stake, which together cover the body. Each piece's cells all touch, so
 // pieces overlap where one's seeds can only be joined across another's.
-pub fn divide(body: [Cell], stakes: [Stake]) -> List<List<Cell>> {
+fn divide(body: [Cell], stakes: [Stake]) -> List<List<Cell>> {
   claim result.size == stakes.size
   claim every cell in body {
     any piece in result { piece.has(cell) }

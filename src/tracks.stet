@@ -2,7 +2,7 @@
 // that has no partner. From here on, cells are the stage's.
 import ./bodies as body_cells
 import ./cast { Cast }
-import ./divide { Stake, divide }
+import ./divide
 import ./field { Field }
 import ./grid { Cell, Point }
 import ./matching { Link }
@@ -161,10 +161,11 @@ fn paired_tracks(move: Move, roles: Cast, bodies: Both<List<Body>>) -> List<Trac
   claim carry_links(result, roles, move, :from) and carry_links(result, roles, move, :to)
 
   landmarks = roles.links.map(link => landmarks_on_stage(link, roles, move))
-  shares = Both.by(side => share_out(roles.links, landmarks, bodies, side))
+  shares = Both.by(side => divide.share_out(roles.links, landmarks, bodies, side))
 
   // Each link's share has its landmarks.
-  prove hold_landmarks(shares.from, landmarks, :from) and hold_landmarks(shares.to, landmarks, :to)
+  prove divide.hold_landmarks(shares.from, landmarks, :from)
+    and divide.hold_landmarks(shares.to, landmarks, :to)
 
   var tracks = List<Track>()
   for index, link in roles.links {
@@ -203,7 +204,7 @@ proof fn shares_carry_links(
   move: Move,
   side: Side,
 ) {
-  require are_bodies(bodies, move, roles, side), cover(shares, roles.links, bodies, side)
+  require are_bodies(bodies, move, roles, side), divide.cover(shares, roles.links, bodies, side)
   require tracks.size == shares.size
   require every index, link in roles.links {
     tracks[index].piece(side) is some(piece)
@@ -261,7 +262,7 @@ fn lone_cells(found: Regions, region: Size, loners: Set<Size>) -> List<Cell> {
 
 // A region with all that's set into it. A still region has just its own cells, since it keeps its
 // shape whatever leaves it.
-data Body { region: Size, letter: u8, cells: List<Cell> }
+pub data Body { region: Size, letter: u8, cells: List<Cell> }
 
 spec fn are_bodies(bodies: [Body], move: Move, roles: Cast, side: Side) -> Bool {
   all = roles.regions.on(side).all
@@ -313,107 +314,6 @@ fn Body.piece(self, cells: [Cell]) -> Piece {
     distances: field.of(cells),
     body_size: @cells.size,
   }
-}
-
-// Returns each link's cells on one side: its region's body, or a part if the region has more links.
-fn share_out(
-  links: [Link],
-  landmarks: [List<Both<Cell>>],
-  bodies: Both<List<Body>>,
-  side: Side,
-) -> List<List<Cell>> {
-  proved require landmarks.size == links.size and every index, link in links {
-    link.on(side) < bodies.on(side).size and every placed in landmarks[index] {
-      bodies.on(side)[link.on(side)].cells.has(placed.on(side))
-    }
-  }
-
-  claim hold_landmarks(result, landmarks, side)
-  claim cover(result, links, bodies.on(side), side)
-
-  var shares = List.filled(links.size, List<Cell>())
-  indexes = List.filled_by(links.size, index => index)
-  groups = indexes.group_by(index => links[index].on(side))
-  for region, siblings in groups {
-    invariant shares.size == links.size
-    invariant every index, link in links {
-      _rest.has(link.on(side))
-        or every placed in landmarks[index] { shares[index].has(placed.on(side)) }
-    }
-
-    invariant every link in links {
-      _rest.has(link.on(side)) or is_covered(link, shares, links, bodies.on(side), side)
-    }
-
-    body = bodies.on(side)[region].cells
-    if siblings.size == 1 {
-      shares[siblings[0]] = body
-      continue
-    }
-
-    partners = siblings.map(index => bodies.on(side.other())[links[index].on(side.other())].cells)
-    spread = grid.bounds(partners.flat_map(partner => partner))
-    stakes = List.filled_by(siblings.size, sibling => {
-      paired = landmarks[siblings[sibling]].map(landmark => landmark.on(side))
-      place = spread.relative(grid.center(partners[sibling]))
-      Stake {
-        seeds: if paired.is_empty() { [cell_at(place, body)] } else { paired },
-        weight: F64(partners[sibling].size),
-      }
-    })
-
-    pieces = divide(body, stakes)
-    prove every a in 0..siblings.size {
-      every b in 0..a { siblings[b] < siblings[a] }
-    }
-
-    spec before = shares
-    for sibling, piece in pieces {
-      invariant shares.size == links.size
-      invariant every at in 0..sibling { shares[siblings[at]] == pieces[at] }
-      invariant every index, link in links {
-        link.on(side) == region or shares[index] == before[index]
-      }
-
-      shares[siblings[sibling]] = piece
-    }
-  }
-
-  shares
-}
-
-// Each cell of a linked body is in the share of one of its links.
-spec fn cover(shares: [List<Cell>], links: [Link], bodies: [Body], side: Side) -> Bool {
-  shares.size == links.size
-    and every link in links { is_covered(link, shares, links, bodies, side) }
-}
-
-spec fn is_covered(
-  link: Link,
-  shares: [List<Cell>],
-  links: [Link],
-  bodies: [Body],
-  side: Side,
-) -> Bool {
-  shares.size == links.size
-    and link.on(side) < bodies.size
-    and every cell in bodies[link.on(side)].cells {
-      any index, sibling in links {
-        sibling.on(side) == link.on(side) and shares[index].has(cell)
-      }
-    }
-}
-
-spec fn hold_landmarks(shares: [List<Cell>], landmarks: [List<Both<Cell>>], side: Side) -> Bool {
-  shares.size == landmarks.size and every index, own in landmarks {
-    every placed in own { shares[index].has(placed.on(side)) }
-  }
-}
-
-// Returns the shape's cell that's nearest to a place, which is relative to the shape's bounds.
-fn cell_at(place: Point, shape: [Cell]) -> Cell {
-  box = grid.bounds(shape)
-  shape.min_by(cell => (box.relative(cell.point()) - place).length()) else panic("a shape is empty")
 }
 
 // Returns the way from the piece's center to a point, in units of its radius.
