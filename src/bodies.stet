@@ -1,50 +1,94 @@
-// Decides which cells move with each region. A face is drawn whole behind its eyes, and an outline
-// behind its fill, so a gap in one figure mustn't leave a solid shape to melt into a thin line.
+// Decides which cells move with each region, which are its body. A region takes along what's set
+// into it: a face is drawn whole behind its eyes, so that no hole shows when they move. There are
+// four exceptions.
+// - A still region has just its own cells, since it keeps its shape whatever leaves it.
+// - So does a lone one, if it would swell as what's inside it left.
+// - So does an outline that gaps cut into short strokes in the other figure.
+// - Any other outline with a gap takes its fill along as if it had none, or a solid shape at one
+//   end would have to melt into a thin line at the other.
 import ./cast { Cast }
 import ./grid { Bounds, Cell }
+import ./moves { Move }
 import ./regions { Regions }
 import ./sides { Both, Side }
+import ./stage
 
-// A region in its own figure, with the others that are set into it as it's typed, and its partners
-// in the other figure.
+// From here on, cells are the stage's. The size is that of `cells`, except that a lone region's
+// always counts what's set into it, so that it stays behind that.
+pub data Body { region: Size, letter: u8, cells: List<Cell>, body_size: Size }
+
+// Each region has a body, with its letter and all of its own cells, and no cell twice.
+pub spec fn are_of(bodies: [Body], move: Move, roles: Cast, side: Side) -> Bool {
+  all = roles.regions.on(side).all
+  bodies.size == all.size and every index, body in bodies {
+    body.region == index
+      and body.letter == all[index].letter
+      and grid.are_distinct(body.cells)
+      and every cell in all[index].cells { stage.covers(body.cells, move, side, cell) }
+  }
+}
+
+pub spec fn are_bare_if_still(bodies: [Body], move: Move, roles: Cast, side: Side) -> Bool {
+  all = roles.regions.on(side).all
+  bodies.size == all.size and every link in roles.links {
+    if roles.is_still(link, move) {
+      stage.are_at(bodies[link.on(side)].cells, move, side, all[link.on(side)].cells)
+    }
+  }
+}
+
+pub fn of(move: Move, roles: Cast) -> Both<List<Body>> {
+  claim are_of(result.from, move, roles, :from) and are_of(result.to, move, roles, :to)
+  claim are_bare_if_still(result.from, move, roles, :from)
+
+  nests = Both.by(side => nests_of(roles, side))
+  still_links = roles.links.filter(link => roles.is_still(link, move))
+  Both.by(side => {
+    here = nests.on(side)
+    closed = close_gaps(here, nests.on(side.other()))
+    still = Set.of(still_links.map(link => link.on(side)))
+    List.filled_by(here.size, region => {
+      nest = here[region]
+      solid = if still.has(region) { nest.own } else { closed[region] }
+      cells = if nest.is_lone() { lone_cells(nest, here) } else { solid }
+      Body {
+        region,
+        letter: roles.regions.on(side).all[region].letter,
+        cells: cells.map(cell => stage.place(move, side, cell)),
+        body_size: solid.size,
+      }
+    })
+  })
+}
+
+// A region as it's typed, with the regions that are set into it and its partners.
 data Nest {
-  cells: List<Cell>,
+  own: List<Cell>,
+  filled: List<Cell>,  // its own cells, and those of its insets
   box: Bounds,
-  body: List<Cell>,
   insets: Set<Size>,
   partners: List<Size>,
 }
 
-// Returns the cells of each region's body, in its own figure.
-pub fn of(roles: Cast) -> Both<List<List<Cell>>> {
-  claim hold(result.from, roles.regions.from) and hold(result.to, roles.regions.to)
-
-  nests = Both.by(side => nests_of(roles, side))
-  Both.by(side => on_side(nests.on(side), nests.on(side.other())))
-}
-
-// Each body has all of its region's own cells.
-pub spec fn hold(bodies: [List<Cell>], found: Regions) -> Bool {
-  bodies.size == found.all.size and every index, region in found.all {
-    every cell in region.cells { bodies[index].has(cell) }
-  }
+// These have all of the region's own cells, and none twice.
+spec fn Nest.is_in(self, cells: [Cell]) -> Bool {
+  grid.are_distinct(cells) and every cell in @own { cells.has(cell) }
 }
 
 fn nests_of(roles: Cast, side: Side) -> List<Nest> {
   claim result.size == roles.regions.on(side).all.size
   claim every index, nest in result {
-    nest.cells == roles.regions.on(side).all[index].cells
-      and every cell in nest.cells { nest.body.has(cell) }
+    nest.own == roles.regions.on(side).all[index].cells and nest.is_in(nest.filled)
   }
 
   found = roles.regions.on(side)
   var nests = List.filled_by(found.all.size, region => {
-    body = found.body(region)
+    filled = with_insets(found, region)
     Nest {
-      cells: found.all[region].cells,
+      own: found.all[region].cells,
       box: grid.bounds(found.all[region].cells),
-      insets: Set.of(body.filter_map(cell => found.owner(cell)).filter(owner => owner != region)),
-      body,
+      insets: Set.of(filled.filter_map(cell => found.owner(cell)).filter(owner => owner != region)),
+      filled,
       partners: [],
     }
   })
@@ -53,64 +97,103 @@ fn nests_of(roles: Cast, side: Side) -> List<Nest> {
   nests
 }
 
-fn on_side(here: [Nest], there: [Nest]) -> List<List<Cell>> {
+// Returns a region's cells, and those of the regions that it surrounds and reaches without a blank.
+fn with_insets(found: Regions, region: Size) -> List<Cell> {
+  claim grid.are_distinct(result) and every cell in found.all[region].cells { result.has(cell) }
+
+  own = found.all[region].cells
+  box = grid.bounds(own).grown(1)
+  outside = grid.flood(box.low, :sides, cell => box.has(cell) and found.owner(cell) != region)
+
+  // A region can slip out between two cells that only touch at a corner, and then it isn't set in.
+  exposed = Set.of(outside.filter_map(cell => found.owner(cell)))
+  filled = grid.flood(own[0], :corners, cell => {
+    found.owner(cell) is some(other) and not exposed.has(other)
+  })
+
+  proof grid.spreads_through(own, filled, own.size)
+  filled
+}
+
+fn Nest.is_lone(self) -> Bool { @partners.is_empty() }
+
+fn Nest.fill_size(self) -> Int { @filled.size - @own.size }
+
+// The bar for an outline is low, at a quarter fill, since a gap in one that's missed floods its
+// fill. A detail comes to less, as the belly does on the prince's tunic.
+fn Nest.is_outline(self) -> Bool { 4 * @fill_size() >= @filled.size }
+
+// The bar for leaving a lone region hollow is higher, at over half, since large eyes can come to
+// more than a quarter of a face, and holes would open around them as it shrank.
+fn Nest.is_mostly_fill(self) -> Bool { 2 * @fill_size() > @filled.size }
+
+// A lone region is drawn whole behind what's set into it, unless uncovering that would make it
+// swell. It would if something there has a partner to leave for, or if it's mostly fill.
+fn lone_cells(nest: Nest, here: [Nest]) -> [Cell] {
+  goes_as_one = nest.insets.all(inset => here[inset].is_lone())
+  if goes_as_one and not nest.is_mostly_fill() { nest.filled } else { nest.own }
+}
+
+// Returns each region's cells with what's set into it, once gaps in either figure are allowed for.
+fn close_gaps(here: [Nest], there: [Nest]) -> List<List<Cell>> {
   proved require every nest in here {
-    grid.is_one_part(nest.cells) and every cell in nest.cells { nest.body.has(cell) }
+    grid.is_one_part(nest.own) and grid.are_distinct(nest.own) and nest.is_in(nest.filled)
   }
 
-  claim result.size == here.size and every index, nest in here {
-    every cell in nest.cells { result[index].has(cell) }
-  }
+  claim result.size == here.size and every index, nest in here { nest.is_in(result[index]) }
 
-  var bodies = here.map(nest => nest.body)
+  var closed = here.map(nest => nest.filled)
 
-  // A body takes in all of each body that's inside it. So it's larger, and is drawn behind them.
+  // A region takes in all that each one inside it has. So it's larger, and is drawn behind them.
   indexes = List.filled_by(here.size, index => index)
   for region in indexes.sorted_by(index => here[index].box.area()) {
     nest = here[region]
     if is_cut_up(nest, here, there) {
-      bodies[region] = nest.cells
+      closed[region] = nest.own
       continue
     }
 
-    grown = nest.insets.keys().filter(inset => bodies[inset].size > here[inset].body.size)
+    grown = nest.insets.keys().filter(inset => closed[inset].size > here[inset].filled.size)
     added = behind_gaps(nest, here, there) + grown
     if added.is_empty() { continue }
 
-    inside = Set.of(nest.body + added.flat_map(inner => bodies[inner]))
-    bodies[region] = grid.flood(nest.cells[0], :corners, cell => inside.has(cell))
-    proof grid.spreads_through(nest.cells, bodies[region], nest.cells.size)
+    inside = Set.of(nest.filled + added.flat_map(inner => closed[inner]))
+    closed[region] = grid.flood(nest.own[0], :corners, cell => inside.has(cell))
+    proof grid.spreads_through(nest.own, closed[region], nest.own.size)
   }
 
-  bodies
+  closed
 }
 
 // Whether gaps cut an outline into strokes that are each smaller than a fill which has a partner.
-// They can't all go behind it, so the outline moves as a line at both ends.
+// What's smaller goes in front, so they can't stay behind it, and the outline moves as a line at
+// both ends.
 fn is_cut_up(nest: Nest, here: [Nest], there: [Nest]) -> Bool {
   if nest.partners.size < 2 or nest.partners.any(stroke => not there[stroke].insets.is_empty()) {
     return false
   }
 
-  longest = nest.partners.map(stroke => there[stroke].body.size).max() else panic("no strokes")
-  nest.insets.any(fill => here[fill].body.size > longest and not here[fill].partners.is_empty())
+  longest = nest.partners.map(stroke => there[stroke].filled.size).max() else panic("no strokes")
+  nest.insets.any(fill => here[fill].filled.size > longest and not here[fill].is_lone())
 }
 
 // Lists the regions that would be set into this one but for a gap: they fill its partner in the
-// other figure, and here they're still mostly within its bounds.
+// other figure, and here they're within it.
 fn behind_gaps(nest: Nest, here: [Nest], there: [Nest]) -> List<Size> {
   outlines = nest.partners.filter(partner => {
     there[partner].is_outline() and not is_cut_up(there[partner], there, here)
   })
 
   fills = outlines.flat_map(outline => there[outline].insets.keys())
-  Set.of(fills.flat_map(fill => there[fill].partners)).keys().filter(inner => {
-    cells = here[inner].cells
-    not nest.insets.has(inner)
-      and here[inner].box.area() < nest.box.area()
-      and 2 * cells.count(cell => nest.box.grown(-1).has(cell)) > cells.size
-  })
+  Set.of(fills.flat_map(fill => there[fill].partners))
+    .keys()
+    .filter(inner => not nest.insets.has(inner) and here[inner].is_within(nest))
 }
 
-// A quarter or more of an outline's body is its fill. A face's eyes and mouth come to less.
-fn Nest.is_outline(self) -> Bool { 4 * @cells.size <= 3 * @body.size }
+// Over half of its cells have to be inside the other's bounds. That lets a fill poke out through
+// the gap, but not one that has mostly left. Its own bounds have to be smaller, so that no two
+// regions are each within the other.
+fn Nest.is_within(self, outer: Nest) -> Bool {
+  @box.area() < outer.box.area()
+    and 2 * @own.count(cell => outer.box.grown(-1).has(cell)) > @own.size
+}

@@ -6,11 +6,21 @@ import ./main { check_move, with_tool }
 import ./morph { blended_ends }
 import ./sketches { Paint, move_with_outline, outline_frames, outlined }
 
+fn filled_size(rows: [Str]) -> Int { with_insets(regions.find(grid.of_rows(rows)), 0).size }
+
+test "a body takes in what's set into it, but not holes, islands or what slips out" {
+  expect filled_size([".G.", "GRG", ".GB"]) == 5
+  expect filled_size([".G.", "G.G", ".G."]) == 4
+  expect filled_size([".G.", "GRG", ".GR"]) == 4
+  expect filled_size(["GGGGG", "G...G", "G.R.G", "G...G", "GGGGG"]) == 16
+}
+
 test "no part of the frog or the prince is taken for an outline with a gap" {
   roles = cast.of(move_in(frog.utf8_lossy()))
   side = each(Side.all)
   found = roles.regions.on(side)
-  expect of(roles).on(side) == List.filled_by(found.all.size, region => found.body(region))
+  expect close_gaps(nests_of(roles, side), nests_of(roles, side.other()))
+    == List.filled_by(found.all.size, region => with_insets(found, region))
 }
 
 test "an eye moves across a face without leaving a hole" with scenarios {

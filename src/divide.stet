@@ -1,8 +1,8 @@
 // Shares out a region that splits, or that several others join into.
+import ./bodies { Body }
 import ./grid { Cell, Point }
 import ./matching { Link }
 import ./sides { Both, Side }
-import ./tracks { Body }
 
 // Returns each link's cells on one side: its region's body, or a part if the region has more links.
 pub fn share_out(

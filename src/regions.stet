@@ -95,22 +95,4 @@ proof fn stays_outside(one: Region, other: Region, letters: Grid<u8>, count: Int
   if count > 1 { stays_outside(one, other, letters, count - 1) }
 }
 
-// Returns a region's cells, and those of the regions that are set into it, as an eye is into a
-// face. The face is drawn whole and the eye on top, so no hole shows when the eye moves.
-pub fn Regions.body(self, index: Size) -> List<Cell> {
-  claim every cell in @all[index].cells { result.has(cell) }
-
-  cells = @all[index].cells
-  box = grid.bounds(cells).grown(1)
-  outside = grid.flood(box.low, :sides, cell => box.has(cell) and @owner(cell) != index)
-
-  // A region can slip out between two cells that only touch at a corner, and then it isn't set in.
-  exposed = Set.of(outside.filter_map(cell => @owner(cell)))
-  body =
-    grid.flood(cells[0], :corners, cell => @owner(cell) is some(other) and not exposed.has(other))
-  proof grid.spreads_through(cells, body, cells.size)
-
-  body
-}
-
 pub fn Regions.owner(self, cell: Cell) -> Size? { try @owners.get(cell) }

@@ -9,13 +9,6 @@ expect sizes(["..."]) == []
 expect sizes(["GG.G", "RRRG"]) == [2, 2, 3]
 expect sizes(["G.G", ".G.", "R.R"]) == [3, 1, 1]
 
-test "a body takes in what's set into it, but not holes, islands or what slips out" {
-  expect find(grid.of_rows([".G.", "GRG", ".GB"])).body(0).size == 5
-  expect find(grid.of_rows([".G.", "G.G", ".G."])).body(0).size == 4
-  expect find(grid.of_rows([".G.", "GRG", ".GR"])).body(0).size == 4
-  expect find(grid.of_rows(["GGGGG", "G...G", "G.R.G", "G...G", "GGGGG"])).body(0).size == 16
-}
-
 test "regions agree with labels that spread until they settle" (sketch: Sketch) {
   letters = sketch.letters()
   cells = painted(letters)

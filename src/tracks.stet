@@ -1,13 +1,12 @@
 // Turns matched regions into the pieces that move: one track for each link, and one for each region
-// that has no partner. From here on, cells are the stage's.
-import ./bodies as body_cells
+// that has no partner.
+import ./bodies { Body }
 import ./cast { Cast }
 import ./divide
 import ./field { Field }
 import ./grid { Cell, Point }
 import ./matching { Link }
 import ./moves { Move }
-import ./regions { Regions }
 import ./scenes { Landmark }
 import ./sides { Both, Side }
 import ./stage
@@ -144,24 +143,23 @@ pub fn of(move: Move, roles: Cast) -> List<Track> {
   claim play(result, roles, move) and keep_still(result, roles, move)
   claim every side: Side { leave_none_out(result, roles, move, side) }
 
-  cells = body_cells.of(roles)
-  bodies = Both.by(side => bodies_on_stage(move, roles, cells.on(side), side))
-  paired_tracks(move, roles, bodies)
-    + lone_tracks(move, roles, bodies.from, :from)
-    + lone_tracks(move, roles, bodies.to, :to)
+  whole = bodies.of(move, roles)
+  paired_tracks(move, roles, whole)
+    + lone_tracks(move, roles, whole.from, :from)
+    + lone_tracks(move, roles, whole.to, :to)
 }
 
-fn paired_tracks(move: Move, roles: Cast, bodies: Both<List<Body>>) -> List<Track> {
+fn paired_tracks(move: Move, roles: Cast, whole: Both<List<Body>>) -> List<Track> {
   proved require roles.is_of(move)
-  proved require are_bodies(bodies.from, move, roles, :from)
-    and are_bodies(bodies.to, move, roles, :to)
-  proved require are_bare_if_still(bodies.from, move, roles, :from)
+  proved require bodies.are_of(whole.from, move, roles, :from)
+    and bodies.are_of(whole.to, move, roles, :to)
+  proved require bodies.are_bare_if_still(whole.from, move, roles, :from)
   claim result.size == roles.links.size and keep_still(result, roles, move)
   claim every index, link in roles.links { result[index].follows(link, roles, move) }
   claim carry_links(result, roles, move, :from) and carry_links(result, roles, move, :to)
 
   landmarks = roles.links.map(link => landmarks_on_stage(link, roles, move))
-  shares = Both.by(side => divide.share_out(roles.links, landmarks, bodies, side))
+  shares = Both.by(side => divide.share_out(roles.links, landmarks, whole, side))
 
   // Each link's share has its landmarks.
   prove divide.hold_landmarks(shares.from, landmarks, :from)
@@ -172,7 +170,7 @@ fn paired_tracks(move: Move, roles: Cast, bodies: Both<List<Body>>) -> List<Trac
     invariant tracks.size == index
       and every at in 0..index { tracks[at].follows(roles.links[at], roles, move) }
 
-    ends = Both.by(side => bodies.on(side)[link.on(side)].piece(shares.on(side)[index]))
+    ends = Both.by(side => piece_of(whole.on(side)[link.on(side)], shares.on(side)[index]))
 
     // So the track's ends have them too. Without these two steps, the proof is a long search.
     prove ends.from.cells == shares.from[index] and ends.to.cells == shares.to[index]
@@ -182,8 +180,8 @@ fn paired_tracks(move: Move, roles: Cast, bodies: Both<List<Body>>) -> List<Trac
     )
   }
 
-  proof shares_carry_links(tracks, shares.from, bodies.from, roles, move, :from)
-  proof shares_carry_links(tracks, shares.to, bodies.to, roles, move, :to)
+  proof shares_carry_links(tracks, shares.from, whole.from, roles, move, :from)
+  proof shares_carry_links(tracks, shares.to, whole.to, roles, move, :to)
   tracks
 }
 
@@ -199,12 +197,12 @@ spec fn carry_links(tracks: [Track], roles: Cast, move: Move, side: Side) -> Boo
 proof fn shares_carry_links(
   tracks: [Track],
   shares: [List<Cell>],
-  bodies: [Body],
+  whole: [Body],
   roles: Cast,
   move: Move,
   side: Side,
 ) {
-  require are_bodies(bodies, move, roles, side), divide.cover(shares, roles.links, bodies, side)
+  require bodies.are_of(whole, move, roles, side), divide.cover(shares, roles.links, whole, side)
   require tracks.size == shares.size
   require every index, link in roles.links {
     tracks[index].piece(side) is some(piece)
@@ -233,86 +231,32 @@ fn landmarks_on_stage(link: Link, roles: Cast, move: Move) -> List<Both<Cell>> {
     .map(landmark => Both.by(side => stage.place(move, side, landmark.cells.on(side))))
 }
 
-fn lone_tracks(move: Move, roles: Cast, bodies: [Body], side: Side) -> List<Track> {
-  proved require are_bodies(bodies, move, roles, side)
+fn lone_tracks(move: Move, roles: Cast, whole: [Body], side: Side) -> List<Track> {
+  proved require bodies.are_of(whole, move, roles, side)
   claim every track in result { track.is_loner(roles, move) }
-  claim every region in 0..bodies.size {
+  claim every region in 0..whole.size {
     (any link in roles.links { link.on(side) == region })
       or any track in result { track.piece(side) is some(piece) and piece.region == region }
   }
 
-  loners = roles.loners(side)
-  lone_set = Set.of(loners)
-  loners.map(region => {
-    cells = lone_cells(roles.regions.on(side), region, lone_set)
-    :lone(side, bodies[region].piece(cells.map(cell => stage.place(move, side, cell))))
-  })
+  roles.loners(side).map(region => :lone(side, piece_of(whole[region], whole[region].cells)))
 }
 
-// A lone region is drawn whole behind what's set into it, unless uncovering that would make it
-// swell. It would if something there has a partner to leave for, or if it's mostly an outline.
-fn lone_cells(found: Regions, region: Size, loners: Set<Size>) -> List<Cell> {
-  claim every cell in found.all[region].cells { result.has(cell) }
-
-  own = found.all[region].cells
-  body = found.body(region)
-  goes_as_one = body.all(cell => found.owner(cell) is some(owner) and loners.has(owner))
-  if goes_as_one and body.size <= 2 * own.size { body } else { own }
-}
-
-// A region with all that's set into it. A still region has just its own cells, since it keeps its
-// shape whatever leaves it.
-pub data Body { region: Size, letter: u8, cells: List<Cell> }
-
-spec fn are_bodies(bodies: [Body], move: Move, roles: Cast, side: Side) -> Bool {
-  all = roles.regions.on(side).all
-  bodies.size == all.size and every index, body in bodies {
-    body.region == index
-      and body.letter == all[index].letter
-      and every cell in all[index].cells { stage.covers(body.cells, move, side, cell) }
-  }
-}
-
-spec fn are_bare_if_still(bodies: [Body], move: Move, roles: Cast, side: Side) -> Bool {
-  all = roles.regions.on(side).all
-  bodies.size == all.size and every link in roles.links {
-    if roles.is_still(link, move) {
-      stage.are_at(bodies[link.on(side)].cells, move, side, all[link.on(side)].cells)
-    }
-  }
-}
-
-fn bodies_on_stage(move: Move, roles: Cast, whole: [List<Cell>], side: Side) -> List<Body> {
-  proved require body_cells.hold(whole, roles.regions.on(side))
-  claim are_bodies(result, move, roles, side) and are_bare_if_still(result, move, roles, side)
-
-  found = roles.regions.on(side)
-  still = Set.of(roles.links.filter(link => roles.is_still(link, move)).map(link => link.on(side)))
-  List.filled_by(found.all.size, region => {
-    cells = if still.has(region) { found.all[region].cells } else { whole[region] }
-    Body {
-      region,
-      letter: found.all[region].letter,
-      cells: cells.map(cell => stage.place(move, side, cell)),
-    }
-  })
-}
-
-fn Body.piece(self, cells: [Cell]) -> Piece {
+fn piece_of(body: Body, cells: [Cell]) -> Piece {
   proved require grid.are_distinct(cells)
-  claim result.region == @region
-    and result.letter == @letter
+  claim result.region == body.region
+    and result.letter == body.letter
     and result.cells == cells
     and cells.size > 0
 
   Piece {
-    region: @region,
-    letter: @letter,
+    region: body.region,
+    letter: body.letter,
     cells,
     center: grid.center(cells),
     radius: grid.radius(cells),
     distances: field.of(cells),
-    body_size: @cells.size,
+    body_size: body.body_size,
   }
 }
 
