@@ -8,14 +8,15 @@
 //   end would have to melt into a thin line at the other.
 import ./cast { Cast }
 import ./grid { Bounds, Cell }
+import ./layers { Bulk }
 import ./moves { Move }
 import ./regions { Regions }
 import ./sides { Both, Side }
 import ./stage
 
-// From here on, cells are the stage's. The size is that of `cells`, except that a lone region's
-// always counts what's set into it, so that it stays behind that.
-pub data Body { region: Size, letter: u8, cells: List<Cell>, body_size: Size }
+// From here on, cells are the stage's. The bulk is the number of `cells`, except that a lone
+// region's always counts what's set into it, so that it stays behind that.
+pub data Body { region: Size, letter: u8, cells: List<Cell>, bulk: Bulk }
 
 // Each region has a body, with its letter and all of its own cells, and no cell twice.
 pub spec fn are_of(bodies: [Body], move: Move, roles: Cast, side: Side) -> Bool {
@@ -55,7 +56,7 @@ pub fn of(move: Move, roles: Cast) -> Both<List<Body>> {
         region,
         letter: roles.regions.on(side).all[region].letter,
         cells: cells.map(cell => stage.place(move, side, cell)),
-        body_size: solid.size,
+        bulk: solid.size,
       }
     })
   })

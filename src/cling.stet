@@ -1,17 +1,18 @@
 // Keeps a lone piece on the neighbor that it shrinks into or grows from. Its pose only brings it
 // near, since the neighbor's outline is a blend, and both are rounded to cells.
 import ./grid { Bounds, Cell, Grid }
-import ./layers
+import ./layers { Layer }
 import ./rig { Guest, Rig }
 
 const no_shift = Cell { x: 0, y: 0 }
 
 // Returns the pieces, with each lone one that has come loose moved back by the shortest way.
-pub fn hold_on(puppet: Rig, drawn: [List<Cell>], bulks: [Int]) -> List<List<Cell>> {
+pub fn hold_on(puppet: Rig, drawn: [Layer]) -> List<Layer> {
   claim result.size == drawn.size
-  claim every index, cells in drawn {
-    result[index].size == cells.size
-      and if grid.are_distinct(cells) { grid.are_distinct(result[index]) }
+  claim every index, piece in drawn {
+    result[index].bulk == piece.bulk
+      and result[index].cells.size == piece.cells.size
+      and if grid.are_distinct(piece.cells) { grid.are_distinct(result[index].cells) }
   }
 
   claim every index, track in puppet.tracks {
@@ -22,26 +23,33 @@ pub fn hold_on(puppet: Rig, drawn: [List<Cell>], bulks: [Int]) -> List<List<Cell
   if guests.is_empty() { return drawn }
 
   var settled = copy drawn
-  for index, _ in guests { settled[index].clear() }
-  var pile = Pile.of(puppet, bulks, settled)
+  for index, _ in guests { settled[index].cells.clear() }
+  var pile = Pile { puppet, owners: layers.stack(settled, puppet.area), pieces: settled }
   var shifts = List.filled(drawn.size, no_shift)
   for index, first in guests {
     invariant shifts.size == drawn.size
       and every at, shift in shifts { guests.has(at) or shift == no_shift }
 
-    if drawn[index].is_empty() { continue }
+    cells = drawn[index].cells
+    if cells.is_empty() { continue }
 
     // What's on a lone piece goes along with it, and outlasts it on the next one down.
     var guest = first
-    while drawn[guest.host].is_empty() and guests.get(guest.host) is some(next) { guest = next }
+    while drawn[guest.host].cells.is_empty() and guests.get(guest.host) is some(next) {
+      guest = next
+    }
+
     along = shifts[guest.host]
-    start = if fits(grid.bounds(drawn[index]), along, puppet.area) { along } else { no_shift }
-    way = pile.way_back(index, guest, moved(drawn[index], start))
+    start = if fits(grid.bounds(cells), along, puppet.area) { along } else { no_shift }
+    way = pile.way_back(index, guest, moved(cells, start))
     shifts[index] = start.moved(way.x, way.y)
-    pile.add(index, moved(drawn[index], shifts[index]))
+    pile.add(index, moved(cells, shifts[index]))
   }
 
-  List.filled_by(drawn.size, index => moved(drawn[index], shifts[index]))
+  List.filled_by(drawn.size, index => Layer {
+    cells: moved(drawn[index].cells, shifts[index]),
+    bulk: drawn[index].bulk,
+  })
 }
 
 fn moved(cells: [Cell], shift: Cell) -> List<Cell> {
@@ -55,25 +63,15 @@ fn fits(box: Bounds, shift: Cell, area: Bounds) -> Bool {
 fn length(shift: Cell) -> F64 { shift.point().length() }
 
 // The pieces that are in place so far, and the one that shows in each cell.
-data Pile { puppet: read Rig, bulks: [Int], pieces: List<List<Cell>>, owners: Grid<Size?> }
-
-fn Pile.of(puppet: Rig, bulks: [Int], take pieces: List<List<Cell>>) -> Pile {
-  Pile { puppet, bulks, owners: layers.stack(pieces, bulks, puppet.area), pieces }
-}
+data Pile { puppet: read Rig, pieces: List<Layer>, owners: Grid<Size?> }
 
 fn Pile.add(edit self, index: Size, take cells: List<Cell>) {
-  for cell in cells {
-    if @would_show(index, cell) { @owners.set(cell, index) }
-  }
-
-  @pieces[index] = cells
+  @pieces[index].cells = cells
+  layers.paint(edit @owners, @pieces, index)
 }
 
-// The order is that of `layers.stack`.
 fn Pile.would_show(self, index: Size, cell: Cell) -> Bool {
-  owner = @owners.get(cell) else return false
-  top = owner else return true
-  @bulks[index] < @bulks[top] or (@bulks[index] == @bulks[top] and index > top)
+  @owners.has(cell) and layers.would_show(@owners, @pieces, index, cell)
 }
 
 // A host's region may be in several pieces, and any of them will do.
@@ -100,7 +98,7 @@ fn Pile.way_back(self, index: Size, guest: Guest, cells: [Cell]) -> Cell {
   var seats = Set<Cell>()
   for other, piece in @pieces {
     if not @is_host(other, guest) { continue }
-    for cell in piece.filter(cell => @owners.at(cell) == other) {
+    for cell in piece.cells.filter(cell => @owners.at(cell) == other) {
       around = cell.neighbors().filter(next => not @shows_host(next, guest))
       seats.extend(around.filter(next => @would_show(index, next)))
     }

@@ -73,8 +73,8 @@ pub proof fn timing_changes_no_drawing(one: Film, step: Size, other: Film, other
 }
 
 spec fn Film.drawn_size(self, index: Int, step: Int) -> Int {
-  if @frames.get(step) is some(frame) and frame.pieces.get(index) is some(cells) {
-    cells.size
+  if @frames.get(step) is some(frame) and frame.pieces.get(index) is some(piece) {
+    piece.cells.size
   } else {
     0
   }
@@ -116,10 +116,10 @@ pub proof fn lone_tracks_change_one_way(melt: Film, index: Size, earlier: Size, 
 // all of it.
 pub proof fn paired_tracks_never_fade(melt: Film, index: Size, step: Size) {
   require index < melt.roles.links.size, step < melt.frames.size
-  claim melt.frames[step].pieces[index].size > 0
-  claim every cell in melt.frames[step].pieces[index] {
+  claim melt.frames[step].pieces[index].cells.size > 0
+  claim every cell in melt.frames[step].pieces[index].cells {
     melt.frames[step].owners.get(cell) is some(some(top))
-      and melt.frames[step].pieces[top].has(cell)
+      and melt.frames[step].pieces[top].cells.has(cell)
   }
 }
 
@@ -131,14 +131,14 @@ pub proof fn still_tracks_stay_put(melt: Film, index: Size, step: Size) {
 
   spec region = melt.roles.regions.from.all[melt.roles.links[index].from]
   spec frame = melt.frames[step]
-  claim stage.are_at(frame.pieces[index], melt.move, :from, region.cells)
-  claim every cell in frame.pieces[index] {
-    frame.owners.get(cell) is some(some(top)) and frame.pieces[top].has(cell)
+  claim stage.are_at(frame.pieces[index].cells, melt.move, :from, region.cells)
+  claim every cell in frame.pieces[index].cells {
+    frame.owners.get(cell) is some(some(top)) and frame.pieces[top].cells.has(cell)
   }
 
   claim every cell: grid.Cell {
     if frame.owners.get(cell) is some(some(top)) and top == index {
-      frame.pieces[index].has(cell) or melt.puppet.backdrop == index
+      frame.pieces[index].cells.has(cell) or melt.puppet.backdrop == index
     }
   }
 }

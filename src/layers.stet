@@ -1,46 +1,94 @@
-// Stacks a frame's pieces, each of which was drawn by itself.
+// Says what's in front, and stacks a frame's pieces, each of which was drawn by itself.
 import ./grid { Bounds, Cell, Grid }
 
+// The size that decides what's in front: the cells of a piece's whole region, with what's set into
+// it. It's the region's and not the piece's, so a small piece of a face is still behind its eye.
+pub type Bulk = Size
+
+// Where a track's piece comes in the stack.
+pub data Depth { bulk: Bulk, track: Size }
+
+// Which of two tracks with the same bulk is in front.
+pub type Tie = later_track | earlier_track
+
+// What has less bulk is in front, so that details end up on top.
+pub fn Depth.is_in_front_of(self, other: Depth, tie: Tie = :later_track) -> Bool {
+  if @bulk != other.bulk { return @bulk < other.bulk }
+  match tie {
+    :later_track => @track > other.track
+    :earlier_track => @track < other.track
+  }
+}
+
+// A track's piece as it's drawn in one frame. Lists of these go by track.
+pub data Layer { cells: List<Cell>, bulk: Bulk }
+
 // Each cell of a piece shows that piece, or another that's drawn there and has no more bulk.
-pub spec fn hide_only_by_covering(owners: Grid<Size?>, pieces: [List<Cell>], bulks: [Int]) -> Bool {
-  bulks.size == pieces.size and every index, cells in pieces {
-    every cell in cells {
+pub spec fn hide_only_by_covering(owners: Grid<Size?>, pieces: [Layer]) -> Bool {
+  every piece in pieces {
+    every cell in piece.cells {
       owners.get(cell) is some(some(top))
         and top < pieces.size
-        and pieces[top].has(cell)
-        and bulks[top] <= bulks[index]
+        and pieces[top].cells.has(cell)
+        and pieces[top].bulk <= piece.bulk
     }
   }
 }
 
-// Returns the piece that shows in each cell. Bulkier ones go down first, so details end up on top.
-pub fn stack(pieces: [List<Cell>], bulks: [Int], area: Bounds) -> Grid<Size?> {
-  require bulks.size == pieces.size
-  claim result.width == area.width() and result.rows.size == area.height()
-  claim hide_only_by_covering(result, pieces, bulks)
-  claim every cell: Cell {
-    if result.get(cell) is some(some(top)) { top < pieces.size and pieces[top].has(cell) }
+spec fn show_only_where_drawn(owners: Grid<Size?>, pieces: [Layer]) -> Bool {
+  every cell: Cell {
+    if owners.get(cell) is some(some(top)) { top < pieces.size and pieces[top].cells.has(cell) }
   }
+}
+
+// Returns the track that shows in each cell.
+pub fn stack(pieces: [Layer], area: Bounds) -> Grid<Size?> {
+  claim result.width == area.width() and result.rows.size == area.height()
+  claim hide_only_by_covering(result, pieces) and show_only_where_drawn(result, pieces)
 
   var owners = Grid.filled_by<Size?>(area.width(), area.height(), _ => none)
-  indexes = List.filled_by(pieces.size, index => index)
-  order = indexes.sorted_by(index => -bulks[index])
-
-  for done, index in order {
-    invariant every cell: Cell {
-      if owners.get(cell) is some(some(top)) { top < pieces.size and pieces[top].has(cell) }
-    }
-
-    invariant every at in 0..done {
-      every cell in pieces[order[at]] {
-        owners.get(cell) is some(some(top)) and bulks[top] <= bulks[order[at]]
+  for index in 0..pieces.size {
+    invariant show_only_where_drawn(owners, pieces)
+    invariant every at in 0..index {
+      every cell in pieces[at].cells {
+        owners.get(cell) is some(some(top)) and pieces[top].bulk <= pieces[at].bulk
       }
     }
 
-    paint(edit owners, pieces[index], index)
+    paint(edit owners, pieces, index)
   }
 
   owners
+}
+
+// Whether a track would show in a cell of the stage, if it were drawn there too.
+pub fn would_show(owners: Grid<Size?>, pieces: [Layer], index: Size, cell: Cell) -> Bool {
+  top = owners.at(cell) else return true
+  Depth { bulk: pieces[index].bulk, track: index }.is_in_front_of(Depth {
+    bulk: pieces[top].bulk,
+    track: top,
+  })
+}
+
+// Adds one track to the stack, behind whatever is in front of it.
+pub fn paint(edit owners: Grid<Size?>, pieces: [Layer], index: Size) {
+  claim owners.width == old owners.width and owners.rows.size == old owners.rows.size
+  claim every cell in pieces[index].cells {
+    owners.get(cell) is some(some(top)) and pieces[top].bulk <= pieces[index].bulk
+  }
+
+  claim every cell: Cell {
+    owners.get(cell) == (old owners).get(cell)
+      or (pieces[index].cells.has(cell)
+        and owners.get(cell) == some(some(index))
+        and if (old owners).get(cell) is some(some(under)) {
+          pieces[index].bulk <= pieces[under].bulk
+        })
+  }
+
+  for cell in pieces[index].cells {
+    if would_show(owners, pieces, index, cell) { owners.set(cell, index) }
+  }
 }
 
 // Shows the backdrop, if there is one, wherever no piece does.
@@ -51,14 +99,4 @@ pub fn put_behind(owners: Grid<Size?>, backdrop: Size?) -> Grid<Size?> {
   }
 
   Grid.filled_by(owners.width, owners.height(), cell => owners.at(cell) else backdrop)
-}
-
-fn paint(edit owners: Grid<Size?>, cells: [Cell], index: Size) {
-  claim owners.width == old owners.width and owners.rows.size == old owners.rows.size
-  claim every cell in cells { owners.get(cell) is some(some(top)) and top == index }
-  claim every cell: Cell {
-    cells.has(cell) or owners.get(cell) == (old owners).get(cell)
-  }
-
-  for cell in cells { owners.set(cell, index) }
 }

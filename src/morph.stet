@@ -4,7 +4,7 @@ import ./cracks
 import ./exposure { Exposure }
 import ./field { Field, mix }
 import ./grid { Bounds, Cell, Grid, blank }
-import ./layers
+import ./layers { Bulk, Layer }
 import ./moves { Move }
 import ./pose { Pose }
 import ./pour { pour }
@@ -16,8 +16,8 @@ import ./timing { Ease, FrameCount, Time }
 import ./tracks { Track }
 
 // What a frame shows, and the index of the track that each painted cell belongs to. For proofs, it
-// also has each track's cells from before they were stacked.
-pub data Frame { letters: Grid<u8>, owners: Grid<Size?>, pieces: ProofOnly<List<List<Cell>>> }
+// also has each track's piece from before they were stacked.
+pub data Frame { letters: Grid<u8>, owners: Grid<Size?>, pieces: ProofOnly<List<Layer>> }
 
 // Each track was drawn at its size, and is only hidden where another is drawn in front of it. A
 // lone track shows nowhere else, nor does a still one unless it's the backdrop. The others only do
@@ -25,12 +25,12 @@ pub data Frame { letters: Grid<u8>, owners: Grid<Size?>, pieces: ProofOnly<List<
 pub spec fn Frame.stacks(self, puppet: Rig, time: Time) -> Bool {
   tracks = puppet.tracks
   @pieces.size == tracks.size
-    and (every index, track in tracks { has_size_of(@pieces[index], track, time) })
-    and layers.hide_only_by_covering(@owners, @pieces, tracks.map(track => exact_bulk(track, time)))
+    and (every index, track in tracks { is_piece_of(@pieces[index], track, time) })
+    and layers.hide_only_by_covering(@owners, @pieces)
     and every cell: Cell {
       if @owners.get(cell) is some(some(top)) {
         top < tracks.size
-          and (@pieces[top].has(cell)
+          and (@pieces[top].cells.has(cell)
             or tracks[top] is :moving(_, _)
             or (tracks[top].is_still() and puppet.backdrop == top))
       }
@@ -61,6 +61,10 @@ pub spec fn animate(frames: [Frame], puppet: Rig, ease: Ease, exposed: Exposure)
     }
 }
 
+spec fn is_piece_of(piece: Layer, track: Track, time: Time) -> Bool {
+  has_size_of(piece.cells, track, time) and piece.bulk == exact_bulk(track, time)
+}
+
 spec fn has_size_of(cells: [Cell], track: Track, time: Time) -> Bool {
   grid.are_distinct(cells) and match track {
     :still(ends, _) => cells == ends.from.cells
@@ -73,9 +77,8 @@ spec fn has_size_of(cells: [Cell], track: Track, time: Time) -> Bool {
 
 spec fn exact_bulk(track: Track, time: Time) -> Int {
   match track {
-    :still(ends, _) | :moving(ends, _) =>
-      time.exact_paired_size(ends.from.body_size, ends.to.body_size)
-    :lone(_, piece) => piece.body_size
+    :still(ends, _) | :moving(ends, _) => time.exact_paired_size(ends.from.bulk, ends.to.bulk)
+    :lone(_, piece) => piece.bulk
   }
 }
 
@@ -143,8 +146,8 @@ fn draw(puppet: Rig, time: Time) -> Frame {
     and result.letters.height() == puppet.area.height()
 
   poses = puppet.poses(time)
-  (pieces, bulks) = pieces_at(puppet, poses, time)
-  stacked = layers.stack(pieces, bulks, puppet.area)
+  pieces = pieces_at(puppet, poses, time)
+  stacked = layers.stack(pieces, puppet.area)
   closed = cracks.close(stacked, (index, cell) => {
     // A lone piece fills no cracks, or it would grow while it should be shrinking. Nor does a still
     // one, which keeps its shape.
@@ -154,7 +157,7 @@ fn draw(puppet: Rig, time: Time) -> Frame {
   })
 
   owners = layers.put_behind(closed, puppet.backdrop)
-  prove layers.hide_only_by_covering(owners, pieces, bulks)
+  prove layers.hide_only_by_covering(owners, pieces)
 
   changing = owners.cells().filter(cell => {
     owners.at(cell) is some(index) and puppet.tracks[index].changes_color()
@@ -169,33 +172,24 @@ fn draw(puppet: Rig, time: Time) -> Frame {
   Frame { letters, owners, pieces: proof_only(pieces) }
 }
 
-// Returns each track's cells, and its bulk.
-fn pieces_at(puppet: Rig, poses: [Pose], time: Time) -> (List<List<Cell>>, List<Int>) {
-  claim result.0.size == puppet.tracks.size
-  claim every index, track in puppet.tracks { has_size_of(result.0[index], track, time) }
-  claim result.1 == puppet.tracks.map(track => exact_bulk(track, time))
+fn pieces_at(puppet: Rig, poses: [Pose], time: Time) -> List<Layer> {
+  claim result.size == puppet.tracks.size
+  claim every index, track in puppet.tracks { is_piece_of(result[index], track, time) }
 
-  var pieces = List<List<Cell>>(), bulks = List<Int>()
-  for index, track in puppet.tracks {
-    invariant pieces.size == index and bulks.size == index
-    invariant every at in 0..index {
-      has_size_of(pieces[at], puppet.tracks[at], time)
-        and bulks[at] == exact_bulk(puppet.tracks[at], time)
-    }
+  drawn = List.filled_by(puppet.tracks.size, index => {
+    track = puppet.tracks[index]
+    Layer { cells: shape(track, poses[index], puppet.area, time), bulk: bulk(track, time) }
+  })
 
-    pieces.push(shape(track, poses[index], puppet.area, time))
-    bulks.push(bulk(track, time))
-  }
-
-  (cling.hold_on(puppet, pieces, bulks), bulks)
+  cling.hold_on(puppet, drawn)
 }
 
-fn bulk(track: Track, time: Time) -> Int {
+fn bulk(track: Track, time: Time) -> Bulk {
   claim result == exact_bulk(track, time)
 
   match track {
-    :still(ends, _) | :moving(ends, _) => time.paired_size(Both.by(side => ends.on(side).body_size))
-    :lone(_, piece) => piece.body_size  // Even while it's small, it stays under what's set into it.
+    :still(ends, _) | :moving(ends, _) => time.paired_size(Both.by(side => ends.on(side).bulk))
+    :lone(_, piece) => piece.bulk  // Even while it's small, it stays under what's set into it.
   }
 }
 

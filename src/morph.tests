@@ -39,18 +39,18 @@ fn check_lone_shapes(move: Move, count: FrameCount) -> Int {
   for step, frame in frames(move, puppet, count) {
     time = timing.of_frame(step, count)
     poses = puppet.poses(time)
-    (pieces, _) = pieces_at(puppet, poses, time)
+    pieces = pieces_at(puppet, poses, time)
     for index, track in puppet.tracks {
       if track.is_paired() { continue }
 
       drawn = shape(track, poses[index], puppet.area, time)
-      expect from_corner(pieces[index]) == from_corner(drawn)
-      if pieces[index] != drawn { shifted += 1 }
+      expect from_corner(pieces[index].cells) == from_corner(drawn)
+      if pieces[index].cells != drawn { shifted += 1 }
     }
 
     for cell in frame.owners.cells() {
       index = frame.owners.at(cell) else continue
-      expect puppet.tracks[index].is_paired() or pieces[index].has(cell)
+      expect puppet.tracks[index].is_paired() or pieces[index].cells.has(cell)
     }
   }
 

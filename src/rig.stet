@@ -84,7 +84,7 @@ fn backdrop_of(all: [Track]) -> Size {
   claim result < all.size and all[result].is_paired()
 
   all.find_max_by(track => match track {
-    :still(ends, _) | :moving(ends, _) => ends.from.body_size + ends.to.body_size
+    :still(ends, _) | :moving(ends, _) => ends.from.bulk + ends.to.bulk
     :lone(_, _) => -1
   }) else panic("a stage with no blank has no tracks")
 }

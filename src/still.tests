@@ -36,7 +36,7 @@ fn check_still_regions(move: Move) -> Int {
           // Only something that's no larger passes in front.
           track = puppet.tracks[top else panic("a still region has a hole")]
           expect Side.all.any(side => {
-            track.piece(side) is some(piece) and piece.body_size <= cells.from.size
+            track.piece(side) is some(piece) and piece.bulk <= cells.from.size
           })
         }
       }

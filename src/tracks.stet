@@ -5,6 +5,7 @@ import ./cast { Cast }
 import ./divide
 import ./field { Field }
 import ./grid { Cell, Point }
+import ./layers { Bulk }
 import ./matching { Link }
 import ./moves { Move }
 import ./scenes { Landmark }
@@ -19,7 +20,7 @@ pub type Piece {
   pub readonly center: Point,
   pub readonly radius: F64,
   pub readonly distances: Field,
-  pub readonly body_size: Size,  // of the whole region
+  pub readonly bulk: Bulk,
 }
   claim grid.are_distinct(@cells)
 
@@ -256,7 +257,7 @@ fn piece_of(body: Body, cells: [Cell]) -> Piece {
     center: grid.center(cells),
     radius: grid.radius(cells),
     distances: field.of(cells),
-    body_size: body.body_size,
+    bulk: body.bulk,
   }
 }
 
