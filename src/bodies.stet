@@ -43,22 +43,28 @@ pub fn of(move: Move, roles: Cast) -> Both<List<Body>> {
   claim are_bare_if_still(result.from, move, roles, :from)
 
   nests = Both.by(side => nests_of(roles, side))
-  still_links = roles.links.filter(link => roles.is_still(link, move))
-  Both.by(side => {
-    here = nests.on(side)
-    closed = close_gaps(here, nests.on(side.other()))
-    still = Set.of(still_links.map(link => link.on(side)))
-    List.filled_by(here.size, region => {
-      nest = here[region]
-      solid = if still.has(region) { nest.own } else { closed[region] }
-      cells = if nest.is_lone() { lone_cells(nest, here) } else { solid }
-      Body {
-        region,
-        letter: roles.regions.on(side).all[region].letter,
-        cells: cells.map(cell => stage.place(move, side, cell)),
-        bulk: solid.size,
-      }
-    })
+  Both.by(side => on_side(move, roles, nests, side))
+}
+
+fn on_side(move: Move, roles: Cast, nests: Both<List<Nest>>, side: Side) -> List<Body> {
+  proved require are_nests(nests.on(side), roles.regions.on(side))
+  claim are_of(result, move, roles, side) and are_bare_if_still(result, move, roles, side)
+
+  here = nests.on(side)
+  closed = close_gaps(here, nests.on(side.other()))
+  still = Set.of(roles.links.filter(link => roles.is_still(link, move)).map(link => link.on(side)))
+  List.filled_by(here.size, region => {
+    nest = here[region]
+    (cells, bulk) = if still.has(region) {
+      (nest.own[..], nest.own.size)
+    } else if nest.is_lone() {
+      (lone_cells(nest, here), closed[region].size)
+    } else {
+      (closed[region][..], closed[region].size)
+    }
+
+    letter = roles.regions.on(side).all[region].letter
+    Body { region, letter, cells: cells.map(cell => stage.place(move, side, cell)), bulk }
   })
 }
 
@@ -76,11 +82,14 @@ spec fn Nest.is_in(self, cells: [Cell]) -> Bool {
   grid.are_distinct(cells) and every cell in @own { cells.has(cell) }
 }
 
-fn nests_of(roles: Cast, side: Side) -> List<Nest> {
-  claim result.size == roles.regions.on(side).all.size
-  claim every index, nest in result {
-    nest.own == roles.regions.on(side).all[index].cells and nest.is_in(nest.filled)
+spec fn are_nests(nests: [Nest], found: Regions) -> Bool {
+  nests.size == found.all.size and every index, nest in nests {
+    nest.own == found.all[index].cells and nest.is_in(nest.filled)
   }
+}
+
+fn nests_of(roles: Cast, side: Side) -> List<Nest> {
+  claim are_nests(result, roles.regions.on(side))
 
   found = roles.regions.on(side)
   var nests = List.filled_by(found.all.size, region => {

@@ -110,12 +110,16 @@ pub fn Cast.landmarks_of(self, link: Link, landmarks: [Landmark]) -> List<Landma
 // A region is still if it has the same letter and cells of the stage in both figures, it's its own
 // only partner, and no pair sends one of its cells elsewhere.
 pub fn Cast.is_still(self, link: Link, move: Move) -> Bool {
+  claim every index, own in @links {
+    if result and own == link { matching.is_only_link(@links, :from, index) }
+  }
+
   from = @regions.from.all[link.from]
   to = @regions.to.all[link.to]
   from.letter == to.letter
     and from.cells.size == to.cells.size
     and from.cells.all(cell => @regions.to.owner(stage.same_place(move, cell)) == link.to)
-    and @links.all(other => (other.from == link.from) == (other.to == link.to))
+    and @links.count(other => other.from == link.from or other.to == link.to) == 1
     and @landmarks_of(link, move.landmarks)
       .all(landmark => stage.same_place(move, landmark.cells.from) == landmark.cells.to)
 }

@@ -17,8 +17,15 @@ pub fn share_out(
     }
   }
 
+  proved require every body in bodies.on(side) { grid.are_distinct(body.cells) }
   claim hold_landmarks(result, landmarks, side)
   claim cover(result, links, bodies.on(side), side)
+  claim every share in result { grid.are_distinct(share) }
+  claim every index, link in links {
+    if matching.is_only_link(links, side, index) {
+      result[index] == bodies.on(side)[link.on(side)].cells
+    }
+  }
 
   var shares = List.filled(links.size, List<Cell>())
   indexes = List.filled_by(links.size, index => index)
@@ -32,6 +39,13 @@ pub fn share_out(
 
     invariant every link in links {
       _rest.has(link.on(side)) or is_covered(link, shares, links, bodies.on(side), side)
+    }
+
+    invariant every share in shares { grid.are_distinct(share) }
+    invariant every index, link in links {
+      if not _rest.has(link.on(side)) and matching.is_only_link(links, side, index) {
+        shares[index] == bodies.on(side)[link.on(side)].cells
+      }
     }
 
     body = bodies.on(side)[region].cells
@@ -59,6 +73,7 @@ pub fn share_out(
     spec before = shares
     for sibling, piece in pieces {
       invariant shares.size == links.size
+      invariant every share in shares { grid.are_distinct(share) }
       invariant every at in 0..sibling { shares[siblings[at]] == pieces[at] }
       invariant every index, link in links {
         link.on(side) == region or shares[index] == before[index]
@@ -118,7 +133,7 @@ data Growth { stake: Stake, cells: List<Cell>, rim: Heap<(Int, Int, Int)> }
 // Returns a piece for each stake, which together cover the body. Each piece's cells all touch, so
 // pieces overlap where one's seeds can only be joined across another's.
 fn divide(body: [Cell], stakes: [Stake]) -> List<List<Cell>> {
-  claim result.size == stakes.size
+  claim result.size == stakes.size and every piece in result { grid.are_distinct(piece) }
   claim every cell in body {
     any piece in result { piece.has(cell) }
   }
@@ -130,11 +145,13 @@ fn divide(body: [Cell], stakes: [Stake]) -> List<List<Cell>> {
   var free = Set.of(body), growths = List<Growth>()
   for done, stake in stakes {
     invariant growths.size == done and have_seeds(growths, stakes)
+    invariant every growth in growths { growth.has_taken(free) }
 
     var growth = Growth { stake, cells: [], rim: Heap() }
     path = join_up(stake.seeds, body).keys()
     for count, cell in path {
-      invariant growth.cells == path[..count]
+      invariant growth.cells == path[..count] and growth.has_taken(free)
+      invariant every each in growths { each.has_taken(free) }
       invariant every other in body {
         free.has(other) or growth.cells.has(other) or any each in growths { each.cells.has(other) }
       }
@@ -148,6 +165,7 @@ fn divide(body: [Cell], stakes: [Stake]) -> List<List<Cell>> {
   // The piece that's furthest below its share always goes next.
   while not free.is_empty() {
     invariant growths.size == stakes.size and have_seeds(growths, stakes)
+    invariant every each in growths { each.has_taken(free) }
     invariant every cell in body {
       free.has(cell) or any each in growths { each.cells.has(cell) }
     }
@@ -166,6 +184,11 @@ spec fn have_seeds(growths: [Growth], stakes: [Stake]) -> Bool {
   growths.size <= stakes.size and every index, growth in growths {
     every seed in stakes[index].seeds { growth.cells.has(seed) }
   }
+}
+
+// It has each of its cells once, and none of them is still free.
+spec fn Growth.has_taken(self, free: Set<Cell>) -> Bool {
+  grid.are_distinct(@cells) and every cell in @cells { not free.has(cell) }
 }
 
 fn Growth.annex(edit self, cell: Cell, edit free: Set<Cell>) {

@@ -82,7 +82,7 @@ pub fn paint(edit owners: Grid<Size?>, pieces: [Layer], index: Size) {
       or (pieces[index].cells.has(cell)
         and owners.get(cell) == some(some(index))
         and if (old owners).get(cell) is some(some(under)) {
-          pieces[index].bulk <= pieces[under].bulk
+          under < pieces.size and pieces[index].bulk <= pieces[under].bulk
         })
   }
 

@@ -39,6 +39,12 @@ pub fn is_linked(links: [Link], side: Side, region: Int) -> Bool {
   links.any(link => link.on(side) == region)
 }
 
+// No other link has this one's region on this side.
+pub spec fn is_only_link(links: [Link], side: Side, index: Int) -> Bool {
+  0 <= index < links.size
+    and every at, other in links { at == index or other.on(side) != links[index].on(side) }
+}
+
 // Returns the links that were made by hand, and then automatic ones between the other regions.
 pub fn match_up(traits: Both<List<Traits>>, by_hand: [Link]) -> List<Link> {
   claim every link in by_hand { result.has(link) }

@@ -175,10 +175,11 @@ fn paired_tracks(move: Move, roles: Cast, whole: Both<List<Body>>) -> List<Track
 
     // So the track's ends have them too. Without these two steps, the proof is a long search.
     prove ends.from.cells == shares.from[index] and ends.to.cells == shares.to[index]
-    is_still = roles.is_still(link, move)
-    tracks.push(
-      if is_still { :still(ends, landmarks[index]) } else { :moving(ends, landmarks[index]) }
-    )
+    if roles.is_still(link, move) {
+      tracks.push(:still(ends, landmarks[index]))
+    } else {
+      tracks.push(:moving(ends, landmarks[index]))
+    }
   }
 
   proof shares_carry_links(tracks, shares.from, whole.from, roles, move, :from)
@@ -235,9 +236,10 @@ fn landmarks_on_stage(link: Link, roles: Cast, move: Move) -> List<Both<Cell>> {
 fn lone_tracks(move: Move, roles: Cast, whole: [Body], side: Side) -> List<Track> {
   proved require bodies.are_of(whole, move, roles, side)
   claim every track in result { track.is_loner(roles, move) }
-  claim every region in 0..whole.size {
-    (any link in roles.links { link.on(side) == region })
-      or any track in result { track.piece(side) is some(piece) and piece.region == region }
+  claim every index, region in roles.regions.on(side).all {
+    (any link in roles.links { link.on(side) == index }) or every cell in region.cells {
+      any track in result { track.carries(cell, index, move, side) }
+    }
   }
 
   roles.loners(side).map(region => :lone(side, piece_of(whole[region], whole[region].cells)))
