@@ -168,6 +168,7 @@ fn paired_tracks(move: Move, roles: Cast, whole: Both<List<Body>>) -> List<Track
 
   var tracks = List<Track>()
   for index, link in roles.links {
+    // Each link so far has its track. Without this, the proof is a long search.
     invariant tracks.size == index
       and every at in 0..index { tracks[at].follows(roles.links[at], roles, move) }
 
