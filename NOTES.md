@@ -8,7 +8,8 @@ README.md explains the words that are used here.
 2. A move's frames have only its own two figures' colors.
 3. Timing never changes a drawing: on one stage, the same two figures and pairs, melted equally far,
    give the same frame, whatever the ease, length or other keys. The way back is its own melt.
-4. What's paired by hand is paired, and the automatic matching keeps off those regions.
+4. What's paired by hand is paired, and the automatic matching keeps off those regions. So if a frog is
+   one green region, pairing only its toe with a boot sends all of it there. More pairs share it out.
 5. A region with a partner travels to it. It doesn't fade away and come back.
 6. A region with no partner shrinks away or grows in, and the report names it. It shows only in its
    own shrinking or growing shape, without exception.
@@ -35,8 +36,6 @@ README.md explains the words that are used here.
   Color alone or position alone never rules out a match. Regions that differ in both may be left alone.
 - A region that's left over becomes a piece of an automatically matched one, if that has exactly its
   color, is near it, and has size to spare. That's an automatic split or join.
-- A region that's in a pair gets no automatic partner at all (rule 4). So if a frog is one green region,
-  pairing only its toe with a boot sends the whole frog into the boot. More pairs share it out.
 
 ### In-betweens
 - A stage is *full* in a move if neither figure leaves a blank cell on it, which a larger keyed figure
