@@ -74,8 +74,7 @@ test "the scene is never saved over" with scenarios {
   })
 }
 
-test "a scene that's named like the report isn't saved over in another folder either"
-    with scenarios {
+test "a scene in the output folder isn't replaced by the report" with scenarios {
   with_tool(() => {
     write_file("shot/report.txt", hop)
     expect run_command("shot/report.txt -o shot") == CommandResult {

@@ -64,11 +64,10 @@ pub fn stack(pieces: [Layer], area: Bounds) -> Grid<Size?> {
 // Whether a track would show in a cell of the stage, if it were drawn there too.
 pub fn would_show(owners: Grid<Size?>, pieces: [Layer], index: Size, cell: Cell) -> Bool {
   top = owners.at(cell) else return true
-  Depth { bulk: pieces[index].bulk, track: index }.is_in_front_of(Depth {
-    bulk: pieces[top].bulk,
-    track: top,
-  })
+  depth_of(pieces, index).is_in_front_of(depth_of(pieces, top))
 }
+
+fn depth_of(pieces: [Layer], track: Size) -> Depth { Depth { bulk: pieces[track].bulk, track } }
 
 // Adds one track to the stack, behind whatever is in front of it.
 pub fn paint(edit owners: Grid<Size?>, pieces: [Layer], index: Size) {
