@@ -160,7 +160,12 @@ fn paired_tracks(move: Move, roles: Cast, whole: Both<List<Body>>) -> List<Track
   claim carry_links(result, roles, move, :from) and carry_links(result, roles, move, :to)
 
   landmarks = roles.links.map(link => landmarks_on_stage(link, roles, move))
-  shares = Both.by(side => divide.share_out(roles.links, landmarks, whole, side))
+
+  // With `Both.by`, the proof is a long search.
+  shares = Both {
+    from: divide.share_out(roles.links, landmarks, whole, :from),
+    to: divide.share_out(roles.links, landmarks, whole, :to),
+  }
 
   // Each link's share has its landmarks.
   prove divide.hold_landmarks(shares.from, landmarks, :from)
